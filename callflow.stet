@@ -1,0 +1,3 @@
+// Runs call scripts, and replaces them while callers are paused inside.
+
+pub module
