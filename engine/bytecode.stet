@@ -1,0 +1,50 @@
+// The compiled form of a script: instructions for a register machine, and the layout of its frame.
+
+// What a slot holds until it's first written. It's just outside Number's range, so an upgrade can
+// tell which variables have values without any instruction having to keep track.
+pub const unset = -1_000_000_000_000_000_000
+
+pub type Cell = Int where unset <= it < -unset
+
+// The index of a cell in a frame.
+pub type Slot = u32
+
+// The index of an instruction.
+pub type Position = u32
+
+// Arithmetic names the slot that it writes first.
+pub type Op =
+  | assign(Slot, Slot)
+  | add(Slot, Slot, Slot)
+  | subtract(Slot, Slot, Slot)
+  | multiply(Slot, Slot, Slot)
+  | divide(Slot, Slot, Slot)
+  | remainder(Slot, Slot, Slot)
+  | jump(Position)
+  | repeat(Position)  // The only instruction that jumps backward.
+  | jump_if_less(Slot, Slot, Position)
+  | jump_unless_less(Slot, Slot, Position)
+  | jump_if_equal(Slot, Slot, Position)
+  | jump_unless_equal(Slot, Slot, Position)
+  | finish(Slot)
+
+pub data Bytecode {
+  listing: List<Op> = [],
+
+  // A new frame's cells. Constants have slots too, so every operand is read in the same way.
+  template: List<Cell> = [],
+  variables: Map<Text, Slot> = Map(),
+}
+
+// Returns the same instruction with its target, if it has one, looked up in a table.
+pub fn Op.retargeted(self, targets: [Position]) -> Op {
+  match self {
+    :jump(to) => :jump(targets[to])
+    :repeat(to) => :repeat(targets[to])
+    :jump_if_less(a, b, to) => :jump_if_less(a, b, targets[to])
+    :jump_unless_less(a, b, to) => :jump_unless_less(a, b, targets[to])
+    :jump_if_equal(a, b, to) => :jump_if_equal(a, b, targets[to])
+    :jump_unless_equal(a, b, to) => :jump_unless_equal(a, b, targets[to])
+    else => self
+  }
+}

@@ -1,0 +1,17 @@
+// Why a script can't be installed.
+
+pub type Flaw = parameter_twice(Text) | no_loop_to_leave | nested_too_deeply
+
+pub data Refusal { script: Text, flaw: Flaw }
+
+Refusal is Shown {
+  fn text(self) -> Text {
+    reason = match @flaw {
+      :parameter_twice(name) => "has two parameters named {name}"
+      :no_loop_to_leave => "leaves a loop that it isn't in"
+      :nested_too_deeply => "nests its steps or expressions over 2,000 deep"
+    }
+
+    "the script {@script} {reason}"
+  }
+}

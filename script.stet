@@ -1,0 +1,88 @@
+// The calls that build a script. A script is plain data until a Runtime installs it.
+
+pub module
+
+const max_number = 999_999_999_999_999_999
+
+// What a variable holds: a whole number of up to 18 digits.
+pub type Number = Int where -max_number <= it <= max_number
+
+pub type Operator = plus | minus | times | divided_by | remainder
+pub type Expression = number(Number) | variable(Text) | arithmetic(Operator, Expression, Expression)
+
+pub type Condition =
+  | less(Expression, Expression)
+  | equal(Expression, Expression)
+  | opposite(Condition)
+  | both(Condition, Condition)
+
+pub type Step =
+  | set(Text, Expression)
+  | when(Condition, List<Step>, List<Step>)
+  | repeat(List<Step>)
+  | leave_loop
+  | finish(Expression)
+
+pub data Script { name: Text, parameters: List<Text> = [], steps: List<Step> }
+
+pub fn number(value: Number) -> Expression { :number(value) }
+pub fn variable(name: Str) -> Expression { :variable(name) }
+
+pub fn Expression.plus(take self, take other: Expression) -> Expression {
+  :arithmetic(:plus, self, other)
+}
+
+pub fn Expression.minus(take self, take other: Expression) -> Expression {
+  :arithmetic(:minus, self, other)
+}
+
+pub fn Expression.times(take self, take other: Expression) -> Expression {
+  :arithmetic(:times, self, other)
+}
+
+// Rounds toward 0.
+pub fn Expression.divided_by(take self, take other: Expression) -> Expression {
+  :arithmetic(:divided_by, self, other)
+}
+
+// The result has the sign of self.
+pub fn Expression.remainder(take self, take other: Expression) -> Expression {
+  :arithmetic(:remainder, self, other)
+}
+
+pub fn Expression.equals(take self, take other: Expression) -> Condition { :equal(self, other) }
+pub fn Expression.is_below(take self, take other: Expression) -> Condition { :less(self, other) }
+pub fn Expression.is_above(take self, take other: Expression) -> Condition { :less(other, self) }
+pub fn Condition.negated(take self) -> Condition { :opposite(self) }
+
+// Tests `other` only if self holds.
+pub fn Condition.and_also(take self, take other: Condition) -> Condition { :both(self, other) }
+
+// Tests `other` only if self doesn't hold.
+pub fn Condition.or_else(take self, take other: Condition) -> Condition {
+  @negated().and_also(other.negated()).negated()
+}
+
+// Gives a variable a value. Variables need no declaration, and each frame has its own.
+pub fn set(name: Str, take value: Expression) -> Step { :set(name, value) }
+
+pub fn when(
+  take condition: Condition,
+  take steps: List<Step>,
+  take otherwise: List<Step> = [],
+) -> Step {
+  :when(condition, steps, otherwise)
+}
+
+// Runs the steps over and over, until one of them leaves the loop or finishes the script.
+pub fn repeat(take steps: List<Step>) -> Step { :repeat(steps) }
+
+pub fn repeat_while(take condition: Condition, take steps: List<Step>) -> Step {
+  :repeat([when(condition, steps, [leave_loop()])])
+}
+
+// Leaves the innermost loop.
+pub fn leave_loop() -> Step { :leave_loop }
+
+// Ends the script with a result. A script that runs out of steps finishes with 0.
+pub fn finish(take value: Expression) -> Step { :finish(value) }
