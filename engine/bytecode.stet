@@ -31,7 +31,8 @@ pub type Op =
 pub data Bytecode {
   listing: List<Op> = [],
 
-  // A new frame's cells. Constants have slots too, so every operand is read in the same way.
+  // A new frame's cells. Constants have slots too, so every operand is read in the same way. The
+  // parameters come first.
   template: List<Cell> = [],
   variables: Map<Text, Slot> = Map(),
 }
@@ -46,5 +47,35 @@ pub fn Op.retargeted(self, targets: [Position]) -> Op {
     :jump_if_equal(a, b, to) => :jump_if_equal(a, b, targets[to])
     :jump_unless_equal(a, b, to) => :jump_unless_equal(a, b, targets[to])
     else => self
+  }
+}
+
+pub fn Op.target(self) -> Position? {
+  match self {
+    :jump(to) | :repeat(to) => to
+    :jump_if_less(_, _, to) | :jump_unless_less(_, _, to) => to
+    :jump_if_equal(_, _, to) | :jump_unless_equal(_, _, to) => to
+    else => none
+  }
+}
+
+pub fn Op.falls_through(self) -> Bool { self is not (:jump(_) | :repeat(_) | :finish(_)) }
+
+pub fn Bytecode.reads(self, op: Op) -> List<Slot> {
+  match op {
+    :assign(_, a) | :finish(a) => [a]
+    :add(_, a, b) | :subtract(_, a, b) | :multiply(_, a, b) => [a, b]
+    :divide(_, a, b) | :remainder(_, a, b) => [a, b]
+    :jump_if_less(a, b, _) | :jump_unless_less(a, b, _) => [a, b]
+    :jump_if_equal(a, b, _) | :jump_unless_equal(a, b, _) => [a, b]
+    :jump(_) | :repeat(_) => []
+  }
+}
+
+pub fn Bytecode.writes(self, op: Op) -> Slot? {
+  match op {
+    :assign(to, _) | :add(to, _, _) | :subtract(to, _, _) | :multiply(to, _, _) => to
+    :divide(to, _, _) | :remainder(to, _, _) => to
+    else => none
   }
 }

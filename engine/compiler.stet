@@ -2,6 +2,7 @@
 
 import ../script { Condition, Expression, Number, Script, Step }
 import ./bytecode { Bytecode, Cell, Op, Position, Slot, unset }
+import ./flow
 import ./refusal { Flaw, Refusal }
 
 // The compiler recurses on the native stack, which has room for this many levels.
@@ -42,6 +43,7 @@ fn Compiler.add_script(edit self, source: Script) {
   @add_steps(source.steps, none)
   @emit(:finish(@constant(0)))
   for edit op in @code.listing { op = op.retargeted(@labels) }
+  flow.trace_variables(@code, source.parameters.size)
 }
 
 fn Compiler.add_steps(edit self, steps: [Step], loop_exit: Label?) {

@@ -1,6 +1,6 @@
 // Why a script can't be installed.
 
-pub type Flaw = parameter_twice(Text) | no_loop_to_leave | nested_too_deeply
+pub type Flaw = parameter_twice(Text) | no_loop_to_leave | nested_too_deeply | may_be_unset(Text)
 
 pub data Refusal { script: Text, flaw: Flaw }
 
@@ -10,6 +10,7 @@ Refusal is Shown {
       :parameter_twice(name) => "has two parameters named {name}"
       :no_loop_to_leave => "leaves a loop that it isn't in"
       :nested_too_deeply => "nests its steps or expressions over 2,000 deep"
+      :may_be_unset(name) => "may read {name} before it has a value"
     }
 
     "the script {@script} {reason}"

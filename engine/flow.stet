@@ -1,0 +1,57 @@
+// Works out what can follow what in a listing, whichever way its conditions come out.
+
+import ./bytecode { Bytecode, Op, Position }
+import ./refusal { Flaw }
+
+pub type Graph {
+  predecessors: List<List<Position>>,
+
+  // The number of the last walk that reached each position, so that a walk has nothing to clear.
+  last_walk: List<Int>,
+  walks: Int = 0,
+}
+
+pub fn Graph.new(listing: [Op]) -> Graph {
+  var predecessors = List.filled(listing.size, List<Position>())
+  for at, op in listing {
+    if op.falls_through() { predecessors[at + 1].push(u32(at)) }
+    if op.target() is some(target) { predecessors[target].push(u32(at)) }
+  }
+
+  Graph { predecessors, last_walk: List.filled(listing.size, 0) }
+}
+
+// Visits each position that can run before one of `ends`, once. The walk doesn't go on past a
+// position for which `visit` returns false.
+pub fn Graph.walk_back(edit self, ends: [Position], visit: fn(Position) -> Bool) {
+  @walks += 1
+  var pending = copy ends
+  while pending.pop() is some(at) {
+    for before in @predecessors[at] {
+      if @last_walk[before] == @walks { continue }
+      @last_walk[before] = @walks
+      if visit(before) { pending.push(before) }
+    }
+  }
+}
+
+// Follows each variable back from where it's read to where it's written. Only a parameter may be
+// followed all the way to the start, so a running script never reads an unset cell.
+pub fn trace_variables(code: Bytecode, parameter_count: Size) fails Flaw {
+  var readers = List.filled(code.template.size, List<Position>())
+  for at, op in code.listing {
+    for slot in code.reads(op) { readers[slot].push(u32(at)) }
+  }
+
+  var graph = Graph.new(code.listing)
+  for name, slot in code.variables {
+    var is_needed_at_start = readers[slot].has(0)
+    graph.walk_back(readers[slot], at => {
+      if code.writes(code.listing[at]) == slot { return false }
+      if at == 0 { is_needed_at_start = true }
+      true
+    })
+
+    if is_needed_at_start and slot >= parameter_count { fail :may_be_unset(name) }
+  }
+}
