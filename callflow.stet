@@ -1,3 +1,93 @@
 // Runs call scripts, and replaces them while callers are paused inside.
 
 pub module
+
+import idmap { Id, IdMap }
+import ./engine/arithmetic
+import ./engine/library { Library }
+import ./engine/machine { Stack }
+import ./engine/refusal
+import ./script { Number, Script }
+
+pub type Refusal = refusal.Refusal
+pub type Flaw = refusal.Flaw
+pub type Fault = arithmetic.Fault
+pub type Limit = Size where it >= 1
+
+pub data Limits {
+  // How many frames a call may have. One more is the fault :too_deep.
+  max_frames: Limit = 1_000,
+
+  // How many loop turns and invocations `run` makes before it returns :busy.
+  steps_per_run: Limit = 100_000,
+}
+
+// Names one call of one Runtime. No later call gets the same id.
+pub data CallId { number: u64 }
+
+pub type Event =
+  | busy  // The call has used up its steps for now. Run it again to continue.
+  | finished(Number)
+  | faulted(Fault, Text)  // The call has ended, at a fault in the script with this name.
+
+// A request that was refused, and changed nothing.
+pub type CallError = unknown_script(Text) | wrong_argument_count(Text) | unknown_call
+
+CallError is Shown {
+  fn text(self) -> Text {
+    match self {
+      :unknown_script(name) => "no script is named {name}"
+      :wrong_argument_count(name) => "the script {name} takes another number of arguments"
+      :unknown_call => "that call isn't in progress"
+    }
+  }
+}
+
+type Call { stack: Stack }
+
+// A copy would issue every call's actions a second time, so there can't be one.
+pub unique type Runtime { limits: Limits, library: Library, calls: IdMap<Call> }
+
+pub fn Runtime.new(scripts: [Script], limits: Limits = Limits {}) -> Runtime fails Refusal {
+  var library = Library.new()
+  library.install(scripts)
+  Runtime { limits, library, calls: IdMap.new() }
+}
+
+// The number of calls in progress.
+pub fn Runtime.call_count(self) -> Size { @calls.size() }
+
+// Begins a call, which does nothing until it's run.
+pub fn Runtime.start(edit self, script: Str, arguments: [Number] = []) -> CallId fails CallError {
+  code = @library.find(script) else fail :unknown_script(script)
+  if arguments.size != @library.code(code).source.parameters.size {
+    fail :wrong_argument_count(script)
+  }
+
+  CallId { number: @calls.add(Call { stack: Stack.new(@library, code, arguments) }).number() }
+}
+
+// Runs a call until its next event. A call that finishes or faults is removed.
+pub fn Runtime.run(edit self, id: CallId) -> Event fails CallError {
+  edit call = @calls.get(id.key()) else fail :unknown_call
+  event = call.advance(@library, @limits)
+  if event is :finished(_) | :faulted(_, _) { _ = @hang_up(id) }
+  event
+}
+
+// Ends a call wherever it is. Returns false if it had already ended.
+pub fn Runtime.hang_up(edit self, id: CallId) -> Bool { @calls.remove(id.key()) is not none }
+
+fn CallId.key(self) -> Id<Call> { Id.from_number(@number) }
+
+fn Call.advance(edit self, library: Library, limits: Limits) -> Event {
+  var steps_left: Size = limits.steps_per_run
+  stop = @stack.run(library, edit steps_left, limits.max_frames) catch fault {
+    return :faulted(fault, library.code(@stack.top().code).source.name)
+  }
+
+  match stop {
+    :out_of_steps => :busy
+    :finished(value) => :finished(value)
+  }
+}

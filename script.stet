@@ -21,6 +21,7 @@ pub type Step =
   | when(Condition, List<Step>, List<Step>)
   | repeat(List<Step>)
   | leave_loop
+  | invoke(Text, List<Expression>, Text?)
   | finish(Expression)
 
 pub data Script { name: Text, parameters: List<Text> = [], steps: List<Step> }
@@ -83,6 +84,11 @@ pub fn repeat_while(take condition: Condition, take steps: List<Step>) -> Step {
 
 // Leaves the innermost loop.
 pub fn leave_loop() -> Step { :leave_loop }
+
+// Runs the newest version of another script, or of this one, and puts its result in `into`.
+pub fn invoke(script: Str, take arguments: List<Expression> = [], take into: Text? = none) -> Step {
+  :invoke(script, arguments, into)
+}
 
 // Ends the script with a result. A script that runs out of steps finishes with 0.
 pub fn finish(take value: Expression) -> Step { :finish(value) }

@@ -26,7 +26,10 @@ pub type Op =
   | jump_unless_less(Slot, Slot, Position)
   | jump_if_equal(Slot, Slot, Position)
   | jump_unless_equal(Slot, Slot, Position)
+  | invoke(u32)  // An index into `invocations`.
   | finish(Slot)
+
+pub data Invocation { script: Text, arguments: List<Slot>, into: Slot? }
 
 pub data Bytecode {
   listing: List<Op> = [],
@@ -35,6 +38,7 @@ pub data Bytecode {
   // parameters come first.
   template: List<Cell> = [],
   variables: Map<Text, Slot> = Map(),
+  invocations: List<Invocation> = [],
 }
 
 // Returns the same instruction with its target, if it has one, looked up in a table.
@@ -68,6 +72,7 @@ pub fn Bytecode.reads(self, op: Op) -> List<Slot> {
     :divide(_, a, b) | :remainder(_, a, b) => [a, b]
     :jump_if_less(a, b, _) | :jump_unless_less(a, b, _) => [a, b]
     :jump_if_equal(a, b, _) | :jump_unless_equal(a, b, _) => [a, b]
+    :invoke(index) => @invocations[index].arguments
     :jump(_) | :repeat(_) => []
   }
 }
@@ -76,6 +81,7 @@ pub fn Bytecode.writes(self, op: Op) -> Slot? {
   match op {
     :assign(to, _) | :add(to, _, _) | :subtract(to, _, _) | :multiply(to, _, _) => to
     :divide(to, _, _) | :remainder(to, _, _) => to
+    :invoke(index) => @invocations[index].into
     else => none
   }
 }

@@ -1,7 +1,7 @@
 // Turns a script into bytecode.
 
 import ../script { Condition, Expression, Number, Script, Step }
-import ./bytecode { Bytecode, Cell, Op, Position, Slot, unset }
+import ./bytecode { Bytecode, Cell, Invocation, Op, Position, Slot, unset }
 import ./flow
 import ./refusal { Flaw, Refusal }
 
@@ -71,6 +71,12 @@ fn Compiler.add_steps(edit self, steps: [Step], loop_exit: Label?) {
         @place(end)
       }
       :leave_loop => @emit(:jump(loop_exit else fail Flaw.no_loop_to_leave))
+      :invoke(script, values, result) => {
+        arguments = @compute_all(values)
+        into = result.map(name => @variable(name))
+        @emit(:invoke(u32(@code.invocations.size)))
+        @code.invocations.push(Invocation { script, arguments, into })
+      }
       :finish(value) => @emit(:finish(@compute(value, 0)))
     }
   }
@@ -113,6 +119,10 @@ fn Compiler.compute(edit self, value: Expression, in_use: Size) -> Slot {
       to
     }
   }
+}
+
+fn Compiler.compute_all(edit self, values: [Expression]) -> List<Slot> {
+  List.filled_by(values.size, index => @compute(values[index], index))
 }
 
 fn Compiler.compute_into(edit self, to: Slot, value: Expression, in_use: Size) {

@@ -1,16 +1,26 @@
 // Why a script can't be installed.
 
-pub type Flaw = parameter_twice(Text) | no_loop_to_leave | nested_too_deeply | may_be_unset(Text)
+pub type Flaw =
+  | given_twice
+  | parameter_twice(Text)
+  | no_loop_to_leave
+  | nested_too_deeply
+  | may_be_unset(Text)
+  | unknown_script(Text)
+  | wrong_argument_count(Text)
 
 pub data Refusal { script: Text, flaw: Flaw }
 
 Refusal is Shown {
   fn text(self) -> Text {
     reason = match @flaw {
+      :given_twice => "is given twice"
       :parameter_twice(name) => "has two parameters named {name}"
       :no_loop_to_leave => "leaves a loop that it isn't in"
       :nested_too_deeply => "nests its steps or expressions over 2,000 deep"
       :may_be_unset(name) => "may read {name} before it has a value"
+      :unknown_script(name) => "invokes {name}, which isn't installed"
+      :wrong_argument_count(name) => "invokes {name} with the wrong number of arguments"
     }
 
     "the script {@script} {reason}"

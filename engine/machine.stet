@@ -1,0 +1,121 @@
+// The interpreter.
+
+import ../script { Number }
+import ./arithmetic { Fault, add, divide, multiply, remainder, subtract }
+import ./bytecode { Cell, Position, Slot }
+import ./library { CodeId, Library }
+
+pub data Frame {
+  code: CodeId,
+
+  // Where the frame's cells begin in its stack.
+  base: Size,
+
+  // The next instruction to run.
+  next: Position = 0,
+
+  // The variable that will get the result that the frame is waiting for.
+  awaited: Slot? = none,
+}
+
+// One call's frames, outermost first.
+pub data Stack { frames: List<Frame>, cells: List<Cell> }
+
+pub type Stop = out_of_steps | finished(Number)
+
+pub fn Stack.new(library: Library, code: CodeId, arguments: [Number]) -> Stack {
+  var cells = copy library.code(code).bytecode.template
+  for slot, argument in arguments { cells[slot] = argument }
+  Stack { frames: [Frame { code, base: 0 }], cells }
+}
+
+pub fn Stack.top(self) -> edit Frame { @frames[@frames.size - 1] }
+
+// Gives the top frame the result that it's waiting for.
+pub inline fn Stack.deliver(edit self, value: Number) {
+  edit frame = @frames[@frames.size - 1]
+  if frame.awaited.take() is some(slot) { @cells[frame.base + slot] = value }
+}
+
+// Pops the top frame and hands its result to the one below. Returns false if there is none.
+pub inline fn Stack.finish_frame(edit self, value: Number) -> Bool {
+  frame = @frames.pop() else panic("a running call has a frame")
+  @cells.truncate(frame.base)
+  if @frames.is_empty() { return false }
+  @deliver(value)
+  true
+}
+
+// Runs until the runtime is needed. Each turn of a loop and each invocation takes one step, since
+// a script can't run for long without one of those. After a fault, the top frame is the one at
+// fault.
+pub fn Stack.run(edit self, library: Library, edit steps_left: Size, max_frames: Size) -> Stop
+    fails Fault {
+  loop {
+    edit frame = @frames[@frames.size - 1]
+    code = library.code(frame.code)
+    ops = code.bytecode.listing[..]
+    base = frame.base
+    edit cells = @cells[base..]
+    var next = Int(frame.next)
+    loop {
+      at = next
+      next += 1
+      match ops[at] {
+        :assign(to, a) => cells[to] = cells[a]
+        :add(to, a, b) => cells[to] = add(cells[a], cells[b])
+        :subtract(to, a, b) => cells[to] = subtract(cells[a], cells[b])
+        :multiply(to, a, b) => cells[to] = multiply(cells[a], cells[b])
+        :divide(to, a, b) => cells[to] = divide(cells[a], cells[b])
+        :remainder(to, a, b) => cells[to] = remainder(cells[a], cells[b])
+        :jump(to) => next = to
+        :jump_if_less(a, b, to) => if cells[a] < cells[b] { next = to }
+        :jump_unless_less(a, b, to) => if cells[a] >= cells[b] { next = to }
+        :jump_if_equal(a, b, to) => if cells[a] == cells[b] { next = to }
+        :jump_unless_equal(a, b, to) => if cells[a] != cells[b] { next = to }
+        :repeat(to) => {
+          if steps_left == 0 {
+            frame.next = u32(at)
+            return :out_of_steps
+          }
+
+          steps_left -= 1
+          next = to
+        }
+        :invoke(index) => {
+          if steps_left == 0 {
+            frame.next = u32(at)
+            return :out_of_steps
+          }
+
+          steps_left -= 1
+          invocation = code.bytecode.invocations[index]
+          frame.next = u32(next)
+          frame.awaited = invocation.into
+          if @frames.size >= max_frames { fail :too_deep }
+          @enter(library, library.current_of(code.callees[index]), base, invocation.arguments)
+          break
+        }
+        :finish(a) => {
+          value = cells[a]
+          if not @finish_frame(value) { return :finished(value) }
+          break
+        }
+      }
+    }
+  }
+}
+
+// Pushes a frame, whose arguments are slots of the frame that begins at `caller_base`.
+inline fn Stack.enter(
+  edit self,
+  library: Library,
+  code: CodeId,
+  caller_base: Size,
+  arguments: [Slot],
+) {
+  base = @cells.size
+  @cells.extend(library.code(code).bytecode.template)
+  for slot, argument in arguments { @cells[base + slot] = @cells[caller_base + argument] }
+  @frames.push(Frame { code, base })
+}
