@@ -4,10 +4,11 @@ pub module
 
 import idmap { Id, IdMap }
 import ./engine/arithmetic
+import ./engine/history { History }
 import ./engine/library { Library }
 import ./engine/machine { Stack }
 import ./engine/refusal
-import ./script { Number, Script }
+import ./script { Number, Prompt, Script }
 
 pub type Refusal = refusal.Refusal
 pub type Flaw = refusal.Flaw
@@ -25,13 +26,30 @@ pub data Limits {
 // Names one call of one Runtime. No later call gets the same id.
 pub data CallId { number: u64 }
 
+// Names one action of one call, and is good for one answer.
+pub data Ticket { call: CallId, number: Size }
+
+// Something that a script wants its host to do, such as to play a greeting.
+pub type Action { pub ticket: Ticket, pub numbers: List<Number>, prompt: Frozen<Prompt> }
+
+Action is Equal
+
+pub fn Action.name(self) -> Str { @prompt.name }
+pub fn Action.text(self) -> Str { @prompt.text }
+
 pub type Event =
-  | busy  // The call has used up its steps for now. Run it again to continue.
+  | action(Action)  // Carry it out, answer it, and then run the call again.
+  | busy            // The call has used up its steps for now. Run it again to continue.
   | finished(Number)
   | faulted(Fault, Text)  // The call has ended, at a fault in the script with this name.
 
 // A request that was refused, and changed nothing.
-pub type CallError = unknown_script(Text) | wrong_argument_count(Text) | unknown_call
+pub type CallError =
+  | unknown_script(Text)
+  | wrong_argument_count(Text)
+  | unknown_call
+  | awaiting_answer
+  | stale_ticket
 
 CallError is Shown {
   fn text(self) -> Text {
@@ -39,11 +57,13 @@ CallError is Shown {
       :unknown_script(name) => "no script is named {name}"
       :wrong_argument_count(name) => "the script {name} takes another number of arguments"
       :unknown_call => "that call isn't in progress"
+      :awaiting_answer => "that call can't run until its action is answered"
+      :stale_ticket => "that action isn't the one that its call is waiting on"
     }
   }
 }
 
-type Call { stack: Stack }
+type Call { stack: Stack, history: History = History.new() }
 
 // A copy would issue every call's actions a second time, so there can't be one.
 pub unique type Runtime { limits: Limits, library: Library, calls: IdMap<Call> }
@@ -70,9 +90,17 @@ pub fn Runtime.start(edit self, script: Str, arguments: [Number] = []) -> CallId
 // Runs a call until its next event. A call that finishes or faults is removed.
 pub fn Runtime.run(edit self, id: CallId) -> Event fails CallError {
   edit call = @calls.get(id.key()) else fail :unknown_call
-  event = call.advance(@library, @limits)
+  if call.history.is_waiting { fail :awaiting_answer }
+  event = call.advance(id, @library, @limits)
   if event is :finished(_) | :faulted(_, _) { _ = @hang_up(id) }
   event
+}
+
+// Gives an action its answer, after which its call can run again.
+pub fn Runtime.answer(edit self, ticket: Ticket, value: Number = 0) fails CallError {
+  edit call = @calls.get(ticket.call.key()) else fail :unknown_call
+  if not call.history.answer(ticket.number) { fail :stale_ticket }
+  call.stack.deliver(value)
 }
 
 // Ends a call wherever it is. Returns false if it had already ended.
@@ -80,13 +108,20 @@ pub fn Runtime.hang_up(edit self, id: CallId) -> Bool { @calls.remove(id.key()) 
 
 fn CallId.key(self) -> Id<Call> { Id.from_number(@number) }
 
-fn Call.advance(edit self, library: Library, limits: Limits) -> Event {
+fn Call.advance(edit self, id: CallId, library: Library, limits: Limits) -> Event {
   var steps_left: Size = limits.steps_per_run
   stop = @stack.run(library, edit steps_left, limits.max_frames) catch fault {
     return :faulted(fault, library.code(@stack.top().code).source.name)
   }
 
   match stop {
+    :acting(index) => {
+      frame = @stack.top()
+      request = library.code(frame.code).bytecode.requests[index]
+      numbers = request.arguments.map(slot => Number(@stack.cells[frame.base + slot]))
+      ticket = Ticket { call: id, number: @history.issue() }
+      :action(Action { ticket, numbers, prompt: request.prompt })
+    }
     :out_of_steps => :busy
     :finished(value) => :finished(value)
   }

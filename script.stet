@@ -16,11 +16,15 @@ pub type Condition =
   | opposite(Condition)
   | both(Condition, Condition)
 
+// The part of an action that's the same each time that it's issued.
+pub data Prompt { name: Text, text: Text }
+
 pub type Step =
   | set(Text, Expression)
   | when(Condition, List<Step>, List<Step>)
   | repeat(List<Step>)
   | leave_loop
+  | act(Prompt, List<Expression>, Text?)
   | invoke(Text, List<Expression>, Text?)
   | finish(Expression)
 
@@ -84,6 +88,16 @@ pub fn repeat_while(take condition: Condition, take steps: List<Step>) -> Step {
 
 // Leaves the innermost loop.
 pub fn leave_loop() -> Step { :leave_loop }
+
+// Asks the host to do something, and pauses until it answers. The answer goes in `into`.
+pub fn act(
+  name: Str,
+  text: Str = "",
+  take numbers: List<Expression> = [],
+  take into: Text? = none,
+) -> Step {
+  :act(Prompt { name, text }, numbers, into)
+}
 
 // Runs the newest version of another script, or of this one, and puts its result in `into`.
 pub fn invoke(script: Str, take arguments: List<Expression> = [], take into: Text? = none) -> Step {

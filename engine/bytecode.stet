@@ -1,5 +1,7 @@
 // The compiled form of a script: instructions for a register machine, and the layout of its frame.
 
+import ../script { Prompt }
+
 // What a slot holds until it's first written. It's just outside Number's range, so an upgrade can
 // tell which variables have values without any instruction having to keep track.
 pub const unset = -1_000_000_000_000_000_000
@@ -26,9 +28,11 @@ pub type Op =
   | jump_unless_less(Slot, Slot, Position)
   | jump_if_equal(Slot, Slot, Position)
   | jump_unless_equal(Slot, Slot, Position)
+  | act(u32)     // An index into `requests`.
   | invoke(u32)  // An index into `invocations`.
   | finish(Slot)
 
+pub data Request { prompt: Frozen<Prompt>, arguments: List<Slot>, into: Slot? }
 pub data Invocation { script: Text, arguments: List<Slot>, into: Slot? }
 
 pub data Bytecode {
@@ -38,6 +42,7 @@ pub data Bytecode {
   // parameters come first.
   template: List<Cell> = [],
   variables: Map<Text, Slot> = Map(),
+  requests: List<Request> = [],
   invocations: List<Invocation> = [],
 }
 
@@ -72,6 +77,7 @@ pub fn Bytecode.reads(self, op: Op) -> List<Slot> {
     :divide(_, a, b) | :remainder(_, a, b) => [a, b]
     :jump_if_less(a, b, _) | :jump_unless_less(a, b, _) => [a, b]
     :jump_if_equal(a, b, _) | :jump_unless_equal(a, b, _) => [a, b]
+    :act(index) => @requests[index].arguments
     :invoke(index) => @invocations[index].arguments
     :jump(_) | :repeat(_) => []
   }
@@ -81,6 +87,7 @@ pub fn Bytecode.writes(self, op: Op) -> Slot? {
   match op {
     :assign(to, _) | :add(to, _, _) | :subtract(to, _, _) | :multiply(to, _, _) => to
     :divide(to, _, _) | :remainder(to, _, _) => to
+    :act(index) => @requests[index].into
     :invoke(index) => @invocations[index].into
     else => none
   }

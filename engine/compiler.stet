@@ -1,7 +1,7 @@
 // Turns a script into bytecode.
 
 import ../script { Condition, Expression, Number, Script, Step }
-import ./bytecode { Bytecode, Cell, Invocation, Op, Position, Slot, unset }
+import ./bytecode { Bytecode, Cell, Invocation, Op, Position, Request, Slot, unset }
 import ./flow
 import ./refusal { Flaw, Refusal }
 
@@ -71,6 +71,12 @@ fn Compiler.add_steps(edit self, steps: [Step], loop_exit: Label?) {
         @place(end)
       }
       :leave_loop => @emit(:jump(loop_exit else fail Flaw.no_loop_to_leave))
+      :act(prompt, values, result) => {
+        arguments = @compute_all(values)
+        into = result.map(name => @variable(name))
+        @emit(:act(u32(@code.requests.size)))
+        @code.requests.push(Request { prompt: Frozen.of(prompt), arguments, into })
+      }
       :invoke(script, values, result) => {
         arguments = @compute_all(values)
         into = result.map(name => @variable(name))

@@ -21,7 +21,10 @@ pub data Frame {
 // One call's frames, outermost first.
 pub data Stack { frames: List<Frame>, cells: List<Cell> }
 
-pub type Stop = out_of_steps | finished(Number)
+pub type Stop =
+  | acting(u32)  // An index into the requests of the top frame's code.
+  | out_of_steps
+  | finished(Number)
 
 pub fn Stack.new(library: Library, code: CodeId, arguments: [Number]) -> Stack {
   var cells = copy library.code(code).bytecode.template
@@ -81,6 +84,11 @@ pub fn Stack.run(edit self, library: Library, edit steps_left: Size, max_frames:
 
           steps_left -= 1
           next = to
+        }
+        :act(index) => {
+          frame.next = u32(next)
+          frame.awaited = code.bytecode.requests[index].into
+          return :acting(index)
         }
         :invoke(index) => {
           if steps_left == 0 {
