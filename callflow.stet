@@ -43,6 +43,15 @@ pub type Event =
   | finished(Number)
   | faulted(Fault, Text)  // The call has ended, at a fault in the script with this name.
 
+// One version of a script. Each script's versions are numbered from 1.
+pub data Version { script: Text, version: Int, is_old: Bool }
+
+// A frame that's still on old code.
+pub data Straggler { call: CallId, script: Text, version: Int }
+
+// What an upgrade did. `changed` names the scripts that were added or replaced.
+pub data Report { changed: List<Text>, stragglers: List<Straggler> }
+
 // A request that was refused, and changed nothing.
 pub type CallError =
   | unknown_script(Text)
@@ -70,7 +79,7 @@ pub unique type Runtime { limits: Limits, library: Library, calls: IdMap<Call> }
 
 pub fn Runtime.new(scripts: [Script], limits: Limits = Limits {}) -> Runtime fails Refusal {
   var library = Library.new()
-  library.install(scripts)
+  _ = library.install(scripts)
   Runtime { limits, library, calls: IdMap.new() }
 }
 
@@ -91,7 +100,7 @@ pub fn Runtime.start(edit self, script: Str, arguments: [Number] = []) -> CallId
 pub fn Runtime.run(edit self, id: CallId) -> Event fails CallError {
   edit call = @calls.get(id.key()) else fail :unknown_call
   if call.history.is_waiting { fail :awaiting_answer }
-  event = call.advance(id, @library, @limits)
+  event = call.advance(id, edit @library, @limits)
   if event is :finished(_) | :faulted(_, _) { _ = @hang_up(id) }
   event
 }
@@ -104,25 +113,74 @@ pub fn Runtime.answer(edit self, ticket: Ticket, value: Number = 0) fails CallEr
 }
 
 // Ends a call wherever it is. Returns false if it had already ended.
-pub fn Runtime.hang_up(edit self, id: CallId) -> Bool { @calls.remove(id.key()) is not none }
+pub fn Runtime.hang_up(edit self, id: CallId) -> Bool {
+  call = @calls.remove(id.key()) else return false
+  for frame in call.stack.frames { @library.release(frame.code) }
+  true
+}
+
+// Adds scripts and replaces those of the same names, all at once. A script that hasn't changed is
+// left as it is.
+pub fn Runtime.upgrade(edit self, scripts: [Script]) -> Report fails Refusal {
+  changed = @library.install(scripts)
+  var frame_counts = List<Size>.filled(@library.codes.size, 0)
+  for call in @calls.values {
+    for frame in call.stack.frames { frame_counts[frame.code] += 1 }
+  }
+
+  @library.keep_occupied(frame_counts)
+  Report { changed, stragglers: @stragglers() }
+}
+
+// Lists every frame that's on old code. A call's frames are together, outermost first.
+pub fn Runtime.stragglers(self) -> List<Straggler> {
+  var found = List<Straggler>()
+  for position, call in @calls.values {
+    id = CallId { number: @calls.id_at(position).number() }
+    for frame in call.stack.frames {
+      code = @library.code(frame.code)
+      if not code.is_old { continue }
+      found.push(Straggler { call: id, script: code.source.name, version: code.version })
+    }
+  }
+
+  found
+}
+
+// Lists the code that's in memory, by name and then by version.
+pub fn Runtime.loaded_versions(self) -> List<Version> {
+  var found = List<Version>()
+  for entry in @library.codes {
+    code = entry else continue
+    found.push(Version { script: code.source.name, version: code.version, is_old: code.is_old })
+  }
+
+  found.sorted_by(each => (each.script[..], each.version))
+}
 
 fn CallId.key(self) -> Id<Call> { Id.from_number(@number) }
 
-fn Call.advance(edit self, id: CallId, library: Library, limits: Limits) -> Event {
+fn Call.advance(edit self, id: CallId, edit library: Library, limits: Limits) -> Event {
   var steps_left: Size = limits.steps_per_run
-  stop = @stack.run(library, edit steps_left, limits.max_frames) catch fault {
-    return :faulted(fault, library.code(@stack.top().code).source.name)
-  }
-
-  match stop {
-    :acting(index) => {
-      frame = @stack.top()
-      request = library.code(frame.code).bytecode.requests[index]
-      numbers = request.arguments.map(slot => Number(@stack.cells[frame.base + slot]))
-      ticket = Ticket { call: id, number: @history.issue() }
-      :action(Action { ticket, numbers, prompt: request.prompt })
+  loop {
+    stop = @stack.run(library, edit steps_left, limits.max_frames) catch fault {
+      return :faulted(fault, library.code(@stack.top().code).source.name)
     }
-    :out_of_steps => :busy
-    :finished(value) => :finished(value)
+
+    match stop {
+      :acting(index) => {
+        frame = @stack.top()
+        request = library.code(frame.code).bytecode.requests[index]
+        numbers = request.arguments.map(slot => Number(@stack.cells[frame.base + slot]))
+        ticket = Ticket { call: id, number: @history.issue() }
+        return :action(Action { ticket, numbers, prompt: request.prompt })
+      }
+      :leaving_old_code(value) => {
+        library.release(@stack.top().code)
+        if not @stack.finish_frame(value) { return :finished(value) }
+      }
+      :out_of_steps => return :busy
+      :finished(value) => return :finished(value)
+    }
   }
 }

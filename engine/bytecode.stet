@@ -31,6 +31,7 @@ pub type Op =
   | act(u32)     // An index into `requests`.
   | invoke(u32)  // An index into `invocations`.
   | finish(Slot)
+  | finish_old(Slot)  // Takes the place of `finish` in old code.
 
 pub data Request { prompt: Frozen<Prompt>, arguments: List<Slot>, into: Slot? }
 pub data Invocation { script: Text, arguments: List<Slot>, into: Slot? }
@@ -68,11 +69,13 @@ pub fn Op.target(self) -> Position? {
   }
 }
 
-pub fn Op.falls_through(self) -> Bool { self is not (:jump(_) | :repeat(_) | :finish(_)) }
+pub fn Op.falls_through(self) -> Bool {
+  self is not (:jump(_) | :repeat(_) | :finish(_) | :finish_old(_))
+}
 
 pub fn Bytecode.reads(self, op: Op) -> List<Slot> {
   match op {
-    :assign(_, a) | :finish(a) => [a]
+    :assign(_, a) | :finish(a) | :finish_old(a) => [a]
     :add(_, a, b) | :subtract(_, a, b) | :multiply(_, a, b) => [a, b]
     :divide(_, a, b) | :remainder(_, a, b) => [a, b]
     :jump_if_less(a, b, _) | :jump_unless_less(a, b, _) => [a, b]

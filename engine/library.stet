@@ -1,66 +1,156 @@
-// Holds the code of every installed script.
+// Holds the current version of every script, and each old version that a frame is still in.
 
 import ../script { Script }
-import ./bytecode { Bytecode }
+import ./bytecode { Bytecode, Op }
 import ./compiler { compile }
 import ./refusal { Refusal }
 
 // Stands for a script's name, whichever version is current.
 pub type ScriptId = u32
 
-// Stands for one version of a script.
+// Stands for one version of a script. It's reused once that version is freed.
 pub type CodeId = u32
 
 pub data Code {
   source: Script,
+  version: Int,
   bytecode: Bytecode,
 
+  // What the interpreter runs. Only old code has instructions that serve upgrades.
+  ops: List<Op>,
+
   // The script that each of the bytecode's invocations enters.
-  callees: List<ScriptId>,
+  callees: List<ScriptId> = [],
+  is_old: Bool = false,
+
+  // How many frames are in old code. Nothing enters it, so this only falls. Current code's frames
+  // aren't counted, since every invocation would pay for that.
+  frames: Size = 0,
 }
 
 pub type Library {
-  codes: List<Code> = [],
+  pub readonly codes: List<Code?> = [],
+  vacant: List<CodeId> = [],
 
   // A script's id is its position here, so nothing is ever removed.
   current: Map<Text, CodeId> = Map(),
 }
 
 pub fn Library.new() -> Library { Library {} }
-pub fn Library.code(self, id: CodeId) -> read Code { @codes[id] }
+
+pub fn Library.code(self, id: CodeId) -> edit Code {
+  @codes[id] else panic("code isn't freed while it's current or a frame is in it")
+}
+
 pub fn Library.find(self, name: Str) -> CodeId? { try @current.get(name) }
 pub fn Library.current_of(self, script: ScriptId) -> CodeId { @current.value_at(script) }
 
-// Installs all of the scripts, or none of them.
-pub fn Library.install(edit self, scripts: [Script]) fails Refusal {
-  var staged = Map<Text, Code>()
-  for source in scripts {
-    if staged.has(source.name) { fail Refusal { script: source.name, flaw: :given_twice } }
-    staged[source.name] = Code { source, bytecode: compile(source), callees: [] }
-  }
-
+// Makes all of the scripts current, or none of them, and returns the names of those that were new
+// or had changed. Call `keep_occupied` next, to count the frames in the code that they replace.
+pub fn Library.install(edit self, scripts: [Script]) -> List<Text> fails Refusal {
+  staged = @stage(scripts)
   for _, code in staged { @check_invocations(code, staged) }
 
-  first = @codes.size
+  names = staged.keys()
   for (name, code) in staged.into_list() {
-    @current[name] = u32(@codes.size)
-    @codes.push(code)
+    if @find(name) is some(replaced) { @code(replaced).retire() }
+    id = @store(code)
+    @current[name] = id
   }
 
-  for edit code in @codes[first..] {
-    code.callees = code.bytecode.invocations.map(invocation => {
-      u32(@current.position(invocation.script) else panic("every invocation was checked"))
-    })
+  for name in names { @link(@current[name]) }
+  names
+}
+
+// Takes the number of frames in each code, and frees the old code that has none.
+pub fn Library.keep_occupied(edit self, frame_counts: [Size]) {
+  require frame_counts.size == @codes.size
+
+  for id, count in frame_counts {
+    edit code = @codes[id] else continue
+    if not code.is_old { continue }
+    code.frames = count
+    if count == 0 { @free(u32(id)) }
   }
+}
+
+// Records that a frame has left some code, and frees the code if it's old and that was its last.
+pub fn Library.release(edit self, id: CodeId) {
+  edit code = @code(id)
+  if not code.is_old { return }
+  code.frames -= 1
+  if code.frames == 0 { @free(id) }
+}
+
+// Compiles the scripts that differ from their current versions.
+fn Library.stage(self, scripts: [Script]) -> Map<Text, Code> fails Refusal {
+  var staged = Map<Text, Code>(), seen = Set<Str>()
+  for source in scripts {
+    script = source.name
+    if seen.has(script) { fail Refusal { script, flaw: :given_twice } }
+    seen.add(script)
+
+    var version = 1
+    if @find(script) is some(id) {
+      installed = @code(id)
+      if installed.source == source { continue }
+
+      // Old code goes on invoking the script, with arguments for the parameters that it knew.
+      if installed.source.parameters != source.parameters {
+        fail Refusal { script, flaw: :parameters_changed }
+      }
+
+      version = installed.version + 1
+    }
+
+    bytecode = compile(source)
+    staged[script] = Code { source, version, ops: bytecode.listing, bytecode }
+  }
+
+  staged
 }
 
 fn Library.check_invocations(self, code: Code, staged: Map<Text, Code>) fails Refusal {
   script = code.source.name
   for invocation in code.bytecode.invocations {
     name = invocation.script
-    callee = staged.get(name) else fail Refusal { script, flaw: :unknown_script(name) }
+    callee = @newest(name, staged) else fail Refusal { script, flaw: :unknown_script(name) }
     if invocation.arguments.size != callee.source.parameters.size {
       fail Refusal { script, flaw: :wrong_argument_count(name) }
     }
   }
+}
+
+// The code that a name will stand for once the staged scripts are installed.
+fn Library.newest(self, name: Str, staged: Map<Text, Code>) -> read Code? {
+  if staged.get(name) is some(code) { code } else { @code(try @find(name)) }
+}
+
+fn Library.link(edit self, id: CodeId) {
+  callees = @code(id).bytecode.invocations.map(invocation => {
+    u32(@current.position(invocation.script) else panic("every invocation was checked"))
+  })
+
+  @code(id).callees = callees
+}
+
+fn Library.store(edit self, take code: Code) -> CodeId {
+  id = @vacant.pop() else {
+    @codes.push(none)
+    u32(@codes.size - 1)
+  }
+
+  @codes[id] = code
+  id
+}
+
+fn Library.free(edit self, id: CodeId) {
+  @codes[id] = none
+  @vacant.push(id)
+}
+
+// Swaps in instructions that tell the runtime when a frame leaves.
+fn Code.retire(edit self) {
+  @is_old = true
+  @ops = @bytecode.listing.map(op => if op is :finish(slot) { :finish_old(slot) } else { op })
 }

@@ -24,6 +24,7 @@ pub data Stack { frames: List<Frame>, cells: List<Cell> }
 pub type Stop =
   | acting(u32)  // An index into the requests of the top frame's code.
   | out_of_steps
+  | leaving_old_code(Number)  // The top frame has this result, and hasn't been popped.
   | finished(Number)
 
 pub fn Stack.new(library: Library, code: CodeId, arguments: [Number]) -> Stack {
@@ -57,7 +58,7 @@ pub fn Stack.run(edit self, library: Library, edit steps_left: Size, max_frames:
   loop {
     edit frame = @frames[@frames.size - 1]
     code = library.code(frame.code)
-    ops = code.bytecode.listing[..]
+    ops = code.ops[..]
     base = frame.base
     edit cells = @cells[base..]
     var next = Int(frame.next)
@@ -109,6 +110,7 @@ pub fn Stack.run(edit self, library: Library, edit steps_left: Size, max_frames:
           if not @finish_frame(value) { return :finished(value) }
           break
         }
+        :finish_old(a) => return :leaving_old_code(cells[a])
       }
     }
   }

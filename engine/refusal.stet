@@ -2,6 +2,7 @@
 
 pub type Flaw =
   | given_twice
+  | parameters_changed
   | parameter_twice(Text)
   | no_loop_to_leave
   | nested_too_deeply
@@ -15,6 +16,7 @@ Refusal is Shown {
   fn text(self) -> Text {
     reason = match @flaw {
       :given_twice => "is given twice"
+      :parameters_changed => "has different parameters from its installed version"
       :parameter_twice(name) => "has two parameters named {name}"
       :no_loop_to_leave => "leaves a loop that it isn't in"
       :nested_too_deeply => "nests its steps or expressions over 2,000 deep"

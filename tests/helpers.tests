@@ -16,3 +16,7 @@ pub fn rest_of_call(edit runtime: Runtime, call: CallId) -> List<Text> {
 
   heard
 }
+
+pub fn loaded(runtime: Runtime) -> List<Text> {
+  runtime.loaded_versions().map(code => "{code.script} {code.version}")
+}
