@@ -124,9 +124,7 @@ pub fn Runtime.hang_up(edit self, id: CallId) -> Bool {
 pub fn Runtime.upgrade(edit self, scripts: [Script]) -> Report fails Refusal {
   changed = @library.install(scripts)
   var frame_counts = List<Size>.filled(@library.codes.size, 0)
-  for call in @calls.values {
-    for frame in call.stack.frames { frame_counts[frame.code] += 1 }
-  }
+  @calls.each((_, edit call) => call.stack.follow_install(@library, edit frame_counts))
 
   @library.keep_occupied(frame_counts)
   Report { changed, stragglers: @stragglers() }

@@ -27,6 +27,7 @@ pub type Step =
   | act(Prompt, List<Expression>, Text?)
   | invoke(Text, List<Expression>, Text?)
   | finish(Expression)
+  | checkpoint(Text)
 
 pub data Script { name: Text, parameters: List<Text> = [], steps: List<Step> }
 
@@ -106,3 +107,6 @@ pub fn invoke(script: Str, take arguments: List<Expression> = [], take into: Tex
 
 // Ends the script with a result. A script that runs out of steps finishes with 0.
 pub fn finish(take value: Expression) -> Step { :finish(value) }
+
+// Marks a place where a frame may move to another version that has a checkpoint of the same name.
+pub fn checkpoint(name: Str) -> Step { :checkpoint(name) }

@@ -32,9 +32,18 @@ pub type Op =
   | invoke(u32)  // An index into `invocations`.
   | finish(Slot)
   | finish_old(Slot)  // Takes the place of `finish` in old code.
+  | checkpoint(u32)   // A position in `checkpoints`. Current code leaves these out.
 
-pub data Request { prompt: Frozen<Prompt>, arguments: List<Slot>, into: Slot? }
-pub data Invocation { script: Text, arguments: List<Slot>, into: Slot? }
+// `after` is the position in the listing that follows the instruction.
+pub data Request { prompt: Frozen<Prompt>, arguments: List<Slot>, into: Slot?, after: Position }
+pub data Invocation { script: Text, arguments: List<Slot>, into: Slot?, after: Position }
+
+pub data Checkpoint {
+  position: Position,
+
+  // The variables that some path from here reads before it writes them.
+  needs: List<Slot> = [],
+}
 
 pub data Bytecode {
   listing: List<Op> = [],
@@ -45,6 +54,39 @@ pub data Bytecode {
   variables: Map<Text, Slot> = Map(),
   requests: List<Request> = [],
   invocations: List<Invocation> = [],
+  checkpoints: Map<Text, Checkpoint> = Map(),
+}
+
+// Instructions that are ready to run.
+pub data Executable {
+  ops: List<Op>,
+
+  // For each position in the listing, the index in `ops` at which to carry on from there.
+  starts: List<Position>,
+}
+
+// The form that current code runs in, which has no trace of checkpoints.
+pub fn Bytecode.as_current(self) -> Executable {
+  var ops = List<Op>(), starts = List<Position>()
+  for op in @listing {
+    starts.push(u32(ops.size))
+    if op is not :checkpoint(_) { ops.push(op) }
+  }
+
+  Executable { ops: ops.map(op => op.retargeted(starts)), starts }
+}
+
+// The form that old code runs in, which stops for the runtime at each checkpoint and on finishing.
+pub fn Bytecode.as_old(self) -> Executable {
+  Executable {
+    ops: @listing.map(op => if op is :finish(slot) { :finish_old(slot) } else { op }),
+    starts: List.filled_by(@listing.size, at => u32(at)),
+  }
+}
+
+// Returns the position in the listing of the instruction at an index in `ops`.
+pub fn Executable.position_of(self, index: Int) -> Position {
+  u32(@starts.partition_point(start => start <= index) - 1)
 }
 
 // Returns the same instruction with its target, if it has one, looked up in a table.
@@ -82,7 +124,7 @@ pub fn Bytecode.reads(self, op: Op) -> List<Slot> {
     :jump_if_equal(a, b, _) | :jump_unless_equal(a, b, _) => [a, b]
     :act(index) => @requests[index].arguments
     :invoke(index) => @invocations[index].arguments
-    :jump(_) | :repeat(_) => []
+    :jump(_) | :repeat(_) | :checkpoint(_) => []
   }
 }
 

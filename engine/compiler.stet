@@ -1,7 +1,7 @@
 // Turns a script into bytecode.
 
 import ../script { Condition, Expression, Number, Script, Step }
-import ./bytecode { Bytecode, Cell, Invocation, Op, Position, Request, Slot, unset }
+import ./bytecode { Bytecode, Cell, Checkpoint, Invocation, Op, Position, Request, Slot, unset }
 import ./flow
 import ./refusal { Flaw, Refusal }
 
@@ -43,7 +43,7 @@ fn Compiler.add_script(edit self, source: Script) {
   @add_steps(source.steps, none)
   @emit(:finish(@constant(0)))
   for edit op in @code.listing { op = op.retargeted(@labels) }
-  flow.trace_variables(@code, source.parameters.size)
+  flow.trace_variables(edit @code, source.parameters.size)
 }
 
 fn Compiler.add_steps(edit self, steps: [Step], loop_exit: Label?) {
@@ -75,15 +75,21 @@ fn Compiler.add_steps(edit self, steps: [Step], loop_exit: Label?) {
         arguments = @compute_all(values)
         into = result.map(name => @variable(name))
         @emit(:act(u32(@code.requests.size)))
-        @code.requests.push(Request { prompt: Frozen.of(prompt), arguments, into })
+        @code.requests.push(Request { prompt: Frozen.of(prompt), arguments, into, after: @here() })
       }
       :invoke(script, values, result) => {
         arguments = @compute_all(values)
         into = result.map(name => @variable(name))
         @emit(:invoke(u32(@code.invocations.size)))
-        @code.invocations.push(Invocation { script, arguments, into })
+        @code.invocations.push(Invocation { script, arguments, into, after: @here() })
       }
       :finish(value) => @emit(:finish(@compute(value, 0)))
+      :checkpoint(name) => {
+        if @code.checkpoints.has(name) { fail Flaw.checkpoint_twice(name) }
+        position = @here()
+        @emit(:checkpoint(u32(@code.checkpoints.size)))
+        @code.checkpoints[name] = Checkpoint { position }
+      }
     }
   }
 }
@@ -167,5 +173,6 @@ fn Compiler.new_label(edit self) -> Label {
   u32(@labels.size - 1)
 }
 
-fn Compiler.place(edit self, label: Label) { @labels[label] = u32(@code.listing.size) }
+fn Compiler.here(self) -> Position { u32(@code.listing.size) }
+fn Compiler.place(edit self, label: Label) { @labels[label] = @here() }
 fn Compiler.emit(edit self, op: Op) { @code.listing.push(op) }

@@ -1,4 +1,4 @@
-import ../script { finish, leave_loop, number, repeat, set, variable, when }
+import ../script { checkpoint, finish, leave_loop, number, repeat, set, variable, when }
 
 test "a countdown compiles to a test, a subtraction and two jumps" {
   n = variable("n")
@@ -14,6 +14,11 @@ test "a countdown compiles to a test, a subtraction and two jumps" {
 }
 
 test "a script with a flaw is refused" {
+  expect compile(Script {
+    name: "a",
+    steps: [checkpoint("c"), repeat([checkpoint("c")])],
+  }) fails Refusal { script: "a", flaw: :checkpoint_twice("c") }
+
   expect compile(Script { name: "a", parameters: ["x", "x"], steps: [] }) fails Refusal {
     script: "a",
     flaw: :parameter_twice("x"),
@@ -23,6 +28,24 @@ test "a script with a flaw is refused" {
     script: "a",
     flaw: :no_loop_to_leave,
   }
+}
+
+test "checkpoints add no instructions to current code" {
+  n = variable("n")
+  stop = when(n.equals(number(0)), [leave_loop()])
+  count = set("n", n.minus(number(1)))
+  plain = compile(Script { name: "a", parameters: ["n"], steps: [repeat([stop, count])] })
+  marked = compile(Script {
+    name: "a",
+    parameters: ["n"],
+    steps: [
+      checkpoint("a"),
+      repeat([checkpoint("b"), stop, count, checkpoint("c")]),
+      checkpoint("d"),
+    ],
+  })
+
+  expect marked.as_current().ops == plain.listing and marked.template == plain.template
 }
 
 fn nested(depth: Size) -> Script {

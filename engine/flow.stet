@@ -35,19 +35,24 @@ pub fn Graph.walk_back(edit self, ends: [Position], visit: fn(Position) -> Bool)
   }
 }
 
-// Follows each variable back from where it's read to where it's written. Only a parameter may be
-// followed all the way to the start, so a running script never reads an unset cell.
-pub fn trace_variables(code: Bytecode, parameter_count: Size) fails Flaw {
+// Follows each variable back from where it's read to where it's written, and adds it to the needs
+// of each checkpoint on the way. Only a parameter may be followed all the way to the start, so a
+// frame that begins there never reads an unset cell.
+pub fn trace_variables(edit code: Bytecode, parameter_count: Size) fails Flaw {
   var readers = List.filled(code.template.size, List<Position>())
   for at, op in code.listing {
     for slot in code.reads(op) { readers[slot].push(u32(at)) }
   }
 
   var graph = Graph.new(code.listing)
-  for name, slot in code.variables {
+  for name, slot in copy code.variables {
     var is_needed_at_start = readers[slot].has(0)
     graph.walk_back(readers[slot], at => {
       if code.writes(code.listing[at]) == slot { return false }
+      if code.listing[at] is :checkpoint(index) {
+        code.checkpoints.value_at(index).needs.push(slot)
+      }
+
       if at == 0 { is_needed_at_start = true }
       true
     })

@@ -1,5 +1,6 @@
 import ../script {
-  Script, Step, finish, leave_loop, number, repeat, repeat_while, set, variable, when,
+  Script, Step, act, checkpoint, finish, leave_loop, number, repeat, repeat_while, set, variable,
+  when,
 }
 import ./compiler { compile }
 import ./refusal { Refusal }
@@ -31,4 +32,24 @@ test "a variable that some path leaves unset can't be read" {
   )
 
   expect compile(with_parameter(steps)) fails Refusal { script: "a", flaw: :may_be_unset("x") }
+}
+
+fn needs(steps: List<Step>) -> List<Text> {
+  code = compile(with_parameter([set_x] + steps))
+  code.checkpoints["here"].needs.map(
+    slot => code.variables.filter((_, each) => each == slot).key_at(0)
+  )
+}
+
+const here = checkpoint("here")
+
+test "a checkpoint needs the variables that may be read before they're written again" {
+  expect needs([here]) == []
+  expect needs([here, read_x]) == ["x"]
+  expect needs([here, set_x, read_x]) == []
+  expect needs([here, act("ask", into: "x"), read_x]) == []
+  expect needs([here, act("ask", "", [variable("x")], into: "x")]) == ["x"]
+  expect needs([here, when(p_is_zero, [set_x]), read_x]) == ["p", "x"]
+  expect needs([repeat([act("say", "", [variable("x")]), here])]) == ["x"]
+  expect needs([when(p_is_zero, [here], [read_x])]) == []
 }

@@ -1,7 +1,7 @@
 // Holds the current version of every script, and each old version that a frame is still in.
 
 import ../script { Script }
-import ./bytecode { Bytecode, Op }
+import ./bytecode { Bytecode, Executable }
 import ./compiler { compile }
 import ./refusal { Refusal }
 
@@ -15,9 +15,7 @@ pub data Code {
   source: Script,
   version: Int,
   bytecode: Bytecode,
-
-  // What the interpreter runs. Only old code has instructions that serve upgrades.
-  ops: List<Op>,
+  executable: Executable,
 
   // The script that each of the bytecode's invocations enters.
   callees: List<ScriptId> = [],
@@ -104,7 +102,7 @@ fn Library.stage(self, scripts: [Script]) -> Map<Text, Code> fails Refusal {
     }
 
     bytecode = compile(source)
-    staged[script] = Code { source, version, ops: bytecode.listing, bytecode }
+    staged[script] = Code { source, version, executable: bytecode.as_current(), bytecode }
   }
 
   staged
@@ -149,8 +147,7 @@ fn Library.free(edit self, id: CodeId) {
   @vacant.push(id)
 }
 
-// Swaps in instructions that tell the runtime when a frame leaves.
 fn Code.retire(edit self) {
   @is_old = true
-  @ops = @bytecode.listing.map(op => if op is :finish(slot) { :finish_old(slot) } else { op })
+  @executable = @bytecode.as_old()
 }

@@ -11,8 +11,10 @@ pub data Frame {
   // Where the frame's cells begin in its stack.
   base: Size,
 
-  // The next instruction to run.
+  // Where the frame will carry on, as an index into its code's instructions and as a position in
+  // the listing. Only the second says which side of a checkpoint it's on.
   next: Position = 0,
+  position: Position = 0,
 
   // The variable that will get the result that the frame is waiting for.
   awaited: Slot? = none,
@@ -27,6 +29,12 @@ pub type Stop =
   | leaving_old_code(Number)  // The top frame has this result, and hasn't been popped.
   | finished(Number)
 
+inline fn Frame.pause(edit self, next: Int, position: Position, awaited: Slot?) {
+  @next = u32(next)
+  @position = position
+  @awaited = awaited
+}
+
 pub fn Stack.new(library: Library, code: CodeId, arguments: [Number]) -> Stack {
   var cells = copy library.code(code).bytecode.template
   for slot, argument in arguments { cells[slot] = argument }
@@ -34,6 +42,15 @@ pub fn Stack.new(library: Library, code: CodeId, arguments: [Number]) -> Stack {
 }
 
 pub fn Stack.top(self) -> edit Frame { @frames[@frames.size - 1] }
+
+// Code that has just become old has new instructions, so this finds each frame's place in them. It
+// also adds the frames to the count for their code.
+pub fn Stack.follow_install(edit self, library: Library, edit frame_counts: [Size]) {
+  for edit frame in @frames {
+    frame.next = library.code(frame.code).executable.starts[frame.position]
+    frame_counts[frame.code] += 1
+  }
+}
 
 // Gives the top frame the result that it's waiting for.
 pub inline fn Stack.deliver(edit self, value: Number) {
@@ -58,7 +75,7 @@ pub fn Stack.run(edit self, library: Library, edit steps_left: Size, max_frames:
   loop {
     edit frame = @frames[@frames.size - 1]
     code = library.code(frame.code)
-    ops = code.ops[..]
+    ops = code.executable.ops[..]
     base = frame.base
     edit cells = @cells[base..]
     var next = Int(frame.next)
@@ -79,7 +96,7 @@ pub fn Stack.run(edit self, library: Library, edit steps_left: Size, max_frames:
         :jump_unless_equal(a, b, to) => if cells[a] != cells[b] { next = to }
         :repeat(to) => {
           if steps_left == 0 {
-            frame.next = u32(at)
+            frame.pause(at, code.executable.position_of(at), none)
             return :out_of_steps
           }
 
@@ -87,20 +104,19 @@ pub fn Stack.run(edit self, library: Library, edit steps_left: Size, max_frames:
           next = to
         }
         :act(index) => {
-          frame.next = u32(next)
-          frame.awaited = code.bytecode.requests[index].into
+          request = code.bytecode.requests[index]
+          frame.pause(next, request.after, request.into)
           return :acting(index)
         }
         :invoke(index) => {
           if steps_left == 0 {
-            frame.next = u32(at)
+            frame.pause(at, code.executable.position_of(at), none)
             return :out_of_steps
           }
 
           steps_left -= 1
           invocation = code.bytecode.invocations[index]
-          frame.next = u32(next)
-          frame.awaited = invocation.into
+          frame.pause(next, invocation.after, invocation.into)
           if @frames.size >= max_frames { fail :too_deep }
           @enter(library, library.current_of(code.callees[index]), base, invocation.arguments)
           break
@@ -110,6 +126,7 @@ pub fn Stack.run(edit self, library: Library, edit steps_left: Size, max_frames:
           if not @finish_frame(value) { return :finished(value) }
           break
         }
+        :checkpoint(_) => {}
         :finish_old(a) => return :leaving_old_code(cells[a])
       }
     }

@@ -4,6 +4,7 @@ pub type Flaw =
   | given_twice
   | parameters_changed
   | parameter_twice(Text)
+  | checkpoint_twice(Text)
   | no_loop_to_leave
   | nested_too_deeply
   | may_be_unset(Text)
@@ -18,6 +19,7 @@ Refusal is Shown {
       :given_twice => "is given twice"
       :parameters_changed => "has different parameters from its installed version"
       :parameter_twice(name) => "has two parameters named {name}"
+      :checkpoint_twice(name) => "has two checkpoints named {name}"
       :no_loop_to_leave => "leaves a loop that it isn't in"
       :nested_too_deeply => "nests its steps or expressions over 2,000 deep"
       :may_be_unset(name) => "may read {name} before it has a value"

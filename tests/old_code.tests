@@ -1,5 +1,5 @@
 import callflow { Refusal, Runtime }
-import callflow/script { Script, act, finish, invoke, number, variable }
+import callflow/script { Script, act, checkpoint, finish, invoke, number, variable }
 import ./helpers { loaded, next_action, rest_of_call }
 
 const main = Script { name: "main", steps: [invoke("greet"), invoke("greet")] }
@@ -20,6 +20,16 @@ test "a frame finishes on old code, and the next invocation gets the new" {
   runtime.answer(hello.ticket)
   expect rest_of_call(edit runtime, call) == ["old menu", "new hello", "new menu"]
   expect runtime.stragglers().is_empty()
+}
+
+test "a frame that stays on old code keeps its place among the checkpoints" {
+  steps = [checkpoint("a"), act("one", "1"), checkpoint("b"), act("two", "2"), act("three", "3")]
+  var runtime = Runtime.new([Script { name: "main", steps }])
+  call = runtime.start("main")
+  one = next_action(edit runtime, call)
+  _ = runtime.upgrade([Script { name: "main", steps: [] }])
+  runtime.answer(one.ticket)
+  expect rest_of_call(edit runtime, call) == ["2", "3"]
 }
 
 test "old code that no frame is in is freed at once" {
