@@ -7,12 +7,15 @@ import ./engine/arithmetic
 import ./engine/history { History }
 import ./engine/library { Library }
 import ./engine/machine { Stack }
+import ./engine/migration { move_frames, obstacle_for }
+import ./engine/moves
 import ./engine/refusal
 import ./script { Number, Prompt, Script }
 
 pub type Refusal = refusal.Refusal
 pub type Flaw = refusal.Flaw
 pub type Fault = arithmetic.Fault
+pub type Obstacle = moves.Obstacle
 pub type Limit = Size where it >= 1
 
 pub data Limits {
@@ -47,10 +50,10 @@ pub type Event =
 pub data Version { script: Text, version: Int, is_old: Bool }
 
 // A frame that's still on old code.
-pub data Straggler { call: CallId, script: Text, version: Int }
+pub data Straggler { call: CallId, script: Text, version: Int, obstacle: Obstacle }
 
 // What an upgrade did. `changed` names the scripts that were added or replaced.
-pub data Report { changed: List<Text>, stragglers: List<Straggler> }
+pub data Report { changed: List<Text>, moved_frames: Size, stragglers: List<Straggler> }
 
 // A request that was refused, and changed nothing.
 pub type CallError =
@@ -72,7 +75,13 @@ CallError is Shown {
   }
 }
 
-type Call { stack: Stack, history: History = History.new() }
+type Call {
+  stack: Stack,
+  history: History = History.new(),
+
+  // False if none of the frames is on old code, which saves looking at them at each pause.
+  may_be_behind: Bool = false,
+}
 
 // A copy would issue every call's actions a second time, so there can't be one.
 pub unique type Runtime { limits: Limits, library: Library, calls: IdMap<Call> }
@@ -101,7 +110,11 @@ pub fn Runtime.run(edit self, id: CallId) -> Event fails CallError {
   edit call = @calls.get(id.key()) else fail :unknown_call
   if call.history.is_waiting { fail :awaiting_answer }
   event = call.advance(id, edit @library, @limits)
-  if event is :finished(_) | :faulted(_, _) { _ = @hang_up(id) }
+  match event {
+    :action(_) | :busy => _ = call.catch_up(edit @library)
+    :finished(_) | :faulted(_, _) => _ = @hang_up(id)
+  }
+
   event
 }
 
@@ -119,15 +132,21 @@ pub fn Runtime.hang_up(edit self, id: CallId) -> Bool {
   true
 }
 
-// Adds scripts and replaces those of the same names, all at once. A script that hasn't changed is
-// left as it is.
+// Adds scripts and replaces those of the same names, all at once, and moves every paused frame that
+// can move. The others try again at each checkpoint. A script that hasn't changed is left as it is.
 pub fn Runtime.upgrade(edit self, scripts: [Script]) -> Report fails Refusal {
   changed = @library.install(scripts)
   var frame_counts = List<Size>.filled(@library.codes.size, 0)
   @calls.each((_, edit call) => call.stack.follow_install(@library, edit frame_counts))
 
   @library.keep_occupied(frame_counts)
-  Report { changed, stragglers: @stragglers() }
+  var moved_frames: Size = 0
+  @calls.each((_, edit call) => {
+    call.may_be_behind = call.stack.frames.any(frame => @library.code(frame.code).is_old)
+    moved_frames += call.catch_up(edit @library)
+  })
+
+  Report { changed, moved_frames, stragglers: @stragglers() }
 }
 
 // Lists every frame that's on old code. A call's frames are together, outermost first.
@@ -136,9 +155,9 @@ pub fn Runtime.stragglers(self) -> List<Straggler> {
   for position, call in @calls.values {
     id = CallId { number: @calls.id_at(position).number() }
     for frame in call.stack.frames {
+      obstacle = obstacle_for(frame, call.stack, @library) else continue
       code = @library.code(frame.code)
-      if not code.is_old { continue }
-      found.push(Straggler { call: id, script: code.source.name, version: code.version })
+      found.push(Straggler { call: id, script: code.source.name, version: code.version, obstacle })
     }
   }
 
@@ -158,6 +177,14 @@ pub fn Runtime.loaded_versions(self) -> List<Version> {
 
 fn CallId.key(self) -> Id<Call> { Id.from_number(@number) }
 
+// Moves every frame that can move, and returns how many did.
+fn Call.catch_up(edit self, edit library: Library) -> Size {
+  if not @may_be_behind { return 0 }
+  tally = move_frames(edit @stack, edit library, 0)
+  @may_be_behind = tally.left_behind > 0
+  tally.moved
+}
+
 fn Call.advance(edit self, id: CallId, edit library: Library, limits: Limits) -> Event {
   var steps_left: Size = limits.steps_per_run
   loop {
@@ -173,6 +200,7 @@ fn Call.advance(edit self, id: CallId, edit library: Library, limits: Limits) ->
         ticket = Ticket { call: id, number: @history.issue() }
         return :action(Action { ticket, numbers, prompt: request.prompt })
       }
+      :at_old_checkpoint => _ = move_frames(edit @stack, edit library, @stack.frames.size - 1)
       :leaving_old_code(value) => {
         library.release(@stack.top().code)
         if not @stack.finish_frame(value) { return :finished(value) }

@@ -115,6 +115,14 @@ pub fn Op.falls_through(self) -> Bool {
   self is not (:jump(_) | :repeat(_) | :finish(_) | :finish_old(_))
 }
 
+pub fn Bytecode.name_of(self, slot: Slot) -> Str {
+  for name, each in @variables {
+    if each == slot { return name }
+  }
+
+  panic("only a variable's slot has a name")
+}
+
 pub fn Bytecode.reads(self, op: Op) -> List<Slot> {
   match op {
     :assign(_, a) | :finish(a) | :finish_old(a) => [a]

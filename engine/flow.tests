@@ -36,9 +36,7 @@ test "a variable that some path leaves unset can't be read" {
 
 fn needs(steps: List<Step>) -> List<Text> {
   code = compile(with_parameter([set_x] + steps))
-  code.checkpoints["here"].needs.map(
-    slot => code.variables.filter((_, each) => each == slot).key_at(0)
-  )
+  code.checkpoints["here"].needs.map(slot => code.name_of(slot))
 }
 
 const here = checkpoint("here")

@@ -1,8 +1,9 @@
 // Holds the current version of every script, and each old version that a frame is still in.
 
 import ../script { Script }
-import ./bytecode { Bytecode, Executable }
+import ./bytecode { Bytecode, Executable, Slot }
 import ./compiler { compile }
+import ./moves { match_variables }
 import ./refusal { Refusal }
 
 // Stands for a script's name, whichever version is current.
@@ -24,6 +25,9 @@ pub data Code {
   // How many frames are in old code. Nothing enters it, so this only falls. Current code's frames
   // aren't counted, since every invocation would pay for that.
   frames: Size = 0,
+
+  // For old code, where each slot of the current version gets its value when a frame moves.
+  sources: List<Slot?> = [],
 }
 
 pub type Library {
@@ -43,6 +47,9 @@ pub fn Library.code(self, id: CodeId) -> edit Code {
 pub fn Library.find(self, name: Str) -> CodeId? { try @current.get(name) }
 pub fn Library.current_of(self, script: ScriptId) -> CodeId { @current.value_at(script) }
 
+// The current version of the script that some code is a version of.
+pub fn Library.successor_of(self, id: CodeId) -> CodeId { @current[@code(id).source.name] }
+
 // Makes all of the scripts current, or none of them, and returns the names of those that were new
 // or had changed. Call `keep_occupied` next, to count the frames in the code that they replace.
 pub fn Library.install(edit self, scripts: [Script]) -> List<Text> fails Refusal {
@@ -57,6 +64,10 @@ pub fn Library.install(edit self, scripts: [Script]) -> List<Text> fails Refusal
   }
 
   for name in names { @link(@current[name]) }
+  for id in 0..@codes.size {
+    if @codes[id] is some(code) and code.is_old { @compare_with_successor(u32(id)) }
+  }
+
   names
 }
 
@@ -130,6 +141,11 @@ fn Library.link(edit self, id: CodeId) {
   })
 
   @code(id).callees = callees
+}
+
+fn Library.compare_with_successor(edit self, id: CodeId) {
+  sources = match_variables(@code(id).bytecode, @code(@successor_of(id)).bytecode)
+  @code(id).sources = sources
 }
 
 fn Library.store(edit self, take code: Code) -> CodeId {

@@ -26,6 +26,7 @@ pub data Stack { frames: List<Frame>, cells: List<Cell> }
 pub type Stop =
   | acting(u32)  // An index into the requests of the top frame's code.
   | out_of_steps
+  | at_old_checkpoint
   | leaving_old_code(Number)  // The top frame has this result, and hasn't been popped.
   | finished(Number)
 
@@ -126,7 +127,10 @@ pub fn Stack.run(edit self, library: Library, edit steps_left: Size, max_frames:
           if not @finish_frame(value) { return :finished(value) }
           break
         }
-        :checkpoint(_) => {}
+        :checkpoint(_) => {
+          frame.pause(next, u32(at), none)
+          return :at_old_checkpoint
+        }
         :finish_old(a) => return :leaving_old_code(cells[a])
       }
     }

@@ -1,4 +1,5 @@
 import callflow { Action, CallId, Runtime }
+import callflow/script { Script, Step }
 
 // Runs a call to its next event, which has to be an action.
 pub fn next_action(edit runtime: Runtime, call: CallId) -> Action {
@@ -20,3 +21,5 @@ pub fn rest_of_call(edit runtime: Runtime, call: CallId) -> List<Text> {
 pub fn loaded(runtime: Runtime) -> List<Text> {
   runtime.loaded_versions().map(code => "{code.script} {code.version}")
 }
+
+pub fn main_with(steps: List<Step>) -> Script { Script { name: "main", steps } }

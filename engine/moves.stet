@@ -1,0 +1,72 @@
+// Decides whether one frame can move from old code to current code, and what it holds afterward.
+
+import ./bytecode { Bytecode, Cell, Position, Slot, unset }
+
+// Why a frame can't move from where it's paused.
+pub type Obstacle =
+  | between_checkpoints
+  | checkpoint_gone(Text)  // The current version has no checkpoint of this name.
+  | no_value(Text)         // The current version will need this variable.
+
+// What the decision needs to know of a paused frame.
+pub data Paused { position: Position, cells: [Cell], awaited: Slot? }
+
+// The same frame, as it will be in the current version.
+pub data Landing { position: Position, cells: List<Cell>, awaited: Slot? }
+
+// Compares two versions. For each slot of the new one, it gives the slot that has the same variable
+// in the old one, if there is one.
+pub fn match_variables(from: Bytecode, to: Bytecode) -> List<Slot?> {
+  var sources = List<Slot?>.filled(to.template.size, none)
+  for name, slot in to.variables {
+    if from.variables.get(name) is some(source) { sources[slot] = source }
+  }
+
+  sources
+}
+
+// `sources` is what `match_variables` gave for the two versions.
+pub fn land(frame: Paused, from: Bytecode, to: Bytecode, sources: [Slot?]) -> Landing
+    fails Obstacle {
+  index = checkpoint_ahead(from, frame.position) else fail :between_checkpoints
+  name = from.checkpoints.key_at(index)
+  checkpoint = to.checkpoints.get(name) else fail :checkpoint_gone(name)
+
+  // Variables that aren't needed come along too, since a later version may need them.
+  cells = List.filled_by(sources.size, slot => {
+    if sources[slot] is some(source) { frame.settled(source) } else { to.template[slot] }
+  })
+
+  awaited = if frame.awaited is none {
+    none
+  } else {
+    sources.find(frame.awaited).map(at => u32(at))
+  }
+
+  for slot in checkpoint.needs {
+    if cells[slot] == unset and slot != awaited { fail :no_value(to.name_of(slot)) }
+  }
+
+  Landing { position: checkpoint.position, cells, awaited }
+}
+
+// A variable's value, unless it's about to be overwritten by the result that the frame waits for.
+fn Paused.settled(self, slot: Slot) -> Cell {
+  if slot == @awaited { unset } else { @cells[slot] }
+}
+
+// A frame counts as at a checkpoint if it will get there with nothing but jumps.
+fn checkpoint_ahead(code: Bytecode, position: Position) -> u32? {
+  var at = position
+
+  // Any more jumps than this would be going round an empty loop.
+  for _ in 0..code.listing.size {
+    match code.listing[at] {
+      :checkpoint(index) => return index
+      :jump(to) | :repeat(to) => at = to
+      else => return none
+    }
+  }
+
+  none
+}
