@@ -123,6 +123,7 @@ pub fn Runtime.answer(edit self, ticket: Ticket, value: Number = 0) fails CallEr
   edit call = @calls.get(ticket.call.key()) else fail :unknown_call
   if not call.history.answer(ticket.number) { fail :stale_ticket }
   call.stack.deliver(value)
+  _ = call.catch_up(edit @library)  // A fallback may have been waiting for this value.
 }
 
 // Ends a call wherever it is. Returns false if it had already ended.

@@ -19,6 +19,8 @@ pub type Condition =
 // The part of an action that's the same each time that it's issued.
 pub data Prompt { name: Text, text: Text }
 
+pub data Fallback { variable: Text, value: Expression }
+
 pub type Step =
   | set(Text, Expression)
   | when(Condition, List<Step>, List<Step>)
@@ -27,7 +29,7 @@ pub type Step =
   | act(Prompt, List<Expression>, Text?)
   | invoke(Text, List<Expression>, Text?)
   | finish(Expression)
-  | checkpoint(Text)
+  | checkpoint(Text, List<Fallback>)
 
 pub data Script { name: Text, parameters: List<Text> = [], steps: List<Step> }
 
@@ -109,4 +111,13 @@ pub fn invoke(script: Str, take arguments: List<Expression> = [], take into: Tex
 pub fn finish(take value: Expression) -> Step { :finish(value) }
 
 // Marks a place where a frame may move to another version that has a checkpoint of the same name.
-pub fn checkpoint(name: Str) -> Step { :checkpoint(name) }
+pub fn checkpoint(name: Str, take fallbacks: List<Fallback> = []) -> Step {
+  :checkpoint(name, fallbacks)
+}
+
+// Gives a value to a variable that an arriving frame has none for. The expression reads the
+// variables of the version that the frame is leaving. If it reads one that has no value, or faults,
+// the checkpoint's next fallback for the variable is tried.
+pub fn fallback(name: Str, take value: Expression) -> Fallback {
+  Fallback { variable: name, value }
+}

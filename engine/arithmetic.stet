@@ -1,6 +1,6 @@
 // A script's arithmetic, which is exact or else fails.
 
-import ../script { Number }
+import ../script { Number, Operator }
 import ./bytecode { Cell }
 
 pub type Fault = overflow | division_by_zero | too_deep
@@ -24,4 +24,14 @@ pub inline fn divide(a: Cell, b: Cell) -> Number fails Fault {
 pub inline fn remainder(a: Cell, b: Cell) -> Number fails Fault {
   if b == 0 { fail :division_by_zero }
   a % b
+}
+
+pub fn apply(operator: Operator, a: Number, b: Number) -> Number fails Fault {
+  match operator {
+    :plus => add(a, b)
+    :minus => subtract(a, b)
+    :times => multiply(a, b)
+    :divided_by => divide(a, b)
+    :remainder => remainder(a, b)
+  }
 }

@@ -1,6 +1,6 @@
 // The compiled form of a script: instructions for a register machine, and the layout of its frame.
 
-import ../script { Prompt }
+import ../script { Expression, Prompt }
 
 // What a slot holds until it's first written. It's just outside Number's range, so an upgrade can
 // tell which variables have values without any instruction having to keep track.
@@ -40,6 +40,7 @@ pub data Invocation { script: Text, arguments: List<Slot>, into: Slot?, after: P
 
 pub data Checkpoint {
   position: Position,
+  fallbacks: List<(Slot, Expression)>,
 
   // The variables that some path from here reads before it writes them.
   needs: List<Slot> = [],

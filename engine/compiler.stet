@@ -84,11 +84,13 @@ fn Compiler.add_steps(edit self, steps: [Step], loop_exit: Label?) {
         @code.invocations.push(Invocation { script, arguments, into, after: @here() })
       }
       :finish(value) => @emit(:finish(@compute(value, 0)))
-      :checkpoint(name) => {
+      :checkpoint(name, given) => {
         if @code.checkpoints.has(name) { fail Flaw.checkpoint_twice(name) }
+        for fallback in given { check_nesting(fallback.value) }
+        fallbacks = given.map(fallback => (@variable(fallback.variable), fallback.value))
         position = @here()
         @emit(:checkpoint(u32(@code.checkpoints.size)))
-        @code.checkpoints[name] = Checkpoint { position }
+        @code.checkpoints[name] = Checkpoint { position, fallbacks }
       }
     }
   }
@@ -147,6 +149,16 @@ fn Compiler.compute_into(edit self, to: Slot, value: Expression, in_use: Size) {
     :divided_by => :divide(to, a, b)
     :remainder => :remainder(to, a, b)
   })
+}
+
+// A fallback isn't compiled, since it reads another version's variables. It's worked out by a
+// recursion in the middle of an upgrade, when it would be too late to refuse it.
+fn check_nesting(value: Expression) {
+  max_depth max_nesting
+
+  :arithmetic(_, left, right) = value else return
+  check_nesting(left)
+  check_nesting(right)
 }
 
 fn Compiler.variable(edit self, name: Str) -> Slot {

@@ -1,5 +1,7 @@
 // Decides whether one frame can move from old code to current code, and what it holds afterward.
 
+import ../script { Expression, Number }
+import ./arithmetic { apply }
 import ./bytecode { Bytecode, Cell, Position, Slot, unset }
 
 // Why a frame can't move from where it's paused.
@@ -13,6 +15,9 @@ pub data Paused { position: Position, cells: [Cell], awaited: Slot? }
 
 // The same frame, as it will be in the current version.
 pub data Landing { position: Position, cells: List<Cell>, awaited: Slot? }
+
+// Why a fallback has no value.
+type Gap = unavailable | not_answered_yet
 
 // Compares two versions. For each slot of the new one, it gives the slot that has the same variable
 // in the old one, if there is one.
@@ -33,7 +38,7 @@ pub fn land(frame: Paused, from: Bytecode, to: Bytecode, sources: [Slot?]) -> La
   checkpoint = to.checkpoints.get(name) else fail :checkpoint_gone(name)
 
   // Variables that aren't needed come along too, since a later version may need them.
-  cells = List.filled_by(sources.size, slot => {
+  var cells = List.filled_by(sources.size, slot => {
     if sources[slot] is some(source) { frame.settled(source) } else { to.template[slot] }
   })
 
@@ -41,6 +46,15 @@ pub fn land(frame: Paused, from: Bytecode, to: Bytecode, sources: [Slot?]) -> La
     none
   } else {
     sources.find(frame.awaited).map(at => u32(at))
+  }
+
+  for (slot, value) in checkpoint.fallbacks {
+    if cells[slot] != unset or slot == awaited { continue }
+    cells[slot] = frame.evaluate(value, from) catch gap {
+      // The value is on its way, so a later fallback mustn't take its place.
+      if gap is :not_answered_yet { fail :no_value(to.name_of(slot)) }
+      continue
+    }
   }
 
   for slot in checkpoint.needs {
@@ -53,6 +67,21 @@ pub fn land(frame: Paused, from: Bytecode, to: Bytecode, sources: [Slot?]) -> La
 // A variable's value, unless it's about to be overwritten by the result that the frame waits for.
 fn Paused.settled(self, slot: Slot) -> Cell {
   if slot == @awaited { unset } else { @cells[slot] }
+}
+
+fn Paused.evaluate(self, value: Expression, code: Bytecode) -> Number fails Gap {
+  match value {
+    :number(n) => n
+    :variable(name) => {
+      slot = code.variables.get(name) else fail :unavailable
+      if slot == @awaited { fail :not_answered_yet }
+      Number.of(@cells[slot]) else fail :unavailable
+    }
+    :arithmetic(operator, left, right) => {
+      (a, b) = (@evaluate(left, code), @evaluate(right, code))
+      apply(operator, a, b) catch _ { fail :unavailable }
+    }
+  }
 }
 
 // A frame counts as at a checkpoint if it will get there with nothing but jumps.
