@@ -108,7 +108,7 @@ pub fn Runtime.start(edit self, script: Str, arguments: [Number] = []) -> CallId
 // Runs a call until its next event. A call that finishes or faults is removed.
 pub fn Runtime.run(edit self, id: CallId) -> Event fails CallError {
   edit call = @calls.get(id.key()) else fail :unknown_call
-  if call.history.is_waiting { fail :awaiting_answer }
+  if call.history.is_waiting() { fail :awaiting_answer }
   event = call.advance(id, edit @library, @limits)
   match event {
     :action(_) | :busy => _ = call.catch_up(edit @library)
@@ -121,7 +121,7 @@ pub fn Runtime.run(edit self, id: CallId) -> Event fails CallError {
 // Gives an action its answer, after which its call can run again.
 pub fn Runtime.answer(edit self, ticket: Ticket, value: Number = 0) fails CallError {
   edit call = @calls.get(ticket.call.key()) else fail :unknown_call
-  if not call.history.answer(ticket.number) { fail :stale_ticket }
+  if not call.history.answer(ticket.number, value) { fail :stale_ticket }
   call.stack.deliver(value)
   _ = call.catch_up(edit @library)  // A fallback may have been waiting for this value.
 }
@@ -197,9 +197,14 @@ fn Call.advance(edit self, id: CallId, edit library: Library, limits: Limits) ->
       :acting(index) => {
         frame = @stack.top()
         request = library.code(frame.code).bytecode.requests[index]
-        numbers = request.arguments.map(slot => Number(@stack.cells[frame.base + slot]))
-        ticket = Ticket { call: id, number: @history.issue() }
-        return :action(Action { ticket, numbers, prompt: request.prompt })
+        match @history.reach(request.prompt) {
+          :reuse_answer(value) => @stack.deliver(value)
+          :issue(number) => {
+            ticket = Ticket { call: id, number }
+            numbers = request.arguments.map(slot => Number(@stack.cells[frame.base + slot]))
+            return :action(Action { ticket, numbers, prompt: request.prompt })
+          }
+        }
       }
       :at_old_checkpoint => _ = move_frames(edit @stack, edit library, @stack.frames.size - 1)
       :leaving_old_code(value) => {

@@ -17,7 +17,7 @@ pub type Condition =
   | both(Condition, Condition)
 
 // The part of an action that's the same each time that it's issued.
-pub data Prompt { name: Text, text: Text }
+pub data Prompt { name: Text, text: Text, is_repeatable: Bool }
 
 pub data Fallback { variable: Text, value: Expression }
 
@@ -93,13 +93,17 @@ pub fn repeat_while(take condition: Condition, take steps: List<Step>) -> Step {
 pub fn leave_loop() -> Step { :leave_loop }
 
 // Asks the host to do something, and pauses until it answers. The answer goes in `into`.
+//
+// Unless it's repeatable, an action of this name is issued at most once in a call. If an upgrade
+// brings the call to it again, the script gets the first answer, and the host isn't asked.
 pub fn act(
   name: Str,
   text: Str = "",
   take numbers: List<Expression> = [],
   take into: Text? = none,
+  repeatable: Bool = false,
 ) -> Step {
-  :act(Prompt { name, text }, numbers, into)
+  :act(Prompt { name, text, is_repeatable: repeatable }, numbers, into)
 }
 
 // Runs the newest version of another script, or of this one, and puts its result in `into`.

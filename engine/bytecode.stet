@@ -52,6 +52,7 @@ pub data Bytecode {
   // A new frame's cells. Constants have slots too, so every operand is read in the same way. The
   // parameters come first.
   template: List<Cell> = [],
+  parameter_count: Size = 0,
   variables: Map<Text, Slot> = Map(),
   requests: List<Request> = [],
   invocations: List<Invocation> = [],

@@ -40,10 +40,11 @@ fn Compiler.add_script(edit self, source: Script) {
     _ = @variable(name)
   }
 
+  @code.parameter_count = source.parameters.size
   @add_steps(source.steps, none)
   @emit(:finish(@constant(0)))
   for edit op in @code.listing { op = op.retargeted(@labels) }
-  flow.trace_variables(edit @code, source.parameters.size)
+  flow.trace_variables(edit @code)
 }
 
 fn Compiler.add_steps(edit self, steps: [Step], loop_exit: Label?) {

@@ -23,7 +23,7 @@ pub fn Graph.new(listing: [Op]) -> Graph {
 
 // Visits each position that can run before one of `ends`, once. The walk doesn't go on past a
 // position for which `visit` returns false.
-pub fn Graph.walk_back(edit self, ends: [Position], visit: fn(Position) -> Bool) {
+fn Graph.walk_back(edit self, ends: [Position], visit: fn(Position) -> Bool) {
   @walks += 1
   var pending = copy ends
   while pending.pop() is some(at) {
@@ -35,10 +35,22 @@ pub fn Graph.walk_back(edit self, ends: [Position], visit: fn(Position) -> Bool)
   }
 }
 
+// Whether any of the positions can run after another of them, or after itself.
+pub fn Graph.has_path_between(edit self, positions: [Position]) -> Bool {
+  members = Set.of(positions)
+  var is_found = false
+  @walk_back(positions, at => {
+    if members.has(at) { is_found = true }
+    not is_found
+  })
+
+  is_found
+}
+
 // Follows each variable back from where it's read to where it's written, and adds it to the needs
 // of each checkpoint on the way. Only a parameter may be followed all the way to the start, so a
 // frame that begins there never reads an unset cell.
-pub fn trace_variables(edit code: Bytecode, parameter_count: Size) fails Flaw {
+pub fn trace_variables(edit code: Bytecode) fails Flaw {
   var readers = List.filled(code.template.size, List<Position>())
   for at, op in code.listing {
     for slot in code.reads(op) { readers[slot].push(u32(at)) }
@@ -57,6 +69,6 @@ pub fn trace_variables(edit code: Bytecode, parameter_count: Size) fails Flaw {
       true
     })
 
-    if is_needed_at_start and slot >= parameter_count { fail :may_be_unset(name) }
+    if is_needed_at_start and slot >= code.parameter_count { fail :may_be_unset(name) }
   }
 }

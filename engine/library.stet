@@ -5,6 +5,7 @@ import ./bytecode { Bytecode, Executable, Slot }
 import ./compiler { compile }
 import ./moves { match_variables }
 import ./refusal { Refusal }
+import ./repeats { check_one_time_actions }
 
 // Stands for a script's name, whichever version is current.
 pub type ScriptId = u32
@@ -54,7 +55,7 @@ pub fn Library.successor_of(self, id: CodeId) -> CodeId { @current[@code(id).sou
 // or had changed. Call `keep_occupied` next, to count the frames in the code that they replace.
 pub fn Library.install(edit self, scripts: [Script]) -> List<Text> fails Refusal {
   staged = @stage(scripts)
-  for _, code in staged { @check_invocations(code, staged) }
+  @check_together(staged)
 
   names = staged.keys()
   for (name, code) in staged.into_list() {
@@ -119,20 +120,23 @@ fn Library.stage(self, scripts: [Script]) -> Map<Text, Code> fails Refusal {
   staged
 }
 
-fn Library.check_invocations(self, code: Code, staged: Map<Text, Code>) fails Refusal {
-  script = code.source.name
-  for invocation in code.bytecode.invocations {
-    name = invocation.script
-    callee = @newest(name, staged) else fail Refusal { script, flaw: :unknown_script(name) }
-    if invocation.arguments.size != callee.source.parameters.size {
-      fail Refusal { script, flaw: :wrong_argument_count(name) }
+// Checks the program that the staged scripts would make with those that they don't replace.
+fn Library.check_together(self, staged: Map<Text, Code>) fails Refusal {
+  var program = Map<Str, read Bytecode>()
+  for name, id in @current { program[name] = @code(id).bytecode }
+  for name, code in staged { program[name] = code.bytecode }
+
+  for script, code in staged {
+    for invocation in code.bytecode.invocations {
+      name = invocation.script
+      callee = program.get(name) else fail Refusal { script, flaw: :unknown_script(name) }
+      if invocation.arguments.size != callee.parameter_count {
+        fail Refusal { script, flaw: :wrong_argument_count(name) }
+      }
     }
   }
-}
 
-// The code that a name will stand for once the staged scripts are installed.
-fn Library.newest(self, name: Str, staged: Map<Text, Code>) -> read Code? {
-  if staged.get(name) is some(code) { code } else { @code(try @find(name)) }
+  check_one_time_actions(program)
 }
 
 fn Library.link(edit self, id: CodeId) {

@@ -8,6 +8,7 @@ pub type Flaw =
   | no_loop_to_leave
   | nested_too_deeply
   | may_be_unset(Text)
+  | may_repeat(Text)
   | unknown_script(Text)
   | wrong_argument_count(Text)
 
@@ -23,6 +24,7 @@ Refusal is Shown {
       :no_loop_to_leave => "leaves a loop that it isn't in"
       :nested_too_deeply => "nests its steps or expressions over 2,000 deep"
       :may_be_unset(name) => "may read {name} before it has a value"
+      :may_repeat(name) => "may reach the action {name} twice, and it isn't marked repeatable"
       :unknown_script(name) => "invokes {name}, which isn't installed"
       :wrong_argument_count(name) => "invokes {name} with the wrong number of arguments"
     }

@@ -5,7 +5,13 @@ import ./helpers { loaded, next_action, rest_of_call }
 const main = Script { name: "main", steps: [invoke("greet"), invoke("greet")] }
 
 fn greet(text: Str) -> Script {
-  Script { name: "greet", steps: [act("hello", "{text} hello"), act("menu", "{text} menu")] }
+  Script {
+    name: "greet",
+    steps: [
+      act("hello", "{text} hello", repeatable: true),
+      act("menu", "{text} menu", repeatable: true),
+    ],
+  }
 }
 
 test "a frame finishes on old code, and the next invocation gets the new" {
@@ -42,7 +48,7 @@ test "old code that no frame is in is freed at once" {
 test "old code is freed when its last frame returns, hangs up or faults" {
   faulty = Script {
     name: "greet",
-    steps: [act("ask", into: "n"), finish(number(1).divided_by(variable("n")))],
+    steps: [act("ask", into: "n", repeatable: true), finish(number(1).divided_by(variable("n")))],
   }
 
   var runtime = Runtime.new([main, faulty])
