@@ -16,9 +16,6 @@ pub data Paused { position: Position, cells: [Cell], awaited: Slot? }
 // The same frame, as it will be in the current version.
 pub data Landing { position: Position, cells: List<Cell>, awaited: Slot? }
 
-// Why a fallback has no value.
-type Gap = unavailable | not_answered_yet
-
 // Compares two versions. For each slot of the new one, it gives the slot that has the same variable
 // in the old one, if there is one.
 pub fn match_variables(from: Bytecode, to: Bytecode) -> List<Slot?> {
@@ -50,11 +47,10 @@ pub fn land(frame: Paused, from: Bytecode, to: Bytecode, sources: [Slot?]) -> La
 
   for (slot, value) in checkpoint.fallbacks {
     if cells[slot] != unset or slot == awaited { continue }
-    cells[slot] = frame.evaluate(value, from) catch gap {
-      // The value is on its way, so a later fallback mustn't take its place.
-      if gap is :not_answered_yet { fail :no_value(to.name_of(slot)) }
-      continue
-    }
+
+    // The value is on its way, so a later fallback mustn't take its place.
+    if frame.awaits_part_of(value, from) { fail :no_value(to.name_of(slot)) }
+    if frame.evaluate(value, from) is some(n) { cells[slot] = n }
   }
 
   for slot in checkpoint.needs {
@@ -69,17 +65,21 @@ fn Paused.settled(self, slot: Slot) -> Cell {
   if slot == @awaited { unset } else { @cells[slot] }
 }
 
-fn Paused.evaluate(self, value: Expression, code: Bytecode) -> Number fails Gap {
+fn Paused.awaits_part_of(self, value: Expression, code: Bytecode) -> Bool {
+  match value {
+    :number(_) => false
+    :variable(name) => code.variables.get(name) is some(slot) and slot == @awaited
+    :arithmetic(_, left, right) => @awaits_part_of(left, code) or @awaits_part_of(right, code)
+  }
+}
+
+fn Paused.evaluate(self, value: Expression, code: Bytecode) -> Number? {
   match value {
     :number(n) => n
-    :variable(name) => {
-      slot = code.variables.get(name) else fail :unavailable
-      if slot == @awaited { fail :not_answered_yet }
-      Number.of(@cells[slot]) else fail :unavailable
-    }
+    :variable(name) => Number.of(@settled(try code.variables.get(name)))
     :arithmetic(operator, left, right) => {
-      (a, b) = (@evaluate(left, code), @evaluate(right, code))
-      apply(operator, a, b) catch _ { fail :unavailable }
+      (a, b) = (try @evaluate(left, code), try @evaluate(right, code))
+      apply(operator, a, b) catch _ { return none }
     }
   }
 }

@@ -58,6 +58,14 @@ test "a fallback that reads an awaited answer waits for it" {
   expect rest_of_call(edit runtime, ticket.call) == ["new 7"]
 }
 
+test "it waits whichever operand the answer is" {
+  var runtime = Runtime.new([first_version])
+  _ = next_action(edit runtime, runtime.start("main"))
+  (a, b) = each(("key", "unknown"), ("unknown", "key"))
+  sum = fallback("digit", variable(a).plus(variable(b)))
+  expect runtime.upgrade([needing("digit", [sum, fallback("digit", number(0))])]).moved_frames == 0
+}
+
 test "a fallback's nesting is limited like any other expression's" {
   var sum = number(0)
   for _ in 0..2_001 { sum = sum.plus(number(1)) }

@@ -1,0 +1,201 @@
+// Runs several calls at once through random upgrades, on the runtime and on the model.
+
+import callflow { CallId, Event, Limits, Obstacle, Runtime, Ticket, Version }
+import random { Rng }
+import callflow/script { Script }
+import ./model { Call, Model, Outcome, may_read_unset }
+import ./random_scripts { random_script, script_names }
+
+const limits = Limits { max_frames: 5, steps_per_run: 4 }
+
+type Caller {
+  id: CallId,
+  call: Call,
+  ticket: Ticket? = none,
+  one_time_heard: List<Text> = [],
+  has_seen_upgrade: Bool = false,
+}
+
+type Trial {
+  rng: Rng,
+  runtime: Runtime,
+  model: Model,
+  callers: List<Caller> = [],
+
+  // The kinds of thing that have happened, to show that the trials get somewhere.
+  seen: Set<Text> = Set(),
+}
+
+fn run_trial(seed: Int) -> Set<Text> {
+  scripts = script_names.map(name => Script { name, parameters: ["p"], steps: [] })
+  var trial = Trial {
+    rng: random.new(seed),
+    runtime: Runtime.new(scripts, limits),
+    model: Model { limits },
+  }
+
+  trial.model.install(scripts)
+  for _ in 0..150 {
+    match trial.rng.below(20) {
+      0..=3 => trial.upgrade()
+      4..=6 => trial.start()
+      7 => trial.hang_up()
+      else => trial.advance()
+    }
+
+    trial.compare()
+  }
+
+  trial.seen
+}
+
+fn Trial.start(edit self) {
+  name = script_names[@rng.below(script_names.size)]
+  argument = @rng.below(4)
+  call = Call { frames: [@model.frame_for(name, [argument])] }
+  @callers.push(Caller { id: @runtime.start(name, [argument]), call })
+}
+
+fn Trial.hang_up(edit self) {
+  if @callers.is_empty() { return }
+  expect @runtime.hang_up(@callers.remove(@rng.below(@callers.size)).id)
+}
+
+fn Trial.upgrade(edit self) {
+  scripts =
+    @rng.sample(script_names, @rng.between(1, 2)).map(name => random_script(name, @rng.next()))
+  report = @runtime.upgrade(scripts) catch refusal {
+    match refusal.flaw {
+      :may_be_unset(_) => expect scripts.any(may_read_unset)
+      else => expect refusal.flaw is :may_repeat(_)
+    }
+
+    @seen.add("refusal")
+    return
+  }
+
+  expect not scripts.any(may_read_unset)
+  @model.install(scripts)
+  var moved = 0
+  for edit caller in @callers {
+    caller.has_seen_upgrade = true
+    moved += move_frames(@model, edit caller.call)
+  }
+
+  if moved > 0 { @seen.add("move") }
+  expect report.moved_frames == moved and report.stragglers == @runtime.stragglers()
+}
+
+fn move_frames(model: Model, edit call: Call) -> Int {
+  var moved = 0
+  for edit frame in call.frames {
+    if model.is_old(frame) and model.try_move(edit frame).is_empty() { moved += 1 }
+  }
+
+  moved
+}
+
+// Answers some caller's action, or runs the call if it isn't waiting.
+fn Trial.advance(edit self) {
+  if @callers.is_empty() { return }
+  at = @rng.below(@callers.size)
+  edit caller = @callers[at]
+  if caller.ticket.take() is some(ticket) {
+    value = @rng.below(4)
+    expect @runtime.run(caller.id) fails :awaiting_answer
+    expect @runtime.answer(ticket, value) succeeds
+    expect @runtime.answer(ticket, value) fails :stale_ticket
+    caller.call.answer(value)
+  } else {
+    event = @runtime.run(caller.id)
+    expect as_outcome(event) == @model.run(edit caller.call)
+
+    // A call that has only known one program gets every action that it reaches.
+    expect caller.has_seen_upgrade or caller.call.reused_answers == 0
+    if caller.call.reused_answers > 0 { @seen.add("reused answer") }
+    match event {
+      :action(action) => caller.ticket = action.ticket
+      :busy => @seen.add("busy")
+      :finished(_) | :faulted(_, _) => {
+        @seen.add(if event is :faulted(fault, _) { fault.name } else { "finished" })
+        _ = @callers.remove(at)
+        return
+      }
+    }
+
+    if caller.call.one_time_pending is some(name) {
+      expect not caller.one_time_heard.has(name)
+      caller.one_time_heard.push(name)
+    }
+  }
+
+  if move_frames(@model, edit caller.call) > 0 { @seen.add("later move") }
+}
+
+fn as_outcome(event: Event) -> Outcome {
+  match event {
+    :action(action) => :action(action.name(), action.text(), action.numbers.map(n => Int(n)))
+    :busy => :busy
+    :finished(value) => :finished(value)
+    :faulted(fault, name) => :faulted(fault, name)
+  }
+}
+
+// The stragglers are the frames on old code, and the code in memory is what's current or has a
+// frame.
+fn Trial.compare(edit self) {
+  var versions =
+    @model.scripts.map((name, (_, version)) => Version { script: name, version, is_old: false })
+  stragglers = @runtime.stragglers()
+  var old_frames = 0
+  for caller in @callers {
+    reported = stragglers.filter(straggler => straggler.call == caller.id)
+    behind = caller.call.frames.filter(frame => @model.is_old(frame))
+    old_frames += behind.size
+    expect reported.map(s => (s.script, s.version)) == behind.map(f => (f.script.name, f.version))
+    for at, frame in behind {
+      var trial_frame = copy frame
+      expect @model.try_move(edit trial_frame).has(reported[at].obstacle)
+      @seen.add(kind_of(reported[at].obstacle))
+      versions.push_unique(Version {
+        script: frame.script.name,
+        version: frame.version,
+        is_old: true,
+      })
+    }
+  }
+
+  expect stragglers.size == old_frames and @runtime.call_count() == @callers.size
+  expect @runtime.loaded_versions() == versions.sorted_by(each => (each.script[..], each.version))
+}
+
+table kind_of(obstacle: Obstacle) -> Str {
+  :between_checkpoints => "between checkpoints"
+  :checkpoint_gone(_)  => "checkpoint gone"
+  :no_value(_)         => "no value"
+}
+
+test "the runtime agrees with the model" (seed: Int) {
+  set_time_limit(120s)
+  _ = run_trial(seed)
+}
+
+test "the trials reach every kind of outcome" {
+  set_time_limit(120s)
+  var seen = Set<Text>()
+  for seed in 0..100 { seen.add_all(run_trial(seed)) }
+  expect seen == Set.of([
+    "refusal",
+    "move",
+    "later move",
+    "reused answer",
+    "busy",
+    "finished",
+    "overflow",
+    "division_by_zero",
+    "too_deep",
+    "between checkpoints",
+    "checkpoint gone",
+    "no value",
+  ])
+}

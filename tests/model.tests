@@ -1,0 +1,302 @@
+// A slow, plain runtime to compare the real one with. It walks the scripts as they were built,
+// keeps variables by name, gives each frame its own copy of its code, and uses nothing from
+// engine/.
+
+import callflow { Fault, Limits, Obstacle }
+import callflow/script { Condition, Expression, Script, Step }
+
+// What a frame has left to do is a stack of these. `loop_end` sits under the steps of a loop's
+// turn.
+type Work = step(Step) | loop_end(List<Step>)
+
+pub data Frame {
+  script: Script,
+  version: Int,
+  work: List<Work>,
+  variables: Map<Text, Int>,
+  awaited: Text? = none,
+}
+
+pub data Call {
+  frames: List<Frame>,
+  one_time_pending: Text? = none,
+  answers: Map<Text, Int> = Map(),
+  reused_answers: Int = 0,
+}
+
+pub type Outcome = action(Text, Text, List<Int>) | busy | finished(Int) | faulted(Fault, Text)
+pub data Model { limits: Limits, scripts: Map<Text, (Script, Int)> = Map() }
+
+pub fn Model.install(edit self, scripts: [Script]) {
+  for source in scripts {
+    (before, version) = copy @scripts.get(source.name) else (source, 0)
+    if version == 0 or before != source { @scripts[source.name] = (source, version + 1) }
+  }
+}
+
+pub fn Model.frame_for(self, name: Str, arguments: [Int]) -> Frame {
+  (source, version) = @scripts[name]
+  var variables = Map<Text, Int>()
+  for at, parameter in source.parameters { variables[parameter] = arguments[at] }
+  Frame { script: source, version, work: work_for(source.steps), variables }
+}
+
+pub fn Model.is_old(self, frame: Frame) -> Bool { frame.version != @scripts[frame.script.name].1 }
+
+pub fn Model.run(self, edit call: Call) -> Outcome {
+  var steps_left = Int(@limits.steps_per_run)
+  loop {
+    outcome = @take_step(edit call, edit steps_left) catch fault {
+      return :faulted(fault, call.frames[call.frames.size - 1].script.name)
+    }
+
+    if outcome is some(found) { return found }
+  }
+}
+
+pub fn Call.answer(edit self, value: Int) {
+  if @one_time_pending.take() is some(name) { @answers[name] = value }
+  @receive(value)
+}
+
+fn Call.receive(edit self, value: Int) {
+  edit frame = @frames[@frames.size - 1]
+  if frame.awaited.take() is some(name) { frame.variables[name] = value }
+}
+
+fn Model.take_step(self, edit call: Call, edit steps_left: Int) -> Outcome? fails Fault {
+  edit frame = call.frames[call.frames.size - 1]
+  work = frame.work.pop() else :step(:finish(:number(0)))
+  match work {
+    :loop_end(body) => {
+      frame.work.push(work)
+      if steps_left == 0 { return :busy }
+      steps_left -= 1
+      frame.work += work_for(body)
+    }
+    :step(:set(name, value)) => {
+      computed = evaluate(value, frame.variables)
+      frame.variables[name] = computed
+    }
+    :step(:when(condition, a, b)) =>
+      frame.work += work_for(if holds(condition, frame.variables) { a } else { b })
+    :step(:repeat(body)) => frame.work += in_loop(body)
+    :step(:leave_loop) => frame.work = after_loop(frame.work)
+    :step(:checkpoint(_, _)) => {
+      frame.work.push(work)
+      _ = @try_move(edit frame)
+      _ = frame.work.pop()
+    }
+    :step(:act(prompt, values, into)) => {
+      numbers = values.map(value => evaluate(value, frame.variables))
+      frame.awaited = into
+      if not prompt.is_repeatable and call.answers.has(prompt.name) {
+        call.reused_answers += 1
+        call.receive(call.answers[prompt.name])
+        return none
+      }
+
+      if not prompt.is_repeatable { call.one_time_pending = prompt.name }
+      return :action(prompt.name, prompt.text, numbers)
+    }
+    :step(:invoke(name, values, into)) => {
+      arguments = values.map(value => evaluate(value, frame.variables))
+      if steps_left == 0 {
+        frame.work.push(work)
+        return :busy
+      }
+
+      steps_left -= 1
+      frame.awaited = into
+      if call.frames.size == @limits.max_frames { fail :too_deep }
+      call.frames.push(@frame_for(name, arguments))
+    }
+    :step(:finish(value)) => {
+      computed = evaluate(value, frame.variables)
+      _ = call.frames.pop()
+      if call.frames.is_empty() { return :finished(computed) }
+      call.receive(computed)
+    }
+  }
+
+  none
+}
+
+fn work_for(steps: [Step]) -> List<Work> { steps.reversed().map(step => :step(step)) }
+fn in_loop(body: [Step]) -> List<Work> { [Work.loop_end(copy body)] + work_for(body) }
+
+fn after_loop(work: [Work]) -> List<Work> {
+  copy work[..work.find_last_where(item => item is :loop_end(_)) else panic("not in a loop")]
+}
+
+fn evaluate(value: Expression, variables: Map<Text, Int>) -> Int fails Fault {
+  match value {
+    :number(n) => n
+    :variable(name) => variables.get(name) else panic("{name} was read, and has no value")
+    :arithmetic(operator, left, right) => {
+      (a, b) = (i128(evaluate(left, variables)), i128(evaluate(right, variables)))
+      if b == 0 and operator is :divided_by | :remainder { fail :division_by_zero }
+      exact = match operator {
+        :plus => a + b
+        :minus => a - b
+        :times => a * b
+        :divided_by => a / b
+        :remainder => a % b
+      }
+
+      if "{exact}".trim_prefix("-").size > 18 { fail :overflow }
+      Int(exact)
+    }
+  }
+}
+
+fn holds(condition: Condition, variables: Map<Text, Int>) -> Bool fails Fault {
+  match condition {
+    :less(a, b) => evaluate(a, variables) < evaluate(b, variables)
+    :equal(a, b) => evaluate(a, variables) == evaluate(b, variables)
+    :opposite(inner) => not holds(inner, variables)
+    :both(a, b) => holds(a, variables) and holds(b, variables)
+  }
+}
+
+// Moves a frame if it's on old code and can move. Otherwise returns everything that's in its way.
+pub fn Model.try_move(self, edit frame: Frame) -> List<Obstacle> {
+  if not @is_old(frame) { return [] }
+  (source, version) = @scripts[frame.script.name]
+  name = checkpoint_ahead(frame.work) else return [:between_checkpoints]
+  work = work_from(name, work_for(source.steps)) else return [:checkpoint_gone(name)]
+  :step(:checkpoint(_, fallbacks)) = work[work.size - 1] else panic("not at the checkpoint")
+
+  names = source.parameters + source.steps.flat_map(names_in_step)
+  settled = frame.variables.filter((each, _) => each != frame.awaited)
+  var variables = settled.filter((each, _) => names.has(each)), obstacles = List<Obstacle>()
+  for given in fallbacks {
+    if variables.has(given.variable) or given.variable == frame.awaited { continue }
+    sources = names_in(given.value)
+    if sources.any(each => each == frame.awaited) {
+      obstacles.push(:no_value(given.variable))
+    } else if sources.all(each => settled.has(each)) {
+      variables[given.variable] = evaluate(given.value, settled) catch _ { continue }
+    }
+  }
+
+  for each in names {
+    if may_read(each, work) and not variables.has(each) and each != frame.awaited {
+      obstacles.push(:no_value(each))
+    }
+  }
+
+  if obstacles.is_empty() {
+    awaited = if names.any(each => each == frame.awaited) { frame.awaited } else { none }
+    frame = Frame { script: source, version, work, variables, awaited }
+  }
+
+  obstacles
+}
+
+fn checkpoint_ahead(from: [Work]) -> Text? {
+  var work = copy from
+  for _ in 0..100 {
+    match try work.pop() {
+      :step(:checkpoint(name, _)) => return name
+      :step(:repeat(body)) | :loop_end(body) => work += in_loop(body)
+      :step(:leave_loop) => work = after_loop(work)
+      else => return none
+    }
+  }
+
+  none
+}
+
+// The work that's left on reaching the named checkpoint, with the checkpoint itself on top.
+fn work_from(name: Str, work: [Work]) -> List<Work>? {
+  for at, item in work {
+    below = copy work[..at]
+    inside: List<List<Work>> = match item {
+      :step(:checkpoint(found, _)) if found == name => return below + [item]
+      :step(:when(_, a, b)) => [work_for(a), work_for(b)]
+      :step(:repeat(body)) => [in_loop(body)]
+      else => []
+    }
+
+    for part in inside {
+      if work_from(name, part) is some(found) { return below + found }
+    }
+  }
+
+  none
+}
+
+pub fn may_read_unset(source: Script) -> Bool {
+  source.steps.flat_map(names_in_step).any(name => {
+    not source.parameters.has(name) and may_read(name, work_for(source.steps))
+  })
+}
+
+// Tries every path, to see if one reads the variable before it writes it.
+fn may_read(name: Str, from: [Work]) -> Bool {
+  var seen = List<List<Work>>(), pending = [copy from].map(work => work)
+  while pending.pop() is some(state) {
+    if seen.has(state) { continue }
+    seen.push(state)
+    var work = copy state
+    match work.pop() else continue {
+      :loop_end(body) | :step(:repeat(body)) => pending.push(work + in_loop(body))
+      :step(:leave_loop) => pending.push(after_loop(work))
+      :step(step) => {
+        if reads(step).has(name) { return true }
+        if step is :when(_, a, b) {
+          pending += [work + work_for(a), work + work_for(b)]
+        } else if writes(step) != name and step is not :finish(_) {
+          pending.push(work)
+        }
+      }
+    }
+  }
+
+  false
+}
+
+fn reads(step: Step) -> List<Text> {
+  match step {
+    :set(_, value) | :finish(value) => names_in(value)
+    :when(condition, _, _) => names_in_condition(condition)
+    :act(_, values, _) | :invoke(_, values, _) => values.flat_map(names_in)
+    :repeat(_) | :leave_loop | :checkpoint(_, _) => []
+  }
+}
+
+fn writes(step: Step) -> Text? {
+  match step {
+    :set(name, _) => name
+    :act(_, _, into) | :invoke(_, _, into) => into
+    else => none
+  }
+}
+
+fn names_in_step(step: Step) -> List<Text> {
+  var names = reads(step)
+  if writes(step) is some(name) { names.push(name) }
+  match step {
+    :when(_, a, b) => names + (a + b).flat_map(names_in_step)
+    :repeat(body) => body.flat_map(names_in_step)
+    :checkpoint(_, fallbacks) => fallbacks.map(given => given.variable)
+    else => names
+  }
+}
+
+fn names_in_condition(condition: Condition) -> List<Text> {
+  match condition {
+    :less(a, b) | :equal(a, b) => names_in(a) + names_in(b)
+    :opposite(inner) => names_in_condition(inner)
+    :both(a, b) => names_in_condition(a) + names_in_condition(b)
+  }
+}
+
+fn names_in(value: Expression) -> List<Text> {
+  match value {
+    :number(_) => []
+    :variable(name) => [name]
+    :arithmetic(_, a, b) => names_in(a) + names_in(b)
+  }
+}
