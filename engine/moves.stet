@@ -10,6 +10,16 @@ pub type Obstacle =
   | checkpoint_gone(Text)  // The current version has no checkpoint of this name.
   | no_value(Text)         // The current version will need this variable.
 
+Obstacle is Shown {
+  fn text(self) -> Text {
+    match self {
+      :between_checkpoints => "it isn't at a checkpoint"
+      :checkpoint_gone(name) => "the current version has no checkpoint named {name}"
+      :no_value(name) => "it has no value for {name}"
+    }
+  }
+}
+
 // What the decision needs to know of a paused frame.
 pub data Paused { position: Position, cells: [Cell], awaited: Slot? }
 
