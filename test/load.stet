@@ -1,0 +1,132 @@
+// Times the interpreter, and upgrades under load. It panics if any count comes out wrong.
+
+import callflow { Limits, Runtime, Ticket }
+import callflow/script {
+  Script, Step, act, checkpoint, finish, invoke, number, repeat, repeat_while, set, variable, when,
+}
+
+const caller_count = 100_000
+const turns = 20_000_000
+const n = variable("n")
+
+fn timed<R, E>(label: Str, count: Int, unit: Str, work: fn() -> R fails E) -> R fails E {
+  start = Clock.monotonic()
+  result = work()
+  elapsed = Clock.monotonic() - start
+  each = elapsed.float_seconds() * 1e9 / F64(count)
+  Console.print("{label.pad_end(40)}{elapsed.ms()} ms, {each.to_fixed(1)} ns per {unit}")
+  result
+}
+
+fn verify(is_right: Bool, what: Str) {
+  if not is_right { panic("wrong: {what}") }
+}
+
+fn time_loop(label: Str, body: List<Step>) {
+  count = Script {
+    name: "count",
+    steps: [set("n", number(0)), repeat_while(n.is_below(number(turns)), body), finish(n)],
+  }
+
+  next = Script { name: "next", parameters: ["n"], steps: [finish(n.plus(number(1)))] }
+  var runtime = Runtime.new([count, next], Limits { steps_per_run: 2 * turns })
+  call = runtime.start("count")
+  verify(timed(label, turns, "turn", () => runtime.run(call)) == :finished(turns), label)
+}
+
+// From version 2 on, the script needs a variable that only even lines have.
+fn hold(version: Int) -> Script {
+  is_even = variable("line").remainder(number(2)).equals(number(0))
+  first = set("tier", number(version))
+  numbers = if version == 1 { [n] } else { [n.plus(variable("tier"))] }
+  Script {
+    name: "hold",
+    parameters: ["line"],
+    steps: [
+      if version == 1 { when(is_even, [first]) } else { first },
+      set("n", number(0)),
+      repeat([
+        checkpoint("waiting"),
+        set("n", n.plus(number(1))),
+        act("music", "tune {version}", copy numbers[..], repeatable: true),
+      ]),
+    ],
+  }
+}
+
+fn time_upgrades() {
+  main = Script {
+    name: "main",
+    parameters: ["line"],
+    steps: [act("greet", "Hello"), invoke("hold", [variable("line")]), checkpoint("held")],
+  }
+
+  var runtime = Runtime.new([main, hold(1)]), tickets = List<Ticket>()
+  timed("starting calls", caller_count, "call", () => {
+    for line in 0..caller_count {
+      :action(action) = runtime.run(runtime.start("main", [line])) else panic("no greeting")
+      tickets.push(action.ticket)
+    }
+  })
+
+  _ = serve(edit runtime, edit tickets, "")
+  timed("answering and running", 10 * caller_count, "action", () => {
+    for _ in 0..10 { _ = serve(edit runtime, edit tickets, "") }
+  })
+
+  report =
+    timed("an upgrade that strands half", caller_count, "call", () => runtime.upgrade([hold(2)]))
+  verify(report.moved_frames == caller_count / 2, "frames moved")
+  verify(report.stragglers.size == caller_count / 2, "stragglers")
+  heard = timed("answering, with half on old code", caller_count, "action", () => {
+    serve(edit runtime, edit tickets, "tune 2")
+  })
+
+  verify(heard == caller_count / 2, "callers on the new tune")
+  for straggler in report.stragglers { verify(runtime.hang_up(straggler.call), "a hang-up") }
+  verify(runtime.loaded_versions().size == 2, "old code freed by hang-ups")
+
+  timed("100 upgrades that move everyone", 100 * runtime.call_count(), "frame", () => {
+    for version in 3..103 {
+      verify(runtime.upgrade([hold(version)]).moved_frames == caller_count / 2, "frames moved")
+    }
+  })
+
+  verify(runtime.loaded_versions().size == 2, "old code freed by moves")
+}
+
+// Takes every call to its next action, and counts those whose text is `wanted`.
+fn serve(edit runtime: Runtime, edit tickets: [Ticket], wanted: Str) -> Int {
+  var count = 0
+  for edit ticket in tickets {
+    runtime.answer(ticket)
+    :action(action) = runtime.run(ticket.call) else panic("the music stopped")
+    if action.text() == wanted { count += 1 }
+    ticket = action.ticket
+  }
+
+  count
+}
+
+// Every question has its own action, variable and checkpoint, and all the answers are needed at the
+// end, which is the most work that a script of this length can be to check.
+fn time_long_script(questions: Int) {
+  var steps = List<Step>()
+  for i in 0..questions {
+    steps += [act("ask {i}", into: "answer {i}"), checkpoint("asked {i}")]
+  }
+
+  steps.push(act("submit", "", List.filled_by(questions, i => variable("answer {i}"))))
+  _ = timed("installing {questions} questions", questions, "question", () => {
+    Runtime.new([Script { name: "survey", steps }])
+  })
+}
+
+fn main() {
+  add_one = set("n", n.plus(number(1)))
+  time_loop("a loop of 3 instructions", [add_one])
+  time_loop("the same with 2 checkpoints", [checkpoint("a"), add_one, checkpoint("b")])
+  time_loop("a loop that invokes a script", [invoke("next", [n], into: "n")])
+  time_upgrades()
+  time_long_script(5_000)
+}
