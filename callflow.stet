@@ -120,6 +120,9 @@ pub fn Runtime.run(edit self, id: CallId) -> Event fails CallError {
 
 // Gives an action its answer, after which its call can run again.
 pub fn Runtime.answer(edit self, ticket: Ticket, value: Number = 0) fails CallError {
+  claim succeeds == (old self).awaits(ticket)
+  claim not @awaits(ticket)
+
   edit call = @calls.get(ticket.call.key()) else fail :unknown_call
   if not call.history.answer(ticket.number, value) { fail :stale_ticket }
   call.stack.deliver(value)
@@ -136,6 +139,15 @@ pub fn Runtime.hang_up(edit self, id: CallId) -> Bool {
 // Adds scripts and replaces those of the same names, all at once, and moves every paused frame that
 // can move. The others try again at each checkpoint. A script that hasn't changed is left as it is.
 pub fn Runtime.upgrade(edit self, scripts: [Script]) -> Report fails Refusal {
+  claim if fails { identical(self, old self) }
+
+  // Every call is still there, and is waiting for the same answer with the same past.
+  claim @calls.values.size == old @calls.values.size
+  claim every at, call in @calls.values {
+    @calls.id_at(at) == (old @calls).id_at(at)
+      and identical(call.history, (old @calls).values[at].history)
+  }
+
   changed = @library.install(scripts)
   var frame_counts = List<Size>.filled(@library.codes.size, 0)
   @calls.each((_, edit call) => call.stack.follow_install(@library, edit frame_counts))
@@ -174,6 +186,11 @@ pub fn Runtime.loaded_versions(self) -> List<Version> {
   }
 
   found.sorted_by(each => (each.script[..], each.version))
+}
+
+// Whether the ticket's action has been issued, and hasn't been answered.
+pub spec fn Runtime.awaits(self, ticket: Ticket) -> Bool {
+  @calls.get(ticket.call.key()) is some(call) and call.history.awaits(ticket.number)
 }
 
 fn CallId.key(self) -> Id<Call> { Id.from_number(@number) }

@@ -54,6 +54,8 @@ pub fn Library.successor_of(self, id: CodeId) -> CodeId { @current[@code(id).sou
 // Makes all of the scripts current, or none of them, and returns the names of those that were new
 // or had changed. Call `keep_occupied` next, to count the frames in the code that they replace.
 pub fn Library.install(edit self, scripts: [Script]) -> List<Text> fails Refusal {
+  claim if fails { identical(self, old self) }
+
   staged = @stage(scripts)
   @check_together(staged)
 
@@ -75,6 +77,16 @@ pub fn Library.install(edit self, scripts: [Script]) -> List<Text> fails Refusal
 // Takes the number of frames in each code, and frees the old code that has none.
 pub fn Library.keep_occupied(edit self, frame_counts: [Size]) {
   require frame_counts.size == @codes.size
+  claim @codes.size == old @codes.size
+  claim every id, before in old @codes {
+    if before is some(code) {
+      (@codes[id] is none) == (code.is_old and frame_counts[id] == 0)
+    }
+  }
+
+  claim every id, entry in @codes {
+    if entry is some(code) and code.is_old { code.frames == frame_counts[id] }
+  }
 
   for id, count in frame_counts {
     edit code = @codes[id] else continue
@@ -86,6 +98,12 @@ pub fn Library.keep_occupied(edit self, frame_counts: [Size]) {
 
 // Records that a frame has left some code, and frees the code if it's old and that was its last.
 pub fn Library.release(edit self, id: CodeId) {
+  spec before = (old self).code(id)
+  claim @codes.size == old @codes.size
+  claim (@codes[id] is none) == (before.is_old and before.frames == 1)
+  claim if @codes[id] is some(code) and code.is_old { code.frames == before.frames - 1 }
+  claim every other, entry in @codes { other == id or identical(entry, old @codes[other]) }
+
   edit code = @code(id)
   if not code.is_old { return }
   code.frames -= 1

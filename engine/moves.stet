@@ -29,6 +29,8 @@ pub data Landing { position: Position, cells: List<Cell>, awaited: Slot? }
 // Compares two versions. For each slot of the new one, it gives the slot that has the same variable
 // in the old one, if there is one.
 pub fn match_variables(from: Bytecode, to: Bytecode) -> List<Slot?> {
+  claim result.size == to.template.size
+
   var sources = List<Slot?>.filled(to.template.size, none)
   for name, slot in to.variables {
     if from.variables.get(name) is some(source) { sources[slot] = source }
@@ -40,6 +42,31 @@ pub fn match_variables(from: Bytecode, to: Bytecode) -> List<Slot?> {
 // `sources` is what `match_variables` gave for the two versions.
 pub fn land(frame: Paused, from: Bytecode, to: Bytecode, sources: [Slot?]) -> Landing
     fails Obstacle {
+  // It lands on the checkpoint that it was at, and has or is about to get all that's needed there.
+  claim if succeeds {
+    checkpoint_ahead(from, frame.position) is some(index)
+      and to.checkpoints.get(from.checkpoints.key_at(index)) is some(shared)
+      and result.position == shared.position
+      and every slot in shared.needs { result.cells[slot] != unset or slot == result.awaited }
+  }
+
+  // No value is lost or changed, and the awaited result goes to the same variable or to none.
+  claim if succeeds {
+    result.cells.size == sources.size and every slot, found in sources {
+      if found is some(source) and source != frame.awaited and frame.cells[source] != unset {
+        result.cells[slot] == frame.cells[source]
+      }
+    }
+  }
+
+  claim if succeeds and frame.awaited is not none {
+    if result.awaited is some(slot) {
+      sources[slot] == frame.awaited
+    } else {
+      not sources.has(frame.awaited)
+    }
+  }
+
   index = checkpoint_ahead(from, frame.position) else fail :between_checkpoints
   name = from.checkpoints.key_at(index)
   checkpoint = to.checkpoints.get(name) else fail :checkpoint_gone(name)
