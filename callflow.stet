@@ -107,6 +107,15 @@ pub fn Runtime.start(edit self, script: Str, arguments: [Number] = []) -> CallId
 
 // Runs a call until its next event. A call that finishes or faults is removed.
 pub fn Runtime.run(edit self, id: CallId) -> Event fails CallError {
+  claim if succeeds and result is :action(action) {
+    action.ticket.call == id and @awaits(action.ticket)
+  }
+
+  // A call can't run on past an action that hasn't been answered.
+  claim every ticket: Ticket {
+    if ticket.call == id and (old self).awaits(ticket) { fails and @awaits(ticket) }
+  }
+
   edit call = @calls.get(id.key()) else fail :unknown_call
   if call.history.is_waiting() { fail :awaiting_answer }
   event = call.advance(id, edit @library, @limits)
@@ -204,6 +213,10 @@ fn Call.catch_up(edit self, edit library: Library) -> Size {
 }
 
 fn Call.advance(edit self, id: CallId, edit library: Library, limits: Limits) -> Event {
+  claim if result is :action(action) {
+    action.ticket.call == id and @history.awaits(action.ticket.number)
+  }
+
   var steps_left: Size = limits.steps_per_run
   loop {
     stop = @stack.run(library, edit steps_left, limits.max_frames) catch fault {

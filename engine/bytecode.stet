@@ -69,6 +69,9 @@ pub data Executable {
 
 // The form that current code runs in, which has no trace of checkpoints.
 pub fn Bytecode.as_current(self) -> Executable {
+  claim result.ops.size == @listing.count(op => op is not :checkpoint(_))
+  claim every op in result.ops { op is not :checkpoint(_) }
+
   var ops = List<Op>(), starts = List<Position>()
   for op in @listing {
     starts.push(u32(ops.size))

@@ -2,7 +2,7 @@
 
 import ../script { Expression, Number }
 import ./arithmetic { apply }
-import ./bytecode { Bytecode, Cell, Position, Slot, unset }
+import ./bytecode { Bytecode, Cell, Op, Position, Slot, unset }
 
 // Why a frame can't move from where it's paused.
 pub type Obstacle =
@@ -30,6 +30,15 @@ pub data Landing { position: Position, cells: List<Cell>, awaited: Slot? }
 // in the old one, if there is one.
 pub fn match_variables(from: Bytecode, to: Bytecode) -> List<Slot?> {
   claim result.size == to.template.size
+  claim every name, slot in to.variables {
+    if from.variables.has(name) { slot < result.size and result[slot] is not none }
+  }
+
+  claim every slot, found in result {
+    if found is some(source) {
+      any name, each in to.variables { each == slot and from.variables.get(name) == source }
+    }
+  }
 
   var sources = List<Slot?>.filled(to.template.size, none)
   for name, slot in to.variables {
@@ -48,6 +57,19 @@ pub fn land(frame: Paused, from: Bytecode, to: Bytecode, sources: [Slot?]) -> La
       and to.checkpoints.get(from.checkpoints.key_at(index)) is some(shared)
       and result.position == shared.position
       and every slot in shared.needs { result.cells[slot] != unset or slot == result.awaited }
+  }
+
+  // It does move if it has all that's needed, unless a fallback may be waiting for its answer.
+  claim if checkpoint_ahead(from, frame.position) is some(index)
+      and to.checkpoints.get(from.checkpoints.key_at(index)) is some(shared)
+      and (frame.awaited is none or shared.fallbacks.is_empty())
+      and every slot in shared.needs {
+        sources.get(slot) is some(some(source))
+          and source != frame.awaited
+          and frame.cells.get(source) is some(cell)
+          and cell != unset
+      } {
+    succeeds
   }
 
   // No value is lost or changed, and the awaited result goes to the same variable or to none.
@@ -103,6 +125,8 @@ fn Paused.settled(self, slot: Slot) -> Cell {
 }
 
 fn Paused.awaits_part_of(self, value: Expression, code: Bytecode) -> Bool {
+  claim if result { @awaited is not none }
+
   match value {
     :number(_) => false
     :variable(name) => code.variables.get(name) is some(slot) and slot == @awaited
@@ -123,10 +147,21 @@ fn Paused.evaluate(self, value: Expression, code: Bytecode) -> Number? {
 
 // A frame counts as at a checkpoint if it will get there with nothing but jumps.
 fn checkpoint_ahead(code: Bytecode, position: Position) -> u32? {
+  claim if result is some(index) { jumps_to(code.listing, position, index, code.listing.size) }
+  claim if code.listing.get(position) is some(:checkpoint(index)) { result == index }
+
   var at = position
 
   // Any more jumps than this would be going round an empty loop.
-  for _ in 0..code.listing.size {
+  for jumps in 0..code.listing.size {
+    invariant jumps > 0 or at == position
+    invariant jumps == 0 or code.listing[position] is not :checkpoint(_)
+    invariant every index: u32 {
+      if jumps_to(code.listing, at, index, code.listing.size - jumps) {
+        jumps_to(code.listing, position, index, code.listing.size)
+      }
+    }
+
     match code.listing[at] {
       :checkpoint(index) => return index
       :jump(to) | :repeat(to) => at = to
@@ -135,4 +170,14 @@ fn checkpoint_ahead(code: Bytecode, position: Position) -> u32? {
   }
 
   none
+}
+
+// Whether a checkpoint comes within `limit` instructions, with only jumps before it.
+spec fn jumps_to(listing: [Op], at: Position, index: u32, limit: Int) -> Bool {
+  if limit <= 0 or at >= listing.size { return false }
+  match listing[at] {
+    :checkpoint(found) => found == index
+    :jump(to) | :repeat(to) => jumps_to(listing, to, index, limit - 1)
+    else => false
+  }
 }
