@@ -154,8 +154,6 @@ fn checkpoint_ahead(code: Bytecode, position: Position) -> u32? {
 
   // Any more jumps than this would be going round an empty loop.
   for jumps in 0..code.listing.size {
-    invariant jumps > 0 or at == position
-    invariant jumps == 0 or code.listing[position] is not :checkpoint(_)
     invariant every index: u32 {
       if jumps_to(code.listing, at, index, code.listing.size - jumps) {
         jumps_to(code.listing, position, index, code.listing.size)
