@@ -1,3 +1,144 @@
 # callflow
 
-A bytecode runtime for call scripts, whose functions can be replaced while callers are paused in them.
+A bytecode runtime for call scripts, which can be replaced while thousands of callers are paused
+inside them. Each paused frame moves to the new version at a checkpoint that both share, or else
+carries on in the old one. The package does no input or output: your program carries out the actions.
+
+Add it with `stet add DIR acme/callflow`, where DIR is this folder and `acme` is any scope you like.
+
+```stet
+import acme/callflow { Runtime }
+import acme/callflow/script { Script, act, checkpoint, number, repeat_while, variable }
+
+fn hold(tune: Str) -> Script {
+  Script {
+    name: "hold",
+    parameters: ["place"],
+    steps: [
+      act("greet", "Thanks for calling."),
+      repeat_while(variable("place").is_above(number(0)), [
+        act("music", tune, into: "place", repeatable: true),
+        checkpoint("waiting"),
+      ]),
+    ],
+  }
+}
+
+fn main() {
+  var runtime = Runtime.new([hold("Pan pipes")]), place = 3
+  call = runtime.start("hold", [place])
+  loop {
+    match runtime.run(call) {
+      :action(action) => {
+        Console.print(action.text())
+        if action.name() == "music" { place -= 1 }
+
+        // The shift lead changes the music while it's playing.
+        if place == 2 {
+          report = runtime.upgrade([hold("Jazz")])
+          Console.print("{report.moved_frames} moved, {report.stragglers.size} on old code")
+        }
+
+        runtime.answer(action.ticket, place)
+      }
+      :busy => {}
+      :finished(_) => break
+      :faulted(fault, name) => {
+        Log.line("{name} ran into {fault}")
+        break
+      }
+    }
+  }
+}
+```
+```text
+Thanks for calling.
+Pan pipes
+1 moved, 0 on old code
+Jazz
+Jazz
+```
+
+demo/main.stet has three callers, one of whom is left behind until a fallback lets her move. Build
+it with `stet build demo/main.stet -o tmp/demo`.
+
+## Scripts
+| Step | What it does |
+|-|-|
+| `set(name, value)` | Gives a variable a value, which is a whole number of up to 18 digits. |
+| `act(name, text, numbers, into:, repeatable:)` | Asks the host to do something, and pauses for its answer. |
+| `invoke(script, arguments, into:)` | Runs the newest version of a script. |
+| `when`, `repeat`, `repeat_while`, `leave_loop`, `finish` | Branch, loop and return. |
+| `checkpoint(name, fallbacks)` | Marks a place where a frame may change versions. |
+
+script.stet also has the calls that build expressions and conditions.
+
+## The runtime
+| Call | What it does |
+|-|-|
+| `Runtime.new(scripts, limits)` | Installs the first scripts. |
+| `start(script, arguments)` | Begins a call, and returns its id. |
+| `run(call)` | Runs it until it issues an action, finishes, faults or has had its share of steps. |
+| `answer(ticket, value)` | Answers an action, so that its call can run again. |
+| `hang_up(call)` | Ends a call wherever it is. |
+| `upgrade(scripts)` | Adds and replaces scripts, all or none, and reports who moved and who didn't. |
+| `stragglers()` | Lists the frames that are on old code now, each with its call and the reason. |
+| `loaded_versions()` | Lists the code that's in memory. |
+
+`Limits` sets the frames that a call may have (1,000) and the loop turns and invocations in one `run`
+(100,000). Steps and expressions may nest about 2,000 deep. Calls are kept only in memory.
+
+## Upgrades
+- **Where.** A frame is at a checkpoint if that's the next thing it will reach, so put one straight
+  after each long wait, or first in a `repeat` that ends with one. Such a frame moves during
+  `upgrade`, even while it waits for an answer or for a script that it invoked. Any other moves
+  when it reaches a shared checkpoint, or finishes on old code.
+- **With what.** Variables carry over by name. If the new version may read one that this frame has
+  no value for, the frame stays. A fallback can supply it from the old variables, as in
+  `checkpoint("waiting", [fallback("minutes", variable("seconds").divided_by(number(60)))])`.
+- **Actions.** One that's waiting keeps its ticket, and isn't issued again. An action is also
+  one-time unless it's marked `repeatable`: if new code leads a call back to an action of that name,
+  the script gets the first answer and the host isn't asked. So give different actions different
+  names. Scripts that could reach a one-time action twice by themselves are refused.
+- **What can't change.** A script keeps its parameters, since old code may still invoke it, and it
+  can't be removed. For other parameters, use a new name.
+
+## Speed
+Current code has no instructions for checkpoints, tests no versions and counts no frames. An upgrade
+swaps instructions that do into the code that it replaces. What's left is that an invocation or an
+action notes its place, and each pause tests one flag.
+
+test/load.stet measures these, here on one core of a modest server. Build it as you would the demo.
+
+| Work | Time |
+|-|-|
+| An instruction, with or without checkpoints around it | 2.5 ns |
+| Invoking a script and returning | 20 ns |
+| Answering an action and running to the next, among 100,000 calls | 50 ns |
+| An upgrade with 100,000 paused calls | 20 ms |
+| Installing a script with 5,000 variables and 5,000 checkpoints | 0.5 s |
+
+The last grows with the script's length times the number of its variables and one-time actions.
+
+## What's proved
+- A frame is only cleared to move from a checkpoint to the one of the same name, and only if each
+  variable on that checkpoint's list of needs has a value or is about to get the awaited answer.
+  Variables are matched by name, and a matched variable's value is kept. A frame that has all of
+  those values is cleared, unless it's awaiting an answer and the checkpoint has fallbacks.
+- An upgrade keeps every call, and changes nothing about which actions it has issued or is waiting on.
+- An answer is accepted exactly when its action is waiting for one, and a call can't run until then.
+- Whatever actions a call reaches, its record lets each one-time action be issued at most once, and
+  each action be answered at most once (proved.stet).
+- Old code is freed exactly when its count of frames is zero, and current code is never freed by
+  that count.
+- An upgrade that's refused changes nothing.
+- The instructions that are made for current code include no checkpoints.
+
+## What's only tested
+The compiler, the interpreter, the lists of needs, fallbacks' values, putting a moved frame back on
+its stack, the counts of frames, the report and the checks that refuse a script. Besides examples,
+tests/agreement.tests runs random scripts through random upgrades with several calls in progress,
+and after every step compares the events, the stragglers and the code in memory with a plain model's.
+
+A script's overflow, division by zero and depth are checked as it runs. So are the interpreter's
+indexes, where a failure would be a bug in this package, and panics.

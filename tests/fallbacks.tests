@@ -35,6 +35,11 @@ test "a fallback supplies a new variable, from a number or from the old variable
     == "new 2"
 }
 
+test "a fallback has the same arithmetic as a step" {
+  sum = variable("seconds").times(number(3)).plus(number(9)).minus(number(2)).remainder(number(100))
+  expect heard("sum", [fallback("sum", sum)]) == "new 67"
+}
+
 test "a fallback never overwrites a value or an answer" {
   expect heard("seconds", [fallback("seconds", number(3))]) == "new 120"
   expect heard("key", [fallback("key", number(3))]) == "new 7"

@@ -92,3 +92,12 @@ test "a script is started or invoked only by its name and with its arguments" {
 
   expect Runtime.new([triangle, triangle]) fails Refusal { script: "triangle", flaw: :given_twice }
 }
+
+test "a refusal says which script is at fault, and why" {
+  _ = Runtime.new([Script { name: "hold", steps: [finish(n)] }]) catch refusal {
+    expect "{refusal}" == "the script hold may read n before it has a value"
+    return
+  }
+
+  panic("the script was accepted")
+}
