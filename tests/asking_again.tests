@@ -1,0 +1,106 @@
+// Marking an action as repeatable lets a script repeat it, and doesn't let an upgrade do so.
+
+import callflow { Runtime, Ticket }
+import callflow/script {
+  Script, Step, act, checkpoint, finish, invoke, leave_loop, number, repeat, variable, when,
+}
+import ./helpers { loaded, main_with, next_action }
+
+const charge = act("charge", into: "ok")
+
+const retry = repeat([
+  act("charge", into: "ok", repeatable: true),
+  when(variable("ok").equals(number(1)), [leave_loop()]),
+])
+
+const pay = Script { name: "pay", steps: [retry] }
+const ask = act("ask", into: "wants")
+const hold = act("hold")
+const held = checkpoint("held")
+const bye = act("bye", "Bye")
+
+// Starts a call, gives its first actions these answers, and leaves it waiting on the next.
+fn caller_after(edit runtime: Runtime, answers: [u8]) -> Ticket {
+  call = runtime.start("main")
+  for value in answers {
+    runtime.answer(next_action(edit runtime, call).ticket, value)
+  }
+
+  next_action(edit runtime, call).ticket
+}
+
+// Answers an action with 1, and names the one that follows.
+fn name_after(edit runtime: Runtime, ticket: Ticket) -> Text {
+  runtime.answer(ticket, 1)
+  next_action(edit runtime, ticket.call).name()
+}
+
+test "a caller who has paid doesn't move to a version that charges afterward" {
+  var runtime = Runtime.new([main_with([retry, hold, held, bye])])
+  ticket = caller_after(edit runtime, [1])
+  report = runtime.upgrade([main_with([hold, held, each(retry, charge, invoke("pay")), bye]), pay])
+  expect name_after(edit runtime, ticket) == "bye"
+  expect report.moved_frames == 0
+}
+
+test "a one-time charge that awaits its answer counts as issued" {
+  var runtime = Runtime.new([main_with([charge, checkpoint("paid"), bye])])
+  ticket = caller_after(edit runtime, [])
+  report = runtime.upgrade([main_with([checkpoint("paid"), retry, bye])])
+  runtime.answer(ticket, 1)
+  last = next_action(edit runtime, ticket.call)
+  expect last.name() == "bye"
+  expect report.moved_frames == 0
+
+  runtime.answer(last.ticket)
+  expect loaded(runtime) == ["main 1", "main 2"]
+  expect runtime.run(ticket.call) == :finished(0)
+  expect loaded(runtime) == ["main 2"]
+}
+
+test "of two callers at one checkpoint, only the one who hasn't paid moves" {
+  maybe_pay = when(variable("wants").equals(number(1)), [retry])
+  var runtime = Runtime.new([main_with([ask, maybe_pay, hold, held, bye])])
+  paid = caller_after(edit runtime, [1, 1])
+  unpaid = caller_after(edit runtime, [0])
+  report = runtime.upgrade([main_with([ask, hold, held, retry, bye])])
+  expect name_after(edit runtime, paid) == "bye"
+  expect name_after(edit runtime, unpaid) == "charge"
+  expect report.moved_frames == 1
+}
+
+test "a caller who was held back moves at a checkpoint that's past the charge" {
+  survey = [act("survey"), checkpoint("done")]
+  var runtime = Runtime.new([main_with([retry, hold, held] + survey + [bye])])
+  ticket = caller_after(edit runtime, [1])
+  report = runtime.upgrade([main_with([hold, held, retry] + survey + [act("bye", "So long")])])
+  runtime.answer(ticket)
+  action = next_action(edit runtime, ticket.call)
+  expect action.name() == "survey"
+  expect report.moved_frames == 0
+  expect runtime.stragglers().is_empty() and loaded(runtime) == ["main 2"]
+
+  runtime.answer(action.ticket)
+  expect next_action(edit runtime, ticket.call).text() == "So long"
+}
+
+fn music_loop(tune: Str) -> Step {
+  repeat([act("music", tune, repeatable: true), checkpoint("waiting")])
+}
+
+test "a caller in a hold loop gets new music at once" {
+  var runtime = Runtime.new([main_with([music_loop("Pan pipes")])])
+  ticket = caller_after(edit runtime, [])
+  expect runtime.upgrade([main_with([music_loop("Jazz")])]).moved_frames == 1
+  runtime.answer(ticket)
+  expect next_action(edit runtime, ticket.call).text() == "Jazz"
+}
+
+test "a charge that's one-time in both versions holds nobody back" {
+  var runtime = Runtime.new([main_with([charge, checkpoint("paid"), finish(variable("ok"))])])
+  ticket = caller_after(edit runtime, [])
+  report = runtime.upgrade([main_with([checkpoint("paid"), charge, finish(variable("ok"))])])
+  expect report.moved_frames == 1
+  runtime.answer(ticket, 7)
+  expect runtime.run(ticket.call) == :finished(7)
+}
