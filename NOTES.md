@@ -1,17 +1,10 @@
 # Notes
 
 ## Open questions about the spec
-- **Which actions count as "the same"?** Hold music has to repeat, and a charge mustn't. Here an
-  action is known by its name, and is one-time unless its script marks it as repeatable. The mark
-  waives the protection: a new version may play a repeatable action again that the caller has heard,
-  and the same goes for an action that only one of the two versions marks.
-- **What of an action that a new version moves to before the checkpoint?** A frame that moves there
-  skips it. It hadn't been issued, so it isn't counted as dropped. To keep callers on the old
-  version instead, rename the checkpoint.
-- **Does old code call old code?** No. Every invocation enters the newest version, since otherwise
-  old code would have to be kept while nothing can return to it.
-- **What can a variable hold?** Whole numbers of up to 18 digits. Words, such as a greeting, are
-  part of an action.
+- **Should a frame wait for the script that it invoked?** Say that a new version moves
+  `invoke("pay")` to after a checkpoint, while a caller is inside `pay` but hasn't been issued the
+  repeatable `charge` yet. Callers who haven't had an action move, so this one does, and is then
+  charged by both invocations. Holding them back would prevent that, but would break that rule.
 
 ## Rules that must always hold
 1. A caller moves to a new version only at a checkpoint that both versions have.
@@ -19,12 +12,22 @@
    that they had go with them. A caller who can move does.
 3. An upgrade never repeats or drops an action that was already issued: it's still answered exactly
    once, and a one-time action is never issued twice in a call.
-4. Old code is freed exactly when nothing can return to it.
-5. The report names exactly the callers who are still on old code.
-6. An upgrade that's refused changes nothing.
-7. Ordinary instructions pay nothing for upgrades.
+4. Moving a frame never opens a way back to asking for an action that the caller has had, and that
+   their old version was done with. Marking an action as repeatable lets a script repeat it, and
+   doesn't let an upgrade do so.
+5. Callers in a hold loop get new music at once.
+6. Old code is freed exactly when nothing can return to it.
+7. The report names exactly the callers who are still on old code.
+8. An upgrade that's refused changes nothing.
+9. Ordinary instructions pay nothing for upgrades.
 
 ## Other rules that a user would notice
+- A frame that moves skips an action that the new version puts before the checkpoint. It hadn't been
+  issued, so it isn't counted as dropped. To keep callers on the old version, rename the checkpoint.
+- In deciding what a version could ask for, the steps after invoking a script that can never finish
+  don't count.
+- An action that has only been issued as repeatable is asked of the host when it's reached as
+  one-time. There's no first answer to give it.
 - A fallback that reads an awaited answer holds its frame back until the answer comes, even if the
   variable isn't needed or a later fallback could supply it.
 - A variable that a version doesn't mention is dropped when a frame moves there, along with an

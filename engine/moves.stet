@@ -9,6 +9,7 @@ pub type Obstacle =
   | between_checkpoints
   | checkpoint_gone(Text)  // The current version has no checkpoint of this name.
   | no_value(Text)         // The current version will need this variable.
+  | would_repeat(Text)     // Only the current version could ask the host for this action again.
 
 Obstacle is Shown {
   fn text(self) -> Text {
@@ -16,6 +17,7 @@ Obstacle is Shown {
       :between_checkpoints => "it isn't at a checkpoint"
       :checkpoint_gone(name) => "the current version has no checkpoint named {name}"
       :no_value(name) => "it has no value for {name}"
+      :would_repeat(name) => "the current version could repeat the action {name}"
     }
   }
 }

@@ -89,7 +89,7 @@ fn Trial.upgrade(edit self) {
 fn move_frames(model: Model, edit call: Call) -> Int {
   var moved = 0
   for edit frame in call.frames {
-    if model.is_old(frame) and model.try_move(edit frame).is_empty() { moved += 1 }
+    if model.is_old(frame) and model.try_move(edit frame, call.issued).is_empty() { moved += 1 }
   }
 
   moved
@@ -155,7 +155,7 @@ fn Trial.compare(edit self) {
     expect reported.map(s => (s.script, s.version)) == behind.map(f => (f.script.name, f.version))
     for at, frame in behind {
       var trial_frame = copy frame
-      expect @model.try_move(edit trial_frame).has(reported[at].obstacle)
+      expect @model.try_move(edit trial_frame, caller.call.issued).has(reported[at].obstacle)
       @seen.add(kind_of(reported[at].obstacle))
       versions.push_unique(Version {
         script: frame.script.name,
@@ -173,6 +173,7 @@ table kind_of(obstacle: Obstacle) -> Str {
   :between_checkpoints => "between checkpoints"
   :checkpoint_gone(_)  => "checkpoint gone"
   :no_value(_)         => "no value"
+  :would_repeat(_)     => "would repeat"
 }
 
 test "the runtime agrees with the model" (seed: Int) {
@@ -197,5 +198,6 @@ test "the trials reach every kind of outcome" {
     "between checkpoints",
     "checkpoint gone",
     "no value",
+    "would repeat",
   ])
 }

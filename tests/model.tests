@@ -3,7 +3,7 @@
 // engine/.
 
 import callflow { Fault, Limits, Obstacle }
-import callflow/script { Condition, Expression, Script, Step }
+import callflow/script { Condition, Expression, Prompt, Script, Step }
 
 // What a frame has left to do is a stack of these. `loop_end` sits under the steps of a loop's
 // turn.
@@ -19,18 +19,37 @@ pub data Frame {
 
 pub data Call {
   frames: List<Frame>,
+
+  // Every action that the host has been asked for, answered or not.
+  issued: List<Prompt> = [],
   one_time_pending: Text? = none,
   answers: Map<Text, Int> = Map(),
   reused_answers: Int = 0,
 }
 
 pub type Outcome = action(Text, Text, List<Int>) | busy | finished(Int) | faulted(Fault, Text)
-pub data Model { limits: Limits, scripts: Map<Text, (Script, Int)> = Map() }
+
+pub data Model {
+  limits: Limits,
+  scripts: Map<Text, (Script, Int)> = Map(),
+  prospects: Map<Text, Prospect> = Map(),  // For each script, from its start.
+}
+
+// What some work could lead to.
+pub data Prospect { prompts: Set<Prompt> = Set(), may_finish: Bool = false }
 
 pub fn Model.install(edit self, scripts: [Script]) {
   for source in scripts {
     (before, version) = copy @scripts.get(source.name) else (source, 0)
     if version == 0 or before != source { @scripts[source.name] = (source, version + 1) }
+  }
+
+  // Scripts invoke each other, so this starts from nothing and goes round until nothing is added.
+  for name, _ in @scripts { @prospects[name] = Prospect {} }
+  loop {
+    before = @prospects
+    for name, (source, _) in @scripts { @prospects[name] = @explore(work_for(source.steps)) }
+    if @prospects == before { return }
   }
 }
 
@@ -84,7 +103,7 @@ fn Model.take_step(self, edit call: Call, edit steps_left: Int) -> Outcome? fail
     :step(:leave_loop) => frame.work = after_loop(frame.work)
     :step(:checkpoint(_, _)) => {
       frame.work.push(work)
-      _ = @try_move(edit frame)
+      _ = @try_move(edit frame, call.issued)
       _ = frame.work.pop()
     }
     :step(:act(prompt, values, into)) => {
@@ -97,6 +116,7 @@ fn Model.take_step(self, edit call: Call, edit steps_left: Int) -> Outcome? fail
       }
 
       if not prompt.is_repeatable { call.one_time_pending = prompt.name }
+      call.issued.push(prompt)
       return :action(prompt.name, prompt.text, numbers)
     }
     :step(:invoke(name, values, into)) => {
@@ -159,8 +179,9 @@ fn holds(condition: Condition, variables: Map<Text, Int>) -> Bool fails Fault {
   }
 }
 
-// Moves a frame if it's on old code and can move. Otherwise returns everything that's in its way.
-pub fn Model.try_move(self, edit frame: Frame) -> List<Obstacle> {
+// Moves a frame if it's on old code and can move. Otherwise returns the reasons that could be
+// reported for it.
+pub fn Model.try_move(self, edit frame: Frame, issued: [Prompt]) -> List<Obstacle> {
   if not @is_old(frame) { return [] }
   (source, version) = @scripts[frame.script.name]
   name = checkpoint_ahead(frame.work) else return [:between_checkpoints]
@@ -186,12 +207,52 @@ pub fn Model.try_move(self, edit frame: Frame) -> List<Obstacle> {
     }
   }
 
-  if obstacles.is_empty() {
-    awaited = if names.any(each => each == frame.awaited) { frame.awaited } else { none }
-    frame = Frame { script: source, version, work, variables, awaited }
+  if not obstacles.is_empty() { return obstacles }
+  reopened = @could_ask_again(work, issued).difference(@could_ask_again(frame.work, issued))
+  if not reopened.is_empty() { return reopened.map(action => :would_repeat(action)) }
+
+  awaited = if names.any(each => each == frame.awaited) { frame.awaited } else { none }
+  frame = Frame { script: source, version, work, variables, awaited }
+  []
+}
+
+// Which of the issued actions some work could ask the host for.
+fn Model.could_ask_again(self, work: [Work], issued: [Prompt]) -> Set<Text> {
+  var names = Set<Text>()
+  for prompt in @explore(work).prompts {
+    earlier = issued.filter(each => each.name == prompt.name)
+    gets_first_answer = not prompt.is_repeatable and earlier.any(each => not each.is_repeatable)
+    if not earlier.is_empty() and not gets_first_answer { names.add(prompt.name) }
   }
 
-  obstacles
+  names
+}
+
+// Tries every path.
+fn Model.explore(self, from: [Work]) -> Prospect {
+  var found = Prospect {}, seen = List<List<Work>>(), pending = [copy from].map(work => work)
+  while pending.pop() is some(state) {
+    if seen.has(state) { continue }
+    seen.push(state)
+    var work = copy state
+    match work.pop() else :step(:finish(:number(0))) {
+      :loop_end(body) | :step(:repeat(body)) => pending.push(work + in_loop(body))
+      :step(:leave_loop) => pending.push(after_loop(work))
+      :step(:when(_, a, b)) => pending += [work + work_for(a), work + work_for(b)]
+      :step(:set(_, _) | :checkpoint(_, _)) => pending.push(work)
+      :step(:finish(_)) => found.may_finish = true
+      :step(:act(prompt, _, _)) => {
+        found.prompts.add(prompt)
+        pending.push(work)
+      }
+      :step(:invoke(name, _, _)) => {
+        found.prompts.add_all(@prospects[name].prompts)
+        if @prospects[name].may_finish { pending.push(work) }
+      }
+    }
+  }
+
+  found
 }
 
 fn checkpoint_ahead(from: [Work]) -> Text? {

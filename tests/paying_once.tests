@@ -1,0 +1,65 @@
+// Shuffles a script's bills while callers are paying them. This knows nothing of the rule for
+// moving a frame, and only watches for the harm that the rule is there to prevent.
+
+import callflow { CallId, Runtime, Ticket }
+import callflow/script {
+  Script, Step, act, checkpoint, invoke, leave_loop, number, repeat, variable, when,
+}
+import random { Rng }
+import ./helpers { main_with }
+
+const bills: List<Text> = ["deposit", "fare", "tip"]
+
+fn retry(bill: Str) -> Step {
+  repeat([
+    act(bill, into: "ok", repeatable: true),
+    when(variable("ok").equals(number(1)), [leave_loop()]),
+  ])
+}
+
+// Scripts that collect one bill, or invoke one that does. These never change.
+fn collectors() -> List<Script> {
+  bills.flat_map(bill => [
+    Script { name: "try {bill}", steps: [act(bill)] },
+    Script { name: "retry {bill}", steps: [retry(bill)] },
+    Script { name: "collect {bill}", steps: [invoke("retry {bill}")] },
+  ])
+}
+
+// Left to itself, no version asks for a bill that has been paid.
+fn random_version(edit rng: Rng) -> Script {
+  var steps = ["a", "b", "c"].map(name => checkpoint(name)) + [act("hold"), act("survey")]
+  for bill in bills {
+    ways = [act(bill), retry(bill), invoke("try {bill}"), invoke("collect {bill}")]
+    (first, second) = (ways[rng.below(ways.size)], ways[rng.below(ways.size)])
+    is_first = number(rng.below(2)).equals(number(0))
+    steps.push(if rng.chance(0.5) { first } else { when(is_first, [first], [second]) })
+  }
+
+  rng.shuffle(edit steps)
+  main_with(steps)
+}
+
+type Payer { call: CallId, waiting_on: (Ticket, Text)? = none, paid: Set<Text> = Set() }
+
+test "however upgrades reorder and mark the bills, nobody is asked for one that they've paid" (
+  seed: Int,
+) {
+  var rng = random.new(seed)
+  var runtime = Runtime.new(collectors() + [random_version(edit rng)])
+  var payers = List.filled_by(4, _ => Payer { call: runtime.start("main") })
+  for _ in 0..200 {
+    if rng.chance(0.15) { _ = runtime.upgrade([random_version(edit rng)]) }
+    edit payer = payers[rng.below(payers.size)]
+    if payer.waiting_on.take() is some((ticket, name)) {
+      answer = rng.below(2)
+      if answer == 1 { payer.paid.add(name) }
+      runtime.answer(ticket, answer)
+    } else if runtime.run(payer.call) is :action(action) {
+      expect not payer.paid.has(action.name())
+      payer.waiting_on = (action.ticket, action.name())
+    } else {
+      payer = Payer { call: runtime.start("main") }
+    }
+  }
+}
