@@ -13,7 +13,7 @@ pub fn times_issued(name: Str, happenings: [Happening]) -> Int {
 
   var history = History.new(), count = 0
   for happening in happenings {
-    invariant count == 0 or (count == 1 and history.has_issued(name))
+    invariant count == 0 or (count == 1 and history.has_issued_one_time(name))
 
     match happening {
       :answer(number, value) => _ = history.answer(number, value)

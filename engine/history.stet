@@ -10,9 +10,10 @@ pub type History {
   // The latest one, if it still needs its answer.
   pending: Frozen<Prompt>? = none,
 
-  // The answers to one-time actions, by name.
-  answers: Map<Text, Number> = Map(),
+  // The name of every action that has been issued, with its answer if it's had one as one-time.
+  pub readonly actions: Map<Text, Number?> = Map(),
 }
+  claim if @pending is some(prompt) { @actions.has(prompt.name) }
 
 pub type Decision = issue(Size) | reuse_answer(Number)
 
@@ -24,21 +25,27 @@ pub fn History.is_waiting(self) -> Bool { @pending is not none }
 pub fn History.reach(edit self, prompt: Frozen<Prompt>) -> Decision {
   require not @is_waiting()
   claim (result is :reuse_answer(_))
-    == (not prompt.is_repeatable and (old self).has_issued(prompt.name))
+    == (not prompt.is_repeatable and (old self).has_issued_one_time(prompt.name))
   claim match result {
     :issue(number) => number == old @issued + 1 and @awaits(number)
-    :reuse_answer(answer) => @answers.get(prompt.name) == answer and identical(self, old self)
+    :reuse_answer(answer) => @first_answer(prompt.name) == answer and identical(self, old self)
   }
 
-  claim prompt.is_repeatable or @has_issued(prompt.name)
+  claim prompt.is_repeatable or @has_issued_one_time(prompt.name)
   claim every name: Text {
-    if (old self).has_issued(name) { @has_issued(name) }
+    if (old self).has_issued_one_time(name) { @has_issued_one_time(name) }
   }
 
-  if not prompt.is_repeatable and @answers.get(prompt.name) is some(answer) {
+  // Every action is remembered, however it's marked.
+  claim every name: Text {
+    @actions.has(name) == (name == prompt.name or (old @actions).has(name))
+  }
+
+  if not prompt.is_repeatable and @first_answer(prompt.name) is some(answer) {
     return :reuse_answer(answer)
   }
 
+  _ = @actions.position_or_insert(prompt.name, none)
   @issued += 1
   @pending = prompt
   :issue(@issued)
@@ -53,18 +60,24 @@ pub fn History.answer(edit self, number: Size, value: Number) -> Bool {
     identical(self, old self)
   }
 
-  claim every name: Text { @has_issued(name) == (old self).has_issued(name) }
+  claim every name: Text {
+    @has_issued_one_time(name) == (old self).has_issued_one_time(name)
+  }
+
+  claim every name: Text { @actions.has(name) == (old @actions).has(name) }
 
   if number != @issued { return false }
   prompt = @pending.take() else return false
-  if not prompt.is_repeatable { @answers[prompt.name] = value }
+  if not prompt.is_repeatable { @actions[prompt.name] = value }
   true
 }
 
 pub spec fn History.awaits(self, number: Int) -> Bool { @pending is not none and number == @issued }
 
 // Whether a one-time action of this name has been issued, answered or not.
-pub spec fn History.has_issued(self, name: Str) -> Bool {
-  @answers.has(name)
+pub fn History.has_issued_one_time(self, name: Str) -> Bool {
+  @first_answer(name) is not none
     or (@pending is some(prompt) and not prompt.is_repeatable and prompt.name == name)
 }
+
+fn History.first_answer(self, name: Str) -> Number? { try @actions.get(name) }
