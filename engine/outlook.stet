@@ -1,0 +1,167 @@
+// Works out which actions a frame could go on to reach from each checkpoint, if it stays on old
+// code and if it moves. "Could" takes both sides of every branch, and follows invocations.
+
+import bitset { BitSet }
+import ../script { Prompt }
+import ./bytecode { Bytecode, Op, Position }
+import ./history { History }
+
+// What could follow one checkpoint. An action is numbered by its position in the outlook's `names`.
+data Reach {
+  one_time: BitSet = BitSet.new(),
+  repeatable: BitSet = BitSet.new(),
+
+  // The scripts whose actions are included, by their positions in the program.
+  scripts: BitSet = BitSet.new(),
+}
+
+// Compares an old version with the current one. Each list has an entry for each checkpoint.
+pub type Outlook { names: Set<Text>, staying: List<Reach>, moving: List<Reach> }
+
+// The current version of every script, which is the one that any invocation enters.
+pub type Program { scripts: Map<Str, read Bytecode>, can_finish: BitSet }
+
+pub fn Outlook.empty() -> Outlook { Outlook { names: Set(), staying: [], moving: [] } }
+
+pub fn Outlook.new(from: Bytecode, to: Bytecode, program: Program) -> Outlook {
+  var names = Set<Text>()
+  staying = program.reach_from_checkpoints(from, edit names)
+  moving = program.reach_from_checkpoints(to, edit names)
+  Outlook { names, staying, moving }
+}
+
+// Finds an action that a call has had, and could only be asked for again if its frame moved. `from`
+// and `to` are a checkpoint's indexes in the two versions.
+pub fn Outlook.reopened_action(self, from: Size, to: Size, history: History) -> Text? {
+  claim if result is some(name) { @reopens(from, to, history, name) }
+  claim if result is none {
+    every name: Text { not @reopens(from, to, history, name) }
+  }
+
+  // Most upgrades add nothing here, and then no call's history has to be read.
+  if @staying[from].covers(@moving[to]) { return none }
+  for name, _ in history.actions {
+    action = @names.position(name) else continue
+    was_one_time = history.has_issued_one_time(name)
+    if @staying[from].asks_for(action, was_one_time) { continue }
+    if @moving[to].asks_for(action, was_one_time) { return name }
+  }
+
+  none
+}
+
+// Whether the call has been issued the action, and only the new version could ask the host for it.
+pub spec fn Outlook.reopens(self, from: Size, to: Size, history: History, name: Str) -> Bool {
+  action = @names.position(name) else return false
+  staying = @staying.get(from) else return false
+  moving = @moving.get(to) else return false
+  if history.has_issued_one_time(name) {
+    moving.repeatable.has(action) and not staying.repeatable.has(action)
+  } else {
+    history.actions.has(name)
+      and (moving.repeatable.has(action) or moving.one_time.has(action))
+      and not (staying.repeatable.has(action) or staying.one_time.has(action))
+  }
+}
+
+// An action that was issued as one-time, and is reached as one-time, gets its first answer instead.
+fn Reach.asks_for(self, action: Int, was_one_time: Bool) -> Bool {
+  @repeatable.has(action) or (not was_one_time and @one_time.has(action))
+}
+
+fn Reach.covers(self, other: Reach) -> Bool {
+  @repeatable.has_all(other.repeatable) and @one_time.has_all(other.one_time)
+}
+
+fn Reach.add(edit self, prompt: Prompt, edit names: Set<Text>) {
+  names.add(prompt.name)
+  action = names.position(prompt.name) else panic("it was just added")
+  if prompt.is_repeatable { @repeatable.add(action) } else { @one_time.add(action) }
+}
+
+fn Reach.add_all(edit self, other: Reach) {
+  @one_time.add_all(other.one_time)
+  @repeatable.add_all(other.repeatable)
+  @scripts.add_all(other.scripts)
+}
+
+// The scripts have to include every one that they, or any old code, can invoke.
+pub fn Program.new(take scripts: Map<Str, read Bytecode>) -> Program {
+  var program = Program { scripts, can_finish: BitSet.new() }
+  count = program.scripts.size
+
+  // Every script is followed from its start. A path waits at an invocation until the script that it
+  // invokes is known to finish, so that it goes no further if that script never does.
+  var pending = List.filled_by(count, script => (script, Position(0)))
+  var waiting = List.filled(count, List<(Int, Position)>()), seen = List.filled(count, BitSet.new())
+  while pending.pop() is some((script, at)) {
+    code = program.scripts.value_at(script)
+    op = code.listing[at]
+    if program.invoked_by(op, code) is some(callee) and not program.can_finish.has(callee) {
+      waiting[callee].push((script, at))
+    } else if seen[script].add(at) {
+      if op is :finish(_) and program.can_finish.add(script) { pending.extend(waiting[script]) }
+      if op.falls_through() { pending.push((script, at + 1)) }
+      if op.target() is some(target) { pending.push((script, target)) }
+    }
+  }
+
+  program
+}
+
+// Goes from the last checkpoint to the first, so that most walks soon meet one that's been done.
+fn Program.reach_from_checkpoints(self, code: Bytecode, edit names: Set<Text>) -> List<Reach> {
+  var done = List<Reach?>.filled(code.checkpoints.size, none)
+  for index in reverse 0..done.size {
+    var reach = Reach {}
+    start = code.checkpoints.value_at(index).position
+    var invoked = @walk(code, start, done, edit reach, edit names)
+    while invoked.pop() is some(script) {
+      if not reach.scripts.add(script) { continue }
+      invoked.append(@walk(@scripts.value_at(script), 0, [], edit reach, edit names))
+    }
+
+    done[index] = reach
+  }
+
+  done.filter_map(reach => reach)
+}
+
+// Adds the actions that one script could reach from `start`, and returns the scripts that it could
+// invoke. `done` has what's already known of its checkpoints.
+fn Program.walk(
+  self,
+  code: Bytecode,
+  start: Position,
+  done: [Reach?],
+  edit reach: Reach,
+  edit names: Set<Text>,
+) -> List<Size> {
+  var invoked = List<Size>(), seen = BitSet.new(), pending: List<Position> = [start]
+  while pending.pop() is some(at) {
+    if not seen.add(at) { continue }
+    op = code.listing[at]
+    if op is :checkpoint(index) and done.get(index) is some(some(rest)) {
+      reach.add_all(rest)
+      continue
+    }
+
+    if op is :act(index) { reach.add(code.requests[index].prompt, edit names) }
+    if @invoked_by(op, code) is some(script) {
+      invoked.push(script)
+      if not @can_finish.has(script) { continue }
+    }
+
+    if op.falls_through() { pending.push(at + 1) }
+    if op.target() is some(target) { pending.push(target) }
+  }
+
+  invoked
+}
+
+fn Program.invoked_by(self, op: Op, code: Bytecode) -> Size? {
+  :invoke(index) = op else return none
+  name = code.invocations[index].script
+  position = @scripts.position(name) else panic("every invocation was checked")
+  Size(position)
+}

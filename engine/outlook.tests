@@ -1,0 +1,81 @@
+import ../script { Script, Step, act, checkpoint, finish, invoke, leave_loop, number, repeat, when }
+import ./compiler { compile }
+
+const maybe = number(1).equals(number(1))
+const here = checkpoint("here")
+const charge = act("charge")
+const retry = act("charge", repeatable: true)
+
+const others = [
+  Script { name: "outer", steps: [invoke("pay")] },
+  Script { name: "pay", steps: [checkpoint("paying"), retry] },
+  Script { name: "forever", steps: [repeat([act("music", repeatable: true)])] },
+  Script { name: "bottomless", steps: [invoke("bottomless")] },
+  Script { name: "recursive", steps: [when(maybe, [invoke("recursive"), retry])] },
+]
+
+// Whether moving from one version's `here` to the other's reopens `charge`, for a call that has
+// been issued it with each of these marks.
+fn is_reopened(from: List<Step>, to: List<Step>, marks: [Bool] = [true]) -> Bool {
+  var history = History.new()
+  for is_repeatable in marks {
+    _ = history.answer(history.issued, 0)
+    _ = history.reach(Frozen.of(Prompt { name: "charge", text: "", is_repeatable }))
+  }
+
+  before = compile(Script { name: "main", steps: from })
+  after = compile(Script { name: "main", steps: to })
+  compiled = others.map(source => compile(source))
+  var scripts = Map<Str, read Bytecode>()
+  scripts["main"] = after
+  for at, code in compiled { scripts[others[at].name] = code }
+
+  outlook = Outlook.new(before, after, Program.new(scripts))
+  outlook.reopened_action(index_of_here(before), index_of_here(after), history) == "charge"
+}
+
+fn index_of_here(code: Bytecode) -> Size { code.checkpoints.position("here") else panic("no here") }
+
+test "an action could be reached down any branch, round a loop or through invocations" {
+  steps: List<Step> = each(
+    [here, retry],
+    [here, when(maybe, [], [retry])],
+    [here, checkpoint("later"), retry],
+    [repeat([checkpoint("earlier"), retry, here, checkpoint("later")])],
+    [here, invoke("outer")],
+    [here, checkpoint("later"), invoke("outer")],
+    [here, invoke("recursive")],
+    [retry, here, invoke("main")],
+    [here, when(maybe, [invoke("forever")]), retry],
+  )
+
+  expect is_reopened([here], steps)
+  expect not is_reopened(steps, [here, retry])
+}
+
+test "it can't be reached behind the checkpoint, or past a step that never goes on" {
+  steps: List<Step> = each(
+    [retry, here],
+    [when(maybe, [here], [checkpoint("later"), retry])],
+    [repeat([retry, here, leave_loop()])],
+    [here, finish(number(0)), retry],
+    [here, repeat([]), retry],
+    [here, invoke("forever"), retry],
+    [here, invoke("bottomless"), retry],
+  )
+
+  expect not is_reopened([here], steps)
+  expect is_reopened(steps, [here, retry])
+}
+
+test "a one-time action asks the host unless it has been issued as one-time" {
+  (marks, asks): (List<Bool>, Bool) =
+    each(([true], true), ([false], false), ([true, false], false), ([false, true], false))
+  expect is_reopened([here], [here, charge], marks) == asks
+  expect is_reopened([here, charge], [here, retry], marks) == not asks
+  expect not is_reopened([here, retry], [here, charge], marks)
+}
+
+test "an action that hasn't been issued isn't reopened" {
+  expect not is_reopened([here], [here, retry], [])
+}
