@@ -162,6 +162,7 @@ pub fn Runtime.upgrade(edit self, scripts: [Script]) -> Report fails Refusal {
   @calls.each((_, edit call) => call.stack.follow_install(@library, edit frame_counts))
 
   @library.keep_occupied(frame_counts)
+  @library.compare_versions()
   var moved_frames: Size = 0
   @calls.each((_, edit call) => {
     call.may_be_behind = call.stack.frames.any(frame => @library.code(frame.code).is_old)
@@ -177,7 +178,7 @@ pub fn Runtime.stragglers(self) -> List<Straggler> {
   for position, call in @calls.values {
     id = CallId { number: @calls.id_at(position).number() }
     for frame in call.stack.frames {
-      obstacle = obstacle_for(frame, call.stack, @library) else continue
+      obstacle = obstacle_for(frame, call.stack, call.history, @library) else continue
       code = @library.code(frame.code)
       found.push(Straggler { call: id, script: code.source.name, version: code.version, obstacle })
     }
@@ -207,7 +208,7 @@ fn CallId.key(self) -> Id<Call> { Id.from_number(@number) }
 // Moves every frame that can move, and returns how many did.
 fn Call.catch_up(edit self, edit library: Library) -> Size {
   if not @may_be_behind { return 0 }
-  tally = move_frames(edit @stack, edit library, 0)
+  tally = move_frames(edit @stack, @history, edit library, 0)
   @may_be_behind = tally.left_behind > 0
   tally.moved
 }
@@ -236,7 +237,8 @@ fn Call.advance(edit self, id: CallId, edit library: Library, limits: Limits) ->
           }
         }
       }
-      :at_old_checkpoint => _ = move_frames(edit @stack, edit library, @stack.frames.size - 1)
+      :at_old_checkpoint =>
+        _ = move_frames(edit @stack, @history, edit library, @stack.frames.size - 1)
       :leaving_old_code(value) => {
         library.release(@stack.top().code)
         if not @stack.finish_frame(value) { return :finished(value) }

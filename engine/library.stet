@@ -4,6 +4,7 @@ import ../script { Script }
 import ./bytecode { Bytecode, Executable, Slot }
 import ./compiler { compile }
 import ./moves { match_variables }
+import ./outlook { Outlook, Program }
 import ./refusal { Refusal }
 import ./repeats { check_one_time_actions }
 
@@ -29,6 +30,9 @@ pub data Code {
 
   // For old code, where each slot of the current version gets its value when a frame moves.
   sources: List<Slot?> = [],
+
+  // For old code, the actions that could follow each checkpoint, here and in the current version.
+  outlook: Outlook = Outlook.empty(),
 }
 
 pub type Library {
@@ -52,7 +56,8 @@ pub fn Library.current_of(self, script: ScriptId) -> CodeId { @current.value_at(
 pub fn Library.successor_of(self, id: CodeId) -> CodeId { @current[@code(id).source.name] }
 
 // Makes all of the scripts current, or none of them, and returns the names of those that were new
-// or had changed. Call `keep_occupied` next, to count the frames in the code that they replace.
+// or had changed. Call `keep_occupied` next, to count the frames in the code that they replace, and
+// then `compare_versions`.
 pub fn Library.install(edit self, scripts: [Script]) -> List<Text> fails Refusal {
   claim if fails { identical(self, old self) }
 
@@ -67,10 +72,6 @@ pub fn Library.install(edit self, scripts: [Script]) -> List<Text> fails Refusal
   }
 
   for name in names { @link(@current[name]) }
-  for id in 0..@codes.size {
-    if @codes[id] is some(code) and code.is_old { @compare_with_successor(u32(id)) }
-  }
-
   names
 }
 
@@ -93,6 +94,28 @@ pub fn Library.keep_occupied(edit self, frame_counts: [Size]) {
     if not code.is_old { continue }
     code.frames = count
     if count == 0 { @free(u32(id)) }
+  }
+}
+
+// Compares all old code with its current version. That includes scripts that this upgrade didn't
+// change, since they may invoke one that it did.
+pub fn Library.compare_versions(edit self) {
+  var old_ids = List<CodeId>()
+  for id, entry in @codes {
+    if entry is some(code) and code.is_old { old_ids.push(u32(id)) }
+  }
+
+  if old_ids.is_empty() { return }
+  program = Program.new(@current_bytecode())
+  comparisons = old_ids.map(id => {
+    from = @code(id).bytecode
+    to = @code(@successor_of(id)).bytecode
+    (id, match_variables(from, to), Outlook.new(from, to, program))
+  })
+
+  for (id, sources, outlook) in take comparisons {
+    @code(id).sources = sources
+    @code(id).outlook = outlook
   }
 }
 
@@ -140,8 +163,7 @@ fn Library.stage(self, scripts: [Script]) -> Map<Text, Code> fails Refusal {
 
 // Checks the program that the staged scripts would make with those that they don't replace.
 fn Library.check_together(self, staged: Map<Text, Code>) fails Refusal {
-  var program = Map<Str, read Bytecode>()
-  for name, id in @current { program[name] = @code(id).bytecode }
+  var program = @current_bytecode()
   for name, code in staged { program[name] = code.bytecode }
 
   for script, code in staged {
@@ -157,17 +179,18 @@ fn Library.check_together(self, staged: Map<Text, Code>) fails Refusal {
   check_one_time_actions(program)
 }
 
+fn Library.current_bytecode(self) -> Map<Str, read Bytecode> {
+  var program = Map<Str, read Bytecode>()
+  for name, id in @current { program[name] = @code(id).bytecode }
+  program
+}
+
 fn Library.link(edit self, id: CodeId) {
   callees = @code(id).bytecode.invocations.map(invocation => {
     u32(@current.position(invocation.script) else panic("every invocation was checked"))
   })
 
   @code(id).callees = callees
-}
-
-fn Library.compare_with_successor(edit self, id: CodeId) {
-  sources = match_variables(@code(id).bytecode, @code(@successor_of(id)).bytecode)
-  @code(id).sources = sources
 }
 
 fn Library.store(edit self, take code: Code) -> CodeId {

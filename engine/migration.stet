@@ -1,6 +1,7 @@
 // Applies the rules of moves.stet to a call's stack.
 
 import ./bytecode { Cell }
+import ./history { History }
 import ./library { Library }
 import ./machine { Frame, Stack }
 import ./moves { Landing, Obstacle, Paused, land }
@@ -8,7 +9,12 @@ import ./moves { Landing, Obstacle, Paused, land }
 pub data Tally { moved: Size = 0, left_behind: Size = 0 }
 
 // Moves each frame from `first` up that's on old code and can move.
-pub fn move_frames(edit stack: Stack, edit library: Library, first: Size) -> Tally {
+pub fn move_frames(
+  edit stack: Stack,
+  history: History,
+  edit library: Library,
+  first: Size,
+) -> Tally {
   var tally = Tally {}
 
   // A frame that moves may change size, so the cells are taken off and put back frame by frame.
@@ -23,7 +29,7 @@ pub fn move_frames(edit stack: Stack, edit library: Library, first: Size) -> Tal
       continue
     }
 
-    landing = landing_for(frame, cells, library) catch _ {
+    landing = landing_for(frame, cells, history, library) catch _ {
       stack.cells.extend(cells)
       tally.left_behind += 1
       continue
@@ -47,17 +53,18 @@ pub fn move_frames(edit stack: Stack, edit library: Library, first: Size) -> Tal
 }
 
 // Says why a frame is still on old code, or returns none if it isn't.
-pub fn obstacle_for(frame: Frame, stack: Stack, library: Library) -> Obstacle? {
+pub fn obstacle_for(frame: Frame, stack: Stack, history: History, library: Library) -> Obstacle? {
   code = library.code(frame.code)
   if not code.is_old { return none }
   cells = stack.cells[frame.base..][..code.bytecode.template.size]
-  _ = landing_for(frame, cells, library) catch obstacle { return obstacle }
+  _ = landing_for(frame, cells, history, library) catch obstacle { return obstacle }
   panic("a frame moves as soon as it can")
 }
 
-fn landing_for(frame: Frame, cells: [Cell], library: Library) -> Landing fails Obstacle {
+fn landing_for(frame: Frame, cells: [Cell], history: History, library: Library) -> Landing
+    fails Obstacle {
   code = library.code(frame.code)
   successor = library.code(library.successor_of(frame.code))
   paused = Paused { position: frame.position, cells, awaited: frame.awaited }
-  land(paused, code.bytecode, successor.bytecode, code.sources)
+  land(paused, history, code.bytecode, successor.bytecode, code.sources, code.outlook)
 }

@@ -3,6 +3,8 @@
 import ../script { Expression, Number }
 import ./arithmetic { apply }
 import ./bytecode { Bytecode, Cell, Op, Position, Slot, unset }
+import ./history { History }
+import ./outlook { Outlook }
 
 // Why a frame can't move from where it's paused.
 pub type Obstacle =
@@ -50,9 +52,15 @@ pub fn match_variables(from: Bytecode, to: Bytecode) -> List<Slot?> {
   sources
 }
 
-// `sources` is what `match_variables` gave for the two versions.
-pub fn land(frame: Paused, from: Bytecode, to: Bytecode, sources: [Slot?]) -> Landing
-    fails Obstacle {
+// `sources` and `outlook` are what `match_variables` and `Outlook.new` gave for the two versions.
+pub fn land(
+  frame: Paused,
+  history: History,
+  from: Bytecode,
+  to: Bytecode,
+  sources: [Slot?],
+  outlook: Outlook,
+) -> Landing fails Obstacle {
   // It lands on the checkpoint that it was at, and has or is about to get all that's needed there.
   claim if succeeds {
     checkpoint_ahead(from, frame.position) is some(index)
@@ -61,9 +69,19 @@ pub fn land(frame: Paused, from: Bytecode, to: Bytecode, sources: [Slot?]) -> La
       and every slot in shared.needs { result.cells[slot] != unset or slot == result.awaited }
   }
 
-  // It does move if it has all that's needed, unless a fallback may be waiting for its answer.
+  // It opens no way back to an action that the call has had.
+  claim if succeeds {
+    checkpoint_ahead(from, frame.position) is some(index)
+      and to.checkpoints.position(from.checkpoints.key_at(index)) is some(arrival)
+      and every action: Text { not outlook.reopens(index, arrival, history, action) }
+  }
+
+  // It does move if it has all that's needed and would reopen nothing, unless a fallback may be
+  // waiting for its answer.
   claim if checkpoint_ahead(from, frame.position) is some(index)
       and to.checkpoints.get(from.checkpoints.key_at(index)) is some(shared)
+      and to.checkpoints.position(from.checkpoints.key_at(index)) is some(arrival)
+      and (every action: Text { not outlook.reopens(index, arrival, history, action) })
       and (frame.awaited is none or shared.fallbacks.is_empty())
       and every slot in shared.needs {
         sources.get(slot) is some(some(source))
@@ -93,7 +111,8 @@ pub fn land(frame: Paused, from: Bytecode, to: Bytecode, sources: [Slot?]) -> La
 
   index = checkpoint_ahead(from, frame.position) else fail :between_checkpoints
   name = from.checkpoints.key_at(index)
-  checkpoint = to.checkpoints.get(name) else fail :checkpoint_gone(name)
+  arrival = to.checkpoints.position(name) else fail :checkpoint_gone(name)
+  checkpoint = to.checkpoints.value_at(arrival)
 
   // Variables that aren't needed come along too, since a later version may need them.
   var cells = List.filled_by(sources.size, slot => {
@@ -118,6 +137,7 @@ pub fn land(frame: Paused, from: Bytecode, to: Bytecode, sources: [Slot?]) -> La
     if cells[slot] == unset and slot != awaited { fail :no_value(to.name_of(slot)) }
   }
 
+  if outlook.reopened_action(index, arrival, history) is some(action) { fail :would_repeat(action) }
   Landing { position: checkpoint.position, cells, awaited }
 }
 

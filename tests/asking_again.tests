@@ -1,6 +1,6 @@
 // Marking an action as repeatable lets a script repeat it, and doesn't let an upgrade do so.
 
-import callflow { Runtime, Ticket }
+import callflow { Runtime, Straggler, Ticket }
 import callflow/script {
   Script, Step, act, checkpoint, finish, invoke, leave_loop, number, repeat, variable, when,
 }
@@ -35,12 +35,17 @@ fn name_after(edit runtime: Runtime, ticket: Ticket) -> Text {
   next_action(edit runtime, ticket.call).name()
 }
 
+fn kept_from_charge(ticket: Ticket) -> Straggler {
+  Straggler { call: ticket.call, script: "main", version: 1, obstacle: :would_repeat("charge") }
+}
+
 test "a caller who has paid doesn't move to a version that charges afterward" {
   var runtime = Runtime.new([main_with([retry, hold, held, bye])])
   ticket = caller_after(edit runtime, [1])
   report = runtime.upgrade([main_with([hold, held, each(retry, charge, invoke("pay")), bye]), pay])
   expect name_after(edit runtime, ticket) == "bye"
-  expect report.moved_frames == 0
+  expect report.moved_frames == 0 and report.stragglers == [kept_from_charge(ticket)]
+  expect "{report.stragglers[0].obstacle}" == "the current version could repeat the action charge"
 }
 
 test "a one-time charge that awaits its answer counts as issued" {
@@ -50,7 +55,7 @@ test "a one-time charge that awaits its answer counts as issued" {
   runtime.answer(ticket, 1)
   last = next_action(edit runtime, ticket.call)
   expect last.name() == "bye"
-  expect report.moved_frames == 0
+  expect report.moved_frames == 0 and report.stragglers == [kept_from_charge(ticket)]
 
   runtime.answer(last.ticket)
   expect loaded(runtime) == ["main 1", "main 2"]
@@ -66,7 +71,7 @@ test "of two callers at one checkpoint, only the one who hasn't paid moves" {
   report = runtime.upgrade([main_with([ask, hold, held, retry, bye])])
   expect name_after(edit runtime, paid) == "bye"
   expect name_after(edit runtime, unpaid) == "charge"
-  expect report.moved_frames == 1
+  expect report.moved_frames == 1 and report.stragglers == [kept_from_charge(paid)]
 }
 
 test "a caller who was held back moves at a checkpoint that's past the charge" {
@@ -103,4 +108,38 @@ test "a charge that's one-time in both versions holds nobody back" {
   expect report.moved_frames == 1
   runtime.answer(ticket, 7)
   expect runtime.run(ticket.call) == :finished(7)
+}
+
+test "a missing checkpoint or value is reported before a repeat is" {
+  var runtime = Runtime.new([main_with([retry, hold, held, bye])])
+  _ = caller_after(edit runtime, [1])
+  report = runtime.upgrade([main_with([ask, held, retry, finish(variable("wants"))])])
+  expect report.stragglers.map(s => s.obstacle) == [:no_value("wants")]
+  expect runtime.upgrade([main_with([hold, retry])]).stragglers.map(s => s.obstacle)
+    == [:checkpoint_gone("held")]
+}
+
+test "a caller who was held back tries again at an upgrade, even one of another script" {
+  var runtime = Runtime.new([main_with([retry, hold, held, bye])])
+  ticket = caller_after(edit runtime, [1])
+  expect runtime.upgrade([main_with([hold, held, invoke("pay"), bye]), pay]).moved_frames == 0
+  expect runtime.upgrade([each(main_with([held, bye]), Script { ..pay, steps: [] })]).moved_frames
+    == 1
+  expect name_after(edit runtime, ticket) == "bye"
+}
+
+test "a frame stays for an action that was issued by a script that it invoked" {
+  var runtime = Runtime.new([main_with([invoke("pay"), held, bye]), pay])
+  ticket = caller_after(edit runtime, [])
+  report = runtime.upgrade([main_with([held, invoke("pay"), bye])])
+  expect report.stragglers == [kept_from_charge(ticket)]
+  expect name_after(edit runtime, ticket) == "bye"
+}
+
+test "a caller who pays after the upgrade stays when they reach the checkpoint" {
+  var runtime = Runtime.new([main_with([ask, retry, held, bye])])
+  ticket = caller_after(edit runtime, [])
+  _ = runtime.upgrade([main_with([ask, held, retry, bye])])
+  runtime.answer(ticket)
+  expect name_after(edit runtime, next_action(edit runtime, ticket.call).ticket) == "bye"
 }

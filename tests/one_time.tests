@@ -49,7 +49,7 @@ test "an action is remembered through a version that doesn't have it" {
 }
 
 test "a repeatable action is issued each time that it's reached" {
-  var runtime = Runtime.new([main_with([music, here])])
+  var runtime = Runtime.new([main_with([music, here, music])])
   ticket = next_action(edit runtime, runtime.start("main")).ticket
   _ = runtime.upgrade([main_with([here, music, music])])
   runtime.answer(ticket)
