@@ -117,8 +117,28 @@ fn time_long_script(questions: Int) {
   }
 
   steps.push(act("submit", "", List.filled_by(questions, i => variable("answer {i}"))))
-  _ = timed("installing {questions} questions", questions, "question", () => {
+  var runtime = timed("installing {questions} questions", questions, "question", () => {
     Runtime.new([Script { name: "survey", steps }])
+  })
+
+  // The new version could ask the first question again, from every checkpoint.
+  call = runtime.start("survey")
+  :action(first) = runtime.run(call) else panic("no question")
+  steps.push(act("ask 0", repeatable: true))
+  report = timed("replacing them", questions, "question", () => {
+    runtime.upgrade([Script { name: "survey", steps }])
+  })
+
+  verify(report.stragglers.map(s => s.obstacle) == [:would_repeat("ask 0")], "held back")
+  runtime.answer(first.ticket)
+  timed("staying at each checkpoint", questions, "question", () => {
+    var heard = 1
+    while runtime.run(call) is :action(action) {
+      runtime.answer(action.ticket)
+      heard += 1
+    }
+
+    verify(heard == questions + 1, "each question once, and the submission")
   })
 }
 

@@ -143,3 +143,37 @@ test "a caller who pays after the upgrade stays when they reach the checkpoint" 
   runtime.answer(ticket)
   expect name_after(edit runtime, next_action(edit runtime, ticket.call).ticket) == "bye"
 }
+
+// The rest are README.md's ways for an action to come again, each with its way to avoid that.
+
+test "an action comes again from a script that old code invokes, but not from a new one" {
+  var runtime = Runtime.new([
+    main_with([retry, hold, held, invoke("wrap_up")]),
+    Script { name: "wrap_up", steps: [bye] },
+  ])
+
+  ticket = caller_after(edit runtime, [1])
+  (name, next) = each(("wrap_up", "charge"), ("pay_and_wrap_up", "bye"))
+  _ = runtime.upgrade([main_with([hold, held, invoke(name)]), Script { name, steps: [retry, bye] }])
+  expect name_after(edit runtime, ticket) == next
+}
+
+test "an action comes again if the old version had any way to it, unless the checkpoint is renamed" {
+  never_taken = when(variable("ok").equals(number(0)), [retry])
+  var runtime = Runtime.new([main_with([retry, hold, held, never_taken, bye])])
+  ticket = caller_after(edit runtime, [1])
+  (name, next) = each(("held", "charge"), ("held before paying", "bye"))
+  _ = runtime.upgrade([main_with([hold, checkpoint(name), retry, bye])])
+  expect name_after(edit runtime, ticket) == next
+}
+
+test "an action comes again if it's first issued after the move, unless the checkpoint is renamed" {
+  var runtime =
+    Runtime.new([main_with([invoke("pay"), held, bye]), Script { ..pay, steps: [hold, retry] }])
+  ticket = caller_after(edit runtime, [])
+  (name, next) = each(("held", "charge"), ("held before paying", "bye"))
+  _ = runtime.upgrade([main_with([checkpoint(name), invoke("pay"), bye])])
+  runtime.answer(ticket)
+  first = next_action(edit runtime, ticket.call)
+  expect first.name() == "charge" and name_after(edit runtime, first.ticket) == next
+}
