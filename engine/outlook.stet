@@ -6,7 +6,7 @@ import ../script { Prompt }
 import ./bytecode { Bytecode, Op, Position }
 import ./history { History }
 
-// What could follow one checkpoint. An action is numbered by its position in the outlook's `names`.
+// What could follow one checkpoint. An action is numbered by its position in the program's `names`.
 data Reach {
   one_time: BitSet = BitSet.new(),
   repeatable: BitSet = BitSet.new(),
@@ -16,18 +16,27 @@ data Reach {
 }
 
 // Compares an old version with the current one. Each list has an entry for each checkpoint.
-pub type Outlook { names: Set<Text>, staying: List<Reach>, moving: List<Reach> }
+pub type Outlook { names: Frozen<Set<Text>>, staying: List<Reach>, moving: List<Reach> }
 
 // The current version of every script, which is the one that any invocation enters.
-pub type Program { scripts: Map<Str, read Bytecode>, can_finish: BitSet }
+pub type Program {
+  scripts: Map<Str, read Bytecode>,
+  can_finish: BitSet,
 
-pub fn Outlook.empty() -> Outlook { Outlook { names: Set(), staying: [], moving: [] } }
+  // The names of their actions, which every outlook shares. A move can't lead to any other.
+  names: Frozen<Set<Text>>,
+}
+
+pub fn Outlook.empty() -> Outlook {
+  Outlook { names: Frozen.of(Set<Text>()), staying: [], moving: [] }
+}
 
 pub fn Outlook.new(from: Bytecode, to: Bytecode, program: Program) -> Outlook {
-  var names = Set<Text>()
-  staying = program.reach_from_checkpoints(from, edit names)
-  moving = program.reach_from_checkpoints(to, edit names)
-  Outlook { names, staying, moving }
+  Outlook {
+    names: program.names,
+    staying: program.reach_from_checkpoints(from),
+    moving: program.reach_from_checkpoints(to),
+  }
 }
 
 // Finds an action that a call has had, and could only be asked for again if its frame moved. `from`
@@ -73,9 +82,8 @@ fn Reach.covers(self, other: Reach) -> Bool {
   @repeatable.has_all(other.repeatable) and @one_time.has_all(other.one_time)
 }
 
-fn Reach.add(edit self, prompt: Prompt, edit names: Set<Text>) {
-  names.add(prompt.name)
-  action = names.position(prompt.name) else panic("it was just added")
+fn Reach.add(edit self, prompt: Prompt, names: Set<Text>) {
+  action = names.position(prompt.name) else return  // Only old code has it.
   if prompt.is_repeatable { @repeatable.add(action) } else { @one_time.add(action) }
 }
 
@@ -87,7 +95,12 @@ fn Reach.add_all(edit self, other: Reach) {
 
 // The scripts have to include every one that they, or any old code, can invoke.
 pub fn Program.new(take scripts: Map<Str, read Bytecode>) -> Program {
-  var program = Program { scripts, can_finish: BitSet.new() }
+  var names = Set<Text>()
+  for _, code in scripts {
+    for request in code.requests { names.add(request.prompt.name) }
+  }
+
+  var program = Program { scripts, can_finish: BitSet.new(), names: Frozen.of(names) }
   count = program.scripts.size
 
   // Every script is followed from its start. A path waits at an invocation until the script that it
@@ -110,15 +123,15 @@ pub fn Program.new(take scripts: Map<Str, read Bytecode>) -> Program {
 }
 
 // Goes from the last checkpoint to the first, so that most walks soon meet one that's been done.
-fn Program.reach_from_checkpoints(self, code: Bytecode, edit names: Set<Text>) -> List<Reach> {
+fn Program.reach_from_checkpoints(self, code: Bytecode) -> List<Reach> {
   var done = List<Reach?>.filled(code.checkpoints.size, none)
   for index in reverse 0..done.size {
     var reach = Reach {}
     start = code.checkpoints.value_at(index).position
-    var invoked = @walk(code, start, done, edit reach, edit names)
+    var invoked = @walk(code, start, done, edit reach)
     while invoked.pop() is some(script) {
       if not reach.scripts.add(script) { continue }
-      invoked.append(@walk(@scripts.value_at(script), 0, [], edit reach, edit names))
+      invoked.append(@walk(@scripts.value_at(script), 0, [], edit reach))
     }
 
     done[index] = reach
@@ -135,7 +148,6 @@ fn Program.walk(
   start: Position,
   done: [Reach?],
   edit reach: Reach,
-  edit names: Set<Text>,
 ) -> List<Size> {
   var invoked = List<Size>(), seen = BitSet.new(), pending: List<Position> = [start]
   while pending.pop() is some(at) {
@@ -146,7 +158,7 @@ fn Program.walk(
       continue
     }
 
-    if op is :act(index) { reach.add(code.requests[index].prompt, edit names) }
+    if op is :act(index) { reach.add(code.requests[index].prompt, @names) }
     if @invoked_by(op, code) is some(script) {
       invoked.push(script)
       if not @can_finish.has(script) { continue }
