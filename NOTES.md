@@ -5,11 +5,14 @@
   `invoke("pay")` to after a checkpoint, while a caller is inside `pay` but hasn't been issued the
   repeatable `charge` yet. Callers who haven't had an action move, so this one does, and is then
   charged by both invocations. Holding them back would prevent that, but would break that rule.
+- **Do the frames underneath count?** Here a frame is judged by its own two versions. If a hold loop
+  that never ended gains a way out, its callers move, even if the script that they return to repeats
+  an action. Otherwise they'd be left on the old music for good.
 
 ## Rules that must always hold
 1. A caller moves to a new version only at a checkpoint that both versions have.
 2. A caller moves only if every variable that the new version will need has a value, and the values
-   that they had go with them. A caller who can move does.
+   that they had go with them. A caller who can move without breaking rule 4 does.
 3. An upgrade never repeats or drops an action that was already issued: it's still answered exactly
    once, and a one-time action is never issued twice in a call.
 4. Moving a frame never opens a way back to asking for an action that the caller has had, and that

@@ -97,16 +97,39 @@ script.stet also has the calls that build expressions and conditions.
   no value for, the frame stays. A fallback can supply it from the old variables, as in
   `checkpoint("waiting", [fallback("minutes", variable("seconds").divided_by(number(60)))])`.
 - **Actions.** One that's waiting keeps its ticket, and isn't issued again. An action is also
-  one-time unless it's marked `repeatable`: if new code leads a call back to an action of that name,
-  the script gets the first answer and the host isn't asked. So give different actions different
-  names. Scripts that could reach a one-time action twice by themselves are refused.
+  one-time unless it's marked `repeatable`: if a call that had it as one-time reaches it again as
+  one-time, the script gets the first answer and the host isn't asked. Actions are known by name, so
+  give different actions different names. Scripts that could reach a one-time action twice by
+  themselves are refused.
+- **Repeats.** `repeatable` lets a script repeat an action, and doesn't let a move do so. A frame
+  stays if, from the checkpoint, the new version could ask the host for an action that the call has
+  been issued, answered or not, and the old version couldn't. "Could" takes both sides of every
+  branch, and includes the current versions of the scripts that would be invoked. The frame is
+  reported as `:would_repeat(action)`, if it has no other reason to stay, and tries again at later
+  checkpoints and upgrades.
 - **What can't change.** A script keeps its parameters, since old code may still invoke it, and it
   can't be removed. For other parameters, use a new name.
+
+### Where a repeatable action can still come again
+That rule only decides whether one frame moves, by what its own two versions could do and what the
+call has had so far. So a caller can still get an action twice in these cases, if any version marks
+it as repeatable.
+
+| It can come again if | To avoid that |
+|-|-|
+| You put it in a script that old code invokes. Every invocation enters the newest version, whether or not any frame moves. | Leave that script as it is. Put the action in a script with a new name, which only the new version invokes. |
+| The old version had any way to it from the checkpoint, even a branch that this caller would never take. The frame moves. | Rename the checkpoint. |
+| The frame moves before the call has had it, and another of the call's frames issues it too. Say that you move `invoke("pay")` to after a checkpoint while a caller is inside `pay`, and hasn't been charged yet. They're charged there, and again by the new version. | Rename the checkpoint. |
+| A script that could never finish now can, and returns to one that issues it. | Rename the checkpoints in the script that changed. |
+
+A rename keeps every caller on the old version until the next shared checkpoint. An action that no
+version marks as repeatable is never issued twice, unless you change its name, which makes it another
+action. Where a second charge would be costly, also have the host remember which calls have paid.
 
 ## Speed
 Current code has no instructions for checkpoints, tests no versions and counts no frames. An upgrade
 swaps instructions that do into the code that it replaces. What's left is that an invocation or an
-action notes its place, and each pause tests one flag.
+action notes its place, an action's name is recorded, and each pause tests one flag.
 
 test/load.stet measures these, here on one core of a modest server. Build it as you would the demo.
 
@@ -114,17 +137,23 @@ test/load.stet measures these, here on one core of a modest server. Build it as 
 |-|-|
 | An instruction, with or without checkpoints around it | 2.5 ns |
 | Invoking a script and returning | 20 ns |
-| Answering an action and running to the next, among 100,000 calls | 50 ns |
+| Answering an action and running to the next, among 100,000 calls | 60 ns |
 | An upgrade with 100,000 paused calls | 20 ms |
-| Installing a script with 5,000 variables and 5,000 checkpoints | 0.5 s |
+| Installing or replacing a script with 5,000 variables and 5,000 checkpoints | 0.5 s |
 
-The last grows with the script's length times the number of its variables and one-time actions.
+The last grows with the script's length times the number of its variables and one-time actions. An
+upgrade also follows each old version that has frames through all the scripts that it could invoke.
+That takes 4 s if there are 900 such versions and each could reach 10,000 scripts.
 
 ## What's proved
 - A frame is only cleared to move from a checkpoint to the one of the same name, and only if each
   variable on that checkpoint's list of needs has a value or is about to get the awaited answer.
   Variables are matched by name, and a matched variable's value is kept. A frame that has all of
-  those values is cleared, unless it's awaiting an answer and the checkpoint has fallbacks.
+  those values is cleared, unless it's awaiting an answer and the checkpoint has fallbacks, or the
+  next rule stops it.
+- A frame is never cleared if, going by the two versions' lists of the actions that could follow the
+  checkpoint, only the new one could ask the host for an action in the call's record. That record
+  keeps the name of every action that's issued. Making the lists is only tested.
 - An upgrade keeps every call, and changes nothing about which actions it has issued or is waiting on.
 - An answer is accepted exactly when its action is waiting for one, and a call can't run until then.
 - Whatever actions a call reaches, its record lets each one-time action be issued at most once, and
@@ -135,10 +164,12 @@ The last grows with the script's length times the number of its variables and on
 - The instructions that are made for current code include no checkpoints.
 
 ## What's only tested
-The compiler, the interpreter, the lists of needs, fallbacks' values, putting a moved frame back on
-its stack, the counts of frames, the report and the checks that refuse a script. Besides examples,
-tests/agreement.tests runs random scripts through random upgrades with several calls in progress,
-and after every step compares the events, the stragglers and the code in memory with a plain model's.
+The compiler, the interpreter, the lists of needs and of the actions that could follow a checkpoint,
+fallbacks' values, putting a moved frame back on its stack, the counts of frames, the report and the
+checks that refuse a script. Besides examples, tests/agreement.tests runs random scripts through
+random upgrades with several calls in progress, and after every step compares the events, the
+stragglers and the code in memory with a plain model's. tests/paying_once.tests shuffles a script's
+charges while callers are paying, and checks that nobody is asked for one that they've paid.
 
 A script's overflow, division by zero and depth are checked as it runs. So are the interpreter's
 indexes, where a failure would be a bug in this package, and panics.

@@ -96,6 +96,9 @@ pub fn leave_loop() -> Step { :leave_loop }
 //
 // Unless it's repeatable, an action of this name is issued at most once in a call. If an upgrade
 // brings the call to it again, the script gets the first answer, and the host isn't asked.
+//
+// A frame doesn't move to a version that could ask the host for it again, unless its own version
+// could too. README.md says where a repeatable action can still come again.
 pub fn act(
   name: Str,
   text: Str = "",
