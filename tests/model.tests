@@ -231,10 +231,15 @@ fn Model.could_ask_again(self, work: [Work], issued: [Prompt]) -> Set<Text> {
 // Tries every path.
 fn Model.explore(self, from: [Work]) -> Prospect {
   var found = Prospect {}, seen = List<List<Work>>(), pending = [copy from].map(work => work)
-  while pending.pop() is some(state) {
-    if seen.has(state) { continue }
-    seen.push(state)
-    var work = copy state
+  while not pending.is_empty() {
+    var work = pending.remove(pending.size - 1)
+
+    // Paths only multiply, or come round again, at a branch or a loop.
+    if work.last() is some(:loop_end(_) | :step(:when(_, _, _))) {
+      if seen.has(work) { continue }
+      seen.push(work)
+    }
+
     match work.pop() else :step(:finish(:number(0))) {
       :loop_end(body) | :step(:repeat(body)) => pending.push(work + in_loop(body))
       :step(:leave_loop) => pending.push(after_loop(work))
