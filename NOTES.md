@@ -1,34 +1,37 @@
 # Notes
 
 ## Open questions about the spec
-- **Should a frame wait for the script that it invoked?** Say that a new version moves
-  `invoke("pay")` to after a checkpoint, while a caller is inside `pay` but hasn't been issued the
-  repeatable `charge` yet. Callers who haven't had an action move, so this one does, and is then
-  charged by both invocations. Holding them back would prevent that, but would break that rule.
-- **Do the frames underneath count?** Here a frame is judged by its own two versions. If a hold loop
-  that never ended gains a way out, its callers move, even if the script that they return to repeats
-  an action. Otherwise they'd be left on the old music for good.
+- **Can a one-time action that hasn't been issued yet let a frame move?** Say that `pay` could issue
+  `charge` as one-time, that it could also issue it as repeatable or the call has had it that way,
+  and that the new `main` has a one-time `charge`. If the one-time charge in `pay` counted as done,
+  `main` would move, and a caller who only gets the repeatable one would pay twice. That breaks rule
+  4 or 5. So each action that a frame above could issue is counted by itself, and can only hold a
+  frame back. Here `main` stays until the one-time charge really is issued.
 
 ## Rules that must always hold
 1. A caller moves to a new version only at a checkpoint that both versions have.
 2. A caller moves only if every variable that the new version will need has a value, and the values
-   that they had go with them. A caller who can move without breaking rule 4 does.
+   that they had go with them. A caller who can move without breaking rule 4 or 5 does, at once.
 3. An upgrade never repeats or drops an action that was already issued: it's still answered exactly
    once, and a one-time action is never issued twice in a call.
 4. Moving a frame never opens a way back to asking for an action that the caller has had, and that
    their old version was done with. Marking an action as repeatable lets a script repeat it, and
    doesn't let an upgrade do so.
-5. Callers in a hold loop get new music at once.
-6. Old code is freed exactly when nothing can return to it.
-7. The report names exactly the callers who are still on old code.
-8. An upgrade that's refused changes nothing.
-9. Ordinary instructions pay nothing for upgrades.
+5. A frame never moves to where it could ask again for an action that a script it's waiting for could
+   issue, if its old version was done with that action.
+6. Callers in a hold loop get new music at once.
+7. Old code is freed exactly when nothing can return to it.
+8. The report names exactly the callers who are still on old code.
+9. An upgrade that's refused changes nothing.
+10. Ordinary instructions pay nothing for upgrades.
 
 ## Other rules that a user would notice
 - A frame that moves skips an action that the new version puts before the checkpoint. It hadn't been
   issued, so it isn't counted as dropped. To keep callers on the old version, rename the checkpoint.
 - In deciding what a version could ask for, the steps after invoking a script that can never finish
   don't count.
+- If several actions hold a frame back, the report names one that the call has had before one that
+  it only could have.
 - An action that has only been issued as repeatable is asked of the host when it's reached as
   one-time. There's no first answer to give it.
 - A fallback that reads an awaited answer holds its frame back until the answer comes, even if the

@@ -86,13 +86,19 @@ fn Trial.upgrade(edit self) {
   expect report.moved_frames == moved and report.stragglers == @runtime.stragglers()
 }
 
+// One frame's move may free another, so this goes round until none moves.
 fn move_frames(model: Model, edit call: Call) -> Int {
   var moved = 0
-  for edit frame in call.frames {
-    if model.is_old(frame) and model.try_move(edit frame, call.issued).is_empty() { moved += 1 }
-  }
+  loop {
+    before = moved
+    for at in 0..call.frames.size {
+      if not model.is_old(call.frames[at]) { continue }
+      obstacles = model.try_move(edit call.frames[at], call.issued, call.frames[at + 1..])
+      if obstacles.is_empty() { moved += 1 }
+    }
 
-  moved
+    if moved == before { return moved }
+  }
 }
 
 // Answers some caller's action, or runs the call if it isn't waiting.
@@ -150,13 +156,21 @@ fn Trial.compare(edit self) {
   var old_frames = 0
   for caller in @callers {
     reported = stragglers.filter(straggler => straggler.call == caller.id)
-    behind = caller.call.frames.filter(frame => @model.is_old(frame))
+    Call { frames, issued, .. } = caller.call
+    behind = List.filled_by(frames.size, at => at).filter(depth => @model.is_old(frames[depth]))
     old_frames += behind.size
-    expect reported.map(s => (s.script, s.version)) == behind.map(f => (f.script.name, f.version))
-    for at, frame in behind {
+    expect reported.map(s => (s.script, s.version))
+      == behind.map(depth => (frames[depth].script.name, frames[depth].version))
+    for at, depth in behind {
+      frame = frames[depth]
+      obstacle = reported[at].obstacle
       var trial_frame = copy frame
-      expect @model.try_move(edit trial_frame, caller.call.issued).has(reported[at].obstacle)
-      @seen.add(kind_of(reported[at].obstacle))
+      expect @model.try_move(edit trial_frame, issued, frames[depth + 1..]).has(obstacle)
+      @seen.add(kind_of(obstacle))
+      if obstacle is :would_repeat(name) and not issued.any(prompt => prompt.name == name) {
+        @seen.add("would repeat what's to come")
+      }
+
       versions.push_unique(Version {
         script: frame.script.name,
         version: frame.version,
@@ -199,5 +213,6 @@ test "the trials reach every kind of outcome" {
     "checkpoint gone",
     "no value",
     "would repeat",
+    "would repeat what's to come",
   ])
 }

@@ -103,7 +103,7 @@ fn Model.take_step(self, edit call: Call, edit steps_left: Int) -> Outcome? fail
     :step(:leave_loop) => frame.work = after_loop(frame.work)
     :step(:checkpoint(_, _)) => {
       frame.work.push(work)
-      _ = @try_move(edit frame, call.issued)
+      _ = @try_move(edit frame, call.issued, [])
       _ = frame.work.pop()
     }
     :step(:act(prompt, values, into)) => {
@@ -180,8 +180,8 @@ fn holds(condition: Condition, variables: Map<Text, Int>) -> Bool fails Fault {
 }
 
 // Moves a frame if it's on old code and can move. Otherwise returns the reasons that could be
-// reported for it.
-pub fn Model.try_move(self, edit frame: Frame, issued: [Prompt]) -> List<Obstacle> {
+// reported for it. `above` has the frames that it's waiting for.
+pub fn Model.try_move(self, edit frame: Frame, issued: [Prompt], above: [Frame]) -> List<Obstacle> {
   if not @is_old(frame) { return [] }
   (source, version) = @scripts[frame.script.name]
   name = checkpoint_ahead(frame.work) else return [:between_checkpoints]
@@ -208,7 +208,12 @@ pub fn Model.try_move(self, edit frame: Frame, issued: [Prompt]) -> List<Obstacl
   }
 
   if not obstacles.is_empty() { return obstacles }
-  reopened = @could_ask_again(work, issued).difference(@could_ask_again(frame.work, issued))
+  (moving, staying) = (@explore(work), @explore(frame.work))
+  var reopened = Set<Text>()
+  for past in @possible_pasts(issued, above) {
+    reopened.add_all(moving.could_ask_again(past).difference(staying.could_ask_again(past)))
+  }
+
   if not reopened.is_empty() { return reopened.map(action => :would_repeat(action)) }
 
   awaited = if names.any(each => each == frame.awaited) { frame.awaited } else { none }
@@ -216,10 +221,23 @@ pub fn Model.try_move(self, edit frame: Frame, issued: [Prompt]) -> List<Obstacl
   []
 }
 
+// What a call has been issued, alone and with each action that one of the frames could issue.
+fn Model.possible_pasts(self, issued: [Prompt], frames: [Frame]) -> List<List<Prompt>> {
+  var prompts = Set<Prompt>()
+  for frame in frames {
+    prompts.add_all(@explore(work_for(frame.script.steps)).prompts)
+    prompts.add_all(@prospects[frame.script.name].prompts)
+  }
+
+  var pasts = prompts.map(prompt => issued + [prompt])
+  pasts.push(issued)
+  pasts
+}
+
 // Which of the issued actions some work could ask the host for.
-fn Model.could_ask_again(self, work: [Work], issued: [Prompt]) -> Set<Text> {
+fn Prospect.could_ask_again(self, issued: [Prompt]) -> Set<Text> {
   var names = Set<Text>()
-  for prompt in @explore(work).prompts {
+  for prompt in @prompts {
     earlier = issued.filter(each => each.name == prompt.name)
     gets_first_answer = not prompt.is_repeatable and earlier.any(each => not each.is_repeatable)
     if not earlier.is_empty() and not gets_first_answer { names.add(prompt.name) }

@@ -26,14 +26,31 @@ fn collectors() -> List<Script> {
   ])
 }
 
+fn ways_to_collect(bill: Str) -> List<Step> {
+  [act(bill), retry(bill), invoke("try {bill}"), invoke("collect {bill}")]
+}
+
+// Takes one of the ways, perhaps with another down a branch that isn't taken.
+fn any_of(edit rng: Rng, ways: [Step]) -> Step {
+  (first, second) = (ways[rng.below(ways.size)], ways[rng.below(ways.size)])
+  is_first = number(rng.below(2)).equals(number(0))
+  if rng.chance(0.5) { first } else { when(is_first, [first], [second]) }
+}
+
+// A caller can be paused in one of these before they're asked for its bill.
+fn random_desks(edit rng: Rng) -> List<Script> {
+  bills.map(bill => {
+    var steps = [act("card for {bill}"), checkpoint("a"), any_of(edit rng, ways_to_collect(bill))]
+    rng.shuffle(edit steps)
+    Script { name: "desk for {bill}", steps }
+  })
+}
+
 // Left to itself, no version asks for a bill that has been paid.
 fn random_version(edit rng: Rng) -> Script {
   var steps = ["a", "b", "c"].map(name => checkpoint(name)) + [act("hold"), act("survey")]
   for bill in bills {
-    ways = [act(bill), retry(bill), invoke("try {bill}"), invoke("collect {bill}")]
-    (first, second) = (ways[rng.below(ways.size)], ways[rng.below(ways.size)])
-    is_first = number(rng.below(2)).equals(number(0))
-    steps.push(if rng.chance(0.5) { first } else { when(is_first, [first], [second]) })
+    steps.push(any_of(edit rng, ways_to_collect(bill) + List.filled(2, invoke("desk for {bill}"))))
   }
 
   rng.shuffle(edit steps)
@@ -42,24 +59,41 @@ fn random_version(edit rng: Rng) -> Script {
 
 type Payer { call: CallId, waiting_on: (Ticket, Text)? = none, paid: Set<Text> = Set() }
 
+// Answers some payer's action or runs their call, and starts another if it has ended.
+fn serve_one(edit runtime: Runtime, edit payers: [Payer], edit rng: Rng) {
+  edit payer = payers[rng.below(payers.size)]
+  if payer.waiting_on.take() is some((ticket, name)) {
+    answer = rng.below(2)
+    if answer == 1 { payer.paid.add(name) }
+    runtime.answer(ticket, answer)
+  } else if runtime.run(payer.call) is :action(action) {
+    expect not payer.paid.has(action.name())
+    payer.waiting_on = (action.ticket, action.name())
+  } else {
+    payer = Payer { call: runtime.start("main") }
+  }
+}
+
 test "however upgrades reorder and mark the bills, nobody is asked for one that they've paid" (
   seed: Int,
 ) {
   var rng = random.new(seed)
-  var runtime = Runtime.new(collectors() + [random_version(edit rng)])
+  var runtime = Runtime.new(collectors() + random_desks(edit rng) + [random_version(edit rng)])
   var payers = List.filled_by(4, _ => Payer { call: runtime.start("main") })
   for _ in 0..200 {
     if rng.chance(0.15) { _ = runtime.upgrade([random_version(edit rng)]) }
-    edit payer = payers[rng.below(payers.size)]
-    if payer.waiting_on.take() is some((ticket, name)) {
-      answer = rng.below(2)
-      if answer == 1 { payer.paid.add(name) }
-      runtime.answer(ticket, answer)
-    } else if runtime.run(payer.call) is :action(action) {
-      expect not payer.paid.has(action.name())
-      payer.waiting_on = (action.ticket, action.name())
-    } else {
-      payer = Payer { call: runtime.start("main") }
-    }
+    serve_one(edit runtime, edit payers, edit rng)
+  }
+}
+
+// Each call meets one upgrade, since a second could mark a bill anew after a frame had moved.
+test "nor are they if an upgrade also changes the scripts that they're paying in" (seed: Int) {
+  var rng = random.new(seed)
+  for _ in 0..10 {
+    var runtime = Runtime.new(collectors() + random_desks(edit rng) + [random_version(edit rng)])
+    var payers = List.filled_by(8, _ => Payer { call: runtime.start("main") })
+    for _ in 0..rng.below(100) { serve_one(edit runtime, edit payers, edit rng) }
+    _ = runtime.upgrade(random_desks(edit rng) + [random_version(edit rng)])
+    for _ in 0..200 { serve_one(edit runtime, edit payers, edit rng) }
   }
 }
