@@ -2,18 +2,13 @@
 // code and if it moves. "Could" takes both sides of every branch, and follows invocations.
 
 import bitset { BitSet }
+import graph { Graph }
 import ../script { Prompt }
 import ./bytecode { Bytecode, Op, Position }
 import ./history { History }
 
-// What could follow one checkpoint. An action is numbered by its position in the program's `names`.
-data Reach {
-  one_time: BitSet = BitSet.new(),
-  repeatable: BitSet = BitSet.new(),
-
-  // The scripts whose actions are included, by their positions in the program.
-  scripts: BitSet = BitSet.new(),
-}
+// The actions that could follow some place, numbered by their positions in the program's `names`.
+pub data Reach { one_time: BitSet = BitSet.new(), repeatable: BitSet = BitSet.new() }
 
 // Compares an old version with the current one. Each list has an entry for each checkpoint.
 pub type Outlook { names: Frozen<Set<Text>>, staying: List<Reach>, moving: List<Reach> }
@@ -22,6 +17,9 @@ pub type Outlook { names: Frozen<Set<Text>>, staying: List<Reach>, moving: List<
 pub type Program {
   scripts: Map<Str, read Bytecode>,
   can_finish: BitSet,
+
+  // What each script could reach from its start.
+  pub readonly reaches: List<Frozen<Reach>> = [],
 
   // The names of their actions, which every outlook shares. A move can't lead to any other.
   names: Frozen<Set<Text>>,
@@ -90,7 +88,6 @@ fn Reach.add(edit self, prompt: Prompt, names: Set<Text>) {
 fn Reach.add_all(edit self, other: Reach) {
   @one_time.add_all(other.one_time)
   @repeatable.add_all(other.repeatable)
-  @scripts.add_all(other.scripts)
 }
 
 // The scripts have to include every one that they, or any old code, can invoke.
@@ -101,43 +98,75 @@ pub fn Program.new(take scripts: Map<Str, read Bytecode>) -> Program {
   }
 
   var program = Program { scripts, can_finish: BitSet.new(), names: Frozen.of(names) }
-  count = program.scripts.size
+  program.can_finish = program.scripts_that_finish()
+  program.reaches = program.reach_of_each_script()
+  program
+}
+
+// What any version of a script could reach from its start.
+pub fn Program.reach_from_start(self, code: Bytecode) -> Reach { @reach_from(code, 0, []) }
+
+fn Program.scripts_that_finish(self) -> BitSet {
+  count = @scripts.size
+  var can_finish = BitSet.new()
 
   // Every script is followed from its start. A path waits at an invocation until the script that it
   // invokes is known to finish, so that it goes no further if that script never does.
   var pending = List.filled_by(count, script => (script, Position(0)))
   var waiting = List.filled(count, List<(Int, Position)>()), seen = List.filled(count, BitSet.new())
   while pending.pop() is some((script, at)) {
-    code = program.scripts.value_at(script)
+    code = @scripts.value_at(script)
     op = code.listing[at]
-    if program.invoked_by(op, code) is some(callee) and not program.can_finish.has(callee) {
+    if @invoked_by(op, code) is some(callee) and not can_finish.has(callee) {
       waiting[callee].push((script, at))
     } else if seen[script].add(at) {
-      if op is :finish(_) and program.can_finish.add(script) { pending.extend(waiting[script]) }
+      if op is :finish(_) and can_finish.add(script) { pending.extend(waiting[script]) }
       if op.falls_through() { pending.push((script, at + 1)) }
       if op.target() is some(target) { pending.push((script, target)) }
     }
   }
 
-  program
+  can_finish
+}
+
+// Scripts that could invoke each other reach the same actions. Each such group is done once, after
+// the groups that it invokes.
+fn Program.reach_of_each_script(self) -> List<Frozen<Reach>> {
+  var own = List.filled(@scripts.size, Reach {})
+  invokes = Graph.filled_by(@scripts.size, (edit edges, script) => {
+    for callee in @walk(@scripts.value_at(script), 0, [], edit own[script]) { edges.add(callee) }
+  })
+
+  groups = invokes.strongly_connected_components()
+  var reaches = List.filled(@scripts.size, Frozen.of(Reach {}))
+  for group in 0..groups.count {
+    var reach = Reach {}
+    for script in groups.members(group) {
+      reach.add_all(replace(edit own[script], Reach {}))
+      for callee in invokes.successors(script) { reach.add_all(reaches[callee]) }
+    }
+
+    finished = Frozen.of(reach)
+    for script in groups.members(group) { reaches[script] = finished }
+  }
+
+  reaches
 }
 
 // Goes from the last checkpoint to the first, so that most walks soon meet one that's been done.
 fn Program.reach_from_checkpoints(self, code: Bytecode) -> List<Reach> {
   var done = List<Reach?>.filled(code.checkpoints.size, none)
   for index in reverse 0..done.size {
-    var reach = Reach {}
-    start = code.checkpoints.value_at(index).position
-    var invoked = @walk(code, start, done, edit reach)
-    while invoked.pop() is some(script) {
-      if not reach.scripts.add(script) { continue }
-      invoked.append(@walk(@scripts.value_at(script), 0, [], edit reach))
-    }
-
-    done[index] = reach
+    done[index] = @reach_from(code, code.checkpoints.value_at(index).position, done)
   }
 
   done.filter_map(reach => reach)
+}
+
+fn Program.reach_from(self, code: Bytecode, start: Position, done: [Reach?]) -> Reach {
+  var reach = Reach {}
+  for script in @walk(code, start, done, edit reach) { reach.add_all(@reaches[script]) }
+  reach
 }
 
 // Adds the actions that one script could reach from `start`, and returns the scripts that it could

@@ -12,6 +12,8 @@ const others = [
   Script { name: "forever", steps: [repeat([act("music", repeatable: true)])] },
   Script { name: "bottomless", steps: [invoke("bottomless")] },
   Script { name: "recursive", steps: [when(maybe, [invoke("recursive"), retry])] },
+  Script { name: "ping", steps: [when(maybe, [invoke("pong")], [invoke("outer")])] },
+  Script { name: "pong", steps: [invoke("ping")] },
 ]
 
 // Whether moving from one version's `here` to the other's reopens `charge`, for a call that has
@@ -26,12 +28,15 @@ fn is_reopened(from: List<Step>, to: List<Step>, marks: [Bool] = [true]) -> Bool
   before = compile(Script { name: "main", steps: from })
   after = compile(Script { name: "main", steps: to })
   compiled = others.map(source => compile(source))
-  var scripts = Map<Str, read Bytecode>()
-  scripts["main"] = after
-  for at, code in compiled { scripts[others[at].name] = code }
-
-  outlook = Outlook.new(before, after, Program.new(scripts))
+  outlook = Outlook.new(before, after, program_of(after, compiled))
   outlook.reopened_action(index_of_here(before), index_of_here(after), history) == "charge"
+}
+
+fn program_of(main: Bytecode, compiled_others: [Bytecode]) -> Program {
+  var scripts = Map<Str, read Bytecode>()
+  scripts["main"] = main
+  for at, code in compiled_others { scripts[others[at].name] = code }
+  Program.new(scripts)
 }
 
 fn index_of_here(code: Bytecode) -> Size { code.checkpoints.position("here") else panic("no here") }
@@ -45,6 +50,8 @@ test "an action could be reached down any branch, round a loop or through invoca
     [here, invoke("outer")],
     [here, checkpoint("later"), invoke("outer")],
     [here, invoke("recursive")],
+    [here, invoke("ping")],
+    [here, invoke("pong")],
     [retry, here, invoke("main")],
     [here, when(maybe, [invoke("forever")]), retry],
   )
@@ -78,4 +85,21 @@ test "a one-time action asks the host unless it has been issued as one-time" {
 
 test "an action that hasn't been issued isn't reopened" {
   expect not is_reopened([here], [here, retry], [])
+}
+
+test "a script reaches the same from its start, whether it's old or current" {
+  (steps, charges): (List<Step>, Bool) = each(
+    ([retry, here], true),
+    ([invoke("pong"), here], true),
+    ([when(maybe, [invoke("main")], [retry])], true),
+    ([invoke("forever"), retry], false),
+    ([finish(number(0)), here, retry], false),
+  )
+
+  code = compile(Script { name: "main", steps })
+  compiled = others.map(source => compile(source))
+  program = program_of(code, compiled)
+  action = program.names.position("charge") else panic("`pay` has it")
+  expect program.reaches[0].repeatable.has(action) == charges
+  expect program.reach_from_start(code).repeatable.has(action) == charges
 }
