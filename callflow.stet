@@ -7,7 +7,7 @@ import ./engine/arithmetic
 import ./engine/history { History }
 import ./engine/library { Library }
 import ./engine/machine { Stack }
-import ./engine/migration { move_frames, obstacle_for }
+import ./engine/migration { move_frames, obstacles }
 import ./engine/moves
 import ./engine/refusal
 import ./script { Number, Prompt, Script }
@@ -177,9 +177,8 @@ pub fn Runtime.stragglers(self) -> List<Straggler> {
   var found = List<Straggler>()
   for position, call in @calls.values {
     id = CallId { number: @calls.id_at(position).number() }
-    for frame in call.stack.frames {
-      obstacle = obstacle_for(frame, call.stack, call.history, @library) else continue
-      code = @library.code(frame.code)
+    for (depth, obstacle) in obstacles(call.stack, call.history, @library) {
+      code = @library.code(call.stack.frames[depth].code)
       found.push(Straggler { call: id, script: code.source.name, version: code.version, obstacle })
     }
   }

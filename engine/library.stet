@@ -4,7 +4,7 @@ import ../script { Script }
 import ./bytecode { Bytecode, Executable, Slot }
 import ./compiler { compile }
 import ./moves { match_variables }
-import ./outlook { Outlook, Program }
+import ./outlook { Outlook, Program, Reach }
 import ./refusal { Refusal }
 import ./repeats { check_one_time_actions }
 
@@ -33,6 +33,10 @@ pub data Code {
 
   // For old code, the actions that could follow each checkpoint, here and in the current version.
   outlook: Outlook = Outlook.empty(),
+
+  // The actions that could follow its start. It's only up to date while there's old code, since
+  // its one use is to hold back an old frame that's waiting for this one.
+  reach: Frozen<Reach> = Frozen.of(Reach {}),
 }
 
 pub type Library {
@@ -97,8 +101,8 @@ pub fn Library.keep_occupied(edit self, frame_counts: [Size]) {
   }
 }
 
-// Compares all old code with its current version. That includes scripts that this upgrade didn't
-// change, since they may invoke one that it did.
+// Compares all old code with its current version, and finds what all code could reach. That
+// includes scripts that this upgrade didn't change, since they may invoke one that it did.
 pub fn Library.compare_versions(edit self) {
   var old_ids = List<CodeId>()
   for id, entry in @codes {
@@ -110,12 +114,15 @@ pub fn Library.compare_versions(edit self) {
   comparisons = old_ids.map(id => {
     from = @code(id).bytecode
     to = @code(@successor_of(id)).bytecode
-    (id, match_variables(from, to), Outlook.new(from, to, program))
+    (id, match_variables(from, to), Outlook.new(from, to, program), program.reach_from_start(from))
   })
 
-  for (id, sources, outlook) in take comparisons {
+  reaches = copy program.reaches
+  for script, reach in take reaches { @code(@current_of(u32(script))).reach = reach }
+  for (id, sources, outlook, reach) in take comparisons {
     @code(id).sources = sources
     @code(id).outlook = outlook
+    @code(id).reach = Frozen.of(reach)
   }
 }
 

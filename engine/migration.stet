@@ -1,12 +1,14 @@
 // Applies the rules of moves.stet to a call's stack.
 
-import ./bytecode { Cell }
 import ./history { History }
 import ./library { Library }
 import ./machine { Frame, Stack }
 import ./moves { Landing, Obstacle, Paused, land }
+import ./outlook { Reach }
 
 pub data Tally { moved: Size = 0, left_behind: Size = 0 }
+
+type Verdict = is_current | moves(Landing) | stays(Obstacle)
 
 // Moves each frame from `first` up that's on old code and can move.
 pub fn move_frames(
@@ -15,23 +17,23 @@ pub fn move_frames(
   edit library: Library,
   first: Size,
 ) -> Tally {
-  var tally = Tally {}
+  verdicts = judge_frames(stack, history, library, first)
+  tally = Tally {
+    moved: verdicts.count(verdict => verdict is :moves(_)),
+    left_behind: verdicts.count(verdict => verdict is :stays(_)),
+  }
+
+  if tally.moved == 0 { return tally }
 
   // A frame that moves may change size, so the cells are taken off and put back frame by frame.
   start = stack.frames[first].base
   lifted = stack.cells.split_off(start)
-  for edit frame in stack.frames[first..] {
-    code = library.code(frame.code)
-    cells = lifted[frame.base - start..][..code.bytecode.template.size]
+  for at, verdict in verdicts {
+    edit frame = stack.frames[first + at]
+    cells = lifted[frame.base - start..][..library.code(frame.code).bytecode.template.size]
     frame.base = stack.cells.size
-    if not code.is_old {
+    :moves(landing) = verdict else {
       stack.cells.extend(cells)
-      continue
-    }
-
-    landing = landing_for(frame, cells, history, library) catch _ {
-      stack.cells.extend(cells)
-      tally.left_behind += 1
       continue
     }
 
@@ -46,25 +48,55 @@ pub fn move_frames(
     }
 
     stack.cells.extend(landing.cells)
-    tally.moved += 1
   }
 
   tally
 }
 
-// Says why a frame is still on old code, or returns none if it isn't.
-pub fn obstacle_for(frame: Frame, stack: Stack, history: History, library: Library) -> Obstacle? {
-  code = library.code(frame.code)
-  if not code.is_old { return none }
-  cells = stack.cells[frame.base..][..code.bytecode.template.size]
-  _ = landing_for(frame, cells, history, library) catch obstacle { return obstacle }
-  panic("a frame moves as soon as it can")
+// Gives the depth of each frame that's still on old code, and says why it is.
+pub fn obstacles(stack: Stack, history: History, library: Library) -> List<(Size, Obstacle)> {
+  var found = List<(Size, Obstacle)>()
+  for depth, verdict in take judge_frames(stack, history, library, 0) {
+    match verdict {
+      :is_current => {}
+      :stays(obstacle) => found.push((depth, obstacle))
+      :moves(_) => panic("a frame moves as soon as it can")
+    }
+  }
+
+  found
 }
 
-fn landing_for(frame: Frame, cells: [Cell], history: History, library: Library) -> Landing
-    fails Obstacle {
+// Gives a verdict for each frame from `first` up. The top one is judged first, since a frame that
+// leaves its old version no longer holds those below for that version's actions.
+fn judge_frames(stack: Stack, history: History, library: Library, first: Size) -> List<Verdict> {
+  frames = stack.frames[first..]
+  var verdicts = List<Verdict>.filled(frames.size, :is_current), above = Reach {}
+  lowest = frames.find_where(frame => library.code(frame.code).is_old) else return verdicts
+  for at in reverse lowest..frames.size {
+    frame = frames[at]
+    code = library.code(frame.code)
+    if code.is_old { verdicts[at] = judge(frame, stack, history, above, library) }
+    if at == lowest { break }
+    if verdicts[at] is not :moves(_) { above.add_all(code.reach) }
+    if code.is_old {
+      above.add_all(library.code(library.successor_of(frame.code)).reach)
+    }
+  }
+
+  verdicts
+}
+
+fn judge(frame: Frame, stack: Stack, history: History, above: Reach, library: Library) -> Verdict {
   code = library.code(frame.code)
   successor = library.code(library.successor_of(frame.code))
+  cells = stack.cells[frame.base..][..code.bytecode.template.size]
   paused = Paused { position: frame.position, cells, awaited: frame.awaited }
-  land(paused, history, code.bytecode, successor.bytecode, code.sources, code.outlook)
+  landing = land(
+    paused, history, above, code.bytecode, successor.bytecode, code.sources, code.outlook,
+  ) catch obstacle {
+    return :stays(obstacle)
+  }
+
+  :moves(landing)
 }

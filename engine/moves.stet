@@ -4,7 +4,7 @@ import ../script { Expression, Number }
 import ./arithmetic { apply }
 import ./bytecode { Bytecode, Cell, Op, Position, Slot, unset }
 import ./history { History }
-import ./outlook { Outlook }
+import ./outlook { Outlook, Reach }
 
 // Why a frame can't move from where it's paused.
 pub type Obstacle =
@@ -53,9 +53,11 @@ pub fn match_variables(from: Bytecode, to: Bytecode) -> List<Slot?> {
 }
 
 // `sources` and `outlook` are what `match_variables` and `Outlook.new` gave for the two versions.
+// `above` has the actions that the frames that it's waiting for could issue.
 pub fn land(
   frame: Paused,
   history: History,
+  above: Reach,
   from: Bytecode,
   to: Bytecode,
   sources: [Slot?],
@@ -69,11 +71,11 @@ pub fn land(
       and every slot in shared.needs { result.cells[slot] != unset or slot == result.awaited }
   }
 
-  // It opens no way back to an action that the call has had.
+  // It opens no way back to an action that the call has had, or could get from above.
   claim if succeeds {
     checkpoint_ahead(from, frame.position) is some(index)
       and to.checkpoints.position(from.checkpoints.key_at(index)) is some(arrival)
-      and every action: Text { not outlook.reopens(index, arrival, history, action) }
+      and every action: Text { not outlook.reopens(index, arrival, history, above, action) }
   }
 
   // It does move if it has all that's needed and would reopen nothing, unless a fallback may be
@@ -81,7 +83,7 @@ pub fn land(
   claim if checkpoint_ahead(from, frame.position) is some(index)
       and to.checkpoints.get(from.checkpoints.key_at(index)) is some(shared)
       and to.checkpoints.position(from.checkpoints.key_at(index)) is some(arrival)
-      and (every action: Text { not outlook.reopens(index, arrival, history, action) })
+      and (every action: Text { not outlook.reopens(index, arrival, history, above, action) })
       and (frame.awaited is none or shared.fallbacks.is_empty())
       and every slot in shared.needs {
         sources.get(slot) is some(some(source))
@@ -137,7 +139,10 @@ pub fn land(
     if cells[slot] == unset and slot != awaited { fail :no_value(to.name_of(slot)) }
   }
 
-  if outlook.reopened_action(index, arrival, history) is some(action) { fail :would_repeat(action) }
+  if outlook.reopened_action(index, arrival, history, above) is some(action) {
+    fail :would_repeat(action)
+  }
+
   Landing { position: checkpoint.position, cells, awaited }
 }
 

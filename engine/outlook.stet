@@ -37,38 +37,79 @@ pub fn Outlook.new(from: Bytecode, to: Bytecode, program: Program) -> Outlook {
   }
 }
 
-// Finds an action that a call has had, and could only be asked for again if its frame moved. `from`
-// and `to` are a checkpoint's indexes in the two versions.
-pub fn Outlook.reopened_action(self, from: Size, to: Size, history: History) -> Text? {
-  claim if result is some(name) { @reopens(from, to, history, name) }
+// Finds an action that a call has had, or could get from the frames `above`, and that could only be
+// asked for again if its frame moved. `from` and `to` are a checkpoint's indexes in the two
+// versions.
+pub fn Outlook.reopened_action(
+  self,
+  from: Size,
+  to: Size,
+  history: History,
+  above: Reach,
+) -> Text? {
+  claim if result is some(name) { @reopens(from, to, history, above, name) }
   claim if result is none {
-    every name: Text { not @reopens(from, to, history, name) }
+    every name: Text { not @reopens(from, to, history, above, name) }
   }
 
   // Most upgrades add nothing here, and then no call's history has to be read.
-  if @staying[from].covers(@moving[to]) { return none }
+  staying = @staying[from]
+  moving = @moving[to]
+  if staying.covers(moving) { return none }
   for name, _ in history.actions {
     action = @names.position(name) else continue
     was_one_time = history.has_issued_one_time(name)
-    if @staying[from].asks_for(action, was_one_time) { continue }
-    if @moving[to].asks_for(action, was_one_time) { return name }
+    if staying.asks_for(action, was_one_time) { continue }
+    if moving.asks_for(action, was_one_time) { return name }
   }
 
-  none
+  // A one-time action above may never be issued, so it doesn't excuse a repeatable one.
+  for action in reopened_among(above.repeatable, false, staying, moving) {
+    if not history.has_issued_one_time(@names.key_at(action)) { return @names.key_at(action) }
+  }
+
+  @names.key_at(try reopened_among(above.one_time, true, staying, moving).first())
 }
 
-// Whether the call has been issued the action, and only the new version could ask the host for it.
-pub spec fn Outlook.reopens(self, from: Size, to: Size, history: History, name: Str) -> Bool {
+// Whether only the new version could ask the host for the action again, either as things stand or
+// once a frame above has issued it.
+pub spec fn Outlook.reopens(
+  self,
+  from: Size,
+  to: Size,
+  history: History,
+  above: Reach,
+  name: Str,
+) -> Bool {
   action = @names.position(name) else return false
   staying = @staying.get(from) else return false
   moving = @moving.get(to) else return false
-  if history.has_issued_one_time(name) {
-    moving.repeatable.has(action) and not staying.repeatable.has(action)
-  } else {
-    history.actions.has(name)
-      and (moving.repeatable.has(action) or moving.one_time.has(action))
-      and not (staying.repeatable.has(action) or staying.one_time.has(action))
+  after_one_time = moving.repeatable.has(action) and not staying.repeatable.has(action)
+  after_repeatable = (moving.repeatable.has(action) or moving.one_time.has(action))
+    and not (staying.repeatable.has(action) or staying.one_time.has(action))
+  if history.has_issued_one_time(name) { return after_one_time }
+  (after_one_time and above.one_time.has(action))
+    or (after_repeatable and (history.actions.has(name) or above.repeatable.has(action)))
+}
+
+// Those of the actions that `moving` could ask for again and `staying` couldn't. There may be
+// thousands for each frame, so this works on whole sets.
+fn reopened_among(
+  actions: BitSet,
+  were_one_time: Bool,
+  staying: Reach,
+  moving: Reach,
+) -> List<Size> {
+  if actions.is_empty() { return [] }
+  var reopened = copy moving.repeatable
+  if not were_one_time {
+    reopened.add_all(moving.one_time)
+    reopened.remove_all(staying.one_time)
   }
+
+  reopened.remove_all(staying.repeatable)
+  reopened.retain_all(actions)
+  reopened.list()
 }
 
 // An action that was issued as one-time, and is reached as one-time, gets its first answer instead.
@@ -85,7 +126,7 @@ fn Reach.add(edit self, prompt: Prompt, names: Set<Text>) {
   if prompt.is_repeatable { @repeatable.add(action) } else { @one_time.add(action) }
 }
 
-fn Reach.add_all(edit self, other: Reach) {
+pub fn Reach.add_all(edit self, other: Reach) {
   @one_time.add_all(other.one_time)
   @repeatable.add_all(other.repeatable)
 }

@@ -29,7 +29,8 @@ fn is_reopened(from: List<Step>, to: List<Step>, marks: [Bool] = [true]) -> Bool
   after = compile(Script { name: "main", steps: to })
   compiled = others.map(source => compile(source))
   outlook = Outlook.new(before, after, program_of(after, compiled))
-  outlook.reopened_action(index_of_here(before), index_of_here(after), history) == "charge"
+  outlook.reopened_action(index_of_here(before), index_of_here(after), history, Reach {})
+    == "charge"
 }
 
 fn program_of(main: Bytecode, compiled_others: [Bytecode]) -> Program {

@@ -167,12 +167,16 @@ test "an action comes again if the old version had any way to it, unless the che
   expect name_after(edit runtime, ticket) == next
 }
 
-test "an action comes again if it's first issued after the move, unless the checkpoint is renamed" {
+test "an action comes again if a frame underneath issues it, unless the checkpoint is renamed" {
   var runtime =
-    Runtime.new([main_with([invoke("pay"), held, bye]), Script { ..pay, steps: [hold, retry] }])
+    Runtime.new([main_with([invoke("pay"), retry, bye]), Script { ..pay, steps: [hold, held] }])
   ticket = caller_after(edit runtime, [])
   (name, next) = each(("held", "charge"), ("held before paying", "bye"))
-  _ = runtime.upgrade([main_with([checkpoint(name), invoke("pay"), bye])])
+  _ = runtime.upgrade([
+    main_with([invoke("pay"), bye]),
+    Script { ..pay, steps: [hold, checkpoint(name), retry] },
+  ])
+
   runtime.answer(ticket)
   first = next_action(edit runtime, ticket.call)
   expect first.name() == "charge" and name_after(edit runtime, first.ticket) == next

@@ -117,3 +117,100 @@ test "a waiting frame moves to a version that only adds other actions" {
   expect runtime.upgrade([surveying]).moved_frames == 1
   expect names_after(edit runtime, entering) == ["charge", "survey", "bye"]
 }
+
+test "a frame moves when the one above it does, at a later checkpoint" {
+  steps = [card, act("confirm"), carded, act("receipt")]
+  var runtime = Runtime.new([first_main, pay_with(steps + [retry])])
+  entering = first_action(edit runtime)
+  expect runtime.upgrade([pay_with(steps), charging_main]).moved_frames == 0
+  runtime.answer(entering.ticket)
+  confirming = next_action(edit runtime, entering.ticket.call)
+  expect runtime.stragglers().is_empty()
+  expect names_after(edit runtime, confirming) == ["receipt", "charge", "bye"]
+}
+
+test "a frame moves when a later upgrade takes the action out of the script above it" {
+  var runtime = Runtime.new([first_main, pay_with([card, carded, retry])])
+  entering = first_action(edit runtime)
+  expect runtime.upgrade([charging_main]).moved_frames == 0
+  expect runtime.upgrade([pay_with([card, carded])]).moved_frames == 2
+  expect names_after(edit runtime, entering) == ["charge", "bye"]
+}
+
+test "every frame above counts, and not just the next" {
+  var runtime = Runtime.new([
+    first_main,
+    pay_with([invoke("bill")]),
+    Script { name: "bill", steps: [card, retry] },
+  ])
+
+  entering = first_action(edit runtime)
+  report = runtime.upgrade([charging_main, Script { name: "bill", steps: [card] }])
+  expect reasons(report) == [kept_from_charge, ("bill", 1, :between_checkpoints)]
+  expect names_after(edit runtime, entering) == ["charge", "hold", "bye"]
+}
+
+test "a frame stays for the current version of a script, even if the frame in it can't move yet" {
+  var runtime = Runtime.new([first_main, pay_with([card, act("confirm"), carded])])
+  entering = first_action(edit runtime)
+  report = runtime.upgrade([pay_with([card, carded, retry]), swapped])
+  expect reasons(report) == [kept_from_charge, ("pay", 1, :between_checkpoints)]
+  expect names_after(edit runtime, entering) == ["confirm", "charge", "hold", "bye"]
+}
+
+test "a frame stays if only one of the two charges is one-time" {
+  (above, below) = each((charge, retry), (retry, charge))
+  var runtime = Runtime.new([first_main, pay_with([card, above])])
+  entering = first_action(edit runtime)
+  expect reasons(runtime.upgrade([main_with([mid, below, bye])])) == [kept_from_charge]
+  expect names_after(edit runtime, entering) == ["charge", "hold", "bye"]
+}
+
+test "a one-time charge that may never be issued doesn't excuse a repeatable one that may be" {
+  var runtime = Runtime.new([first_main, pay_with([card, retry])])
+  entering = first_action(edit runtime)
+  report = runtime.upgrade([pay_with([card, charge]), swapped])
+  expect reasons(report) == [kept_from_charge, ("pay", 1, :between_checkpoints)]
+  expect names_after(edit runtime, entering) == ["charge", "hold", "bye"]
+}
+
+test "nor does it excuse a repeatable one that the call has had" {
+  if_unentered = when(variable("entered").equals(number(0)), [charge])
+  var runtime = Runtime.new([main_with([retry] + first_main.steps), pay_with([card, if_unentered])])
+  paying = first_action(edit runtime)
+  runtime.answer(paying.ticket, 1)
+  entering = next_action(edit runtime, paying.ticket.call)
+  expect reasons(runtime.upgrade([main_with([mid, charge, bye])])) == [kept_from_charge]
+  expect names_after(edit runtime, entering) == ["hold", "bye"]
+}
+
+test "a frame that stays for both marks moves once the one-time charge is issued" {
+  var runtime = Runtime.new([first_main, pay_with([card, charge, retry])])
+  entering = first_action(edit runtime)
+  expect reasons(runtime.upgrade([main_with([mid, charge, bye])])) == [kept_from_charge]
+  runtime.answer(entering.ticket)
+  charging = next_action(edit runtime, entering.ticket.call)
+  expect runtime.stragglers().is_empty()
+  expect names_after(edit runtime, charging) == ["charge", "bye"]
+}
+
+fn music(tune: Str) -> Step { act("music", tune, repeatable: true) }
+
+test "a hold loop that's waiting for a script gets new music at once" {
+  play = Script { name: "play", steps: [act("announce", repeatable: true), music("Pan pipes")] }
+  var runtime = Runtime.new([main_with([repeat([invoke("play"), mid])]), play])
+  announcing = first_action(edit runtime)
+  expect runtime.upgrade([main_with([repeat([music("Jazz"), mid])])]).moved_frames == 1
+  runtime.answer(announcing.ticket)
+  runtime.answer(next_action(edit runtime, announcing.ticket.call).ticket)
+  expect next_action(edit runtime, announcing.ticket.call).text() == "Jazz"
+}
+
+test "a hold loop gets new music at once while the frame under it stays" {
+  var runtime = Runtime.new([first_main, pay_with([repeat([music("Pan pipes"), carded])])])
+  listening = first_action(edit runtime)
+  report = runtime.upgrade([swapped, pay_with([repeat([music("Jazz"), carded])])])
+  expect report.moved_frames == 1 and reasons(report) == [("main", 1, :would_repeat("music"))]
+  runtime.answer(listening.ticket)
+  expect next_action(edit runtime, listening.ticket.call).text() == "Jazz"
+}
