@@ -1,9 +1,9 @@
 // Applies the rules of moves.stet to a call's stack.
 
 import ./history { History }
-import ./library { Library }
+import ./library { Code, CodeId, Library }
 import ./machine { Frame, Stack }
-import ./moves { Landing, Obstacle, Paused, land }
+import ./moves { Landing, Obstacle, Paused, land, reopens_nothing }
 import ./outlook { Reach }
 
 pub data Tally { moved: Size = 0, left_behind: Size = 0 }
@@ -70,10 +70,34 @@ pub fn obstacles(stack: Stack, history: History, library: Library) -> List<(Size
 // Gives a verdict for each frame from `first` up. The top one is judged first, since a frame that
 // leaves its old version no longer holds those below for that version's actions.
 fn judge_frames(stack: Stack, history: History, library: Library, first: Size) -> List<Verdict> {
+  spec judged = stack.frames[first..]
+  claim result.size == judged.size
+
+  // No frame is cleared to where it could repeat an action of any frame above it.
+  claim every lower in 0..result.size {
+    every upper in lower + 1..result.size {
+      if result[lower] is :moves(_) {
+        spares(judged[lower], judged[upper], result[upper], history, library)
+      }
+    }
+  }
+
   frames = stack.frames[first..]
   var verdicts = List<Verdict>.filled(frames.size, :is_current), above = Reach {}
   lowest = frames.find_where(frame => library.code(frame.code).is_old) else return verdicts
   for at in reverse lowest..frames.size {
+    invariant verdicts.size == frames.size
+    invariant every lower in 0..at { verdicts[lower] is :is_current }
+    invariant at == lowest
+      or every upper in at..frames.size { includes(above, frames[upper], verdicts[upper], library) }
+    invariant every lower in at..frames.size {
+      every upper in lower + 1..frames.size {
+        if verdicts[lower] is :moves(_) {
+          spares(frames[lower], frames[upper], verdicts[upper], history, library)
+        }
+      }
+    }
+
     frame = frames[at]
     code = library.code(frame.code)
     if code.is_old { verdicts[at] = judge(frame, stack, history, above, library) }
@@ -88,6 +112,8 @@ fn judge_frames(stack: Stack, history: History, library: Library, first: Size) -
 }
 
 fn judge(frame: Frame, stack: Stack, history: History, above: Reach, library: Library) -> Verdict {
+  claim if result is :moves(_) { is_clear(frame, history, above, library) }
+
   code = library.code(frame.code)
   successor = library.code(library.successor_of(frame.code))
   cells = stack.cells[frame.base..][..code.bytecode.template.size]
@@ -99,4 +125,43 @@ fn judge(frame: Frame, stack: Stack, history: History, above: Reach, library: Li
   }
 
   :moves(landing)
+}
+
+// Whether moving a frame reopens nothing that an upper one could issue: in the version that it's
+// running, unless it's leaving that, or in the current one.
+spec fn spares(
+  frame: Frame,
+  upper: Frame,
+  verdict: Verdict,
+  history: History,
+  library: Library,
+) -> Bool {
+  running = code_of(upper.code, library) else return false
+  if verdict is not :moves(_) and not is_clear(frame, history, running.reach, library) {
+    return false
+  }
+
+  not running.is_old
+    or (current_code(running, library) is some(current)
+      and is_clear(frame, history, current.reach, library))
+}
+
+// Whether `above` has all that the upper frame could issue, in those same versions.
+spec fn includes(above: Reach, upper: Frame, verdict: Verdict, library: Library) -> Bool {
+  running = code_of(upper.code, library) else return false
+  if verdict is not :moves(_) and not above.covers(running.reach) { return false }
+  not running.is_old
+    or (current_code(running, library) is some(current) and above.covers(current.reach))
+}
+
+spec fn is_clear(frame: Frame, history: History, above: Reach, library: Library) -> Bool {
+  from = code_of(frame.code, library) else return false
+  to = current_code(from, library) else return false
+  reopens_nothing(frame.position, history, above, from.bytecode, to.bytecode, from.outlook)
+}
+
+spec fn code_of(id: CodeId, library: Library) -> Code? { try library.codes.get(id) }
+
+spec fn current_code(code: Code, library: Library) -> Code? {
+  code_of(try library.find(code.source.name), library)
 }

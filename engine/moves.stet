@@ -146,6 +146,23 @@ pub fn land(
   Landing { position: checkpoint.position, cells, awaited }
 }
 
+// Whether a frame is at a checkpoint that both versions have, and moving there reopens no action.
+pub spec fn reopens_nothing(
+  position: Position,
+  history: History,
+  above: Reach,
+  from: Bytecode,
+  to: Bytecode,
+  outlook: Outlook,
+) -> Bool {
+  any index: u32 {
+    index < from.checkpoints.size
+      and jumps_to(from.listing, position, index, from.listing.size)
+      and to.checkpoints.position(from.checkpoints.key_at(index)) is some(arrival)
+      and every action: Text { not outlook.reopens(index, arrival, history, above, action) }
+  }
+}
+
 // A variable's value, unless it's about to be overwritten by the result that the frame waits for.
 fn Paused.settled(self, slot: Slot) -> Cell {
   if slot == @awaited { unset } else { @cells[slot] }

@@ -117,7 +117,7 @@ fn Reach.asks_for(self, action: Int, was_one_time: Bool) -> Bool {
   @repeatable.has(action) or (not was_one_time and @one_time.has(action))
 }
 
-fn Reach.covers(self, other: Reach) -> Bool {
+pub fn Reach.covers(self, other: Reach) -> Bool {
   @repeatable.has_all(other.repeatable) and @one_time.has_all(other.one_time)
 }
 
