@@ -142,11 +142,37 @@ fn time_long_script(questions: Int) {
   })
 }
 
+// Every caller is entering their card when the payment is moved to after the checkpoint.
+fn time_waiting_frames() {
+  pay = Script { name: "pay", steps: [act("card"), act("charge", repeatable: true)] }
+  first = Script { name: "main", steps: [invoke("pay"), checkpoint("mid"), act("hold", "Hold")] }
+  swapped = Script { name: "main", steps: first.steps.reversed() }
+  var runtime = Runtime.new([first, pay]), tickets = List<Ticket>()
+  for _ in 0..caller_count {
+    :action(action) = runtime.run(runtime.start("main")) else panic("no card")
+    tickets.push(action.ticket)
+  }
+
+  report = timed("an upgrade that everyone waits for", caller_count, "call", () => runtime.upgrade([
+    swapped,
+  ]))
+  verify(
+    report.stragglers.count(s => s.obstacle == :would_repeat("charge")) == caller_count,
+    "held",
+  )
+  _ = timed("answering, above a waiting frame", caller_count, "action", () => {
+    serve(edit runtime, edit tickets, "")
+  })
+
+  verify(serve(edit runtime, edit tickets, "Hold") == caller_count, "on hold after one charge")
+}
+
 fn main() {
   add_one = set("n", n.plus(number(1)))
   time_loop("a loop of 3 instructions", [add_one])
   time_loop("the same with 2 checkpoints", [checkpoint("a"), add_one, checkpoint("b")])
   time_loop("a loop that invokes a script", [invoke("next", [n], into: "n")])
   time_upgrades()
+  time_waiting_frames()
   time_long_script(5_000)
 }

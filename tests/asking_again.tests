@@ -181,3 +181,47 @@ test "an action comes again if a frame underneath issues it, unless the checkpoi
   first = next_action(edit runtime, ticket.call)
   expect first.name() == "charge" and name_after(edit runtime, first.ticket) == next
 }
+
+test "an action comes again if a second upgrade adds it above a frame that has moved" {
+  paying = Script { ..pay, steps: [hold, held, retry] }
+  first_pay = Script { ..pay, steps: each([hold, held], [hold, held, charge]) }
+  var runtime = Runtime.new([main_with([invoke("pay"), held, bye]), first_pay])
+  ticket = caller_after(edit runtime, [])
+  (name, is_together, next) =
+    each(("held", false, "charge"), ("held before paying", false, "bye"), ("held", true, "bye"))
+  swapped = main_with([checkpoint(name), invoke("pay"), bye])
+  if not is_together { _ = runtime.upgrade([swapped]) }
+  _ = runtime.upgrade([swapped, paying])
+  runtime.answer(ticket)
+  first = next_action(edit runtime, ticket.call)
+  expect first.name() == "charge" and name_after(edit runtime, first.ticket) == next
+}
+
+test "an action comes again if a second upgrade puts it in a script that a moved frame invokes" {
+  var runtime = Runtime.new([main_with([retry, hold, held, bye])])
+  ticket = caller_after(edit runtime, [1])
+  invoking = main_with([hold, held, invoke("pay"), bye])
+  (is_together, next) = each((false, "charge"), (true, "bye"))
+  if not is_together { _ = runtime.upgrade([invoking, Script { ..pay, steps: [] }]) }
+  _ = runtime.upgrade([invoking, pay])
+  expect name_after(edit runtime, ticket) == next
+}
+
+test "an action comes again if its script's start no longer leads to it, unless there's a rename" {
+  var runtime = Runtime.new([
+    main_with([invoke("pay"), held, bye]),
+    Script { ..pay, steps: [invoke("queue"), retry] },
+    Script { name: "queue", steps: [hold] },
+  ])
+
+  ticket = caller_after(edit runtime, [])
+  (name, next) = each(("held", "charge"), ("held before paying", "bye"))
+  _ = runtime.upgrade([
+    main_with([checkpoint(name), retry, bye]),
+    Script { name: "queue", steps: [music_loop("Jazz")] },
+  ])
+
+  runtime.answer(ticket)
+  first = next_action(edit runtime, ticket.call)
+  expect first.name() == "charge" and name_after(edit runtime, first.ticket) == next
+}
