@@ -7,6 +7,10 @@
   `main` would move, and a caller who only gets the repeatable one would pay twice. That breaks rule
   4 or 5. So each action that a frame above could issue is counted by itself, and can only hold a
   frame back. Here `main` stays until the one-time charge really is issued.
+- **Should a frame above also count from where it's paused?** It's taken from its script's start, so
+  steps that the start no longer leads to don't count, even if the frame is about to run them. That
+  happens if an upgrade makes endless a script that it has already invoked. README.md lists this
+  among the ways that an action can come again.
 
 ## Rules that must always hold
 1. A caller moves to a new version only at a checkpoint that both versions have.

@@ -107,20 +107,28 @@ script.stet also has the calls that build expressions and conditions.
   branch, and includes the current versions of the scripts that would be invoked. The frame is
   reported as `:would_repeat(action)`, if it has no other reason to stay, and tries again at later
   checkpoints and upgrades.
+- **Waiting.** For a frame that's waiting for a script it invoked, each action that any frame above
+  it could issue also counts as issued, one-time or repeatable as it's marked there. Each such
+  frame's script is taken from its start, both in the version that it's running and in the current
+  one. The waiting frame moves as soon as nothing holds it, which may be in the same upgrade, if the
+  frames above it move. Once they've returned, only the actions that the call really had count.
 - **What can't change.** A script keeps its parameters, since old code may still invoke it, and it
   can't be removed. For other parameters, use a new name.
 
 ### Where a repeatable action can still come again
-That rule only decides whether one frame moves, by what its own two versions could do and what the
-call has had so far. So a caller can still get an action twice in these cases, if any version marks
+Those rules only decide whether one frame moves, by what its own two versions could do, what the call
+has had so far and what the frames above it could issue. The frames underneath don't count, and a
+move is never undone. So a caller can still get an action twice in these cases, if any version marks
 it as repeatable.
 
 | It can come again if | To avoid that |
 |-|-|
 | You put it in a script that old code invokes. Every invocation enters the newest version, whether or not any frame moves. | Leave that script as it is. Put the action in a script with a new name, which only the new version invokes. |
 | The old version had any way to it from the checkpoint, even a branch that this caller would never take. The frame moves. | Rename the checkpoint. |
-| The frame moves before the call has had it, and another of the call's frames issues it too. Say that you move `invoke("pay")` to after a checkpoint while a caller is inside `pay`, and hasn't been charged yet. They're charged there, and again by the new version. | Rename the checkpoint. |
+| The frame moves before the call has had it, and a frame underneath issues it too. Say that you move `charge` from `main` into `pay`, while a caller is inside `pay`, and their `main` frame can't move. They're charged by the new `pay`, and again by the old `main`. | Rename the checkpoints in the script that gains the action. |
 | A script that could never finish now can, and returns to one that issues it. | Rename the checkpoints in the script that changed. |
+| A frame above is at steps that its script's start no longer leads to, so they don't count. Say that `pay` invokes `queue` and then charges, and you make `queue` endless. A caller in the old `queue` is still charged by `pay`, but `main` doesn't wait for that. | Rename the checkpoint in the script that's waiting. |
+| A second upgrade adds it, or marks it as repeatable, after a frame has moved. Say that you move `invoke("pay")` to after a checkpoint, and only later add a repeatable `charge` to `pay`. A caller who is still inside `pay` is charged there, and again when `main` invokes it. One who paid earlier in the call is charged again too. | Make both changes in one upgrade, or rename the checkpoint in the first. |
 
 A rename keeps every caller on the old version until the next shared checkpoint. An action that no
 version marks as repeatable is never issued twice, unless you change its name, which makes it another
@@ -139,21 +147,27 @@ test/load.stet measures these, here on one core of a modest server. Build it as 
 | Invoking a script and returning | 20 ns |
 | Answering an action and running to the next, among 100,000 calls | 60 ns |
 | An upgrade with 100,000 paused calls | 20 ms |
+| The same, if each has a frame that stays for the script that it's waiting for | 30 ms |
 | Installing or replacing a script with 5,000 variables and 5,000 checkpoints | 0.5 s |
 
 The last grows with the script's length times the number of its variables and one-time actions. An
-upgrade also follows each old version that has frames through all the scripts that it could invoke.
-That takes 4 s if there are 900 such versions and each could reach 10,000 scripts.
+upgrade that replaces or leaves code with frames in it also lists what every script could issue,
+which takes up to two bits for each script and action name. With 10,000 of each, and 900 old versions
+that could reach them all, the upgrade takes 40 ms. With 100,000 of each, it takes 0.8 s and 600 MB.
 
 ## What's proved
 - A frame is only cleared to move from a checkpoint to the one of the same name, and only if each
   variable on that checkpoint's list of needs has a value or is about to get the awaited answer.
   Variables are matched by name, and a matched variable's value is kept. A frame that has all of
-  those values is cleared, unless it's awaiting an answer and the checkpoint has fallbacks, or the
-  next rule stops it.
+  those values is cleared, unless it's awaiting an answer and the checkpoint has fallbacks, or one of
+  the next two rules stops it.
 - A frame is never cleared if, going by the two versions' lists of the actions that could follow the
   checkpoint, only the new one could ask the host for an action in the call's record. That record
   keeps the name of every action that's issued. Making the lists is only tested.
+- Nor is it cleared if the same would be true once the call had been issued any one action on the
+  list of a frame above it: the list for that script's current version, or for the version that the
+  frame is running, unless it's cleared to leave that. Making these lists is only tested too, and so
+  is that nothing else counts as coming from above.
 - An upgrade keeps every call, and changes nothing about which actions it has issued or is waiting on.
 - An answer is accepted exactly when its action is waiting for one, and a call can't run until then.
 - Whatever actions a call reaches, its record lets each one-time action be issued at most once, and
@@ -164,12 +178,13 @@ That takes 4 s if there are 900 such versions and each could reach 10,000 script
 - The instructions that are made for current code include no checkpoints.
 
 ## What's only tested
-The compiler, the interpreter, the lists of needs and of the actions that could follow a checkpoint,
-fallbacks' values, putting a moved frame back on its stack, the counts of frames, the report and the
-checks that refuse a script. Besides examples, tests/agreement.tests runs random scripts through
-random upgrades with several calls in progress, and after every step compares the events, the
-stragglers and the code in memory with a plain model's. tests/paying_once.tests shuffles a script's
-charges while callers are paying, and checks that nobody is asked for one that they've paid.
+The compiler, the interpreter, the lists of needs and of the actions that could follow a checkpoint
+or a script's start, fallbacks' values, putting a moved frame back on its stack, the counts of
+frames, the report and the checks that refuse a script. Besides examples, tests/agreement.tests runs
+random scripts through random upgrades with several calls in progress, and after every step compares
+the events, the stragglers and the code in memory with a plain model's. tests/paying_once.tests
+shuffles scripts' charges while callers are paying or about to, and checks that nobody is asked for
+one that they've paid.
 
 A script's overflow, division by zero and depth are checked as it runs. So are the interpreter's
 indexes, where a failure would be a bug in this package, and panics.
