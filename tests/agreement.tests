@@ -4,7 +4,7 @@ import callflow { CallId, Event, Limits, Obstacle, Runtime, Ticket, Version }
 import random { Rng }
 import callflow/script { Script }
 import ./model { Call, Model, Outcome, may_read_unset }
-import ./random_scripts { random_script, script_names }
+import ../test/support/random_scripts { Style, any_number, extreme, random_script }
 
 const limits = Limits { max_frames: 5, steps_per_run: 4 }
 
@@ -18,6 +18,7 @@ type Caller {
 
 type Trial {
   rng: Rng,
+  style: Style,
   runtime: Runtime,
   model: Model,
   callers: List<Caller> = [],
@@ -26,10 +27,11 @@ type Trial {
   seen: Set<Text> = Set(),
 }
 
-fn run_trial(seed: Int) -> Set<Text> {
-  scripts = script_names.map(name => Script { name, parameters: ["p"], steps: [] })
+fn run_trial(seed: Int, style: Style = Style {}) -> Set<Text> {
+  scripts = style.script_names.map(name => Script { name, parameters: ["p"], steps: [] })
   var trial = Trial {
     rng: random.new(seed),
+    style,
     runtime: Runtime.new(scripts, limits),
     model: Model { limits },
   }
@@ -50,8 +52,8 @@ fn run_trial(seed: Int) -> Set<Text> {
 }
 
 fn Trial.start(edit self) {
-  name = script_names[@rng.below(script_names.size)]
-  argument = @rng.below(4)
+  name = @style.script_names[@rng.below(@style.script_names.size)]
+  argument = any_number(edit @rng, @style)
   call = Call { frames: [@model.frame_for(name, [argument])] }
   @callers.push(Caller { id: @runtime.start(name, [argument]), call })
 }
@@ -62,8 +64,8 @@ fn Trial.hang_up(edit self) {
 }
 
 fn Trial.upgrade(edit self) {
-  scripts =
-    @rng.sample(script_names, @rng.between(1, 2)).map(name => random_script(name, @rng.next()))
+  names = @rng.sample(@style.script_names, @rng.between(1, 2))
+  scripts = names.map(name => random_script(name, @rng.next(), @style))
   report = @runtime.upgrade(scripts) catch refusal {
     match refusal.flaw {
       :may_be_unset(_) => expect scripts.any(may_read_unset)
@@ -107,7 +109,7 @@ fn Trial.advance(edit self) {
   at = @rng.below(@callers.size)
   edit caller = @callers[at]
   if caller.ticket.take() is some(ticket) {
-    value = @rng.below(4)
+    value = any_number(edit @rng, @style)
     expect @runtime.run(caller.id) fails :awaiting_answer
     expect @runtime.answer(ticket, value) succeeds
     expect @runtime.answer(ticket, value) fails :stale_ticket
@@ -193,6 +195,12 @@ table kind_of(obstacle: Obstacle) -> Str {
 test "the runtime agrees with the model" (seed: Int) {
   set_time_limit(120s)
   _ = run_trial(seed)
+}
+
+// The model is slow with hundreds of variables, so test/transcripts.stet has more of these trials.
+test "it agrees on large numbers, long expressions and many variables too" {
+  set_time_limit(120s)
+  _ = run_trial(each(0..20), extreme)
 }
 
 test "the trials reach every kind of outcome" {

@@ -92,7 +92,13 @@ fn Writer.condition(edit self) -> Condition {
 fn Writer.action(edit self, name: Str, repeatable: Bool) -> Step {
   numbers = List.filled_by(@rng.below(3), _ => @operand())
   into: Text? = if @rng.chance(0.6) { @target() } else { none }
-  act("{name_of(@index)} {name}", "What {name} says in version {@version}", numbers, into, repeatable)
+  act(
+    "{name_of(@index)} {name}",
+    "What {name} says in version {@version}",
+    numbers,
+    into,
+    repeatable,
+  )
 }
 
 // A lookup may be invoked twice in a call, so its actions have to be repeatable.
