@@ -1,6 +1,7 @@
 // The compiled form of a script: instructions for a register machine, and the layout of its frame.
 
 import ../script { Expression, Prompt }
+import ./actions { Marked }
 
 // What a slot holds until it's first written. It's just outside Number's range, so an upgrade can
 // tell which variables have values without any instruction having to keep track.
@@ -13,6 +14,9 @@ pub type Slot = u32
 
 // The index of an instruction.
 pub type Position = u32
+
+// Stands for a script's name, whichever version is current.
+pub type ScriptId = u32
 
 // Arithmetic names the slot that it writes first.
 pub type Op =
@@ -34,9 +38,23 @@ pub type Op =
   | finish_old(Slot)  // Takes the place of `finish` in old code.
   | checkpoint(u32)   // A position in `checkpoints`. Current code leaves these out.
 
-// `after` is the position in the listing that follows the instruction.
-pub data Request { prompt: Frozen<Prompt>, arguments: List<Slot>, into: Slot?, after: Position }
-pub data Invocation { script: Text, arguments: List<Slot>, into: Slot?, after: Position }
+// `after` is the position in the listing that follows the instruction. `action` and `callee` are
+// filled in when the script is installed.
+pub data Request {
+  prompt: Frozen<Prompt>,
+  arguments: List<Slot>,
+  into: Slot?,
+  after: Position,
+  action: Marked = 0,
+}
+
+pub data Invocation {
+  script: Text,
+  arguments: List<Slot>,
+  into: Slot?,
+  after: Position,
+  callee: ScriptId = 0,
+}
 
 pub data Checkpoint {
   position: Position,

@@ -1,27 +1,24 @@
 // Holds the current version of every script, and each old version that a frame is still in.
 
 import ../script { Script }
-import ./bytecode { Bytecode, Executable, Slot }
+import ./actions { ActionSet, Name, Names }
+import ./bytecode { Bytecode, Executable, ScriptId, Slot }
 import ./compiler { compile }
 import ./moves { match_variables }
 import ./outlook { Outlook, Program, Reach }
+import ./program { CallGraph }
 import ./refusal { Refusal }
-import ./repeats { check_one_time_actions }
-
-// Stands for a script's name, whichever version is current.
-pub type ScriptId = u32
+import ./repeats { OneTime, check_one_time_actions }
 
 // Stands for one version of a script. It's reused once that version is freed.
 pub type CodeId = u32
 
 pub data Code {
   source: Script,
+  script: ScriptId,
   version: Int,
   bytecode: Bytecode,
   executable: Executable,
-
-  // The script that each of the bytecode's invocations enters.
-  callees: List<ScriptId> = [],
   is_old: Bool = false,
 
   // How many frames are in old code. Nothing enters it, so this only falls. Current code's frames
@@ -44,7 +41,20 @@ pub type Library {
   vacant: List<CodeId> = [],
 
   // A script's id is its position here, so nothing is ever removed.
-  current: Map<Text, CodeId> = Map(),
+  scripts: Set<Text> = Set(),
+
+  // These have an entry for each script.
+  current: List<CodeId> = [],
+  one_time: List<OneTime> = [],
+
+  pub readonly names: Names = Names.new(),
+}
+
+// What an install will change, once it's known to be valid.
+type Staged {
+  codes: List<Code> = [],
+  new_scripts: Set<Text> = Set(),
+  new_names: Map<Text, Name> = Map(),
 }
 
 pub fn Library.new() -> Library { Library {} }
@@ -53,11 +63,11 @@ pub fn Library.code(self, id: CodeId) -> edit Code {
   @codes[id] else panic("code isn't freed while it's current or a frame is in it")
 }
 
-pub fn Library.find(self, name: Str) -> CodeId? { try @current.get(name) }
-pub fn Library.current_of(self, script: ScriptId) -> CodeId { @current.value_at(script) }
+pub fn Library.find(self, name: Str) -> CodeId? { @current[try @scripts.position(name)] }
+pub fn Library.current_of(self, script: ScriptId) -> CodeId { @current[script] }
 
 // The current version of the script that some code is a version of.
-pub fn Library.successor_of(self, id: CodeId) -> CodeId { @current[@code(id).source.name] }
+pub fn Library.successor_of(self, id: CodeId) -> CodeId { @current[@code(id).script] }
 
 // Makes all of the scripts current, or none of them, and returns the names of those that were new
 // or had changed. Call `keep_occupied` next, to count the frames in the code that they replace, and
@@ -65,18 +75,27 @@ pub fn Library.successor_of(self, id: CodeId) -> CodeId { @current[@code(id).sou
 pub fn Library.install(edit self, scripts: [Script]) -> List<Text> fails Refusal {
   claim if fails { identical(self, old self) }
 
-  staged = @stage(scripts)
-  @check_together(staged)
+  var staged = @stage(scripts)
+  @link(edit staged)
+  one_time = @check_together(staged)
 
-  names = staged.keys()
-  for (name, code) in staged.into_list() {
-    if @find(name) is some(replaced) { @code(replaced).retire() }
+  @scripts.add_all(staged.new_scripts)
+  @names.add_all(staged.new_names)
+  @one_time.grow_to(@scripts.size, Frozen.of(ActionSet.new()))
+  for script, actions in one_time { @one_time[script] = actions }
+
+  changed = staged.codes.map(code => code.source.name)
+  for code in take staged.codes {
+    script = code.script
     id = @store(code)
-    @current[name] = id
+    if script == @current.size {
+      @current.push(id)
+    } else {
+      @code(replace(edit @current[script], id)).retire()
+    }
   }
 
-  for name in names { @link(@current[name]) }
-  names
+  changed
 }
 
 // Takes the number of frames in each code, and frees the old code that has none.
@@ -141,8 +160,8 @@ pub fn Library.release(edit self, id: CodeId) {
 }
 
 // Compiles the scripts that differ from their current versions.
-fn Library.stage(self, scripts: [Script]) -> Map<Text, Code> fails Refusal {
-  var staged = Map<Text, Code>(), seen = Set<Str>()
+fn Library.stage(self, scripts: [Script]) -> Staged fails Refusal {
+  var staged = Staged {}, seen = Set<Str>()
   for source in scripts {
     script = source.name
     if seen.has(script) { fail Refusal { script, flaw: :given_twice } }
@@ -159,45 +178,85 @@ fn Library.stage(self, scripts: [Script]) -> Map<Text, Code> fails Refusal {
       }
 
       version = installed.version + 1
+    } else {
+      staged.new_scripts.add(script)
     }
 
     bytecode = compile(source)
-    staged[script] = Code { source, version, executable: bytecode.as_current(), bytecode }
+    id = @id_of(script, staged.new_scripts) else panic("it's installed or new")
+    staged.codes.push(Code {
+      source,
+      script: id,
+      version,
+      executable: bytecode.as_current(),
+      bytecode,
+    })
   }
 
   staged
 }
 
-// Checks the program that the staged scripts would make with those that they don't replace.
-fn Library.check_together(self, staged: Map<Text, Code>) fails Refusal {
-  var program = @current_bytecode()
-  for name, code in staged { program[name] = code.bytecode }
+// New scripts are numbered after those that are installed.
+fn Library.id_of(self, name: Str, new_scripts: Set<Text>) -> ScriptId? {
+  u32(@scripts.position(name) else (@scripts.size + (try new_scripts.position(name))))
+}
 
-  for script, code in staged {
-    for invocation in code.bytecode.invocations {
+// Gives numbers to the actions and the scripts that the staged code names.
+fn Library.link(self, edit staged: Staged) fails Refusal {
+  var parameter_counts = Map<ScriptId, Size>()
+  for code in staged.codes {
+    parameter_counts[code.script] = code.bytecode.parameter_count
+  }
+
+  for edit code in staged.codes {
+    for edit request in code.bytecode.requests {
+      request.action = @names.propose(request.prompt, edit staged.new_names)
+    }
+
+    script = code.source.name
+    for edit invocation in code.bytecode.invocations {
       name = invocation.script
-      callee = program.get(name) else fail Refusal { script, flaw: :unknown_script(name) }
-      if invocation.arguments.size != callee.parameter_count {
+      callee = @id_of(name, staged.new_scripts)
+        else fail Refusal { script, flaw: :unknown_script(name) }
+      count = parameter_counts.get(callee) else @code(@current[callee]).bytecode.parameter_count
+      if invocation.arguments.size != count {
         fail Refusal { script, flaw: :wrong_argument_count(name) }
       }
+
+      invocation.callee = callee
+    }
+  }
+}
+
+// Checks the program that the staged scripts would make with those that they don't replace.
+fn Library.check_together(self, staged: Staged) -> Map<ScriptId, OneTime> fails Refusal {
+  var program = List<read Bytecode>()
+  var is_edited = List.filled(@scripts.size + staged.new_scripts.size, false)
+  for id in @current { program.push(@code(id).bytecode) }
+  for code in staged.codes {
+    is_edited[code.script] = true
+    if code.script == program.size {
+      program.push(code.bytecode)
+    } else {
+      program[code.script] = code.bytecode
     }
   }
 
-  check_one_time_actions(program)
+  check_one_time_actions(program, CallGraph.new(program), is_edited, @one_time) catch repeat {
+    script = if repeat.script < @scripts.size {
+      @scripts.key_at(repeat.script)
+    } else {
+      staged.new_scripts.key_at(repeat.script - @scripts.size)
+    }
+
+    fail Refusal { script, flaw: :may_repeat(repeat.action) }
+  }
 }
 
 fn Library.current_bytecode(self) -> Map<Str, read Bytecode> {
   var program = Map<Str, read Bytecode>()
-  for name, id in @current { program[name] = @code(id).bytecode }
+  for id in @current { program[@code(id).source.name] = @code(id).bytecode }
   program
-}
-
-fn Library.link(edit self, id: CodeId) {
-  callees = @code(id).bytecode.invocations.map(invocation => {
-    u32(@current.position(invocation.script) else panic("every invocation was checked"))
-  })
-
-  @code(id).callees = callees
 }
 
 fn Library.store(edit self, take code: Code) -> CodeId {

@@ -119,7 +119,7 @@ pub fn Stack.run(edit self, library: Library, edit steps_left: Size, max_frames:
           invocation = code.bytecode.invocations[index]
           frame.pause(next, invocation.after, invocation.into)
           if @frames.size >= max_frames { fail :too_deep }
-          @enter(library, library.current_of(code.callees[index]), base, invocation.arguments)
+          @enter(library, library.current_of(invocation.callee), base, invocation.arguments)
           break
         }
         :finish(a) => {

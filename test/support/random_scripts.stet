@@ -50,6 +50,7 @@ fn edge_number(edit rng: Rng) -> Number {
 fn Writer.pick(edit self, names: [Text]) -> Text { names[@rng.below(names.size)] }
 
 // `known` lists variables that are sure to have values.
+// allow(may-not-terminate): steps only nest while `depth` is under 3.
 fn Writer.steps(edit self, take known: List<Text>, depth: Int, is_in_loop: Bool) -> List<Step> {
   var steps = List<Step>()
   for _ in 0..@rng.below(if depth == 0 { 12 } else { 4 }) {
@@ -106,6 +107,7 @@ fn Writer.steps(edit self, take known: List<Text>, depth: Int, is_in_loop: Bool)
   steps
 }
 
+// allow(may-not-terminate): an expression has less than one operand on average.
 fn Writer.expression(edit self, known: [Text]) -> Expression {
   if @style.is_extreme {
     match @rng.below(30) {
@@ -128,6 +130,7 @@ fn Writer.arithmetic(edit self, known: [Text]) -> Expression {
   :arithmetic(Operator.all[@rng.below(5)], @expression(known), @expression(known))
 }
 
+// allow(may-not-terminate): a condition holds less than one other on average.
 fn Writer.condition(edit self, known: [Text]) -> Condition {
   match @rng.below(8) {
     0 => @condition(known).negated()

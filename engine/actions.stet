@@ -1,0 +1,115 @@
+// Actions as numbers, and sets of them.
+
+import ../script { Prompt }
+
+// Stands for an action's name.
+pub type Name = u32
+
+// A name, and whether it's marked as one-time, which is the lowest bit.
+pub type Marked = u32
+
+pub fn marked(name: Name, is_one_time: Bool) -> Marked { 2 * name + u32(Int(is_one_time)) }
+pub fn name_in(action: Marked) -> Name { action >> 1 }
+pub fn is_one_time(action: Marked) -> Bool { action & 1 == 1 }
+
+pub type Names { numbers: Map<Text, Name> = Map(), texts: List<Text> = [] }
+
+pub fn Names.new() -> Names { Names {} }
+pub fn Names.text_of(self, name: Name) -> Str { @texts[name] }
+
+// Numbers a prompt's action. A new name goes in `fresh`, so that nothing changes until `add_all`.
+pub fn Names.propose(self, prompt: Prompt, edit fresh: Map<Text, Name>) -> Marked {
+  name =
+    @numbers.get(prompt.name) else fresh.get_or_insert(prompt.name, u32(@texts.size + fresh.size))
+  marked(name, not prompt.is_repeatable)
+}
+
+pub fn Names.add_all(edit self, fresh: Map<Text, Name>) {
+  for text, name in fresh {
+    @numbers[text] = name
+    @texts.push(text)
+  }
+}
+
+// A script's names have neighboring numbers, and it reaches few of a program's scripts. So this is
+// a bit set that leaves out its empty blocks. Each of the others has its number in its upper half,
+// and 32 bits in its lower half. They're in ascending order.
+pub type ActionSet { blocks: List<u64> = [] }
+
+ActionSet is Equal
+
+fn block_of(action: Marked) -> u64 { (u64(action >> 5) << 32) | (1 << (action & 31)) }
+fn number_of(block: u64) -> u64 { block >> 32 }
+fn bits_of(block: u64) -> u32 { u32.wrap(block) }
+
+pub fn ActionSet.new() -> ActionSet { ActionSet {} }
+pub fn ActionSet.is_empty(self) -> Bool { @blocks.is_empty() }
+pub fn ActionSet.clear(edit self) { @blocks.clear() }
+
+pub fn ActionSet.has(self, action: Marked) -> Bool {
+  wanted = block_of(action)
+  @blocks.get(@place_of(wanted)) is some(block)
+    and number_of(block) == number_of(wanted)
+    and bits_of(block & wanted) != 0
+}
+
+pub fn ActionSet.add(edit self, action: Marked) {
+  added = block_of(action)
+  at = @place_of(added)
+  if at < @blocks.size and number_of(@blocks[at]) == number_of(added) {
+    @blocks[at] |= added
+  } else {
+    @blocks.insert(at, added)
+  }
+}
+
+pub fn ActionSet.add_all(edit self, other: ActionSet) {
+  if other.is_empty() { return }
+
+  // This merges from the end, into room for the blocks that only `other` has.
+  var missing = 0
+  other.pair_with(self, (_, bits) => { missing += Int(bits == 0) })
+  var unmoved = @blocks.size, free = @blocks.size + missing
+  @blocks.grow_by(missing, 0)
+  for block in reverse other.blocks {
+    var merged = block
+    while unmoved > 0 and number_of(@blocks[unmoved - 1]) >= number_of(block) {
+      unmoved -= 1
+      if number_of(@blocks[unmoved]) == number_of(block) {
+        merged |= @blocks[unmoved]
+      } else {
+        free -= 1
+        @blocks[free] = @blocks[unmoved]
+      }
+    }
+
+    free -= 1
+    @blocks[free] = merged
+  }
+}
+
+pub fn ActionSet.has_all(self, other: ActionSet) -> Bool {
+  var missing: u32 = 0
+  other.pair_with(self, (block, bits) => { missing |= bits_of(block) & ~bits })
+  missing == 0
+}
+
+pub fn ActionSet.has_any(self, other: ActionSet) -> Bool {
+  var common: u32 = 0
+  other.pair_with(self, (block, bits) => { common |= bits_of(block) & bits })
+  common != 0
+}
+
+fn ActionSet.place_of(self, block: u64) -> Int {
+  @blocks.partition_point(each => number_of(each) < number_of(block))
+}
+
+// Visits each block, along with the bits that the other set has there.
+fn ActionSet.pair_with(self, other: ActionSet, visit: fn(u64, u32)) {
+  var at = 0
+  for block in @blocks {
+    while at < other.blocks.size and number_of(other.blocks[at]) < number_of(block) { at += 1 }
+    is_paired = at < other.blocks.size and number_of(other.blocks[at]) == number_of(block)
+    visit(block, if is_paired { bits_of(other.blocks[at]) } else { 0 })
+  }
+}
