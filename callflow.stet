@@ -2,6 +2,7 @@
 
 pub module
 
+import bitset { BitSet }
 import idmap { Id, IdMap }
 import ./engine/arithmetic
 import ./engine/history { History }
@@ -169,6 +170,7 @@ pub fn Runtime.upgrade(edit self, scripts: [Script]) -> Report fails Refusal {
     moved_frames += call.catch_up(edit @library)
   })
 
+  @forget_unused_names()
   Report { changed, moved_frames, stragglers: @stragglers() }
 }
 
@@ -202,6 +204,18 @@ pub spec fn Runtime.awaits(self, ticket: Ticket) -> Bool {
   @calls.get(ticket.call.key()) is some(call) and call.history.awaits(ticket.number)
 }
 
+// A call's history can outlast the code that named its actions, and a later script may use the same
+// names. So they're only forgotten once no call has them either.
+fn Runtime.forget_unused_names(edit self) {
+  if not @library.names.is_due_for_retain(@call_count()) { return }
+  var in_use = BitSet.new()
+  for call in @calls.values {
+    for name, _ in call.history.actions { in_use.add(name) }
+  }
+
+  @library.retain_names(in_use)
+}
+
 fn CallId.key(self) -> Id<Call> { Id.from_number(@number) }
 
 // Moves every frame that can move, and returns how many did.
@@ -227,7 +241,7 @@ fn Call.advance(edit self, id: CallId, edit library: Library, limits: Limits) ->
       :acting(index) => {
         frame = @stack.top()
         request = library.code(frame.code).bytecode.requests[index]
-        match @history.reach(request.prompt) {
+        match @history.reach(request.action) {
           :reuse_answer(value) => @stack.deliver(value)
           :issue(number) => {
             ticket = Ticket { call: id, number }

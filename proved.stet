@@ -1,14 +1,15 @@
 // Laws about several calls. This file is only here for its proofs, and users can't import it.
 
+import ./engine/actions { Marked, Name, is_one_time, name_in }
 import ./engine/history { History }
-import ./script { Number, Prompt }
+import ./script { Number }
 
 // All that can happen to a call's history. An upgrade isn't among them, since it's proved to leave
 // every history alone, but it may lead the call to reach any action at all.
-pub type Happening = reach(Frozen<Prompt>) | answer(Size, Number)
+pub type Happening = reach(Marked) | answer(Size, Number)
 
 // Counts how often a one-time action of some name is issued.
-pub fn times_issued(name: Str, happenings: [Happening]) -> Int {
+pub fn times_issued(name: Name, happenings: [Happening]) -> Int {
   claim result <= 1
 
   var history = History.new(), count = 0
@@ -17,9 +18,9 @@ pub fn times_issued(name: Str, happenings: [Happening]) -> Int {
 
     match happening {
       :answer(number, value) => _ = history.answer(number, value)
-      :reach(prompt) => if not history.is_waiting() {
-        decision = history.reach(prompt)
-        if decision is :issue(_) and not prompt.is_repeatable and prompt.name == name { count += 1 }
+      :reach(action) => if not history.is_waiting() {
+        decision = history.reach(action)
+        if decision is :issue(_) and is_one_time(action) and name_in(action) == name { count += 1 }
       }
     }
   }
@@ -37,7 +38,7 @@ pub fn times_answered(wanted: Size, happenings: [Happening]) -> Int {
 
     match happening {
       :answer(number, value) => if history.answer(number, value) and number == wanted { count += 1 }
-      :reach(prompt) => if not history.is_waiting() { _ = history.reach(prompt) }
+      :reach(action) => if not history.is_waiting() { _ = history.reach(action) }
     }
   }
 

@@ -1,15 +1,15 @@
-import ../script { Prompt }
+import ./actions { marked }
 
-fn charge(is_repeatable: Bool) -> Frozen<Prompt> {
-  Frozen.of(Prompt { name: "charge", text: "", is_repeatable })
-}
+const charge_name = 7
+
+fn charge(is_repeatable: Bool) -> Marked { marked(charge_name, not is_repeatable) }
 
 test "an action is on record from when it's issued, however it's marked" {
   var history = History.new()
   is_repeatable = each(true, false)
   expect history.reach(charge(is_repeatable)) == :issue(1)
-  expect history.actions.keys() == ["charge"]
-  expect history.has_issued_one_time("charge") == not is_repeatable
+  expect history.actions.keys() == [charge_name]
+  expect history.has_issued_one_time(charge_name) == not is_repeatable
 }
 
 test "only a one-time action's answer is kept, and a repeat doesn't disturb it" {

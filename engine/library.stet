@@ -1,7 +1,8 @@
 // Holds the current version of every script, and each old version that a frame is still in.
 
+import bitset { BitSet }
 import ../script { Script }
-import ./actions { ActionSet, Name, Names }
+import ./actions { ActionSet, Name, Names, name_in }
 import ./bytecode { Bytecode, Executable, ScriptId, Slot }
 import ./compiler { compile }
 import ./moves { match_variables }
@@ -143,6 +144,16 @@ pub fn Library.compare_versions(edit self) {
     @code(id).outlook = outlook
     @code(id).reach = Frozen.of(reach)
   }
+}
+
+// Forgets the names of actions that no code has, and that aren't among those given.
+pub fn Library.retain_names(edit self, take in_use: BitSet) {
+  for entry in @codes {
+    code = entry else continue
+    for request in code.bytecode.requests { in_use.add(name_in(request.action)) }
+  }
+
+  @names.retain(in_use)
 }
 
 // Records that a frame has left some code, and frees the code if it's old and that was its last.

@@ -120,6 +120,7 @@ fn judge(frame: Frame, stack: Stack, history: History, above: Reach, library: Li
   paused = Paused { position: frame.position, cells, awaited: frame.awaited }
   landing = land(
     paused, history, above, code.bytecode, successor.bytecode, code.sources, code.outlook,
+    library.names,
   ) catch obstacle {
     return :stays(obstacle)
   }

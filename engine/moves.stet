@@ -1,6 +1,7 @@
 // Decides whether one frame can move from old code to current code, and what it holds afterward.
 
 import ../script { Expression, Number }
+import ./actions { Name, Names }
 import ./arithmetic { apply }
 import ./bytecode { Bytecode, Cell, Op, Position, Slot, unset }
 import ./history { History }
@@ -62,6 +63,7 @@ pub fn land(
   to: Bytecode,
   sources: [Slot?],
   outlook: Outlook,
+  names: Names,
 ) -> Landing fails Obstacle {
   // It lands on the checkpoint that it was at, and has or is about to get all that's needed there.
   claim if succeeds {
@@ -75,7 +77,7 @@ pub fn land(
   claim if succeeds {
     checkpoint_ahead(from, frame.position) is some(index)
       and to.checkpoints.position(from.checkpoints.key_at(index)) is some(arrival)
-      and every action: Text { not outlook.reopens(index, arrival, history, above, action) }
+      and every action: Name { not outlook.reopens(index, arrival, history, above, action) }
   }
 
   // It does move if it has all that's needed and would reopen nothing, unless a fallback may be
@@ -83,7 +85,7 @@ pub fn land(
   claim if checkpoint_ahead(from, frame.position) is some(index)
       and to.checkpoints.get(from.checkpoints.key_at(index)) is some(shared)
       and to.checkpoints.position(from.checkpoints.key_at(index)) is some(arrival)
-      and (every action: Text { not outlook.reopens(index, arrival, history, above, action) })
+      and (every action: Name { not outlook.reopens(index, arrival, history, above, action) })
       and (frame.awaited is none or shared.fallbacks.is_empty())
       and every slot in shared.needs {
         sources.get(slot) is some(some(source))
@@ -140,7 +142,7 @@ pub fn land(
   }
 
   if outlook.reopened_action(index, arrival, history, above) is some(action) {
-    fail :would_repeat(action)
+    fail :would_repeat(names.text_of(action))
   }
 
   Landing { position: checkpoint.position, cells, awaited }
@@ -159,7 +161,7 @@ pub spec fn reopens_nothing(
     index < from.checkpoints.size
       and jumps_to(from.listing, position, index, from.listing.size)
       and to.checkpoints.position(from.checkpoints.key_at(index)) is some(arrival)
-      and every action: Text { not outlook.reopens(index, arrival, history, above, action) }
+      and every action: Name { not outlook.reopens(index, arrival, history, above, action) }
   }
 }
 

@@ -3,15 +3,15 @@
 
 import bitset { BitSet }
 import graph { Graph }
-import ../script { Prompt }
-import ./bytecode { Bytecode, Op, Position }
+import ./actions { Name, name_in }
+import ./bytecode { Bytecode, Op, Position, Request }
 import ./history { History }
 
 // The actions that could follow some place, numbered by their positions in the program's `names`.
 pub data Reach { one_time: BitSet = BitSet.new(), repeatable: BitSet = BitSet.new() }
 
 // Compares an old version with the current one. Each list has an entry for each checkpoint.
-pub type Outlook { names: Frozen<Set<Text>>, staying: List<Reach>, moving: List<Reach> }
+pub type Outlook { names: Frozen<Set<Name>>, staying: List<Reach>, moving: List<Reach> }
 
 // The current version of every script, which is the one that any invocation enters.
 pub type Program {
@@ -22,11 +22,11 @@ pub type Program {
   pub readonly reaches: List<Frozen<Reach>> = [],
 
   // The names of their actions, which every outlook shares. A move can't lead to any other.
-  names: Frozen<Set<Text>>,
+  names: Frozen<Set<Name>>,
 }
 
 pub fn Outlook.empty() -> Outlook {
-  Outlook { names: Frozen.of(Set<Text>()), staying: [], moving: [] }
+  Outlook { names: Frozen.of(Set<Name>()), staying: [], moving: [] }
 }
 
 pub fn Outlook.new(from: Bytecode, to: Bytecode, program: Program) -> Outlook {
@@ -46,10 +46,10 @@ pub fn Outlook.reopened_action(
   to: Size,
   history: History,
   above: Reach,
-) -> Text? {
+) -> Name? {
   claim if result is some(name) { @reopens(from, to, history, above, name) }
   claim if result is none {
-    every name: Text { not @reopens(from, to, history, above, name) }
+    every name: Name { not @reopens(from, to, history, above, name) }
   }
 
   // Most upgrades add nothing here, and then no call's history has to be read.
@@ -79,7 +79,7 @@ pub spec fn Outlook.reopens(
   to: Size,
   history: History,
   above: Reach,
-  name: Str,
+  name: Name,
 ) -> Bool {
   action = @names.position(name) else return false
   staying = @staying.get(from) else return false
@@ -121,9 +121,9 @@ pub fn Reach.covers(self, other: Reach) -> Bool {
   @repeatable.has_all(other.repeatable) and @one_time.has_all(other.one_time)
 }
 
-fn Reach.add(edit self, prompt: Prompt, names: Set<Text>) {
-  action = names.position(prompt.name) else return  // Only old code has it.
-  if prompt.is_repeatable { @repeatable.add(action) } else { @one_time.add(action) }
+fn Reach.add(edit self, request: Request, names: Set<Name>) {
+  action = names.position(name_in(request.action)) else return  // Only old code has it.
+  if request.prompt.is_repeatable { @repeatable.add(action) } else { @one_time.add(action) }
 }
 
 pub fn Reach.add_all(edit self, other: Reach) {
@@ -133,9 +133,9 @@ pub fn Reach.add_all(edit self, other: Reach) {
 
 // The scripts have to include every one that they, or any old code, can invoke.
 pub fn Program.new(take scripts: Map<Str, read Bytecode>) -> Program {
-  var names = Set<Text>()
+  var names = Set<Name>()
   for _, code in scripts {
-    for request in code.requests { names.add(request.prompt.name) }
+    for request in code.requests { names.add(name_in(request.action)) }
   }
 
   var program = Program { scripts, can_finish: BitSet.new(), names: Frozen.of(names) }
@@ -228,7 +228,7 @@ fn Program.walk(
       continue
     }
 
-    if op is :act(index) { reach.add(code.requests[index].prompt, @names) }
+    if op is :act(index) { reach.add(code.requests[index], @names) }
     if @invoked_by(op, code) is some(script) {
       invoked.push(script)
       if not @can_finish.has(script) { continue }

@@ -1,4 +1,5 @@
 import ../script { Script, Step, act, checkpoint, finish, invoke, leave_loop, number, repeat, when }
+import ./actions { marked }
 import ./compiler { compile }
 
 const maybe = number(1).equals(number(1))
@@ -16,21 +17,34 @@ const others = [
   Script { name: "pong", steps: [invoke("ping")] },
 ]
 
+const charge_name = 0
+
+// Compiles a script, and numbers its actions.
+fn linked(source: Script) -> Bytecode {
+  var code = compile(source)
+  for edit request in code.requests {
+    name: Name = if request.prompt.name == "charge" { charge_name } else { 1 }
+    request.action = marked(name, not request.prompt.is_repeatable)
+  }
+
+  code
+}
+
 // Whether moving from one version's `here` to the other's reopens `charge`, for a call that has
 // been issued it with each of these marks.
 fn is_reopened(from: List<Step>, to: List<Step>, marks: [Bool] = [true]) -> Bool {
   var history = History.new()
   for is_repeatable in marks {
     _ = history.answer(history.issued, 0)
-    _ = history.reach(Frozen.of(Prompt { name: "charge", text: "", is_repeatable }))
+    _ = history.reach(marked(charge_name, not is_repeatable))
   }
 
-  before = compile(Script { name: "main", steps: from })
-  after = compile(Script { name: "main", steps: to })
-  compiled = others.map(source => compile(source))
+  before = linked(Script { name: "main", steps: from })
+  after = linked(Script { name: "main", steps: to })
+  compiled = others.map(source => linked(source))
   outlook = Outlook.new(before, after, program_of(after, compiled))
   outlook.reopened_action(index_of_here(before), index_of_here(after), history, Reach {})
-    == "charge"
+    == charge_name
 }
 
 fn program_of(main: Bytecode, compiled_others: [Bytecode]) -> Program {
@@ -97,10 +111,10 @@ test "a script reaches the same from its start, whether it's old or current" {
     ([finish(number(0)), here, retry], false),
   )
 
-  code = compile(Script { name: "main", steps })
-  compiled = others.map(source => compile(source))
+  code = linked(Script { name: "main", steps })
+  compiled = others.map(source => linked(source))
   program = program_of(code, compiled)
-  action = program.names.position("charge") else panic("`pay` has it")
+  action = program.names.position(charge_name) else panic("`pay` has it")
   expect program.reaches[0].repeatable.has(action) == charges
   expect program.reach_from_start(code).repeatable.has(action) == charges
 }

@@ -1,0 +1,19 @@
+import ./script { act, checkpoint }
+
+fn asking(name: Str) -> Script {
+  Script { name: "main", steps: [checkpoint("start"), act(name, into: "x"), checkpoint("end")] }
+}
+
+test "an action's name is forgotten once no code and no call has it" {
+  var runtime = Runtime.new([asking("charge")])
+  paid = runtime.start("main")
+  :action(charge) = runtime.run(paid) else panic("no charge")
+  for version in 0..100 { _ = runtime.upgrade([asking("question {version}")]) }
+  expect runtime.library.names.end() < 10
+
+  // No code has had the name for a long time, and the call still remembers it.
+  runtime.answer(charge.ticket)
+  steps = [checkpoint("end"), act("charge"), act("goodbye")]
+  expect runtime.upgrade([Script { name: "main", steps }]).moved_frames == 1
+  expect runtime.run(paid) is :action(next) and next.name() == "goodbye"
+}
