@@ -67,6 +67,8 @@ fn Names.unused(self, skipped: Size) -> Name {
 // a bit set that leaves out its empty blocks. Each of the others has its number in its upper half,
 // and 32 bits in its lower half. They're in ascending order.
 pub type ActionSet { blocks: List<u64> = [] }
+  tested claim every block in @blocks { bits_of(block) != 0 and number_of(block) < 1 << 27 }
+  tested claim every at in 1..@blocks.size { number_of(@blocks[at - 1]) < number_of(@blocks[at]) }
 
 ActionSet is Equal
 
@@ -130,6 +132,39 @@ pub fn ActionSet.has_any(self, other: ActionSet) -> Bool {
   var common: u32 = 0
   other.pair_with(self, (block, bits) => { common |= bits_of(block) & bits })
   common != 0
+}
+
+pub fn ActionSet.shared_with(self, other: ActionSet) -> List<Marked> {
+  var found = List<Marked>()
+  @pair_with(other, (block, bits) => {
+    var left = bits_of(block) & bits
+    while left != 0 {
+      found.push(u32(number_of(block) * 32) + u32(left.trailing_zeros()))
+      left &= left - 1
+    }
+  })
+
+  found
+}
+
+// Lists each action that a call could have had, such that reaching these would ask the host for it
+// again, and reaching the others wouldn't.
+pub fn ActionSet.asks_again_unlike(self, other: ActionSet) -> ActionSet {
+  var blocks = List<u64>()
+  @pair_with(other, (block, bits) => {
+    only_here = asked_again(bits_of(block)) & ~asked_again(bits)
+    if only_here != 0 { blocks.push((number_of(block) << 32) | u64(only_here)) }
+  })
+
+  ActionSet { blocks }
+}
+
+// A repeatable action is asked for however the call has had it. A one-time action is only asked for
+// if the call has had it as repeatable, since otherwise it gets its first answer.
+fn asked_again(reached: u32) -> u32 {
+  repeatable = reached & 0x5555_5555
+  one_time = reached & 0xaaaa_aaaa
+  repeatable | (repeatable << 1) | (one_time >> 1)
 }
 
 fn ActionSet.place_of(self, block: u64) -> Int {

@@ -12,3 +12,22 @@ test "an ActionSet agrees with a Set" (a: List<u8>, b: List<u8>) {
   expect set_of(a).has_all(set_of(b)) == Set.of(a).has_all(Set.of(b))
   expect set_of(a).has_any(set_of(b)) == Set.of(a).has_any(Set.of(b))
 }
+
+test "the shared actions are listed in order" (a: List<u8>, b: List<u8>) {
+  expect set_of(a).shared_with(set_of(b))
+    == Set.of(a).intersection(Set.of(b)).map(n => u32(n)).sorted()
+}
+
+fn asks_again(reached: ActionSet, had: Marked) -> Bool {
+  name = name_in(had)
+  reached.has(marked(name, false)) or (not is_one_time(had) and reached.has(marked(name, true)))
+}
+
+test "an action is listed if just one set would ask for it again" (a: List<u8>, b: List<u8>) {
+  (moving, staying) = (set_of(a), set_of(b))
+  found = moving.asks_again_unlike(staying)
+  for had in 0..256 {
+    expect found.has(u32(had))
+      == (asks_again(moving, u32(had)) and not asks_again(staying, u32(had)))
+  }
+}

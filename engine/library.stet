@@ -6,7 +6,9 @@ import ./actions { ActionSet, Name, Names, name_in }
 import ./bytecode { Bytecode, Executable, ScriptId, Slot }
 import ./compiler { compile }
 import ./moves { match_variables }
-import ./outlook { Outlook, Program, Reach }
+import ./outlook {
+  Prospect, rank_names, reach_from_start, reopened_at_checkpoints, revise_prospects,
+}
 import ./program { CallGraph }
 import ./refusal { Refusal }
 import ./repeats { OneTime, check_one_time_actions }
@@ -29,12 +31,14 @@ pub data Code {
   // For old code, where each slot of the current version gets its value when a frame moves.
   sources: List<Slot?> = [],
 
-  // For old code, the actions that could follow each checkpoint, here and in the current version.
-  outlook: Outlook = Outlook.empty(),
+  // For old code, the actions that a move from each checkpoint would reopen.
+  reopened: List<ActionSet> = [],
 
-  // The actions that could follow its start. It's only up to date while there's old code, since
-  // its one use is to hold back an old frame that's waiting for this one.
-  reach: Frozen<Reach> = Frozen.of(Reach {}),
+  // For old code, the version that those two were worked out for.
+  compared_with: Int? = none,
+
+  // For old code, the actions that could follow its start.
+  reach: ActionSet = ActionSet.new(),
 }
 
 pub type Library {
@@ -48,7 +52,14 @@ pub type Library {
   current: List<CodeId> = [],
   one_time: List<OneTime> = [],
 
+  calls: CallGraph = CallGraph.new([]),
   pub readonly names: Names = Names.new(),
+
+  // These are only up to date while there's old code, since their one use is to hold back its
+  // frames. `is_edited` marks the scripts that they have yet to catch up with.
+  prospects: List<Prospect> = [],
+  pub readonly ranks: List<u32> = [],
+  is_edited: List<Bool> = [],
 }
 
 // What an install will change, once it's known to be valid.
@@ -70,6 +81,12 @@ pub fn Library.current_of(self, script: ScriptId) -> CodeId { @current[script] }
 // The current version of the script that some code is a version of.
 pub fn Library.successor_of(self, id: CodeId) -> CodeId { @current[@code(id).script] }
 
+// The actions that could follow the start of some code. Only ask while there's old code.
+pub fn Library.reach_of(self, id: CodeId) -> read ActionSet {
+  code = @code(id)
+  if code.is_old { code.reach } else { @prospects[code.script].reach.value }
+}
+
 // Makes all of the scripts current, or none of them, and returns the names of those that were new
 // or had changed. Call `keep_occupied` next, to count the frames in the code that they replace, and
 // then `compare_versions`.
@@ -78,16 +95,19 @@ pub fn Library.install(edit self, scripts: [Script]) -> List<Text> fails Refusal
 
   var staged = @stage(scripts)
   @link(edit staged)
-  one_time = @check_together(staged)
+  (calls, one_time) = @check_together(staged)
 
+  @calls = calls
   @scripts.add_all(staged.new_scripts)
   @names.add_all(staged.new_names)
   @one_time.grow_to(@scripts.size, Frozen.of(ActionSet.new()))
+  @is_edited.grow_to(@scripts.size, true)
   for script, actions in one_time { @one_time[script] = actions }
 
   changed = staged.codes.map(code => code.source.name)
   for code in take staged.codes {
     script = code.script
+    @is_edited[script] = true
     id = @store(code)
     if script == @current.size {
       @current.push(id)
@@ -121,8 +141,8 @@ pub fn Library.keep_occupied(edit self, frame_counts: [Size]) {
   }
 }
 
-// Compares all old code with its current version, and finds what all code could reach. That
-// includes scripts that this upgrade didn't change, since they may invoke one that it did.
+// Compares old code with its current version, unless it has been already and nothing that either
+// could reach has changed. Call this before any of its frames is judged.
 pub fn Library.compare_versions(edit self) {
   var old_ids = List<CodeId>()
   for id, entry in @codes {
@@ -130,20 +150,36 @@ pub fn Library.compare_versions(edit self) {
   }
 
   if old_ids.is_empty() { return }
-  program = Program.new(@current_bytecode())
-  comparisons = old_ids.map(id => {
-    from = @code(id).bytecode
-    to = @code(@successor_of(id)).bytecode
-    (id, match_variables(from, to), Outlook.new(from, to, program), program.reach_from_start(from))
-  })
+  var prospects = @prospects.take()
+  differs = revise_prospects(@current_bytecode(), @calls, @is_edited, edit prospects)
+  @prospects = prospects
+  @is_edited.fill(false)
 
-  reaches = copy program.reaches
-  for script, reach in take reaches { @code(@current_of(u32(script))).reach = reach }
-  for (id, sources, outlook, reach) in take comparisons {
-    @code(id).sources = sources
-    @code(id).outlook = outlook
-    @code(id).reach = Frozen.of(reach)
+  for id in old_ids {
+    (from, to) = (@code(id), @code(@successor_of(id)))
+    is_stale =
+      from.compared_with != to.version or from.invokes_any(differs) or to.invokes_any(differs)
+    if is_stale { @compare(id) }
   }
+
+  if old_ids.any(id => @code(id).reopened.any(actions => not actions.is_empty())) {
+    @ranks = rank_names(@current_bytecode(), @names.end())
+  }
+}
+
+fn Library.compare(edit self, id: CodeId) {
+  from = @code(id).bytecode
+  successor = @code(@successor_of(id))
+  sources = match_variables(from, successor.bytecode)
+  reopened = reopened_at_checkpoints(from, successor.bytecode, @prospects)
+  reach = reach_from_start(from, @prospects)
+  version = successor.version
+
+  edit code = @code(id)
+  code.sources = sources
+  code.reopened = reopened
+  code.reach = reach
+  code.compared_with = version
 }
 
 // Forgets the names of actions that no code has, and that aren't among those given.
@@ -240,10 +276,10 @@ fn Library.link(self, edit staged: Staged) fails Refusal {
 }
 
 // Checks the program that the staged scripts would make with those that they don't replace.
-fn Library.check_together(self, staged: Staged) -> Map<ScriptId, OneTime> fails Refusal {
-  var program = List<read Bytecode>()
+fn Library.check_together(self, staged: Staged) -> (CallGraph, Map<ScriptId, OneTime>)
+    fails Refusal {
+  var program = @current_bytecode()
   var is_edited = List.filled(@scripts.size + staged.new_scripts.size, false)
-  for id in @current { program.push(@code(id).bytecode) }
   for code in staged.codes {
     is_edited[code.script] = true
     if code.script == program.size {
@@ -253,7 +289,8 @@ fn Library.check_together(self, staged: Staged) -> Map<ScriptId, OneTime> fails 
     }
   }
 
-  check_one_time_actions(program, CallGraph.new(program), is_edited, @one_time) catch repeat {
+  calls = CallGraph.new(program)
+  one_time = check_one_time_actions(program, calls, is_edited, @one_time) catch repeat {
     script = if repeat.script < @scripts.size {
       @scripts.key_at(repeat.script)
     } else {
@@ -262,11 +299,13 @@ fn Library.check_together(self, staged: Staged) -> Map<ScriptId, OneTime> fails 
 
     fail Refusal { script, flaw: :may_repeat(repeat.action) }
   }
+
+  (calls, one_time)
 }
 
-fn Library.current_bytecode(self) -> Map<Str, read Bytecode> {
-  var program = Map<Str, read Bytecode>()
-  for id in @current { program[@code(id).source.name] = @code(id).bytecode }
+fn Library.current_bytecode(self) -> List<read Bytecode> {
+  var program = List<read Bytecode>()
+  for id in @current { program.push(@code(id).bytecode) }
   program
 }
 
@@ -283,6 +322,10 @@ fn Library.store(edit self, take code: Code) -> CodeId {
 fn Library.free(edit self, id: CodeId) {
   @codes[id] = none
   @vacant.push(id)
+}
+
+fn Code.invokes_any(self, scripts: [Bool]) -> Bool {
+  @bytecode.invocations.any(invocation => scripts[invocation.callee])
 }
 
 fn Code.retire(edit self) {

@@ -1,10 +1,10 @@
 // Applies the rules of moves.stet to a call's stack.
 
+import ./actions { ActionSet }
 import ./history { History }
 import ./library { Code, CodeId, Library }
 import ./machine { Frame, Stack }
 import ./moves { Landing, Obstacle, Paused, land, reopens_nothing }
-import ./outlook { Reach }
 
 pub data Tally { moved: Size = 0, left_behind: Size = 0 }
 
@@ -83,7 +83,7 @@ fn judge_frames(stack: Stack, history: History, library: Library, first: Size) -
   }
 
   frames = stack.frames[first..]
-  var verdicts = List<Verdict>.filled(frames.size, :is_current), above = Reach {}
+  var verdicts = List<Verdict>.filled(frames.size, :is_current), above = ActionSet.new()
   lowest = frames.find_where(frame => library.code(frame.code).is_old) else return verdicts
   for at in reverse lowest..frames.size {
     invariant verdicts.size == frames.size
@@ -102,16 +102,22 @@ fn judge_frames(stack: Stack, history: History, library: Library, first: Size) -
     code = library.code(frame.code)
     if code.is_old { verdicts[at] = judge(frame, stack, history, above, library) }
     if at == lowest { break }
-    if verdicts[at] is not :moves(_) { above.add_all(code.reach) }
+    if verdicts[at] is not :moves(_) { above.add_all(library.reach_of(frame.code)) }
     if code.is_old {
-      above.add_all(library.code(library.successor_of(frame.code)).reach)
+      above.add_all(library.reach_of(library.successor_of(frame.code)))
     }
   }
 
   verdicts
 }
 
-fn judge(frame: Frame, stack: Stack, history: History, above: Reach, library: Library) -> Verdict {
+fn judge(
+  frame: Frame,
+  stack: Stack,
+  history: History,
+  above: ActionSet,
+  library: Library,
+) -> Verdict {
   claim if result is :moves(_) { is_clear(frame, history, above, library) }
 
   code = library.code(frame.code)
@@ -119,8 +125,8 @@ fn judge(frame: Frame, stack: Stack, history: History, above: Reach, library: Li
   cells = stack.cells[frame.base..][..code.bytecode.template.size]
   paused = Paused { position: frame.position, cells, awaited: frame.awaited }
   landing = land(
-    paused, history, above, code.bytecode, successor.bytecode, code.sources, code.outlook,
-    library.names,
+    paused, history, above, code.bytecode, successor.bytecode, code.sources, code.reopened,
+    library.names, library.ranks,
   ) catch obstacle {
     return :stays(obstacle)
   }
@@ -138,27 +144,29 @@ spec fn spares(
   library: Library,
 ) -> Bool {
   running = code_of(upper.code, library) else return false
-  if verdict is not :moves(_) and not is_clear(frame, history, running.reach, library) {
+  if verdict is not :moves(_)
+      and not is_clear(frame, history, library.reach_of(upper.code), library) {
     return false
   }
 
   not running.is_old
-    or (current_code(running, library) is some(current)
-      and is_clear(frame, history, current.reach, library))
+    or (current_code(running, library) is not none
+      and is_clear(frame, history, library.reach_of(library.successor_of(upper.code)), library))
 }
 
 // Whether `above` has all that the upper frame could issue, in those same versions.
-spec fn includes(above: Reach, upper: Frame, verdict: Verdict, library: Library) -> Bool {
+spec fn includes(above: ActionSet, upper: Frame, verdict: Verdict, library: Library) -> Bool {
   running = code_of(upper.code, library) else return false
-  if verdict is not :moves(_) and not above.covers(running.reach) { return false }
+  if verdict is not :moves(_) and not above.has_all(library.reach_of(upper.code)) { return false }
   not running.is_old
-    or (current_code(running, library) is some(current) and above.covers(current.reach))
+    or (current_code(running, library) is not none
+      and above.has_all(library.reach_of(library.successor_of(upper.code))))
 }
 
-spec fn is_clear(frame: Frame, history: History, above: Reach, library: Library) -> Bool {
+spec fn is_clear(frame: Frame, history: History, above: ActionSet, library: Library) -> Bool {
   from = code_of(frame.code, library) else return false
   to = current_code(from, library) else return false
-  reopens_nothing(frame.position, history, above, from.bytecode, to.bytecode, from.outlook)
+  reopens_nothing(frame.position, history, above, from.bytecode, to.bytecode, from.reopened)
 }
 
 spec fn code_of(id: CodeId, library: Library) -> Code? { try library.codes.get(id) }

@@ -1,11 +1,11 @@
 // Decides whether one frame can move from old code to current code, and what it holds afterward.
 
 import ../script { Expression, Number }
-import ./actions { Name, Names }
+import ./actions { ActionSet, Name, Names }
 import ./arithmetic { apply }
 import ./bytecode { Bytecode, Cell, Op, Position, Slot, unset }
 import ./history { History }
-import ./outlook { Outlook, Reach }
+import ./outlook { reopened_action, reopens }
 
 // Why a frame can't move from where it's paused.
 pub type Obstacle =
@@ -53,17 +53,18 @@ pub fn match_variables(from: Bytecode, to: Bytecode) -> List<Slot?> {
   sources
 }
 
-// `sources` and `outlook` are what `match_variables` and `Outlook.new` gave for the two versions.
+// `sources` and `reopened` are what `match_variables` and `reopened_at_checkpoints` gave.
 // `above` has the actions that the frames that it's waiting for could issue.
 pub fn land(
   frame: Paused,
   history: History,
-  above: Reach,
+  above: ActionSet,
   from: Bytecode,
   to: Bytecode,
   sources: [Slot?],
-  outlook: Outlook,
+  reopened: [ActionSet],
   names: Names,
+  ranks: [u32],
 ) -> Landing fails Obstacle {
   // It lands on the checkpoint that it was at, and has or is about to get all that's needed there.
   claim if succeeds {
@@ -76,16 +77,15 @@ pub fn land(
   // It opens no way back to an action that the call has had, or could get from above.
   claim if succeeds {
     checkpoint_ahead(from, frame.position) is some(index)
-      and to.checkpoints.position(from.checkpoints.key_at(index)) is some(arrival)
-      and every action: Name { not outlook.reopens(index, arrival, history, above, action) }
+      and to.checkpoints.has(from.checkpoints.key_at(index))
+      and every action: Name { not reopens(reopened[index], history, above, action) }
   }
 
   // It does move if it has all that's needed and would reopen nothing, unless a fallback may be
   // waiting for its answer.
   claim if checkpoint_ahead(from, frame.position) is some(index)
       and to.checkpoints.get(from.checkpoints.key_at(index)) is some(shared)
-      and to.checkpoints.position(from.checkpoints.key_at(index)) is some(arrival)
-      and (every action: Name { not outlook.reopens(index, arrival, history, above, action) })
+      and (every action: Name { not reopens(reopened[index], history, above, action) })
       and (frame.awaited is none or shared.fallbacks.is_empty())
       and every slot in shared.needs {
         sources.get(slot) is some(some(source))
@@ -141,7 +141,7 @@ pub fn land(
     if cells[slot] == unset and slot != awaited { fail :no_value(to.name_of(slot)) }
   }
 
-  if outlook.reopened_action(index, arrival, history, above) is some(action) {
+  if reopened_action(reopened[index], history, above, ranks) is some(action) {
     fail :would_repeat(names.text_of(action))
   }
 
@@ -152,16 +152,16 @@ pub fn land(
 pub spec fn reopens_nothing(
   position: Position,
   history: History,
-  above: Reach,
+  above: ActionSet,
   from: Bytecode,
   to: Bytecode,
-  outlook: Outlook,
+  reopened: [ActionSet],
 ) -> Bool {
   any index: u32 {
     index < from.checkpoints.size
       and jumps_to(from.listing, position, index, from.listing.size)
-      and to.checkpoints.position(from.checkpoints.key_at(index)) is some(arrival)
-      and every action: Name { not outlook.reopens(index, arrival, history, above, action) }
+      and to.checkpoints.has(from.checkpoints.key_at(index))
+      and every action: Name { not reopens(reopened[index], history, above, action) }
   }
 }
 

@@ -3,223 +3,190 @@
 
 import bitset { BitSet }
 import graph { Graph }
-import ./actions { Name, name_in }
-import ./bytecode { Bytecode, Op, Position, Request }
+import ./actions { ActionSet, Name, is_one_time, marked, name_in }
+import ./bytecode { Bytecode, Position, ScriptId }
 import ./history { History }
+import ./program { CallGraph, Program }
 
-// The actions that could follow some place, numbered by their positions in the program's `names`.
-pub data Reach { one_time: BitSet = BitSet.new(), repeatable: BitSet = BitSet.new() }
-
-// Compares an old version with the current one. Each list has an entry for each checkpoint.
-pub type Outlook { names: Frozen<Set<Name>>, staying: List<Reach>, moving: List<Reach> }
-
-// The current version of every script, which is the one that any invocation enters.
-pub type Program {
-  scripts: Map<Str, read Bytecode>,
-  can_finish: BitSet,
-
-  // What each script could reach from its start.
-  pub readonly reaches: List<Frozen<Reach>> = [],
-
-  // The names of their actions, which every outlook shares. A move can't lead to any other.
-  names: Frozen<Set<Name>>,
+// What could follow the start of a script's current version.
+pub data Prospect {
+  can_finish: Bool = false,
+  reach: Frozen<ActionSet> = Frozen.of(ActionSet.new()),
 }
 
-pub fn Outlook.empty() -> Outlook {
-  Outlook { names: Frozen.of(Set<Name>()), staying: [], moving: [] }
+// Brings the prospects up to date with the edited scripts, and marks those that came out
+// differently.
+pub fn revise_prospects(
+  program: Program,
+  calls: CallGraph,
+  is_edited: [Bool],
+  edit prospects: List<Prospect>,
+) -> List<Bool> {
+  blank = Prospect {}
+  prospects.grow_to(program.size, blank)
+  calls.revise(is_edited, (members, edit differs) => {
+    before = members.map(script => replace(edit prospects[script], blank))
+    group = Set.of(members)
+    find_finishers(program, group, edit prospects)
+    find_reaches(program, group, edit prospects)
+    for at, script in members { differs[script] = prospects[script] != before[at] }
+  })
 }
 
-pub fn Outlook.new(from: Bytecode, to: Bytecode, program: Program) -> Outlook {
-  Outlook {
-    names: program.names,
-    staying: program.reach_from_checkpoints(from),
-    moving: program.reach_from_checkpoints(to),
+// For each of the old version's checkpoints, lists the actions that only the new version could ask
+// the host for again from there. Each is marked as a call would have to have had it.
+pub fn reopened_at_checkpoints(
+  from: Bytecode,
+  to: Bytecode,
+  prospects: [Prospect],
+) -> List<ActionSet> {
+  staying = reach_from_checkpoints(from, prospects)
+  moving = reach_from_checkpoints(to, prospects)
+  List.filled_by(staying.size, index => {
+    arrival = to.checkpoints.position(from.checkpoints.key_at(index)) else return ActionSet.new()
+    moving[arrival].asks_again_unlike(staying[index])
+  })
+}
+
+// What any version of a script could reach from its start.
+pub fn reach_from_start(code: Bytecode, prospects: [Prospect]) -> ActionSet {
+  reach_from(code, 0, prospects, [])
+}
+
+// Numbers the names in the order that the program first has them, whenever they were installed.
+pub fn rank_names(program: Program, name_count: Size) -> List<u32> {
+  var ranks = List.filled(name_count, u32(0)), left = program.sum(code => code.requests.size)
+  for code in reverse program {
+    for request in reverse code.requests {
+      left -= 1
+      ranks[name_in(request.action)] = u32(left)
+    }
   }
+
+  ranks
 }
 
-// Finds an action that a call has had, or could get from the frames `above`, and that could only be
-// asked for again if its frame moved. `from` and `to` are a checkpoint's indexes in the two
-// versions.
-pub fn Outlook.reopened_action(
-  self,
-  from: Size,
-  to: Size,
+// Finds one of the reopened actions that a call has had, or could get from the frames `above`.
+pub fn reopened_action(
+  reopened: ActionSet,
   history: History,
-  above: Reach,
+  above: ActionSet,
+  ranks: [u32],
 ) -> Name? {
-  claim if result is some(name) { @reopens(from, to, history, above, name) }
-  claim if result is none {
-    every name: Name { not @reopens(from, to, history, above, name) }
+  tested claim if result is some(name) { reopens(reopened, history, above, name) }
+  tested claim if result is none {
+    every name in 0..ranks.size { not reopens(reopened, history, above, u32(name)) }
   }
 
   // Most upgrades add nothing here, and then no call's history has to be read.
-  staying = @staying[from]
-  moving = @moving[to]
-  if staying.covers(moving) { return none }
+  if reopened.is_empty() { return none }
   for name, _ in history.actions {
-    action = @names.position(name) else continue
-    was_one_time = history.has_issued_one_time(name)
-    if staying.asks_for(action, was_one_time) { continue }
-    if moving.asks_for(action, was_one_time) { return name }
+    if reopened.has(marked(name, history.has_issued_one_time(name))) { return name }
   }
 
   // A one-time action above may never be issued, so it doesn't excuse a repeatable one.
-  for action in reopened_among(above.repeatable, false, staying, moving) {
-    if not history.has_issued_one_time(@names.key_at(action)) { return @names.key_at(action) }
-  }
-
-  @names.key_at(try reopened_among(above.one_time, true, staying, moving).first())
+  var to_come = reopened.shared_with(above)
+  to_come.retain(action => is_one_time(action) or not history.has_issued_one_time(name_in(action)))
+  name_in(try to_come.min_by(action => (is_one_time(action), ranks[name_in(action)])))
 }
 
 // Whether only the new version could ask the host for the action again, either as things stand or
 // once a frame above has issued it.
-pub spec fn Outlook.reopens(
-  self,
-  from: Size,
-  to: Size,
-  history: History,
-  above: Reach,
-  name: Name,
-) -> Bool {
-  action = @names.position(name) else return false
-  staying = @staying.get(from) else return false
-  moving = @moving.get(to) else return false
-  after_one_time = moving.repeatable.has(action) and not staying.repeatable.has(action)
-  after_repeatable = (moving.repeatable.has(action) or moving.one_time.has(action))
-    and not (staying.repeatable.has(action) or staying.one_time.has(action))
-  if history.has_issued_one_time(name) { return after_one_time }
-  (after_one_time and above.one_time.has(action))
-    or (after_repeatable and (history.actions.has(name) or above.repeatable.has(action)))
+pub spec fn reopens(reopened: ActionSet, history: History, above: ActionSet, name: Name) -> Bool {
+  (one_time, repeatable) = (marked(name, true), marked(name, false))
+  if history.has_issued_one_time(name) { return reopened.has(one_time) }
+  (reopened.has(one_time) and above.has(one_time))
+    or (reopened.has(repeatable) and (history.actions.has(name) or above.has(repeatable)))
 }
 
-// Those of the actions that `moving` could ask for again and `staying` couldn't. There may be
-// thousands for each frame, so this works on whole sets.
-fn reopened_among(
-  actions: BitSet,
-  were_one_time: Bool,
-  staying: Reach,
-  moving: Reach,
-) -> List<Size> {
-  if actions.is_empty() { return [] }
-  var reopened = copy moving.repeatable
-  if not were_one_time {
-    reopened.add_all(moving.one_time)
-    reopened.remove_all(staying.one_time)
-  }
-
-  reopened.remove_all(staying.repeatable)
-  reopened.retain_all(actions)
-  reopened.list()
-}
-
-// An action that was issued as one-time, and is reached as one-time, gets its first answer instead.
-fn Reach.asks_for(self, action: Int, was_one_time: Bool) -> Bool {
-  @repeatable.has(action) or (not was_one_time and @one_time.has(action))
-}
-
-pub fn Reach.covers(self, other: Reach) -> Bool {
-  @repeatable.has_all(other.repeatable) and @one_time.has_all(other.one_time)
-}
-
-fn Reach.add(edit self, request: Request, names: Set<Name>) {
-  action = names.position(name_in(request.action)) else return  // Only old code has it.
-  if request.prompt.is_repeatable { @repeatable.add(action) } else { @one_time.add(action) }
-}
-
-pub fn Reach.add_all(edit self, other: Reach) {
-  @one_time.add_all(other.one_time)
-  @repeatable.add_all(other.repeatable)
-}
-
-// The scripts have to include every one that they, or any old code, can invoke.
-pub fn Program.new(take scripts: Map<Str, read Bytecode>) -> Program {
-  var names = Set<Name>()
-  for _, code in scripts {
-    for request in code.requests { names.add(name_in(request.action)) }
-  }
-
-  var program = Program { scripts, can_finish: BitSet.new(), names: Frozen.of(names) }
-  program.can_finish = program.scripts_that_finish()
-  program.reaches = program.reach_of_each_script()
-  program
-}
-
-// What any version of a script could reach from its start.
-pub fn Program.reach_from_start(self, code: Bytecode) -> Reach { @reach_from(code, 0, []) }
-
-fn Program.scripts_that_finish(self) -> BitSet {
-  count = @scripts.size
-  var can_finish = BitSet.new()
-
-  // Every script is followed from its start. A path waits at an invocation until the script that it
-  // invokes is known to finish, so that it goes no further if that script never does.
-  var pending = List.filled_by(count, script => (script, Position(0)))
-  var waiting = List.filled(count, List<(Int, Position)>()), seen = List.filled(count, BitSet.new())
-  while pending.pop() is some((script, at)) {
-    code = @scripts.value_at(script)
+// Every member is followed from its start. A path waits at an invocation until the script that it
+// invokes is known to finish, so that it goes no further if that script never does.
+fn find_finishers(program: Program, group: Set<ScriptId>, edit prospects: [Prospect]) {
+  var pending = List.filled_by(group.size, member => (member, Position(0)))
+  var waiting = List.filled(group.size, List<(Int, Position)>())
+  var seen = List.filled(group.size, BitSet.new())
+  while pending.pop() is some((member, at)) {
+    script = group.key_at(member)
+    code = program[script]
     op = code.listing[at]
-    if @invoked_by(op, code) is some(callee) and not can_finish.has(callee) {
-      waiting[callee].push((script, at))
-    } else if seen[script].add(at) {
-      if op is :finish(_) and can_finish.add(script) { pending.extend(waiting[script]) }
-      if op.falls_through() { pending.push((script, at + 1)) }
-      if op.target() is some(target) { pending.push((script, target)) }
+    if op is :invoke(index) and not prospects[code.invocations[index].callee].can_finish {
+      callee = group.position(code.invocations[index].callee) else continue
+      waiting[callee].push((member, at))
+    } else if seen[member].add(at) {
+      if op is :finish(_) {
+        prospects[script].can_finish = true
+        pending.append(waiting[member].take())
+      }
+
+      if op.falls_through() { pending.push((member, at + 1)) }
+      if op.target() is some(target) { pending.push((member, target)) }
     }
   }
-
-  can_finish
 }
 
-// Scripts that could invoke each other reach the same actions. Each such group is done once, after
-// the groups that it invokes.
-fn Program.reach_of_each_script(self) -> List<Frozen<Reach>> {
-  var own = List.filled(@scripts.size, Reach {})
-  invokes = Graph.filled_by(@scripts.size, (edit edges, script) => {
-    for callee in @walk(@scripts.value_at(script), 0, [], edit own[script]) { edges.add(callee) }
+// Members that could get as far as invoking each other reach the same actions. Each such part of
+// the group is done once, after the parts that it invokes.
+fn find_reaches(program: Program, group: Set<ScriptId>, edit prospects: [Prospect]) {
+  var own = List.filled(group.size, ActionSet.new())
+  invokes = Graph.filled_by(group.size, (edit edges, member) => {
+    for callee in walk(program[group.key_at(member)], 0, prospects, [], edit own[member]) {
+      if group.position(callee) is some(other) {
+        edges.add(other)
+      } else {
+        own[member].add_all(prospects[callee].reach)
+      }
+    }
   })
 
-  groups = invokes.strongly_connected_components()
-  var reaches = List.filled(@scripts.size, Frozen.of(Reach {}))
-  for group in 0..groups.count {
-    var reach = Reach {}
-    for script in groups.members(group) {
-      reach.add_all(replace(edit own[script], Reach {}))
-      for callee in invokes.successors(script) { reach.add_all(reaches[callee]) }
+  parts = invokes.strongly_connected_components()
+  for part in 0..parts.count {
+    var reach = ActionSet.new()
+    for member in parts.members(part) {
+      reach.add_all(replace(edit own[member], ActionSet.new()))
+      for other in invokes.successors(member) {
+        reach.add_all(prospects[group.key_at(other)].reach)
+      }
     }
 
     finished = Frozen.of(reach)
-    for script in groups.members(group) { reaches[script] = finished }
+    for member in parts.members(part) { prospects[group.key_at(member)].reach = finished }
   }
-
-  reaches
 }
 
 // Goes from the last checkpoint to the first, so that most walks soon meet one that's been done.
-fn Program.reach_from_checkpoints(self, code: Bytecode) -> List<Reach> {
-  var done = List<Reach?>.filled(code.checkpoints.size, none)
+fn reach_from_checkpoints(code: Bytecode, prospects: [Prospect]) -> List<ActionSet> {
+  var done = List<ActionSet?>.filled(code.checkpoints.size, none)
   for index in reverse 0..done.size {
-    done[index] = @reach_from(code, code.checkpoints.value_at(index).position, done)
+    done[index] = reach_from(code, code.checkpoints.value_at(index).position, prospects, done)
   }
 
   done.filter_map(reach => reach)
 }
 
-fn Program.reach_from(self, code: Bytecode, start: Position, done: [Reach?]) -> Reach {
-  var reach = Reach {}
-  for script in @walk(code, start, done, edit reach) { reach.add_all(@reaches[script]) }
+fn reach_from(
+  code: Bytecode,
+  start: Position,
+  prospects: [Prospect],
+  done: [ActionSet?],
+) -> ActionSet {
+  var reach = ActionSet.new()
+  for script in walk(code, start, prospects, done, edit reach) {
+    reach.add_all(prospects[script].reach)
+  }
+
   reach
 }
 
 // Adds the actions that one script could reach from `start`, and returns the scripts that it could
 // invoke. `done` has what's already known of its checkpoints.
-fn Program.walk(
-  self,
+fn walk(
   code: Bytecode,
   start: Position,
-  done: [Reach?],
-  edit reach: Reach,
-) -> List<Size> {
-  var invoked = List<Size>(), seen = BitSet.new(), pending: List<Position> = [start]
+  prospects: [Prospect],
+  done: [ActionSet?],
+  edit reach: ActionSet,
+) -> List<ScriptId> {
+  var invoked = List<ScriptId>(), seen = BitSet.new(), pending: List<Position> = [start]
   while pending.pop() is some(at) {
     if not seen.add(at) { continue }
     op = code.listing[at]
@@ -228,10 +195,11 @@ fn Program.walk(
       continue
     }
 
-    if op is :act(index) { reach.add(code.requests[index], @names) }
-    if @invoked_by(op, code) is some(script) {
-      invoked.push(script)
-      if not @can_finish.has(script) { continue }
+    if op is :act(index) { reach.add(code.requests[index].action) }
+    if op is :invoke(index) {
+      callee = code.invocations[index].callee
+      invoked.push(callee)
+      if not prospects[callee].can_finish { continue }
     }
 
     if op.falls_through() { pending.push(at + 1) }
@@ -239,11 +207,4 @@ fn Program.walk(
   }
 
   invoked
-}
-
-fn Program.invoked_by(self, op: Op, code: Bytecode) -> Size? {
-  :invoke(index) = op else return none
-  name = code.invocations[index].script
-  position = @scripts.position(name) else panic("every invocation was checked")
-  Size(position)
 }

@@ -1,5 +1,4 @@
 import ../script { Script, Step, act, checkpoint, finish, invoke, leave_loop, number, repeat, when }
-import ./actions { marked }
 import ./compiler { compile }
 
 const maybe = number(1).equals(number(1))
@@ -19,12 +18,18 @@ const others = [
 
 const charge_name = 0
 
-// Compiles a script, and numbers its actions.
+// Compiles a script, and numbers its actions and the scripts that it invokes, of which main is
+// last.
 fn linked(source: Script) -> Bytecode {
   var code = compile(source)
   for edit request in code.requests {
     name: Name = if request.prompt.name == "charge" { charge_name } else { 1 }
     request.action = marked(name, not request.prompt.is_repeatable)
+  }
+
+  for edit invocation in code.invocations {
+    invocation.callee =
+      u32(others.find_where(other => other.name == invocation.script) else others.size)
   }
 
   code
@@ -41,17 +46,22 @@ fn is_reopened(from: List<Step>, to: List<Step>, marks: [Bool] = [true]) -> Bool
 
   before = linked(Script { name: "main", steps: from })
   after = linked(Script { name: "main", steps: to })
-  compiled = others.map(source => linked(source))
-  outlook = Outlook.new(before, after, program_of(after, compiled))
-  outlook.reopened_action(index_of_here(before), index_of_here(after), history, Reach {})
-    == charge_name
+  reopened = reopened_at_checkpoints(before, after, prospects_with(after))
+  reopened_action(reopened[index_of_here(before)], history, ActionSet.new(), [0, 1]) == charge_name
 }
 
-fn program_of(main: Bytecode, compiled_others: [Bytecode]) -> Program {
-  var scripts = Map<Str, read Bytecode>()
-  scripts["main"] = main
-  for at, code in compiled_others { scripts[others[at].name] = code }
-  Program.new(scripts)
+fn prospects_with(main: Bytecode) -> List<Prospect> {
+  compiled = others.map(source => linked(source))
+  var program = List<read Bytecode>(), prospects = List<Prospect>()
+  for code in compiled { program.push(code) }
+  program.push(main)
+  _ = revise_prospects(
+    program,
+    CallGraph.new(program),
+    List.filled(program.size, true),
+    edit prospects,
+  )
+  prospects
 }
 
 fn index_of_here(code: Bytecode) -> Size { code.checkpoints.position("here") else panic("no here") }
@@ -112,9 +122,8 @@ test "a script reaches the same from its start, whether it's old or current" {
   )
 
   code = linked(Script { name: "main", steps })
-  compiled = others.map(source => linked(source))
-  program = program_of(code, compiled)
-  action = program.names.position(charge_name) else panic("`pay` has it")
-  expect program.reaches[0].repeatable.has(action) == charges
-  expect program.reach_from_start(code).repeatable.has(action) == charges
+  prospects = prospects_with(code)
+  action = marked(charge_name, false)
+  expect prospects[others.size].reach.has(action) == charges
+  expect reach_from_start(code, prospects).has(action) == charges
 }
