@@ -1,32 +1,44 @@
 // A script's arithmetic, which is exact or else fails.
 
+import hint
 import ../script { Number, Operator }
-import ./bytecode { Cell }
+import ./bytecode { Cell, Constant, Terms }
 
 pub type Fault = overflow | division_by_zero | too_deep
 
-pub inline fn add(a: Cell, b: Cell) -> Number fails Fault { Number.of(a + b) else fail :overflow }
+inline fn add(a: Cell, b: Cell) -> Number fails Fault { Number.of(a + b) else fail :overflow }
 
-pub inline fn subtract(a: Cell, b: Cell) -> Number fails Fault {
-  Number.of(a - b) else fail :overflow
-}
+inline fn subtract(a: Cell, b: Cell) -> Number fails Fault { Number.of(a - b) else fail :overflow }
 
-pub inline fn multiply(a: Cell, b: Cell) -> Number fails Fault {
+inline fn multiply(a: Cell, b: Cell) -> Number fails Fault {
   product = Int(a).checked_mul(b) else fail :overflow
   Number.of(product) else fail :overflow
 }
 
-pub inline fn divide(a: Cell, b: Cell) -> Number fails Fault {
+inline fn divide(a: Cell, b: Cell) -> Number fails Fault {
   if b == 0 { fail :division_by_zero }
   a / b
 }
 
-pub inline fn remainder(a: Cell, b: Cell) -> Number fails Fault {
+inline fn remainder(a: Cell, b: Cell) -> Number fails Fault {
   if b == 0 { fail :division_by_zero }
   a % b
 }
 
-pub fn apply(operator: Operator, a: Number, b: Number) -> Number fails Fault {
+// No part of a sum can overflow if the cells that it reads are smaller than this.
+const safe_operand = 1 << 43
+
+pub inline fn sum(terms: Terms, constant: Constant, cells: [Cell]) -> Number fails Fault {
+  (a, b) = (cells[terms.a], cells[terms.b])
+  if -safe_operand < a < safe_operand and -safe_operand < b < safe_operand {
+    return a * terms.times_a + b * terms.times_b + constant
+  }
+
+  hint.cold_path()
+  add(add(multiply(a, terms.times_a), multiply(b, terms.times_b)), constant)
+}
+
+pub inline fn apply(operator: Operator, a: Cell, b: Cell) -> Number fails Fault {
   match operator {
     :plus => add(a, b)
     :minus => subtract(a, b)

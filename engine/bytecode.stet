@@ -1,6 +1,6 @@
 // The compiled form of a script: instructions for a register machine, and the layout of its frame.
 
-import ../script { Expression, Prompt }
+import ../script { Expression, Number, Operator, Prompt }
 import ./actions { Marked }
 
 // What a slot holds until it's first written. It's just outside Number's range, so an upgrade can
@@ -9,8 +9,15 @@ pub const unset = -1_000_000_000_000_000_000
 
 pub type Cell = Int where unset <= it < -unset
 
-// The index of a cell in a frame.
+// The index of a cell in a frame. The first always holds 0, and the next few hold partial results,
+// which never outlast the step that computes them. The variables follow, with the parameters first.
 pub type Slot = u32
+
+pub const zero_slot = 0
+pub const first_variable = 8
+
+// The commonest instructions only have room for these.
+pub type NearSlot = u8
 
 // The index of an instruction.
 pub type Position = u32
@@ -18,25 +25,43 @@ pub type Position = u32
 // Stands for a script's name, whichever version is current.
 pub type ScriptId = u32
 
-// Arithmetic names the slot that it writes first.
+// A number that can be negated, and still fits in an instruction.
+pub type Factor = i16 where it > -(1 << 15)
+pub type Constant = i32 where it > -(1 << 31)
+
+// Stands for `a * times_a + b * times_b`. A term that isn't used reads the zero slot.
+pub data Terms {
+  a: NearSlot = zero_slot,
+  b: NearSlot = zero_slot,
+  times_a: Factor = 1,
+  times_b: Factor = 1,
+}
+
+// The results of a comparison on which to jump, as a sum of these.
+pub type Outcomes = u8
+
+pub const if_less: Outcomes = 1
+pub const if_equal: Outcomes = 2
+pub const if_greater: Outcomes = 4
+
+// With hundreds of scripts, the processor can't guess which kind of instruction comes next. So most
+// steps are one instruction, and most of those are of one kind, which is a sum of two terms and a
+// constant. Arithmetic names the slot that it writes first.
 pub type Op =
+  | sum(NearSlot, Terms, Constant)
+  | sum_divided(NearSlot, Terms, Constant, Constant)  // The last isn't 0.
+  | sum_remainder(NearSlot, Terms, Constant, Constant)
+  | load(Slot, Number)
   | assign(Slot, Slot)
-  | add(Slot, Slot, Slot)
-  | subtract(Slot, Slot, Slot)
-  | multiply(Slot, Slot, Slot)
-  | divide(Slot, Slot, Slot)
-  | remainder(Slot, Slot, Slot)
+  | arithmetic(Operator, Slot, Slot, Slot)
   | jump(Position)
   | repeat(Position)  // The only instruction that jumps backward.
-  | jump_if_less(Slot, Slot, Position)
-  | jump_unless_less(Slot, Slot, Position)
-  | jump_if_equal(Slot, Slot, Position)
-  | jump_unless_equal(Slot, Slot, Position)
-  | act(u32)     // An index into `requests`.
+  | jump_if(Outcomes, NearSlot, NearSlot, Constant, Position)  // Compares `a` with `b + constant`.
+  | act(u32)  // An index into `requests`.
   | invoke(u32)  // An index into `invocations`.
   | finish(Slot)
-  | finish_old(Slot)  // Takes the place of `finish` in old code.
   | checkpoint(u32)   // A position in `checkpoints`. Current code leaves these out.
+  | finish_old(Slot)  // Takes the place of `finish` in old code.
 
 // `after` is the position in the listing that follows the instruction. `action` and `callee` are
 // filled in when the script is installed.
@@ -66,10 +91,7 @@ pub data Checkpoint {
 
 pub data Bytecode {
   listing: List<Op> = [],
-
-  // A new frame's cells. Constants have slots too, so every operand is read in the same way. The
-  // parameters come first.
-  template: List<Cell> = [],
+  frame_size: Size = first_variable,
   parameter_count: Size = 0,
   variables: Map<Text, Slot> = Map(),
   requests: List<Request> = [],
@@ -79,10 +101,10 @@ pub data Bytecode {
 
 // Instructions that are ready to run.
 pub data Executable {
-  ops: List<Op>,
+  ops: List<Op> = [],
 
   // For each position in the listing, the index in `ops` at which to carry on from there.
-  starts: List<Position>,
+  starts: List<Position> = [],
 }
 
 // The form that current code runs in, which has no trace of checkpoints.
@@ -117,19 +139,14 @@ pub fn Op.retargeted(self, targets: [Position]) -> Op {
   match self {
     :jump(to) => :jump(targets[to])
     :repeat(to) => :repeat(targets[to])
-    :jump_if_less(a, b, to) => :jump_if_less(a, b, targets[to])
-    :jump_unless_less(a, b, to) => :jump_unless_less(a, b, targets[to])
-    :jump_if_equal(a, b, to) => :jump_if_equal(a, b, targets[to])
-    :jump_unless_equal(a, b, to) => :jump_unless_equal(a, b, targets[to])
+    :jump_if(outcomes, a, b, constant, to) => :jump_if(outcomes, a, b, constant, targets[to])
     else => self
   }
 }
 
 pub fn Op.target(self) -> Position? {
   match self {
-    :jump(to) | :repeat(to) => to
-    :jump_if_less(_, _, to) | :jump_unless_less(_, _, to) => to
-    :jump_if_equal(_, _, to) | :jump_unless_equal(_, _, to) => to
+    :jump(to) | :repeat(to) | :jump_if(_, _, _, _, to) => to
     else => none
   }
 }
@@ -146,23 +163,26 @@ pub fn Bytecode.name_of(self, slot: Slot) -> Str {
   panic("only a variable's slot has a name")
 }
 
-pub fn Bytecode.reads(self, op: Op) -> List<Slot> {
+// Visits each slot that an instruction of the listing reads.
+pub fn Bytecode.each_read(self, op: Op, visit: fn(Slot)) {
   match op {
-    :assign(_, a) | :finish(a) | :finish_old(a) => [a]
-    :add(_, a, b) | :subtract(_, a, b) | :multiply(_, a, b) => [a, b]
-    :divide(_, a, b) | :remainder(_, a, b) => [a, b]
-    :jump_if_less(a, b, _) | :jump_unless_less(a, b, _) => [a, b]
-    :jump_if_equal(a, b, _) | :jump_unless_equal(a, b, _) => [a, b]
-    :act(index) => @requests[index].arguments
-    :invoke(index) => @invocations[index].arguments
-    :jump(_) | :repeat(_) | :checkpoint(_) => []
+    :sum(_, terms, _) | :sum_divided(_, terms, _, _) | :sum_remainder(_, terms, _, _) => {
+      visit(terms.a)
+      visit(terms.b)
+    }
+    :assign(_, a) | :finish(a) | :finish_old(a) => visit(a)
+    :arithmetic(_, _, a, b) => for slot in [a, b] { visit(slot) }
+    :jump_if(_, a, b, _, _) => for slot in [a, b] { visit(slot) }
+    :act(index) => for slot in @requests[index].arguments { visit(slot) }
+    :invoke(index) => for slot in @invocations[index].arguments { visit(slot) }
+    :load(_, _) | :jump(_) | :repeat(_) | :checkpoint(_) => {}
   }
 }
 
 pub fn Bytecode.writes(self, op: Op) -> Slot? {
   match op {
-    :assign(to, _) | :add(to, _, _) | :subtract(to, _, _) | :multiply(to, _, _) => to
-    :divide(to, _, _) | :remainder(to, _, _) => to
+    :sum(to, _, _) | :sum_divided(to, _, _, _) | :sum_remainder(to, _, _, _) => Slot(to)
+    :load(to, _) | :assign(to, _) | :arithmetic(_, to, _, _) => to
     :act(index) => @requests[index].into
     :invoke(index) => @invocations[index].into
     else => none

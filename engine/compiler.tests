@@ -1,4 +1,5 @@
 import ../script { checkpoint, finish, leave_loop, number, repeat, set, variable, when }
+import ./bytecode { Terms }
 
 test "a countdown compiles to a test, a subtraction and two jumps" {
   n = variable("n")
@@ -8,9 +9,21 @@ test "a countdown compiles to a test, a subtraction and two jumps" {
     steps: [repeat([when(n.equals(number(0)), [leave_loop()]), set("n", n.minus(number(1)))])],
   })
 
-  expect code.template == [unset, 0, 1]
-  expect code.listing
-    == [:jump_unless_equal(0, 1, 2), :jump(4), :subtract(0, 0, 2), :repeat(0), :finish(1)]
+  expect code.listing == [
+    :jump_if(if_less | if_greater, first_variable, zero_slot, 0, 2),
+    :jump(4),
+    :sum(first_variable, Terms { a: first_variable }, -1),
+    :repeat(0),
+    :finish(zero_slot),
+  ]
+}
+
+test "two products, their sum and its remainder are one instruction" {
+  value = variable("a").times(number(3)).minus(number(5).times(variable("b"))).plus(number(7))
+  steps = [set("a", value.remainder(number(11)))]
+  code = compile(Script { name: "mix", parameters: ["a", "b"], steps })
+  terms = Terms { a: first_variable, times_a: 3, b: first_variable + 1, times_b: -5 }
+  expect code.listing == [:sum_remainder(first_variable, terms, 7, 11), :finish(zero_slot)]
 }
 
 test "a script with a flaw is refused" {
@@ -45,7 +58,7 @@ test "checkpoints add no instructions to current code" {
     ],
   })
 
-  expect marked.as_current().ops == plain.listing and marked.template == plain.template
+  expect marked.as_current().ops == plain.listing and marked.frame_size == plain.frame_size
 }
 
 fn nested(depth: Size) -> Script {

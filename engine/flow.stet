@@ -1,6 +1,6 @@
 // Works out what can follow what in a listing, whichever way its conditions come out.
 
-import ./bytecode { Bytecode, Op, Position }
+import ./bytecode { Bytecode, Op, Position, first_variable }
 import ./refusal { Flaw }
 
 pub type Graph {
@@ -51,10 +51,8 @@ pub fn Graph.has_path_between(edit self, positions: [Position]) -> Bool {
 // of each checkpoint on the way. Only a parameter may be followed all the way to the start, so a
 // frame that begins there never reads an unset cell.
 pub fn trace_variables(edit code: Bytecode) fails Flaw {
-  var readers = List.filled(code.template.size, List<Position>())
-  for at, op in code.listing {
-    for slot in code.reads(op) { readers[slot].push(u32(at)) }
-  }
+  var readers = List.filled(code.frame_size, List<Position>())
+  for at, op in code.listing { code.each_read(op, slot => readers[slot].push(u32(at))) }
 
   var graph = Graph.new(code.listing)
   for name, slot in copy code.variables {
@@ -69,6 +67,8 @@ pub fn trace_variables(edit code: Bytecode) fails Flaw {
       true
     })
 
-    if is_needed_at_start and slot >= code.parameter_count { fail :may_be_unset(name) }
+    if is_needed_at_start and slot >= first_variable + code.parameter_count {
+      fail :may_be_unset(name)
+    }
   }
 }

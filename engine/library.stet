@@ -21,7 +21,7 @@ pub data Code {
   script: ScriptId,
   version: Int,
   bytecode: Bytecode,
-  executable: Executable,
+  executable: Executable = Executable {},
   is_old: Bool = false,
 
   // How many frames are in old code. Nothing enters it, so this only falls. Current code's frames
@@ -105,6 +105,7 @@ pub fn Library.install(edit self, scripts: [Script]) -> List<Text> fails Refusal
   for script, actions in one_time { @one_time[script] = actions }
 
   changed = staged.codes.map(code => code.source.name)
+  for edit code in staged.codes { code.executable = code.bytecode.as_current() }
   for code in take staged.codes {
     script = code.script
     @is_edited[script] = true
@@ -231,13 +232,7 @@ fn Library.stage(self, scripts: [Script]) -> Staged fails Refusal {
 
     bytecode = compile(source)
     id = @id_of(script, staged.new_scripts) else panic("it's installed or new")
-    staged.codes.push(Code {
-      source,
-      script: id,
-      version,
-      executable: bytecode.as_current(),
-      bytecode,
-    })
+    staged.codes.push(Code { source, script: id, version, bytecode })
   }
 
   staged

@@ -1,8 +1,8 @@
 // The interpreter.
 
 import ../script { Number }
-import ./arithmetic { Fault, add, divide, multiply, remainder, subtract }
-import ./bytecode { Cell, Position, Slot }
+import ./arithmetic { Fault, apply, sum }
+import ./bytecode { Cell, Position, Slot, first_variable, unset, zero_slot }
 import ./library { CodeId, Library }
 
 pub data Frame {
@@ -37,8 +37,9 @@ inline fn Frame.pause(edit self, next: Int, position: Position, awaited: Slot?) 
 }
 
 pub fn Stack.new(library: Library, code: CodeId, arguments: [Number]) -> Stack {
-  var cells = copy library.code(code).bytecode.template
-  for slot, argument in arguments { cells[slot] = argument }
+  var cells = List<Cell>.filled(library.code(code).bytecode.frame_size, unset)
+  cells[zero_slot] = 0
+  for at, argument in arguments { cells[first_variable + at] = argument }
   Stack { frames: [Frame { code, base: 0 }], cells }
 }
 
@@ -84,17 +85,16 @@ pub fn Stack.run(edit self, library: Library, edit steps_left: Size, max_frames:
       at = next
       next += 1
       match ops[at] {
+        :sum(to, terms, constant) => cells[to] = sum(terms, constant, cells)
+        :sum_divided(to, terms, constant, by) => cells[to] = sum(terms, constant, cells) / by
+        :sum_remainder(to, terms, constant, by) => cells[to] = sum(terms, constant, cells) % by
+        :load(to, number) => cells[to] = number
         :assign(to, a) => cells[to] = cells[a]
-        :add(to, a, b) => cells[to] = add(cells[a], cells[b])
-        :subtract(to, a, b) => cells[to] = subtract(cells[a], cells[b])
-        :multiply(to, a, b) => cells[to] = multiply(cells[a], cells[b])
-        :divide(to, a, b) => cells[to] = divide(cells[a], cells[b])
-        :remainder(to, a, b) => cells[to] = remainder(cells[a], cells[b])
+        :arithmetic(operator, to, a, b) => cells[to] = apply(operator, cells[a], cells[b])
         :jump(to) => next = to
-        :jump_if_less(a, b, to) => if cells[a] < cells[b] { next = to }
-        :jump_unless_less(a, b, to) => if cells[a] >= cells[b] { next = to }
-        :jump_if_equal(a, b, to) => if cells[a] == cells[b] { next = to }
-        :jump_unless_equal(a, b, to) => if cells[a] != cells[b] { next = to }
+        :jump_if(outcomes, a, b, constant, to) => {
+          if (outcomes >> ((cells[a] - cells[b] - constant).sign() + 1)) & 1 == 1 { next = to }
+        }
         :repeat(to) => {
           if steps_left == 0 {
             frame.pause(at, code.executable.position_of(at), none)
@@ -146,7 +146,11 @@ inline fn Stack.enter(
   arguments: [Slot],
 ) {
   base = @cells.size
-  @cells.extend(library.code(code).bytecode.template)
-  for slot, argument in arguments { @cells[base + slot] = @cells[caller_base + argument] }
+  @cells.grow_by(library.code(code).bytecode.frame_size, unset)
+  @cells[base + zero_slot] = 0
+  for at, argument in arguments {
+    @cells[base + first_variable + at] = @cells[caller_base + argument]
+  }
+
   @frames.push(Frame { code, base })
 }

@@ -30,7 +30,7 @@ pub fn move_frames(
   lifted = stack.cells.split_off(start)
   for at, verdict in verdicts {
     edit frame = stack.frames[first + at]
-    cells = lifted[frame.base - start..][..library.code(frame.code).bytecode.template.size]
+    cells = lifted[frame.base - start..][..library.code(frame.code).bytecode.frame_size]
     frame.base = stack.cells.size
     :moves(landing) = verdict else {
       stack.cells.extend(cells)
@@ -122,7 +122,7 @@ fn judge(
 
   code = library.code(frame.code)
   successor = library.code(library.successor_of(frame.code))
-  cells = stack.cells[frame.base..][..code.bytecode.template.size]
+  cells = stack.cells[frame.base..][..code.bytecode.frame_size]
   paused = Paused { position: frame.position, cells, awaited: frame.awaited }
   landing = land(
     paused, history, above, code.bytecode, successor.bytecode, code.sources, code.reopened,

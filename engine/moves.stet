@@ -3,7 +3,7 @@
 import ../script { Expression, Number }
 import ./actions { ActionSet, Name, Names }
 import ./arithmetic { apply }
-import ./bytecode { Bytecode, Cell, Op, Position, Slot, unset }
+import ./bytecode { Bytecode, Cell, Op, Position, Slot, unset, zero_slot }
 import ./history { History }
 import ./outlook { reopened_action, reopens }
 
@@ -34,7 +34,7 @@ pub data Landing { position: Position, cells: List<Cell>, awaited: Slot? }
 // Compares two versions. For each slot of the new one, it gives the slot that has the same variable
 // in the old one, if there is one.
 pub fn match_variables(from: Bytecode, to: Bytecode) -> List<Slot?> {
-  claim result.size == to.template.size
+  claim result.size == to.frame_size
   claim every name, slot in to.variables {
     if from.variables.has(name) { slot < result.size and result[slot] is not none }
   }
@@ -45,7 +45,7 @@ pub fn match_variables(from: Bytecode, to: Bytecode) -> List<Slot?> {
     }
   }
 
-  var sources = List<Slot?>.filled(to.template.size, none)
+  var sources = List<Slot?>.filled(to.frame_size, none)
   for name, slot in to.variables {
     if from.variables.get(name) is some(source) { sources[slot] = source }
   }
@@ -119,8 +119,14 @@ pub fn land(
   checkpoint = to.checkpoints.value_at(arrival)
 
   // Variables that aren't needed come along too, since a later version may need them.
-  var cells = List.filled_by(sources.size, slot => {
-    if sources[slot] is some(source) { frame.settled(source) } else { to.template[slot] }
+  var cells = List<Cell>.filled_by(sources.size, slot => {
+    if sources[slot] is some(source) {
+      frame.settled(source)
+    } else if slot == zero_slot {
+      0
+    } else {
+      unset
+    }
   })
 
   awaited = if frame.awaited is none {

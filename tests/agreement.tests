@@ -1,9 +1,9 @@
 // Runs several calls at once through random upgrades, on the runtime and on the model.
 
-import callflow { CallId, Event, Limits, Obstacle, Runtime, Ticket, Version }
+import callflow { CallId, Limits, Obstacle, Runtime, Ticket, Version }
 import random { Rng }
 import callflow/script { Script }
-import ./model { Call, Model, Outcome, may_read_unset }
+import ./model { Call, Model, as_outcome, may_read_unset }
 import ../test/support/random_scripts { Style, any_number, extreme, random_script }
 
 const limits = Limits { max_frames: 5, steps_per_run: 4 }
@@ -138,15 +138,6 @@ fn Trial.advance(edit self) {
   }
 
   if move_frames(@model, edit caller.call) > 0 { @seen.add("later move") }
-}
-
-fn as_outcome(event: Event) -> Outcome {
-  match event {
-    :action(action) => :action(action.name(), action.text(), action.numbers.map(n => Int(n)))
-    :busy => :busy
-    :finished(value) => :finished(value)
-    :faulted(fault, name) => :faulted(fault, name)
-  }
 }
 
 // The stragglers are the frames on old code, and the code in memory is what's current or has a

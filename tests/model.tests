@@ -2,7 +2,7 @@
 // keeps variables by name, gives each frame its own copy of its code, and uses nothing from
 // engine/.
 
-import callflow { Fault, Limits, Obstacle }
+import callflow { Event, Fault, Limits, Obstacle }
 import callflow/script { Condition, Expression, Prompt, Script, Step }
 
 // What a frame has left to do is a stack of these. `loop_end` sits under the steps of a loop's
@@ -28,6 +28,15 @@ pub data Call {
 }
 
 pub type Outcome = action(Text, Text, List<Int>) | busy | finished(Int) | faulted(Fault, Text)
+
+pub fn as_outcome(event: Event) -> Outcome {
+  match event {
+    :action(action) => :action(action.name(), action.text(), action.numbers.map(n => Int(n)))
+    :busy => :busy
+    :finished(value) => :finished(value)
+    :faulted(fault, name) => :faulted(fault, name)
+  }
+}
 
 pub data Model {
   limits: Limits,
