@@ -3,9 +3,9 @@
 import bitset { BitSet }
 import ../script { Script }
 import ./actions { ActionSet, Name, Names, name_in }
-import ./bytecode { Bytecode, Executable, ScriptId, Slot }
+import ./bytecode { Bytecode, Executable, ScriptId }
 import ./compiler { compile }
-import ./moves { match_variables }
+import ./moves { Hitch, Obstacle, Plan }
 import ./outlook {
   Prospect, rank_names, reach_from_start, reopened_at_checkpoints, revise_prospects,
 }
@@ -28,13 +28,8 @@ pub data Code {
   // aren't counted, since every invocation would pay for that.
   frames: Size = 0,
 
-  // For old code, where each slot of the current version gets its value when a frame moves.
-  sources: List<Slot?> = [],
-
-  // For old code, the actions that a move from each checkpoint would reopen.
-  reopened: List<ActionSet> = [],
-
-  // For old code, the version that those two were worked out for.
+  // For old code, how its frames move, and the version that they'd move to.
+  plan: Plan = Plan {},
   compared_with: Int? = none,
 
   // For old code, the actions that could follow its start.
@@ -85,6 +80,16 @@ pub fn Library.successor_of(self, id: CodeId) -> CodeId { @current[@code(id).scr
 pub fn Library.reach_of(self, id: CodeId) -> read ActionSet {
   code = @code(id)
   if code.is_old { code.reach } else { @prospects[code.script].reach.value }
+}
+
+// Looks up the name in what's holding a frame on some old code.
+pub fn Library.describe(self, hitch: Hitch, id: CodeId) -> Obstacle {
+  match hitch {
+    :between_checkpoints => :between_checkpoints
+    :checkpoint_gone(index) => :checkpoint_gone(@code(id).bytecode.checkpoints.key_at(index))
+    :no_value(slot) => :no_value(@code(@successor_of(id)).bytecode.name_of(slot))
+    :would_repeat(name) => :would_repeat(@names.text_of(name))
+  }
 }
 
 // Makes all of the scripts current, or none of them, and returns the names of those that were new
@@ -163,7 +168,7 @@ pub fn Library.compare_versions(edit self) {
     if is_stale { @compare(id) }
   }
 
-  if old_ids.any(id => @code(id).reopened.any(actions => not actions.is_empty())) {
+  if old_ids.any(id => @code(id).plan.reopens_actions) {
     @ranks = rank_names(@current_bytecode(), @names.end())
   }
 }
@@ -171,14 +176,13 @@ pub fn Library.compare_versions(edit self) {
 fn Library.compare(edit self, id: CodeId) {
   from = @code(id).bytecode
   successor = @code(@successor_of(id))
-  sources = match_variables(from, successor.bytecode)
   reopened = reopened_at_checkpoints(from, successor.bytecode, @prospects)
+  plan = Plan.new(from, successor.bytecode, reopened)
   reach = reach_from_start(from, @prospects)
   version = successor.version
 
   edit code = @code(id)
-  code.sources = sources
-  code.reopened = reopened
+  code.plan = plan
   code.reach = reach
   code.compared_with = version
 }

@@ -1,14 +1,15 @@
 // Applies the rules of moves.stet to a call's stack.
 
 import ./actions { ActionSet }
+import ./bytecode { Cell }
 import ./history { History }
 import ./library { Code, CodeId, Library }
 import ./machine { Frame, Stack }
-import ./moves { Landing, Obstacle, Paused, land, reopens_nothing }
+import ./moves { Hitch, Landing, Obstacle, Paused, find_route, land, reopens_nothing }
 
 pub data Tally { moved: Size = 0, left_behind: Size = 0 }
 
-type Verdict = is_current | moves(Landing) | stays(Obstacle)
+type Verdict = is_current | moves(Landing, List<Cell>) | stays(Hitch)
 
 // Moves each frame from `first` up that's on old code and can move.
 pub fn move_frames(
@@ -19,7 +20,7 @@ pub fn move_frames(
 ) -> Tally {
   verdicts = judge_frames(stack, history, library, first)
   tally = Tally {
-    moved: verdicts.count(verdict => verdict is :moves(_)),
+    moved: verdicts.count(verdict => verdict is :moves(_, _)),
     left_behind: verdicts.count(verdict => verdict is :stays(_)),
   }
 
@@ -32,7 +33,7 @@ pub fn move_frames(
     edit frame = stack.frames[first + at]
     cells = lifted[frame.base - start..][..library.code(frame.code).bytecode.frame_size]
     frame.base = stack.cells.size
-    :moves(landing) = verdict else {
+    :moves(landing, landed) = verdict else {
       stack.cells.extend(cells)
       continue
     }
@@ -47,7 +48,7 @@ pub fn move_frames(
       awaited: landing.awaited,
     }
 
-    stack.cells.extend(landing.cells)
+    stack.cells.extend(landed)
   }
 
   tally
@@ -59,8 +60,8 @@ pub fn obstacles(stack: Stack, history: History, library: Library) -> List<(Size
   for depth, verdict in take judge_frames(stack, history, library, 0) {
     match verdict {
       :is_current => {}
-      :stays(obstacle) => found.push((depth, obstacle))
-      :moves(_) => panic("a frame moves as soon as it can")
+      :stays(hitch) => found.push((depth, library.describe(hitch, stack.frames[depth].code)))
+      :moves(_, _) => panic("a frame moves as soon as it can")
     }
   }
 
@@ -76,7 +77,7 @@ fn judge_frames(stack: Stack, history: History, library: Library, first: Size) -
   // No frame is cleared to where it could repeat an action of any frame above it.
   claim every lower in 0..result.size {
     every upper in lower + 1..result.size {
-      if result[lower] is :moves(_) {
+      if result[lower] is :moves(_, _) {
         spares(judged[lower], judged[upper], result[upper], history, library)
       }
     }
@@ -85,14 +86,16 @@ fn judge_frames(stack: Stack, history: History, library: Library, first: Size) -
   frames = stack.frames[first..]
   var verdicts = List<Verdict>.filled(frames.size, :is_current), above = ActionSet.new()
   lowest = frames.find_where(frame => library.code(frame.code).is_old) else return verdicts
+  needs_above = frames.any(frame => library.code(frame.code).plan.reopens_actions)
   for at in reverse lowest..frames.size {
     invariant verdicts.size == frames.size
     invariant every lower in 0..at { verdicts[lower] is :is_current }
     invariant at == lowest
+      or not needs_above
       or every upper in at..frames.size { includes(above, frames[upper], verdicts[upper], library) }
     invariant every lower in at..frames.size {
       every upper in lower + 1..frames.size {
-        if verdicts[lower] is :moves(_) {
+        if verdicts[lower] is :moves(_, _) {
           spares(frames[lower], frames[upper], verdicts[upper], history, library)
         }
       }
@@ -101,8 +104,8 @@ fn judge_frames(stack: Stack, history: History, library: Library, first: Size) -
     frame = frames[at]
     code = library.code(frame.code)
     if code.is_old { verdicts[at] = judge(frame, stack, history, above, library) }
-    if at == lowest { break }
-    if verdicts[at] is not :moves(_) { above.add_all(library.reach_of(frame.code)) }
+    if at == lowest or not needs_above { continue }
+    if verdicts[at] is not :moves(_, _) { above.add_all(library.reach_of(frame.code)) }
     if code.is_old {
       above.add_all(library.reach_of(library.successor_of(frame.code)))
     }
@@ -118,20 +121,26 @@ fn judge(
   above: ActionSet,
   library: Library,
 ) -> Verdict {
-  claim if result is :moves(_) { is_clear(frame, history, above, library) }
+  claim if result is :moves(_, _) { is_clear(frame, history, above, library) }
 
   code = library.code(frame.code)
-  successor = library.code(library.successor_of(frame.code))
+  _ = find_route(frame.position, code.bytecode, code.plan) catch hitch { return :stays(hitch) }
   cells = stack.cells[frame.base..][..code.bytecode.frame_size]
   paused = Paused { position: frame.position, cells, awaited: frame.awaited }
+  var landed = List<Cell>.filled(code.plan.sources.size, 0)
   landing = land(
-    paused, history, above, code.bytecode, successor.bytecode, code.sources, code.reopened,
-    library.names, library.ranks,
-  ) catch obstacle {
-    return :stays(obstacle)
+    paused,
+    history,
+    above,
+    code.bytecode,
+    code.plan,
+    library.ranks,
+    edit landed,
+  ) catch hitch {
+    return :stays(hitch)
   }
 
-  :moves(landing)
+  :moves(landing, landed)
 }
 
 // Whether moving a frame reopens nothing that an upper one could issue: in the version that it's
@@ -144,7 +153,7 @@ spec fn spares(
   library: Library,
 ) -> Bool {
   running = code_of(upper.code, library) else return false
-  if verdict is not :moves(_)
+  if verdict is not :moves(_, _)
       and not is_clear(frame, history, library.reach_of(upper.code), library) {
     return false
   }
@@ -157,7 +166,10 @@ spec fn spares(
 // Whether `above` has all that the upper frame could issue, in those same versions.
 spec fn includes(above: ActionSet, upper: Frame, verdict: Verdict, library: Library) -> Bool {
   running = code_of(upper.code, library) else return false
-  if verdict is not :moves(_) and not above.has_all(library.reach_of(upper.code)) { return false }
+  if verdict is not :moves(_, _) and not above.has_all(library.reach_of(upper.code)) {
+    return false
+  }
+
   not running.is_old
     or (current_code(running, library) is not none
       and above.has_all(library.reach_of(library.successor_of(upper.code))))
@@ -165,8 +177,7 @@ spec fn includes(above: ActionSet, upper: Frame, verdict: Verdict, library: Libr
 
 spec fn is_clear(frame: Frame, history: History, above: ActionSet, library: Library) -> Bool {
   from = code_of(frame.code, library) else return false
-  to = current_code(from, library) else return false
-  reopens_nothing(frame.position, history, above, from.bytecode, to.bytecode, from.reopened)
+  reopens_nothing(frame.position, history, above, from.bytecode, from.plan)
 }
 
 spec fn code_of(id: CodeId, library: Library) -> Code? { try library.codes.get(id) }

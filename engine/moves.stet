@@ -1,9 +1,9 @@
 // Decides whether one frame can move from old code to current code, and what it holds afterward.
 
-import ../script { Expression, Number }
-import ./actions { ActionSet, Name, Names }
+import ../script { Expression, Number, Operator }
+import ./actions { ActionSet, Name }
 import ./arithmetic { apply }
-import ./bytecode { Bytecode, Cell, Op, Position, Slot, unset, zero_slot }
+import ./bytecode { Bytecode, Cell, Op, Position, Slot, first_variable, unset }
 import ./history { History }
 import ./outlook { reopened_action, reopens }
 
@@ -25,15 +25,75 @@ Obstacle is Shown {
   }
 }
 
+// An Obstacle with numbers in place of its names, which are only looked up for a report.
+pub type Hitch =
+  | between_checkpoints
+  | checkpoint_gone(u32)  // A position in the old version's `checkpoints`.
+  | no_value(Slot)        // A slot of the current version.
+  | would_repeat(Name)
+
+// A fallback's expression, which reads the old version's slots.
+pub type Formula = number(Number) | cell(Slot) | missing | arithmetic(Operator, Formula, Formula)
+
+// The way from one of an old version's checkpoints to the current version's of the same name.
+pub data Route {
+  position: Position,
+  fallbacks: List<(Slot, Formula)>,
+  needs: List<Slot>,
+  reopened: ActionSet,
+}
+
+// All that's the same for every frame that moves between two versions.
+pub data Plan {
+  // Where each slot of the current version gets its value.
+  sources: List<Slot?> = [],
+
+  // Has an entry for each of the old version's checkpoints.
+  routes: List<Route?> = [],
+  reopens_actions: Bool = false,
+}
+
 // What the decision needs to know of a paused frame.
 pub data Paused { position: Position, cells: [Cell], awaited: Slot? }
 
 // The same frame, as it will be in the current version.
-pub data Landing { position: Position, cells: List<Cell>, awaited: Slot? }
+pub data Landing { position: Position, awaited: Slot? }
+
+// `reopened` is what `reopened_at_checkpoints` gave for the two versions.
+pub fn Plan.new(from: Bytecode, to: Bytecode, reopened: [ActionSet]) -> Plan {
+  claim result.routes.size == from.checkpoints.size
+  claim every index, entry in result.routes {
+    if to.checkpoints.get(from.checkpoints.key_at(index)) is some(shared) {
+      entry is some(route)
+        and route.position == shared.position
+        and route.needs == shared.needs
+        and route.fallbacks.size == shared.fallbacks.size
+        and route.reopened == reopened[index]
+    } else {
+      entry is none
+    }
+  }
+
+  var routes = List<Route?>()
+  for index in 0..from.checkpoints.size {
+    routes.push(to.checkpoints.get(from.checkpoints.key_at(index)).map(shared => Route {
+      position: shared.position,
+      fallbacks: shared.fallbacks.map(((slot, value)) => (slot, formula_for(value, from))),
+      needs: shared.needs,
+      reopened: copy reopened[index],
+    }))
+  }
+
+  Plan {
+    sources: match_variables(from, to),
+    routes,
+    reopens_actions: reopened.any(actions => not actions.is_empty()),
+  }
+}
 
 // Compares two versions. For each slot of the new one, it gives the slot that has the same variable
 // in the old one, if there is one.
-pub fn match_variables(from: Bytecode, to: Bytecode) -> List<Slot?> {
+fn match_variables(from: Bytecode, to: Bytecode) -> List<Slot?> {
   claim result.size == to.frame_size
   claim every name, slot in to.variables {
     if from.variables.has(name) { slot < result.size and result[slot] is not none }
@@ -53,42 +113,41 @@ pub fn match_variables(from: Bytecode, to: Bytecode) -> List<Slot?> {
   sources
 }
 
-// `sources` and `reopened` are what `match_variables` and `reopened_at_checkpoints` gave.
-// `above` has the actions that the frames that it's waiting for could issue.
+// Fills in the variables among `cells`, which is the frame in the current version. `above` has the
+// actions that the frames that it's waiting for could issue.
 pub fn land(
   frame: Paused,
   history: History,
   above: ActionSet,
   from: Bytecode,
-  to: Bytecode,
-  sources: [Slot?],
-  reopened: [ActionSet],
-  names: Names,
+  plan: Plan,
   ranks: [u32],
-) -> Landing fails Obstacle {
-  // It lands on the checkpoint that it was at, and has or is about to get all that's needed there.
+  edit cells: [Cell],
+) -> Landing fails Hitch {
+  require cells.size == plan.sources.size
+
+  // It takes the route from the checkpoint that it was at, and has or is about to get all that's
+  // needed there.
   claim if succeeds {
-    checkpoint_ahead(from, frame.position) is some(index)
-      and to.checkpoints.get(from.checkpoints.key_at(index)) is some(shared)
-      and result.position == shared.position
-      and every slot in shared.needs { result.cells[slot] != unset or slot == result.awaited }
+    route_from(frame.position, from, plan) is some(route)
+      and result.position == route.position
+      and every slot in route.needs { cells[slot] != unset or slot == result.awaited }
   }
 
   // It opens no way back to an action that the call has had, or could get from above.
   claim if succeeds {
-    checkpoint_ahead(from, frame.position) is some(index)
-      and to.checkpoints.has(from.checkpoints.key_at(index))
-      and every action: Name { not reopens(reopened[index], history, above, action) }
+    route_from(frame.position, from, plan) is some(route)
+      and every action: Name { not reopens(route.reopened, history, above, action) }
   }
 
   // It does move if it has all that's needed and would reopen nothing, unless a fallback may be
   // waiting for its answer.
-  claim if checkpoint_ahead(from, frame.position) is some(index)
-      and to.checkpoints.get(from.checkpoints.key_at(index)) is some(shared)
-      and (every action: Name { not reopens(reopened[index], history, above, action) })
-      and (frame.awaited is none or shared.fallbacks.is_empty())
-      and every slot in shared.needs {
-        sources.get(slot) is some(some(source))
+  claim if route_from(frame.position, from, plan) is some(route)
+      and (every action: Name { not reopens(route.reopened, history, above, action) })
+      and (frame.awaited is none or route.fallbacks.is_empty())
+      and every slot in route.needs {
+        slot >= first_variable
+          and plan.sources.get(slot) is some(some(source))
           and source != frame.awaited
           and frame.cells.get(source) is some(cell)
           and cell != unset
@@ -98,60 +157,71 @@ pub fn land(
 
   // No value is lost or changed, and the awaited result goes to the same variable or to none.
   claim if succeeds {
-    result.cells.size == sources.size and every slot, found in sources {
-      if found is some(source) and source != frame.awaited and frame.cells[source] != unset {
-        result.cells[slot] == frame.cells[source]
+    every slot in first_variable..cells.size {
+      if plan.sources[slot] is some(source)
+          and source != frame.awaited
+          and frame.cells[source] != unset {
+        cells[slot] == frame.cells[source]
       }
     }
   }
 
   claim if succeeds and frame.awaited is not none {
     if result.awaited is some(slot) {
-      sources[slot] == frame.awaited
+      plan.sources[slot] == frame.awaited
     } else {
-      not sources.has(frame.awaited)
+      not plan.sources.has(frame.awaited)
     }
   }
 
-  index = checkpoint_ahead(from, frame.position) else fail :between_checkpoints
-  name = from.checkpoints.key_at(index)
-  arrival = to.checkpoints.position(name) else fail :checkpoint_gone(name)
-  checkpoint = to.checkpoints.value_at(arrival)
+  route = plan.routes[find_route(frame.position, from, plan)] else panic("it was found")
 
   // Variables that aren't needed come along too, since a later version may need them.
-  var cells = List<Cell>.filled_by(sources.size, slot => {
-    if sources[slot] is some(source) {
-      frame.settled(source)
-    } else if slot == zero_slot {
-      0
-    } else {
-      unset
-    }
-  })
+  for slot in first_variable..cells.size {
+    cells[slot] = if plan.sources[slot] is some(source) { frame.settled(source) } else { unset }
+  }
 
   awaited = if frame.awaited is none {
     none
   } else {
-    sources.find(frame.awaited).map(at => u32(at))
+    plan.sources.find(frame.awaited).map(at => u32(at))
   }
 
-  for (slot, value) in checkpoint.fallbacks {
+  for (slot, value) in route.fallbacks {
     if cells[slot] != unset or slot == awaited { continue }
 
     // The value is on its way, so a later fallback mustn't take its place.
-    if frame.awaits_part_of(value, from) { fail :no_value(to.name_of(slot)) }
-    if frame.evaluate(value, from) is some(n) { cells[slot] = n }
+    if frame.awaits_part_of(value) { fail :no_value(slot) }
+    if frame.evaluate(value) is some(n) { cells[slot] = n }
   }
 
-  for slot in checkpoint.needs {
-    if cells[slot] == unset and slot != awaited { fail :no_value(to.name_of(slot)) }
+  for slot in route.needs {
+    if cells[slot] == unset and slot != awaited { fail :no_value(slot) }
   }
 
-  if reopened_action(reopened[index], history, above, ranks) is some(action) {
-    fail :would_repeat(names.text_of(action))
+  if reopened_action(route.reopened, history, above, ranks) is some(action) {
+    fail :would_repeat(action)
   }
 
-  Landing { position: checkpoint.position, cells, awaited }
+  Landing { position: route.position, awaited }
+}
+
+// Returns the index of the route from a position. Most frames that stay fail here, before any of
+// their cells is read.
+pub fn find_route(position: Position, from: Bytecode, plan: Plan) -> u32 fails Hitch {
+  claim if succeeds {
+    checkpoint_ahead(from, position) == result and plan.routes[result] is not none
+  }
+
+  claim succeeds == (route_from(position, from, plan) is not none)
+
+  index = checkpoint_ahead(from, position) else fail :between_checkpoints
+  if plan.routes[index] is none { fail :checkpoint_gone(index) }
+  index
+}
+
+pub spec fn route_from(position: Position, from: Bytecode, plan: Plan) -> Route? {
+  try plan.routes.get(try checkpoint_ahead(from, position))
 }
 
 // Whether a frame is at a checkpoint that both versions have, and moving there reopens no action.
@@ -160,14 +230,21 @@ pub spec fn reopens_nothing(
   history: History,
   above: ActionSet,
   from: Bytecode,
-  to: Bytecode,
-  reopened: [ActionSet],
+  plan: Plan,
 ) -> Bool {
   any index: u32 {
-    index < from.checkpoints.size
-      and jumps_to(from.listing, position, index, from.listing.size)
-      and to.checkpoints.has(from.checkpoints.key_at(index))
-      and every action: Name { not reopens(reopened[index], history, above, action) }
+    jumps_to(from.listing, position, index, from.listing.size)
+      and plan.routes.get(index) is some(some(route))
+      and every action: Name { not reopens(route.reopened, history, above, action) }
+  }
+}
+
+fn formula_for(value: Expression, code: Bytecode) -> Formula {
+  match value {
+    :number(n) => :number(n)
+    :variable(name) => :cell(code.variables.get(name) else return :missing)
+    :arithmetic(operator, left, right) =>
+      :arithmetic(operator, formula_for(left, code), formula_for(right, code))
   }
 }
 
@@ -176,22 +253,23 @@ fn Paused.settled(self, slot: Slot) -> Cell {
   if slot == @awaited { unset } else { @cells[slot] }
 }
 
-fn Paused.awaits_part_of(self, value: Expression, code: Bytecode) -> Bool {
+fn Paused.awaits_part_of(self, value: Formula) -> Bool {
   claim if result { @awaited is not none }
 
   match value {
-    :number(_) => false
-    :variable(name) => code.variables.get(name) is some(slot) and slot == @awaited
-    :arithmetic(_, left, right) => @awaits_part_of(left, code) or @awaits_part_of(right, code)
+    :number(_) | :missing => false
+    :cell(slot) => slot == @awaited
+    :arithmetic(_, left, right) => @awaits_part_of(left) or @awaits_part_of(right)
   }
 }
 
-fn Paused.evaluate(self, value: Expression, code: Bytecode) -> Number? {
+fn Paused.evaluate(self, value: Formula) -> Number? {
   match value {
     :number(n) => n
-    :variable(name) => Number.of(@settled(try code.variables.get(name)))
+    :cell(slot) => Number.of(@settled(slot))
+    :missing => none
     :arithmetic(operator, left, right) => {
-      (a, b) = (try @evaluate(left, code), try @evaluate(right, code))
+      (a, b) = (try @evaluate(left), try @evaluate(right))
       apply(operator, a, b) catch _ { return none }
     }
   }
