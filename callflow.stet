@@ -5,10 +5,12 @@ pub module
 import bitset { BitSet }
 import idmap { Id, IdMap }
 import ./engine/arithmetic
+import ./engine/bytecode { Cell }
+import ./engine/frames { Cells, Frame, Pool }
 import ./engine/history { History }
 import ./engine/library { Library }
-import ./engine/machine { Stack }
-import ./engine/migration { move_frames, obstacles }
+import ./engine/machine { Machine }
+import ./engine/migration { Judge, Verdict }
 import ./engine/moves
 import ./engine/refusal
 import ./script { Number, Prompt, Script }
@@ -77,7 +79,7 @@ CallError is Shown {
 }
 
 type Call {
-  stack: Stack,
+  top: Frame,
   history: History = History.new(),
 
   // False if none of the frames is on old code, which saves looking at them at each pause.
@@ -85,12 +87,21 @@ type Call {
 }
 
 // A copy would issue every call's actions a second time, so there can't be one.
-pub unique type Runtime { limits: Limits, library: Library, calls: IdMap<Call> }
+pub unique type Runtime { calls: IdMap<Call>, engine: Engine }
+
+// What all calls share.
+type Engine {
+  limits: Limits,
+  library: Library,
+  pool: Pool = Pool.new(),
+  machine: Machine = Machine.new(),
+  judge: Judge = Judge.new(),
+}
 
 pub fn Runtime.new(scripts: [Script], limits: Limits = Limits {}) -> Runtime fails Refusal {
   var library = Library.new()
   _ = library.install(scripts)
-  Runtime { limits, library, calls: IdMap.new() }
+  Runtime { calls: IdMap.new(), engine: Engine { limits, library } }
 }
 
 // The number of calls in progress.
@@ -98,12 +109,11 @@ pub fn Runtime.call_count(self) -> Size { @calls.size() }
 
 // Begins a call, which does nothing until it's run.
 pub fn Runtime.start(edit self, script: Str, arguments: [Number] = []) -> CallId fails CallError {
-  code = @library.find(script) else fail :unknown_script(script)
-  if arguments.size != @library.code(code).source.parameters.size {
-    fail :wrong_argument_count(script)
-  }
-
-  CallId { number: @calls.add(Call { stack: Stack.new(@library, code, arguments) }).number() }
+  code = @engine.library.find(script) else fail :unknown_script(script)
+  bytecode = @engine.library.code(code).bytecode
+  if arguments.size != bytecode.parameter_count { fail :wrong_argument_count(script) }
+  cells = Cells.new(bytecode.frame_size, arguments.map(number => Cell(number)))
+  CallId { number: @calls.add(Call { top: Frame { code, cells } }).number() }
 }
 
 // Runs a call until its next event. A call that finishes or faults is removed.
@@ -119,9 +129,9 @@ pub fn Runtime.run(edit self, id: CallId) -> Event fails CallError {
 
   edit call = @calls.get(id.key()) else fail :unknown_call
   if call.history.is_waiting() { fail :awaiting_answer }
-  event = call.advance(id, edit @library, @limits)
+  event = @engine.advance(edit call, id)
   match event {
-    :action(_) | :busy => _ = call.catch_up(edit @library)
+    :action(_) | :busy => @engine.catch_up(edit call)
     :finished(_) | :faulted(_, _) => _ = @hang_up(id)
   }
 
@@ -135,15 +145,18 @@ pub fn Runtime.answer(edit self, ticket: Ticket, value: Number = 0) fails CallEr
 
   edit call = @calls.get(ticket.call.key()) else fail :unknown_call
   if not call.history.answer(ticket.number, value) { fail :stale_ticket }
-  call.stack.deliver(value)
-  _ = call.catch_up(edit @library)  // A fallback may have been waiting for this value.
+  call.top.deliver(value)
+  @engine.catch_up(edit call)  // A fallback may have been waiting for this value.
 }
 
 // Ends a call wherever it is. Returns false if it had already ended.
 pub fn Runtime.hang_up(edit self, id: CallId) -> Bool {
-  call = @calls.remove(id.key()) else return false
-  for frame in call.stack.frames { @library.release(frame.code) }
-  true
+  var call = @calls.remove(id.key()) else return false
+  loop {
+    @engine.library.release(call.top.code)
+    if call.top.depth == 0 { return true }
+    @engine.pool.pop(edit call.top)
+  }
 }
 
 // Adds scripts and replaces those of the same names, all at once, and moves every paused frame that
@@ -158,40 +171,71 @@ pub fn Runtime.upgrade(edit self, scripts: [Script]) -> Report fails Refusal {
       and identical(call.history, (old @calls).values[at].history)
   }
 
-  changed = @library.install(scripts)
-  var frame_counts = List<Size>.filled(@library.codes.size, 0)
-  @calls.each((_, edit call) => call.stack.follow_install(@library, edit frame_counts))
+  changed = @engine.library.install(scripts)
+  if @call_count() > 0 { @engine.library.compare_versions() }
+  var report = Report { changed, moved_frames: 0, stragglers: [] }
+  var frame_counts = List<Size>.filled(@engine.library.codes.size, 0)
+  @calls.each((id, edit call) => {
+    edit judge = @engine.judge
+    judge.move_frames(
+      edit call.top,
+      edit @engine.pool,
+      call.top.depth,
+      call.history,
+      @engine.library,
+    )
+    for verdict in judge.verdicts {
+      if verdict.hitch is none { report.moved_frames += 1 } else { frame_counts[verdict.code] += 1 }
+    }
 
-  @library.keep_occupied(frame_counts)
-  @library.compare_versions()
-  var moved_frames: Size = 0
-  @calls.each((_, edit call) => {
-    call.may_be_behind = call.stack.frames.any(frame => @library.code(frame.code).is_old)
-    moved_frames += call.catch_up(edit @library)
+    call.may_be_behind = judge.verdicts.any(verdict => verdict.hitch is not none)
+    add_stragglers(
+      edit report.stragglers,
+      CallId { number: id.number() },
+      judge.verdicts,
+      @engine.library,
+    )
   })
 
+  @engine.library.keep_occupied(frame_counts)
   @forget_unused_names()
-  Report { changed, moved_frames, stragglers: @stragglers() }
+  report
 }
 
 // Lists every frame that's on old code. A call's frames are together, outermost first.
 pub fn Runtime.stragglers(self) -> List<Straggler> {
-  var found = List<Straggler>()
+  var found = List<Straggler>(), judge = Judge.new()
   for position, call in @calls.values {
-    id = CallId { number: @calls.id_at(position).number() }
-    for (depth, obstacle) in obstacles(call.stack, call.history, @library) {
-      code = @library.code(call.stack.frames[depth].code)
-      found.push(Straggler { call: id, script: code.source.name, version: code.version, obstacle })
-    }
+    if not call.may_be_behind { continue }
+    judge.find_hitches(call.top, @engine.pool, call.top.depth, call.history, @engine.library)
+    add_stragglers(
+      edit found,
+      CallId { number: @calls.id_at(position).number() },
+      judge.verdicts,
+      @engine.library,
+    )
   }
 
   found
 }
 
+fn add_stragglers(
+  edit found: List<Straggler>,
+  call: CallId,
+  verdicts: [Verdict],
+  library: Library,
+) {
+  for verdict in reverse verdicts {
+    obstacle = library.describe(verdict.hitch else continue, verdict.code)
+    code = library.code(verdict.code)
+    found.push(Straggler { call, script: code.source.name, version: code.version, obstacle })
+  }
+}
+
 // Lists the code that's in memory, by name and then by version.
 pub fn Runtime.loaded_versions(self) -> List<Version> {
   var found = List<Version>()
-  for entry in @library.codes {
+  for entry in @engine.library.codes {
     code = entry else continue
     found.push(Version { script: code.source.name, version: code.version, is_old: code.is_old })
   }
@@ -207,57 +251,68 @@ pub spec fn Runtime.awaits(self, ticket: Ticket) -> Bool {
 // A call's history can outlast the code that named its actions, and a later script may use the same
 // names. So they're only forgotten once no call has them either.
 fn Runtime.forget_unused_names(edit self) {
-  if not @library.names.is_due_for_retain(@call_count()) { return }
+  if not @engine.library.names.is_due_for_retain(@call_count()) { return }
   var in_use = BitSet.new()
   for call in @calls.values {
     for name, _ in call.history.actions { in_use.add(name) }
   }
 
-  @library.retain_names(in_use)
+  @engine.library.retain_names(in_use)
 }
 
 fn CallId.key(self) -> Id<Call> { Id.from_number(@number) }
 
-// Moves every frame that can move, and returns how many did.
-fn Call.catch_up(edit self, edit library: Library) -> Size {
-  if not @may_be_behind { return 0 }
-  tally = move_frames(edit @stack, @history, edit library, 0)
-  @may_be_behind = tally.left_behind > 0
-  tally.moved
+// Moves every frame that can move.
+fn Engine.catch_up(edit self, edit call: Call) {
+  if not call.may_be_behind { return }
+  @move_frames(edit call, call.top.depth)
+  call.may_be_behind = @judge.verdicts.any(verdict => verdict.hitch is not none)
 }
 
-fn Call.advance(edit self, id: CallId, edit library: Library, limits: Limits) -> Event {
+fn Engine.move_frames(edit self, edit call: Call, depth: u32) {
+  @judge.move_frames(edit call.top, edit @pool, depth, call.history, @library)
+  for verdict in @judge.verdicts {
+    if verdict.hitch is none { @library.release(verdict.code) }
+  }
+}
+
+simd fn Engine.advance(edit self, edit call: Call, id: CallId) -> Event {
   claim if result is :action(action) {
-    action.ticket.call == id and @history.awaits(action.ticket.number)
+    action.ticket.call == id and call.history.awaits(action.ticket.number)
   }
 
-  var steps_left: Size = limits.steps_per_run
+  var steps_left: Size = @limits.steps_per_run
   loop {
-    stop = @stack.run(library, edit steps_left, limits.max_frames) catch fault {
-      return :faulted(fault, library.code(@stack.top().code).source.name)
+    code = @library.code(call.top.code)
+    stop = @machine.run(edit call.top, code, edit steps_left) catch fault {
+      return :faulted(fault, code.source.name)
     }
 
-    match stop {
-      :acting(index) => {
-        frame = @stack.top()
-        request = library.code(frame.code).bytecode.requests[index]
-        match @history.reach(request.action) {
-          :reuse_answer(value) => @stack.deliver(value)
-          :issue(number) => {
-            ticket = Ticket { call: id, number }
-            numbers = request.arguments.map(slot => Number(@stack.cells[frame.base + slot]))
-            return :action(Action { ticket, numbers, prompt: request.prompt })
-          }
+    match take stop {
+      :acting(action, index, numbers) => match call.history.reach(action) {
+        :reuse_answer(value) => call.top.deliver(value)
+        :issue(number) => {
+          ticket = Ticket { call: id, number }
+          return :action(Action { ticket, numbers, prompt: code.executable.prompts[index] })
         }
       }
-      :at_old_checkpoint =>
-        _ = move_frames(edit @stack, @history, edit library, @stack.frames.size - 1)
-      :leaving_old_code(value) => {
-        library.release(@stack.top().code)
-        if not @stack.finish_frame(value) { return :finished(value) }
+      :invoking(script) => {
+        if call.top.depth + 1 >= @limits.max_frames { return :faulted(:too_deep, code.source.name) }
+        callee = @library.current_of(script)
+        cells = Cells.new(@library.code(callee).bytecode.frame_size, @machine.arguments)
+        @pool.push(edit call.top, callee, cells)
+      }
+      :finished(value) => {
+        if call.top.depth == 0 { return :finished(value) }
+        @library.release(call.top.code)
+        @pool.pop(edit call.top)
+        call.top.deliver(value)
+      }
+      :at_old_checkpoint => {
+        @move_frames(edit call, 0)
+        if @library.code(call.top.code).is_old { call.top.place.next += 1 }
       }
       :out_of_steps => return :busy
-      :finished(value) => return :finished(value)
     }
   }
 }

@@ -9,7 +9,7 @@ test "an action's name is forgotten once no code and no call has it" {
   paid = runtime.start("main")
   :action(charge) = runtime.run(paid) else panic("no charge")
   for version in 0..100 { _ = runtime.upgrade([asking("question {version}")]) }
-  expect runtime.library.names.end() < 10
+  expect runtime.engine.library.names.end() < 10
 
   // No code has had the name for a long time, and the call still remembers it.
   runtime.answer(charge.ticket)

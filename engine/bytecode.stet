@@ -44,6 +44,10 @@ pub const if_less: Outcomes = 1
 pub const if_equal: Outcomes = 2
 pub const if_greater: Outcomes = 4
 
+// The arguments of a request or an invocation that has few, and the slot for its result, if that
+// isn't the zero slot.
+pub data Operands { count: u8, arguments: [NearSlot; 5], into: NearSlot }
+
 // With hundreds of scripts, the processor can't guess which kind of instruction comes next. So most
 // steps are one instruction, and most of those are of one kind, which is a sum of two terms and a
 // constant. Arithmetic names the slot that it writes first.
@@ -60,8 +64,12 @@ pub type Op =
   | act(u32)  // An index into `requests`.
   | invoke(u32)  // An index into `invocations`.
   | finish(Slot)
-  | checkpoint(u32)   // A position in `checkpoints`. Current code leaves these out.
-  | finish_old(Slot)  // Takes the place of `finish` in old code.
+  | checkpoint(u32)  // A position in `checkpoints`. Current code leaves these out.
+
+  // These aren't in a listing. They carry what would otherwise be a second read from
+  // memory: the operands, the index, the position that follows, and the action or the callee.
+  | short_act(Operands, u16, u16, Marked)
+  | short_invoke(Operands, u16, u16, ScriptId)
 
 // `after` is the position in the listing that follows the instruction. `action` and `callee` are
 // filled in when the script is installed.
@@ -79,6 +87,9 @@ pub data Invocation {
   into: Slot?,
   after: Position,
   callee: ScriptId = 0,
+
+  // Where the instructions that compute the arguments begin.
+  start: Position,
 }
 
 pub data Checkpoint {
@@ -103,6 +114,9 @@ pub data Bytecode {
 pub data Executable {
   ops: List<Op> = [],
 
+  // Those of the requests, kept close together.
+  prompts: List<Frozen<Prompt>> = [],
+
   // For each position in the listing, the index in `ops` at which to carry on from there.
   starts: List<Position> = [],
 }
@@ -118,15 +132,46 @@ pub fn Bytecode.as_current(self) -> Executable {
     if op is not :checkpoint(_) { ops.push(op) }
   }
 
-  Executable { ops: ops.map(op => op.retargeted(starts)), starts }
+  Executable { ops: ops.map(op => @shortened(op.retargeted(starts))), prompts: @prompts(), starts }
 }
 
-// The form that old code runs in, which stops for the runtime at each checkpoint and on finishing.
+// The form that old code runs in, which stops for the runtime at each checkpoint.
 pub fn Bytecode.as_old(self) -> Executable {
   Executable {
-    ops: @listing.map(op => if op is :finish(slot) { :finish_old(slot) } else { op }),
+    ops: @listing.map(op => @shortened(op)),
+    prompts: @prompts(),
     starts: List.filled_by(@listing.size, at => u32(at)),
   }
+}
+
+fn Bytecode.prompts(self) -> List<Frozen<Prompt>> { @requests.map(request => request.prompt) }
+
+// Returns the short form of an instruction, if it has one and everything fits.
+fn Bytecode.shortened(self, op: Op) -> Op {
+  claim (result is :checkpoint(_)) == (op is :checkpoint(_))
+
+  match op {
+    :act(index) => {
+      Request { arguments, into, after, action, .. } = @requests[index]
+      operands = operands_of(arguments, into) else return op
+      :short_act(operands, u16.of(index) else return op, u16.of(after) else return op, action)
+    }
+    :invoke(index) => {
+      Invocation { arguments, into, after, callee, .. } = @invocations[index]
+      operands = operands_of(arguments, into) else return op
+      :short_invoke(operands, u16.of(index) else return op, u16.of(after) else return op, callee)
+    }
+    else => op
+  }
+}
+
+pub inline fn Operands.slots(self) -> [NearSlot] { @arguments[..@count] }
+
+fn operands_of(slots: [Slot], into: Slot?) -> Operands? {
+  var arguments = [NearSlot(zero_slot); 5]
+  if slots.size > arguments.size { return none }
+  for at, slot in slots { arguments[at] = try NearSlot.of(slot) }
+  Operands { count: u8(slots.size), arguments, into: try NearSlot.of(into else zero_slot) }
 }
 
 // Returns the position in the listing of the instruction at an index in `ops`.
@@ -151,9 +196,7 @@ pub fn Op.target(self) -> Position? {
   }
 }
 
-pub fn Op.falls_through(self) -> Bool {
-  self is not (:jump(_) | :repeat(_) | :finish(_) | :finish_old(_))
-}
+pub fn Op.falls_through(self) -> Bool { self is not (:jump(_) | :repeat(_) | :finish(_)) }
 
 pub fn Bytecode.name_of(self, slot: Slot) -> Str {
   for name, each in @variables {
@@ -170,12 +213,13 @@ pub fn Bytecode.each_read(self, op: Op, visit: fn(Slot)) {
       visit(terms.a)
       visit(terms.b)
     }
-    :assign(_, a) | :finish(a) | :finish_old(a) => visit(a)
+    :assign(_, a) | :finish(a) => visit(a)
     :arithmetic(_, _, a, b) => for slot in [a, b] { visit(slot) }
     :jump_if(_, a, b, _, _) => for slot in [a, b] { visit(slot) }
     :act(index) => for slot in @requests[index].arguments { visit(slot) }
     :invoke(index) => for slot in @invocations[index].arguments { visit(slot) }
     :load(_, _) | :jump(_) | :repeat(_) | :checkpoint(_) => {}
+    :short_act(_, _, _, _) | :short_invoke(_, _, _, _) => panic("not in a listing")
   }
 }
 

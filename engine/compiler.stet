@@ -88,10 +88,11 @@ fn Compiler.add_steps(edit self, steps: [Step], loop_exit: Label?) {
         @code.requests.push(Request { prompt: Frozen.of(prompt), arguments, into, after: @here() })
       }
       :invoke(script, values, result) => {
+        start = @here()
         arguments = @compute_all(values)
         into = result.map(name => @variable(name))
         @emit(:invoke(u32(@code.invocations.size)))
-        @code.invocations.push(Invocation { script, arguments, into, after: @here() })
+        @code.invocations.push(Invocation { script, arguments, into, after: @here(), start })
       }
       :finish(value) => @emit(:finish(@settle(@compute(value, 0), 0)))
       :checkpoint(name, given) => {

@@ -1,187 +1,132 @@
 // Applies the rules of moves.stet to a call's stack.
 
 import ./actions { ActionSet }
-import ./bytecode { Cell }
+import ./bytecode { Cell, first_variable, zero_slot }
+import ./frames { Cells, Frame, Pool, packed_size, unpack }
 import ./history { History }
-import ./library { Code, CodeId, Library }
-import ./machine { Frame, Stack }
-import ./moves { Hitch, Landing, Obstacle, Paused, find_route, land, reopens_nothing }
+import ./library { CodeId, Library }
+import ./moves { Hitch, Landing, Paused, find_route, land }
 
-pub data Tally { moved: Size = 0, left_behind: Size = 0 }
+// What became of a frame that was on old code. It moved unless there's a hitch.
+pub data Verdict { code: CodeId, hitch: Hitch? }
 
-type Verdict = is_current | moves(Landing, List<Cell>) | stays(Hitch)
+// Judges one call's frames at a time, from the top down, since a frame that leaves its old version
+// no longer holds those below for that version's actions. It's kept so that its lists are reused.
+pub type Judge {
+  // For the old frames of the latest call, from the top down.
+  pub readonly verdicts: List<Verdict> = [],
 
-// Moves each frame from `first` up that's on old code and can move.
-pub fn move_frames(
-  edit stack: Stack,
+  // The actions that the frames above could issue. Few moves could reopen any, so a frame's code
+  // waits in `uncounted` until one could.
+  above: ActionSet = ActionSet.new(),
+  uncounted: List<CodeId> = [],
+
+  // The frame's cells, in its old version if it's packed, and in the current one.
+  before: [Cell; packed_size] = [0; packed_size],
+  after: List<Cell> = [],
+}
+
+pub fn Judge.new() -> Judge { Judge {} }
+
+// Moves each old frame that can move, among the top one and the `depth` that are under it. The
+// caller has to release the code that they leave.
+pub fn Judge.move_frames(
+  edit self,
+  edit top: Frame,
+  edit pool: Pool,
+  depth: u32,
   history: History,
-  edit library: Library,
-  first: Size,
-) -> Tally {
-  verdicts = judge_frames(stack, history, library, first)
-  tally = Tally {
-    moved: verdicts.count(verdict => verdict is :moves(_, _)),
-    left_behind: verdicts.count(verdict => verdict is :stays(_)),
-  }
-
-  if tally.moved == 0 { return tally }
-
-  // A frame that moves may change size, so the cells are taken off and put back frame by frame.
-  start = stack.frames[first].base
-  lifted = stack.cells.split_off(start)
-  for at, verdict in verdicts {
-    edit frame = stack.frames[first + at]
-    cells = lifted[frame.base - start..][..library.code(frame.code).bytecode.frame_size]
-    frame.base = stack.cells.size
-    :moves(landing, landed) = verdict else {
-      stack.cells.extend(cells)
-      continue
-    }
-
-    successor = library.successor_of(frame.code)
-    library.release(frame.code)
-    frame = Frame {
-      code: successor,
-      base: frame.base,
-      next: library.code(successor).executable.starts[landing.position],
-      position: landing.position,
-      awaited: landing.awaited,
-    }
-
-    stack.cells.extend(landed)
-  }
-
-  tally
-}
-
-// Gives the depth of each frame that's still on old code, and says why it is.
-pub fn obstacles(stack: Stack, history: History, library: Library) -> List<(Size, Obstacle)> {
-  var found = List<(Size, Obstacle)>()
-  for depth, verdict in take judge_frames(stack, history, library, 0) {
-    match verdict {
-      :is_current => {}
-      :stays(hitch) => found.push((depth, library.describe(hitch, stack.frames[depth].code)))
-      :moves(_, _) => panic("a frame moves as soon as it can")
-    }
-  }
-
-  found
-}
-
-// Gives a verdict for each frame from `first` up. The top one is judged first, since a frame that
-// leaves its old version no longer holds those below for that version's actions.
-fn judge_frames(stack: Stack, history: History, library: Library, first: Size) -> List<Verdict> {
-  spec judged = stack.frames[first..]
-  claim result.size == judged.size
-
-  // No frame is cleared to where it could repeat an action of any frame above it.
-  claim every lower in 0..result.size {
-    every upper in lower + 1..result.size {
-      if result[lower] is :moves(_, _) {
-        spares(judged[lower], judged[upper], result[upper], history, library)
-      }
-    }
-  }
-
-  frames = stack.frames[first..]
-  var verdicts = List<Verdict>.filled(frames.size, :is_current), above = ActionSet.new()
-  lowest = frames.find_where(frame => library.code(frame.code).is_old) else return verdicts
-  needs_above = frames.any(frame => library.code(frame.code).plan.reopens_actions)
-  for at in reverse lowest..frames.size {
-    invariant verdicts.size == frames.size
-    invariant every lower in 0..at { verdicts[lower] is :is_current }
-    invariant at == lowest
-      or not needs_above
-      or every upper in at..frames.size { includes(above, frames[upper], verdicts[upper], library) }
-    invariant every lower in at..frames.size {
-      every upper in lower + 1..frames.size {
-        if verdicts[lower] is :moves(_, _) {
-          spares(frames[lower], frames[upper], verdicts[upper], history, library)
-        }
-      }
-    }
-
-    frame = frames[at]
-    code = library.code(frame.code)
-    if code.is_old { verdicts[at] = judge(frame, stack, history, above, library) }
-    if at == lowest or not needs_above { continue }
-    if verdicts[at] is not :moves(_, _) { above.add_all(library.reach_of(frame.code)) }
-    if code.is_old {
-      above.add_all(library.reach_of(library.successor_of(frame.code)))
-    }
-  }
-
-  verdicts
-}
-
-fn judge(
-  frame: Frame,
-  stack: Stack,
-  history: History,
-  above: ActionSet,
   library: Library,
-) -> Verdict {
-  claim if result is :moves(_, _) { is_clear(frame, history, above, library) }
+) {
+  @begin()
+  @move(edit top, history, library)
+  var id = top.below
+  for _ in 0..depth {
+    edit frame = pool.frame(id)
+    @move(edit frame, history, library)
+    id = frame.below
+  }
+}
 
+// Finds why each old frame is still there, among the top one and the `depth` that are under it.
+pub fn Judge.find_hitches(
+  edit self,
+  top: Frame,
+  pool: Pool,
+  depth: u32,
+  history: History,
+  library: Library,
+) {
+  @begin()
+  @explain(top, history, library)
+  var id = top.below
+  for _ in 0..depth {
+    @explain(pool.frame(id), history, library)
+    id = pool.frame(id).below
+  }
+}
+
+inline fn Judge.begin(edit self) {
+  @verdicts.clear()
+  @above.clear()
+  @uncounted.clear()
+}
+
+inline fn Judge.move(edit self, edit frame: Frame, history: History, library: Library) {
+  if library.code(frame.code).is_old {
+    if @judge(frame, history, library) is some(landing) {
+      frame.code = library.successor_of(frame.code)
+      frame.cells = Cells.new(@after.size, @after[first_variable..])
+      frame.place.position = landing.position
+      frame.place.awaited = landing.awaited else zero_slot
+    }
+
+    // A frame that stays needs this too, since code gets new instructions when it becomes old.
+    frame.place.next = library.code(frame.code).executable.starts[frame.place.position]
+  }
+
+  @uncounted.push(frame.code)
+}
+
+inline fn Judge.explain(edit self, frame: Frame, history: History, library: Library) {
+  if library.code(frame.code).is_old and @judge(frame, history, library) is not none {
+    panic("a frame moves as soon as it can")
+  }
+
+  @uncounted.push(frame.code)
+}
+
+// Adds an old frame's verdict. If it can move, its new cells are left in `after`.
+fn Judge.judge(edit self, frame: Frame, history: History, library: Library) -> Landing? {
+  landing = @find_landing(frame, history, library) catch hitch {
+    @verdicts.push(Verdict { code: frame.code, hitch })
+    return none
+  }
+
+  @verdicts.push(Verdict { code: frame.code, hitch: none })
+  landing
+}
+
+inline fn Judge.find_landing(edit self, frame: Frame, history: History, library: Library) -> Landing
+    fails Hitch {
   code = library.code(frame.code)
-  _ = find_route(frame.position, code.bytecode, code.plan) catch hitch { return :stays(hitch) }
-  cells = stack.cells[frame.base..][..code.bytecode.frame_size]
-  paused = Paused { position: frame.position, cells, awaited: frame.awaited }
-  var landed = List<Cell>.filled(code.plan.sources.size, 0)
-  landing = land(
-    paused,
-    history,
-    above,
-    code.bytecode,
-    code.plan,
-    library.ranks,
-    edit landed,
-  ) catch hitch {
-    return :stays(hitch)
+  _ = find_route(frame.place.position, code.bytecode, code.plan)
+  if code.plan.reopens_actions { @count_frames_above(library) }
+
+  if frame.cells is :packed(packed) { unpack(packed, edit @before) }
+  cells = if frame.cells is :wide(wide) { wide[..] } else { @before[..] }
+  paused = Paused { position: frame.place.position, cells, awaited: frame.place.awaited_slot() }
+  @after.grow_to(code.plan.sources.size, 0)
+  @after.truncate(code.plan.sources.size)
+  land(paused, history, @above, code.bytecode, code.plan, library.ranks, edit @after)
+}
+
+// A frame counts in the version that it's running, and in the current one.
+fn Judge.count_frames_above(edit self, library: Library) {
+  for id in @uncounted {
+    @above.add_all(library.reach_of(id))
+    if library.code(id).is_old { @above.add_all(library.reach_of(library.successor_of(id))) }
   }
 
-  :moves(landing, landed)
-}
-
-// Whether moving a frame reopens nothing that an upper one could issue: in the version that it's
-// running, unless it's leaving that, or in the current one.
-spec fn spares(
-  frame: Frame,
-  upper: Frame,
-  verdict: Verdict,
-  history: History,
-  library: Library,
-) -> Bool {
-  running = code_of(upper.code, library) else return false
-  if verdict is not :moves(_, _)
-      and not is_clear(frame, history, library.reach_of(upper.code), library) {
-    return false
-  }
-
-  not running.is_old
-    or (current_code(running, library) is not none
-      and is_clear(frame, history, library.reach_of(library.successor_of(upper.code)), library))
-}
-
-// Whether `above` has all that the upper frame could issue, in those same versions.
-spec fn includes(above: ActionSet, upper: Frame, verdict: Verdict, library: Library) -> Bool {
-  running = code_of(upper.code, library) else return false
-  if verdict is not :moves(_, _) and not above.has_all(library.reach_of(upper.code)) {
-    return false
-  }
-
-  not running.is_old
-    or (current_code(running, library) is not none
-      and above.has_all(library.reach_of(library.successor_of(upper.code))))
-}
-
-spec fn is_clear(frame: Frame, history: History, above: ActionSet, library: Library) -> Bool {
-  from = code_of(frame.code, library) else return false
-  reopens_nothing(frame.position, history, above, from.bytecode, from.plan)
-}
-
-spec fn code_of(id: CodeId, library: Library) -> Code? { try library.codes.get(id) }
-
-spec fn current_code(code: Code, library: Library) -> Code? {
-  code_of(try library.find(code.source.name), library)
+  @uncounted.clear()
 }

@@ -76,12 +76,17 @@ pub fn Plan.new(from: Bytecode, to: Bytecode, reopened: [ActionSet]) -> Plan {
 
   var routes = List<Route?>()
   for index in 0..from.checkpoints.size {
-    routes.push(to.checkpoints.get(from.checkpoints.key_at(index)).map(shared => Route {
+    shared = to.checkpoints.get(from.checkpoints.key_at(index)) else {
+      routes.push(none)
+      continue
+    }
+
+    routes.push(Route {
       position: shared.position,
       fallbacks: shared.fallbacks.map(((slot, value)) => (slot, formula_for(value, from))),
-      needs: shared.needs,
+      needs: copy shared.needs,
       reopened: copy reopened[index],
-    }))
+    })
   }
 
   Plan {

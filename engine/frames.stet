@@ -1,0 +1,142 @@
+// How a paused frame is kept. With tens of thousands of calls, reading one from memory takes longer
+// than running it, so the usual frame is small and is all in one place.
+
+import hint
+import ../script { Number }
+import ./bytecode { Cell, Position, Slot, first_variable, unset, zero_slot }
+import ./library { CodeId }
+
+const packed_count = 16
+const packed_unset = -(1 << 31)
+
+// A frame can be packed if it has no more cells than this, and its numbers fit in 32 bits.
+pub const packed_size = first_variable + packed_count
+
+// A packed frame has only its variables. A wide one has all of its cells.
+pub type Cells = packed([i32; packed_count]) | wide(List<Cell>)
+
+// Where a frame will carry on, as an index into its code's instructions and as a position in the
+// listing. Only the second says which side of a checkpoint it's on.
+pub data Place {
+  next: Position = 0,
+  position: Position = 0,
+
+  // The variable that will get the result that the frame is waiting for, or else the zero slot.
+  awaited: Slot = zero_slot,
+}
+
+// Stands for a frame in a Pool.
+pub type FrameId = u32
+
+pub data Frame {
+  code: CodeId,
+  place: Place = Place {},
+
+  // How many frames are waiting under this one, and the one that invoked it, if there are any.
+  depth: u32 = 0,
+  below: FrameId = 0,
+  cells: Cells = :packed([packed_unset; packed_count]),
+}
+
+// Holds every call's frames, apart from its top one. The vacant ones are linked by `below` too.
+pub type Pool { frames: List<Frame> = [], vacant: FrameId = 0, vacant_count: Size = 0 }
+
+inline fn fits(value: Cell) -> Bool { packed_unset < value < -packed_unset }
+
+// Makes a frame's cells from the values of its first variables.
+pub inline fn Cells.new(frame_size: Size, variables: [Cell]) -> Cells {
+  if frame_size > packed_size { return Cells.new_wide(frame_size, variables) }
+  var packed = [i32(packed_unset); packed_count]
+  for at, value in variables {
+    if fits(value) {
+      packed[at] = i32(value)
+    } else if value != unset {
+      return Cells.new_wide(frame_size, variables)
+    }
+  }
+
+  :packed(packed)
+}
+
+fn Cells.new_wide(frame_size: Size, variables: [Cell]) -> Cells {
+  var cells = List<Cell>.filled(frame_size, unset)
+  cells[zero_slot] = 0
+  cells[first_variable..][..variables.size].copy_from(variables)
+  :wide(cells)
+}
+
+pub inline fn unpack(packed: [i32; packed_count], edit cells: [Cell]) {
+  require cells.size >= packed_size
+
+  for at in 0..packed_count {
+    cells[first_variable + at] = if packed[at] == packed_unset { unset } else { packed[at] }
+  }
+}
+
+// Undoes `unpack`. Returns false if a number doesn't fit, and then `packed` is of no use.
+pub inline fn pack(cells: [Cell], edit packed: [i32; packed_count]) -> Bool {
+  require cells.size >= packed_size
+
+  var misfits = 0
+  for at in 0..packed_count {
+    value = cells[first_variable + at]
+    packed[at] = if fits(value) { i32.wrap(value) } else { packed_unset }
+    misfits |= if fits(value) { 0 } else { value - unset }
+  }
+
+  misfits == 0
+}
+
+pub fn Place.awaited_slot(self) -> Slot? {
+  if @awaited == zero_slot { none } else { @awaited }
+}
+
+// Gives a frame the result that it's waiting for.
+pub inline fn Frame.deliver(edit self, value: Number) {
+  slot = replace(edit @place.awaited, zero_slot)
+  if slot == zero_slot { return }
+  if edit @cells is :packed(packed) and fits(value) {
+    packed[slot - first_variable] = i32(value)
+  } else {
+    hint.cold_path()
+    @cells.set_wide(slot, value)
+  }
+}
+
+fn Cells.set_wide(edit self, slot: Slot, value: Number) {
+  if self is :packed(packed) {
+    var cells = List<Cell>.filled(packed_size, 0)
+    unpack(packed, edit cells)
+    self = :wide(cells)
+  }
+
+  if edit self is :wide(cells) { cells[slot] = value }
+}
+
+pub fn Pool.new() -> Pool { Pool {} }
+pub fn Pool.frame(self, id: FrameId) -> edit Frame { @frames[id] }
+pub inline fn Pool.prefetch(self, id: FrameId) { @frames.prefetch(id) }
+
+// Puts a new frame on top of a call's stack.
+pub inline fn Pool.push(edit self, edit top: Frame, code: CodeId, take cells: Cells) {
+  if @vacant_count == 0 {
+    @vacant = u32(@frames.size)
+    @vacant_count = 1
+    @frames.push(Frame { code })
+  }
+
+  below = @vacant
+  @vacant = @frames[below].below
+  @vacant_count -= 1
+  @frames[below] = replace(edit top, Frame { code, depth: top.depth + 1, below, cells })
+}
+
+// Drops a call's top frame, so that the one below takes its place.
+pub inline fn Pool.pop(edit self, edit top: Frame) {
+  require top.depth > 0
+
+  id = top.below
+  top = replace(edit @frames[id], Frame { code: 0, below: @vacant })
+  @vacant = id
+  @vacant_count += 1
+}
