@@ -3,11 +3,11 @@
 pub module
 
 import bitset { BitSet }
-import idmap { Id, IdMap }
+import ./engine/actions { is_one_time }
 import ./engine/arithmetic
 import ./engine/bytecode { Cell }
+import ./engine/calls { Call, Calls, Trail, batch_size, nowhere }
 import ./engine/frames { Cells, Frame, Pool }
-import ./engine/history { History }
 import ./engine/library { Library }
 import ./engine/machine { Machine }
 import ./engine/migration { Judge, Verdict }
@@ -78,16 +78,8 @@ CallError is Shown {
   }
 }
 
-type Call {
-  top: Frame,
-  history: History = History.new(),
-
-  // False if none of the frames is on old code, which saves looking at them at each pause.
-  may_be_behind: Bool = false,
-}
-
 // A copy would issue every call's actions a second time, so there can't be one.
-pub unique type Runtime { calls: IdMap<Call>, engine: Engine }
+pub unique type Runtime { calls: Calls, engine: Engine }
 
 // What all calls share.
 type Engine {
@@ -101,7 +93,7 @@ type Engine {
 pub fn Runtime.new(scripts: [Script], limits: Limits = Limits {}) -> Runtime fails Refusal {
   var library = Library.new()
   _ = library.install(scripts)
-  Runtime { calls: IdMap.new(), engine: Engine { limits, library } }
+  Runtime { calls: Calls.new(), engine: Engine { limits, library } }
 }
 
 // The number of calls in progress.
@@ -113,7 +105,7 @@ pub fn Runtime.start(edit self, script: Str, arguments: [Number] = []) -> CallId
   bytecode = @engine.library.code(code).bytecode
   if arguments.size != bytecode.parameter_count { fail :wrong_argument_count(script) }
   cells = Cells.new(bytecode.frame_size, arguments.map(number => Cell(number)))
-  CallId { number: @calls.add(Call { top: Frame { code, cells } }).number() }
+  CallId { number: @calls.add(Frame { code, cells }, @engine.library.code(code).script) }
 }
 
 // Runs a call until its next event. A call that finishes or faults is removed.
@@ -127,12 +119,13 @@ pub fn Runtime.run(edit self, id: CallId) -> Event fails CallError {
     if ticket.call == id and (old self).awaits(ticket) { fails and @awaits(ticket) }
   }
 
-  edit call = @calls.get(id.key()) else fail :unknown_call
-  if call.history.is_waiting() { fail :awaiting_answer }
-  event = @engine.advance(edit call, id)
+  slot = @calls.find(id.number) else fail :unknown_call
+  if @calls.at(slot).history.is_waiting() { fail :awaiting_answer }
+  event =
+    @calls.edit_call(slot, (edit call, edit trail) => @engine.advance(edit call, edit trail, id))
   match event {
-    :action(_) | :busy => @engine.catch_up(edit call)
-    :finished(_) | :faulted(_, _) => _ = @hang_up(id)
+    :action(_) | :busy => @engine.catch_up(edit @calls.at(slot))
+    :finished(_) | :faulted(_, _) => @end(slot)
   }
 
   event
@@ -143,7 +136,8 @@ pub fn Runtime.answer(edit self, ticket: Ticket, value: Number = 0) fails CallEr
   claim succeeds == (old self).awaits(ticket)
   claim not @awaits(ticket)
 
-  edit call = @calls.get(ticket.call.key()) else fail :unknown_call
+  slot = @calls.find(ticket.call.number) else fail :unknown_call
+  edit call = @calls.at(slot)
   if not call.history.answer(ticket.number, value) { fail :stale_ticket }
   call.top.deliver(value)
   @engine.catch_up(edit call)  // A fallback may have been waiting for this value.
@@ -151,12 +145,19 @@ pub fn Runtime.answer(edit self, ticket: Ticket, value: Number = 0) fails CallEr
 
 // Ends a call wherever it is. Returns false if it had already ended.
 pub fn Runtime.hang_up(edit self, id: CallId) -> Bool {
-  var call = @calls.remove(id.key()) else return false
+  @end(@calls.find(id.number) else return false)
+  true
+}
+
+fn Runtime.end(edit self, slot: u32) {
+  edit top = @calls.at(slot).top
   loop {
-    @engine.library.release(call.top.code)
-    if call.top.depth == 0 { return true }
-    @engine.pool.pop(edit call.top)
+    @engine.library.release(top.code)
+    if top.depth == 0 { break }
+    @engine.pool.pop(edit top)
   }
+
+  @calls.remove(slot)
 }
 
 // Adds scripts and replaces those of the same names, all at once, and moves every paused frame that
@@ -165,55 +166,70 @@ pub fn Runtime.upgrade(edit self, scripts: [Script]) -> Report fails Refusal {
   claim if fails { identical(self, old self) }
 
   // Every call is still there, and is waiting for the same answer with the same past.
-  claim @calls.values.size == old @calls.values.size
-  claim every at, call in @calls.values {
-    @calls.id_at(at) == (old @calls).id_at(at)
-      and identical(call.history, (old @calls).values[at].history)
+  claim @calls.slots.size == old @calls.slots.size
+  claim every slot, call in @calls.slots {
+    call.is_same_call(old @calls.slots[slot])
+      and identical(call.history, old @calls.slots[slot].history)
   }
 
-  changed = @engine.library.install(scripts)
-  if @call_count() > 0 { @engine.library.compare_versions() }
-  var report = Report { changed, moved_frames: 0, stragglers: [] }
-  var frame_counts = List<Size>.filled(@engine.library.codes.size, 0)
-  @calls.each((id, edit call) => {
-    edit judge = @engine.judge
-    judge.move_frames(
-      edit call.top,
-      edit @engine.pool,
-      call.top.depth,
-      call.history,
-      @engine.library,
-    )
-    for verdict in judge.verdicts {
-      if verdict.hitch is none { report.moved_frames += 1 } else { frame_counts[verdict.code] += 1 }
-    }
+  edit library = @engine.library
+  changed = library.install(scripts)
+  visits = @calls.visits(changed, library.script_count())
+  if not visits.is_empty() { library.compare_versions() }
 
-    call.may_be_behind = judge.verdicts.any(verdict => verdict.hitch is not none)
+  var report = Report {
+    changed: changed.map(script => library.name_of(script)),
+    moved_frames: 0,
+    stragglers: [],
+  }
+
+  var frame_counts = List<Size>.filled(library.codes.size, 0)
+  edit judge = @engine.judge
+  for at, visit in visits {
+    if at % batch_size == 0 { @calls.prefetch(visits, at, @engine.pool) }
+    @calls.edit_call(visit.slot, (edit call, edit trail) => {
+      judge.move_frames(
+        edit call.top,
+        edit @engine.pool,
+        visit.depth_in(call),
+        call.history,
+        library,
+      )
+      call.waiters = if judge.has_held_frame() { :held } else { :settled }
+      trail.lowest_old = nowhere
+      for verdict in judge.verdicts {
+        if verdict.hitch is none {
+          report.moved_frames += 1
+        } else {
+          frame_counts[verdict.code] += 1
+          trail.lowest_old = verdict.depth
+        }
+      }
+    })
+
     add_stragglers(
       edit report.stragglers,
-      CallId { number: id.number() },
+      CallId { number: @calls.id_at(visit.slot) },
       judge.verdicts,
-      @engine.library,
+      library,
     )
-  })
+  }
 
-  @engine.library.keep_occupied(frame_counts)
+  library.keep_occupied(frame_counts)
   @forget_unused_names()
   report
 }
 
 // Lists every frame that's on old code. A call's frames are together, outermost first.
 pub fn Runtime.stragglers(self) -> List<Straggler> {
+  Engine { library, pool, .. } = @engine
+  visits = @calls.visits([], library.script_count())
   var found = List<Straggler>(), judge = Judge.new()
-  for position, call in @calls.values {
-    if not call.may_be_behind { continue }
-    judge.find_hitches(call.top, @engine.pool, call.top.depth, call.history, @engine.library)
-    add_stragglers(
-      edit found,
-      CallId { number: @calls.id_at(position).number() },
-      judge.verdicts,
-      @engine.library,
-    )
+  for at, visit in visits {
+    if at % batch_size == 0 { @calls.prefetch(visits, at, pool) }
+    call = @calls.at(visit.slot)
+    judge.find_hitches(call.top, pool, visit.depth_in(call), call.history, library)
+    add_stragglers(edit found, CallId { number: @calls.id_at(visit.slot) }, judge.verdicts, library)
   }
 
   found
@@ -245,7 +261,7 @@ pub fn Runtime.loaded_versions(self) -> List<Version> {
 
 // Whether the ticket's action has been issued, and hasn't been answered.
 pub spec fn Runtime.awaits(self, ticket: Ticket) -> Bool {
-  @calls.get(ticket.call.key()) is some(call) and call.history.awaits(ticket.number)
+  @calls.find(ticket.call.number) is some(slot) and @calls.at(slot).history.awaits(ticket.number)
 }
 
 // A call's history can outlast the code that named its actions, and a later script may use the same
@@ -253,30 +269,33 @@ pub spec fn Runtime.awaits(self, ticket: Ticket) -> Bool {
 fn Runtime.forget_unused_names(edit self) {
   if not @engine.library.names.is_due_for_retain(@call_count()) { return }
   var in_use = BitSet.new()
-  for call in @calls.values {
+  for call in @calls.slots {
     for name, _ in call.history.actions { in_use.add(name) }
   }
 
   @engine.library.retain_names(in_use)
 }
 
-fn CallId.key(self) -> Id<Call> { Id.from_number(@number) }
-
 // Moves every frame that can move.
-fn Engine.catch_up(edit self, edit call: Call) {
-  if not call.may_be_behind { return }
-  @move_frames(edit call, call.top.depth)
-  call.may_be_behind = @judge.verdicts.any(verdict => verdict.hitch is not none)
-}
-
-fn Engine.move_frames(edit self, edit call: Call, depth: u32) {
-  @judge.move_frames(edit call.top, edit @pool, depth, call.history, @library)
-  for verdict in @judge.verdicts {
-    if verdict.hitch is none { @library.release(verdict.code) }
+inline fn Engine.catch_up(edit self, edit call: Call) {
+  if @library.code(call.top.code).is_old { @move_frames(edit call, 0) }
+  if call.waiters is :due {
+    @move_frames(edit call, call.top.depth)
+    call.waiters = if @judge.has_held_frame() { :held } else { :settled }
   }
 }
 
-simd fn Engine.advance(edit self, edit call: Call, id: CallId) -> Event {
+// Moves the top frame if it can move, and any of the `depth` that are under it.
+fn Engine.move_frames(edit self, edit call: Call, depth: u32) {
+  @judge.move_frames(edit call.top, edit @pool, depth, call.history, @library)
+  for verdict in @judge.verdicts {
+    if verdict.hitch is not none { continue }
+    @library.release(verdict.code)
+    call.stir()
+  }
+}
+
+simd fn Engine.advance(edit self, edit call: Call, edit trail: Trail, id: CallId) -> Event {
   claim if result is :action(action) {
     action.ticket.call == id and call.history.awaits(action.ticket.number)
   }
@@ -292,12 +311,15 @@ simd fn Engine.advance(edit self, edit call: Call, id: CallId) -> Event {
       :acting(action, index, numbers) => match call.history.reach(action) {
         :reuse_answer(value) => call.top.deliver(value)
         :issue(number) => {
+          if is_one_time(action) { call.stir() }
           ticket = Ticket { call: id, number }
           return :action(Action { ticket, numbers, prompt: code.executable.prompts[index] })
         }
       }
       :invoking(script) => {
         if call.top.depth + 1 >= @limits.max_frames { return :faulted(:too_deep, code.source.name) }
+        if code.is_old { call.waiters = :due }
+        trail.enter(script)
         callee = @library.current_of(script)
         cells = Cells.new(@library.code(callee).bytecode.frame_size, @machine.arguments)
         @pool.push(edit call.top, callee, cells)
@@ -307,6 +329,8 @@ simd fn Engine.advance(edit self, edit call: Call, id: CallId) -> Event {
         @library.release(call.top.code)
         @pool.pop(edit call.top)
         call.top.deliver(value)
+        call.stir()
+        trail.top = @library.code(call.top.code).script
       }
       :at_old_checkpoint => {
         @move_frames(edit call, 0)

@@ -71,6 +71,8 @@ pub fn Library.code(self, id: CodeId) -> edit Code {
 }
 
 pub fn Library.find(self, name: Str) -> CodeId? { @current[try @scripts.position(name)] }
+pub fn Library.script_count(self) -> Size { @scripts.size }
+pub fn Library.name_of(self, script: ScriptId) -> Str { @scripts.key_at(script) }
 pub fn Library.current_of(self, script: ScriptId) -> CodeId { @current[script] }
 
 // The current version of the script that some code is a version of.
@@ -92,10 +94,10 @@ pub fn Library.describe(self, hitch: Hitch, id: CodeId) -> Obstacle {
   }
 }
 
-// Makes all of the scripts current, or none of them, and returns the names of those that were new
-// or had changed. Call `keep_occupied` next, to count the frames in the code that they replace, and
-// then `compare_versions`.
-pub fn Library.install(edit self, scripts: [Script]) -> List<Text> fails Refusal {
+// Makes all of the scripts current, or none of them, and returns those that were new
+// or had changed. Call `keep_occupied` before anything is released, to count the frames in the code
+// that they replace.
+pub fn Library.install(edit self, scripts: [Script]) -> List<ScriptId> fails Refusal {
   claim if fails { identical(self, old self) }
 
   var staged = @stage(scripts)
@@ -109,7 +111,7 @@ pub fn Library.install(edit self, scripts: [Script]) -> List<Text> fails Refusal
   @is_edited.grow_to(@scripts.size, true)
   for script, actions in one_time { @one_time[script] = actions }
 
-  changed = staged.codes.map(code => code.source.name)
+  changed = staged.codes.map(code => code.script)
   for edit code in staged.codes { code.executable = code.bytecode.as_current() }
   for code in take staged.codes {
     script = code.script

@@ -8,7 +8,7 @@ import ./library { CodeId, Library }
 import ./moves { Hitch, Landing, Paused, find_route, land }
 
 // What became of a frame that was on old code. It moved unless there's a hitch.
-pub data Verdict { code: CodeId, hitch: Hitch? }
+pub data Verdict { code: CodeId, depth: u32, hitch: Hitch? }
 
 // Judges one call's frames at a time, from the top down, since a frame that leaves its old version
 // no longer holds those below for that version's actions. It's kept so that its lists are reused.
@@ -66,6 +66,10 @@ pub fn Judge.find_hitches(
   }
 }
 
+pub fn Judge.has_held_frame(self) -> Bool {
+  @verdicts.any(verdict => verdict.hitch is some(:would_repeat(_)))
+}
+
 inline fn Judge.begin(edit self) {
   @verdicts.clear()
   @above.clear()
@@ -99,11 +103,11 @@ inline fn Judge.explain(edit self, frame: Frame, history: History, library: Libr
 // Adds an old frame's verdict. If it can move, its new cells are left in `after`.
 fn Judge.judge(edit self, frame: Frame, history: History, library: Library) -> Landing? {
   landing = @find_landing(frame, history, library) catch hitch {
-    @verdicts.push(Verdict { code: frame.code, hitch })
+    @verdicts.push(Verdict { code: frame.code, depth: frame.depth, hitch })
     return none
   }
 
-  @verdicts.push(Verdict { code: frame.code, hitch: none })
+  @verdicts.push(Verdict { code: frame.code, depth: frame.depth, hitch: none })
   landing
 }
 

@@ -1,0 +1,42 @@
+import idmap { Id, IdMap }
+
+test "calls get the ids and the order that an IdMap would give them" (removals: List<u8?>) {
+  var calls = Calls.new(), plain = IdMap<Int>.new(), ids = List<u64>()
+  for removal in removals {
+    if removal is some(choice) and not ids.is_empty() {
+      id = ids[Int(choice) % ids.size]
+      expect (calls.find(id) is none) == (plain.remove(Id.from_number(id)) is none)
+      if calls.find(id) is some(slot) { calls.remove(slot) }
+      expect calls.find(id) is none
+    } else {
+      ids.push(calls.add(Frame { code: 0 }, 0))
+      expect ids.last() == plain.add(0).number()
+    }
+
+    expect calls.trails.map(trail => calls.id_at(trail.slot)) == plain.ids().map(id => id.number())
+  }
+}
+
+test "a vacant slot's next id isn't a call yet, and a slot's last id is never given again" {
+  var calls = Calls.new()
+  calls.remove(calls.find(calls.add(Frame { code: 0 }, 0)) else panic("it was added"))
+  expect calls.find(1 << 32) is none
+
+  calls.slots[0].generation = u32.max_value()
+  last = calls.add(Frame { code: 0 }, 0)
+  calls.remove(0)
+  expect calls.add(Frame { code: 0 }, 0) == 1 and calls.find(last) is none
+}
+
+test "a call is visited if any of its frames is in a replaced script" (
+  below: u8,
+  top: u8,
+  other: u8,
+) {
+  var calls = Calls.new()
+  _ = calls.add(Frame { code: 0 }, below)
+  calls.trails[0].enter(top)
+  expect calls.visits([other, below], 256) == [Visit { slot: 0, lowest: 0 }]
+  expect calls.visits([other, top], 256).size == 1
+  expect calls.visits([], 256).is_empty()
+}
