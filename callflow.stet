@@ -270,7 +270,10 @@ fn Runtime.forget_unused_names(edit self) {
   if not @engine.library.names.is_due_for_retain(@call_count()) { return }
   var in_use = BitSet.new()
   for call in @calls.slots {
-    for name, _ in call.history.actions { in_use.add(name) }
+    _ = call.history.find_issued(name => {
+      in_use.add(name)
+      false
+    })
   }
 
   @engine.library.retain_names(in_use)

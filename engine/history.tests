@@ -1,3 +1,4 @@
+import random
 import ./actions { marked }
 
 const charge_name = 7
@@ -8,7 +9,7 @@ test "an action is on record from when it's issued, however it's marked" {
   var history = History.new()
   is_repeatable = each(true, false)
   expect history.reach(charge(is_repeatable)) == :issue(1)
-  expect history.actions.keys() == [charge_name]
+  expect history.has_issued(charge_name) and not history.has_issued(charge_name + 1)
   expect history.has_issued_one_time(charge_name) == not is_repeatable
 }
 
@@ -20,4 +21,34 @@ test "only a one-time action's answer is kept, and a repeat doesn't disturb it" 
   }
 
   expect history.reach(charge(false)) == :reuse_answer(11)
+}
+
+test "a history agrees with a map, however long it gets" (seed: Int) {
+  var rng = random.new(seed), history = History.new(), plain = Map<Name, Number?>()
+  names = List.filled_by(1 << rng.below(9), _ => u32(rng.below(1 << rng.below(31))))
+  for _ in 0..rng.below(300) {
+    name = names[rng.below(names.size)]
+    is_once = rng.chance(0.5)
+    decision = history.reach(marked(name, is_once))
+    if is_once and plain.get(name) is some(some(first)) {
+      expect decision == :reuse_answer(first)
+      continue
+    }
+
+    value = rng.between(-999_999_999_999_999_999, 999_999_999_999_999_999) >> rng.below(63)
+    expect decision is :issue(number) and history.answer(number, value)
+    _ = plain.position_or_insert(name, none)
+    if is_once { plain[name] = value }
+  }
+
+  var in_order = Set<Name>()
+  _ = history.find_issued(name => {
+    in_order.add(name)
+    false
+  })
+
+  expect in_order.keys() == plain.keys()
+  for name in names {
+    expect history.has_issued_one_time(name) == (plain.get(name) is some(some(_)))
+  }
 }

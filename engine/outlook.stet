@@ -80,9 +80,12 @@ pub fn reopened_action(
 
   // Most upgrades add nothing here, and then no call's history has to be read.
   if reopened.is_empty() { return none }
-  for name, _ in history.actions {
-    if reopened.has(marked(name, history.has_issued_one_time(name))) { return name }
-  }
+  had = history.find_issued(name => {
+    (reopened.has(marked(name, false)) or reopened.has(marked(name, true)))
+      and reopened.has(marked(name, history.has_issued_one_time(name)))
+  })
+
+  if had is not none { return had }
 
   // A one-time action above may never be issued, so it doesn't excuse a repeatable one.
   var to_come = reopened.shared_with(above)
@@ -96,7 +99,7 @@ pub spec fn reopens(reopened: ActionSet, history: History, above: ActionSet, nam
   (one_time, repeatable) = (marked(name, true), marked(name, false))
   if history.has_issued_one_time(name) { return reopened.has(one_time) }
   (reopened.has(one_time) and above.has(one_time))
-    or (reopened.has(repeatable) and (history.actions.has(name) or above.has(repeatable)))
+    or (reopened.has(repeatable) and (history.has_issued(name) or above.has(repeatable)))
 }
 
 // Every member is followed from its start. A path waits at an invocation until the script that it
