@@ -3,6 +3,7 @@
 
 import ./bytecode { ScriptId }
 import ./frames { Frame, Pool }
+import ./growth { push_to_table }
 import ./history { History }
 
 // Whether any of the frames that are waiting in a call might move.
@@ -55,6 +56,7 @@ pub fn Calls.id_at(self, slot: u32) -> u64 { (u64(@slots[slot].generation) << 32
 // Returns the slot of the call with this id, if it's still in progress.
 pub inline fn Calls.find(self, id: u64) -> u32? {
   slot = u32.wrap(id)
+  @slots.prefetch(slot)  // Running it will need every cache line that it has.
   call = try @slots.get(slot)
   if u64(call.generation) == id >> 32 and call.position != nowhere { slot } else { none }
 }
@@ -62,7 +64,7 @@ pub inline fn Calls.find(self, id: u64) -> u32? {
 // Adds a call, and returns an id that no other has had.
 pub fn Calls.add(edit self, take top: Frame, script: ScriptId) -> u64 {
   slot = @vacant.pop() else {
-    @slots.push(Call { top: Frame { code: 0 } })
+    push_to_table(edit @slots, Call { top: Frame { code: 0 } })
     u32(@slots.size - 1)
   }
 

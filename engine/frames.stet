@@ -4,6 +4,7 @@
 import hint
 import ../script { Number }
 import ./bytecode { Cell, Position, Slot, first_variable, unset, zero_slot }
+import ./growth { push_to_table }
 import ./library { CodeId }
 
 const packed_count = 16
@@ -122,7 +123,7 @@ pub inline fn Pool.push(edit self, edit top: Frame, code: CodeId, take cells: Ce
   if @vacant_count == 0 {
     @vacant = u32(@frames.size)
     @vacant_count = 1
-    @frames.push(Frame { code })
+    push_to_table(edit @frames, Frame { code })
   }
 
   below = @vacant
