@@ -6,7 +6,7 @@ import bitset { BitSet }
 import ./engine/actions { is_one_time }
 import ./engine/arithmetic
 import ./engine/bytecode { Cell }
-import ./engine/calls { Call, Calls, Trail, batch_size, nowhere }
+import ./engine/calls { Call, Calls, batch_size }
 import ./engine/frames { Cells, Frame, Pool }
 import ./engine/library { Library }
 import ./engine/machine { Machine }
@@ -105,7 +105,7 @@ pub fn Runtime.start(edit self, script: Str, arguments: [Number] = []) -> CallId
   bytecode = @engine.library.code(code).bytecode
   if arguments.size != bytecode.parameter_count { fail :wrong_argument_count(script) }
   cells = Cells.new(bytecode.frame_size, arguments.map(number => Cell(number)))
-  CallId { number: @calls.add(Frame { code, cells }, @engine.library.code(code).script) }
+  CallId { number: @calls.add(Frame { code, cells }) }
 }
 
 // Runs a call until its next event. A call that finishes or faults is removed.
@@ -120,11 +120,11 @@ pub fn Runtime.run(edit self, id: CallId) -> Event fails CallError {
   }
 
   slot = @calls.find(id.number) else fail :unknown_call
-  if @calls.at(slot).history.is_waiting() { fail :awaiting_answer }
-  event =
-    @calls.edit_call(slot, (edit call, edit trail) => @engine.advance(edit call, edit trail, id))
+  edit call = @calls.at(slot)
+  if call.history.is_waiting() { fail :awaiting_answer }
+  event = @engine.advance(edit call, id)
   match event {
-    :action(_) | :busy => @engine.catch_up(edit @calls.at(slot))
+    :action(_) | :busy => @engine.catch_up(edit call)
     :finished(_) | :faulted(_, _) => @end(slot)
   }
 
@@ -174,7 +174,7 @@ pub fn Runtime.upgrade(edit self, scripts: [Script]) -> Report fails Refusal {
 
   edit library = @engine.library
   changed = library.install(scripts)
-  visits = @calls.visits(changed, library.script_count())
+  visits = @calls.maybe_behind(changed, code => library.code(code).is_old)
   if not visits.is_empty() { library.compare_versions() }
 
   var report = Report {
@@ -187,26 +187,20 @@ pub fn Runtime.upgrade(edit self, scripts: [Script]) -> Report fails Refusal {
   edit judge = @engine.judge
   for at, visit in visits {
     if at % batch_size == 0 { @calls.prefetch(visits, at, @engine.pool) }
-    @calls.edit_call(visit.slot, (edit call, edit trail) => {
-      judge.move_frames(
-        edit call.top,
-        edit @engine.pool,
-        visit.depth_in(call),
-        call.history,
-        library,
-      )
-      call.waiters = if judge.has_held_frame() { :held } else { :settled }
-      trail.lowest_old = nowhere
-      for verdict in judge.verdicts {
-        if verdict.hitch is none {
-          report.moved_frames += 1
-        } else {
-          frame_counts[verdict.code] += 1
-          trail.lowest_old = verdict.depth
-        }
+    edit call = @calls.at(visit.slot)
+    judge.move_frames(edit call.top, edit @engine.pool, visit.depth_in(call), call.history, library)
+    call.waiters = if judge.has_held_frame() { :held } else { :settled }
+    var lowest_old: u32? = none
+    for verdict in judge.verdicts {
+      if verdict.hitch is none {
+        report.moved_frames += 1
+      } else {
+        frame_counts[verdict.code] += 1
+        lowest_old = verdict.depth
       }
-    })
+    }
 
+    @calls.set_lowest_old(visit.slot, lowest_old)
     add_stragglers(
       edit report.stragglers,
       CallId { number: @calls.id_at(visit.slot) },
@@ -223,7 +217,7 @@ pub fn Runtime.upgrade(edit self, scripts: [Script]) -> Report fails Refusal {
 // Lists every frame that's on old code. A call's frames are together, outermost first.
 pub fn Runtime.stragglers(self) -> List<Straggler> {
   Engine { library, pool, .. } = @engine
-  visits = @calls.visits([], library.script_count())
+  visits = @calls.behind()
   var found = List<Straggler>(), judge = Judge.new()
   for at, visit in visits {
     if at % batch_size == 0 { @calls.prefetch(visits, at, pool) }
@@ -298,7 +292,7 @@ fn Engine.move_frames(edit self, edit call: Call, depth: u32) {
   }
 }
 
-simd fn Engine.advance(edit self, edit call: Call, edit trail: Trail, id: CallId) -> Event {
+simd fn Engine.advance(edit self, edit call: Call, id: CallId) -> Event {
   claim if result is :action(action) {
     action.ticket.call == id and call.history.awaits(action.ticket.number)
   }
@@ -322,7 +316,7 @@ simd fn Engine.advance(edit self, edit call: Call, edit trail: Trail, id: CallId
       :invoking(script) => {
         if call.top.depth + 1 >= @limits.max_frames { return :faulted(:too_deep, code.source.name) }
         if code.is_old { call.waiters = :due }
-        trail.enter(script)
+        call.note_waiting(code.script)
         callee = @library.current_of(script)
         cells = Cells.new(@library.code(callee).bytecode.frame_size, @machine.arguments)
         @pool.push(edit call.top, callee, cells)
@@ -333,7 +327,6 @@ simd fn Engine.advance(edit self, edit call: Call, edit trail: Trail, id: CallId
         @pool.pop(edit call.top)
         call.top.deliver(value)
         call.stir()
-        trail.top = @library.code(call.top.code).script
       }
       :at_old_checkpoint => {
         @move_frames(edit call, 0)

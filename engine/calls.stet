@@ -1,10 +1,11 @@
-// The calls in progress. Each is found from its id with one read, and an upgrade can tell which of
-// them it may concern without reading any.
+// The calls in progress. Each is found from its id with one read, and an upgrade can tell whether
+// it may concern one without reading its waiting frames.
 
 import ./bytecode { ScriptId }
 import ./frames { Frame, Pool }
 import ./growth { push_to_table }
 import ./history { History }
+import ./library { CodeId }
 
 // Whether any of the frames that are waiting in a call might move.
 pub type Waiters =
@@ -17,25 +18,16 @@ pub type Call {
   pub history: History = History.new(),
   pub waiters: Waiters = :settled,
 
-  // How many calls have had this slot before, and where its trail is, if it has a call now.
-  generation: u32 = 0,
-  position: u32 = nowhere,
-}
-
-// Stands for a position or a depth that there isn't.
-pub const nowhere = u32.max_value()
-
-// What an upgrade needs to know, to pass a call by.
-pub data Trail {
-  slot: u32,
-  top: ScriptId,
-
   // The signatures of all the scripts that have waited in the call.
   waited: u64 = 0,
 
-  // No frame under this depth is on old code.
-  lowest_old: u32 = nowhere,
+  // How many calls have had this slot before, and whether it has one now.
+  generation: u32 = 0,
+  is_in_progress: Bool = false,
 }
+
+// Stands for a depth that no frame has.
+const nowhere = u32.max_value()
 
 // A call to look at, and the lowest of its frames that may be on old code.
 pub data Visit { slot: u32, lowest: u32 }
@@ -44,12 +36,14 @@ pub type Calls {
   pub readonly slots: List<Call> = [],
   vacant: List<u32> = [],
 
-  // One for each call. When a call ends, the last takes its place.
-  trails: List<Trail> = [],
+  // The calls in the order of a report, and where each slot's is. When a call ends, the last takes
+  // its place.
+  order: List<Visit> = [],
+  positions: List<u32> = [],
 }
 
 pub fn Calls.new() -> Calls { Calls {} }
-pub fn Calls.size(self) -> Size { @trails.size }
+pub fn Calls.size(self) -> Size { @order.size }
 pub fn Calls.at(self, slot: u32) -> edit Call { @slots[slot] }
 pub fn Calls.id_at(self, slot: u32) -> u64 { (u64(@slots[slot].generation) << 32) | u64(slot) }
 
@@ -58,46 +52,39 @@ pub inline fn Calls.find(self, id: u64) -> u32? {
   slot = u32.wrap(id)
   @slots.prefetch(slot)  // Running it will need every cache line that it has.
   call = try @slots.get(slot)
-  if u64(call.generation) == id >> 32 and call.position != nowhere { slot } else { none }
+  if u64(call.generation) == id >> 32 and call.is_in_progress { slot } else { none }
 }
 
 // Adds a call, and returns an id that no other has had.
-pub fn Calls.add(edit self, take top: Frame, script: ScriptId) -> u64 {
+pub fn Calls.add(edit self, take top: Frame) -> u64 {
   slot = @vacant.pop() else {
     push_to_table(edit @slots, Call { top: Frame { code: 0 } })
+    @positions.push(0)
     u32(@slots.size - 1)
   }
 
   @slots[slot].top = top
-  @slots[slot].position = u32(@trails.size)
-  @trails.push(Trail { slot, top: script })
+  @slots[slot].is_in_progress = true
+  @positions[slot] = u32(@order.size)
+  @order.push(Visit { slot, lowest: nowhere })
   @id_at(slot)
 }
 
 // Removes a call that has no waiting frames left.
 pub fn Calls.remove(edit self, slot: u32) {
-  Call { generation, position, .. } = @slots[slot]
-  @trails.swap_remove(position)
-  if @trails.get(position) is some(moved) { @slots[moved.slot].position = position }
+  position = @positions[slot]
+  @order.swap_remove(position)
+  if @order.get(position) is some(moved) { @positions[moved.slot] = position }
 
   // A slot that has run out of ids isn't used again.
+  generation = @slots[slot].generation
   @slots[slot] = Call { top: Frame { code: 0 } }
   @slots[slot].generation = generation.checked_add(1) else return
   @vacant.push(slot)
 }
 
-// Gives a call and its trail, to change together.
-pub inline fn Calls.edit_call<R>(
-  edit self,
-  slot: u32,
-  change: fn(edit Call, edit Trail) -> R,
-) -> R {
-  edit call = @slots[slot]
-  change(edit call, edit @trails[call.position])
-}
-
 pub spec fn Call.is_same_call(self, other: Call) -> Bool {
-  @generation == other.generation and @position == other.position
+  @generation == other.generation and @is_in_progress == other.is_in_progress
 }
 
 // Something has happened that may let a held frame go.
@@ -105,39 +92,46 @@ pub inline fn Call.stir(edit self) {
   if @waiters is :held { @waiters = :due }
 }
 
-pub inline fn Trail.enter(edit self, script: ScriptId) {
-  @waited |= signature(@top)
-  @top = script
-}
+pub inline fn Call.note_waiting(edit self, script: ScriptId) { @waited |= signature(script) }
 
 // Has one bit in each half. Other scripts may share them, which only costs a needless visit.
 inline fn signature(script: ScriptId) -> u64 {
   (u64(1) << (script % 32)) | (u64(1) << (32 + script % 31))
 }
 
-// Lists the calls that may have a frame on old code, now that these scripts have been replaced.
-pub fn Calls.visits(self, replaced: [ScriptId], script_count: Size) -> List<Visit> {
-  var is_replaced = List.filled(script_count, false), signatures: u64 = 0
-  for script in replaced {
-    is_replaced[script] = true
-    signatures |= signature(script)
-  }
+// Lists the calls that had a frame on old code after the last upgrade.
+pub fn Calls.behind(self) -> List<Visit> {
+  wanted_visits(@order, visit => (visit, visit.lowest != nowhere))
+}
 
-  // Which calls are wanted can't be predicted, so each is stored, and the wanted ones are kept.
-  var visits = List.filled(@trails.size, Visit { slot: 0, lowest: 0 }), count = 0
-  for trail in @trails {
-    shared = trail.waited & signatures
+// Lists those too, along with any that may be in a script that has just been replaced.
+pub fn Calls.maybe_behind(self, replaced: [ScriptId], is_old: fn(CodeId) -> Bool) -> List<Visit> {
+  var signatures: u64 = 0
+  for script in replaced { signatures |= signature(script) }
+  wanted_visits(@order, visit => {
+    call = @slots[visit.slot]
+    shared = call.waited & signatures
     may_have_waited = (u32.wrap(shared) != 0) & (shared >> 32 != 0)
-    visits[count] = Visit {
-      slot: trail.slot,
-      lowest: if may_have_waited { 0 } else { trail.lowest_old },
-    }
+    lowest = if may_have_waited { 0 } else { visit.lowest }
+    (Visit { ..visit, lowest }, (lowest != nowhere) | is_old(call.top.code))
+  })
+}
 
-    count += Int(may_have_waited | is_replaced[trail.top] | (trail.lowest_old != nowhere))
+// Which calls are wanted can't be predicted, so each is stored, and the wanted ones are kept.
+fn wanted_visits(order: [Visit], examine: fn(Visit) -> (Visit, Bool)) -> List<Visit> {
+  var visits = copy order, count = 0
+  for entry in order {
+    (visit, is_wanted) = examine(entry)
+    visits[count] = visit
+    count += Int(is_wanted)
   }
 
   visits.truncate(count)
   visits
+}
+
+pub fn Calls.set_lowest_old(edit self, slot: u32, depth: u32?) {
+  @order[@positions[slot]].lowest = depth else nowhere
 }
 
 // How many of a call's waiting frames the visit is for.

@@ -9,23 +9,23 @@ test "calls get the ids and the order that an IdMap would give them" (removals: 
       if calls.find(id) is some(slot) { calls.remove(slot) }
       expect calls.find(id) is none
     } else {
-      ids.push(calls.add(Frame { code: 0 }, 0))
+      ids.push(calls.add(Frame { code: 0 }))
       expect ids.last() == plain.add(0).number()
     }
 
-    expect calls.trails.map(trail => calls.id_at(trail.slot)) == plain.ids().map(id => id.number())
+    expect calls.order.map(visit => calls.id_at(visit.slot)) == plain.ids().map(id => id.number())
   }
 }
 
 test "a vacant slot's next id isn't a call yet, and a slot's last id is never given again" {
   var calls = Calls.new()
-  calls.remove(calls.find(calls.add(Frame { code: 0 }, 0)) else panic("it was added"))
+  calls.remove(calls.find(calls.add(Frame { code: 0 })) else panic("it was added"))
   expect calls.find(1 << 32) is none
 
   calls.slots[0].generation = u32.max_value()
-  last = calls.add(Frame { code: 0 }, 0)
+  last = calls.add(Frame { code: 0 })
   calls.remove(0)
-  expect calls.add(Frame { code: 0 }, 0) == 1 and calls.find(last) is none
+  expect calls.add(Frame { code: 0 }) == 1 and calls.find(last) is none
 }
 
 test "a call is visited if any of its frames is in a replaced script" (
@@ -34,9 +34,9 @@ test "a call is visited if any of its frames is in a replaced script" (
   other: u8,
 ) {
   var calls = Calls.new()
-  _ = calls.add(Frame { code: 0 }, below)
-  calls.trails[0].enter(top)
-  expect calls.visits([other, below], 256) == [Visit { slot: 0, lowest: 0 }]
-  expect calls.visits([other, top], 256).size == 1
-  expect calls.visits([], 256).is_empty()
+  _ = calls.add(Frame { code: top })
+  calls.at(0).note_waiting(below)
+  expect calls.maybe_behind([other, below], _ => false) == [Visit { slot: 0, lowest: 0 }]
+  expect calls.maybe_behind([other], code => code == top).size == 1
+  expect calls.maybe_behind([], _ => false).is_empty()
 }

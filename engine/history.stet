@@ -100,7 +100,7 @@ pub fn History.has_issued(self, name: Name) -> Bool {
 
 // Goes through the names in the order that they were first issued, until one is wanted.
 pub fn History.find_issued(self, is_wanted: fn(Name) -> Bool) -> Name? {
-  if @record.find((name, _) => is_wanted(name)) is some(name) { return name }
+  if @record.find(is_wanted) is some(name) { return name }
   if @is_pending and is_wanted(name_in(@latest)) { name_in(@latest) } else { none }
 }
 

@@ -71,7 +71,6 @@ pub fn Library.code(self, id: CodeId) -> edit Code {
 }
 
 pub fn Library.find(self, name: Str) -> CodeId? { @current[try @scripts.position(name)] }
-pub fn Library.script_count(self) -> Size { @scripts.size }
 pub fn Library.name_of(self, script: ScriptId) -> Str { @scripts.key_at(script) }
 pub fn Library.current_of(self, script: ScriptId) -> CodeId { @current[script] }
 
