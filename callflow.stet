@@ -8,10 +8,10 @@ import ./engine/arithmetic
 import ./engine/bytecode { Cell }
 import ./engine/calls { Call, Calls, batch_size }
 import ./engine/frames { Cells, Frame, Pool }
-import ./engine/library { Library }
+import ./engine/library { Code, Library }
 import ./engine/machine { Machine }
 import ./engine/migration { Judge, Verdict }
-import ./engine/moves
+import ./engine/moves { find_route, lacks_value }
 import ./engine/refusal
 import ./script { Number, Prompt, Script }
 
@@ -190,6 +190,7 @@ pub fn Runtime.upgrade(edit self, scripts: [Script]) -> Report fails Refusal {
     edit call = @calls.at(visit.slot)
     judge.move_frames(edit call.top, edit @engine.pool, visit.depth_in(call), call.history, library)
     call.waiters = if judge.has_held_frame() { :held } else { :settled }
+    call.held_at = 0
     var lowest_old: u32? = none
     for verdict in judge.verdicts {
       if verdict.hitch is none {
@@ -275,11 +276,22 @@ fn Runtime.forget_unused_names(edit self) {
 
 // Moves every frame that can move.
 inline fn Engine.catch_up(edit self, edit call: Call) {
-  if @library.code(call.top.code).is_old { @move_frames(edit call, 0) }
+  if @library.code(call.top.code).is_old { @move_top(edit call) }
   if call.waiters is :due {
     @move_frames(edit call, call.top.depth)
     call.waiters = if @judge.has_held_frame() { :held } else { :settled }
   }
+}
+
+// Moves a top frame that's on old code, if it can move. Most that are asked can't.
+fn Engine.move_top(edit self, edit call: Call) {
+  Code { bytecode, plan, .. } = @library.code(call.top.code)
+  index = find_route(call.top.place.position, bytecode, plan) catch _ { return }
+  bit: u16 = if index < 16 { 1 << index } else { 0 }
+  if call.held_at & bit != 0 { return }
+  if plan.routes[index] is some(route) and lacks_value(call.top, route, plan.sources) { return }
+  @move_frames(edit call, 0)
+  if @judge.has_held_frame() { call.held_at |= bit }
 }
 
 // Moves the top frame if it can move, and any of the `depth` that are under it.
@@ -316,6 +328,7 @@ simd fn Engine.advance(edit self, edit call: Call, id: CallId) -> Event {
       :invoking(script) => {
         if call.top.depth + 1 >= @limits.max_frames { return :faulted(:too_deep, code.source.name) }
         if code.is_old { call.waiters = :due }
+        call.held_at = 0
         call.note_waiting(code.script)
         callee = @library.current_of(script)
         cells = Cells.new(@library.code(callee).bytecode.frame_size, @machine.arguments)
@@ -329,7 +342,7 @@ simd fn Engine.advance(edit self, edit call: Call, id: CallId) -> Event {
         call.stir()
       }
       :at_old_checkpoint => {
-        @move_frames(edit call, 0)
+        @move_top(edit call)
         if @library.code(call.top.code).is_old { call.top.place.next += 1 }
       }
       :out_of_steps => return :busy

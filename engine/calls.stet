@@ -18,6 +18,10 @@ pub type Call {
   pub history: History = History.new(),
   pub waiters: Waiters = :settled,
 
+  // Has a bit for each of the top frame's first checkpoints where it was held for an action, so
+  // that a caller in a hold loop doesn't have their history searched at each turn.
+  pub held_at: u16 = 0,
+
   // The signatures of all the scripts that have waited in the call.
   waited: u64 = 0,
 
@@ -89,6 +93,7 @@ pub spec fn Call.is_same_call(self, other: Call) -> Bool {
 
 // Something has happened that may let a held frame go.
 pub inline fn Call.stir(edit self) {
+  @held_at = 0
   if @waiters is :held { @waiters = :due }
 }
 

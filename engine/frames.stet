@@ -44,6 +44,10 @@ pub type Pool { frames: List<Frame> = [], vacant: FrameId = 0, vacant_count: Siz
 
 inline fn fits(value: Cell) -> Bool { packed_unset < value < -packed_unset }
 
+inline fn widened(packed: i32) -> Cell {
+  if packed == packed_unset { unset } else { packed }
+}
+
 // Makes a frame's cells from the values of its first variables.
 pub inline fn Cells.new(frame_size: Size, variables: [Cell]) -> Cells {
   if frame_size > packed_size { return Cells.new_wide(frame_size, variables) }
@@ -69,9 +73,7 @@ fn Cells.new_wide(frame_size: Size, variables: [Cell]) -> Cells {
 pub inline fn unpack(packed: [i32; packed_count], edit cells: [Cell]) {
   require cells.size >= packed_size
 
-  for at in 0..packed_count {
-    cells[first_variable + at] = if packed[at] == packed_unset { unset } else { packed[at] }
-  }
+  for at in 0..packed_count { cells[first_variable + at] = widened(packed[at]) }
 }
 
 // Undoes `unpack`. Returns false if a number doesn't fit, and then `packed` is of no use.
@@ -88,8 +90,16 @@ pub inline fn pack(cells: [Cell], edit packed: [i32; packed_count]) -> Bool {
   misfits == 0
 }
 
-pub fn Place.awaited_slot(self) -> Slot? {
-  if @awaited == zero_slot { none } else { @awaited }
+// Returns a variable's cell.
+pub inline fn Cells.get(self, slot: Slot) -> Cell {
+  match self {
+    :packed(packed) => widened(packed[slot - first_variable])
+    :wide(cells) => cells[slot]
+  }
+}
+
+pub inline fn Frame.awaited(self) -> Slot? {
+  if @place.awaited == zero_slot { none } else { @place.awaited }
 }
 
 // Gives a frame the result that it's waiting for.

@@ -2,10 +2,10 @@
 
 import ./actions { ActionSet }
 import ./bytecode { Cell, first_variable, zero_slot }
-import ./frames { Cells, Frame, Pool, packed_size, unpack }
+import ./frames { Cells, Frame, Pool }
 import ./history { History }
 import ./library { CodeId, Library }
-import ./moves { Hitch, Landing, Paused, find_route, land }
+import ./moves { Hitch, Landing, find_route, land }
 
 // What became of a frame that was on old code. It moved unless there's a hitch.
 pub data Verdict { code: CodeId, depth: u32, hitch: Hitch? }
@@ -21,8 +21,7 @@ pub type Judge {
   above: ActionSet = ActionSet.new(),
   uncounted: List<CodeId> = [],
 
-  // The frame's cells, in its old version if it's packed, and in the current one.
-  before: [Cell; packed_size] = [0; packed_size],
+  // The cells that a frame will have in the current version.
   after: List<Cell> = [],
 }
 
@@ -116,13 +115,9 @@ inline fn Judge.find_landing(edit self, frame: Frame, history: History, library:
   code = library.code(frame.code)
   _ = find_route(frame.place.position, code.bytecode, code.plan)
   if code.plan.reopens_actions { @count_frames_above(library) }
-
-  if frame.cells is :packed(packed) { unpack(packed, edit @before) }
-  cells = if frame.cells is :wide(wide) { wide[..] } else { @before[..] }
-  paused = Paused { position: frame.place.position, cells, awaited: frame.place.awaited_slot() }
   @after.grow_to(code.plan.sources.size, 0)
   @after.truncate(code.plan.sources.size)
-  land(paused, history, @above, code.bytecode, code.plan, library.ranks, edit @after)
+  land(frame, history, @above, code.bytecode, code.plan, library.ranks, edit @after)
 }
 
 // A frame counts in the version that it's running, and in the current one.

@@ -1,9 +1,11 @@
 // Decides whether one frame can move from old code to current code, and what it holds afterward.
 
+import bitset { BitSet }
 import ../script { Expression, Number, Operator }
 import ./actions { ActionSet, Name }
 import ./arithmetic { apply }
 import ./bytecode { Bytecode, Cell, Op, Position, Slot, first_variable, unset }
+import ./frames { Frame }
 import ./history { History }
 import ./outlook { reopened_action, reopens }
 
@@ -40,6 +42,9 @@ pub data Route {
   position: Position,
   fallbacks: List<(Slot, Formula)>,
   needs: List<Slot>,
+
+  // The needs that the old version doesn't share, which a frame may have no value for.
+  new_needs: List<Slot>,
   reopened: ActionSet,
 }
 
@@ -53,10 +58,7 @@ pub data Plan {
   reopens_actions: Bool = false,
 }
 
-// What the decision needs to know of a paused frame.
-pub data Paused { position: Position, cells: [Cell], awaited: Slot? }
-
-// The same frame, as it will be in the current version.
+// Where a frame will be in the current version.
 pub data Landing { position: Position, awaited: Slot? }
 
 // `reopened` is what `reopened_at_checkpoints` gave for the two versions.
@@ -74,6 +76,7 @@ pub fn Plan.new(from: Bytecode, to: Bytecode, reopened: [ActionSet]) -> Plan {
     }
   }
 
+  sources = match_variables(from, to)
   var routes = List<Route?>()
   for index in 0..from.checkpoints.size {
     shared = to.checkpoints.get(from.checkpoints.key_at(index)) else {
@@ -81,19 +84,19 @@ pub fn Plan.new(from: Bytecode, to: Bytecode, reopened: [ActionSet]) -> Plan {
       continue
     }
 
+    known = BitSet.of(from.checkpoints.value_at(index).needs.map(slot => Size(slot)))
     routes.push(Route {
       position: shared.position,
       fallbacks: shared.fallbacks.map(((slot, value)) => (slot, formula_for(value, from))),
       needs: copy shared.needs,
+      new_needs: shared.needs.filter(
+        slot => not (sources[slot] is some(source) and known.has(source))
+      ),
       reopened: copy reopened[index],
     })
   }
 
-  Plan {
-    sources: match_variables(from, to),
-    routes,
-    reopens_actions: reopened.any(actions => not actions.is_empty()),
-  }
+  Plan { sources, routes, reopens_actions: reopened.any(actions => not actions.is_empty()) }
 }
 
 // Compares two versions. For each slot of the new one, it gives the slot that has the same variable
@@ -121,7 +124,7 @@ fn match_variables(from: Bytecode, to: Bytecode) -> List<Slot?> {
 // Fills in the variables among `cells`, which is the frame in the current version. `above` has the
 // actions that the frames that it's waiting for could issue.
 pub fn land(
-  frame: Paused,
+  frame: Frame,
   history: History,
   above: ActionSet,
   from: Bytecode,
@@ -134,28 +137,27 @@ pub fn land(
   // It takes the route from the checkpoint that it was at, and has or is about to get all that's
   // needed there.
   claim if succeeds {
-    route_from(frame.position, from, plan) is some(route)
+    route_from(frame.place.position, from, plan) is some(route)
       and result.position == route.position
       and every slot in route.needs { cells[slot] != unset or slot == result.awaited }
   }
 
   // It opens no way back to an action that the call has had, or could get from above.
   claim if succeeds {
-    route_from(frame.position, from, plan) is some(route)
+    route_from(frame.place.position, from, plan) is some(route)
       and every action: Name { not reopens(route.reopened, history, above, action) }
   }
 
   // It does move if it has all that's needed and would reopen nothing, unless a fallback may be
   // waiting for its answer.
-  claim if route_from(frame.position, from, plan) is some(route)
+  claim if route_from(frame.place.position, from, plan) is some(route)
       and (every action: Name { not reopens(route.reopened, history, above, action) })
-      and (frame.awaited is none or route.fallbacks.is_empty())
+      and (frame.awaited() is none or route.fallbacks.is_empty())
       and every slot in route.needs {
         slot >= first_variable
           and plan.sources.get(slot) is some(some(source))
-          and source != frame.awaited
-          and frame.cells.get(source) is some(cell)
-          and cell != unset
+          and source != frame.awaited()
+          and frame.cells.get(source) != unset
       } {
     succeeds
   }
@@ -164,40 +166,40 @@ pub fn land(
   claim if succeeds {
     every slot in first_variable..cells.size {
       if plan.sources[slot] is some(source)
-          and source != frame.awaited
-          and frame.cells[source] != unset {
-        cells[slot] == frame.cells[source]
+          and source != frame.awaited()
+          and frame.cells.get(source) != unset {
+        cells[slot] == frame.cells.get(source)
       }
     }
   }
 
-  claim if succeeds and frame.awaited is not none {
+  claim if succeeds and frame.awaited() is not none {
     if result.awaited is some(slot) {
-      plan.sources[slot] == frame.awaited
+      plan.sources[slot] == frame.awaited()
     } else {
-      not plan.sources.has(frame.awaited)
+      not plan.sources.has(frame.awaited())
     }
   }
 
-  route = plan.routes[find_route(frame.position, from, plan)] else panic("it was found")
+  route = plan.routes[find_route(frame.place.position, from, plan)] else panic("it was found")
 
   // Variables that aren't needed come along too, since a later version may need them.
   for slot in first_variable..cells.size {
-    cells[slot] = if plan.sources[slot] is some(source) { frame.settled(source) } else { unset }
+    cells[slot] = if plan.sources[slot] is some(source) { settled(frame, source) } else { unset }
   }
 
-  awaited = if frame.awaited is none {
+  awaited = if frame.awaited() is none {
     none
   } else {
-    plan.sources.find(frame.awaited).map(at => u32(at))
+    plan.sources.find(frame.awaited()).map(at => u32(at))
   }
 
   for (slot, value) in route.fallbacks {
     if cells[slot] != unset or slot == awaited { continue }
 
     // The value is on its way, so a later fallback mustn't take its place.
-    if frame.awaits_part_of(value) { fail :no_value(slot) }
-    if frame.evaluate(value) is some(n) { cells[slot] = n }
+    if awaits_part_of(frame, value) { fail :no_value(slot) }
+    if evaluate(frame, value) is some(n) { cells[slot] = n }
   }
 
   for slot in route.needs {
@@ -209,6 +211,20 @@ pub fn land(
   }
 
   Landing { position: route.position, awaited }
+}
+
+// A quick test for a frame that's asked at each pause. If it's true, `land` would fail.
+pub inline fn lacks_value(frame: Frame, route: Route, sources: [Slot?]) -> Bool {
+  route.new_needs.any(slot => {
+    if sources[slot] is some(source)
+        and (source == frame.awaited() or frame.cells.get(source) != unset) {
+      return false
+    }
+
+    not route.fallbacks.any(
+      ((given, value)) => given == slot and evaluate(frame, value) is not none
+    )
+  })
 }
 
 // Returns the index of the route from a position. Most frames that stay fail here, before any of
@@ -254,27 +270,27 @@ fn formula_for(value: Expression, code: Bytecode) -> Formula {
 }
 
 // A variable's value, unless it's about to be overwritten by the result that the frame waits for.
-fn Paused.settled(self, slot: Slot) -> Cell {
-  if slot == @awaited { unset } else { @cells[slot] }
+inline fn settled(frame: Frame, slot: Slot) -> Cell {
+  if slot == frame.awaited() { unset } else { frame.cells.get(slot) }
 }
 
-fn Paused.awaits_part_of(self, value: Formula) -> Bool {
-  claim if result { @awaited is not none }
+fn awaits_part_of(frame: Frame, value: Formula) -> Bool {
+  claim if result { frame.awaited() is not none }
 
   match value {
     :number(_) | :missing => false
-    :cell(slot) => slot == @awaited
-    :arithmetic(_, left, right) => @awaits_part_of(left) or @awaits_part_of(right)
+    :cell(slot) => slot == frame.awaited()
+    :arithmetic(_, left, right) => awaits_part_of(frame, left) or awaits_part_of(frame, right)
   }
 }
 
-fn Paused.evaluate(self, value: Formula) -> Number? {
+fn evaluate(frame: Frame, value: Formula) -> Number? {
   match value {
     :number(n) => n
-    :cell(slot) => Number.of(@settled(slot))
+    :cell(slot) => Number.of(settled(frame, slot))
     :missing => none
     :arithmetic(operator, left, right) => {
-      (a, b) = (try @evaluate(left), try @evaluate(right))
+      (a, b) = (try evaluate(frame, left), try evaluate(frame, right))
       apply(operator, a, b) catch _ { return none }
     }
   }
