@@ -138,6 +138,7 @@ pub fn Runtime.answer(edit self, ticket: Ticket, value: Number = 0) fails CallEr
 
   slot = @calls.find(ticket.call.number) else fail :unknown_call
   edit call = @calls.at(slot)
+  @engine.library.code(call.top.code).executable.prefetch(call.top.place.next)
   if not call.history.answer(ticket.number, value) { fail :stale_ticket }
   call.top.deliver(value)
   @engine.catch_up(edit call)  // A fallback may have been waiting for this value.
@@ -331,6 +332,8 @@ simd fn Engine.advance(edit self, edit call: Call, id: CallId) -> Event {
         call.held_at = 0
         call.note_waiting(code.script)
         callee = @library.current_of(script)
+        @library.code(callee).executable.prefetch(0)
+        @library.code(callee).executable.prefetch(16)
         cells = Cells.new(@library.code(callee).bytecode.frame_size, @machine.arguments)
         @pool.push(edit call.top, callee, cells)
       }
@@ -338,6 +341,7 @@ simd fn Engine.advance(edit self, edit call: Call, id: CallId) -> Event {
         if call.top.depth == 0 { return :finished(value) }
         @library.release(call.top.code)
         @pool.pop(edit call.top)
+        @library.code(call.top.code).executable.prefetch(call.top.place.next)
         call.top.deliver(value)
         call.stir()
       }

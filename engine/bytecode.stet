@@ -174,6 +174,12 @@ fn operands_of(slots: [Slot], into: Slot?) -> Operands? {
   Operands { count: u8(slots.size), arguments, into: try NearSlot.of(into else zero_slot) }
 }
 
+// Starts to fetch what a frame will need to carry on from an index, so that the waits overlap.
+pub inline fn Executable.prefetch(self, next: Position) {
+  for line in 0..4 { @ops.prefetch(next + 4 * line) }
+  @prompts.prefetch(0)
+}
+
 // Returns the position in the listing of the instruction at an index in `ops`.
 pub fn Executable.position_of(self, index: Int) -> Position {
   u32(@starts.partition_point(start => start <= index) - 1)
