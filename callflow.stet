@@ -305,7 +305,7 @@ fn Engine.move_frames(edit self, edit call: Call, depth: u32) {
   }
 }
 
-simd fn Engine.advance(edit self, edit call: Call, id: CallId) -> Event {
+fn Engine.advance(edit self, edit call: Call, id: CallId) -> Event {
   claim if result is :action(action) {
     action.ticket.call == id and call.history.awaits(action.ticket.number)
   }

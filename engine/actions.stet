@@ -87,6 +87,19 @@ pub fn ActionSet.has(self, action: Marked) -> Bool {
     and bits_of(block & wanted) != 0
 }
 
+// Folds all the blocks onto two, for a quick test of many names by `may_have`.
+pub fn ActionSet.hints(self) -> u64 {
+  var hints: u64 = 0
+  for block in @blocks {
+    hints |= u64(bits_of(block)) << (32 * (number_of(block) % 2))
+  }
+
+  hints
+}
+
+// Is only false if the set has no action of this name.
+pub inline fn may_have(hints: u64, name: Name) -> Bool { (hints >> (2 * (name % 32))) & 3 != 0 }
+
 pub fn ActionSet.add(edit self, action: Marked) {
   added = block_of(action)
   at = @place_of(added)

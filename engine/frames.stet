@@ -105,10 +105,12 @@ pub inline fn Frame.awaited(self) -> Slot? {
 // Gives a frame the result that it's waiting for.
 pub inline fn Frame.deliver(edit self, value: Number) {
   slot = replace(edit @place.awaited, zero_slot)
-  if slot == zero_slot { return }
   if edit @cells is :packed(packed) and fits(value) {
-    packed[slot - first_variable] = i32(value)
-  } else {
+    // Writing them all lets `unpack` read them back at once, and does nothing for the zero slot.
+    for at in 0..packed_count {
+      packed[at] = if u32(first_variable + at) == slot { i32(value) } else { packed[at] }
+    }
+  } else if slot != zero_slot {
     hint.cold_path()
     @cells.set_wide(slot, value)
   }

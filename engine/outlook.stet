@@ -3,7 +3,7 @@
 
 import bitset { BitSet }
 import graph { Graph }
-import ./actions { ActionSet, Name, is_one_time, marked, name_in }
+import ./actions { ActionSet, Name, is_one_time, marked, may_have, name_in }
 import ./bytecode { Bytecode, Position, ScriptId }
 import ./history { History }
 import ./program { CallGraph, Program }
@@ -80,9 +80,9 @@ pub fn reopened_action(
 
   // Most upgrades add nothing here, and then no call's history has to be read.
   if reopened.is_empty() { return none }
+  hints = reopened.hints()
   had = history.find_issued(name => {
-    (reopened.has(marked(name, false)) or reopened.has(marked(name, true)))
-      and reopened.has(marked(name, history.has_issued_one_time(name)))
+    may_have(hints, name) and reopened.has(marked(name, history.has_issued_one_time(name)))
   })
 
   if had is not none { return had }
