@@ -138,7 +138,7 @@ pub fn Runtime.answer(edit self, ticket: Ticket, value: Number = 0) fails CallEr
 
   slot = @calls.find(ticket.call.number) else fail :unknown_call
   edit call = @calls.at(slot)
-  @engine.library.code(call.top.code).executable.prefetch(call.top.place.next)
+  @engine.library.executable(call.top.code).prefetch(call.top.place.next)
   if not call.history.answer(ticket.number, value) { fail :stale_ticket }
   call.top.deliver(value)
   @engine.catch_up(edit call)  // A fallback may have been waiting for this value.
@@ -153,7 +153,7 @@ pub fn Runtime.hang_up(edit self, id: CallId) -> Bool {
 fn Runtime.end(edit self, slot: u32) {
   edit top = @calls.at(slot).top
   loop {
-    @engine.library.release(top.code)
+    if @engine.library.executable(top.code).is_old { @engine.library.release(top.code) }
     if top.depth == 0 { break }
     @engine.pool.pop(edit top)
   }
@@ -175,7 +175,7 @@ pub fn Runtime.upgrade(edit self, scripts: [Script]) -> Report fails Refusal {
 
   edit library = @engine.library
   changed = library.install(scripts)
-  visits = @calls.maybe_behind(changed, code => library.code(code).is_old)
+  visits = @calls.maybe_behind(changed, code => library.executable(code).is_old)
   if not visits.is_empty() { library.compare_versions() }
 
   var report = Report {
@@ -277,7 +277,7 @@ fn Runtime.forget_unused_names(edit self) {
 
 // Moves every frame that can move.
 inline fn Engine.catch_up(edit self, edit call: Call) {
-  if @library.code(call.top.code).is_old { @move_top(edit call) }
+  if @library.executable(call.top.code).is_old { @move_top(edit call) }
   if call.waiters is :due {
     @move_frames(edit call, call.top.depth)
     call.waiters = if @judge.has_held_frame() { :held } else { :settled }
@@ -312,9 +312,9 @@ fn Engine.advance(edit self, edit call: Call, id: CallId) -> Event {
 
   var steps_left: Size = @limits.steps_per_run
   loop {
-    code = @library.code(call.top.code)
-    stop = @machine.run(edit call.top, code, edit steps_left) catch fault {
-      return :faulted(fault, code.source.name)
+    code = @library.executable(call.top.code)
+    stop = @machine.run(edit call.top, @library, edit steps_left) catch fault {
+      return :faulted(fault, @library.name_of(code.script))
     }
 
     match take stop {
@@ -323,31 +323,34 @@ fn Engine.advance(edit self, edit call: Call, id: CallId) -> Event {
         :issue(number) => {
           if is_one_time(action) { call.stir() }
           ticket = Ticket { call: id, number }
-          return :action(Action { ticket, numbers, prompt: code.executable.prompts[index] })
+          return :action(Action { ticket, numbers, prompt: code.prompts[index] })
         }
       }
       :invoking(script) => {
-        if call.top.depth + 1 >= @limits.max_frames { return :faulted(:too_deep, code.source.name) }
+        if call.top.depth + 1 >= @limits.max_frames {
+          return :faulted(:too_deep, @library.name_of(code.script))
+        }
+
         if code.is_old { call.waiters = :due }
         call.held_at = 0
         call.note_waiting(code.script)
         callee = @library.current_of(script)
-        @library.code(callee).executable.prefetch(0)
-        @library.code(callee).executable.prefetch(16)
-        cells = Cells.new(@library.code(callee).bytecode.frame_size, @machine.arguments)
+        @library.executable(callee).prefetch(0)
+        @library.executable(callee).prefetch(16)
+        cells = Cells.new(@library.executable(callee).frame_size, @machine.arguments)
         @pool.push(edit call.top, callee, cells)
       }
       :finished(value) => {
         if call.top.depth == 0 { return :finished(value) }
-        @library.release(call.top.code)
+        if code.is_old { @library.release(call.top.code) }
         @pool.pop(edit call.top)
-        @library.code(call.top.code).executable.prefetch(call.top.place.next)
+        @library.executable(call.top.code).prefetch(call.top.place.next)
         call.top.deliver(value)
         call.stir()
       }
       :at_old_checkpoint => {
         @move_top(edit call)
-        if @library.code(call.top.code).is_old { call.top.place.next += 1 }
+        if @library.executable(call.top.code).is_old { call.top.place.next += 1 }
       }
       :out_of_steps => return :busy
     }

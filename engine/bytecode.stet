@@ -110,38 +110,46 @@ pub data Bytecode {
   checkpoints: Map<Text, Checkpoint> = Map(),
 }
 
-// Instructions that are ready to run.
+// All that's usually needed to run some code, which fits in a cache line.
 pub data Executable {
   ops: List<Op> = [],
-
-  // Those of the requests, kept close together.
-  prompts: List<Frozen<Prompt>> = [],
-
-  // For each position in the listing, the index in `ops` at which to carry on from there.
-  starts: List<Position> = [],
+  prompts: List<Frozen<Prompt>> = [],  // Those of the requests.
+  script: ScriptId = 0,
+  frame_size: u32 = 0,
+  is_old: Bool = false,
 }
 
+// For each position in the listing, the index in the executable's `ops` at which to carry on.
+pub type Starts = List<Position>
+
 // The form that current code runs in, which has no trace of checkpoints.
-pub fn Bytecode.as_current(self) -> Executable {
-  claim result.ops.size == @listing.count(op => op is not :checkpoint(_))
-  claim every op in result.ops { op is not :checkpoint(_) }
+pub fn Bytecode.as_current(self, script: ScriptId) -> (Executable, Starts) {
+  claim result.0.ops.size == @listing.count(op => op is not :checkpoint(_))
+  claim every op in result.0.ops { op is not :checkpoint(_) }
 
   var ops = List<Op>(), starts = List<Position>()
+  starts.reserve_exact(@listing.size)
   for op in @listing {
     starts.push(u32(ops.size))
     if op is not :checkpoint(_) { ops.push(op) }
   }
 
-  Executable { ops: ops.map(op => @shortened(op.retargeted(starts))), prompts: @prompts(), starts }
+  ready = ops.map(op => @shortened(op.retargeted(starts)))
+  (Executable { ops: ready, prompts: @prompts(), script, frame_size: u32(@frame_size) }, starts)
 }
 
 // The form that old code runs in, which stops for the runtime at each checkpoint.
-pub fn Bytecode.as_old(self) -> Executable {
-  Executable {
-    ops: @listing.map(op => @shortened(op)),
+pub fn Bytecode.as_old(self, script: ScriptId) -> (Executable, Starts) {
+  ops = @listing.map(op => @shortened(op))
+  executable = Executable {
+    ops,
     prompts: @prompts(),
-    starts: List.filled_by(@listing.size, at => u32(at)),
+    script,
+    frame_size: u32(@frame_size),
+    is_old: true,
   }
+
+  (executable, List.filled_by(@listing.size, at => u32(at)))
 }
 
 fn Bytecode.prompts(self) -> List<Frozen<Prompt>> { @requests.map(request => request.prompt) }
@@ -178,11 +186,6 @@ fn operands_of(slots: [Slot], into: Slot?) -> Operands? {
 pub inline fn Executable.prefetch(self, next: Position) {
   for line in 0..4 { @ops.prefetch(next + 4 * line) }
   @prompts.prefetch(0)
-}
-
-// Returns the position in the listing of the instruction at an index in `ops`.
-pub fn Executable.position_of(self, index: Int) -> Position {
-  u32(@starts.partition_point(start => start <= index) - 1)
 }
 
 // Returns the same instruction with its target, if it has one, looked up in a table.

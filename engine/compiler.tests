@@ -58,7 +58,7 @@ test "checkpoints add no instructions to current code" {
     ],
   })
 
-  expect marked.as_current().ops == plain.listing and marked.frame_size == plain.frame_size
+  expect marked.as_current(0).0.ops == plain.listing and marked.frame_size == plain.frame_size
 }
 
 fn nested(depth: Size) -> Script {

@@ -3,7 +3,7 @@
 import bitset { BitSet }
 import ../script { Script }
 import ./actions { ActionSet, Name, Names, name_in }
-import ./bytecode { Bytecode, Executable, ScriptId }
+import ./bytecode { Bytecode, Executable, Position, ScriptId, Starts }
 import ./compiler { compile }
 import ./moves { Hitch, Obstacle, Plan }
 import ./outlook {
@@ -21,7 +21,7 @@ pub data Code {
   script: ScriptId,
   version: Int,
   bytecode: Bytecode,
-  executable: Executable = Executable {},
+  starts: Starts = [],
   is_old: Bool = false,
 
   // How many frames are in old code. Nothing enters it, so this only falls. Current code's frames
@@ -38,6 +38,7 @@ pub data Code {
 
 pub type Library {
   pub readonly codes: List<Code?> = [],
+  executables: List<Executable> = [],  // One for each of those.
   vacant: List<CodeId> = [],
 
   // A script's id is its position here, so nothing is ever removed.
@@ -70,12 +71,13 @@ pub fn Library.code(self, id: CodeId) -> edit Code {
   @codes[id] else panic("code isn't freed while it's current or a frame is in it")
 }
 
+pub inline fn Library.executable(self, id: CodeId) -> read Executable { @executables[id] }
 pub fn Library.find(self, name: Str) -> CodeId? { @current[try @scripts.position(name)] }
 pub fn Library.name_of(self, script: ScriptId) -> Str { @scripts.key_at(script) }
 pub fn Library.current_of(self, script: ScriptId) -> CodeId { @current[script] }
 
 // The current version of the script that some code is a version of.
-pub fn Library.successor_of(self, id: CodeId) -> CodeId { @current[@code(id).script] }
+pub fn Library.successor_of(self, id: CodeId) -> CodeId { @current[@executables[id].script] }
 
 // The actions that could follow the start of some code. Only ask while there's old code.
 pub fn Library.reach_of(self, id: CodeId) -> read ActionSet {
@@ -111,7 +113,6 @@ pub fn Library.install(edit self, scripts: [Script]) -> List<ScriptId> fails Ref
   for script, actions in one_time { @one_time[script] = actions }
 
   changed = staged.codes.map(code => code.script)
-  for edit code in staged.codes { code.executable = code.bytecode.as_current() }
   for code in take staged.codes {
     script = code.script
     @is_edited[script] = true
@@ -119,7 +120,7 @@ pub fn Library.install(edit self, scripts: [Script]) -> List<ScriptId> fails Ref
     if script == @current.size {
       @current.push(id)
     } else {
-      @code(replace(edit @current[script], id)).retire()
+      @retire(replace(edit @current[script], id))
     }
   }
 
@@ -312,23 +313,32 @@ fn Library.current_bytecode(self) -> List<read Bytecode> {
 fn Library.store(edit self, take code: Code) -> CodeId {
   id = @vacant.pop() else {
     @codes.push(none)
+    @executables.push(Executable {})
     u32(@codes.size - 1)
   }
 
+  (@executables[id], code.starts) = code.bytecode.as_current(code.script)
   @codes[id] = code
   id
 }
 
 fn Library.free(edit self, id: CodeId) {
   @codes[id] = none
+  @executables[id] = Executable {}
   @vacant.push(id)
+}
+
+fn Library.retire(edit self, id: CodeId) {
+  edit code = @codes[id] else panic("current code isn't freed")
+  code.is_old = true
+  (@executables[id], code.starts) = code.bytecode.as_old(code.script)
+}
+
+// Returns the position in the listing of the instruction at an index in the executable.
+pub fn Code.position_of(self, index: Int) -> Position {
+  u32(@starts.partition_point(start => start <= index) - 1)
 }
 
 fn Code.invokes_any(self, scripts: [Bool]) -> Bool {
   @bytecode.invocations.any(invocation => scripts[invocation.callee])
-}
-
-fn Code.retire(edit self) {
-  @is_old = true
-  @executable = @bytecode.as_old()
 }

@@ -4,9 +4,9 @@ import hint
 import ../script { Number }
 import ./actions { Marked }
 import ./arithmetic { Fault, apply, sum }
-import ./bytecode { Cell, Operands, ScriptId, first_variable, zero_slot }
+import ./bytecode { Cell, ScriptId, zero_slot }
 import ./frames { Frame, Place, pack, packed_size, unpack }
-import ./library { Code }
+import ./library { Code, CodeId, Library }
 
 pub type Stop =
   | acting(Marked, u32, List<Number>)  // The number is an index into the code's prompts.
@@ -25,13 +25,25 @@ pub fn Machine.new() -> Machine { Machine {} }
 
 // Runs a frame until the runtime is needed. Each turn of a loop and each invocation takes one step,
 // since a script can't run for long without one of those.
-pub inline fn Machine.run(edit self, edit frame: Frame, code: Code, edit steps_left: Size) -> Stop
-    fails Fault {
+pub inline fn Machine.run(
+  edit self,
+  edit frame: Frame,
+  library: Library,
+  edit steps_left: Size,
+) -> Stop fails Fault {
   match edit frame.cells {
-    :wide(cells) => run_wide(code, edit frame.place, edit cells, edit @arguments, edit steps_left)
+    :wide(cells) =>
+      run_wide(library, frame.code, edit frame.place, edit cells, edit @arguments, edit steps_left)
     :packed(packed) => {
       unpack(packed, edit @cells)
-      stop = execute(code, edit frame.place, edit @cells, edit @arguments, edit steps_left)
+      stop = execute(
+        library,
+        frame.code,
+        edit frame.place,
+        edit @cells,
+        edit @arguments,
+        edit steps_left,
+      )
       if stop is not :finished(_) and not pack(@cells, edit packed) {
         hint.cold_path()
         frame.cells = :wide(copy @cells[..packed_size])
@@ -43,24 +55,26 @@ pub inline fn Machine.run(edit self, edit frame: Frame, code: Code, edit steps_l
 }
 
 fn run_wide(
-  code: Code,
+  library: Library,
+  id: CodeId,
   edit place: Place,
   edit cells: [Cell],
   edit arguments: List<Cell>,
   edit steps_left: Size,
 ) -> Stop fails Fault {
   hint.no_inline()
-  execute(code, edit place, edit cells, edit arguments, edit steps_left)
+  execute(library, id, edit place, edit cells, edit arguments, edit steps_left)
 }
 
 inline fn execute(
-  code: Code,
+  library: Library,
+  id: CodeId,
   edit place: Place,
   edit cells: [Cell],
   edit arguments: List<Cell>,
   edit steps_left: Size,
 ) -> Stop fails Fault {
-  ops = code.executable.ops[..]
+  ops = library.executable(id).ops[..]
   var next = place.next
   loop {
     at = next
@@ -78,7 +92,7 @@ inline fn execute(
       }
       :repeat(to) => {
         if steps_left == 0 {
-          place = Place { next: at, position: code.executable.position_of(at) }
+          place = Place { next: at, position: library.code(id).position_of(at) }
           return :out_of_steps
         }
 
@@ -90,12 +104,15 @@ inline fn execute(
         return :acting(action, index, operands.slots().map(slot => Number(cells[slot])))
       }
       :act(index) => {
-        request = code.bytecode.requests[index]
+        request = library.code(id).bytecode.requests[index]
         place = Place { next, position: request.after, awaited: request.into else zero_slot }
         return :acting(request.action, index, request.arguments.map(slot => Number(cells[slot])))
       }
       :short_invoke(operands, index, after, callee) => {
-        if steps_left == 0 { return put_off_invocation(code, index, edit place) }
+        if steps_left == 0 {
+          return put_off_invocation(library.code(id), index, edit place)
+        }
+
         steps_left -= 1
         place = Place { next, position: after, awaited: operands.into }
         arguments.clear()
@@ -103,9 +120,12 @@ inline fn execute(
         return :invoking(callee)
       }
       :invoke(index) => {
-        if steps_left == 0 { return put_off_invocation(code, index, edit place) }
+        if steps_left == 0 {
+          return put_off_invocation(library.code(id), index, edit place)
+        }
+
         steps_left -= 1
-        invocation = code.bytecode.invocations[index]
+        invocation = library.code(id).bytecode.invocations[index]
         place = Place { next, position: invocation.after, awaited: invocation.into else zero_slot }
         arguments = invocation.arguments.map(slot => cells[slot])
         return :invoking(invocation.callee)
@@ -122,6 +142,6 @@ inline fn execute(
 // Partial results aren't kept at a pause, so the frame will compute the arguments again.
 fn put_off_invocation(code: Code, index: u32, edit place: Place) -> Stop {
   position = code.bytecode.invocations[index].start
-  place = Place { next: code.executable.starts[position], position }
+  place = Place { next: code.starts[position], position }
   :out_of_steps
 }

@@ -76,7 +76,7 @@ inline fn Judge.begin(edit self) {
 }
 
 inline fn Judge.move(edit self, edit frame: Frame, history: History, library: Library) {
-  if library.code(frame.code).is_old {
+  if library.executable(frame.code).is_old {
     if @judge(frame, history, library) is some(landing) {
       frame.code = library.successor_of(frame.code)
       frame.cells = Cells.new(@after.size, @after[first_variable..])
@@ -85,14 +85,14 @@ inline fn Judge.move(edit self, edit frame: Frame, history: History, library: Li
     }
 
     // A frame that stays needs this too, since code gets new instructions when it becomes old.
-    frame.place.next = library.code(frame.code).executable.starts[frame.place.position]
+    frame.place.next = library.code(frame.code).starts[frame.place.position]
   }
 
   @uncounted.push(frame.code)
 }
 
 inline fn Judge.explain(edit self, frame: Frame, history: History, library: Library) {
-  if library.code(frame.code).is_old and @judge(frame, history, library) is not none {
+  if library.executable(frame.code).is_old and @judge(frame, history, library) is not none {
     panic("a frame moves as soon as it can")
   }
 
