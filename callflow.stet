@@ -240,7 +240,7 @@ fn add_stragglers(
   for verdict in reverse verdicts {
     obstacle = library.describe(verdict.hitch else continue, verdict.code)
     code = library.code(verdict.code)
-    found.push(Straggler { call, script: code.source.name, version: code.version, obstacle })
+    found.push(Straggler { call, script: code.name, version: code.version, obstacle })
   }
 }
 
@@ -249,7 +249,7 @@ pub fn Runtime.loaded_versions(self) -> List<Version> {
   var found = List<Version>()
   for entry in @engine.library.codes {
     code = entry else continue
-    found.push(Version { script: code.source.name, version: code.version, is_old: code.is_old })
+    found.push(Version { script: code.name, version: code.version, is_old: code.is_old })
   }
 
   found.sorted_by(each => (each.script[..], each.version))

@@ -207,6 +207,10 @@ pub fn Op.target(self) -> Position? {
 
 pub fn Op.falls_through(self) -> Bool { self is not (:jump(_) | :repeat(_) | :finish(_)) }
 
+pub fn Bytecode.has_parameters(self, names: [Text]) -> Bool {
+  names.size == @parameter_count and names.size.all_below(at => @variables.key_at(at) == names[at])
+}
+
 pub fn Bytecode.name_of(self, slot: Slot) -> Str {
   for name, each in @variables {
     if each == slot { return name }

@@ -10,7 +10,7 @@ import ./refusal { Flaw, Refusal }
 import ./sums { Sum }
 
 // The compiler recurses on the native stack, which has room for this many levels.
-const max_nesting = 2_000
+pub const max_nesting = 2_000
 
 // A sum passes through this on its way to a slot that isn't near.
 const staging_slot = 1
@@ -54,6 +54,9 @@ fn Compiler.add_script(edit self, source: Script) {
   @emit(:finish(zero_slot))
   for edit op in @code.listing { op = op.retargeted(@labels) }
   flow.trace_variables(edit @code)
+  @code.listing.shrink_to_fit()
+  @code.requests.shrink_to_fit()
+  @code.invocations.shrink_to_fit()
 }
 
 fn Compiler.add_steps(edit self, steps: [Step], loop_exit: Label?) {

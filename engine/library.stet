@@ -12,14 +12,19 @@ import ./outlook {
 import ./program { CallGraph }
 import ./refusal { Refusal }
 import ./repeats { OneTime, check_one_time_actions }
+import ./source { spelling_of }
 
 // Stands for one version of a script. It's reused once that version is freed.
 pub type CodeId = u32
 
 pub data Code {
-  source: Script,
+  name: Text,
   script: ScriptId,
   version: Int,
+
+  // What an upgrade's script is compared with, while this is current.
+  spelling: List<u8>,
+
   bytecode: Bytecode,
   starts: Starts = [],
   is_old: Bool = false,
@@ -221,16 +226,17 @@ fn Library.stage(self, scripts: [Script]) -> Staged fails Refusal {
     if seen.has(script) { fail Refusal { script, flaw: :given_twice } }
     seen.add(script)
 
+    spelling = spelling_of(source.steps)
     var version = 1
     if @find(script) is some(id) {
       installed = @code(id)
-      if installed.source == source { continue }
 
       // Old code goes on invoking the script, with arguments for the parameters that it knew.
-      if installed.source.parameters != source.parameters {
+      if not installed.bytecode.has_parameters(source.parameters) {
         fail Refusal { script, flaw: :parameters_changed }
       }
 
+      if installed.spelling == spelling { continue }
       version = installed.version + 1
     } else {
       staged.new_scripts.add(script)
@@ -238,7 +244,13 @@ fn Library.stage(self, scripts: [Script]) -> Staged fails Refusal {
 
     bytecode = compile(source)
     id = @id_of(script, staged.new_scripts) else panic("it's installed or new")
-    staged.codes.push(Code { source, script: id, version, bytecode })
+    staged.codes.push(Code {
+      name: script,
+      script: id,
+      version,
+      spelling: spelling else panic("it compiled"),
+      bytecode,
+    })
   }
 
   staged
@@ -261,7 +273,7 @@ fn Library.link(self, edit staged: Staged) fails Refusal {
       request.action = @names.propose(request.prompt, edit staged.new_names)
     }
 
-    script = code.source.name
+    script = code.name
     for edit invocation in code.bytecode.invocations {
       name = invocation.script
       callee = @id_of(name, staged.new_scripts)
@@ -331,6 +343,7 @@ fn Library.free(edit self, id: CodeId) {
 fn Library.retire(edit self, id: CodeId) {
   edit code = @codes[id] else panic("current code isn't freed")
   code.is_old = true
+  code.spelling = []
   (@executables[id], code.starts) = code.bytecode.as_old(code.script)
 }
 
