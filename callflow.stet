@@ -311,48 +311,59 @@ fn Engine.advance(edit self, edit call: Call, id: CallId) -> Event {
   }
 
   var steps_left: Size = @limits.steps_per_run
+  @machine.load(call.top)
   loop {
     code = @library.executable(call.top.code)
     stop = @machine.run(edit call.top, @library, edit steps_left) catch fault {
-      return :faulted(fault, @library.name_of(code.script))
+      return @fault(edit call, fault)
     }
 
     match take stop {
-      :acting(action, index, numbers) => match call.history.reach(action) {
-        :reuse_answer(value) => call.top.deliver(value)
-        :issue(number) => {
-          if is_one_time(action) { call.stir() }
-          ticket = Ticket { call: id, number }
-          return :action(Action { ticket, numbers, prompt: code.prompts[index] })
+      :acting(action, index, numbers) => {
+        @machine.save(edit call.top, edit @pool)
+        match call.history.reach(action) {
+          :issue(number) => {
+            if is_one_time(action) { call.stir() }
+            ticket = Ticket { call: id, number }
+            return :action(Action { ticket, numbers, prompt: code.prompts[index] })
+          }
+          :reuse_answer(value) => {
+            call.top.deliver(value)
+            @machine.load(call.top)
+          }
         }
       }
       :invoking(script) => {
-        if call.top.depth + 1 >= @limits.max_frames {
-          return :faulted(:too_deep, @library.name_of(code.script))
-        }
-
-        if code.is_old { call.waiters = :due }
-        call.held_at = 0
-        call.note_waiting(code.script)
+        if call.top.depth + 1 >= @limits.max_frames { return @fault(edit call, :too_deep) }
+        call.note_waiting(code.script, code.is_old)
         callee = @library.current_of(script)
         @library.executable(callee).prefetch(0)
         @library.executable(callee).prefetch(16)
-        cells = Cells.new(@library.executable(callee).frame_size, @machine.arguments)
-        @pool.push(edit call.top, callee, cells)
+        @machine.enter(edit call.top, edit @pool, callee, @library.executable(callee).frame_size)
       }
       :finished(value) => {
         if call.top.depth == 0 { return :finished(value) }
         if code.is_old { @library.release(call.top.code) }
-        @pool.pop(edit call.top)
+        @machine.leave(edit call.top, edit @pool, value)
         @library.executable(call.top.code).prefetch(call.top.place.next)
-        call.top.deliver(value)
         call.stir()
       }
       :at_old_checkpoint => {
+        @machine.save(edit call.top, edit @pool)
         @move_top(edit call)
         if @library.executable(call.top.code).is_old { call.top.place.next += 1 }
+        @machine.load(call.top)
       }
-      :out_of_steps => return :busy
+      :out_of_steps => {
+        @machine.save(edit call.top, edit @pool)
+        return :busy
+      }
     }
   }
+}
+
+// The top frame is the one at fault. The frames are saved so that they can all be released.
+fn Engine.fault(edit self, edit call: Call, fault: Fault) -> Event {
+  @machine.save(edit call.top, edit @pool)
+  :faulted(fault, @library.code(call.top.code).name)
 }

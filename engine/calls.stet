@@ -97,7 +97,12 @@ pub inline fn Call.stir(edit self) {
   if @waiters is :held { @waiters = :due }
 }
 
-pub inline fn Call.note_waiting(edit self, script: ScriptId) { @waited |= signature(script) }
+// The top frame, which is in this script, is about to wait for another.
+pub inline fn Call.note_waiting(edit self, script: ScriptId, is_old: Bool) {
+  @waited |= signature(script)
+  @held_at = 0
+  if is_old { @waiters = :due }
+}
 
 // Has one bit in each half. Other scripts may share them, which only costs a needless visit.
 inline fn signature(script: ScriptId) -> u64 {

@@ -76,8 +76,8 @@ pub inline fn unpack(packed: [i32; packed_count], edit cells: [Cell]) {
   for at in 0..packed_count { cells[first_variable + at] = widened(packed[at]) }
 }
 
-// Undoes `unpack`. Returns false if a number doesn't fit, and then `packed` is of no use.
-pub inline fn pack(cells: [Cell], edit packed: [i32; packed_count]) -> Bool {
+// Returns false if a number doesn't fit, and then `packed` is of no use.
+inline fn pack(cells: [Cell], edit packed: [i32; packed_count]) -> Bool {
   require cells.size >= packed_size
 
   var misfits = 0
@@ -88,6 +88,14 @@ pub inline fn pack(cells: [Cell], edit packed: [i32; packed_count]) -> Bool {
   }
 
   misfits == 0
+}
+
+// Undoes `unpack` on cells that are packed, or makes them wide if a number no longer fits.
+pub inline fn Cells.repack(edit self, cells: [Cell]) {
+  if edit self is :packed(packed) and not pack(cells, edit packed) {
+    hint.cold_path()
+    self = :wide(copy cells[..packed_size])
+  }
 }
 
 // Returns a variable's cell.
@@ -130,18 +138,21 @@ pub fn Pool.new() -> Pool { Pool {} }
 pub fn Pool.frame(self, id: FrameId) -> edit Frame { @frames[id] }
 pub inline fn Pool.prefetch(self, id: FrameId) { @frames.prefetch(id) }
 
-// Puts a new frame on top of a call's stack.
-pub inline fn Pool.push(edit self, edit top: Frame, code: CodeId, take cells: Cells) {
+// Returns a frame to fill in, whose cells are packed.
+pub inline fn Pool.allocate(edit self) -> FrameId {
   if @vacant_count == 0 {
-    @vacant = u32(@frames.size)
-    @vacant_count = 1
-    push_to_table(edit @frames, Frame { code })
+    push_to_table(edit @frames, Frame { code: 0 })
+    return u32(@frames.size - 1)
   }
 
-  below = @vacant
-  @vacant = @frames[below].below
   @vacant_count -= 1
-  @frames[below] = replace(edit top, Frame { code, depth: top.depth + 1, below, cells })
+  replace(edit @vacant, @frames[@vacant].below)
+}
+
+// Puts a new frame with no values on top of a call's stack.
+pub fn Pool.push(edit self, edit top: Frame, code: CodeId) {
+  below = @allocate()
+  @frames[below] = replace(edit top, Frame { code, depth: top.depth + 1, below })
 }
 
 // Drops a call's top frame, so that the one below takes its place.

@@ -20,9 +20,7 @@ test "the pool reuses the frames that calls have returned to" {
   var pool = Pool.new(), tops = [Frame { code: 10 }, Frame { code: 20 }]
   for _ in 0..3 {
     for _ in 0..2 {
-      for edit top in tops {
-        pool.push(edit top, top.code + 1, Cells.new(packed_size, []))
-      }
+      for edit top in tops { pool.push(edit top, top.code + 1) }
     }
 
     for depth in reverse 0..2 {

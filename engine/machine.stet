@@ -4,8 +4,8 @@ import hint
 import ../script { Number }
 import ./actions { Marked }
 import ./arithmetic { Fault, apply, sum }
-import ./bytecode { Cell, ScriptId, zero_slot }
-import ./frames { Frame, Place, pack, packed_size, unpack }
+import ./bytecode { Cell, ScriptId, first_variable, if_less, unset, zero_slot }
+import ./frames { Cells, Frame, Place, Pool, packed_size, unpack }
 import ./library { Code, CodeId, Library }
 
 pub type Stop =
@@ -15,44 +15,117 @@ pub type Stop =
   | out_of_steps
   | at_old_checkpoint
 
+// A frame that has invoked another since the call was loaded.
+data Invoker { code: CodeId, place: Place }
+
+const max_invokers = 32
+const near_slot_count = 256
+
+// Runs a call. A wide frame runs in its own cells. A packed one runs in the machine's, and stays
+// there while it waits, so an invocation that returns before the next pause packs nothing. The
+// call's own frames are out of date from `load` until `save`.
 pub type Machine {
-  // A packed frame runs in these. There's one for every NearSlot, so that those need no test.
-  cells: [Cell; 256] = [0; 256],
-  pub readonly arguments: List<Cell> = [],
+  invokers: List<Invoker> = [],
+
+  // Has `packed_size` cells for each invoker, and then the top frame's. Those run on far enough
+  // that a NearSlot needs no test.
+  cells: List<Cell> = List.filled(max_invokers * packed_size + near_slot_count, 0),
+  arguments: List<Cell> = [],
 }
 
 pub fn Machine.new() -> Machine { Machine {} }
 
-// Runs a frame until the runtime is needed. Each turn of a loop and each invocation takes one step,
-// since a script can't run for long without one of those.
+pub inline fn Machine.load(edit self, top: Frame) {
+  if top.cells is :packed(packed) { unpack(packed, edit @cells) }
+}
+
+pub inline fn Machine.save(edit self, edit top: Frame, edit pool: Pool) {
+  if top.cells is :packed(_) { top.cells.repack(@cells[@top_base()..]) }
+  if not @invokers.is_empty() { @save_invokers(edit top, edit pool) }
+}
+
+fn Machine.save_invokers(edit self, edit top: Frame, edit pool: Pool) {
+  for at, invoker in @invokers {
+    id = pool.allocate()
+    edit frame = pool.frame(id)
+    frame.code = invoker.code
+    frame.place = invoker.place
+    frame.depth = top.depth - u32(@invokers.size - at)
+    frame.below = replace(edit top.below, id)
+    frame.cells.repack(@cells[at * packed_size..])
+  }
+
+  @invokers.clear()
+}
+
+// Enters some code, with the arguments of the invocation that the top frame stopped at.
+pub inline fn Machine.enter(
+  edit self,
+  edit top: Frame,
+  edit pool: Pool,
+  code: CodeId,
+  frame_size: Size,
+) {
+  if top.cells is :packed(_) and frame_size <= packed_size and @invokers.size < max_invokers {
+    @invokers.push(Invoker { code: top.code, place: top.place })
+    (top.code, top.place, top.depth) = (code, Place {}, top.depth + 1)
+    edit variables = @cells[@top_base()..][first_variable..packed_size]
+    variables.fill(unset)
+    for at, argument in @arguments { variables[at] = argument }
+  } else {
+    @enter_by_pool(edit top, edit pool, code, frame_size)
+  }
+}
+
+fn Machine.enter_by_pool(
+  edit self,
+  edit top: Frame,
+  edit pool: Pool,
+  code: CodeId,
+  frame_size: Size,
+) {
+  @save(edit top, edit pool)
+  pool.push(edit top, code)
+  top.cells = Cells.new(frame_size, @arguments)
+  @load(top)
+}
+
+// Drops the top frame, and hands its result to the one below.
+pub inline fn Machine.leave(edit self, edit top: Frame, edit pool: Pool, result: Number) {
+  if @invokers.pop() is some(invoker) {
+    (top.code, top.place, top.depth) = (invoker.code, invoker.place, top.depth - 1)
+  } else {
+    pool.pop(edit top)
+    @load(top)
+  }
+
+  slot = replace(edit top.place.awaited, zero_slot)
+  if slot == zero_slot { return }
+  if edit top.cells is :wide(cells) {
+    cells[slot] = result
+  } else {
+    @cells[@top_base() + slot] = result
+  }
+}
+
+// Runs the top frame until the runtime is needed. Each turn of a loop and each invocation takes one
+// step, since a script can't run for long without one of those.
 pub inline fn Machine.run(
   edit self,
-  edit frame: Frame,
+  edit top: Frame,
   library: Library,
   edit steps_left: Size,
 ) -> Stop fails Fault {
-  match edit frame.cells {
-    :wide(cells) =>
-      run_wide(library, frame.code, edit frame.place, edit cells, edit @arguments, edit steps_left)
-    :packed(packed) => {
-      unpack(packed, edit @cells)
-      stop = execute(
-        library,
-        frame.code,
-        edit frame.place,
-        edit @cells,
-        edit @arguments,
-        edit steps_left,
-      )
-      if stop is not :finished(_) and not pack(@cells, edit packed) {
-        hint.cold_path()
-        frame.cells = :wide(copy @cells[..packed_size])
-      }
-
-      stop
-    }
+  if edit top.cells is :wide(cells) {
+    return run_wide(library, top.code, edit top.place, edit cells, edit @arguments, edit steps_left)
   }
+
+  base = @top_base()
+  edit cells = @cells[base..][..near_slot_count]
+  execute(library, top.code, edit top.place, edit cells, edit @arguments, edit steps_left)
 }
+
+inline fn Machine.top_base(self) -> Size { @invokers.size * packed_size }
 
 fn run_wide(
   library: Library,
@@ -75,7 +148,7 @@ inline fn execute(
   edit steps_left: Size,
 ) -> Stop fails Fault {
   ops = library.executable(id).ops[..]
-  var next = place.next
+  var next = Int(place.next)
   loop {
     at = next
     next += 1
@@ -88,11 +161,13 @@ inline fn execute(
       :arithmetic(operator, to, a, b) => cells[to] = apply(operator, cells[a], cells[b])
       :jump(to) => next = to
       :jump_if(outcomes, a, b, constant, to) => {
-        if (outcomes >> ((cells[a] - cells[b] - constant).sign() + 1)) & 1 == 1 { next = to }
+        (left, right) = (cells[a], cells[b] + constant)
+        outcome = if_less + Int(left >= right) + 2 * Int(left > right)
+        if Int(outcomes) & outcome != 0 { next = to }
       }
       :repeat(to) => {
         if steps_left == 0 {
-          place = Place { next: at, position: library.code(id).position_of(at) }
+          place = Place { next: u32(at), position: library.code(id).position_of(at) }
           return :out_of_steps
         }
 
@@ -100,12 +175,17 @@ inline fn execute(
         next = to
       }
       :short_act(operands, index, after, action) => {
-        place = Place { next, position: after, awaited: operands.into }
+        place = Place { next: u32(next), position: after, awaited: operands.into }
         return :acting(action, index, operands.slots().map(slot => Number(cells[slot])))
       }
       :act(index) => {
         request = library.code(id).bytecode.requests[index]
-        place = Place { next, position: request.after, awaited: request.into else zero_slot }
+        place = Place {
+          next: u32(next),
+          position: request.after,
+          awaited: request.into else zero_slot,
+        }
+
         return :acting(request.action, index, request.arguments.map(slot => Number(cells[slot])))
       }
       :short_invoke(operands, index, after, callee) => {
@@ -114,7 +194,7 @@ inline fn execute(
         }
 
         steps_left -= 1
-        place = Place { next, position: after, awaited: operands.into }
+        place = Place { next: u32(next), position: after, awaited: operands.into }
         arguments.clear()
         for slot in operands.slots() { arguments.push(cells[slot]) }
         return :invoking(callee)
@@ -126,13 +206,18 @@ inline fn execute(
 
         steps_left -= 1
         invocation = library.code(id).bytecode.invocations[index]
-        place = Place { next, position: invocation.after, awaited: invocation.into else zero_slot }
+        place = Place {
+          next: u32(next),
+          position: invocation.after,
+          awaited: invocation.into else zero_slot,
+        }
+
         arguments = invocation.arguments.map(slot => cells[slot])
         return :invoking(invocation.callee)
       }
       :finish(a) => return :finished(cells[a])
       :checkpoint(_) => {
-        place = Place { next: at, position: at }
+        place = Place { next: u32(at), position: u32(at) }
         return :at_old_checkpoint
       }
     }

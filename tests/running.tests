@@ -51,6 +51,14 @@ test "a script may invoke itself, up to the limit on frames" {
   expect runtime.call_count() == 0
 }
 
+test "a deep recursion keeps its frames, wherever it pauses" {
+  var runtime = Runtime.new([triangle], Limits { steps_per_run: each(7, 40, 1_000) })
+  call = runtime.start("triangle", [100])
+  var event = runtime.run(call)
+  while event == :busy { event = runtime.run(call) }
+  expect event == :finished(5_050)
+}
+
 test "a long run is cut into slices, and carries on where it stopped" {
   main = Script {
     name: "main",
