@@ -4,7 +4,7 @@ import bitset { BitSet }
 import ../script { Prompt }
 
 // Stands for an action's name.
-pub type Name = u32
+pub type Name = u32 where it < 1 << 31
 
 // A name, and whether it's marked as one-time, which is the lowest bit.
 pub type Marked = u32
@@ -67,14 +67,21 @@ fn Names.unused(self, skipped: Size) -> Name {
 // a bit set that leaves out its empty blocks. Each of the others has its number in its upper half,
 // and 32 bits in its lower half. They're in ascending order.
 pub type ActionSet { blocks: List<u64> = [] }
-  tested claim every block in @blocks { bits_of(block) != 0 and number_of(block) < 1 << 27 }
-  tested claim every at in 1..@blocks.size { number_of(@blocks[at - 1]) < number_of(@blocks[at]) }
 
 ActionSet is Equal
 
 fn block_of(action: Marked) -> u64 { (u64(action >> 5) << 32) | (1 << (action & 31)) }
 fn number_of(block: u64) -> u64 { block >> 32 }
 fn bits_of(block: u64) -> u32 { u32.wrap(block) }
+
+// This holds of any set that the functions here make.
+pub spec fn ActionSet.is_well_formed(self) -> Bool {
+  every at, block in @blocks {
+    bits_of(block) != 0
+      and number_of(block) < 1 << 27
+      and (at == 0 or number_of(@blocks[at - 1]) < number_of(block))
+  }
+}
 
 pub fn ActionSet.new() -> ActionSet { ActionSet {} }
 pub fn ActionSet.is_empty(self) -> Bool { @blocks.is_empty() }

@@ -44,7 +44,7 @@ pub inline fn History.reach(edit self, action: Marked) -> Decision {
   }
 
   // Every action is remembered, however it's marked.
-  claim every name: Name {
+  tested claim every name: Name {
     @has_issued(name) == (name == name_in(action) or (old self).has_issued(name))
   }
 
@@ -67,11 +67,13 @@ pub inline fn History.answer(edit self, number: Size, value: Number) -> Bool {
     identical(self, old self)
   }
 
-  claim every name: Name {
-    @has_issued_one_time(name) == (old self).has_issued_one_time(name)
+  // An answer changes nothing about which actions the call has had, or how.
+  tested claim if (old self).is_consistent() {
+    @is_consistent() and every name: Name {
+      @has_issued_one_time(name) == (old self).has_issued_one_time(name)
+        and @has_issued(name) == (old self).has_issued(name)
+    }
   }
-
-  claim every name: Name { @has_issued(name) == (old self).has_issued(name) }
 
   if number != @issued or not @is_pending { return false }
   @is_pending = false
@@ -87,6 +89,18 @@ pub inline fn History.answer(edit self, number: Size, value: Number) -> Bool {
 }
 
 pub spec fn History.awaits(self, number: Int) -> Bool { @is_pending and number == @issued }
+
+// Whether the two shortcuts agree with the record, as they do in any history that a call can have.
+spec fn History.is_consistent(self) -> Bool {
+  @record.is_well_formed()
+    and @record.find(
+      name => not may_have(@one_time, name) and @record.first_answer(name) is not none
+    ) is none
+    and every last_bits, rest in @recent {
+      rest == 0
+        or @record.find(name => name == (Int(rest) - 1) * recent_count + last_bits) is not none
+    }
+}
 
 // Whether a one-time action of this name has been issued, answered or not.
 pub fn History.has_issued_one_time(self, name: Name) -> Bool {
@@ -105,7 +119,11 @@ pub fn History.find_issued(self, is_wanted: fn(Name) -> Bool) -> Name? {
 }
 
 inline fn History.first_answer(self, name: Name) -> Number? {
-  if @one_time & signature(name) == signature(name) { @record.first_answer(name) } else { none }
+  if may_have(@one_time, name) { @record.first_answer(name) } else { none }
+}
+
+inline fn may_have(signatures: u64, name: Name) -> Bool {
+  signatures & signature(name) == signature(name)
 }
 
 // Has up to three bits. A script's names are neighbors, and differ in the first.

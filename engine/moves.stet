@@ -4,10 +4,10 @@ import bitset { BitSet }
 import ../script { Expression, Number, Operator }
 import ./actions { ActionSet, Name }
 import ./arithmetic { apply }
-import ./bytecode { Bytecode, Cell, Op, Position, Slot, first_variable, unset }
+import ./bytecode { Bytecode, Cell, Checkpoint, Op, Position, Slot, first_variable, unset }
 import ./frames { Frame }
 import ./history { History }
-import ./outlook { reopened_action, reopens }
+import ./outlook { reopened_action }
 
 // Why a frame can't move from where it's paused.
 pub type Obstacle =
@@ -63,40 +63,49 @@ pub data Landing { position: Position, awaited: Slot? }
 
 // `reopened` is what `reopened_at_checkpoints` gave for the two versions.
 pub fn Plan.new(from: Bytecode, to: Bytecode, reopened: [ActionSet]) -> Plan {
+  require reopened.size == from.checkpoints.size
+
+  // There's a route from each checkpoint that both versions have, to the one of the same name.
   claim result.routes.size == from.checkpoints.size
   claim every index, entry in result.routes {
-    if to.checkpoints.get(from.checkpoints.key_at(index)) is some(shared) {
-      entry is some(route)
-        and route.position == shared.position
-        and route.needs == shared.needs
-        and route.fallbacks.size == shared.fallbacks.size
-        and route.reopened == reopened[index]
-    } else {
-      entry is none
-    }
+    leads_to(entry, to.checkpoints.get(from.checkpoints.key_at(index)), reopened[index])
   }
 
   sources = match_variables(from, to)
-  var routes = List<Route?>()
-  for index in 0..from.checkpoints.size {
-    shared = to.checkpoints.get(from.checkpoints.key_at(index)) else {
-      routes.push(none)
-      continue
-    }
-
-    known = BitSet.of(from.checkpoints.value_at(index).needs.map(slot => Size(slot)))
-    routes.push(Route {
-      position: shared.position,
-      fallbacks: shared.fallbacks.map(((slot, value)) => (slot, formula_for(value, from))),
-      needs: copy shared.needs,
-      new_needs: shared.needs.filter(
-        slot => not (sources[slot] is some(source) and known.has(source))
-      ),
-      reopened: copy reopened[index],
-    })
-  }
-
+  routes =
+    List.filled_by(reopened.size, index => route_between(from, index, to, sources, reopened[index]))
   Plan { sources, routes, reopens_actions: reopened.any(actions => not actions.is_empty()) }
+}
+
+fn route_between(
+  from: Bytecode,
+  index: Size,
+  to: Bytecode,
+  sources: [Slot?],
+  reopened: ActionSet,
+) -> Route? {
+  claim leads_to(result, to.checkpoints.get(from.checkpoints.key_at(index)), reopened)
+
+  shared = try to.checkpoints.get(from.checkpoints.key_at(index))
+  known = BitSet.of(from.checkpoints.value_at(index).needs.map(slot => Size(slot)))
+  Route {
+    position: shared.position,
+    fallbacks: shared.fallbacks.map(((slot, value)) => (slot, formula_for(value, from))),
+    needs: copy shared.needs,
+    new_needs: shared.needs.filter(
+      slot => not (sources[slot] is some(source) and known.has(source))
+    ),
+    reopened: copy reopened,
+  }
+}
+
+spec fn leads_to(entry: Route?, checkpoint: Checkpoint?, reopened: ActionSet) -> Bool {
+  shared = checkpoint else return entry is none
+  entry is some(route)
+    and route.position == shared.position
+    and route.needs == shared.needs
+    and route.fallbacks.size == shared.fallbacks.size
+    and route.reopened == reopened
 }
 
 // Compares two versions. For each slot of the new one, it gives the slot that has the same variable
@@ -145,13 +154,13 @@ pub fn land(
   // It opens no way back to an action that the call has had, or could get from above.
   claim if succeeds {
     route_from(frame.place.position, from, plan) is some(route)
-      and every action: Name { not reopens(route.reopened, history, above, action) }
+      and reopened_action(route.reopened, history, above, ranks) is none
   }
 
   // It does move if it has all that's needed and would reopen nothing, unless a fallback may be
   // waiting for its answer.
   claim if route_from(frame.place.position, from, plan) is some(route)
-      and (every action: Name { not reopens(route.reopened, history, above, action) })
+      and reopened_action(route.reopened, history, above, ranks) is none
       and (frame.awaited() is none or route.fallbacks.is_empty())
       and every slot in route.needs {
         slot >= first_variable
@@ -243,21 +252,6 @@ pub fn find_route(position: Position, from: Bytecode, plan: Plan) -> u32 fails H
 
 pub spec fn route_from(position: Position, from: Bytecode, plan: Plan) -> Route? {
   try plan.routes.get(try checkpoint_ahead(from, position))
-}
-
-// Whether a frame is at a checkpoint that both versions have, and moving there reopens no action.
-pub spec fn reopens_nothing(
-  position: Position,
-  history: History,
-  above: ActionSet,
-  from: Bytecode,
-  plan: Plan,
-) -> Bool {
-  any index: u32 {
-    jumps_to(from.listing, position, index, from.listing.size)
-      and plan.routes.get(index) is some(some(route))
-      and every action: Name { not reopens(route.reopened, history, above, action) }
-  }
 }
 
 fn formula_for(value: Expression, code: Bytecode) -> Formula {

@@ -73,8 +73,9 @@ pub fn reopened_action(
   above: ActionSet,
   ranks: [u32],
 ) -> Name? {
-  tested claim if result is some(name) { reopens(reopened, history, above, name) }
-  tested claim if result is none {
+  spec is_valid = reopened.is_well_formed() and above.is_well_formed()
+  tested claim if is_valid and result is some(name) { reopens(reopened, history, above, name) }
+  tested claim if is_valid and result is none {
     every name in 0..ranks.size { not reopens(reopened, history, above, u32(name)) }
   }
 
@@ -95,7 +96,7 @@ pub fn reopened_action(
 
 // Whether only the new version could ask the host for the action again, either as things stand or
 // once a frame above has issued it.
-pub spec fn reopens(reopened: ActionSet, history: History, above: ActionSet, name: Name) -> Bool {
+spec fn reopens(reopened: ActionSet, history: History, above: ActionSet, name: Name) -> Bool {
   (one_time, repeatable) = (marked(name, true), marked(name, false))
   if history.has_issued_one_time(name) { return reopened.has(one_time) }
   (reopened.has(one_time) and above.has(one_time))

@@ -14,7 +14,7 @@ pub type Record {
   answers: Tail<36> = Tail {},
 }
 
-type Tail<room> { bytes: [u8; room] = [0; room], size: u8 = 0 }
+type Tail<room> { bytes: [u8; room] = [0; room], size: u8 = 0 } where size <= room
 
 // A table has each name once, with its one-time answer.
 type Older = logs(List<u8>, List<u8>) | table(Box<Map<Name, Number?>>)
@@ -52,6 +52,27 @@ pub fn Record.find(self, is_wanted: fn(Name) -> Bool) -> Name? {
   }
 
   earlier else find_in_log(@actions.log(), action => is_wanted(name_in(action)))
+}
+
+pub spec fn Record.is_well_formed(self) -> Bool {
+  if @older?.value is some(:logs(actions, answers)) and not are_logs(actions, answers) {
+    return false
+  }
+
+  are_logs(@actions.log(), @answers.log())
+}
+
+// Whether the bytes hold whole numbers, with an answer for each one-time action.
+spec fn are_logs(actions: [u8], answers: [u8]) -> Bool {
+  var is_first_byte = true, one_time_count = 0
+  for byte in actions {
+    if is_first_byte { one_time_count += Int(byte % 2) }
+    is_first_byte = byte < 0x80
+  }
+
+  is_first_byte
+    and (answers.last() else 0) < 0x80
+    and answers.count(byte => byte < 0x80) == one_time_count
 }
 
 inline fn Tail.log(self) -> [u8] { @bytes[..@size] }
