@@ -2,8 +2,9 @@
 
 import callflow { CallId, Limits, Obstacle, Runtime, Ticket, Version }
 import random { Rng }
-import callflow/script { Script }
+import callflow/script { Number, Script }
 import ./model { Call, Model, as_outcome, may_read_unset }
+import ../test/support/center { main_hold, name_of, script_for }
 import ../test/support/random_scripts { Style, any_number, extreme, random_script }
 
 const limits = Limits { max_frames: 5, steps_per_run: 4 }
@@ -53,9 +54,12 @@ fn run_trial(seed: Int, style: Style = Style {}) -> Set<Text> {
 
 fn Trial.start(edit self) {
   name = @style.script_names[@rng.below(@style.script_names.size)]
-  argument = any_number(edit @rng, @style)
-  call = Call { frames: [@model.frame_for(name, [argument])] }
-  @callers.push(Caller { id: @runtime.start(name, [argument]), call })
+  @start_in(name, [any_number(edit @rng, @style)])
+}
+
+fn Trial.start_in(edit self, name: Str, arguments: [Number]) {
+  call = Call { frames: [@model.frame_for(name, arguments.map(n => Int(n)))] }
+  @callers.push(Caller { id: @runtime.start(name, arguments), call })
 }
 
 fn Trial.hang_up(edit self) {
@@ -65,7 +69,10 @@ fn Trial.hang_up(edit self) {
 
 fn Trial.upgrade(edit self) {
   names = @rng.sample(@style.script_names, @rng.between(1, 2))
-  scripts = names.map(name => random_script(name, @rng.next(), @style))
+  @upgrade_to(names.map(name => random_script(name, @rng.next(), @style)))
+}
+
+fn Trial.upgrade_to(edit self, scripts: [Script]) {
   report = @runtime.upgrade(scripts) catch refusal {
     match refusal.flaw {
       :may_be_unset(_) => expect scripts.any(may_read_unset)
@@ -192,6 +199,42 @@ test "the runtime agrees with the model" (seed: Int) {
 test "it agrees on large numbers, long expressions and many variables too" {
   set_time_limit(120s)
   _ = run_trial(each(0..20), extreme)
+}
+
+// A menu of the call center's last tier, and the scripts that it invokes.
+fn menu_with_hold(menu: Int) -> List<Script> {
+  var scripts = [script_for(menu, 1)].map(source => source)
+  loop {
+    _ = Runtime.new(scripts) catch refusal {
+      :unknown_script(name) = refusal.flaw else panic("the menu is valid")
+      scripts.push(script_for(name.cut(' ').1?.to_int() else panic("it has a number"), 1))
+      continue
+    }
+
+    return scripts
+  }
+}
+
+test "it agrees on the call center's scripts" {
+  set_time_limit(120s)
+  menu = each(400, 401)
+  scripts = menu_with_hold(menu)
+  var trial = Trial {
+    rng: random.new(menu),
+    style: Style {},
+    runtime: Runtime.new(scripts, limits),
+    model: Model { limits },
+  }
+
+  trial.model.install(scripts)
+  for version in 2..10 {
+    trial.start_in(name_of(menu), [trial.rng.below(1_000), 5])
+    for _ in 0..20 { trial.advance() }
+    trial.upgrade_to([script_for(if version % 3 == 0 { menu } else { main_hold }, version)])
+    trial.compare()
+  }
+
+  expect trial.seen.has("move") and trial.seen.has("finished")
 }
 
 test "the trials reach every kind of outcome" {
