@@ -1,6 +1,5 @@
 // A script's arithmetic, which is exact or else fails.
 
-import hint
 import ../script { Number, Operator }
 import ./bytecode { Cell, Constant, Terms }
 
@@ -34,7 +33,10 @@ pub inline fn sum(terms: Terms, constant: Constant, cells: [Cell]) -> Number fai
     return a * terms.times_a + b * terms.times_b + constant
   }
 
-  hint.cold_path()
+  large_sum(a, b, terms, constant)
+}
+
+fn large_sum(a: Cell, b: Cell, terms: Terms, constant: Constant) -> Number fails Fault {
   add(add(multiply(a, terms.times_a), multiply(b, terms.times_b)), constant)
 }
 

@@ -1,7 +1,6 @@
 // How a paused frame is kept. With tens of thousands of calls, reading one from memory takes longer
 // than running it, so the usual frame is small and is all in one place.
 
-import hint
 import ../script { Number }
 import ./bytecode { Cell, Position, Slot, first_variable, unset, zero_slot }
 import ./growth { push_to_table }
@@ -83,7 +82,7 @@ inline fn pack(cells: [Cell], edit packed: [i32; packed_count]) -> Bool {
   var misfits = 0
   for at in 0..packed_count {
     value = cells[first_variable + at]
-    packed[at] = if fits(value) { i32.wrap(value) } else { packed_unset }
+    packed[at] = if fits(value) { i32(value) } else { packed_unset }
     misfits |= if fits(value) { 0 } else { value - unset }
   }
 
@@ -93,7 +92,6 @@ inline fn pack(cells: [Cell], edit packed: [i32; packed_count]) -> Bool {
 // Undoes `unpack` on cells that are packed, or makes them wide if a number no longer fits.
 pub inline fn Cells.repack(edit self, cells: [Cell]) {
   if edit self is :packed(packed) and not pack(cells, edit packed) {
-    hint.cold_path()
     self = :wide(copy cells[..packed_size])
   }
 }
@@ -119,7 +117,6 @@ pub inline fn Frame.deliver(edit self, value: Number) {
       packed[at] = if u32(first_variable + at) == slot { i32(value) } else { packed[at] }
     }
   } else if slot != zero_slot {
-    hint.cold_path()
     @cells.set_wide(slot, value)
   }
 }

@@ -1,6 +1,5 @@
 // The interpreter.
 
-import hint
 import ../script { Number }
 import ./actions { Marked }
 import ./arithmetic { Fault, apply, sum }
@@ -127,6 +126,7 @@ pub inline fn Machine.run(
 
 inline fn Machine.top_base(self) -> Size { @invokers.size * packed_size }
 
+// This is a second copy of the interpreter, which tests every slot against the frame's size.
 fn run_wide(
   library: Library,
   id: CodeId,
@@ -135,7 +135,6 @@ fn run_wide(
   edit arguments: List<Cell>,
   edit steps_left: Size,
 ) -> Stop fails Fault {
-  hint.no_inline()
   execute(library, id, edit place, edit cells, edit arguments, edit steps_left)
 }
 
