@@ -313,19 +313,19 @@ fn Engine.advance(edit self, edit call: Call, id: CallId) -> Event {
   var steps_left: Size = @limits.steps_per_run
   @machine.load(call.top)
   loop {
-    code = @library.executable(call.top.code)
     stop = @machine.run(edit call.top, @library, edit steps_left) catch fault {
       return @fault(edit call, fault)
     }
 
     match take stop {
       :acting(action, index, numbers) => {
-        @machine.save(edit call.top, edit @pool)
+        @machine.save(edit call, edit @pool, @library)
         match call.history.reach(action) {
           :issue(number) => {
             if is_one_time(action) { call.stir() }
             ticket = Ticket { call: id, number }
-            return :action(Action { ticket, numbers, prompt: code.prompts[index] })
+            prompt = @library.executable(call.top.code).prompts[index]
+            return :action(Action { ticket, numbers, prompt })
           }
           :reuse_answer(value) => {
             call.top.deliver(value)
@@ -335,27 +335,25 @@ fn Engine.advance(edit self, edit call: Call, id: CallId) -> Event {
       }
       :invoking(script) => {
         if call.top.depth + 1 >= @limits.max_frames { return @fault(edit call, :too_deep) }
-        call.note_waiting(code.script, code.is_old)
-        callee = @library.current_of(script)
-        @library.executable(callee).prefetch(0)
-        @library.executable(callee).prefetch(16)
-        @machine.enter(edit call.top, edit @pool, callee, @library.executable(callee).frame_size)
+        @machine.enter(edit call, edit @pool, @library, script)
       }
       :finished(value) => {
         if call.top.depth == 0 { return :finished(value) }
-        if code.is_old { @library.release(call.top.code) }
-        @machine.leave(edit call.top, edit @pool, value)
-        @library.executable(call.top.code).prefetch(call.top.place.next)
-        call.stir()
+        @machine.leave(edit call, edit @pool, @library, value)
+      }
+      :leaving_old_code(value) => {
+        if call.top.depth == 0 { return :finished(value) }
+        @library.release(call.top.code)
+        @machine.leave(edit call, edit @pool, @library, value)
       }
       :at_old_checkpoint => {
-        @machine.save(edit call.top, edit @pool)
+        @machine.save(edit call, edit @pool, @library)
         @move_top(edit call)
         if @library.executable(call.top.code).is_old { call.top.place.next += 1 }
         @machine.load(call.top)
       }
       :out_of_steps => {
-        @machine.save(edit call.top, edit @pool)
+        @machine.save(edit call, edit @pool, @library)
         return :busy
       }
     }
@@ -364,6 +362,6 @@ fn Engine.advance(edit self, edit call: Call, id: CallId) -> Event {
 
 // The top frame is the one at fault. The frames are saved so that they can all be released.
 fn Engine.fault(edit self, edit call: Call, fault: Fault) -> Event {
-  @machine.save(edit call.top, edit @pool)
+  @machine.save(edit call, edit @pool, @library)
   :faulted(fault, @library.code(call.top.code).name)
 }

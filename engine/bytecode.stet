@@ -66,10 +66,11 @@ pub type Op =
   | finish(Slot)
   | checkpoint(u32)  // A position in `checkpoints`. Current code leaves these out.
 
-  // These aren't in a listing. They carry what would otherwise be a second read from
+  // The rest aren't in a listing. The first two carry what would otherwise be a second read from
   // memory: the operands, the index, the position that follows, and the action or the callee.
   | short_act(Operands, u16, u16, Marked)
   | short_invoke(Operands, u16, u16, ScriptId)
+  | finish_old(Slot)  // Takes the place of `finish` in old code.
 
 // `after` is the position in the listing that follows the instruction. `action` and `callee` are
 // filled in when the script is installed.
@@ -138,9 +139,9 @@ pub fn Bytecode.as_current(self, script: ScriptId) -> (Executable, Starts) {
   (Executable { ops: ready, prompts: @prompts(), script, frame_size: u32(@frame_size) }, starts)
 }
 
-// The form that old code runs in, which stops for the runtime at each checkpoint.
+// The form that old code runs in, which stops for the runtime at each checkpoint and on finishing.
 pub fn Bytecode.as_old(self, script: ScriptId) -> (Executable, Starts) {
-  ops = @listing.map(op => @shortened(op))
+  ops = @listing.map(op => if op is :finish(slot) { :finish_old(slot) } else { @shortened(op) })
   executable = Executable {
     ops,
     prompts: @prompts(),
@@ -232,7 +233,7 @@ pub fn Bytecode.each_read(self, op: Op, visit: fn(Slot)) {
     :act(index) => for slot in @requests[index].arguments { visit(slot) }
     :invoke(index) => for slot in @invocations[index].arguments { visit(slot) }
     :load(_, _) | :jump(_) | :repeat(_) | :checkpoint(_) => {}
-    :short_act(_, _, _, _) | :short_invoke(_, _, _, _) => panic("not in a listing")
+    :short_act(_, _, _, _) | :short_invoke(_, _, _, _) | :finish_old(_) => panic("not in a listing")
   }
 }
 

@@ -1,7 +1,7 @@
 // The calls in progress. Each is found from its id with one read, and an upgrade can tell whether
 // it may concern one without reading its waiting frames.
 
-import ./bytecode { ScriptId }
+import ./bytecode { Executable, ScriptId }
 import ./frames { Frame, Pool }
 import ./growth { push_to_table }
 import ./history { History }
@@ -22,7 +22,7 @@ pub type Call {
   // that a caller in a hold loop doesn't have their history searched at each turn.
   pub held_at: u16 = 0,
 
-  // The signatures of all the scripts that have waited in the call.
+  // The signatures of all the scripts that have been waiting at one of the call's pauses.
   waited: u64 = 0,
 
   // How many calls have had this slot before, and whether it has one now.
@@ -97,11 +97,11 @@ pub inline fn Call.stir(edit self) {
   if @waiters is :held { @waiters = :due }
 }
 
-// The top frame, which is in this script, is about to wait for another.
-pub inline fn Call.note_waiting(edit self, script: ScriptId, is_old: Bool) {
-  @waited |= signature(script)
+// A frame in this code will be waiting for another at the next pause.
+pub inline fn Call.note_waiting(edit self, code: Executable) {
+  @waited |= signature(code.script)
   @held_at = 0
-  if is_old { @waiters = :due }
+  if code.is_old { @waiters = :due }
 }
 
 // Has one bit in each half. Other scripts may share them, which only costs a needless visit.

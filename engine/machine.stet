@@ -4,6 +4,7 @@ import ../script { Number }
 import ./actions { Marked }
 import ./arithmetic { Fault, apply, sum }
 import ./bytecode { Cell, ScriptId, first_variable, if_less, unset, zero_slot }
+import ./calls { Call }
 import ./frames { Cells, Frame, Place, Pool, packed_size, unpack }
 import ./library { Code, CodeId, Library }
 
@@ -11,6 +12,7 @@ pub type Stop =
   | acting(Marked, u32, List<Number>)  // The number is an index into the code's prompts.
   | invoking(ScriptId)                 // The machine has the arguments.
   | finished(Number)
+  | leaving_old_code(Number)
   | out_of_steps
   | at_old_checkpoint
 
@@ -38,69 +40,87 @@ pub inline fn Machine.load(edit self, top: Frame) {
   if top.cells is :packed(packed) { unpack(packed, edit @cells) }
 }
 
-pub inline fn Machine.save(edit self, edit top: Frame, edit pool: Pool) {
-  if top.cells is :packed(_) { top.cells.repack(@cells[@top_base()..]) }
-  if not @invokers.is_empty() { @save_invokers(edit top, edit pool) }
+pub inline fn Machine.save(edit self, edit call: Call, edit pool: Pool, library: Library) {
+  if call.top.cells is :packed(_) { call.top.cells.repack(@cells[@top_base()..]) }
+  if not @invokers.is_empty() { @save_invokers(edit call, edit pool, library) }
 }
 
-fn Machine.save_invokers(edit self, edit top: Frame, edit pool: Pool) {
+fn Machine.save_invokers(edit self, edit call: Call, edit pool: Pool, library: Library) {
   for at, invoker in @invokers {
+    call.note_waiting(library.executable(invoker.code))
     id = pool.allocate()
     edit frame = pool.frame(id)
     frame.code = invoker.code
     frame.place = invoker.place
-    frame.depth = top.depth - u32(@invokers.size - at)
-    frame.below = replace(edit top.below, id)
+    frame.depth = call.top.depth - u32(@invokers.size - at)
+    frame.below = replace(edit call.top.below, id)
     frame.cells.repack(@cells[at * packed_size..])
   }
 
   @invokers.clear()
 }
 
-// Enters some code, with the arguments of the invocation that the top frame stopped at.
+// Enters a script, with the arguments of the invocation that the top frame stopped at.
 pub inline fn Machine.enter(
   edit self,
-  edit top: Frame,
+  edit call: Call,
   edit pool: Pool,
-  code: CodeId,
-  frame_size: Size,
+  library: Library,
+  script: ScriptId,
 ) {
-  if top.cells is :packed(_) and frame_size <= packed_size and @invokers.size < max_invokers {
-    @invokers.push(Invoker { code: top.code, place: top.place })
-    (top.code, top.place, top.depth) = (code, Place {}, top.depth + 1)
-    edit variables = @cells[@top_base()..][first_variable..packed_size]
-    variables.fill(unset)
-    for at, argument in @arguments { variables[at] = argument }
-  } else {
-    @enter_by_pool(edit top, edit pool, code, frame_size)
+  code = library.current_of(script)
+  executable = library.executable(code)
+  executable.prefetch(0)
+  executable.prefetch(16)
+  if call.top.cells is :wide(_)
+      or executable.frame_size > packed_size
+      or @invokers.size == max_invokers {
+    return @enter_by_pool(edit call, edit pool, library, code)
   }
+
+  edit top = call.top
+  @invokers.push(Invoker { code: top.code, place: top.place })
+  (top.code, top.place, top.depth) = (code, Place {}, top.depth + 1)
+  edit variables = @cells[@top_base()..][first_variable..packed_size]
+  variables.fill(unset)
+  for at, argument in @arguments { variables[at] = argument }
 }
 
 fn Machine.enter_by_pool(
   edit self,
-  edit top: Frame,
+  edit call: Call,
   edit pool: Pool,
+  library: Library,
   code: CodeId,
-  frame_size: Size,
 ) {
-  @save(edit top, edit pool)
-  pool.push(edit top, code)
-  top.cells = Cells.new(frame_size, @arguments)
-  @load(top)
+  @save(edit call, edit pool, library)
+  call.note_waiting(library.executable(call.top.code))
+  pool.push(edit call.top, code)
+  call.top.cells = Cells.new(library.executable(code).frame_size, @arguments)
+  @load(call.top)
 }
 
 // Drops the top frame, and hands its result to the one below.
-pub inline fn Machine.leave(edit self, edit top: Frame, edit pool: Pool, result: Number) {
+pub inline fn Machine.leave(
+  edit self,
+  edit call: Call,
+  edit pool: Pool,
+  library: Library,
+  result: Number,
+) {
   if @invokers.pop() is some(invoker) {
-    (top.code, top.place, top.depth) = (invoker.code, invoker.place, top.depth - 1)
+    (call.top.code, call.top.place) = (invoker.code, invoker.place)
+    call.top.depth -= 1
   } else {
-    pool.pop(edit top)
-    @load(top)
+    pool.pop(edit call.top)
+    library.executable(call.top.code).prefetch(call.top.place.next)
+    call.stir()
+    @load(call.top)
   }
 
-  slot = replace(edit top.place.awaited, zero_slot)
+  slot = replace(edit call.top.place.awaited, zero_slot)
   if slot == zero_slot { return }
-  if edit top.cells is :wide(cells) {
+  if edit call.top.cells is :wide(cells) {
     cells[slot] = result
   } else {
     @cells[@top_base() + slot] = result
@@ -215,6 +235,7 @@ inline fn execute(
         return :invoking(invocation.callee)
       }
       :finish(a) => return :finished(cells[a])
+      :finish_old(a) => return :leaving_old_code(cells[a])
       :checkpoint(_) => {
         place = Place { next: u32(at), position: u32(at) }
         return :at_old_checkpoint
