@@ -137,54 +137,70 @@ action. Where a second charge would be costly, also have the host remember which
 ## Speed
 Current code has no instructions for checkpoints, tests no versions and counts no frames. An upgrade
 swaps instructions that do into the code that it replaces. What's left is that an invocation or an
-action notes its place, an action's name is recorded, and each pause tests one flag.
+action notes its place, and an action's name is recorded. Each pause also tests two flags and notes
+the scripts that have begun to wait, and a return to one of those tests a flag.
 
-test/load.stet measures these, here on one core of a modest server. Build it as you would the demo.
+test/day.stet is a busy call center: 500 scripts and 50,000 calls that are two to five frames deep,
+with an upgrade and a listing after every 100,000 answers. Build it as you would the demo, and run it
+with `50000 200`. These times are from one core of a shared server, where they vary by a third.
+
+| 20 million answers and 200 upgrades | In all | An answer and a run | An upgrade | A listing of 8,000 frames | Memory |
+|-|-|-|-|-|-|
+| Lines answered at random | 13 s | 540 ns | 10 ms | 3 ms | 40 MB |
+| Lines answered in turn | 8 s | 280 ns | 9 ms | 3 ms | 39 MB |
+
+Most of that is waiting for memory, so calls are kept small. One takes 256 bytes, and 96 more for
+each waiting frame. That room is reused, and isn't given back. A frame with over 16 variables, or with
+a number that doesn't fit in 32 bits, also takes a list of its own. If every frame does, the day takes
+40% longer and 70 MB.
+
+test/load.stet measures the parts, with just a few scripts.
 
 | Work | Time |
 |-|-|
-| An instruction, with or without checkpoints around it | 2.5 ns |
+| An instruction, with or without checkpoints around it | 3 ns |
 | Invoking a script and returning | 20 ns |
 | Answering an action and running to the next, among 100,000 calls | 60 ns |
-| An upgrade with 100,000 paused calls | 20 ms |
-| The same, if each has a frame that stays for the script that it's waiting for | 30 ms |
-| Installing or replacing a script with 5,000 variables and 5,000 checkpoints | 0.5 s |
+| An upgrade with 100,000 paused calls | 13 ms |
+| The same, if each has a frame that stays for the script that it's waiting for | 20 ms |
+| Installing or replacing a script with 5,000 variables and 5,000 checkpoints | 0.4 s |
 
-The last grows with the script's length times the number of its variables and one-time actions. An
-upgrade that replaces or leaves code with frames in it also lists what every script could issue,
-which takes up to two bits for each script and action name. With 10,000 of each, and 900 old versions
-that could reach them all, the upgrade takes 40 ms. With 100,000 of each, it takes 0.8 s and 600 MB.
+The last grows with the script's length times the number of its variables. An upgrade also glances
+at every call and every script, and looks again at each script that invokes, however indirectly, one
+whose actions have changed. With 100,000 scripts that invoke nothing, it takes about 30 ms. In a chain
+of 10,000 whose last gains an action, it takes about 45 ms.
 
 ## What's proved
 - A frame is only cleared to move from a checkpoint to the one of the same name, and only if each
   variable on that checkpoint's list of needs has a value or is about to get the awaited answer.
   Variables are matched by name, and a matched variable's value is kept. A frame that has all of
-  those values is cleared, unless it's awaiting an answer and the checkpoint has fallbacks, or one of
-  the next two rules stops it.
-- A frame is never cleared if, going by the two versions' lists of the actions that could follow the
-  checkpoint, only the new one could ask the host for an action in the call's record. That record
-  keeps the name of every action that's issued. Making the lists is only tested.
-- Nor is it cleared if the same would be true once the call had been issued any one action on the
-  list of a frame above it: the list for that script's current version, or for the version that the
-  frame is running, unless it's cleared to leave that. Making these lists is only tested too, and so
-  is that nothing else counts as coming from above.
+  those values is cleared when it's judged, unless it's awaiting an answer and the checkpoint has
+  fallbacks, or the next rule stops it. Choosing which frames to judge, and when, is only tested.
+- A frame is never cleared if the search for an action that it could repeat finds one. That search is
+  only tested.
 - An upgrade keeps every call, and changes nothing about which actions it has issued or is waiting on.
 - An answer is accepted exactly when its action is waiting for one, and a call can't run until then.
-- Whatever actions a call reaches, its record lets each one-time action be issued at most once, and
-  each action be answered at most once (proved.stet).
+- Whatever actions a call reaches, each is answered at most once (proved.stet).
+- A one-time action is skipped exactly when the call's record says that it has had it as one-time.
+  That the record forgets nothing, so that none is issued twice, is only tested.
 - Old code is freed exactly when its count of frames is zero, and current code is never freed by
   that count.
 - An upgrade that's refused changes nothing.
 - The instructions that are made for current code include no checkpoints.
 
 ## What's only tested
-The compiler, the interpreter, the lists of needs and of the actions that could follow a checkpoint
-or a script's start, fallbacks' values, putting a moved frame back on its stack, the counts of
-frames, the report and the checks that refuse a script. Besides examples, tests/agreement.tests runs
-random scripts through random upgrades with several calls in progress, and after every step compares
-the events, the stragglers and the code in memory with a plain model's. tests/paying_once.tests
-shuffles scripts' charges while callers are paying or about to, and checks that nobody is asked for
-one that they've paid.
+The compiler, the interpreter, the packing of frames, the lists of needs and of the actions that
+could follow a checkpoint or a script's start, that a frame is judged by every frame above it,
+fallbacks' values, putting a moved frame back on its stack, the counts of frames, the report and the
+checks that refuse a script. Five claims are marked `tested`: three on a call's record of actions,
+and two on the search for a repeat.
+
+Besides examples, tests/agreement.tests runs random scripts, and some of the call center's, through
+upgrades with several calls in progress. After every step it compares the events, the stragglers and
+the code in memory with a plain model's, and tests/expressions.tests does so for arithmetic near its
+limits. tests/paying_once.tests shuffles scripts' charges while callers are paying or about to, and
+checks that nobody is asked for one that they've paid. test/transcripts.stet and test/day.stet check
+fingerprints of ids, reasons and their order, which were taken before the runtime was tuned.
 
 A script's overflow, division by zero and depth are checked as it runs. So are the interpreter's
 indexes, where a failure would be a bug in this package, and panics.
