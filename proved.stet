@@ -10,10 +10,12 @@ pub type Happening = reach(Marked) | answer(Size, Number)
 
 // Counts how often a one-time action of some name is issued.
 pub fn times_issued(name: Name, happenings: [Happening]) -> Int {
-  tested claim result <= 1
+  claim result <= 1
 
   var history = History.new(), count = 0
   for happening in happenings {
+    invariant count == 0 or (count == 1 and history.has_issued_one_time(name))
+
     match happening {
       :answer(number, value) => _ = history.answer(number, value)
       :reach(action) => if not history.is_waiting() {

@@ -1,8 +1,10 @@
 // What one call has asked of its host. This is kept apart from the call's frames and from any code,
 // so an upgrade has no reason to touch it.
 
+must only panic explicitly
+
 import ../script { Number }
-import ./actions { Marked, Name, is_one_time, name_in }
+import ./actions { Marked, Name, is_one_time, marked, name_in }
 import ./record { Record }
 
 pub type History {
@@ -19,12 +21,27 @@ pub type History {
   one_time: u64 = 0,
   recent: [u16; recent_count] = [0; recent_count],
 }
+  claim if @is_pending and is_one_time(@latest) { @record.answer_to(name_in(@latest)) is none }
+  claim every name: Name {
+    if @record.answer_to(name) is not none { may_have(@one_time, name) }
+  }
+  claim every name: Name {
+    if @recent[name % recent_count] == name / recent_count + 1 { @record.has(name) }
+  }
 
 const recent_count = 4
 
 pub type Decision = issue(Size) | reuse_answer(Number)
 
-pub fn History.new() -> History { History {} }
+pub fn History.new() -> History {
+  claim not result.is_waiting() and result.issued == 0
+  claim every name: Name {
+    not result.has_issued(name) and not result.has_issued_one_time(name)
+  }
+
+  History {}
+}
+
 pub fn History.is_waiting(self) -> Bool { @is_pending }
 
 // Decides what to do with an action that a script has reached. One that's to be issued is given its
@@ -34,19 +51,21 @@ pub inline fn History.reach(edit self, action: Marked) -> Decision {
   claim (result is :reuse_answer(_))
     == (is_one_time(action) and (old self).has_issued_one_time(name_in(action)))
   claim match result {
-    :issue(number) => number == old @issued + 1 and @awaits(number)
-    :reuse_answer(answer) => @first_answer(name_in(action)) == answer and identical(self, old self)
+    :issue(number) => number == old @issued + 1 and @awaits(number) and @pending() == action
+    :reuse_answer(answer) => @answer_to(name_in(action)) == answer and identical(self, old self)
   }
 
-  claim not is_one_time(action) or @has_issued_one_time(name_in(action))
+  // Every action is remembered, along with how it's marked.
   claim every name: Name {
-    if (old self).has_issued_one_time(name) { @has_issued_one_time(name) }
-  }
-
-  // Every action is remembered, however it's marked.
-  tested claim every name: Name {
     @has_issued(name) == (name == name_in(action) or (old self).has_issued(name))
   }
+
+  claim every name: Name {
+    @has_issued_one_time(name)
+      == (action == marked(name, true) or (old self).has_issued_one_time(name))
+  }
+
+  claim every name: Name { @answer_to(name) == (old self).answer_to(name) }
 
   if is_one_time(action) and @first_answer(name_in(action)) is some(answer) {
     return :reuse_answer(answer)
@@ -68,10 +87,17 @@ pub inline fn History.answer(edit self, number: Size, value: Number) -> Bool {
   }
 
   // An answer changes nothing about which actions the call has had, or how.
-  tested claim if (old self).is_consistent() {
-    @is_consistent() and every name: Name {
-      @has_issued_one_time(name) == (old self).has_issued_one_time(name)
-        and @has_issued(name) == (old self).has_issued(name)
+  claim every name: Name {
+    @has_issued_one_time(name) == (old self).has_issued_one_time(name)
+      and @has_issued(name) == (old self).has_issued(name)
+  }
+
+  // A one-time action's answer is kept, and no other is changed.
+  claim every name: Name {
+    if result and (old self).pending() == marked(name, true) {
+      @answer_to(name) == value
+    } else {
+      @answer_to(name) == (old self).answer_to(name)
     }
   }
 
@@ -90,35 +116,48 @@ pub inline fn History.answer(edit self, number: Size, value: Number) -> Bool {
 
 pub spec fn History.awaits(self, number: Int) -> Bool { @is_pending and number == @issued }
 
-// Whether the two shortcuts agree with the record, as they do in any history that a call can have.
-spec fn History.is_consistent(self) -> Bool {
-  @record.is_well_formed()
-    and @record.find(
-      name => not may_have(@one_time, name) and @record.first_answer(name) is not none
-    ) is none
-    and every last_bits, rest in @recent {
-      rest == 0
-        or @record.find(name => name == (Int(rest) - 1) * recent_count + last_bits) is not none
-    }
+// The action that's waiting for its answer.
+pub spec fn History.pending(self) -> Marked? {
+  if @is_pending { @latest } else { none }
 }
 
-// Whether a one-time action of this name has been issued, answered or not.
-pub fn History.has_issued_one_time(self, name: Name) -> Bool {
-  @first_answer(name) is not none
-    or (@is_pending and is_one_time(@latest) and name_in(@latest) == name)
+// The answer that the action had when it was one-time.
+pub spec fn History.answer_to(self, name: Name) -> Int? { @record.answer_to(name) }
+
+// Whether an action of this name has been issued, answered or not.
+pub spec fn History.has_issued(self, name: Name) -> Bool {
+  @record.has(name) or (@is_pending and name_in(@latest) == name)
 }
 
-pub fn History.has_issued(self, name: Name) -> Bool {
-  @find_issued(each => each == name) is not none
+// The same, of a one-time action.
+pub spec fn History.has_issued_one_time(self, name: Name) -> Bool {
+  @answer_to(name) is not none or (@is_pending and @latest == marked(name, true))
+}
+
+// Marks a name as one-time if the call has had it that way.
+pub fn History.as_had(self, name: Name) -> Marked {
+  claim result == marked(name, @has_issued_one_time(name))
+
+  marked(name, @first_answer(name) is not none or (@is_pending and @latest == marked(name, true)))
 }
 
 // Goes through the names in the order that they were first issued, until one is wanted.
 pub fn History.find_issued(self, is_wanted: fn(Name) -> Bool) -> Name? {
+  claim if result is some(name) { @has_issued(name) }
+  claim if result is some(name) { is_wanted(name) }
+  claim if result is none {
+    every name: Name {
+      if @has_issued(name) { not is_wanted(name) }
+    }
+  }
+
   if @record.find(is_wanted) is some(name) { return name }
   if @is_pending and is_wanted(name_in(@latest)) { name_in(@latest) } else { none }
 }
 
 inline fn History.first_answer(self, name: Name) -> Number? {
+  claim result == @answer_to(name)
+
   if may_have(@one_time, name) { @record.first_answer(name) } else { none }
 }
 

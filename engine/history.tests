@@ -9,8 +9,9 @@ test "an action is on record from when it's issued, however it's marked" {
   var history = History.new()
   is_repeatable = each(true, false)
   expect history.reach(charge(is_repeatable)) == :issue(1)
-  expect history.has_issued(charge_name) and not history.has_issued(charge_name + 1)
-  expect history.has_issued_one_time(charge_name) == not is_repeatable
+  expect history.find_issued(name => name == charge_name) == charge_name
+  expect history.find_issued(name => name == charge_name + 1) is none
+  expect history.as_had(charge_name) == charge(is_repeatable)
 }
 
 test "only a one-time action's answer is kept, and a repeat doesn't disturb it" {
@@ -49,6 +50,6 @@ test "a history agrees with a map, however long it gets" (seed: Int) {
 
   expect in_order.keys() == plain.keys()
   for name in names {
-    expect history.has_issued_one_time(name) == (plain.get(name) is some(some(_)))
+    expect history.as_had(name) == marked(name, plain.get(name) is some(some(_)))
   }
 }

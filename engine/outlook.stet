@@ -83,14 +83,14 @@ pub fn reopened_action(
   if reopened.is_empty() { return none }
   hints = reopened.hints()
   had = history.find_issued(name => {
-    may_have(hints, name) and reopened.has(marked(name, history.has_issued_one_time(name)))
+    may_have(hints, name) and reopened.has(history.as_had(name))
   })
 
   if had is not none { return had }
 
   // A one-time action above may never be issued, so it doesn't excuse a repeatable one.
   var to_come = reopened.shared_with(above)
-  to_come.retain(action => is_one_time(action) or not history.has_issued_one_time(name_in(action)))
+  to_come.retain(action => is_one_time(action) or history.as_had(name_in(action)) == action)
   name_in(try to_come.min_by(action => (is_one_time(action), ranks[name_in(action)])))
 }
 
