@@ -266,10 +266,7 @@ fn Runtime.forget_unused_names(edit self) {
   if not @engine.library.names.is_due_for_retain(@call_count()) { return }
   var in_use = BitSet.new()
   for call in @calls.slots {
-    _ = call.history.find_issued(name => {
-      in_use.add(name)
-      false
-    })
+    for name in call.history.names() { in_use.add(name) }
   }
 
   @engine.library.retain_names(in_use)

@@ -5,7 +5,7 @@ must only panic explicitly
 
 import ../script { Number }
 import ./actions { Marked, Name, is_one_time, marked, name_in }
-import ./record { Record }
+import ./record { NameReader, Record }
 
 pub type History {
   // How many actions have been issued. They're numbered from 1.
@@ -141,18 +141,11 @@ pub fn History.as_had(self, name: Name) -> Marked {
   marked(name, @first_answer(name) is not none or (@is_pending and @latest == marked(name, true)))
 }
 
-// Goes through the names in the order that they were first issued, until one is wanted.
-pub fn History.find_issued(self, is_wanted: fn(Name) -> Bool) -> Name? {
-  claim if result is some(name) { @has_issued(name) }
-  claim if result is some(name) { is_wanted(name) }
-  claim if result is none {
-    every name: Name {
-      if @has_issued(name) { not is_wanted(name) }
-    }
-  }
+// Goes through the names in the order that they were first issued. A name may come again.
+pub inline fn History.names(self) -> NameReader {
+  claim every name: Name { result.remaining().has(name) == @has_issued(name) }
 
-  if @record.find(is_wanted) is some(name) { return name }
-  if @is_pending and is_wanted(name_in(@latest)) { name_in(@latest) } else { none }
+  @record.names(if @is_pending { name_in(@latest) } else { none })
 }
 
 inline fn History.first_answer(self, name: Name) -> Number? {

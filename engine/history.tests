@@ -9,8 +9,7 @@ test "an action is on record from when it's issued, however it's marked" {
   var history = History.new()
   is_repeatable = each(true, false)
   expect history.reach(charge(is_repeatable)) == :issue(1)
-  expect history.find_issued(name => name == charge_name) == charge_name
-  expect history.find_issued(name => name == charge_name + 1) is none
+  expect history.names().list() == [charge_name]
   expect history.as_had(charge_name) == charge(is_repeatable)
 }
 
@@ -42,13 +41,7 @@ test "a history agrees with a map, however long it gets" (seed: Int) {
     if is_once { plain[name] = value }
   }
 
-  var in_order = Set<Name>()
-  _ = history.find_issued(name => {
-    in_order.add(name)
-    false
-  })
-
-  expect in_order.keys() == plain.keys()
+  expect Set.of(history.names().list()).keys() == plain.keys()
   for name in names {
     expect history.as_had(name) == marked(name, plain.get(name) is some(some(_)))
   }

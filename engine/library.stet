@@ -2,7 +2,8 @@
 
 import bitset { BitSet }
 import ../script { Script }
-import ./actions { ActionSet, Name, Names, name_in }
+import ./action_set { ActionSet }
+import ./actions { Name, Names, name_in }
 import ./bytecode { Bytecode, Executable, Position, ScriptId, Starts }
 import ./compiler { compile }
 import ./moves { Hitch, Obstacle, Plan }

@@ -97,6 +97,12 @@ pub inline fn Tail.put(edit self, number: u64) {
   @numbers = proof_only(@numbers + [number])
 }
 
+pub inline fn Reader.empty() -> Reader {
+  claim result.remaining() == []
+
+  Reader { bytes: [], at: 0, left: proof_only([]) }
+}
+
 pub spec fn Reader.remaining(self) -> [u64] { @left }
 
 pub Reader is Iterator {

@@ -1,6 +1,6 @@
 // Applies the rules of moves.stet to a call's stack.
 
-import ./actions { ActionSet }
+import ./action_set { ActionSet }
 import ./bytecode { Cell, first_variable, zero_slot }
 import ./frames { Cells, Frame, Pool }
 import ./history { History }

@@ -2,12 +2,13 @@
 
 import bitset { BitSet }
 import ../script { Expression, Number, Operator }
-import ./actions { ActionSet, Name }
+import ./action_set { ActionSet }
+import ./actions { Name }
 import ./arithmetic { apply }
 import ./bytecode { Bytecode, Cell, Checkpoint, Op, Position, Slot, first_variable, unset }
 import ./frames { Frame }
 import ./history { History }
-import ./outlook { reopened_action }
+import ./outlook { reopened_action, reopens }
 
 // Why a frame can't move from where it's paused.
 pub type Obstacle =
@@ -154,13 +155,13 @@ pub fn land(
   // It opens no way back to an action that the call has had, or could get from above.
   claim if succeeds {
     route_from(frame.place.position, from, plan) is some(route)
-      and reopened_action(route.reopened, history, above, ranks) is none
+      and not route.is_barred(history, above)
   }
 
   // It does move if it has all that's needed and would reopen nothing, unless a fallback may be
   // waiting for its answer.
   claim if route_from(frame.place.position, from, plan) is some(route)
-      and reopened_action(route.reopened, history, above, ranks) is none
+      and not route.is_barred(history, above)
       and (frame.awaited() is none or route.fallbacks.is_empty())
       and every slot in route.needs {
         slot >= first_variable
@@ -220,6 +221,11 @@ pub fn land(
   }
 
   Landing { position: route.position, awaited }
+}
+
+// Whether the route opens a way back to an action that the call has had, or could get from `above`.
+pub spec fn Route.is_barred(self, history: History, above: ActionSet) -> Bool {
+  any name: Name { reopens(@reopened, history, above, name) }
 }
 
 // A quick test for a frame that's asked at each pause. If it's true, `land` would fail.

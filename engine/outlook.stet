@@ -3,7 +3,8 @@
 
 import bitset { BitSet }
 import graph { Graph }
-import ./actions { ActionSet, Name, is_one_time, marked, may_have, name_in }
+import ./action_set { ActionSet, may_have }
+import ./actions { Name, is_one_time, marked, name_in }
 import ./bytecode { Bytecode, Position, ScriptId }
 import ./history { History }
 import ./program { CallGraph, Program }
@@ -73,20 +74,17 @@ pub fn reopened_action(
   above: ActionSet,
   ranks: [u32],
 ) -> Name? {
-  spec is_valid = reopened.is_well_formed() and above.is_well_formed()
-  tested claim if is_valid and result is some(name) { reopens(reopened, history, above, name) }
-  tested claim if is_valid and result is none {
-    every name in 0..ranks.size { not reopens(reopened, history, above, u32(name)) }
+  claim if result is some(name) { reopens(reopened, history, above, name) }
+  claim if result is none {
+    every name: Name { not reopens(reopened, history, above, name) }
   }
 
   // Most upgrades add nothing here, and then no call's history has to be read.
   if reopened.is_empty() { return none }
   hints = reopened.hints()
-  had = history.find_issued(name => {
-    may_have(hints, name) and reopened.has(history.as_had(name))
-  })
-
-  if had is not none { return had }
+  for name in history.names() {
+    if may_have(hints, name) and reopened.has(history.as_had(name)) { return name }
+  }
 
   // A one-time action above may never be issued, so it doesn't excuse a repeatable one.
   var to_come = reopened.shared_with(above)
@@ -96,11 +94,11 @@ pub fn reopened_action(
 
 // Whether only the new version could ask the host for the action again, either as things stand or
 // once a frame above has issued it.
-spec fn reopens(reopened: ActionSet, history: History, above: ActionSet, name: Name) -> Bool {
+pub spec fn reopens(reopened: ActionSet, history: History, above: ActionSet, name: Name) -> Bool {
   (one_time, repeatable) = (marked(name, true), marked(name, false))
-  if history.has_issued_one_time(name) { return reopened.has(one_time) }
-  (reopened.has(one_time) and above.has(one_time))
-    or (reopened.has(repeatable) and (history.has_issued(name) or above.has(repeatable)))
+  if history.has_issued_one_time(name) { return reopened.holds(one_time) }
+  (reopened.holds(one_time) and above.holds(one_time))
+    or (reopened.holds(repeatable) and (history.has_issued(name) or above.holds(repeatable)))
 }
 
 // Every member is followed from its start. A path waits at an invocation until the script that it

@@ -101,24 +101,57 @@ pub fn Record.first_answer(self, name: Name) -> Number? {
   earlier else answer_in_logs(@actions.read(), @answers.read(), name)
 }
 
-// Goes through the names in the order that the call first had them, until one is wanted. A name may
-// come again.
-pub fn Record.find(self, is_wanted: fn(Name) -> Bool) -> Name? {
-  claim if result is some(name) { @has(name) }
-  claim if result is some(name) { is_wanted(name) }
-  claim if result is none {
-    every name: Name {
-      if @has(name) { not is_wanted(name) }
+// Goes through the names in the order that the call first had them, and then gives `last`. A name
+// may come again.
+pub inline fn Record.names(self, last: Name?) -> NameReader {
+  claim every name: Name { result.remaining().has(name) == (@has(name) or name == last) }
+
+  var names = NameReader { older: Reader.empty(), newer: @actions.read(), last }
+  match @older?.value {
+    some(:table(by_name)) => names.table = by_name.value
+    some(:logs(actions, _)) => names.older = actions.read()
+    none => {}
+  }
+
+  names
+}
+
+pub type NameReader {
+  table: read Table? = none,
+  at: Size = 0,
+  older: Reader,
+  newer: Reader,
+  last: Name?,
+}
+  claim every action in @older.remaining() + @newer.remaining() { action < 1 << 32 }
+  claim if @table is some(by_name) { @at <= by_name.size }
+
+pub spec fn NameReader.remaining(self) -> [Int] {
+  in_table: [Int] = if @table is some(by_name) {
+    by_name.entry_list()[@at..].map(entry => Int(entry.key))
+  } else {
+    []
+  }
+
+  at_end: [Int] = if @last is some(name) { [Int(name)] } else { [] }
+  in_table + names_in(@older.remaining()) + names_in(@newer.remaining()) + at_end
+}
+
+pub NameReader is Iterator {
+  inline fn next(edit self) -> Name? {
+    claim match result {
+      some(name) => (old self).remaining() == [Int(name)] + @remaining()
+      none => (old self).remaining() == [] and @remaining() == []
     }
-  }
 
-  earlier: Name? = match @older?.value {
-    some(:table(answers)) => find_in_table(answers, is_wanted)
-    some(:logs(actions, _)) => find_in_log(actions.read(), is_wanted)
-    none => none
-  }
+    if @table is some(by_name) and @at < by_name.size {
+      @at += 1
+      return by_name.key_at(@at - 1)
+    }
 
-  earlier else find_in_log(@actions.read(), is_wanted)
+    action = @older.next() else @newer.next() else return @last.take()
+    name_in(u32(action))
+  }
 }
 
 fn Record.empty_tails(edit self) {
@@ -193,6 +226,7 @@ fn answer_in_logs(take actions: Reader, take answers: Reader, name: Name) -> Num
     invariant are_logs(actions.remaining(), all_answers[earlier..])
     invariant logged_answer(actions.remaining(), all_answers[earlier..], name)
       == logged_answer(all_actions, all_answers, name)
+    decreases actions.remaining().size
 
     if action == marked(name, true) {
       for skipped in 0..earlier {
@@ -216,39 +250,6 @@ inline fn read_answer(edit answers: Reader) -> Number {
   leb128.from_zigzag(answers.next() else panic("each one-time action has an answer"))
 }
 
-inline fn find_in_log(take actions: Reader, is_wanted: fn(Name) -> Bool) -> Name? {
-  spec all_actions = (old actions).remaining()
-  proved require every action in all_actions { action < 1 << 32 }
-  claim if result is some(name) { is_logged(all_actions, name) }
-  claim if result is some(name) { is_wanted(name) }
-  claim if result is none {
-    every name: Name {
-      if is_logged(all_actions, name) { not is_wanted(name) }
-    }
-  }
-
-  for action in take actions {
-    if is_wanted(name_in(u32(action))) { return name_in(u32(action)) }
-  }
-
-  none
-}
-
-fn find_in_table(by_name: Table, is_wanted: fn(Name) -> Bool) -> Name? {
-  claim if result is some(name) { by_name.has(name) and is_wanted(name) }
-  claim if result is none {
-    every name: Name {
-      if by_name.has(name) { not is_wanted(name) }
-    }
-  }
-
-  for name, _ in by_name {
-    if is_wanted(name) { return name }
-  }
-
-  none
-}
-
 // Whether there's an answer for each one-time action.
 spec fn are_logs(actions: [u64], answers: [u64]) -> Bool {
   claim if result {
@@ -266,6 +267,8 @@ spec fn is_answer(folded: u64) -> Bool { Number.of(leb128.from_zigzag(folded)) i
 spec fn is_logged(actions: [u64], name: Name) -> Bool {
   any action in actions { action / 2 == name }
 }
+
+spec fn names_in(actions: [u64]) -> [Int] { actions.map(action => Int(action / 2)) }
 
 spec fn logged_answer(actions: [u64], answers: [u64], name: Name) -> Int? {
   claim if result is not none { is_logged(actions, name) }

@@ -2,7 +2,8 @@
 // already issued, and this is why that only ever happens to a call that has lived through an
 // upgrade.
 
-import ./actions { ActionSet, is_one_time }
+import ./action_set { ActionSet }
+import ./actions { is_one_time }
 import ./bytecode { Bytecode, Position, ScriptId }
 import ./flow { Graph }
 import ./program { CallGraph, Program }
