@@ -21,24 +21,83 @@ pub type Names {
   // How many names were left by the last `retain`.
   retained: Size = 0,
 }
+  // No two texts have the same number, and a number that's free for reuse has no text.
+  claim every text, name in @numbers { @texts.get(name) == text and not @vacant.has(name) }
+  claim every j, name in @vacant {
+    name < @texts.size and every i in 0..j { @vacant[i] != name }
+  }
+
+// Numbers for texts that have none yet, which aren't theirs until `add_all`.
+pub type Fresh = Map<Text, Name>
 
 pub fn Names.new() -> Names { Names {} }
-pub fn Names.text_of(self, name: Name) -> Str { @texts[name] }
+
+pub spec fn Names.number_of(self, text: Str) -> Name? { @numbers.get(text) }
+
+pub fn Names.text_of(self, name: Name) -> Str {
+  claim every text: Text {
+    if @number_of(text) == name { result == text }
+  }
+
+  @texts[name]
+}
 
 // Every name is below this.
 pub fn Names.end(self) -> Size { @texts.size }
 
+// Whether `propose` could have given these numbers, in this order.
+pub spec fn Names.can_add(self, fresh: Fresh) -> Bool {
+  every at, entry in fresh.entry_list() {
+    not @numbers.has(entry.key) and entry.value == @next_after(at)
+  }
+}
+
 // Numbers a prompt's action. A new name goes in `fresh`, so that nothing changes until `add_all`.
-pub fn Names.propose(self, prompt: Prompt, edit fresh: Map<Text, Name>) -> Marked {
+pub fn Names.propose(self, prompt: Prompt, edit fresh: Fresh) -> Marked {
+  claim name_in(result) == (@number_of(prompt.name) else fresh.get(prompt.name))
+  claim is_one_time(result) == not prompt.is_repeatable
+  claim every text, name in old fresh { fresh.get(text) == name }
+  claim if @can_add(old fresh) { @can_add(fresh) }
+
   name = @numbers.get(prompt.name) else fresh.get_or_insert(prompt.name, @unused(fresh.size))
   marked(name, not prompt.is_repeatable)
 }
 
-pub fn Names.add_all(edit self, fresh: Map<Text, Name>) {
-  for text, name in fresh {
-    @numbers[text] = name
-    if @vacant.pop() is none { @texts.push(text) } else { @texts[name] = text }
+pub fn Names.add_all(edit self, fresh: Fresh) {
+  proved require @can_add(fresh)
+  claim every text: Text {
+    @number_of(text) == ((old self).number_of(text) else fresh.get(text))
   }
+
+  for at in 0..fresh.size {
+    invariant every later in at..fresh.size {
+      not @numbers.has(fresh.key_at(later)) and fresh.value_at(later) == @next_after(later - at)
+    }
+
+    invariant every text: Text {
+      @number_of(text)
+        == ((old self).number_of(text)
+          else if fresh.position(text) is some(place) and place < at {
+            fresh.get(text)
+          } else {
+            none
+          })
+    }
+
+    @add(fresh.key_at(at), fresh.value_at(at))
+  }
+}
+
+fn Names.add(edit self, text: Str, name: Name) {
+  proved require name == @next_after(0) and not @numbers.has(text)
+  claim every each: Text {
+    @numbers.get(each) == if each == text { some(name) } else { (old @numbers).get(each) }
+  }
+
+  claim every skipped: Size { @next_after(skipped) == (old self).next_after(skipped + 1) }
+
+  @numbers[text] = name
+  if @vacant.pop() is none { @texts.push(text) } else { @texts[name] = text }
 }
 
 // Whether enough names have been added to pay for a search of all the code and all the calls.
@@ -48,7 +107,26 @@ pub fn Names.is_due_for_retain(self, call_count: Size) -> Bool {
 
 // Forgets the names that aren't in use, so that their numbers can stand for others.
 pub fn Names.retain(edit self, in_use: BitSet) {
-  for _, name in @numbers {
+  claim every text: Text {
+    @number_of(text)
+      == if (old self).number_of(text) is some(name) and in_use.has(name) {
+        some(name)
+      } else {
+        none
+      }
+  }
+
+  for text, name in @numbers {
+    invariant every each, number in @numbers {
+      if _rest.has(each) or in_use.has(number) {
+        @texts.get(number) == each and not @vacant.has(number)
+      }
+    }
+
+    invariant every j, number in @vacant {
+      number < @texts.size and every i in 0..j { @vacant[i] != number }
+    }
+
     if in_use.has(name) { continue }
     @texts[name] = ""
     @vacant.push(name)
@@ -60,5 +138,15 @@ pub fn Names.retain(edit self, in_use: BitSet) {
 
 // The number that the next name will get, after `skipped` others.
 fn Names.unused(self, skipped: Size) -> Name {
+  claim result == @next_after(skipped)
+
   @vacant.get(@vacant.size - 1 - skipped) else u32(@texts.size + skipped - @vacant.size)
+}
+
+spec fn Names.next_after(self, skipped: Int) -> Int {
+  if 0 <= skipped < @vacant.size {
+    @vacant[@vacant.size - 1 - skipped]
+  } else {
+    @texts.size + skipped - @vacant.size
+  }
 }

@@ -49,9 +49,20 @@ inline fn widened(packed: i32) -> Cell {
 
 // Makes a frame's cells from the values of its first variables.
 pub inline fn Cells.new(frame_size: Size, variables: [Cell]) -> Cells {
+  claim result.size() >= frame_size
+  claim if first_variable + variables.size <= frame_size {
+    every slot in first_variable..frame_size {
+      result.at(slot) == (variables.get(slot - first_variable) else unset)
+    }
+  }
+
   if frame_size > packed_size { return Cells.new_wide(frame_size, variables) }
   var packed = [i32(packed_unset); packed_count]
   for at, value in variables {
+    invariant every each in 0..packed_count {
+      widened(packed[each]) == if each < at { variables[each] } else { unset }
+    }
+
     if fits(value) {
       packed[at] = i32(value)
     } else if value != unset {
@@ -71,6 +82,10 @@ fn Cells.new_wide(frame_size: Size, variables: [Cell]) -> Cells {
 
 pub inline fn unpack(packed: [i32; packed_count], edit cells: [Cell]) {
   require cells.size >= packed_size
+  claim every slot in first_variable..packed_size { cells[slot] == Cells.packed(packed).at(slot) }
+  claim every slot, cell in cells {
+    first_variable <= slot < packed_size or cell == old cells[slot]
+  }
 
   for at in 0..packed_count { cells[first_variable + at] = widened(packed[at]) }
 }
@@ -78,6 +93,9 @@ pub inline fn unpack(packed: [i32; packed_count], edit cells: [Cell]) {
 // Returns false if a number doesn't fit, and then `packed` is of no use.
 inline fn pack(cells: [Cell], edit packed: [i32; packed_count]) -> Bool {
   require cells.size >= packed_size
+  claim if result {
+    every slot in first_variable..packed_size { Cells.packed(packed).at(slot) == cells[slot] }
+  }
 
   var misfits = 0
   for at in 0..packed_count {
@@ -91,13 +109,35 @@ inline fn pack(cells: [Cell], edit packed: [i32; packed_count]) -> Bool {
 
 // Undoes `unpack` on cells that are packed, or makes them wide if a number no longer fits.
 pub inline fn Cells.repack(edit self, cells: [Cell]) {
+  claim if old self is :packed(_) {
+    @size() == packed_size
+      and every slot in first_variable..packed_size { @at(slot) == cells[slot] }
+  } else {
+    self == old self
+  }
+
   if edit self is :packed(packed) and not pack(cells, edit packed) {
     self = :wide(copy cells[..packed_size])
   }
 }
 
+pub spec fn Cells.size(self) -> Int {
+  if self is :wide(cells) { cells.size } else { packed_size }
+}
+
+// What a variable holds, whichever form the cells have.
+pub spec fn Cells.at(self, slot: Int) -> Int {
+  if not first_variable <= slot < @size() { return unset }
+  match self {
+    :packed(packed) => widened(packed[slot - first_variable])
+    :wide(cells) => cells[slot]
+  }
+}
+
 // Returns a variable's cell.
 pub inline fn Cells.get(self, slot: Slot) -> Cell {
+  claim if slot >= first_variable { result == @at(slot) }
+
   match self {
     :packed(packed) => widened(packed[slot - first_variable])
     :wide(cells) => cells[slot]
@@ -110,6 +150,17 @@ pub inline fn Frame.awaited(self) -> Slot? {
 
 // Gives a frame the result that it's waiting for.
 pub inline fn Frame.deliver(edit self, value: Number) {
+  claim identical(self, Frame {
+    ..old self,
+    place: Place { ..old @place, awaited: zero_slot },
+    cells: @cells,
+  })
+
+  claim @cells.size() == (old @cells).size()
+  claim every slot in first_variable..@cells.size() {
+    @cells.at(slot) == if slot == old @place.awaited { value } else { (old @cells).at(slot) }
+  }
+
   slot = replace(edit @place.awaited, zero_slot)
   if edit @cells is :packed(packed) and fits(value) {
     // Writing them all lets `unpack` read them back at once, and does nothing for the zero slot.

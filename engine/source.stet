@@ -1,23 +1,43 @@
 // Writes a script's steps as bytes, which are equal exactly when the steps are. An installed script
 // is only ever compared, and this takes a sixth of the memory that it would.
 
+part proofs/source
+
 import leb128
-import ../script { Condition, Expression, Step }
+import ../script { Condition, Expression, Fallback, Step }
 import ./compiler { max_nesting }
 
 // Returns none for steps that nest too deeply to compile.
 pub fn spelling_of(steps: [Step]) -> List<u8>? {
+  claim if result is some(bytes) { spells(bytes, steps) }
+
   var out = List<u8>()
   put_steps(edit out, steps) catch _ { return none }
   out.shrink_to_fit()
   out
 }
 
+pub spec fn spells(bytes: [u8], steps: [Step]) -> Bool {
+  opaque
+  bytes == spelled_steps(steps)
+}
+
+pub proof fn spelling_is_exact(bytes: [u8], a: [Step], b: [Step]) {
+  require spells(bytes, a)
+  claim spells(bytes, b) == (a == b)
+
+  steps_differ(a, [], b, [])
+}
+
 fn put_steps(edit out: List<u8>, steps: [Step]) {
   max_depth max_nesting
+  claim if succeeds { out == old out + spelled_steps(steps) }
 
   leb128.put(edit out, u64(steps.size))
-  for step in steps {
+  for at, step in steps {
+    invariant out
+      == old out + leb128.encoding(steps.size) + steps[..at].flat_map(each => spelled_step(each))
+
     match step {
       :set(name, value) => {
         put_text(edit out, 's', name)
@@ -49,24 +69,40 @@ fn put_steps(edit out: List<u8>, steps: [Step]) {
       }
       :checkpoint(name, fallbacks) => {
         put_text(edit out, 'c', name)
-        for fallback in fallbacks {
-          put_text(edit out, 'f', fallback.variable)
-          put_expression(edit out, fallback.value)
-        }
-
-        out.push('.')
+        put_fallbacks(edit out, fallbacks)
       }
     }
   }
 }
 
+fn put_fallbacks(edit out: List<u8>, fallbacks: [Fallback]) {
+  claim if succeeds { out == old out + spelled_fallbacks(fallbacks) }
+
+  for at, fallback in fallbacks {
+    invariant out + spelled_fallbacks(fallbacks[at..]) == old out + spelled_fallbacks(fallbacks)
+
+    put_text(edit out, 'f', fallback.variable)
+    put_expression(edit out, fallback.value)
+  }
+
+  out.push('.')
+}
+
 fn put_operands(edit out: List<u8>, values: [Expression], into: Text?) {
-  for value in values { put_expression(edit out, value) }
+  claim if succeeds { out == old out + spelled_operands(values, into) }
+
+  for at, value in values {
+    invariant out + spelled_operands(values[at..], into) == old out + spelled_operands(values, into)
+
+    put_expression(edit out, value)
+  }
+
   if into is some(name) { put_text(edit out, '>', name) } else { out.push('.') }
 }
 
 fn put_condition(edit out: List<u8>, condition: Condition) {
   max_depth max_nesting
+  claim if succeeds { out == old out + spelled_condition(condition) }
 
   match condition {
     :less(left, right) | :equal(left, right) => {
@@ -88,6 +124,7 @@ fn put_condition(edit out: List<u8>, condition: Condition) {
 
 fn put_expression(edit out: List<u8>, value: Expression) {
   max_depth max_nesting + 1  // The compiler doesn't count the outermost operation of a `set`.
+  claim if succeeds { out == old out + spelled_expression(value) }
 
   match value {
     :number(n) => {
@@ -104,6 +141,8 @@ fn put_expression(edit out: List<u8>, value: Expression) {
 }
 
 fn put_text(edit out: List<u8>, tag: u8, text: Str) {
+  claim out == old out + [tag] + spelled_text(text)
+
   out.push(tag)
   leb128.put(edit out, u64(text.size))
   out.extend(text)
