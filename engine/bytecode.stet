@@ -1,5 +1,7 @@
 // The compiled form of a script: instructions for a register machine, and the layout of its frame.
 
+part validity
+
 import ../script { Expression, Number, Operator, Prompt }
 import ./actions { Marked }
 
@@ -28,6 +30,7 @@ pub type ScriptId = u32
 // A number that can be negated, and still fits in an instruction.
 pub type Factor = i16 where it > -(1 << 15)
 pub type Constant = i32 where it > -(1 << 31)
+pub type Divisor = Constant where it != 0
 
 // Stands for `a * times_a + b * times_b`. A term that isn't used reads the zero slot.
 pub data Terms {
@@ -46,15 +49,15 @@ pub const if_greater: Outcomes = 4
 
 // The arguments of a request or an invocation that has few, and the slot for its result, if that
 // isn't the zero slot.
-pub data Operands { count: u8, arguments: [NearSlot; 5], into: NearSlot }
+pub data Operands { count: u8, arguments: [NearSlot; 5], into: NearSlot } where count <= 5
 
 // With hundreds of scripts, the processor can't guess which kind of instruction comes next. So most
 // steps are one instruction, and most of those are of one kind, which is a sum of two terms and a
 // constant. Arithmetic names the slot that it writes first.
 pub type Op =
   | sum(NearSlot, Terms, Constant)
-  | sum_divided(NearSlot, Terms, Constant, Constant)  // The last isn't 0.
-  | sum_remainder(NearSlot, Terms, Constant, Constant)
+  | sum_divided(NearSlot, Terms, Constant, Divisor)
+  | sum_remainder(NearSlot, Terms, Constant, Divisor)
   | load(Slot, Number)
   | assign(Slot, Slot)
   | arithmetic(Operator, Slot, Slot, Slot)
@@ -125,14 +128,42 @@ pub type Starts = List<Position>
 
 // The form that current code runs in, which has no trace of checkpoints.
 pub fn Bytecode.as_current(self, script: ScriptId) -> (Executable, Starts) {
+  proved require @is_valid()
+  claim result.0.is_form_of(self, result.1) and result.0.script == script and not result.0.is_old
   claim result.0.ops.size == @listing.count(op => op is not :checkpoint(_))
   claim every op in result.0.ops { op is not :checkpoint(_) }
 
   var ops = List<Op>(), starts = List<Position>()
   starts.reserve_exact(@listing.size)
-  for op in @listing {
+  spec var origins: List<Int> = []
+  for at, op in @listing {
+    invariant starts.size == at and ops.size <= at and origins.size == ops.size
+    invariant at > 0 or ops.size == 0
+    invariant at == 0 or starts[0] == 0
+    invariant every start in starts { start <= ops.size }
+    invariant every done in 0..at {
+      (starts.get(done + 1) else ops.size)
+        == starts[done] + Int(@listing[done] is not :checkpoint(_))
+    }
+
+    invariant every done in 0..at {
+      @listing[done] is :checkpoint(_) or every earlier in 0..=done { starts[earlier] < ops.size }
+    }
+
+    invariant every index, origin in origins {
+      0 <= origin < at
+        and ops[index] == @listing[origin]
+        and starts[origin] == index
+        and ops[index] is not :checkpoint(_)
+    }
+
+    invariant ops.size == @listing[..at].count(each => each is not :checkpoint(_))
+
     starts.push(u32(ops.size))
-    if op is not :checkpoint(_) { ops.push(op) }
+    if op is not :checkpoint(_) {
+      ops.push(op)
+      spec origins = origins + [at]
+    }
   }
 
   ready = ops.map(op => @shortened(op.retargeted(starts)))
@@ -141,6 +172,9 @@ pub fn Bytecode.as_current(self, script: ScriptId) -> (Executable, Starts) {
 
 // The form that old code runs in, which stops for the runtime at each checkpoint and on finishing.
 pub fn Bytecode.as_old(self, script: ScriptId) -> (Executable, Starts) {
+  proved require @is_valid()
+  claim result.0.is_form_of(self, result.1) and result.0.script == script and result.0.is_old
+
   ops = @listing.map(op => if op is :finish(slot) { :finish_old(slot) } else { @shortened(op) })
   executable = Executable {
     ops,
@@ -206,7 +240,9 @@ pub fn Op.target(self) -> Position? {
   }
 }
 
-pub fn Op.falls_through(self) -> Bool { self is not (:jump(_) | :repeat(_) | :finish(_)) }
+pub fn Op.falls_through(self) -> Bool {
+  self is not (:jump(_) | :repeat(_) | :finish(_) | :finish_old(_))
+}
 
 pub fn Bytecode.has_parameters(self, names: [Text]) -> Bool {
   names.size == @parameter_count and names.size.all_below(at => @variables.key_at(at) == names[at])

@@ -1,4 +1,4 @@
-import ../script { checkpoint, finish, leave_loop, number, repeat, set, variable, when }
+import ../script { act, checkpoint, finish, leave_loop, number, repeat, set, variable, when }
 import ./bytecode { Terms }
 
 test "a countdown compiles to a test, a subtraction and two jumps" {
@@ -72,4 +72,25 @@ fn nested(depth: Size) -> Script {
 test "deep nesting is refused before it overflows the stack" {
   expect compile(nested(990)) succeeds
   expect compile(nested(2_001)) fails Refusal { script: "deep", flaw: :nested_too_deeply }
+}
+
+test "the check on the compiler's output notices a slot, a target or an index that's astray" {
+  steps = [checkpoint("c"), act("ask", "", [variable("n")], into: "n"), finish(variable("n"))]
+  var code = compile(Script { name: "a", parameters: ["n"], steps })
+  expect code.is_valid()
+
+  beyond = u32(code.frame_size)
+  match each(0..9) {
+    0 => code.listing[2] = :finish(beyond)
+    1 => code.listing[3] = :assign(first_variable, zero_slot)
+    2 => code.listing[1] = :jump(4)
+    3 => code.listing[1] = :act(1)
+    4 => code.requests[0].arguments.push(beyond)
+    5 => code.requests[0].into = zero_slot
+    6 => code.requests[0].after = 1
+    7 => code.checkpoints["c"].position = 1
+    else => code.variables["other"] = first_variable
+  }
+
+  expect not code.is_valid()
 }

@@ -21,7 +21,7 @@ pub type CodeId = u32
 pub data Code {
   name: Text,
   script: ScriptId,
-  version: Int,
+  version: Int = 1,
 
   // What an upgrade's script is compared with, while this is current.
   spelling: List<u8>,
@@ -63,6 +63,23 @@ pub type Library {
   pub readonly ranks: List<u32> = [],
   is_edited: List<Bool> = [],
 }
+  claim @executables.size == @codes.size
+  claim every id, entry in @codes {
+    if entry is some(code) { code.is_run_by(@executables[id]) }
+  }
+  // Each script has one current version.
+  claim every script, id in @current {
+    @codes.get(id) is some(some(code)) and code.script == script and not code.is_old
+  }
+  claim every id, entry in @codes {
+    if entry is some(code) {
+      code.script < @current.size and (code.is_old or @current[code.script] == id)
+    }
+  }
+  // An id is only reused once its code is freed.
+  claim every j, id in @vacant {
+    @codes.get(id) is some(none) and every i in 0..j { @vacant[i] != id }
+  }
 
 // What an install will change, once it's known to be valid.
 type Staged {
@@ -73,7 +90,7 @@ type Staged {
 
 pub fn Library.new() -> Library { Library {} }
 
-pub fn Library.code(self, id: CodeId) -> edit Code {
+pub fn Library.code(self, id: CodeId) -> read Code {
   @codes[id] else panic("code isn't freed while it's current or a frame is in it")
 }
 
@@ -109,6 +126,10 @@ pub fn Library.install(edit self, scripts: [Script]) -> List<ScriptId> fails Ref
 
   var staged = @stage(scripts)
   @link(edit staged)
+  if not staged.codes.all(code => code.bytecode.is_valid()) {
+    panic("the compiler's output is valid")
+  }
+
   (calls, one_time) = @check_together(staged)
 
   @calls = calls
@@ -120,14 +141,8 @@ pub fn Library.install(edit self, scripts: [Script]) -> List<ScriptId> fails Ref
 
   changed = staged.codes.map(code => code.script)
   for code in take staged.codes {
-    script = code.script
-    @is_edited[script] = true
-    id = @store(code)
-    if script == @current.size {
-      @current.push(id)
-    } else {
-      @retire(replace(edit @current[script], id))
-    }
+    @is_edited[code.script] = true
+    @make_current(code)
   }
 
   changed
@@ -189,7 +204,7 @@ fn Library.compare(edit self, id: CodeId) {
   reach = reach_from_start(from, @prospects)
   version = successor.version
 
-  edit code = @code(id)
+  edit code = @codes[id] else panic("it was just read")
   code.plan = plan
   code.reach = reach
   code.compared_with = version
@@ -213,7 +228,7 @@ pub fn Library.release(edit self, id: CodeId) {
   claim if @codes[id] is some(code) and code.is_old { code.frames == before.frames - 1 }
   claim every other, entry in @codes { other == id or identical(entry, old @codes[other]) }
 
-  edit code = @code(id)
+  edit code = @codes[id] else panic("code isn't freed while a frame is in it")
   if not code.is_old { return }
   code.frames -= 1
   if code.frames == 0 { @free(id) }
@@ -228,7 +243,6 @@ fn Library.stage(self, scripts: [Script]) -> Staged fails Refusal {
     seen.add(script)
 
     spelling = spelling_of(source.steps)
-    var version = 1
     if @find(script) is some(id) {
       installed = @code(id)
 
@@ -238,7 +252,6 @@ fn Library.stage(self, scripts: [Script]) -> Staged fails Refusal {
       }
 
       if installed.spelling == spelling { continue }
-      version = installed.version + 1
     } else {
       staged.new_scripts.add(script)
     }
@@ -248,7 +261,6 @@ fn Library.stage(self, scripts: [Script]) -> Staged fails Refusal {
     staged.codes.push(Code {
       name: script,
       script: id,
-      version,
       spelling: spelling else panic("it compiled"),
       bytecode,
     })
@@ -323,29 +335,44 @@ fn Library.current_bytecode(self) -> List<read Bytecode> {
   program
 }
 
-fn Library.store(edit self, take code: Code) -> CodeId {
+// The version that this replaces, if there is one, becomes old.
+fn Library.make_current(edit self, take code: Code) {
+  proved require code.bytecode.is_valid() and not code.is_old
+
   id = @vacant.pop() else {
     @codes.push(none)
     @executables.push(Executable {})
     u32(@codes.size - 1)
   }
 
+  if code.script == @current.size {
+    @current.push(id)
+  } else {
+    replaced_id = replace(edit @current[code.script], id)
+    edit replaced = @codes[replaced_id] else panic("current code isn't freed")
+    replaced.is_old = true
+    replaced.spelling = []
+    (@executables[replaced_id], replaced.starts) = replaced.bytecode.as_old(replaced.script)
+    code.version = replaced.version + 1
+  }
+
   (@executables[id], code.starts) = code.bytecode.as_current(code.script)
   @codes[id] = code
-  id
 }
 
 fn Library.free(edit self, id: CodeId) {
+  proved require @codes.get(id) is some(some(code)) and code.is_old
+
   @codes[id] = none
   @executables[id] = Executable {}
   @vacant.push(id)
 }
 
-fn Library.retire(edit self, id: CodeId) {
-  edit code = @codes[id] else panic("current code isn't freed")
-  code.is_old = true
-  code.spelling = []
-  (@executables[id], code.starts) = code.bytecode.as_old(code.script)
+pub spec fn Code.is_run_by(self, executable: Executable) -> Bool {
+  @bytecode.is_valid()
+    and executable.is_form_of(@bytecode, @starts)
+    and executable.script == @script
+    and executable.is_old == @is_old
 }
 
 // Returns the position in the listing of the instruction at an index in the executable.
