@@ -3,7 +3,7 @@
 pub module
 
 import bitset { BitSet }
-import ./engine/actions { is_one_time }
+import ./engine/actions { Name, is_one_time }
 import ./engine/arithmetic
 import ./engine/bytecode { Cell }
 import ./engine/calls { Call, Calls, batch_size }
@@ -42,6 +42,7 @@ Action is Equal
 
 pub fn Action.name(self) -> Str { @prompt.name }
 pub fn Action.text(self) -> Str { @prompt.text }
+pub spec fn Action.is_one_time(self) -> Bool { not @prompt.is_repeatable }
 
 pub type Event =
   | action(Action)  // Carry it out, answer it, and then run the call again.
@@ -80,6 +81,40 @@ CallError is Shown {
 
 // A copy would issue every call's actions a second time, so there can't be one.
 pub unique type Runtime { calls: Calls, engine: Engine }
+  claim @calls.is_consistent()
+  // An action's name keeps its number while any call has had it.
+  claim every call in @calls.slots {
+    every name: Name {
+      if call.history.has_issued(name) { @engine.library.names.has(name) }
+    }
+  }
+  // A call that has ended never comes back, and until then it forgets no one-time action.
+  claim every pub method {
+    every id: CallId {
+      if (old self).has_ended(id) { @has_ended(id) }
+    }
+  }
+  claim every pub method {
+    every id: CallId {
+      every name: Text {
+        if (old self).has_had_once(id, name) { @has_had_once(id, name) or @has_ended(id) }
+      }
+    }
+  }
+  // Only `run` adds one, so none is skipped that the host wasn't asked for.
+  claim every pub method except [run] {
+    every id: CallId {
+      every name: Text {
+        if @has_had_once(id, name) { (old self).has_had_once(id, name) }
+      }
+    }
+  }
+  // An action goes on waiting until it's answered, or its caller hangs up.
+  claim every pub method except [answer, hang_up] {
+    every ticket: Ticket {
+      if (old self).awaits(ticket) { @awaits(ticket) }
+    }
+  }
 
 // What all calls share.
 type Engine {
@@ -114,6 +149,25 @@ pub fn Runtime.run(edit self, id: CallId) -> Event fails CallError {
     action.ticket.call == id and @awaits(action.ticket)
   }
 
+  // A one-time action is only returned if the call hasn't had it, and it's all that's recorded.
+  claim if succeeds and result is :action(action) and action.is_one_time() {
+    not (old self).has_had_once(id, action.name()) and @has_had_once(id, action.name())
+  }
+
+  claim every other: CallId {
+    every name: Text {
+      if @has_had_once(other, name) and not (old self).has_had_once(other, name) {
+        other == id
+          and succeeds
+          and result is :action(action)
+          and action.is_one_time()
+          and action.name() == name
+      }
+    }
+  }
+
+  claim if (old self).has_ended(id) { fails :unknown_call }
+
   // A call can't run on past an action that hasn't been answered.
   claim every ticket: Ticket {
     if ticket.call == id and (old self).awaits(ticket) { fails and @awaits(ticket) }
@@ -134,7 +188,9 @@ pub fn Runtime.run(edit self, id: CallId) -> Event fails CallError {
 // Gives an action its answer, after which its call can run again.
 pub fn Runtime.answer(edit self, ticket: Ticket, value: Number = 0) fails CallError {
   claim succeeds == (old self).awaits(ticket)
-  claim not @awaits(ticket)
+  claim every each: Ticket {
+    @awaits(each) == ((old self).awaits(each) and each != ticket)
+  }
 
   slot = @calls.find(ticket.call.number) else fail :unknown_call
   edit call = @calls.at(slot)
@@ -146,11 +202,19 @@ pub fn Runtime.answer(edit self, ticket: Ticket, value: Number = 0) fails CallEr
 
 // Ends a call wherever it is. Returns false if it had already ended.
 pub fn Runtime.hang_up(edit self, id: CallId) -> Bool {
+  claim every ticket: Ticket {
+    @awaits(ticket) == ((old self).awaits(ticket) and ticket.call != id)
+  }
+
   @end(@calls.find(id.number) else return false)
   true
 }
 
 fn Runtime.end(edit self, slot: u32) {
+  proved require @calls.has_call_in(slot)
+  claim identical(@engine.library.names, old @engine.library.names)
+  claim @calls.is_without(old @calls, slot)
+
   edit top = @calls.at(slot).top
   loop {
     if @engine.library.executable(top.code).is_old { @engine.library.release(top.code) }
@@ -260,13 +324,33 @@ pub spec fn Runtime.awaits(self, ticket: Ticket) -> Bool {
   @calls.find(ticket.call.number) is some(slot) and @calls.at(slot).history.awaits(ticket.number)
 }
 
+// Whether a call in progress has been issued a one-time action of this name.
+pub spec fn Runtime.has_had_once(self, id: CallId, name: Str) -> Bool {
+  @calls.find(id.number) is some(slot)
+    and @engine.library.names.number_of(name) is some(number)
+    and @calls.slots[slot].history.has_issued_one_time(number)
+}
+
+// Whether no call has this id, and none ever will.
+pub spec fn Runtime.has_ended(self, id: CallId) -> Bool { @calls.is_spent(id.number) }
+
 // A call's history can outlast the code that named its actions, and a later script may use the same
 // names. So they're only forgotten once no call has them either.
 fn Runtime.forget_unused_names(edit self) {
+  claim every id: CallId {
+    every name: Text { @has_had_once(id, name) == (old self).has_had_once(id, name) }
+  }
+
   if not @engine.library.names.is_due_for_retain(@call_count()) { return }
   var in_use = BitSet.new()
-  for call in @calls.slots {
-    for name in call.history.names() { in_use.add(name) }
+  for slot, call in @calls.slots {
+    invariant every done in @calls.slots[..slot] {
+      every name: Name {
+        if done.history.has_issued(name) { in_use.has(name) }
+      }
+    }
+
+    call.history.add_names_to(edit in_use)
   }
 
   @engine.library.retain_names(in_use)
@@ -307,9 +391,20 @@ fn Engine.advance(edit self, edit call: Call, id: CallId) -> Event {
     action.ticket.call == id and call.history.awaits(action.ticket.number)
   }
 
+  // The action that's returned is the one that's recorded.
+  claim if result is :action(action) {
+    call.history.pending() is some(recorded)
+      and @library.names.stands_for(recorded, action.prompt)
+      and call.history.follows(old call.history, recorded)
+  } else {
+    identical(call.history, old call.history)
+  }
+
   var steps_left: Size = @limits.steps_per_run
   @machine.load(call.top)
   loop {
+    invariant identical(call.history, old call.history)
+
     stop = @machine.run(edit call.top, @library, edit steps_left) catch fault {
       return @fault(edit call, fault)
     }

@@ -1,8 +1,9 @@
 // Laws about several calls. This file is only here for its proofs, and users can't import it.
 
+import ./callflow { CallId, Runtime, Ticket }
 import ./engine/actions { Marked, Name, is_one_time, name_in }
 import ./engine/history { History }
-import ./script { Number }
+import ./script { Number, Script }
 
 // All that can happen to a call's history. An upgrade isn't among them, since it's proved to leave
 // every history alone, but it may lead the call to reach any action at all.
@@ -43,4 +44,43 @@ pub fn times_answered(wanted: Size, happenings: [Happening]) -> Int {
   }
 
   count
+}
+
+// All that a host can do to a runtime.
+pub type Request =
+  | start(Text, List<Number>)
+  | run(CallId)
+  | answer(Ticket, Number)
+  | hang_up(CallId)
+  | upgrade(List<Script>)
+
+// Counts how often `run` hands the host a one-time action of some name for some call.
+pub fn times_asked(
+  edit runtime: Runtime,
+  call: CallId,
+  name: Str,
+  requests: [Request],
+) -> ProofOnly<Int> {
+  claim result <= 1
+
+  spec var count = 0
+  for request in requests {
+    invariant count == 0
+      or (count == 1 and (runtime.has_had_once(call, name) or runtime.has_ended(call)))
+
+    match request {
+      :start(script, arguments) => _ = runtime.start(script, arguments) catch _ { continue }
+      :answer(ticket, value) => runtime.answer(ticket, value) catch _ {}
+      :hang_up(id) => _ = runtime.hang_up(id)
+      :upgrade(scripts) => _ = runtime.upgrade(scripts) catch _ { continue }
+      :run(id) => {
+        :action(action) = (runtime.run(id) catch _ { continue }) else continue
+        spec count += Int(
+          action.ticket.call == call and action.name() == name and action.is_one_time()
+        )
+      }
+    }
+  }
+
+  proof_only(count)
 }

@@ -34,6 +34,21 @@ pub fn Names.new() -> Names { Names {} }
 
 pub spec fn Names.number_of(self, text: Str) -> Name? { @numbers.get(text) }
 
+// Whether a number stands for some text.
+pub spec fn Names.has(self, name: Name) -> Bool {
+  @texts.get(name) is some(text) and @number_of(text) == name
+}
+
+// Whether this is the prompt's action, and is marked as the prompt is.
+pub spec fn Names.stands_for(self, action: Marked, prompt: Prompt) -> Bool {
+  @number_of(prompt.name) == name_in(action) and is_one_time(action) == not prompt.is_repeatable
+}
+
+// Whether every text that had a number has the same one.
+pub spec fn Names.extends(self, before: Names) -> Bool {
+  every text, name in before.numbers { @number_of(text) == name }
+}
+
 pub fn Names.text_of(self, name: Name) -> Str {
   claim every text: Text {
     if @number_of(text) == name { result == text }

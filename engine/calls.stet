@@ -1,6 +1,7 @@
 // The calls in progress. Each is found from its id with one read, and an upgrade can tell whether
 // it may concern one without reading its waiting frames.
 
+import ./actions { Name }
 import ./bytecode { Executable, ScriptId }
 import ./frames { Frame, Pool }
 import ./growth { push_to_table }
@@ -46,10 +47,36 @@ pub type Calls {
   positions: List<u32> = [],
 }
 
+// This can't be a claim on the type, since `at` lends out a whole call.
+pub spec fn Calls.is_consistent(self) -> Bool {
+  @positions.size == @slots.size
+    and @slots.size <= 1 << 32
+    and (every position, visit in @order {
+      @has_call_in(visit.slot) and @positions[visit.slot] == position
+    })
+    and (every slot, call in @slots {
+      if call.is_in_progress { @order.get(@positions[slot])?.slot == slot } else { call.is_blank() }
+    })
+    and every j, slot in @vacant {
+      slot < @slots.size and not @has_call_in(slot) and every i in 0..j { @vacant[i] != slot }
+    }
+}
+
 pub fn Calls.new() -> Calls { Calls {} }
 pub fn Calls.size(self) -> Size { @order.size }
 pub fn Calls.at(self, slot: u32) -> edit Call { @slots[slot] }
 pub fn Calls.id_at(self, slot: u32) -> u64 { (u64(@slots[slot].generation) << 32) | u64(slot) }
+
+pub spec fn Calls.has_call_in(self, slot: Int) -> Bool {
+  @slots.get(slot) is some(call) and call.is_in_progress
+}
+
+// Whether no call has this id, and none ever will.
+pub spec fn Calls.is_spent(self, id: u64) -> Bool {
+  slot = u32.wrap(id)
+  call = @slots.get(slot) else return false
+  call.generation > id >> 32 or not (call.is_in_progress or @vacant.has(slot))
+}
 
 // Returns the slot of the call with this id, if it's still in progress.
 pub inline fn Calls.find(self, id: u64) -> u32? {
@@ -61,6 +88,20 @@ pub inline fn Calls.find(self, id: u64) -> u32? {
 
 // Adds a call, and returns an id that no other has had.
 pub fn Calls.add(edit self, take top: Frame) -> u64 {
+  proved require @is_consistent()
+  claim @is_consistent()
+
+  spec added = u32.wrap(result)
+  claim @find(result) == added
+    and not (old self).has_call_in(added)
+    and not (old self).is_spent(result)
+  claim identical(@slots[added].top, top) and @slots[added].is_blank()
+  claim @slots.size == max(old @slots.size, added + 1) and added <= old @slots.size
+  claim every slot, call in old @slots { slot == added or identical(@slots[slot], call) }
+  claim every id: u64 {
+    if (old self).is_spent(id) { @is_spent(id) }
+  }
+
   slot = @vacant.pop() else {
     push_to_table(edit @slots, Call { top: Frame { code: 0 } })
     @positions.push(0)
@@ -76,6 +117,10 @@ pub fn Calls.add(edit self, take top: Frame) -> u64 {
 
 // Removes a call that has no waiting frames left.
 pub fn Calls.remove(edit self, slot: u32) {
+  proved require @is_consistent() and @has_call_in(slot)
+  claim @is_consistent()
+  claim @is_without(old self, slot)
+
   position = @positions[slot]
   @order.swap_remove(position)
   if @order.get(position) is some(moved) { @positions[moved.slot] = position }
@@ -85,6 +130,23 @@ pub fn Calls.remove(edit self, slot: u32) {
   @slots[slot] = Call { top: Frame { code: 0 } }
   @slots[slot].generation = generation.checked_add(1) else return
   @vacant.push(slot)
+}
+
+// Whether the call in a slot has ended for good, and the others are as they were.
+pub spec fn Calls.is_without(self, before: Calls, slot: u32) -> Bool {
+  @slots.size == before.slots.size
+    and not @has_call_in(slot)
+    and (every other, call in before.slots { other == slot or identical(@slots[other], call) })
+    and every id: u64 {
+      if before.is_spent(id) or before.find(id) == slot { @is_spent(id) }
+    }
+}
+
+// Whether this is as a call begins, apart from its top frame.
+pub spec fn Call.is_blank(self) -> Bool {
+  not @history.is_waiting()
+    and @history.issued == 0
+    and every name: Name { not @history.has_issued(name) }
 }
 
 pub spec fn Call.is_same_call(self, other: Call) -> Bool {

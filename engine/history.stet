@@ -3,6 +3,7 @@
 
 must only panic explicitly
 
+import bitset { BitSet }
 import ../script { Number }
 import ./actions { Marked, Name, is_one_time, marked, name_in }
 import ./record { NameReader, Record }
@@ -51,21 +52,9 @@ pub inline fn History.reach(edit self, action: Marked) -> Decision {
   claim (result is :reuse_answer(_))
     == (is_one_time(action) and (old self).has_issued_one_time(name_in(action)))
   claim match result {
-    :issue(number) => number == old @issued + 1 and @awaits(number) and @pending() == action
+    :issue(number) => @awaits(number) and @pending() == action and @follows(old self, action)
     :reuse_answer(answer) => @answer_to(name_in(action)) == answer and identical(self, old self)
   }
-
-  // Every action is remembered, along with how it's marked.
-  claim every name: Name {
-    @has_issued(name) == (name == name_in(action) or (old self).has_issued(name))
-  }
-
-  claim every name: Name {
-    @has_issued_one_time(name)
-      == (action == marked(name, true) or (old self).has_issued_one_time(name))
-  }
-
-  claim every name: Name { @answer_to(name) == (old self).answer_to(name) }
 
   if is_one_time(action) and @first_answer(name_in(action)) is some(answer) {
     return :reuse_answer(answer)
@@ -116,6 +105,18 @@ pub inline fn History.answer(edit self, number: Size, value: Number) -> Bool {
 
 pub spec fn History.awaits(self, number: Int) -> Bool { @is_pending and number == @issued }
 
+// Whether this is `before` with one more action, which isn't a one-time action that it had.
+pub spec fn History.follows(self, before: History, action: Marked) -> Bool {
+  @issued == before.issued + 1
+    and not (is_one_time(action) and before.has_issued_one_time(name_in(action)))
+    and every name: Name {
+      @has_issued(name) == (before.has_issued(name) or name == name_in(action))
+        and @has_issued_one_time(name)
+          == (before.has_issued_one_time(name) or action == marked(name, true))
+        and @answer_to(name) == before.answer_to(name)
+    }
+}
+
 // The action that's waiting for its answer.
 pub spec fn History.pending(self) -> Marked? {
   if @is_pending { @latest } else { none }
@@ -146,6 +147,14 @@ pub inline fn History.names(self) -> NameReader {
   claim every name: Name { result.remaining().has(name) == @has_issued(name) }
 
   @record.names(if @is_pending { name_in(@latest) } else { none })
+}
+
+pub fn History.add_names_to(self, edit found: BitSet) {
+  claim every name: Name {
+    found.has(name) == ((old found).has(name) or @has_issued(name))
+  }
+
+  for name in @names() { found.add(name) }
 }
 
 inline fn History.first_answer(self, name: Name) -> Number? {

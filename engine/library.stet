@@ -3,8 +3,8 @@
 import bitset { BitSet }
 import ../script { Script }
 import ./action_set { ActionSet }
-import ./actions { Name, Names, name_in }
-import ./bytecode { Bytecode, Executable, Position, ScriptId, Starts }
+import ./actions { Fresh, Name, Names, is_one_time, name_in }
+import ./bytecode { Bytecode, Executable, Position, Request, ScriptId, Starts }
 import ./compiler { compile }
 import ./moves { Hitch, Obstacle, Plan }
 import ./outlook {
@@ -65,7 +65,11 @@ pub type Library {
 }
   claim @executables.size == @codes.size
   claim every id, entry in @codes {
-    if entry is some(code) { code.is_run_by(@executables[id]) }
+    if entry is some(code) { code.is_run_by(@executables[id]) } else { @executables[id].ops == [] }
+  }
+  // An action's name keeps its number while any code has it.
+  claim every entry in @codes {
+    if entry is some(code) { code.is_numbered_by(@names) }
   }
   // Each script has one current version.
   claim every script, id in @current {
@@ -82,11 +86,7 @@ pub type Library {
   }
 
 // What an install will change, once it's known to be valid.
-type Staged {
-  codes: List<Code> = [],
-  new_scripts: Set<Text> = Set(),
-  new_names: Map<Text, Name> = Map(),
-}
+type Staged { codes: List<Code> = [], new_scripts: Set<Text> = Set(), new_names: Fresh = Map() }
 
 pub fn Library.new() -> Library { Library {} }
 
@@ -123,6 +123,7 @@ pub fn Library.describe(self, hitch: Hitch, id: CodeId) -> Obstacle {
 // that they replace.
 pub fn Library.install(edit self, scripts: [Script]) -> List<ScriptId> fails Refusal {
   claim if fails { identical(self, old self) }
+  claim @names.extends(old @names)
 
   var staged = @stage(scripts)
   @link(edit staged)
@@ -212,9 +213,24 @@ fn Library.compare(edit self, id: CodeId) {
 
 // Forgets the names of actions that no code has, and that aren't among those given.
 pub fn Library.retain_names(edit self, take in_use: BitSet) {
-  for entry in @codes {
-    code = entry else continue
-    for request in code.bytecode.requests { in_use.add(name_in(request.action)) }
+  claim identical(self, Library { ..old self, names: @names })
+  claim (old @names).extends(@names)
+  claim every text: Text {
+    if (old @names).number_of(text) is some(name) and in_use.has(name) {
+      @names.number_of(text) == name
+    }
+  }
+
+  for id, entry in @codes {
+    invariant every name: Name {
+      if (old in_use).has(name) { in_use.has(name) }
+    }
+
+    invariant every done in @codes[..id] {
+      if done is some(code) { code.has_names_in(in_use) }
+    }
+
+    if entry is some(code) { code.add_names_to(edit in_use) }
   }
 
   @names.retain(in_use)
@@ -276,16 +292,24 @@ fn Library.id_of(self, name: Str, new_scripts: Set<Text>) -> ScriptId? {
 
 // Gives numbers to the actions and the scripts that the staged code names.
 fn Library.link(self, edit staged: Staged) fails Refusal {
+  proved require @names.can_add(staged.new_names)
+  claim @names.can_add(staged.new_names)
+  claim if succeeds {
+    every code in staged.codes { @are_proposed(code.bytecode.requests, staged.new_names) }
+  }
+
   var parameter_counts = Map<ScriptId, Size>()
   for code in staged.codes {
     parameter_counts[code.script] = code.bytecode.parameter_count
   }
 
-  for edit code in staged.codes {
-    for edit request in code.bytecode.requests {
-      request.action = @names.propose(request.prompt, edit staged.new_names)
+  for at, edit code in staged.codes {
+    invariant @names.can_add(staged.new_names)
+    invariant every done in staged.codes[..at] {
+      @are_proposed(done.bytecode.requests, staged.new_names)
     }
 
+    @number_actions(edit code.bytecode.requests, edit staged.new_names)
     script = code.name
     for edit invocation in code.bytecode.invocations {
       name = invocation.script
@@ -298,6 +322,27 @@ fn Library.link(self, edit staged: Staged) fails Refusal {
 
       invocation.callee = callee
     }
+  }
+}
+
+fn Library.number_actions(self, edit requests: [Request], edit new_names: Fresh) {
+  proved require @names.can_add(new_names)
+  claim @names.can_add(new_names) and @are_proposed(requests, new_names)
+  claim every text, name in old new_names { new_names.get(text) == name }
+
+  for at, edit request in requests {
+    invariant @names.can_add(new_names) and @are_proposed(requests[..at], new_names)
+    invariant every text, name in old new_names { new_names.get(text) == name }
+
+    request.action = @names.propose(request.prompt, edit new_names)
+  }
+}
+
+spec fn Library.are_proposed(self, requests: [Request], new_names: Fresh) -> Bool {
+  every request in requests {
+    name_in(request.action)
+        == (@names.number_of(request.prompt.name) else new_names.get(request.prompt.name))
+      and is_one_time(request.action) == not request.prompt.is_repeatable
   }
 }
 
@@ -337,7 +382,7 @@ fn Library.current_bytecode(self) -> List<read Bytecode> {
 
 // The version that this replaces, if there is one, becomes old.
 fn Library.make_current(edit self, take code: Code) {
-  proved require code.bytecode.is_valid() and not code.is_old
+  proved require code.bytecode.is_valid() and code.is_numbered_by(@names) and not code.is_old
 
   id = @vacant.pop() else {
     @codes.push(none)
@@ -373,6 +418,23 @@ pub spec fn Code.is_run_by(self, executable: Executable) -> Bool {
     and executable.is_form_of(@bytecode, @starts)
     and executable.script == @script
     and executable.is_old == @is_old
+}
+
+pub spec fn Code.is_numbered_by(self, names: Names) -> Bool {
+  every request in @bytecode.requests { names.stands_for(request.action, request.prompt) }
+}
+
+fn Code.add_names_to(self, edit found: BitSet) {
+  claim @has_names_in(found)
+  claim every name: Name {
+    if (old found).has(name) { found.has(name) }
+  }
+
+  for request in @bytecode.requests { found.add(name_in(request.action)) }
+}
+
+spec fn Code.has_names_in(self, names: BitSet) -> Bool {
+  every request in @bytecode.requests { names.has(name_in(request.action)) }
 }
 
 // Returns the position in the listing of the instruction at an index in the executable.

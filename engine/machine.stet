@@ -16,6 +16,17 @@ pub type Stop =
   | out_of_steps
   | at_old_checkpoint
 
+// Whether some code could stop this way.
+pub spec fn Stop.is_from(self, library: Library, id: CodeId) -> Bool {
+  some(some(code)) = library.codes.get(id) else return false
+  match self {
+    :acting(action, index, _) => code.bytecode.requests.get(index)?.action == action
+    :finished(_) => not code.is_old
+    :leaving_old_code(_) | :at_old_checkpoint => code.is_old
+    :invoking(_) | :out_of_steps => true
+  }
+}
+
 // A frame that has invoked another since the call was loaded.
 data Invoker { code: CodeId, place: Place }
 
@@ -135,6 +146,8 @@ pub inline fn Machine.run(
   library: Library,
   edit steps_left: Size,
 ) -> Stop fails Fault {
+  claim if succeeds { result.is_from(library, top.code) }
+
   if edit top.cells is :wide(cells) {
     return run_wide(library, top.code, edit top.place, edit cells, edit @arguments, edit steps_left)
   }
@@ -155,6 +168,8 @@ fn run_wide(
   edit arguments: List<Cell>,
   edit steps_left: Size,
 ) -> Stop fails Fault {
+  claim if succeeds { result.is_from(library, id) }
+
   execute(library, id, edit place, edit cells, edit arguments, edit steps_left)
 }
 
@@ -166,6 +181,8 @@ inline fn execute(
   edit arguments: List<Cell>,
   edit steps_left: Size,
 ) -> Stop fails Fault {
+  claim if succeeds { result.is_from(library, id) }
+
   ops = library.executable(id).ops[..]
   var next = Int(place.next)
   loop {
