@@ -1,7 +1,7 @@
 // A script's arithmetic, which is exact or else fails.
 
 import ../script { Number, Operator }
-import ./bytecode { Cell, Constant, Terms }
+import ./bytecode { Cell, Constant, Terms, unset }
 
 pub type Fault = overflow | division_by_zero | too_deep
 
@@ -40,7 +40,26 @@ fn large_sum(a: Cell, b: Cell, terms: Terms, constant: Constant) -> Number fails
   add(add(multiply(a, terms.times_a), multiply(b, terms.times_b)), constant)
 }
 
+// What an operation gives, unless it faults.
+pub spec fn outcome_of(operator: Operator, a: Int, b: Int) -> Int? {
+  exact: Int = match operator {
+    :plus => a + b
+    :minus => a - b
+    :times => a * b
+    :divided_by => if b == 0 { return none } else { a / b }
+    :remainder => if b == 0 { return none } else { a % b }
+  }
+
+  if unset < exact < -unset { exact } else { none }
+}
+
 pub inline fn apply(operator: Operator, a: Cell, b: Cell) -> Number fails Fault {
+  claim if succeeds {
+    outcome_of(operator, a, b) == result
+  } else {
+    outcome_of(operator, a, b) is none
+  }
+
   match operator {
     :plus => add(a, b)
     :minus => subtract(a, b)

@@ -127,16 +127,15 @@ pub spec fn Cells.size(self) -> Int {
 
 // What a variable holds, whichever form the cells have.
 pub spec fn Cells.at(self, slot: Int) -> Int {
-  if not first_variable <= slot < @size() { return unset }
   match self {
-    :packed(packed) => widened(packed[slot - first_variable])
-    :wide(cells) => cells[slot]
+    :packed(packed) => widened(packed.get(slot - first_variable) else packed_unset)
+    :wide(cells) => cells.get(slot) else unset
   }
 }
 
 // Returns a variable's cell.
 pub inline fn Cells.get(self, slot: Slot) -> Cell {
-  claim if slot >= first_variable { result == @at(slot) }
+  claim result == @at(slot)
 
   match self {
     :packed(packed) => widened(packed[slot - first_variable])

@@ -35,7 +35,7 @@ pub data Code {
   frames: Size = 0,
 
   // For old code, how its frames move, and the version that they'd move to.
-  plan: Plan = Plan {},
+  plan: Plan = Plan.empty(),
   compared_with: Int? = none,
 
   // For old code, the actions that could follow its start.
@@ -63,7 +63,7 @@ pub type Library {
   pub readonly ranks: List<u32> = [],
   is_edited: List<Bool> = [],
 }
-  claim @executables.size == @codes.size
+  claim @executables.size == @codes.size and @codes.size <= 1 << 32
   claim every id, entry in @codes {
     if entry is some(code) { code.is_run_by(@executables[id]) } else { @executables[id].ops == [] }
   }
@@ -78,6 +78,16 @@ pub type Library {
   claim every id, entry in @codes {
     if entry is some(code) {
       code.script < @current.size and (code.is_old or @current[code.script] == id)
+    }
+  }
+  // A plan that's marked as being for the current version is.
+  claim every entry in @codes {
+    if entry is some(code) and code.compared_with is some(version) {
+      code.is_old
+        and @current.get(code.script) is some(id)
+        and @codes.get(id) is some(some(successor))
+        and version <= successor.version
+        and (version < successor.version or code.plan.is_between(code.bytecode, successor.bytecode))
     }
   }
   // An id is only reused once its code is freed.
@@ -106,6 +116,23 @@ pub fn Library.successor_of(self, id: CodeId) -> CodeId { @current[@executables[
 pub fn Library.reach_of(self, id: CodeId) -> read ActionSet {
   code = @code(id)
   if code.is_old { code.reach } else { @prospects[code.script].reach.value }
+}
+
+pub spec fn Library.is_old(self, id: Int) -> Bool {
+  @codes.get(id) is some(some(code)) and code.is_old
+}
+
+// Whether all the old code has been compared with today's versions.
+pub spec fn Library.is_compared(self) -> Bool {
+  every id in 0..@codes.size { @is_compared_at(id) }
+}
+
+spec fn Library.is_compared_at(self, id: Int) -> Bool {
+  if @codes.get(id) is some(some(code)) and code.is_old {
+    @current.get(code.script) is some(current)
+      and @codes.get(current) is some(some(successor))
+      and code.compared_with == successor.version
+  }
 }
 
 // Looks up the name in what's holding a frame on some old code.
@@ -174,6 +201,8 @@ pub fn Library.keep_occupied(edit self, frame_counts: [Size]) {
 // Compares old code with its current version, unless it has been already and nothing that either
 // could reach has changed. Call this before any of its frames is judged.
 pub fn Library.compare_versions(edit self) {
+  claim @is_compared()
+
   var old_ids = List<CodeId>()
   for id, entry in @codes {
     if entry is some(code) and code.is_old { old_ids.push(u32(id)) }
@@ -185,7 +214,10 @@ pub fn Library.compare_versions(edit self) {
   @prospects = prospects
   @is_edited.fill(false)
 
-  for id in old_ids {
+  for at, id in old_ids {
+    invariant every each: CodeId { @is_old(each) == old_ids.has(each) }
+    invariant every done in old_ids[..at] { @is_compared_at(done) }
+
     (from, to) = (@code(id), @code(@successor_of(id)))
     is_stale =
       from.compared_with != to.version or from.invokes_any(differs) or to.invokes_any(differs)
@@ -198,6 +230,8 @@ pub fn Library.compare_versions(edit self) {
 }
 
 fn Library.compare(edit self, id: CodeId) {
+  proved require @is_old(id)
+
   from = @code(id).bytecode
   successor = @code(@successor_of(id))
   reopened = reopened_at_checkpoints(from, successor.bytecode, @prospects)
@@ -382,7 +416,8 @@ fn Library.current_bytecode(self) -> List<read Bytecode> {
 
 // The version that this replaces, if there is one, becomes old.
 fn Library.make_current(edit self, take code: Code) {
-  proved require code.bytecode.is_valid() and code.is_numbered_by(@names) and not code.is_old
+  proved require code.bytecode.is_valid() and code.is_numbered_by(@names)
+  proved require not code.is_old and code.compared_with is none
 
   id = @vacant.pop() else {
     @codes.push(none)

@@ -1,10 +1,12 @@
 // Decides whether one frame can move from old code to current code, and what it holds afterward.
 
+part move_rules
+
 import bitset { BitSet }
 import ../script { Expression, Number, Operator }
 import ./action_set { ActionSet }
 import ./actions { Name }
-import ./arithmetic { apply }
+import ./arithmetic { apply, outcome_of }
 import ./bytecode { Bytecode, Cell, Checkpoint, Op, Position, Slot, first_variable, unset }
 import ./frames { Frame }
 import ./history { History }
@@ -50,26 +52,33 @@ pub data Route {
 }
 
 // All that's the same for every frame that moves between two versions.
-pub data Plan {
+pub type Plan {
   // Where each slot of the current version gets its value.
-  sources: List<Slot?> = [],
+  pub readonly sources: List<Slot?> = [],
 
   // Has an entry for each of the old version's checkpoints.
-  routes: List<Route?> = [],
-  reopens_actions: Bool = false,
+  pub readonly routes: List<Route?> = [],
+  pub readonly reopens_actions: Bool = false,
 }
+  claim every entry in @routes {
+    if entry is some(route) { route.stays_within(@sources.size) }
+  }
+  claim every entry in @routes {
+    if entry is some(route) and not @reopens_actions { route.reopened.is_empty() }
+  }
 
 // Where a frame will be in the current version.
 pub data Landing { position: Position, awaited: Slot? }
 
+pub fn Plan.empty() -> Plan { Plan {} }
+
 // `reopened` is what `reopened_at_checkpoints` gave for the two versions.
 pub fn Plan.new(from: Bytecode, to: Bytecode, reopened: [ActionSet]) -> Plan {
   require reopened.size == from.checkpoints.size
-
-  // There's a route from each checkpoint that both versions have, to the one of the same name.
-  claim result.routes.size == from.checkpoints.size
+  proved require to.is_valid()
+  claim result.is_between(from, to)
   claim every index, entry in result.routes {
-    leads_to(entry, to.checkpoints.get(from.checkpoints.key_at(index)), reopened[index])
+    if entry is some(route) { route.reopened == reopened[index] }
   }
 
   sources = match_variables(from, to)
@@ -85,7 +94,11 @@ fn route_between(
   sources: [Slot?],
   reopened: ActionSet,
 ) -> Route? {
-  claim leads_to(result, to.checkpoints.get(from.checkpoints.key_at(index)), reopened)
+  proved require to.is_valid()
+  claim leads_to(result, to.checkpoints.get(from.checkpoints.key_at(index)), from)
+  claim if result is some(route) {
+    route.reopened == reopened and route.stays_within(to.frame_size)
+  }
 
   shared = try to.checkpoints.get(from.checkpoints.key_at(index))
   known = BitSet.of(from.checkpoints.value_at(index).needs.map(slot => Size(slot)))
@@ -100,29 +113,13 @@ fn route_between(
   }
 }
 
-spec fn leads_to(entry: Route?, checkpoint: Checkpoint?, reopened: ActionSet) -> Bool {
-  shared = checkpoint else return entry is none
-  entry is some(route)
-    and route.position == shared.position
-    and route.needs == shared.needs
-    and route.fallbacks.size == shared.fallbacks.size
-    and route.reopened == reopened
-}
-
 // Compares two versions. For each slot of the new one, it gives the slot that has the same variable
 // in the old one, if there is one.
 fn match_variables(from: Bytecode, to: Bytecode) -> List<Slot?> {
-  claim result.size == to.frame_size
-  claim every name, slot in to.variables {
-    if from.variables.has(name) { slot < result.size and result[slot] is not none }
-  }
+  proved require to.is_valid()
+  claim are_matched(result, from, to)
 
-  claim every slot, found in result {
-    if found is some(source) {
-      any name, each in to.variables { each == slot and from.variables.get(name) == source }
-    }
-  }
-
+  proof to.variables_are_apart()
   var sources = List<Slot?>.filled(to.frame_size, none)
   for name, slot in to.variables {
     if from.variables.get(name) is some(source) { sources[slot] = source }
@@ -143,6 +140,21 @@ pub fn land(
   edit cells: [Cell],
 ) -> Landing fails Hitch {
   require cells.size == plan.sources.size
+
+  claim match route_from(frame.place.position, from, plan) {
+    none => fails :between_checkpoints or fails :checkpoint_gone(_)
+    some(route) => if not route.has_values_for(frame, plan.sources) {
+      fails :no_value(_)
+    } else if route.is_barred(history, above) {
+      fails :would_repeat(_)
+    } else {
+      succeeds and result.position == route.position and every slot in first_variable..cells.size {
+        cells[slot] == arriving(frame, plan.sources, route.fallbacks, slot)
+      }
+    }
+  }
+
+  claim if succeeds { result.awaited == awaited_among(frame, plan.sources) }
 
   // It takes the route from the checkpoint that it was at, and has or is about to get all that's
   // needed there.
@@ -167,7 +179,7 @@ pub fn land(
         slot >= first_variable
           and plan.sources.get(slot) is some(some(source))
           and source != frame.awaited()
-          and frame.cells.get(source) != unset
+          and frame.cells.at(source) != unset
       } {
     succeeds
   }
@@ -177,8 +189,8 @@ pub fn land(
     every slot in first_variable..cells.size {
       if plan.sources[slot] is some(source)
           and source != frame.awaited()
-          and frame.cells.get(source) != unset {
-        cells[slot] == frame.cells.get(source)
+          and frame.cells.at(source) != unset {
+        cells[slot] == frame.cells.at(source)
       }
     }
   }
@@ -204,7 +216,16 @@ pub fn land(
     plan.sources.find(frame.awaited()).map(at => u32(at))
   }
 
-  for (slot, value) in route.fallbacks {
+  for at, (slot, value) in route.fallbacks {
+    invariant cells.size == plan.sources.size
+    invariant every each in first_variable..cells.size {
+      cells[each] == arriving(frame, plan.sources, route.fallbacks[..at], each)
+    }
+
+    invariant every done in 0..at {
+      not waits_for_answer(frame, plan.sources, route.fallbacks, done)
+    }
+
     if cells[slot] != unset or slot == awaited { continue }
 
     // The value is on its way, so a later fallback mustn't take its place.
@@ -223,13 +244,11 @@ pub fn land(
   Landing { position: route.position, awaited }
 }
 
-// Whether the route opens a way back to an action that the call has had, or could get from `above`.
-pub spec fn Route.is_barred(self, history: History, above: ActionSet) -> Bool {
-  any name: Name { reopens(@reopened, history, above, name) }
-}
-
 // A quick test for a frame that's asked at each pause. If it's true, `land` would fail.
 pub inline fn lacks_value(frame: Frame, route: Route, sources: [Slot?]) -> Bool {
+  proved require route.stays_within(sources.size)
+  claim if result { not route.has_values_for(frame, sources) }
+
   route.new_needs.any(slot => {
     if sources[slot] is some(source)
         and (source == frame.awaited() or frame.cells.get(source) != unset) {
@@ -246,7 +265,9 @@ pub inline fn lacks_value(frame: Frame, route: Route, sources: [Slot?]) -> Bool 
 // their cells is read.
 pub fn find_route(position: Position, from: Bytecode, plan: Plan) -> u32 fails Hitch {
   claim if succeeds {
-    checkpoint_ahead(from, position) == result and plan.routes[result] is not none
+    checkpoint_at(from, position) == result and plan.routes.get(result) is some(some(_))
+  } else {
+    fails :between_checkpoints or fails :checkpoint_gone(_)
   }
 
   claim succeeds == (route_from(position, from, plan) is not none)
@@ -256,11 +277,9 @@ pub fn find_route(position: Position, from: Bytecode, plan: Plan) -> u32 fails H
   index
 }
 
-pub spec fn route_from(position: Position, from: Bytecode, plan: Plan) -> Route? {
-  try plan.routes.get(try checkpoint_ahead(from, position))
-}
-
 fn formula_for(value: Expression, code: Bytecode) -> Formula {
+  claim is_formula_for(result, value, code)
+
   match value {
     :number(n) => :number(n)
     :variable(name) => :cell(code.variables.get(name) else return :missing)
@@ -275,7 +294,7 @@ inline fn settled(frame: Frame, slot: Slot) -> Cell {
 }
 
 fn awaits_part_of(frame: Frame, value: Formula) -> Bool {
-  claim if result { frame.awaited() is not none }
+  claim result == (frame.awaited() is some(slot) and reads(value, slot))
 
   match value {
     :number(_) | :missing => false
@@ -285,6 +304,8 @@ fn awaits_part_of(frame: Frame, value: Formula) -> Bool {
 }
 
 fn evaluate(frame: Frame, value: Formula) -> Number? {
+  claim result == value_of(frame, value)
+
   match value {
     :number(n) => n
     :cell(slot) => Number.of(settled(frame, slot))
@@ -298,18 +319,15 @@ fn evaluate(frame: Frame, value: Formula) -> Number? {
 
 // A frame counts as at a checkpoint if it will get there with nothing but jumps.
 fn checkpoint_ahead(code: Bytecode, position: Position) -> u32? {
-  claim if result is some(index) { jumps_to(code.listing, position, index, code.listing.size) }
+  claim result == checkpoint_at(code, position)
   claim if code.listing.get(position) is some(:checkpoint(index)) { result == index }
 
   var at = position
 
   // Any more jumps than this would be going round an empty loop.
   for jumps in 0..code.listing.size {
-    invariant every index: u32 {
-      if jumps_to(code.listing, at, index, code.listing.size - jumps) {
-        jumps_to(code.listing, position, index, code.listing.size)
-      }
-    }
+    invariant after_jumps(code.listing, at, code.listing.size - jumps)
+      == checkpoint_at(code, position)
 
     match code.listing[at] {
       :checkpoint(index) => return index
@@ -319,14 +337,4 @@ fn checkpoint_ahead(code: Bytecode, position: Position) -> u32? {
   }
 
   none
-}
-
-// Whether a checkpoint comes within `limit` instructions, with only jumps before it.
-spec fn jumps_to(listing: [Op], at: Position, index: u32, limit: Int) -> Bool {
-  if limit <= 0 or at >= listing.size { return false }
-  match listing[at] {
-    :checkpoint(found) => found == index
-    :jump(to) | :repeat(to) => jumps_to(listing, to, index, limit - 1)
-    else => false
-  }
 }

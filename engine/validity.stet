@@ -111,3 +111,14 @@ spec fn Executable.may_run(self, at: Int, code: Bytecode, starts: [Position]) ->
       else => true
     }
 }
+
+pub proof fn Bytecode.variables_are_apart(self) {
+  require @is_valid()
+  claim every name, slot in @variables {
+    @is_variable(slot) and every other, each in @variables { each != slot or other == name }
+  }
+
+  prove every j in 0..@variables.size {
+    every i in 0..j { @variables.value_at(i) < @variables.value_at(j) }
+  }
+}
