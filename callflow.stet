@@ -81,7 +81,11 @@ CallError is Shown {
 
 // A copy would issue every call's actions a second time, so there can't be one.
 pub unique type Runtime { calls: Calls, engine: Engine }
-  claim @calls.is_consistent()
+  claim @calls.is_consistent() and @engine.machine.is_idle() and @engine.pool.is_consistent()
+  // Each call's frames are its own.
+  claim every slot, call in @calls.slots {
+    if @calls.has_call_in(slot) { call.is_linked(@engine.pool) and call.top.owner == slot }
+  }
   // An action's name keeps its number while any call has had it.
   claim every call in @calls.slots {
     every name: Name {
@@ -215,13 +219,7 @@ fn Runtime.end(edit self, slot: u32) {
   claim identical(@engine.library.names, old @engine.library.names)
   claim @calls.is_without(old @calls, slot)
 
-  edit top = @calls.at(slot).top
-  loop {
-    if @engine.library.executable(top.code).is_old { @engine.library.release(top.code) }
-    if top.depth == 0 { break }
-    @engine.pool.pop(edit top)
-  }
-
+  @engine.drop_frames(edit @calls.at(slot))
   @calls.remove(slot)
 }
 
@@ -239,7 +237,7 @@ pub fn Runtime.upgrade(edit self, scripts: [Script]) -> Report fails Refusal {
 
   edit library = @engine.library
   changed = library.install(scripts)
-  visits = @calls.maybe_behind(changed, code => library.executable(code).is_old)
+  visits = @calls.maybe_behind(changed, library.executables)
   if not visits.is_empty() { library.compare_versions() }
 
   var report = Report {
@@ -251,9 +249,14 @@ pub fn Runtime.upgrade(edit self, scripts: [Script]) -> Report fails Refusal {
   var frame_counts = List<Size>.filled(library.codes.size, 0)
   edit judge = @engine.judge
   for at, visit in visits {
+    invariant @calls.is_consistent() and @engine.pool.is_consistent()
+    invariant every slot, call in @calls.slots {
+      if @calls.has_call_in(slot) { call.is_linked(@engine.pool) and call.top.owner == slot }
+    }
+
     if at % batch_size == 0 { @calls.prefetch(visits, at, @engine.pool) }
     edit call = @calls.at(visit.slot)
-    judge.move_frames(edit call.top, edit @engine.pool, visit.depth_in(call), call.history, library)
+    judge.move_frames(edit call, edit @engine.pool, visit.depth_in(call), library)
     call.waiters = if judge.has_held_frame() { :held } else { :settled }
     call.held_at = 0
     var lowest_old: u32? = none
@@ -288,7 +291,7 @@ pub fn Runtime.stragglers(self) -> List<Straggler> {
   for at, visit in visits {
     if at % batch_size == 0 { @calls.prefetch(visits, at, pool) }
     call = @calls.at(visit.slot)
-    judge.find_hitches(call.top, pool, visit.depth_in(call), call.history, library)
+    judge.find_hitches(call, pool, visit.depth_in(call), library)
     add_stragglers(edit found, CallId { number: @calls.id_at(visit.slot) }, judge.verdicts, library)
   }
 
@@ -356,6 +359,22 @@ fn Runtime.forget_unused_names(edit self) {
   @engine.library.retain_names(in_use)
 }
 
+fn Engine.drop_frames(edit self, edit call: Call) {
+  proved require call.is_linked(@pool)
+  claim @pool.is_consistent() and @pool.spares_others(old @pool, old call.top.owner)
+
+  loop {
+    invariant call.is_linked(@pool)
+      and call.top.owner == old call.top.owner
+      and @pool.spares_others(old @pool, call.top.owner)
+    decreases call.top.depth
+
+    if @library.executable(call.top.code).is_old { @library.release(call.top.code) }
+    if call.top.depth == 0 { return }
+    @pool.pop(edit call.top, edit call.under)
+  }
+}
+
 // Moves every frame that can move.
 inline fn Engine.catch_up(edit self, edit call: Call) {
   if @library.executable(call.top.code).is_old { @move_top(edit call) }
@@ -367,6 +386,10 @@ inline fn Engine.catch_up(edit self, edit call: Call) {
 
 // Moves a top frame that's on old code, if it can move. Most that are asked can't.
 fn Engine.move_top(edit self, edit call: Call) {
+  proved require call.is_linked(@pool)
+  claim call.is_linked(@pool)
+  claim call.top.owner == old call.top.owner and @pool.spares_others(old @pool, call.top.owner)
+
   Code { bytecode, plan, .. } = @library.code(call.top.code)
   index = find_route(call.top.place.position, bytecode, plan) catch _ { return }
   bit: u16 = if index < 16 { 1 << index } else { 0 }
@@ -378,7 +401,11 @@ fn Engine.move_top(edit self, edit call: Call) {
 
 // Moves the top frame if it can move, and any of the `depth` that are under it.
 fn Engine.move_frames(edit self, edit call: Call, depth: u32) {
-  @judge.move_frames(edit call.top, edit @pool, depth, call.history, @library)
+  proved require call.is_linked(@pool) and depth <= call.top.depth
+  claim call.is_linked(@pool)
+  claim call.top.owner == old call.top.owner and @pool.spares_others(old @pool, call.top.owner)
+
+  @judge.move_frames(edit call, edit @pool, depth, @library)
   for verdict in @judge.verdicts {
     if verdict.hitch is not none { continue }
     @library.release(verdict.code)
@@ -387,6 +414,9 @@ fn Engine.move_frames(edit self, edit call: Call, depth: u32) {
 }
 
 fn Engine.advance(edit self, edit call: Call, id: CallId) -> Event {
+  proved require call.is_linked(@pool) and @machine.is_idle()
+  claim call.is_linked(@pool) and @machine.is_idle()
+  claim call.top.owner == old call.top.owner and @pool.spares_others(old @pool, call.top.owner)
   claim if result is :action(action) {
     action.ticket.call == id and call.history.awaits(action.ticket.number)
   }
@@ -404,6 +434,9 @@ fn Engine.advance(edit self, edit call: Call, id: CallId) -> Event {
   @machine.load(call.top)
   loop {
     invariant identical(call.history, old call.history)
+    invariant @machine.is_running(call, @pool)
+    invariant call.top.owner == old call.top.owner
+      and @pool.spares_others(old @pool, call.top.owner)
 
     stop = @machine.run(edit call.top, @library, edit steps_left) catch fault {
       return @fault(edit call, fault)
@@ -454,6 +487,8 @@ fn Engine.advance(edit self, edit call: Call, id: CallId) -> Event {
 
 // The top frame is the one at fault. The frames are saved so that they can all be released.
 fn Engine.fault(edit self, edit call: Call, fault: Fault) -> Event {
+  proved require @machine.is_running(call, @pool)
+
   @machine.save(edit call, edit @pool, @library)
   :faulted(fault, @library.code(call.top.code).name)
 }

@@ -3,10 +3,9 @@
 
 import ./actions { Name }
 import ./bytecode { Executable, ScriptId }
-import ./frames { Frame, Pool }
+import ./frames { Frame, Pool, Under }
 import ./growth { push_to_table }
 import ./history { History }
-import ./library { CodeId }
 
 // Whether any of the frames that are waiting in a call might move.
 pub type Waiters =
@@ -16,6 +15,7 @@ pub type Waiters =
 
 pub type Call {
   pub top: Frame,
+  pub under: Under = proof_only([]),
   pub history: History = History.new(),
   pub waiters: Waiters = :settled,
 
@@ -95,7 +95,8 @@ pub fn Calls.add(edit self, take top: Frame) -> u64 {
   claim @find(result) == added
     and not (old self).has_call_in(added)
     and not (old self).is_spent(result)
-  claim identical(@slots[added].top, top) and @slots[added].is_blank()
+  claim identical(@slots[added].top, Frame { ..top, owner: proof_only(added) })
+    and @slots[added].is_blank()
   claim @slots.size == max(old @slots.size, added + 1) and added <= old @slots.size
   claim every slot, call in old @slots { slot == added or identical(@slots[slot], call) }
   claim every id: u64 {
@@ -108,6 +109,7 @@ pub fn Calls.add(edit self, take top: Frame) -> u64 {
     u32(@slots.size - 1)
   }
 
+  top.owner = proof_only(Int(slot))
   @slots[slot].top = top
   @slots[slot].is_in_progress = true
   @positions[slot] = u32(@order.size)
@@ -142,9 +144,17 @@ pub spec fn Calls.is_without(self, before: Calls, slot: u32) -> Bool {
     }
 }
 
+// Outermost first.
+pub spec fn Call.frames(self) -> [Frame] { @under + [@top] }
+
+pub spec fn Call.is_linked(self, pool: Pool) -> Bool {
+  pool.holds(@under, @top) and @top.depth == @under.size
+}
+
 // Whether this is as a call begins, apart from its top frame.
 pub spec fn Call.is_blank(self) -> Bool {
-  not @history.is_waiting()
+  @under.size == 0
+    and not @history.is_waiting()
     and @history.issued == 0
     and every name: Name { not @history.has_issued(name) }
 }
@@ -177,7 +187,10 @@ pub fn Calls.behind(self) -> List<Visit> {
 }
 
 // Lists those too, along with any that may be in a script that has just been replaced.
-pub fn Calls.maybe_behind(self, replaced: [ScriptId], is_old: fn(CodeId) -> Bool) -> List<Visit> {
+pub fn Calls.maybe_behind(self, replaced: [ScriptId], executables: [Executable]) -> List<Visit> {
+  proved require @is_consistent()
+  claim every visit in result { @has_call_in(visit.slot) }
+
   var signatures: u64 = 0
   for script in replaced { signatures |= signature(script) }
   wanted_visits(@order, visit => {
@@ -185,7 +198,7 @@ pub fn Calls.maybe_behind(self, replaced: [ScriptId], is_old: fn(CodeId) -> Bool
     shared = call.waited & signatures
     may_have_waited = (u32.wrap(shared) != 0) & (shared >> 32 != 0)
     lowest = if may_have_waited { 0 } else { visit.lowest }
-    (Visit { ..visit, lowest }, (lowest != nowhere) | is_old(call.top.code))
+    (Visit { ..visit, lowest }, (lowest != nowhere) | executables[call.top.code].is_old)
   })
 }
 

@@ -36,7 +36,9 @@ test "a call is visited if any of its frames is in a replaced script" (
   var calls = Calls.new()
   _ = calls.add(Frame { code: top })
   calls.at(0).note_waiting(Executable { script: below })
-  expect calls.maybe_behind([other, below], _ => false) == [Visit { slot: 0, lowest: 0 }]
-  expect calls.maybe_behind([other], code => code == top).size == 1
-  expect calls.maybe_behind([], _ => false).is_empty()
+  var executables = List.filled(256, Executable {})
+  expect calls.maybe_behind([other, below], executables) == [Visit { slot: 0, lowest: 0 }]
+  expect calls.maybe_behind([], executables).is_empty()
+  executables[top].is_old = true
+  expect calls.maybe_behind([other], executables).size == 1
 }

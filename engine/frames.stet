@@ -28,18 +28,35 @@ pub data Place {
 // Stands for a frame in a Pool.
 pub type FrameId = u32
 
+// The largest u32 is left to stand for no depth at all.
+pub type Depth = u32 where it < u32.max_value()
+
 pub data Frame {
   code: CodeId,
   place: Place = Place {},
 
   // How many frames are waiting under this one, and the one that invoked it, if there are any.
-  depth: u32 = 0,
+  depth: Depth = 0,
   below: FrameId = 0,
   cells: Cells = :packed([packed_unset; packed_count]),
+
+  // The slot of its call.
+  owner: ProofOnly<Int> = proof_only(nobody),
 }
 
+const nobody = -1
+
+// The frames that are waiting under a call's top one, outermost first. Proofs read these, in place
+// of following the links.
+pub type Under = ProofOnly<List<Frame>>
+
 // Holds every call's frames, apart from its top one. The vacant ones are linked by `below` too.
-pub type Pool { frames: List<Frame> = [], vacant: FrameId = 0, vacant_count: Size = 0 }
+pub type Pool {
+  frames: List<Frame> = [],
+  vacant: FrameId = 0,
+  vacant_count: Size = 0,
+  vacant_ids: ProofOnly<List<FrameId>> = proof_only([]),
+}
 
 inline fn fits(value: Cell) -> Bool { packed_unset < value < -packed_unset }
 
@@ -185,29 +202,112 @@ pub fn Pool.new() -> Pool { Pool {} }
 pub fn Pool.frame(self, id: FrameId) -> edit Frame { @frames[id] }
 pub inline fn Pool.prefetch(self, id: FrameId) { @frames.prefetch(id) }
 
+// Whether the links from a top frame lead through these frames, which are all its call's own.
+pub spec fn Pool.holds(self, under: [Frame], top: Frame) -> Bool {
+  @is_consistent() and top.owner != nobody and every depth, frame in under {
+    frame.depth == depth
+      and frame.owner == top.owner
+      and @frames.get(id_at(under, top, depth)) is some(kept)
+      and identical(kept, frame)
+  }
+}
+
+pub spec fn id_at(under: [Frame], top: Frame, depth: Int) -> FrameId {
+  if under.get(depth + 1) is some(above) { above.below } else { top.below }
+}
+
+// Whether only one call's frames have changed.
+pub spec fn Pool.spares_others(self, before: Pool, owner: Int) -> Bool {
+  every id, frame in before.frames {
+    frame.owner == nobody
+      or frame.owner == owner
+      or (@frames.get(id) is some(kept) and identical(kept, frame))
+  }
+}
+
+pub spec fn Pool.is_consistent(self) -> Bool {
+  @vacant_ids.size == @vacant_count
+    and (@vacant_ids.last() else @vacant) == @vacant
+    and every j, id in @vacant_ids {
+      @frames.get(id) is some(frame)
+        and frame.owner == nobody
+        and frame.cells is :packed(_)
+        and (j == 0 or frame.below == @vacant_ids[j - 1])
+        and every i in 0..j { @vacant_ids[i] != id }
+    }
+}
+
 // Returns a frame to fill in, whose cells are packed.
-pub inline fn Pool.allocate(edit self) -> FrameId {
+inline fn Pool.allocate(edit self) -> FrameId {
+  proved require @is_consistent()
+  claim @is_consistent() and not @vacant_ids.has(result)
+  claim (old @frames).is_prefix_of(@frames) and @frames.size <= max(old @frames.size, result + 1)
+  claim @frames.get(result) is some(frame) and frame.owner == nobody and frame.cells is :packed(_)
+
   if @vacant_count == 0 {
     push_to_table(edit @frames, Frame { code: 0 })
     return u32(@frames.size - 1)
   }
 
   @vacant_count -= 1
+  @vacant_ids = proof_only(@vacant_ids[..@vacant_count])
   replace(edit @vacant, @frames[@vacant].below)
 }
 
 // Puts a new frame with no values on top of a call's stack.
-pub fn Pool.push(edit self, edit top: Frame, code: CodeId) {
+pub fn Pool.push(edit self, edit top: Frame, edit under: Under, code: CodeId) {
+  proved require @holds(under, top) and top.depth == under.size
+  claim @holds(under, top) and @spares_others(old self, top.owner)
+  claim identical(under, old under + [old top])
+  claim top.code == code
+    and top.place == Place {}
+    and top.depth == under.size
+    and top.owner == old top.owner
+
   below = @allocate()
-  @frames[below] = replace(edit top, Frame { code, depth: top.depth + 1, below })
+  under = proof_only(under + [top])
+  @frames[below] = replace(edit top, Frame { code, depth: top.depth + 1, below, owner: top.owner })
+}
+
+// Links a frame in straight under a call's top one, and packs its cells if it can.
+pub inline fn Pool.insert(
+  edit self,
+  edit top: Frame,
+  edit under: Under,
+  code: CodeId,
+  place: Place,
+  depth: Depth,
+  cells: [Cell],
+) {
+  proved require @holds(under, top) and depth == under.size
+  claim @holds(under, top) and @spares_others(old self, top.owner)
+  claim identical(top, Frame { ..old top, below: top.below })
+  claim under.size == depth + 1 and identical(under[..depth], old under)
+  claim under[depth].code == code
+    and under[depth].place == place
+    and under[depth].cells.size() == packed_size
+  claim every slot in first_variable..packed_size { under[depth].cells.at(slot) == cells[slot] }
+
+  id = @allocate()
+  edit frame = @frames[id]
+  (frame.code, frame.place, frame.depth, frame.owner) = (code, place, depth, top.owner)
+  frame.below = replace(edit top.below, id)
+  frame.cells.repack(cells)
+  under = proof_only(under + [frame])
 }
 
 // Drops a call's top frame, so that the one below takes its place.
-pub inline fn Pool.pop(edit self, edit top: Frame) {
-  require top.depth > 0
+pub inline fn Pool.pop(edit self, edit top: Frame, edit under: Under) {
+  proved require @holds(under, top) and under.size > 0
+  claim @holds(under, top) and @spares_others(old self, top.owner)
+  claim identical(under + [top], old under)
+    and top.depth == under.size
+    and top.owner == old top.owner
 
   id = top.below
   top = replace(edit @frames[id], Frame { code: 0, below: @vacant })
   @vacant = id
   @vacant_count += 1
+  @vacant_ids = proof_only(@vacant_ids + [id])
+  under = proof_only(under[..under.size - 1])
 }

@@ -18,13 +18,14 @@ test "a frame is packed exactly when its numbers fit, and keeps them either way"
 
 test "the pool reuses the frames that calls have returned to" {
   var pool = Pool.new(), tops = [Frame { code: 10 }, Frame { code: 20 }]
+  var under: Under = proof_only([])
   for _ in 0..3 {
     for _ in 0..2 {
-      for edit top in tops { pool.push(edit top, top.code + 1) }
+      for edit top in tops { pool.push(edit top, edit under, top.code + 1) }
     }
 
     for depth in reverse 0..2 {
-      for edit top in tops { pool.pop(edit top) }
+      for edit top in tops { pool.pop(edit top, edit under) }
       expect tops.map(top => Int(top.code)) == [10 + depth, 20 + depth]
     }
   }

@@ -44,7 +44,7 @@ pub data Code {
 
 pub type Library {
   pub readonly codes: List<Code?> = [],
-  executables: List<Executable> = [],  // One for each of those.
+  pub readonly executables: List<Executable> = [],  // One for each of those.
   vacant: List<CodeId> = [],
 
   // A script's id is its position here, so nothing is ever removed.

@@ -47,25 +47,44 @@ pub type Machine {
 
 pub fn Machine.new() -> Machine { Machine {} }
 
+pub spec fn Machine.is_idle(self) -> Bool { @invokers.size == 0 }
+
+pub spec fn Machine.is_running(self, call: Call, pool: Pool) -> Bool {
+  pool.holds(call.under, call.top) and call.top.depth == call.under.size + @invokers.size
+}
+
 pub inline fn Machine.load(edit self, top: Frame) {
   if top.cells is :packed(packed) { unpack(packed, edit @cells) }
 }
 
 pub inline fn Machine.save(edit self, edit call: Call, edit pool: Pool, library: Library) {
+  proved require @is_running(call, pool)
+  claim @is_running(call, pool) and @is_idle()
+  claim call.top.owner == old call.top.owner and pool.spares_others(old pool, call.top.owner)
+
   if call.top.cells is :packed(_) { call.top.cells.repack(@cells[@top_base()..]) }
   if not @invokers.is_empty() { @save_invokers(edit call, edit pool, library) }
 }
 
 fn Machine.save_invokers(edit self, edit call: Call, edit pool: Pool, library: Library) {
+  proved require @is_running(call, pool)
+  claim @is_running(call, pool) and @is_idle()
+  claim call.top.owner == old call.top.owner and pool.spares_others(old pool, call.top.owner)
+
   for at, invoker in @invokers {
+    invariant pool.holds(call.under, call.top) and pool.spares_others(old pool, call.top.owner)
+    invariant call.under.size == old call.under.size + at
+
     call.note_waiting(library.executable(invoker.code))
-    id = pool.allocate()
-    edit frame = pool.frame(id)
-    frame.code = invoker.code
-    frame.place = invoker.place
-    frame.depth = call.top.depth - u32(@invokers.size - at)
-    frame.below = replace(edit call.top.below, id)
-    frame.cells.repack(@cells[at * packed_size..])
+    depth = call.top.depth - u32(@invokers.size - at)
+    pool.insert(
+      edit call.top,
+      edit call.under,
+      invoker.code,
+      invoker.place,
+      depth,
+      @cells[at * packed_size..],
+    )
   }
 
   @invokers.clear()
@@ -79,6 +98,10 @@ pub inline fn Machine.enter(
   library: Library,
   script: ScriptId,
 ) {
+  proved require @is_running(call, pool)
+  claim @is_running(call, pool)
+  claim call.top.owner == old call.top.owner and pool.spares_others(old pool, call.top.owner)
+
   code = library.current_of(script)
   executable = library.executable(code)
   executable.prefetch(0)
@@ -104,9 +127,13 @@ fn Machine.enter_by_pool(
   library: Library,
   code: CodeId,
 ) {
+  proved require @is_running(call, pool)
+  claim @is_running(call, pool)
+  claim call.top.owner == old call.top.owner and pool.spares_others(old pool, call.top.owner)
+
   @save(edit call, edit pool, library)
   call.note_waiting(library.executable(call.top.code))
-  pool.push(edit call.top, code)
+  pool.push(edit call.top, edit call.under, code)
   call.top.cells = Cells.new(library.executable(code).frame_size, @arguments)
   @load(call.top)
 }
@@ -119,11 +146,15 @@ pub inline fn Machine.leave(
   library: Library,
   result: Number,
 ) {
+  proved require @is_running(call, pool) and call.top.depth > 0
+  claim @is_running(call, pool)
+  claim call.top.owner == old call.top.owner and pool.spares_others(old pool, call.top.owner)
+
   if @invokers.pop() is some(invoker) {
     (call.top.code, call.top.place) = (invoker.code, invoker.place)
     call.top.depth -= 1
   } else {
-    pool.pop(edit call.top)
+    pool.pop(edit call.top, edit call.under)
     library.executable(call.top.code).prefetch(call.top.place.next)
     call.stir()
     @load(call.top)

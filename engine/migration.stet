@@ -2,7 +2,8 @@
 
 import ./action_set { ActionSet }
 import ./bytecode { Cell, first_variable, zero_slot }
-import ./frames { Cells, Frame, Pool }
+import ./calls { Call }
+import ./frames { Cells, Frame, Pool, id_at }
 import ./history { History }
 import ./library { CodeId, Library }
 import ./moves { Hitch, Landing, find_route, land }
@@ -31,36 +32,38 @@ pub fn Judge.new() -> Judge { Judge {} }
 // caller has to release the code that they leave.
 pub fn Judge.move_frames(
   edit self,
-  edit top: Frame,
+  edit call: Call,
   edit pool: Pool,
   depth: u32,
-  history: History,
   library: Library,
 ) {
+  proved require call.is_linked(pool) and depth <= call.top.depth
+  claim call.is_linked(pool)
+  claim call.top.owner == old call.top.owner and pool.spares_others(old pool, call.top.owner)
+
   @begin()
-  @move(edit top, history, library)
-  var id = top.below
-  for _ in 0..depth {
+  @move(edit call.top, call.history, library)
+  var id = call.top.below
+  for done in 0..depth {
+    spec at = call.top.depth - 1 - done
+
+    invariant call.is_linked(pool) and pool.spares_others(old pool, call.top.owner)
+    invariant id == id_at(call.under, call.top, at)
+
     edit frame = pool.frame(id)
-    @move(edit frame, history, library)
+    @move(edit frame, call.history, library)
+    call.under = proof_only(call.under.with_item_at(at, frame))
     id = frame.below
   }
 }
 
 // Finds why each old frame is still there, among the top one and the `depth` that are under it.
-pub fn Judge.find_hitches(
-  edit self,
-  top: Frame,
-  pool: Pool,
-  depth: u32,
-  history: History,
-  library: Library,
-) {
+pub fn Judge.find_hitches(edit self, call: Call, pool: Pool, depth: u32, library: Library) {
   @begin()
-  @explain(top, history, library)
-  var id = top.below
+  @explain(call.top, call.history, library)
+  var id = call.top.below
   for _ in 0..depth {
-    @explain(pool.frame(id), history, library)
+    @explain(pool.frame(id), call.history, library)
     id = pool.frame(id).below
   }
 }
