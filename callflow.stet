@@ -5,7 +5,7 @@ pub module
 import bitset { BitSet }
 import ./engine/actions { Name, is_one_time }
 import ./engine/arithmetic
-import ./engine/bytecode { Cell }
+import ./engine/bytecode { Cell, ScriptId }
 import ./engine/calls { Call, Calls, batch_size }
 import ./engine/frames { Cells, Frame, Pool }
 import ./engine/library { Code, Library }
@@ -81,11 +81,7 @@ CallError is Shown {
 
 // A copy would issue every call's actions a second time, so there can't be one.
 pub unique type Runtime { calls: Calls, engine: Engine }
-  claim @calls.is_consistent() and @engine.machine.is_idle() and @engine.pool.is_consistent()
-  // Each call's frames are its own.
-  claim every slot, call in @calls.slots {
-    if @calls.has_call_in(slot) { call.is_linked(@engine.pool) and call.top.owner == slot }
-  }
+  claim @engine.links(@calls) and @engine.machine.is_idle() and @engine.library.is_compared()
   // An action's name keeps its number while any call has had it.
   claim every call in @calls.slots {
     every name: Name {
@@ -132,6 +128,7 @@ type Engine {
 pub fn Runtime.new(scripts: [Script], limits: Limits = Limits {}) -> Runtime fails Refusal {
   var library = Library.new()
   _ = library.install(scripts)
+  library.keep_occupied(List.filled(library.codes.size, 0))
   Runtime { calls: Calls.new(), engine: Engine { limits, library } }
 }
 
@@ -235,50 +232,9 @@ pub fn Runtime.upgrade(edit self, scripts: [Script]) -> Report fails Refusal {
       and identical(call.history, old @calls.slots[slot].history)
   }
 
-  edit library = @engine.library
-  changed = library.install(scripts)
-  visits = @calls.maybe_behind(changed, library.executables)
-  if not visits.is_empty() { library.compare_versions() }
-
-  var report = Report {
-    changed: changed.map(script => library.name_of(script)),
-    moved_frames: 0,
-    stragglers: [],
-  }
-
-  var frame_counts = List<Size>.filled(library.codes.size, 0)
-  edit judge = @engine.judge
-  for at, visit in visits {
-    invariant @calls.is_consistent() and @engine.pool.is_consistent()
-    invariant every slot, call in @calls.slots {
-      if @calls.has_call_in(slot) { call.is_linked(@engine.pool) and call.top.owner == slot }
-    }
-
-    if at % batch_size == 0 { @calls.prefetch(visits, at, @engine.pool) }
-    edit call = @calls.at(visit.slot)
-    judge.move_frames(edit call, edit @engine.pool, visit.depth_in(call), library)
-    call.waiters = if judge.has_held_frame() { :held } else { :settled }
-    call.held_at = 0
-    var lowest_old: u32? = none
-    for verdict in judge.verdicts {
-      if verdict.hitch is none {
-        report.moved_frames += 1
-      } else {
-        frame_counts[verdict.code] += 1
-        lowest_old = verdict.depth
-      }
-    }
-
-    @calls.set_lowest_old(visit.slot, lowest_old)
-    add_stragglers(
-      edit report.stragglers,
-      CallId { number: @calls.id_at(visit.slot) },
-      judge.verdicts,
-      library,
-    )
-  }
-
-  library.keep_occupied(frame_counts)
+  changed = @engine.library.install(scripts)
+  report = @engine.move_calls(edit @calls, changed)
+  proof @keeps_pasts(old self)
   @forget_unused_names()
   report
 }
@@ -337,6 +293,16 @@ pub spec fn Runtime.has_had_once(self, id: CallId, name: Str) -> Bool {
 // Whether no call has this id, and none ever will.
 pub spec fn Runtime.has_ended(self, id: CallId) -> Bool { @calls.is_spent(id.number) }
 
+proof fn Runtime.keeps_pasts(self, before: Runtime) {
+  require @calls.has_same_pasts(before.calls),
+    @engine.library.names.extends(before.engine.library.names)
+  claim every id: CallId {
+    every name: Text { @has_had_once(id, name) == before.has_had_once(id, name) }
+  }
+
+  prove every id: CallId { @calls.find(id.number) == before.calls.find(id.number) }
+}
+
 // A call's history can outlast the code that named its actions, and a later script may use the same
 // names. So they're only forgotten once no call has them either.
 fn Runtime.forget_unused_names(edit self) {
@@ -357,6 +323,62 @@ fn Runtime.forget_unused_names(edit self) {
   }
 
   @engine.library.retain_names(in_use)
+}
+
+// Judges every call that may be in a script that has just changed, or in one that was already old,
+// and frees the old code that's left empty.
+fn Engine.move_calls(edit self, edit calls: Calls, changed: [ScriptId]) -> Report {
+  proved require @links(calls)
+  claim @links(calls) and @library.is_compared()
+  claim calls.has_same_pasts(old calls) and identical(@library.names, old @library.names)
+
+  visits = calls.maybe_behind(changed, @library.executables)
+  if not visits.is_empty() { @library.compare_versions() }
+
+  var report = Report {
+    changed: changed.map(script => @library.name_of(script)),
+    moved_frames: 0,
+    stragglers: [],
+  }
+
+  var frame_counts = List<Size>.filled(@library.codes.size, 0)
+  for at, visit in visits {
+    invariant @links(calls) and calls.has_same_pasts(old calls)
+    invariant at > 0 or every count in frame_counts { count == 0 }
+
+    if at % batch_size == 0 { calls.prefetch(visits, at, @pool) }
+    edit call = calls.at(visit.slot)
+    @judge.move_frames(edit call, edit @pool, visit.depth_in(call), @library)
+    call.waiters = if @judge.has_held_frame() { :held } else { :settled }
+    call.held_at = 0
+    var lowest_old: u32? = none
+    for verdict in @judge.verdicts {
+      if verdict.hitch is none {
+        report.moved_frames += 1
+      } else {
+        frame_counts[verdict.code] += 1
+        lowest_old = verdict.depth
+      }
+    }
+
+    calls.set_lowest_old(visit.slot, lowest_old)
+    add_stragglers(
+      edit report.stragglers,
+      CallId { number: calls.id_at(visit.slot) },
+      @judge.verdicts,
+      @library,
+    )
+  }
+
+  @library.keep_occupied(frame_counts)
+  report
+}
+
+// Whether each call's frames are its own.
+spec fn Engine.links(self, calls: Calls) -> Bool {
+  calls.is_consistent() and @pool.is_consistent() and every slot, call in calls.slots {
+    if calls.has_call_in(slot) { call.is_linked(@pool) and call.top.owner == slot }
+  }
 }
 
 fn Engine.drop_frames(edit self, edit call: Call) {
@@ -386,8 +408,8 @@ inline fn Engine.catch_up(edit self, edit call: Call) {
 
 // Moves a top frame that's on old code, if it can move. Most that are asked can't.
 fn Engine.move_top(edit self, edit call: Call) {
-  proved require call.is_linked(@pool)
-  claim call.is_linked(@pool)
+  proved require call.is_linked(@pool) and @library.is_compared()
+  claim call.is_linked(@pool) and @library.is_compared()
   claim call.top.owner == old call.top.owner and @pool.spares_others(old @pool, call.top.owner)
 
   Code { bytecode, plan, .. } = @library.code(call.top.code)
@@ -401,7 +423,8 @@ fn Engine.move_top(edit self, edit call: Call) {
 
 // Moves the top frame if it can move, and any of the `depth` that are under it.
 fn Engine.move_frames(edit self, edit call: Call, depth: u32) {
-  proved require call.is_linked(@pool) and depth <= call.top.depth
+  proved require call.is_linked(@pool) and depth <= call.top.depth and @library.is_compared()
+  claim @library.is_compared()
   claim call.is_linked(@pool)
   claim call.top.owner == old call.top.owner and @pool.spares_others(old @pool, call.top.owner)
 
@@ -414,7 +437,8 @@ fn Engine.move_frames(edit self, edit call: Call, depth: u32) {
 }
 
 fn Engine.advance(edit self, edit call: Call, id: CallId) -> Event {
-  proved require call.is_linked(@pool) and @machine.is_idle()
+  proved require call.is_linked(@pool) and @machine.is_idle() and @library.is_compared()
+  claim @library.is_compared()
   claim call.is_linked(@pool) and @machine.is_idle()
   claim call.top.owner == old call.top.owner and @pool.spares_others(old @pool, call.top.owner)
   claim if result is :action(action) {
@@ -434,7 +458,7 @@ fn Engine.advance(edit self, edit call: Call, id: CallId) -> Event {
   @machine.load(call.top)
   loop {
     invariant identical(call.history, old call.history)
-    invariant @machine.is_running(call, @pool)
+    invariant @machine.is_running(call, @pool) and @library.is_compared()
     invariant call.top.owner == old call.top.owner
       and @pool.spares_others(old @pool, call.top.owner)
 

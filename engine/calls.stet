@@ -144,6 +144,13 @@ pub spec fn Calls.is_without(self, before: Calls, slot: u32) -> Bool {
     }
 }
 
+// Whether the same calls are in progress, each with the same history.
+pub spec fn Calls.has_same_pasts(self, before: Calls) -> Bool {
+  @slots.size == before.slots.size and @vacant == before.vacant and every slot, call in @slots {
+    call.is_same_call(before.slots[slot]) and identical(call.history, before.slots[slot].history)
+  }
+}
+
 // Outermost first.
 pub spec fn Call.frames(self) -> [Frame] { @under + [@top] }
 
@@ -183,6 +190,9 @@ inline fn signature(script: ScriptId) -> u64 {
 
 // Lists the calls that had a frame on old code after the last upgrade.
 pub fn Calls.behind(self) -> List<Visit> {
+  proved require @is_consistent()
+  claim every visit in result { @has_call_in(visit.slot) }
+
   wanted_visits(@order, visit => (visit, visit.lowest != nowhere))
 }
 

@@ -164,6 +164,11 @@ pub inline fn Frame.awaited(self) -> Slot? {
   if @place.awaited == zero_slot { none } else { @place.awaited }
 }
 
+// All of a frame that decides what its variables would hold in another version.
+pub spec data Values { cells: Cells, awaited: Slot? }
+
+pub spec fn Frame.values(self) -> Values { Values { cells: @cells, awaited: @awaited() } }
+
 // Gives a frame the result that it's waiting for.
 pub inline fn Frame.deliver(edit self, value: Number) {
   claim identical(self, Frame {

@@ -3,7 +3,7 @@
 import bitset { BitSet }
 import ../script { Script }
 import ./action_set { ActionSet }
-import ./actions { Fresh, Name, Names, is_one_time, name_in }
+import ./actions { Fresh, Marked, Name, Names, is_one_time, name_in }
 import ./bytecode { Bytecode, Executable, Position, Request, ScriptId, Starts }
 import ./compiler { compile }
 import ./moves { Hitch, Obstacle, Plan }
@@ -30,10 +30,6 @@ pub data Code {
   starts: Starts = [],
   is_old: Bool = false,
 
-  // How many frames are in old code. Nothing enters it, so this only falls. Current code's frames
-  // aren't counted, since every invocation would pay for that.
-  frames: Size = 0,
-
   // For old code, how its frames move, and the version that they'd move to.
   plan: Plan = Plan.empty(),
   compared_with: Int? = none,
@@ -46,6 +42,10 @@ pub type Library {
   pub readonly codes: List<Code?> = [],
   pub readonly executables: List<Executable> = [],  // One for each of those.
   vacant: List<CodeId> = [],
+
+  // How many frames are in each old code. Nothing enters it, so this only falls. Current code's
+  // frames aren't counted, since every invocation would pay for that.
+  frame_counts: List<Size> = [],
 
   // A script's id is its position here, so nothing is ever removed.
   scripts: Set<Text> = Set(),
@@ -63,7 +63,7 @@ pub type Library {
   pub readonly ranks: List<u32> = [],
   is_edited: List<Bool> = [],
 }
-  claim @executables.size == @codes.size and @codes.size <= 1 << 32
+  claim @executables.size == @frame_counts.size == @codes.size and @codes.size <= 1 << 32
   claim every id, entry in @codes {
     if entry is some(code) { code.is_run_by(@executables[id]) } else { @executables[id].ops == [] }
   }
@@ -118,6 +118,15 @@ pub fn Library.reach_of(self, id: CodeId) -> read ActionSet {
   if code.is_old { code.reach } else { @prospects[code.script].reach.value }
 }
 
+pub spec fn Library.loaded(self, id: Int) -> Code? { try @codes.get(id) }
+
+// Whether an action could follow the start of some code, or of its script's current version.
+pub spec fn Library.could_issue(self, id: CodeId, action: Marked) -> Bool {
+  code = @loaded(id) else return false
+  (code.is_old and code.reach.holds(action))
+    or (@prospects.get(code.script) is some(prospect) and prospect.reach.value.holds(action))
+}
+
 pub spec fn Library.is_old(self, id: Int) -> Bool {
   @codes.get(id) is some(some(code)) and code.is_old
 }
@@ -133,6 +142,21 @@ spec fn Library.is_compared_at(self, id: Int) -> Bool {
       and @codes.get(current) is some(some(successor))
       and code.compared_with == successor.version
   }
+}
+
+pub spec fn Library.frames_in(self, id: Int) -> Int {
+  if @is_old(id) { @frame_counts.get(id) else 0 } else { 0 }
+}
+
+// Whether nothing has changed but the counts of frames, and that old code may have been freed.
+pub spec fn Library.is_left_from(self, before: Library) -> Bool {
+  identical(@names, before.names)
+    and identical(@prospects, before.prospects)
+    and @current == before.current
+    and @codes.size == before.codes.size
+    and every id, entry in before.codes {
+      identical(@codes[id], entry) or (before.is_old(id) and @codes[id] is none)
+    }
 }
 
 // Looks up the name in what's holding a frame on some old code.
@@ -179,21 +203,26 @@ pub fn Library.install(edit self, scripts: [Script]) -> List<ScriptId> fails Ref
 // Takes the number of frames in each code, and frees the old code that has none.
 pub fn Library.keep_occupied(edit self, frame_counts: [Size]) {
   require frame_counts.size == @codes.size
-  claim @codes.size == old @codes.size
-  claim every id, before in old @codes {
-    if before is some(code) {
-      (@codes[id] is none) == (code.is_old and frame_counts[id] == 0)
+  claim @is_left_from(old self)
+  claim every id, count in frame_counts {
+    if (old self).is_old(id) {
+      @frames_in(id) == count and (@codes[id] is none) == (count == 0)
     }
   }
 
-  claim every id, entry in @codes {
-    if entry is some(code) and code.is_old { code.frames == frame_counts[id] }
-  }
-
   for id, count in frame_counts {
-    edit code = @codes[id] else continue
+    invariant @is_left_from(old self)
+    invariant every later in id..@codes.size { identical(@codes[later], old @codes[later]) }
+    invariant every done in 0..id {
+      if (old self).is_old(done) {
+        @frames_in(done) == frame_counts[done]
+          and (@codes[done] is none) == (frame_counts[done] == 0)
+      }
+    }
+
+    code = @codes[id] else continue
     if not code.is_old { continue }
-    code.frames = count
+    @frame_counts[id] = count
     if count == 0 { @free(u32(id)) }
   }
 }
@@ -202,6 +231,7 @@ pub fn Library.keep_occupied(edit self, frame_counts: [Size]) {
 // could reach has changed. Call this before any of its frames is judged.
 pub fn Library.compare_versions(edit self) {
   claim @is_compared()
+  claim identical(@names, old @names)
 
   var old_ids = List<CodeId>()
   for id, entry in @codes {
@@ -272,16 +302,20 @@ pub fn Library.retain_names(edit self, take in_use: BitSet) {
 
 // Records that a frame has left some code, and frees the code if it's old and that was its last.
 pub fn Library.release(edit self, id: CodeId) {
-  spec before = (old self).code(id)
-  claim @codes.size == old @codes.size
-  claim (@codes[id] is none) == (before.is_old and before.frames == 1)
-  claim if @codes[id] is some(code) and code.is_old { code.frames == before.frames - 1 }
-  claim every other, entry in @codes { other == id or identical(entry, old @codes[other]) }
+  claim @is_left_from(old self)
+  claim if (old self).is_old(id) {
+    @frames_in(id) == (old self).frames_in(id) - 1 and (@codes[id] is none) == (@frames_in(id) == 0)
+  }
 
-  edit code = @codes[id] else panic("code isn't freed while a frame is in it")
-  if not code.is_old { return }
-  code.frames -= 1
-  if code.frames == 0 { @free(id) }
+  claim every other in 0..@codes.size {
+    other == id
+      or (identical(@codes[other], old @codes[other])
+        and @frames_in(other) == (old self).frames_in(other))
+  }
+
+  if not @code(id).is_old { return }
+  @frame_counts[id] -= 1
+  if @frame_counts[id] == 0 { @free(id) }
 }
 
 // Compiles the scripts that differ from their current versions.
@@ -422,6 +456,7 @@ fn Library.make_current(edit self, take code: Code) {
   id = @vacant.pop() else {
     @codes.push(none)
     @executables.push(Executable {})
+    @frame_counts.push(0)
     u32(@codes.size - 1)
   }
 

@@ -1,12 +1,15 @@
 // Applies the rules of moves.stet to a call's stack.
 
+part stack_rules
+
 import ./action_set { ActionSet }
+import ./actions { Marked }
 import ./bytecode { Cell, first_variable, zero_slot }
 import ./calls { Call }
-import ./frames { Cells, Frame, Pool, id_at }
+import ./frames { Cells, Frame, Place, Pool, id_at }
 import ./history { History }
 import ./library { CodeId, Library }
-import ./moves { Hitch, Landing, find_route, land }
+import ./moves { Hitch, Landing, Route, find_route, is_fair_move, land, route_from }
 
 // What became of a frame that was on old code. It moved unless there's a hitch.
 pub data Verdict { code: CodeId, depth: u32, hitch: Hitch? }
@@ -26,6 +29,9 @@ pub type Judge {
   after: List<Cell> = [],
 }
 
+// The frames that one is waiting for.
+type Above = ProofOnly<List<Frame>>
+
 pub fn Judge.new() -> Judge { Judge {} }
 
 // Moves each old frame that can move, among the top one and the `depth` that are under it. The
@@ -37,21 +43,28 @@ pub fn Judge.move_frames(
   depth: u32,
   library: Library,
 ) {
-  proved require call.is_linked(pool) and depth <= call.top.depth
+  spec before = (old call).frames()
+  spec lowest = old call.top.depth - depth
+  proved require call.is_linked(pool) and depth <= call.top.depth and library.is_compared()
   claim call.is_linked(pool)
   claim call.top.owner == old call.top.owner and pool.spares_others(old pool, call.top.owner)
+  claim are_judged(before, call.frames(), lowest, call.history, library)
+  claim @accounts_for(before, call.frames(), lowest, library)
 
   @begin()
-  @move(edit call.top, call.history, library)
+  @move(edit call.top, call.history, proof_only([]), library)
   var id = call.top.below
   for done in 0..depth {
     spec at = call.top.depth - 1 - done
 
     invariant call.is_linked(pool) and pool.spares_others(old pool, call.top.owner)
     invariant id == id_at(call.under, call.top, at)
+    invariant are_judged(before, call.frames(), at + 1, call.history, library)
+    invariant @accounts_for(before, call.frames(), at + 1, library)
+    invariant @is_under(call.frames()[at + 1..], library)
 
     edit frame = pool.frame(id)
-    @move(edit frame, call.history, library)
+    @move(edit frame, call.history, proof_only(call.frames()[at + 1..]), library)
     call.under = proof_only(call.under.with_item_at(at, frame))
     id = frame.below
   }
@@ -59,11 +72,21 @@ pub fn Judge.move_frames(
 
 // Finds why each old frame is still there, among the top one and the `depth` that are under it.
 pub fn Judge.find_hitches(edit self, call: Call, pool: Pool, depth: u32, library: Library) {
+  spec frames = call.frames()
+  proved require call.is_linked(pool) and depth <= call.top.depth
+  claim @accounts_for(frames, frames, call.top.depth - depth, library)
+
   @begin()
-  @explain(call.top, call.history, library)
+  @explain(call.top, call.history, proof_only([]), library)
   var id = call.top.below
-  for _ in 0..depth {
-    @explain(pool.frame(id), call.history, library)
+  for done in 0..depth {
+    spec at = call.top.depth - 1 - done
+
+    invariant id == id_at(call.under, call.top, at)
+    invariant @accounts_for(frames, frames, at + 1, library)
+    invariant @is_under(frames[at + 1..], library)
+
+    @explain(pool.frame(id), call.history, proof_only(frames[at + 1..]), library)
     id = pool.frame(id).below
   }
 }
@@ -78,24 +101,45 @@ inline fn Judge.begin(edit self) {
   @uncounted.clear()
 }
 
-inline fn Judge.move(edit self, edit frame: Frame, history: History, library: Library) {
+inline fn Judge.move(
+  edit self,
+  edit frame: Frame,
+  history: History,
+  above: Above,
+  library: Library,
+) {
+  proved require @is_under(above, library) and library.is_compared()
+  claim @is_under([frame] + above, library)
+  claim is_judged(old frame, frame, history, above, library)
+  claim @adds_verdict(old self, old frame, frame, library)
+
   if library.executable(frame.code).is_old {
-    if @judge(frame, history, library) is some(landing) {
+    if @judge(frame, history, above, library) is some(landing) {
+      spec before = frame
       frame.code = library.successor_of(frame.code)
       frame.cells = Cells.new(@after.size, @after[first_variable..])
       frame.place.position = landing.position
       frame.place.awaited = landing.awaited else zero_slot
+      frame.place.next = library.code(frame.code).starts[frame.place.position]
+      proof if library.loaded(before.code) is some(from)
+          and library.loaded(frame.code) is some(to) {
+        from.plan.moves_fairly(before, frame, from.bytecode, to.bytecode)
+      }
+    } else {
+      // Code gets new instructions when it becomes old.
+      frame.place.next = library.code(frame.code).starts[frame.place.position]
     }
-
-    // A frame that stays needs this too, since code gets new instructions when it becomes old.
-    frame.place.next = library.code(frame.code).starts[frame.place.position]
   }
 
   @uncounted.push(frame.code)
 }
 
-inline fn Judge.explain(edit self, frame: Frame, history: History, library: Library) {
-  if library.executable(frame.code).is_old and @judge(frame, history, library) is not none {
+inline fn Judge.explain(edit self, frame: Frame, history: History, above: Above, library: Library) {
+  proved require @is_under(above, library)
+  claim @is_under([frame] + above, library)
+  claim @adds_verdict(old self, frame, frame, library)
+
+  if library.executable(frame.code).is_old and @judge(frame, history, above, library) is not none {
     panic("a frame moves as soon as it can")
   }
 
@@ -103,8 +147,23 @@ inline fn Judge.explain(edit self, frame: Frame, history: History, library: Libr
 }
 
 // Adds an old frame's verdict. If it can move, its new cells are left in `after`.
-fn Judge.judge(edit self, frame: Frame, history: History, library: Library) -> Landing? {
-  landing = @find_landing(frame, history, library) catch hitch {
+fn Judge.judge(
+  edit self,
+  frame: Frame,
+  history: History,
+  above: Above,
+  library: Library,
+) -> Landing? {
+  proved require @is_under(above, library)
+  claim @is_under(above, library)
+  claim (result is not none) == can_move(frame, history, above, library)
+  claim if result is some(landing) { @holds_landing(frame, landing, library) }
+  claim @verdicts.last() is some(verdict)
+    and @verdicts == old @verdicts + [verdict]
+    and verdict.is_on(frame, library)
+    and (verdict.hitch is none) == (result is not none)
+
+  landing = @find_landing(frame, history, above, library) catch hitch {
     @verdicts.push(Verdict { code: frame.code, depth: frame.depth, hitch })
     return none
   }
@@ -113,8 +172,22 @@ fn Judge.judge(edit self, frame: Frame, history: History, library: Library) -> L
   landing
 }
 
-inline fn Judge.find_landing(edit self, frame: Frame, history: History, library: Library) -> Landing
-    fails Hitch {
+inline fn Judge.find_landing(
+  edit self,
+  frame: Frame,
+  history: History,
+  above: Above,
+  library: Library,
+) -> Landing fails Hitch {
+  proved require @is_under(above, library)
+  claim @is_under(above, library)
+  claim succeeds == can_move(frame, history, above, library)
+  claim if succeeds {
+    @holds_landing(frame, result, library)
+  } else {
+    (fails :would_repeat(_)) == is_supplied(frame, library)
+  }
+
   code = library.code(frame.code)
   _ = find_route(frame.place.position, code.bytecode, code.plan)
   if code.plan.reopens_actions { @count_frames_above(library) }
@@ -125,7 +198,16 @@ inline fn Judge.find_landing(edit self, frame: Frame, history: History, library:
 
 // A frame counts in the version that it's running, and in the current one.
 fn Judge.count_frames_above(edit self, library: Library) {
-  for id in @uncounted {
+  claim every action: Marked { @above.holds(action) == (old self).expects(action, library) }
+  claim @uncounted == []
+
+  for at, id in @uncounted {
+    invariant every action: Marked {
+      @above.holds(action)
+        == ((old @above).holds(action)
+          or any done in @uncounted[..at] { library.could_issue(done, action) })
+    }
+
     @above.add_all(library.reach_of(id))
     if library.code(id).is_old { @above.add_all(library.reach_of(library.successor_of(id))) }
   }

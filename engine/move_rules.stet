@@ -71,39 +71,109 @@ pub spec fn route_from(position: Position, from: Bytecode, plan: Plan) -> Route?
 }
 
 // Whether each variable that's needed would have a value, or would be about to get the answer.
-pub spec fn Route.has_values_for(self, frame: Frame, sources: [Slot?]) -> Bool {
+pub spec fn Route.has_values_for(self, values: Values, sources: [Slot?]) -> Bool {
   opaque
-  (every at in 0..@fallbacks.size { not waits_for_answer(frame, sources, @fallbacks, at) })
+  (every at in 0..@fallbacks.size { not waits_for_answer(values, sources, @fallbacks, at) })
     and every slot in @needs {
-      arriving(frame, sources, @fallbacks, slot) != unset or slot == awaited_among(frame, sources)
+      arriving(values, sources, @fallbacks, slot) != unset or slot == awaited_among(values, sources)
     }
 }
 
-// Whether the route opens a way back to an action that the call has had, or could get from `above`.
-pub spec fn Route.is_barred(self, history: History, above: ActionSet) -> Bool {
-  any name: Name { reopens(@reopened, history, above, name) }
+// Whether the route opens a way back to an action that the call has had.
+pub spec fn Route.repeats(self, history: History) -> Bool {
+  any name: Name {
+    history.has_issued(name) and @reopened.holds(marked(name, history.has_issued_one_time(name)))
+  }
 }
 
-spec fn awaited_among(frame: Frame, sources: [Slot?]) -> Int? {
-  if frame.awaited() is none { none } else { sources.find(frame.awaited()) }
+// Whether it would, if the call went on to reach this action.
+pub spec fn Route.repeats_after(self, history: History, action: Marked) -> Bool {
+  @reopened.holds(action)
+    and (is_one_time(action) or not history.has_issued_one_time(name_in(action)))
+}
+
+pub spec fn Route.is_barred(self, history: History, above: ActionSet) -> Bool {
+  @repeats(history)
+    or any action: Marked { above.holds(action) and @repeats_after(history, action) }
+}
+
+// Whether a landing and its cells are just what the route makes of a frame's values.
+pub spec fn Route.gives(
+  self,
+  values: Values,
+  landing: Landing,
+  cells: [Cell],
+  sources: [Slot?],
+) -> Bool {
+  landing.position == @position
+    and landing.awaited == awaited_among(values, sources)
+    and cells.size == sources.size
+    and every slot in first_variable..cells.size {
+      cells[slot] == arriving(values, sources, @fallbacks, slot)
+    }
+}
+
+// Whether `after` is just what a frame becomes by taking the route.
+pub spec fn Route.brings(self, before: Frame, after: Frame, sources: [Slot?]) -> Bool {
+  after.place.position == @position
+    and after.awaited() == awaited_among(before.values(), sources)
+    and after.cells.size() >= sources.size
+    and every slot in first_variable..sources.size {
+      after.cells.at(slot) == arriving(before.values(), sources, @fallbacks, slot)
+    }
+}
+
+// What a caller is owed by a move, in terms of the two versions alone and not of any plan.
+pub spec fn is_fair_move(before: Frame, after: Frame, from: Bytecode, to: Bytecode) -> Bool {
+  opaque
+  index = checkpoint_at(from, before.place.position) else return false
+  if index >= from.checkpoints.size { return false }
+  shared = to.checkpoints.get(from.checkpoints.key_at(index)) else return false
+  after.place.position == shared.position
+    and (every slot in shared.needs { after.cells.at(slot) != unset or slot == after.awaited() })
+    and every name, slot in to.variables {
+      source = from.variables.get(name)
+      is_awaited = source is not none and source == before.awaited()
+      is_awaited == (slot == after.awaited())
+        and if not is_awaited and source is some(kept) and before.cells.at(kept) != unset {
+          after.cells.at(slot) == before.cells.at(kept)
+        }
+    }
+}
+
+pub proof fn Plan.moves_fairly(self, before: Frame, after: Frame, from: Bytecode, to: Bytecode) {
+  require from.is_valid(), to.is_valid(), @is_between(from, to)
+  require route_from(before.place.position, from, self) is some(route)
+    and route.has_values_for(before.values(), @sources)
+    and route.brings(before, after, @sources)
+  claim is_fair_move(before, after, from, to)
+  claim after.place.position < to.listing.size and after.cells.size() >= to.frame_size
+  claim if after.awaited() is some(slot) { to.is_variable(slot) }
+
+  from.variables_are_apart()
+  to.variables_are_apart()
+}
+
+spec fn awaited_among(values: Values, sources: [Slot?]) -> Int? {
+  if values.awaited is none { none } else { sources.find(values.awaited) }
 }
 
 // What a slot of the new version gets: the frame's own value, or else the first fallback's that has
 // one.
-spec fn arriving(frame: Frame, sources: [Slot?], fallbacks: [(Slot, Formula)], slot: Int) -> Int {
-  claim own_value(frame, sources, slot) == unset or result == own_value(frame, sources, slot)
-  claim result == own_value(frame, sources, slot)
-    or any given in fallbacks { given.0 == slot and value_of(frame, given.1) == result }
+spec fn arriving(values: Values, sources: [Slot?], fallbacks: [(Slot, Formula)], slot: Int) -> Int {
+  claim own_value(values, sources, slot) == unset or result == own_value(values, sources, slot)
+  claim result == own_value(values, sources, slot)
+    or any given in fallbacks { given.0 == slot and value_of(values, given.1) == result }
 
-  (target, value) = fallbacks.last() else return own_value(frame, sources, slot)
-  earlier = arriving(frame, sources, fallbacks[..fallbacks.size - 1], slot)
-  if target != slot or earlier != unset or slot == awaited_among(frame, sources) { return earlier }
-  value_of(frame, value) else unset
+  (target, value) = fallbacks.last() else return own_value(values, sources, slot)
+  earlier = arriving(values, sources, fallbacks[..fallbacks.size - 1], slot)
+  if target != slot or earlier != unset or slot == awaited_among(values, sources) { return earlier }
+  value_of(values, value) else unset
 }
 
-spec fn own_value(frame: Frame, sources: [Slot?], slot: Int) -> Int {
-  if sources.get(slot) is some(some(source)) and source != frame.awaited() {
-    frame.cells.at(source)
+spec fn own_value(values: Values, sources: [Slot?], slot: Int) -> Int {
+  if sources.get(slot) is some(some(source)) and source != values.awaited {
+    values.cells.at(source)
   } else {
     unset
   }
@@ -111,15 +181,15 @@ spec fn own_value(frame: Frame, sources: [Slot?], slot: Int) -> Int {
 
 // Whether a fallback's turn comes, and it reads the answer that the frame is waiting for.
 spec fn waits_for_answer(
-  frame: Frame,
+  values: Values,
   sources: [Slot?],
   fallbacks: [(Slot, Formula)],
   at: Int,
 ) -> Bool {
   (slot, value) = fallbacks.get(at) else return false
-  arriving(frame, sources, fallbacks[..at], slot) == unset
-    and slot != awaited_among(frame, sources)
-    and frame.awaited() is some(awaited)
+  arriving(values, sources, fallbacks[..at], slot) == unset
+    and slot != awaited_among(values, sources)
+    and values.awaited is some(awaited)
     and reads(value, awaited)
 }
 
@@ -131,18 +201,18 @@ spec fn reads(value: Formula, slot: Slot) -> Bool {
   }
 }
 
-spec fn value_of(frame: Frame, value: Formula) -> Int? {
+spec fn value_of(values: Values, value: Formula) -> Int? {
   claim result != unset
 
   match value {
     :number(n) => Int(n)
-    :cell(slot) => if slot == frame.awaited() or frame.cells.at(slot) == unset {
+    :cell(slot) => if slot == values.awaited or values.cells.at(slot) == unset {
       none
     } else {
-      frame.cells.at(slot)
+      values.cells.at(slot)
     }
     :missing => none
     :arithmetic(operator, left, right) =>
-      outcome_of(operator, try value_of(frame, left), try value_of(frame, right))
+      outcome_of(operator, try value_of(values, left), try value_of(values, right))
   }
 }

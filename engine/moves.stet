@@ -5,12 +5,12 @@ part move_rules
 import bitset { BitSet }
 import ../script { Expression, Number, Operator }
 import ./action_set { ActionSet }
-import ./actions { Name }
+import ./actions { Marked, Name, is_one_time, marked, name_in }
 import ./arithmetic { apply, outcome_of }
 import ./bytecode { Bytecode, Cell, Checkpoint, Op, Position, Slot, first_variable, unset }
-import ./frames { Frame }
+import ./frames { Frame, Values }
 import ./history { History }
-import ./outlook { reopened_action, reopens }
+import ./outlook { reopened_action }
 
 // Why a frame can't move from where it's paused.
 pub type Obstacle =
@@ -143,18 +143,14 @@ pub fn land(
 
   claim match route_from(frame.place.position, from, plan) {
     none => fails :between_checkpoints or fails :checkpoint_gone(_)
-    some(route) => if not route.has_values_for(frame, plan.sources) {
+    some(route) => if not route.has_values_for(frame.values(), plan.sources) {
       fails :no_value(_)
     } else if route.is_barred(history, above) {
       fails :would_repeat(_)
     } else {
-      succeeds and result.position == route.position and every slot in first_variable..cells.size {
-        cells[slot] == arriving(frame, plan.sources, route.fallbacks, slot)
-      }
+      succeeds and route.gives(frame.values(), result, cells, plan.sources)
     }
   }
-
-  claim if succeeds { result.awaited == awaited_among(frame, plan.sources) }
 
   // It takes the route from the checkpoint that it was at, and has or is about to get all that's
   // needed there.
@@ -219,11 +215,11 @@ pub fn land(
   for at, (slot, value) in route.fallbacks {
     invariant cells.size == plan.sources.size
     invariant every each in first_variable..cells.size {
-      cells[each] == arriving(frame, plan.sources, route.fallbacks[..at], each)
+      cells[each] == arriving(frame.values(), plan.sources, route.fallbacks[..at], each)
     }
 
     invariant every done in 0..at {
-      not waits_for_answer(frame, plan.sources, route.fallbacks, done)
+      not waits_for_answer(frame.values(), plan.sources, route.fallbacks, done)
     }
 
     if cells[slot] != unset or slot == awaited { continue }
@@ -247,7 +243,7 @@ pub fn land(
 // A quick test for a frame that's asked at each pause. If it's true, `land` would fail.
 pub inline fn lacks_value(frame: Frame, route: Route, sources: [Slot?]) -> Bool {
   proved require route.stays_within(sources.size)
-  claim if result { not route.has_values_for(frame, sources) }
+  claim if result { not route.has_values_for(frame.values(), sources) }
 
   route.new_needs.any(slot => {
     if sources[slot] is some(source)
@@ -304,7 +300,7 @@ fn awaits_part_of(frame: Frame, value: Formula) -> Bool {
 }
 
 fn evaluate(frame: Frame, value: Formula) -> Number? {
-  claim result == value_of(frame, value)
+  claim result == value_of(frame.values(), value)
 
   match value {
     :number(n) => n
