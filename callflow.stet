@@ -2,15 +2,17 @@
 
 pub module
 
+part invariants
+
 import bitset { BitSet }
 import ./engine/actions { Name, is_one_time }
 import ./engine/arithmetic
 import ./engine/bytecode { Cell, ScriptId }
-import ./engine/calls { Call, Calls, batch_size }
+import ./engine/calls { Call, Calls, Visit, batch_size, is_visited, nowhere }
 import ./engine/frames { Cells, Frame, Pool }
-import ./engine/library { Code, Library }
+import ./engine/library { Code, CodeId, Library }
 import ./engine/machine { Machine }
-import ./engine/migration { Judge, Verdict }
+import ./engine/migration { Judge, Verdict, are_judged, count_stayed }
 import ./engine/moves { find_route, lacks_value }
 import ./engine/refusal
 import ./script { Number, Prompt, Script }
@@ -81,7 +83,7 @@ CallError is Shown {
 
 // A copy would issue every call's actions a second time, so there can't be one.
 pub unique type Runtime { calls: Calls, engine: Engine }
-  claim @engine.links(@calls) and @engine.machine.is_idle() and @engine.library.is_compared()
+  claim @engine.keeps(@calls)
   // An action's name keeps its number while any call has had it.
   claim every call in @calls.slots {
     every name: Name {
@@ -141,7 +143,9 @@ pub fn Runtime.start(edit self, script: Str, arguments: [Number] = []) -> CallId
   bytecode = @engine.library.code(code).bytecode
   if arguments.size != bytecode.parameter_count { fail :wrong_argument_count(script) }
   cells = Cells.new(bytecode.frame_size, arguments.map(number => Cell(number)))
-  CallId { number: @calls.add(Frame { code, cells }) }
+  id = @calls.add(Frame { code, cells })
+  proof @engine.still_keeps(@calls, old @engine, old @calls, u32.wrap(id))
+  CallId { number: id }
 }
 
 // Runs a call until its next event. A call that finishes or faults is removed.
@@ -175,14 +179,14 @@ pub fn Runtime.run(edit self, id: CallId) -> Event fails CallError {
   }
 
   slot = @calls.find(id.number) else fail :unknown_call
+  proof @engine.lends(@calls, slot)
   edit call = @calls.at(slot)
   if call.history.is_waiting() { fail :awaiting_answer }
   event = @engine.advance(edit call, id)
-  match event {
-    :action(_) | :busy => @engine.catch_up(edit call)
-    :finished(_) | :faulted(_, _) => @end(slot)
-  }
-
+  is_over = event is :finished(_) | :faulted(_, _)
+  if not is_over { @engine.catch_up(edit call) }
+  proof @engine.still_keeps(@calls, old @engine, old @calls, slot)
+  if is_over { @engine.end(edit @calls, slot) }
   event
 }
 
@@ -194,11 +198,13 @@ pub fn Runtime.answer(edit self, ticket: Ticket, value: Number = 0) fails CallEr
   }
 
   slot = @calls.find(ticket.call.number) else fail :unknown_call
+  proof @engine.lends(@calls, slot)
   edit call = @calls.at(slot)
   @engine.library.executable(call.top.code).prefetch(call.top.place.next)
   if not call.history.answer(ticket.number, value) { fail :stale_ticket }
   call.top.deliver(value)
   @engine.catch_up(edit call)  // A fallback may have been waiting for this value.
+  proof @engine.still_keeps(@calls, old @engine, old @calls, slot)
 }
 
 // Ends a call wherever it is. Returns false if it had already ended.
@@ -207,17 +213,9 @@ pub fn Runtime.hang_up(edit self, id: CallId) -> Bool {
     @awaits(ticket) == ((old self).awaits(ticket) and ticket.call != id)
   }
 
-  @end(@calls.find(id.number) else return false)
+  slot = @calls.find(id.number) else return false
+  @engine.end(edit @calls, slot)
   true
-}
-
-fn Runtime.end(edit self, slot: u32) {
-  proved require @calls.has_call_in(slot)
-  claim identical(@engine.library.names, old @engine.library.names)
-  claim @calls.is_without(old @calls, slot)
-
-  @engine.drop_frames(edit @calls.at(slot))
-  @calls.remove(slot)
 }
 
 // Adds scripts and replaces those of the same names, all at once, and moves every paused frame that
@@ -293,16 +291,6 @@ pub spec fn Runtime.has_had_once(self, id: CallId, name: Str) -> Bool {
 // Whether no call has this id, and none ever will.
 pub spec fn Runtime.has_ended(self, id: CallId) -> Bool { @calls.is_spent(id.number) }
 
-proof fn Runtime.keeps_pasts(self, before: Runtime) {
-  require @calls.has_same_pasts(before.calls),
-    @engine.library.names.extends(before.engine.library.names)
-  claim every id: CallId {
-    every name: Text { @has_had_once(id, name) == before.has_had_once(id, name) }
-  }
-
-  prove every id: CallId { @calls.find(id.number) == before.calls.find(id.number) }
-}
-
 // A call's history can outlast the code that named its actions, and a later script may use the same
 // names. So they're only forgotten once no call has them either.
 fn Runtime.forget_unused_names(edit self) {
@@ -328,12 +316,29 @@ fn Runtime.forget_unused_names(edit self) {
 // Judges every call that may be in a script that has just changed, or in one that was already old,
 // and frees the old code that's left empty.
 fn Engine.move_calls(edit self, edit calls: Calls, changed: [ScriptId]) -> Report {
-  proved require @links(calls)
-  claim @links(calls) and @library.is_compared()
+  proved require @links(calls) and every slot, call in calls.slots {
+    if calls.has_call_in(slot) {
+      is_left_behind(call, calls.lowest_of(slot), changed, @library)
+    }
+  }
+
+  claim @keeps(calls)
   claim calls.has_same_pasts(old calls) and identical(@library.names, old @library.names)
 
   visits = calls.maybe_behind(changed, @library.executables)
   if not visits.is_empty() { @library.compare_versions() }
+  prove every slot, call in calls.slots {
+    if calls.has_call_in(slot) {
+      is_left_behind(call, calls.lowest_of(slot), changed, @library)
+    }
+  }
+
+  prove every visit in visits { is_due(calls.slots[visit.slot], visit, @library) }
+  prove every slot, call in calls.slots {
+    if calls.has_call_in(slot) and not is_visited(visits, slot) {
+      call.is_in(@library) and is_current_below(nowhere, call.codes(), @library)
+    }
+  }
 
   var report = Report {
     changed: changed.map(script => @library.name_of(script)),
@@ -342,53 +347,121 @@ fn Engine.move_calls(edit self, edit calls: Calls, changed: [ScriptId]) -> Repor
   }
 
   var frame_counts = List<Size>.filled(@library.codes.size, 0)
+  spec var counted: List<List<CodeId>> = range_list(0, calls.slots.size).map(_ => [])
   for at, visit in visits {
     invariant @links(calls) and calls.has_same_pasts(old calls)
+    invariant frame_counts.size == @library.codes.size and counted.size == calls.slots.size
+    invariant every later in visits[at..] {
+      is_due(calls.slots[later.slot], later, @library) and counted[later.slot] == []
+    }
+
+    invariant every slot in 0..counted.size {
+      is_visited(visits[at..], slot) or is_counted(calls, slot, counted[slot], @library)
+    }
+
+    invariant every id: CodeId {
+      if @library.is_old(id) { frame_counts[id] == counted.sum(codes => codes.count_of(id)) }
+    }
+
     invariant at > 0 or every count in frame_counts { count == 0 }
 
     if at % batch_size == 0 { calls.prefetch(visits, at, @pool) }
-    edit call = calls.at(visit.slot)
-    @judge.move_frames(edit call, edit @pool, visit.depth_in(call), @library)
-    call.waiters = if @judge.has_held_frame() { :held } else { :settled }
-    call.held_at = 0
-    var lowest_old: u32? = none
-    for verdict in @judge.verdicts {
-      if verdict.hitch is none {
-        report.moved_frames += 1
-      } else {
-        frame_counts[verdict.code] += 1
-        lowest_old = verdict.depth
-      }
-    }
-
-    calls.set_lowest_old(visit.slot, lowest_old)
-    add_stragglers(
-      edit report.stragglers,
-      CallId { number: calls.id_at(visit.slot) },
-      @judge.verdicts,
-      @library,
-    )
+    @visit(edit calls, visit, edit frame_counts, edit report)
+    spec counted = counted.with_item_at(visit.slot, calls.codes_at(visit.slot))
   }
 
+  proof counts_agree(calls, counted, @library)
+  spec judged = @library
   @library.keep_occupied(frame_counts)
+  prove every slot in 0..calls.slots.size { @library.has_same(judged, calls.codes_at(slot)) } by {
+    calls.counts_call(slot)
+  }
+
   report
 }
 
-// Whether each call's frames are its own.
-spec fn Engine.links(self, calls: Calls) -> Bool {
-  calls.is_consistent() and @pool.is_consistent() and every slot, call in calls.slots {
-    if calls.has_call_in(slot) { call.is_linked(@pool) and call.top.owner == slot }
+// Moves a call's frames that can move, and counts and reports the rest.
+inline fn Engine.visit(
+  edit self,
+  edit calls: Calls,
+  visit: Visit,
+  edit frame_counts: [Size],
+  edit report: Report,
+) {
+  proved require @links(calls)
+    and calls.has_call_in(visit.slot)
+    and is_due(calls.slots[visit.slot], visit, @library)
+  proved require @library.is_compared() and frame_counts.size == @library.codes.size
+  claim @links(calls) and calls.has_same_pasts(old calls)
+  claim every slot, call in old calls.slots {
+    slot == visit.slot
+      or (identical(calls.slots[slot], call)
+        and calls.lowest_of(slot) == (old calls).lowest_of(slot))
   }
+
+  claim is_counted(calls, visit.slot, calls.codes_at(visit.slot), @library)
+  claim every id: CodeId {
+    if @library.is_old(id) {
+      frame_counts[id] == old frame_counts[id] + calls.codes_at(visit.slot).count_of(id)
+    }
+  }
+
+  edit call = calls.at(visit.slot)
+  spec was = call
+  spec lowest = call.top.depth - visit.depth_in(call)
+  @judge.move_frames(edit call, edit @pool, visit.depth_in(call), @library)
+  proof @judge.leaves_sound(call, was, lowest, @library)
+  call.waiters = if @judge.has_held_frame() { :held } else { :settled }
+  call.held_at = 0
+  var lowest_old: u32? = none
+  for at, verdict in @judge.verdicts {
+    invariant every id in 0..frame_counts.size {
+      frame_counts[id] == old frame_counts[id] + count_stayed(@judge.verdicts[..at], u32(id))
+    }
+
+    invariant every done in @judge.verdicts[..at] {
+      done.hitch is none or done.depth >= (lowest_old else nowhere)
+    }
+
+    if verdict.hitch is none {
+      report.moved_frames += 1
+    } else {
+      frame_counts[verdict.code] += 1
+      lowest_old = verdict.depth
+    }
+  }
+
+  calls.set_lowest_old(visit.slot, lowest_old)
+  add_stragglers(
+    edit report.stragglers,
+    CallId { number: calls.id_at(visit.slot) },
+    @judge.verdicts,
+    @library,
+  )
+}
+
+fn Engine.end(edit self, edit calls: Calls, slot: u32) {
+  proved require @keeps(calls) and calls.has_call_in(slot)
+  claim @keeps(calls) and calls.is_without(old calls, slot) and @library.is_left_from(old @library)
+
+  proof @lends(calls, slot)
+  @drop_frames(edit calls.at(slot))
+  calls.remove(slot)
+  proof @still_keeps(calls, old self, old calls, slot)
 }
 
 fn Engine.drop_frames(edit self, edit call: Call) {
-  proved require call.is_linked(@pool)
+  proved require @has_paused(call)
   claim @pool.is_consistent() and @pool.spares_others(old @pool, old call.top.owner)
+  claim @library.covers([]) and @library.has_released(old @library, (old call).codes(), [])
 
   loop {
     invariant call.is_linked(@pool)
       and call.top.owner == old call.top.owner
       and @pool.spares_others(old @pool, call.top.owner)
+    invariant @library.covers(call.codes())
+      and @library.has_released(old @library, (old call).codes(), call.codes())
+    invariant every id in call.codes() { (old @library).loaded(id) is not none }
     decreases call.top.depth
 
     if @library.executable(call.top.code).is_old { @library.release(call.top.code) }
@@ -399,6 +472,9 @@ fn Engine.drop_frames(edit self, edit call: Call) {
 
 // Moves every frame that can move.
 inline fn Engine.catch_up(edit self, edit call: Call) {
+  proved require @has_paused(call)
+  claim @has_paused(call) and @follows(call, old self, old call)
+
   if @library.executable(call.top.code).is_old { @move_top(edit call) }
   if call.waiters is :due {
     @move_frames(edit call, call.top.depth)
@@ -408,9 +484,11 @@ inline fn Engine.catch_up(edit self, edit call: Call) {
 
 // Moves a top frame that's on old code, if it can move. Most that are asked can't.
 fn Engine.move_top(edit self, edit call: Call) {
-  proved require call.is_linked(@pool) and @library.is_compared()
-  claim call.is_linked(@pool) and @library.is_compared()
-  claim call.top.owner == old call.top.owner and @pool.spares_others(old @pool, call.top.owner)
+  proved require @has_paused(call)
+  claim @has_paused(call) and @follows(call, old self, old call)
+  claim if @library.is_old(call.top.code) {
+    identical(call.top, old call.top) and @library.has_same(old @library, [call.top.code])
+  }
 
   Code { bytecode, plan, .. } = @library.code(call.top.code)
   index = find_route(call.top.place.position, bytecode, plan) catch _ { return }
@@ -423,24 +501,25 @@ fn Engine.move_top(edit self, edit call: Call) {
 
 // Moves the top frame if it can move, and any of the `depth` that are under it.
 fn Engine.move_frames(edit self, edit call: Call, depth: u32) {
-  proved require call.is_linked(@pool) and depth <= call.top.depth and @library.is_compared()
-  claim @library.is_compared()
-  claim call.is_linked(@pool)
-  claim call.top.owner == old call.top.owner and @pool.spares_others(old @pool, call.top.owner)
+  spec lowest = old call.top.depth - depth
+  proved require @has_paused(call) and depth <= call.top.depth
+  claim @has_paused(call) and @follows(call, old self, old call)
+  claim are_judged((old call).frames(), call.frames(), lowest, call.history, old @library)
+  claim @library.has_same(old @library, call.codes())
 
   @judge.move_frames(edit call, edit @pool, depth, @library)
-  for verdict in @judge.verdicts {
-    if verdict.hitch is not none { continue }
-    @library.release(verdict.code)
-    call.stir()
-  }
+  proof @judge.leaves_sound(call, old call, lowest, @library)
+  has_moved = @judge.release_moved(edit @library)
+  prove @machine.codes(call) == call.codes() and @machine.codes(old call) == (old call).codes()
+  prove @library.has_same(old @library, call.codes())
+  proof call.stays_in(@library, old @library)
+  prove @library.has_released(old @library, (old call).codes(), call.codes())
+  if has_moved { call.stir() }
 }
 
 fn Engine.advance(edit self, edit call: Call, id: CallId) -> Event {
-  proved require call.is_linked(@pool) and @machine.is_idle() and @library.is_compared()
-  claim @library.is_compared()
-  claim call.is_linked(@pool) and @machine.is_idle()
-  claim call.top.owner == old call.top.owner and @pool.spares_others(old @pool, call.top.owner)
+  proved require @has_paused(call)
+  claim @has_paused(call) and @follows(call, old self, old call)
   claim if result is :action(action) {
     action.ticket.call == id and call.history.awaits(action.ticket.number)
   }
@@ -458,9 +537,7 @@ fn Engine.advance(edit self, edit call: Call, id: CallId) -> Event {
   @machine.load(call.top)
   loop {
     invariant identical(call.history, old call.history)
-    invariant @machine.is_running(call, @pool) and @library.is_compared()
-    invariant call.top.owner == old call.top.owner
-      and @pool.spares_others(old @pool, call.top.owner)
+    invariant @is_running(call) and @follows(call, old self, old call)
 
     stop = @machine.run(edit call.top, @library, edit steps_left) catch fault {
       return @fault(edit call, fault)
@@ -492,13 +569,18 @@ fn Engine.advance(edit self, edit call: Call, id: CallId) -> Event {
       }
       :leaving_old_code(value) => {
         if call.top.depth == 0 { return :finished(value) }
-        @library.release(call.top.code)
+        code = call.top.code
         @machine.leave(edit call, edit @pool, @library, value)
+        @release(code, proof_only(call))
       }
       :at_old_checkpoint => {
         @machine.save(edit call, edit @pool, @library)
         @move_top(edit call)
-        if @library.executable(call.top.code).is_old { call.top.place.next += 1 }
+        if @library.executable(call.top.code).is_old {
+          call.top.place.next += 1
+          call.top.place.position += 1
+        }
+
         @machine.load(call.top)
       }
       :out_of_steps => {
@@ -509,9 +591,20 @@ fn Engine.advance(edit self, edit call: Call, id: CallId) -> Event {
   }
 }
 
+// Releases the old code that a call has just returned from.
+inline fn Engine.release(edit self, id: CodeId, call: ProofOnly<Call>) {
+  spec codes = (old @machine).codes(call)
+  proved require @machine.is_running(call, @pool, @library) and @library.covers(codes + [id])
+  claim @is_running(call) and @library.has_released(old @library, codes + [id], codes)
+
+  @library.release(id)
+  prove @library.has_same(old @library, codes)
+}
+
 // The top frame is the one at fault. The frames are saved so that they can all be released.
 fn Engine.fault(edit self, edit call: Call, fault: Fault) -> Event {
-  proved require @machine.is_running(call, @pool)
+  proved require @is_running(call)
+  claim @has_paused(call) and @follows(call, old self, old call) and result is :faulted(_, _)
 
   @machine.save(edit call, edit @pool, @library)
   :faulted(fault, @library.code(call.top.code).name)

@@ -1,11 +1,14 @@
 // The calls in progress. Each is found from its id with one read, and an upgrade can tell whether
 // it may concern one without reading its waiting frames.
 
+part call_rules
+
 import ./actions { Name }
 import ./bytecode { Executable, ScriptId }
-import ./frames { Frame, Pool, Under }
+import ./frames { Frame, Pool, Under, codes_of }
 import ./growth { push_to_table }
 import ./history { History }
+import ./library { CodeId, Library }
 
 // Whether any of the frames that are waiting in a call might move.
 pub type Waiters =
@@ -32,7 +35,7 @@ pub type Call {
 }
 
 // Stands for a depth that no frame has.
-const nowhere = u32.max_value()
+pub const nowhere = u32.max_value()
 
 // A call to look at, and the lowest of its frames that may be on old code.
 pub data Visit { slot: u32, lowest: u32 }
@@ -47,36 +50,10 @@ pub type Calls {
   positions: List<u32> = [],
 }
 
-// This can't be a claim on the type, since `at` lends out a whole call.
-pub spec fn Calls.is_consistent(self) -> Bool {
-  @positions.size == @slots.size
-    and @slots.size <= 1 << 32
-    and (every position, visit in @order {
-      @has_call_in(visit.slot) and @positions[visit.slot] == position
-    })
-    and (every slot, call in @slots {
-      if call.is_in_progress { @order.get(@positions[slot])?.slot == slot } else { call.is_blank() }
-    })
-    and every j, slot in @vacant {
-      slot < @slots.size and not @has_call_in(slot) and every i in 0..j { @vacant[i] != slot }
-    }
-}
-
 pub fn Calls.new() -> Calls { Calls {} }
 pub fn Calls.size(self) -> Size { @order.size }
 pub fn Calls.at(self, slot: u32) -> edit Call { @slots[slot] }
 pub fn Calls.id_at(self, slot: u32) -> u64 { (u64(@slots[slot].generation) << 32) | u64(slot) }
-
-pub spec fn Calls.has_call_in(self, slot: Int) -> Bool {
-  @slots.get(slot) is some(call) and call.is_in_progress
-}
-
-// Whether no call has this id, and none ever will.
-pub spec fn Calls.is_spent(self, id: u64) -> Bool {
-  slot = u32.wrap(id)
-  call = @slots.get(slot) else return false
-  call.generation > id >> 32 or not (call.is_in_progress or @vacant.has(slot))
-}
 
 // Returns the slot of the call with this id, if it's still in progress.
 pub inline fn Calls.find(self, id: u64) -> u32? {
@@ -97,8 +74,7 @@ pub fn Calls.add(edit self, take top: Frame) -> u64 {
     and not (old self).is_spent(result)
   claim identical(@slots[added].top, Frame { ..top, owner: proof_only(added) })
     and @slots[added].is_blank()
-  claim @slots.size == max(old @slots.size, added + 1) and added <= old @slots.size
-  claim every slot, call in old @slots { slot == added or identical(@slots[slot], call) }
+  claim @differs_only_at(old self, added)
   claim every id: u64 {
     if (old self).is_spent(id) { @is_spent(id) }
   }
@@ -134,42 +110,6 @@ pub fn Calls.remove(edit self, slot: u32) {
   @vacant.push(slot)
 }
 
-// Whether the call in a slot has ended for good, and the others are as they were.
-pub spec fn Calls.is_without(self, before: Calls, slot: u32) -> Bool {
-  @slots.size == before.slots.size
-    and not @has_call_in(slot)
-    and (every other, call in before.slots { other == slot or identical(@slots[other], call) })
-    and every id: u64 {
-      if before.is_spent(id) or before.find(id) == slot { @is_spent(id) }
-    }
-}
-
-// Whether the same calls are in progress, each with the same history.
-pub spec fn Calls.has_same_pasts(self, before: Calls) -> Bool {
-  @slots.size == before.slots.size and @vacant == before.vacant and every slot, call in @slots {
-    call.is_same_call(before.slots[slot]) and identical(call.history, before.slots[slot].history)
-  }
-}
-
-// Outermost first.
-pub spec fn Call.frames(self) -> [Frame] { @under + [@top] }
-
-pub spec fn Call.is_linked(self, pool: Pool) -> Bool {
-  pool.holds(@under, @top) and @top.depth == @under.size
-}
-
-// Whether this is as a call begins, apart from its top frame.
-pub spec fn Call.is_blank(self) -> Bool {
-  @under.size == 0
-    and not @history.is_waiting()
-    and @history.issued == 0
-    and every name: Name { not @history.has_issued(name) }
-}
-
-pub spec fn Call.is_same_call(self, other: Call) -> Bool {
-  @generation == other.generation and @is_in_progress == other.is_in_progress
-}
-
 // Something has happened that may let a held frame go.
 pub inline fn Call.stir(edit self) {
   @held_at = 0
@@ -178,7 +118,12 @@ pub inline fn Call.stir(edit self) {
 
 // A frame in this code will be waiting for another at the next pause.
 pub inline fn Call.note_waiting(edit self, code: Executable) {
-  @waited |= signature(code.script)
+  claim @has_noted(code.script)
+  claim every script: ScriptId {
+    if (old self).has_noted(script) { @has_noted(script) }
+  }
+
+  @waited = with_signature(@waited, code.script)
   @held_at = 0
   if code.is_old { @waiters = :due }
 }
@@ -191,41 +136,97 @@ inline fn signature(script: ScriptId) -> u64 {
 // Lists the calls that had a frame on old code after the last upgrade.
 pub fn Calls.behind(self) -> List<Visit> {
   proved require @is_consistent()
-  claim every visit in result { @has_call_in(visit.slot) }
+  claim are_apart(result)
+  claim every visit in result {
+    @has_call_in(visit.slot) and visit.lowest == @lowest_of(visit.slot)
+  }
 
-  wanted_visits(@order, visit => (visit, visit.lowest != nowhere))
-}
+  claim every slot in 0..@slots.size { @lowest_of(slot) == nowhere or is_visited(result, slot) }
 
-// Lists those too, along with any that may be in a script that has just been replaced.
-pub fn Calls.maybe_behind(self, replaced: [ScriptId], executables: [Executable]) -> List<Visit> {
-  proved require @is_consistent()
-  claim every visit in result { @has_call_in(visit.slot) }
+  // Which calls are wanted can't be predicted, so each is stored, and the wanted ones are kept.
+  var visits = copy @order, count = 0
+  for at, visit in @order {
+    invariant count <= at
+      and visits.size == @order.size
+      and visits[..count] == @order[..at].filter(each => each.lowest != nowhere)
 
-  var signatures: u64 = 0
-  for script in replaced { signatures |= signature(script) }
-  wanted_visits(@order, visit => {
-    call = @slots[visit.slot]
-    shared = call.waited & signatures
-    may_have_waited = (u32.wrap(shared) != 0) & (shared >> 32 != 0)
-    lowest = if may_have_waited { 0 } else { visit.lowest }
-    (Visit { ..visit, lowest }, (lowest != nowhere) | executables[call.top.code].is_old)
-  })
-}
-
-// Which calls are wanted can't be predicted, so each is stored, and the wanted ones are kept.
-fn wanted_visits(order: [Visit], examine: fn(Visit) -> (Visit, Bool)) -> List<Visit> {
-  var visits = copy order, count = 0
-  for entry in order {
-    (visit, is_wanted) = examine(entry)
     visits[count] = visit
-    count += Int(is_wanted)
+    count += Int(visit.lowest != nowhere)
   }
 
   visits.truncate(count)
   visits
 }
 
+// Lists those too, along with any that may be in a script that has just been replaced.
+pub fn Calls.maybe_behind(self, replaced: [ScriptId], executables: [Executable]) -> List<Visit> {
+  proved require @is_consistent()
+  claim are_apart(result)
+  claim every visit in result {
+    @has_call_in(visit.slot) and visit.lowest <= @lowest_after(visit.slot, replaced)
+  }
+
+  claim every slot in 0..@slots.size {
+    if @has_call_in(slot) and @is_concerned(slot, replaced, executables) {
+      is_visited(result, slot)
+    }
+  }
+
+  signatures = signatures_of(replaced)
+  var visits = copy @order, count = 0
+  for at, visit in @order {
+    invariant count <= at and visits.size == @order.size and are_apart(visits[..count])
+    invariant every kept in visits[..count] {
+      @has_call_in(kept.slot)
+        and @positions[kept.slot] < at
+        and kept.lowest <= @lowest_after(kept.slot, replaced)
+    }
+
+    invariant every done in @order[..at] {
+      if @is_concerned(done.slot, replaced, executables) { is_visited(visits[..count], done.slot) }
+    }
+
+    call = @slots[visit.slot]
+    lowest = if may_overlap(call.waited, signatures) { 0 } else { visit.lowest }
+    visits[count] = Visit { ..visit, lowest }
+    count += Int((lowest != nowhere) | executables[call.top.code].is_old)
+  }
+
+  visits.truncate(count)
+  visits
+}
+
+fn signatures_of(scripts: [ScriptId]) -> u64 {
+  claim every script in scripts { has_signature(result, script) }
+
+  var signatures: u64 = 0
+  for script in scripts { signatures = with_signature(signatures, script) }
+  signatures
+}
+
+inline fn with_signature(signatures: u64, script: ScriptId) -> u64 {
+  claim every each: ScriptId {
+    if each == script or has_signature(signatures, each) { has_signature(result, each) }
+  }
+
+  signatures | signature(script)
+}
+
+inline fn may_overlap(a: u64, b: u64) -> Bool {
+  claim every script: ScriptId {
+    if has_signature(a, script) and has_signature(b, script) { result }
+  }
+
+  (u32.wrap(a & b) != 0) & ((a & b) >> 32 != 0)
+}
+
 pub fn Calls.set_lowest_old(edit self, slot: u32, depth: u32?) {
+  proved require @is_consistent() and @has_call_in(slot)
+  claim @is_consistent() and @lowest_of(slot) == (depth else nowhere)
+  claim every other in 0..@slots.size {
+    other == slot or @lowest_of(other) == (old self).lowest_of(other)
+  }
+
   @order[@positions[slot]].lowest = depth else nowhere
 }
 

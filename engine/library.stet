@@ -1,11 +1,14 @@
 // Holds the current version of every script, and each old version that a frame is still in.
 
+part library_rules
+
 import bitset { BitSet }
 import ../script { Script }
 import ./action_set { ActionSet }
 import ./actions { Fresh, Marked, Name, Names, is_one_time, name_in }
-import ./bytecode { Bytecode, Executable, Position, Request, ScriptId, Starts }
+import ./bytecode { Bytecode, Executable, Position, Request, ScriptId, Starts, zero_slot }
 import ./compiler { compile }
+import ./frames { Frame, Place }
 import ./moves { Hitch, Obstacle, Plan }
 import ./outlook {
   Prospect, rank_names, reach_from_start, reopened_at_checkpoints, revise_prospects,
@@ -118,47 +121,6 @@ pub fn Library.reach_of(self, id: CodeId) -> read ActionSet {
   if code.is_old { code.reach } else { @prospects[code.script].reach.value }
 }
 
-pub spec fn Library.loaded(self, id: Int) -> Code? { try @codes.get(id) }
-
-// Whether an action could follow the start of some code, or of its script's current version.
-pub spec fn Library.could_issue(self, id: CodeId, action: Marked) -> Bool {
-  code = @loaded(id) else return false
-  (code.is_old and code.reach.holds(action))
-    or (@prospects.get(code.script) is some(prospect) and prospect.reach.value.holds(action))
-}
-
-pub spec fn Library.is_old(self, id: Int) -> Bool {
-  @codes.get(id) is some(some(code)) and code.is_old
-}
-
-// Whether all the old code has been compared with today's versions.
-pub spec fn Library.is_compared(self) -> Bool {
-  every id in 0..@codes.size { @is_compared_at(id) }
-}
-
-spec fn Library.is_compared_at(self, id: Int) -> Bool {
-  if @codes.get(id) is some(some(code)) and code.is_old {
-    @current.get(code.script) is some(current)
-      and @codes.get(current) is some(some(successor))
-      and code.compared_with == successor.version
-  }
-}
-
-pub spec fn Library.frames_in(self, id: Int) -> Int {
-  if @is_old(id) { @frame_counts.get(id) else 0 } else { 0 }
-}
-
-// Whether nothing has changed but the counts of frames, and that old code may have been freed.
-pub spec fn Library.is_left_from(self, before: Library) -> Bool {
-  identical(@names, before.names)
-    and identical(@prospects, before.prospects)
-    and @current == before.current
-    and @codes.size == before.codes.size
-    and every id, entry in before.codes {
-      identical(@codes[id], entry) or (before.is_old(id) and @codes[id] is none)
-    }
-}
-
 // Looks up the name in what's holding a frame on some old code.
 pub fn Library.describe(self, hitch: Hitch, id: CodeId) -> Obstacle {
   match hitch {
@@ -175,6 +137,7 @@ pub fn Library.describe(self, hitch: Hitch, id: CodeId) -> Obstacle {
 pub fn Library.install(edit self, scripts: [Script]) -> List<ScriptId> fails Refusal {
   claim if fails { identical(self, old self) }
   claim @names.extends(old @names)
+  claim if succeeds { @grows_from(old self, result) }
 
   var staged = @stage(scripts)
   @link(edit staged)
@@ -193,6 +156,8 @@ pub fn Library.install(edit self, scripts: [Script]) -> List<ScriptId> fails Ref
 
   changed = staged.codes.map(code => code.script)
   for code in take staged.codes {
+    invariant @grows_from(old self, changed)
+
     @is_edited[code.script] = true
     @make_current(code)
   }
@@ -232,6 +197,8 @@ pub fn Library.keep_occupied(edit self, frame_counts: [Size]) {
 pub fn Library.compare_versions(edit self) {
   claim @is_compared()
   claim identical(@names, old @names)
+    and @grows_from(old self, [])
+    and @codes.size == old @codes.size
 
   var old_ids = List<CodeId>()
   for id, entry in @codes {
@@ -246,6 +213,7 @@ pub fn Library.compare_versions(edit self) {
 
   for at, id in old_ids {
     invariant every each: CodeId { @is_old(each) == old_ids.has(each) }
+    invariant @grows_from(old self, []) and @codes.size == old @codes.size
     invariant every done in old_ids[..at] { @is_compared_at(done) }
 
     (from, to) = (@code(id), @code(@successor_of(id)))
@@ -452,6 +420,7 @@ fn Library.current_bytecode(self) -> List<read Bytecode> {
 fn Library.make_current(edit self, take code: Code) {
   proved require code.bytecode.is_valid() and code.is_numbered_by(@names)
   proved require not code.is_old and code.compared_with is none
+  claim @grows_from(old self, [code.script])
 
   id = @vacant.pop() else {
     @codes.push(none)
@@ -485,6 +454,7 @@ fn Library.free(edit self, id: CodeId) {
 
 pub spec fn Code.is_run_by(self, executable: Executable) -> Bool {
   @bytecode.is_valid()
+    and @starts.size == @bytecode.listing.size
     and executable.is_form_of(@bytecode, @starts)
     and executable.script == @script
     and executable.is_old == @is_old
@@ -509,6 +479,10 @@ spec fn Code.has_names_in(self, names: BitSet) -> Bool {
 
 // Returns the position in the listing of the instruction at an index in the executable.
 pub fn Code.position_of(self, index: Int) -> Position {
+  claim every executable: Executable {
+    if @is_run_by(executable) and 0 <= index < executable.ops.size { @starts.get(result) == index }
+  }
+
   u32(@starts.partition_point(start => start <= index) - 1)
 }
 

@@ -5,7 +5,7 @@ import ./actions { Marked }
 import ./arithmetic { Fault, apply, sum }
 import ./bytecode { Cell, ScriptId, first_variable, if_less, unset, zero_slot }
 import ./calls { Call }
-import ./frames { Cells, Frame, Place, Pool, packed_size, unpack }
+import ./frames { Cells, Frame, Place, Pool, codes_of, packed_size, unpack }
 import ./library { Code, CodeId, Library }
 
 pub type Stop =
@@ -17,12 +17,13 @@ pub type Stop =
   | at_old_checkpoint
 
 // Whether some code could stop this way.
-pub spec fn Stop.is_from(self, library: Library, id: CodeId) -> Bool {
+pub spec fn Stop.is_from(self, library: Library, id: CodeId, place: Place) -> Bool {
   some(some(code)) = library.codes.get(id) else return false
   match self {
     :acting(action, index, _) => code.bytecode.requests.get(index)?.action == action
     :finished(_) => not code.is_old
-    :leaving_old_code(_) | :at_old_checkpoint => code.is_old
+    :leaving_old_code(_) => code.is_old
+    :at_old_checkpoint => code.is_old and code.starts.get(place.position + 1) == place.next + 1
     :invoking(_) | :out_of_steps => true
   }
 }
@@ -49,8 +50,20 @@ pub fn Machine.new() -> Machine { Machine {} }
 
 pub spec fn Machine.is_idle(self) -> Bool { @invokers.size == 0 }
 
-pub spec fn Machine.is_running(self, call: Call, pool: Pool) -> Bool {
-  pool.holds(call.under, call.top) and call.top.depth == call.under.size + @invokers.size
+pub spec fn Machine.is_running(self, call: Call, pool: Pool, library: Library) -> Bool {
+  @can_save(call, pool, library) and (@is_idle() or call.top.cells is :packed(_))
+}
+
+spec fn Machine.can_save(self, call: Call, pool: Pool, library: Library) -> Bool {
+  pool.holds(call.under, call.top)
+    and call.top.depth == call.under.size + @invokers.size
+    and call.is_in(library)
+    and every invoker in @invokers { library.can_resume(invoker.code, invoker.place, packed_size) }
+}
+
+// The code that each of a running call's frames is in, outermost first.
+pub spec fn Machine.codes(self, call: Call) -> [CodeId] {
+  codes_of(call.under) + @invokers.map(invoker => invoker.code) + [call.top.code]
 }
 
 pub inline fn Machine.load(edit self, top: Frame) {
@@ -58,8 +71,11 @@ pub inline fn Machine.load(edit self, top: Frame) {
 }
 
 pub inline fn Machine.save(edit self, edit call: Call, edit pool: Pool, library: Library) {
-  proved require @is_running(call, pool)
-  claim @is_running(call, pool) and @is_idle()
+  proved require @is_running(call, pool, library)
+  claim @is_running(call, pool, library)
+    and @is_idle()
+    and @codes(call) == (old self).codes(old call)
+  claim call.top.place == old call.top.place
   claim call.top.owner == old call.top.owner and pool.spares_others(old pool, call.top.owner)
 
   if call.top.cells is :packed(_) { call.top.cells.repack(@cells[@top_base()..]) }
@@ -67,13 +83,18 @@ pub inline fn Machine.save(edit self, edit call: Call, edit pool: Pool, library:
 }
 
 fn Machine.save_invokers(edit self, edit call: Call, edit pool: Pool, library: Library) {
-  proved require @is_running(call, pool)
-  claim @is_running(call, pool) and @is_idle()
+  proved require @can_save(call, pool, library)
+  claim @is_running(call, pool, library)
+    and @is_idle()
+    and @codes(call) == (old self).codes(old call)
+  claim call.top.place == old call.top.place
   claim call.top.owner == old call.top.owner and pool.spares_others(old pool, call.top.owner)
 
   for at, invoker in @invokers {
     invariant pool.holds(call.under, call.top) and pool.spares_others(old pool, call.top.owner)
-    invariant call.under.size == old call.under.size + at
+    invariant call.under.size == old call.under.size + at and call.is_in(library)
+    invariant codes_of(call.under)
+      == codes_of(old call.under) + @invokers[..at].map(each => each.code)
 
     call.note_waiting(library.executable(invoker.code))
     depth = call.top.depth - u32(@invokers.size - at)
@@ -98,8 +119,10 @@ pub inline fn Machine.enter(
   library: Library,
   script: ScriptId,
 ) {
-  proved require @is_running(call, pool)
-  claim @is_running(call, pool)
+  proved require @is_running(call, pool, library)
+  claim @codes(call) == (old self).codes(old call) + [call.top.code]
+    and not library.is_old(call.top.code)
+  claim @is_running(call, pool, library)
   claim call.top.owner == old call.top.owner and pool.spares_others(old pool, call.top.owner)
 
   code = library.current_of(script)
@@ -127,8 +150,9 @@ fn Machine.enter_by_pool(
   library: Library,
   code: CodeId,
 ) {
-  proved require @is_running(call, pool)
-  claim @is_running(call, pool)
+  proved require @is_running(call, pool, library) and library.loaded(code) is not none
+  claim @codes(call) == (old self).codes(old call) + [code]
+  claim @is_running(call, pool, library)
   claim call.top.owner == old call.top.owner and pool.spares_others(old pool, call.top.owner)
 
   @save(edit call, edit pool, library)
@@ -146,8 +170,9 @@ pub inline fn Machine.leave(
   library: Library,
   result: Number,
 ) {
-  proved require @is_running(call, pool) and call.top.depth > 0
-  claim @is_running(call, pool)
+  proved require @is_running(call, pool, library) and call.top.depth > 0
+  claim @codes(call) + [old call.top.code] == (old self).codes(old call)
+  claim @is_running(call, pool, library)
   claim call.top.owner == old call.top.owner and pool.spares_others(old pool, call.top.owner)
 
   if @invokers.pop() is some(invoker) {
@@ -177,7 +202,10 @@ pub inline fn Machine.run(
   library: Library,
   edit steps_left: Size,
 ) -> Stop fails Fault {
-  claim if succeeds { result.is_from(library, top.code) }
+  proved require library.can_run(top)
+  claim library.can_run(top) and identical(@invokers, old @invokers)
+  claim (top.cells is :packed(_)) == (old top.cells is :packed(_))
+  claim if succeeds { result.is_from(library, top.code, top.place) }
 
   if edit top.cells is :wide(cells) {
     return run_wide(library, top.code, edit top.place, edit cells, edit @arguments, edit steps_left)
@@ -199,7 +227,9 @@ fn run_wide(
   edit arguments: List<Cell>,
   edit steps_left: Size,
 ) -> Stop fails Fault {
-  claim if succeeds { result.is_from(library, id) }
+  proved require library.can_resume(id, place, cells.size)
+  claim library.can_resume(id, place, cells.size)
+  claim if succeeds { result.is_from(library, id, place) }
 
   execute(library, id, edit place, edit cells, edit arguments, edit steps_left)
 }
@@ -212,11 +242,15 @@ inline fn execute(
   edit arguments: List<Cell>,
   edit steps_left: Size,
 ) -> Stop fails Fault {
-  claim if succeeds { result.is_from(library, id) }
+  proved require library.can_resume(id, place, cells.size)
+  claim library.can_resume(id, place, cells.size)
+  claim if succeeds { result.is_from(library, id, place) }
 
   ops = library.executable(id).ops[..]
   var next = Int(place.next)
   loop {
+    invariant 0 <= next < ops.size and place == old place
+
     at = next
     next += 1
     match ops[at] {

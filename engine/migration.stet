@@ -6,13 +6,13 @@ import ./action_set { ActionSet }
 import ./actions { Marked }
 import ./bytecode { Cell, first_variable, zero_slot }
 import ./calls { Call }
-import ./frames { Cells, Frame, Place, Pool, id_at }
+import ./frames { Cells, Depth, Frame, Place, Pool, codes_of, id_at }
 import ./history { History }
 import ./library { CodeId, Library }
 import ./moves { Hitch, Landing, Route, find_route, is_fair_move, land, route_from }
 
 // What became of a frame that was on old code. It moved unless there's a hitch.
-pub data Verdict { code: CodeId, depth: u32, hitch: Hitch? }
+pub data Verdict { code: CodeId, depth: Depth, hitch: Hitch? }
 
 // Judges one call's frames at a time, from the top down, since a frame that leaves its old version
 // no longer holds those below for that version's actions. It's kept so that its lists are reused.
@@ -63,9 +63,13 @@ pub fn Judge.move_frames(
     invariant @accounts_for(before, call.frames(), at + 1, library)
     invariant @is_under(call.frames()[at + 1..], library)
 
+    spec above = call.frames()[at + 1..]
     edit frame = pool.frame(id)
-    @move(edit frame, call.history, proof_only(call.frames()[at + 1..]), library)
+    @move(edit frame, call.history, proof_only(above), library)
     call.under = proof_only(call.under.with_item_at(at, frame))
+    prove identical(call.frames()[at..], [frame] + above)
+    prove codes_of(call.frames()[at..]) == [frame.code] + codes_of(above)
+    prove codes_of(before[at..]) == [before[at].code] + codes_of(before[at + 1..])
     id = frame.below
   }
 }
@@ -89,6 +93,38 @@ pub fn Judge.find_hitches(edit self, call: Call, pool: Pool, depth: u32, library
     @explain(pool.frame(id), call.history, proof_only(frames[at + 1..]), library)
     id = pool.frame(id).below
   }
+}
+
+// Releases the code that the frames that moved have left. Returns true if there were any.
+pub fn Judge.release_moved(self, edit library: Library) -> Bool {
+  proved require library.covers([]) and every id: CodeId {
+    if library.is_old(id) { library.frames_in(id) >= @moved_from(id) }
+  }
+
+  claim result == @verdicts.any(verdict => verdict.hitch is none)
+  claim library.covers([]) and library.is_left_from(old library)
+  claim every id: CodeId {
+    if (old library).is_old(id) {
+      library.frames_in(id) == (old library).frames_in(id) - @moved_from(id)
+    }
+  }
+
+  var has_released = false
+  for at, verdict in @verdicts {
+    invariant has_released == @verdicts[..at].any(done => done.hitch is none)
+    invariant library.covers([]) and library.is_left_from(old library)
+    invariant every id: CodeId {
+      if (old library).is_old(id) {
+        library.frames_in(id) == (old library).frames_in(id) - count_moved(@verdicts[..at], id)
+      }
+    }
+
+    if verdict.hitch is not none { continue }
+    library.release(verdict.code)
+    has_released = true
+  }
+
+  has_released
 }
 
 pub fn Judge.has_held_frame(self) -> Bool {

@@ -34,7 +34,8 @@ pub spec fn can_move(frame: Frame, history: History, above: [Frame], library: Li
 
 // Whether a frame has gone to the current version of its script, with just what its route gives.
 pub spec fn has_moved(before: Frame, after: Frame, library: Library) -> Bool {
-  library.loaded(before.code) is some(from)
+  library.can_run(after)
+    and library.loaded(before.code) is some(from)
     and library.loaded(after.code) is some(to)
     and to.script == from.script
     and not to.is_old
@@ -104,9 +105,26 @@ pub spec fn Judge.accounts_for(
         any verdict in @verdicts { verdict.depth == depth }
       }
     })
-    and every j, verdict in @verdicts {
+    and (every j, verdict in @verdicts {
       every i in 0..j { @verdicts[i].depth > verdict.depth }
+    })
+    and every id: CodeId {
+      if library.is_old(id) {
+        codes_of(before[lowest..]).count_of(id) == @moved_from(id) + @stayed_in(id)
+          and codes_of(after[lowest..]).count_of(id) == @stayed_in(id)
+      }
     }
+}
+
+pub spec fn Judge.moved_from(self, id: CodeId) -> Int { count_moved(@verdicts, id) }
+pub spec fn Judge.stayed_in(self, id: CodeId) -> Int { count_stayed(@verdicts, id) }
+
+pub spec fn count_moved(verdicts: [Verdict], id: CodeId) -> Int {
+  verdicts.count(verdict => verdict.code == id and verdict.hitch is none)
+}
+
+pub spec fn count_stayed(verdicts: [Verdict], id: CodeId) -> Int {
+  verdicts.count(verdict => verdict.code == id and verdict.hitch is not none)
 }
 
 pub spec fn Verdict.is_on(self, frame: Frame, library: Library) -> Bool {
@@ -145,4 +163,31 @@ spec fn Judge.holds_landing(self, frame: Frame, landing: Landing, library: Libra
   library.loaded(frame.code) is some(code)
     and route_of(frame, library) is some(route)
     and route.gives(frame.values(), landing, @after, code.plan.sources)
+}
+
+// What a judgement comes to, for the code that the call is in.
+pub proof fn Judge.leaves_sound(self, call: Call, was: Call, lowest: Int, library: Library) {
+  require are_judged(was.frames(), call.frames(), lowest, call.history, library)
+  require @accounts_for(was.frames(), call.frames(), lowest, library)
+  require every depth, frame in was.frames() {
+    library.can_judge(frame) and (depth >= lowest or library.can_run(frame))
+  }
+
+  require every frame in was.under { call.has_noted(library.script_of(frame.code)) }
+  claim call.is_in(library)
+  claim every depth, id in call.codes() { was.codes().get(depth) == id or not library.is_old(id) }
+  claim every id: CodeId {
+    if library.is_old(id) {
+      was.codes().count_of(id) == call.codes().count_of(id) + @moved_from(id)
+        and call.codes().count_of(id) == was.codes()[..lowest].count_of(id) + @stayed_in(id)
+    }
+  }
+
+  prove every depth, frame in call.frames() {
+    library.can_run(frame)
+      and library.script_of(frame.code) == library.script_of(was.frames()[depth].code)
+  }
+
+  prove was.codes() == was.codes()[..lowest] + codes_of(was.frames()[lowest..])
+  prove call.codes() == was.codes()[..lowest] + codes_of(call.frames()[lowest..])
 }

@@ -1,0 +1,109 @@
+// The terms that claims use of a library. None of this is built.
+
+part of library
+
+pub spec fn Library.loaded(self, id: Int) -> Code? { try @codes.get(id) }
+
+// Whether an action could follow the start of some code, or of its script's current version.
+pub spec fn Library.could_issue(self, id: CodeId, action: Marked) -> Bool {
+  code = @loaded(id) else return false
+  (code.is_old and code.reach.holds(action))
+    or (@prospects.get(code.script) is some(prospect) and prospect.reach.value.holds(action))
+}
+
+pub spec fn Library.is_old(self, id: Int) -> Bool {
+  @codes.get(id) is some(some(code)) and code.is_old
+}
+
+// Whether all the old code has been compared with today's versions.
+pub spec fn Library.is_compared(self) -> Bool {
+  every id in 0..@codes.size { @is_compared_at(id) }
+}
+
+spec fn Library.is_compared_at(self, id: Int) -> Bool {
+  if @codes.get(id) is some(some(code)) and code.is_old {
+    @current.get(code.script) is some(current)
+      and @codes.get(current) is some(some(successor))
+      and code.compared_with == successor.version
+  }
+}
+
+pub spec fn Library.frames_in(self, id: Int) -> Int {
+  if @is_old(id) { @frame_counts.get(id) else 0 } else { 0 }
+}
+
+// Whether nothing has changed but the counts of frames, and that old code may have been freed.
+pub spec fn Library.is_left_from(self, before: Library) -> Bool {
+  identical(@names, before.names)
+    and identical(@prospects, before.prospects)
+    and @current == before.current
+    and @codes.size == before.codes.size
+    and every id, entry in before.codes {
+      identical(@codes[id], entry) or (before.is_old(id) and @codes[id] is none)
+    }
+}
+
+// Whether all of this code is just as it was.
+pub spec fn Library.has_same(self, before: Library, codes: [CodeId]) -> Bool {
+  every id in codes { identical(@loaded(id), before.loaded(id)) }
+}
+
+// How many frames are counted as being in some old code, besides a call's that are in `codes`.
+pub spec fn Library.frames_besides(self, codes: [CodeId], id: CodeId) -> Int {
+  if @is_old(id) { @frames_in(id) - codes.count_of(id) } else { 0 }
+}
+
+// Whether old code is ready to be judged, and is counted as having some frames, and at least these.
+pub spec fn Library.covers(self, codes: [CodeId]) -> Bool {
+  @is_compared() and every id: CodeId {
+    @frames_besides(codes, id) >= 0 and (@frames_in(id) > 0 or not @is_old(id))
+  }
+}
+
+// Whether a call that `had` frames in some code and now `has` others has entered no old code, and
+// the counts have fallen by just the frames that left it.
+pub spec fn Library.has_released(self, before: Library, had: [CodeId], has: [CodeId]) -> Bool {
+  @is_left_from(before)
+    and (every depth, id in has { had.get(depth) == id or not @is_old(id) })
+    and every id: CodeId { @frames_besides(has, id) == before.frames_besides(had, id) }
+}
+
+// Whether no code has been freed or changed, except that the changed scripts' may have become old.
+pub spec fn Library.grows_from(self, before: Library, changed: [ScriptId]) -> Bool {
+  every id, entry in before.codes {
+    if entry is some(code) {
+      @loaded(id) is some(now)
+        and identical(now.bytecode, code.bytecode)
+        and now.script == code.script
+        and ((now.is_old == code.is_old and now.starts == code.starts)
+          or (now.is_old and changed.has(code.script)))
+    }
+  }
+}
+
+pub spec fn Library.script_of(self, id: CodeId) -> ScriptId { @loaded(id)?.script else 0 }
+
+// Whether the code is in memory, and a frame with this many cells could be at this place in it.
+pub spec fn Library.has_place(self, id: CodeId, place: Place, cell_count: Int) -> Bool {
+  @loaded(id) is some(code)
+    and place.position < code.starts.size
+    and cell_count >= code.bytecode.frame_size
+    and (place.awaited == zero_slot or code.bytecode.is_variable(place.awaited))
+}
+
+// Whether it would also carry on at the instruction for its position.
+pub spec fn Library.can_resume(self, id: CodeId, place: Place, cell_count: Int) -> Bool {
+  @has_place(id, place, cell_count)
+    and @loaded(id) is some(code)
+    and code.starts.get(place.position) == place.next
+}
+
+pub spec fn Library.can_run(self, frame: Frame) -> Bool {
+  @can_resume(frame.code, frame.place, frame.cells.size())
+}
+
+// Code gets new instructions when it becomes old, and its frames catch up as they're judged.
+pub spec fn Library.can_judge(self, frame: Frame) -> Bool {
+  @can_run(frame)
+    or (@is_old(frame.code) and @has_place(frame.code, frame.place, frame.cells.size()))
+}

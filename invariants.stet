@@ -1,0 +1,128 @@
+// What holds of a runtime between its host's requests, and partway through one. None of this is
+// built.
+
+part of callflow
+
+// Whether the frames, the code and the bookkeeping agree with each other.
+spec fn Engine.keeps(self, calls: Calls) -> Bool {
+  @links(calls)
+    and @library.covers([])
+    and (every slot, call in calls.slots {
+      if calls.has_call_in(slot) {
+        call.is_in(@library) and is_current_below(calls.lowest_of(slot), call.codes(), @library)
+      }
+    })
+    and every id: CodeId {
+      if @library.is_old(id) { @library.frames_in(id) == calls.frames_in(id) }
+    }
+}
+
+// Whether each call's frames are its own.
+spec fn Engine.links(self, calls: Calls) -> Bool {
+  calls.is_consistent()
+    and @pool.is_consistent()
+    and @machine.is_idle()
+    and every slot, call in calls.slots {
+      if calls.has_call_in(slot) { call.is_linked(@pool) and call.top.owner == slot }
+    }
+}
+
+spec fn is_current_below(lowest: Int, codes: [CodeId], library: Library) -> Bool {
+  every depth, id in codes { depth >= lowest or not library.is_old(id) }
+}
+
+// What's left of `keeps` for one call, just after some scripts have changed.
+spec fn is_left_behind(call: Call, lowest: Int, changed: [ScriptId], library: Library) -> Bool {
+  call.has_noted_all(library) and every depth, frame in call.frames() {
+    library.can_judge(frame)
+      and (depth >= lowest
+        or not library.is_old(frame.code)
+        or changed.has(library.script_of(frame.code)))
+  }
+}
+
+// Whether a visit will come to each of the call's old frames.
+spec fn is_due(call: Call, visit: Visit, library: Library) -> Bool {
+  call.has_noted_all(library)
+    and (every frame in call.frames() { library.can_judge(frame) })
+    and is_current_below(min(visit.lowest, call.top.depth), call.codes(), library)
+}
+
+// Whether an upgrade is done with a slot, and has counted its old frames as these.
+spec fn is_counted(calls: Calls, slot: Int, codes: [CodeId], library: Library) -> Bool {
+  (every id: CodeId {
+    if library.is_old(id) { codes.count_of(id) == calls.codes_at(slot).count_of(id) }
+  })
+    and if calls.has_call_in(slot) {
+      calls.slots[slot].is_in(library)
+        and is_current_below(calls.lowest_of(slot), calls.codes_at(slot), library)
+    }
+}
+
+proof fn counts_agree(calls: Calls, counted: [List<CodeId>], library: Library) {
+  require every slot, codes in counted { is_counted(calls, slot, codes, library) }
+  claim every id: CodeId {
+    if library.is_old(id) {
+      counted.sum(codes => codes.count_of(id)) == calls.frames_among(counted.size, id)
+    }
+  }
+
+  if counted.size > 0 { counts_agree(calls, counted[..counted.size - 1], library) }
+}
+
+spec fn Engine.is_running(self, call: Call) -> Bool {
+  @machine.is_running(call, @pool, @library) and @library.covers(@machine.codes(call))
+}
+
+spec fn Engine.has_paused(self, call: Call) -> Bool { @is_running(call) and @machine.is_idle() }
+
+// Whether only one call has been touched, and the old frames that it has lost have been released.
+spec fn Engine.follows(self, call: Call, before: Engine, was: Call) -> Bool {
+  call.top.owner == was.top.owner
+    and @pool.spares_others(before.pool, call.top.owner)
+    and @library.has_released(before.library, before.machine.codes(was), @machine.codes(call))
+}
+
+proof fn Engine.lends(self, calls: Calls, slot: u32) {
+  require @keeps(calls), calls.has_call_in(slot)
+  claim @has_paused(calls.slots[slot]) and @machine.codes(calls.slots[slot]) == calls.codes_at(slot)
+
+  calls.counts_call(slot)
+}
+
+// Starting, running or ending one call leaves the others as they were, along with their code.
+proof fn Engine.still_keeps(self, calls: Calls, before: Engine, was: Calls, slot: u32) {
+  require before.keeps(was), calls.is_consistent(), calls.differs_only_at(was, slot)
+  require @machine.is_idle(), @pool.is_consistent(), @pool.spares_others(before.pool, slot)
+  require @library.covers([]),
+    @library.has_released(before.library, was.codes_at(slot), calls.codes_at(slot))
+  require if calls.has_call_in(slot) {
+    @has_paused(calls.slots[slot]) and calls.slots[slot].top.owner == slot
+  }
+
+  claim @keeps(calls)
+  claim every other, call in calls.slots {
+    if calls.has_call_in(other) and other != slot {
+      @library.has_same(before.library, call.codes())
+    }
+  }
+
+  calls.counts_change(was, slot)
+  prove every other, call in calls.slots {
+    if calls.has_call_in(other) and other != slot {
+      @library.has_same(before.library, call.codes())
+    }
+  } by {
+    calls.counts_call(other)
+  }
+}
+
+proof fn Runtime.keeps_pasts(self, before: Runtime) {
+  require @calls.has_same_pasts(before.calls),
+    @engine.library.names.extends(before.engine.library.names)
+  claim every id: CallId {
+    every name: Text { @has_had_once(id, name) == before.has_had_once(id, name) }
+  }
+
+  prove every id: CallId { @calls.find(id.number) == before.calls.find(id.number) }
+}
