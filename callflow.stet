@@ -12,7 +12,7 @@ import ./engine/calls { Call, Calls, Visit, batch_size, is_visited, nowhere }
 import ./engine/frames { Cells, Frame, Pool }
 import ./engine/library { Code, CodeId, Library }
 import ./engine/machine { Machine }
-import ./engine/migration { Judge, Verdict, are_judged, count_stayed }
+import ./engine/migration { Judge, Verdict, are_held_in, are_judged, count_stayed }
 import ./engine/moves { find_route, lacks_value }
 import ./engine/refusal
 import ./script { Number, Prompt, Script }
@@ -222,6 +222,7 @@ pub fn Runtime.hang_up(edit self, id: CallId) -> Bool {
 // can move. The others try again at each checkpoint. A script that hasn't changed is left as it is.
 pub fn Runtime.upgrade(edit self, scripts: [Script]) -> Report fails Refusal {
   claim if fails { identical(self, old self) }
+  claim if succeeds { @is_reported_by(result.stragglers) }
 
   // Every call is still there, and is waiting for the same answer with the same past.
   claim @calls.slots.size == old @calls.slots.size
@@ -234,45 +235,101 @@ pub fn Runtime.upgrade(edit self, scripts: [Script]) -> Report fails Refusal {
   report = @engine.move_calls(edit @calls, changed)
   proof @keeps_pasts(old self)
   @forget_unused_names()
+  proof @reports_exactly(report.stragglers)
   report
 }
 
 // Lists every frame that's on old code. A call's frames are together, outermost first.
 pub fn Runtime.stragglers(self) -> List<Straggler> {
+  claim @is_reported_by(result)
+
   Engine { library, pool, .. } = @engine
   visits = @calls.behind()
   var found = List<Straggler>(), judge = Judge.new()
+  spec var listed: List<List<CodeId>> = range_list(0, @calls.slots.size).map(_ => [])
   for at, visit in visits {
+    invariant listed.size == @calls.slots.size and lists(found, listed, @calls, library)
+    invariant every later in visits[at..] { listed[later.slot] == [] }
+    invariant every slot in 0..listed.size {
+      is_visited(visits[at..], slot) or is_counted(@calls, slot, listed[slot], library)
+    }
+
     if at % batch_size == 0 { @calls.prefetch(visits, at, pool) }
     call = @calls.at(visit.slot)
     judge.find_hitches(call, pool, visit.depth_in(call), library)
-    add_stragglers(edit found, CallId { number: @calls.id_at(visit.slot) }, judge.verdicts, library)
+    spec before = found
+    proof judge.finds_old_code(call, call, call.top.depth - visit.depth_in(call), library)
+    add_stragglers(
+      edit found,
+      @calls.id_at(visit.slot),
+      judge.verdicts,
+      proof_only(call.codes()),
+      library,
+    )
+    proof lists_more(found, before, listed, @calls, visit.slot, call.codes(), library)
+    spec listed = listed.with_item_at(visit.slot, call.codes())
   }
 
+  proof lists_all(found, listed, @calls, @calls, library)
+  proof @reports_exactly(found)
   found
 }
 
 fn add_stragglers(
   edit found: List<Straggler>,
-  call: CallId,
+  call: u64,
   verdicts: [Verdict],
+  codes: ProofOnly<List<CodeId>>,
   library: Library,
 ) {
-  for verdict in reverse verdicts {
+  proved require are_held_in(verdicts, codes, library)
+  claim adds_call(found, old found, call, codes, library)
+
+  for at, verdict in reverse verdicts {
+    invariant (old found).is_prefix_of(found)
+    invariant every each in found[old found.size..] {
+      each.call.number == call and each.is_in(codes, library)
+    }
+
+    invariant every done in verdicts[at..] {
+      done.hitch is none or has_entry(found, call, done.code, library)
+    }
+
     obstacle = library.describe(verdict.hitch else continue, verdict.code)
     code = library.code(verdict.code)
-    found.push(Straggler { call, script: code.name, version: code.version, obstacle })
+    found.push(Straggler {
+      call: CallId { number: call },
+      script: code.name,
+      version: code.version,
+      obstacle,
+    })
   }
 }
 
 // Lists the code that's in memory, by name and then by version.
 pub fn Runtime.loaded_versions(self) -> List<Version> {
+  // Old code is in memory exactly when some call has a frame in it.
+  claim every script: Text {
+    every version: Int {
+      result.has(Version { script, version, is_old: true })
+        == any call: CallId { @has_old_frame(call, script, version) }
+    }
+  }
+
   var found = List<Version>()
-  for entry in @engine.library.codes {
+  for at, entry in @engine.library.codes {
+    invariant every script: Text {
+      every version: Int {
+        found.has(Version { script, version, is_old: true })
+          == any id in 0..at { @engine.library.is_old_version(id, script, version) }
+      }
+    }
+
     code = entry else continue
     found.push(Version { script: code.name, version: code.version, is_old: code.is_old })
   }
 
+  proof @has_frames_in_old_code()
   found.sorted_by(each => (each.script[..], each.version))
 }
 
@@ -288,12 +345,33 @@ pub spec fn Runtime.has_had_once(self, id: CallId, name: Str) -> Bool {
     and @calls.slots[slot].history.has_issued_one_time(number)
 }
 
+// Whether a call has a frame in this version of a script, which has been replaced.
+pub spec fn Runtime.has_old_frame(self, call: CallId, script: Str, version: Int) -> Bool {
+  @calls.find(call.number) is some(slot)
+    and any id in @calls.codes_at(slot) { @engine.library.is_old_version(id, script, version) }
+}
+
+// Whether the stragglers are just the calls that have frames on old code, with those versions.
+pub spec fn Runtime.is_reported_by(self, stragglers: [Straggler]) -> Bool {
+  every call: CallId {
+    every script: Text {
+      every version: Int {
+        @has_old_frame(call, script, version) == any each in stragglers {
+          each.call == call and each.script == script and each.version == version
+        }
+      }
+    }
+  }
+}
+
 // Whether no call has this id, and none ever will.
 pub spec fn Runtime.has_ended(self, id: CallId) -> Bool { @calls.is_spent(id.number) }
 
 // A call's history can outlast the code that named its actions, and a later script may use the same
 // names. So they're only forgotten once no call has them either.
 fn Runtime.forget_unused_names(edit self) {
+  claim identical(@calls, old @calls)
+    and identical(@engine.library.codes, old @engine.library.codes)
   claim every id: CallId {
     every name: Text { @has_had_once(id, name) == (old self).has_had_once(id, name) }
   }
@@ -322,7 +400,7 @@ fn Engine.move_calls(edit self, edit calls: Calls, changed: [ScriptId]) -> Repor
     }
   }
 
-  claim @keeps(calls)
+  claim @keeps(calls) and reports(result.stragglers, calls, @library)
   claim calls.has_same_pasts(old calls) and identical(@library.names, old @library.names)
 
   visits = calls.maybe_behind(changed, @library.executables)
@@ -363,14 +441,26 @@ fn Engine.move_calls(edit self, edit calls: Calls, changed: [ScriptId]) -> Repor
       if @library.is_old(id) { frame_counts[id] == counted.sum(codes => codes.count_of(id)) }
     }
 
+    invariant lists(report.stragglers, counted, old calls, @library)
     invariant at > 0 or every count in frame_counts { count == 0 }
 
     if at % batch_size == 0 { calls.prefetch(visits, at, @pool) }
+    spec listed = report.stragglers
     @visit(edit calls, visit, edit frame_counts, edit report)
+    proof lists_more(
+      report.stragglers,
+      listed,
+      counted,
+      old calls,
+      visit.slot,
+      calls.codes_at(visit.slot),
+      @library,
+    )
     spec counted = counted.with_item_at(visit.slot, calls.codes_at(visit.slot))
   }
 
   proof counts_agree(calls, counted, @library)
+  proof lists_all(report.stragglers, counted, calls, old calls, @library)
   spec judged = @library
   @library.keep_occupied(frame_counts)
   prove every slot in 0..calls.slots.size { @library.has_same(judged, calls.codes_at(slot)) } by {
@@ -399,6 +489,13 @@ inline fn Engine.visit(
         and calls.lowest_of(slot) == (old calls).lowest_of(slot))
   }
 
+  claim adds_call(
+    report.stragglers,
+    old report.stragglers,
+    calls.id_at(visit.slot),
+    calls.codes_at(visit.slot),
+    @library,
+  )
   claim is_counted(calls, visit.slot, calls.codes_at(visit.slot), @library)
   claim every id: CodeId {
     if @library.is_old(id) {
@@ -411,6 +508,7 @@ inline fn Engine.visit(
   spec lowest = call.top.depth - visit.depth_in(call)
   @judge.move_frames(edit call, edit @pool, visit.depth_in(call), @library)
   proof @judge.leaves_sound(call, was, lowest, @library)
+  proof @judge.finds_old_code(call, was, lowest, @library)
   call.waiters = if @judge.has_held_frame() { :held } else { :settled }
   call.held_at = 0
   var lowest_old: u32? = none
@@ -434,8 +532,9 @@ inline fn Engine.visit(
   calls.set_lowest_old(visit.slot, lowest_old)
   add_stragglers(
     edit report.stragglers,
-    CallId { number: calls.id_at(visit.slot) },
+    calls.id_at(visit.slot),
     @judge.verdicts,
+    proof_only(calls.codes_at(visit.slot)),
     @library,
   )
 }

@@ -126,3 +126,126 @@ proof fn Runtime.keeps_pasts(self, before: Runtime) {
 
   prove every id: CallId { @calls.find(id.number) == before.calls.find(id.number) }
 }
+
+spec fn Straggler.is_in(self, codes: [CodeId], library: Library) -> Bool {
+  any id in codes { library.is_old_version(id, @script, @version) }
+}
+
+spec fn has_entry(found: [Straggler], call: u64, id: CodeId, library: Library) -> Bool {
+  any each in found {
+    each.call.number == call and library.is_old_version(id, each.script, each.version)
+  }
+}
+
+// Whether `found` is `before`, and then the old code among one call's `codes`.
+spec fn adds_call(
+  found: [Straggler],
+  before: [Straggler],
+  call: u64,
+  codes: [CodeId],
+  library: Library,
+) -> Bool {
+  before.is_prefix_of(found)
+    and (every each in found[before.size..] {
+      each.call.number == call and each.is_in(codes, library)
+    })
+    and every id in codes {
+      has_entry(found, call, id, library) or not library.is_old(id)
+    }
+}
+
+// Whether `found` has just the old code in `stacks`, which has an entry for each slot.
+spec fn lists(found: [Straggler], stacks: [List<CodeId>], calls: Calls, library: Library) -> Bool {
+  (every each in found {
+    calls.find(each.call.number) is some(slot)
+      and slot < stacks.size
+      and each.is_in(stacks[slot], library)
+  })
+    and every slot: u32 {
+      if calls.has_call_in(slot) and slot < stacks.size {
+        every id in stacks[slot] {
+          has_entry(found, calls.id_at(slot), id, library) or not library.is_old(id)
+        }
+      }
+    }
+}
+
+spec fn reports(found: [Straggler], calls: Calls, library: Library) -> Bool {
+  (every each in found {
+    calls.find(each.call.number) is some(slot) and each.is_in(calls.codes_at(slot), library)
+  })
+    and every slot: u32 {
+      if calls.has_call_in(slot) {
+        every id in calls.codes_at(slot) {
+          has_entry(found, calls.id_at(slot), id, library) or not library.is_old(id)
+        }
+      }
+    }
+}
+
+proof fn lists_more(
+  found: [Straggler],
+  before: [Straggler],
+  stacks: [List<CodeId>],
+  calls: Calls,
+  slot: u32,
+  codes: [CodeId],
+  library: Library,
+) {
+  require calls.is_consistent(), calls.has_call_in(slot), slot < stacks.size, stacks[slot] == []
+  require lists(before, stacks, calls, library),
+    adds_call(found, before, calls.id_at(slot), codes, library)
+  claim lists(found, stacks.with_item_at(slot, codes), calls, library)
+
+  calls.ids_are_slots()
+}
+
+proof fn lists_all(
+  found: [Straggler],
+  stacks: [List<CodeId>],
+  calls: Calls,
+  was: Calls,
+  library: Library,
+) {
+  require lists(found, stacks, was, library),
+    calls.has_same_pasts(was),
+    stacks.size == calls.slots.size
+  require every slot, codes in stacks { is_counted(calls, slot, codes, library) }
+  claim reports(found, calls, library)
+
+  prove every id: u64 { calls.find(id) == was.find(id) }
+  prove every slot, codes in stacks {
+    every id: CodeId {
+      codes.has(id) == calls.codes_at(slot).has(id) or not library.is_old(id)
+    }
+  }
+}
+
+proof fn Runtime.reports_exactly(self, found: [Straggler]) {
+  require reports(found, @calls, @engine.library)
+  claim @is_reported_by(found)
+
+  @calls.ids_are_slots()
+}
+
+proof fn Runtime.has_frames_in_old_code(self) {
+  claim every id: CodeId {
+    if @engine.library.loaded(id) is some(code) and code.is_old {
+      any call: CallId { @has_old_frame(call, code.name, code.version) }
+    }
+  }
+
+  prove every id: CodeId {
+    if @engine.library.loaded(id) is some(code) and code.is_old {
+      any call: CallId { @has_old_frame(call, code.name, code.version) }
+    }
+  } by {
+    @calls.finds_counted(@calls.slots.size, id)
+    if range_list(0, @calls.slots.size).first_where(slot => @calls.codes_at(slot).has(id))
+          is some(slot)
+        and @engine.library.loaded(id) is some(code) {
+      @calls.ids_are_slots()
+      prove @has_old_frame(CallId { number: @calls.id_at(u32(slot)) }, code.name, code.version)
+    }
+  }
+}

@@ -171,6 +171,21 @@ proof fn Calls.counts_among(self, slot_count: Int, slot: Int, id: CodeId) {
   if slot_count > 0 { @counts_among(slot_count - 1, slot, id) }
 }
 
+pub proof fn Calls.finds_counted(self, slot_count: Int, id: CodeId) {
+  claim @frames_among(slot_count, id) == 0 or any slot in 0..slot_count { @codes_at(slot).has(id) }
+
+  if slot_count > 0 { @finds_counted(slot_count - 1, id) }
+}
+
+pub proof fn Calls.ids_are_slots(self) {
+  require @is_consistent()
+  claim every slot: u32 {
+    if @has_call_in(slot) {
+      every id: u64 { (@find(id) == slot) == (id == @id_at(slot)) }
+    }
+  }
+}
+
 pub proof fn Calls.counts_change(self, before: Calls, slot: Int) {
   require @differs_only_at(before, slot)
   claim every id: CodeId {

@@ -15,6 +15,10 @@ pub spec fn Library.is_old(self, id: Int) -> Bool {
   @codes.get(id) is some(some(code)) and code.is_old
 }
 
+pub spec fn Library.is_old_version(self, id: Int, script: Str, version: Int) -> Bool {
+  @loaded(id) is some(code) and code.is_old and code.name == script and code.version == version
+}
+
 // Whether all the old code has been compared with today's versions.
 pub spec fn Library.is_compared(self) -> Bool {
   every id in 0..@codes.size { @is_compared_at(id) }

@@ -191,3 +191,18 @@ pub proof fn Judge.leaves_sound(self, call: Call, was: Call, lowest: Int, librar
   prove was.codes() == was.codes()[..lowest] + codes_of(was.frames()[lowest..])
   prove call.codes() == was.codes()[..lowest] + codes_of(call.frames()[lowest..])
 }
+
+// Whether the verdicts that have a hitch are on just the old code among `codes`.
+pub spec fn are_held_in(verdicts: [Verdict], codes: [CodeId], library: Library) -> Bool {
+  every id: CodeId {
+    (codes.has(id) and library.is_old(id)) == (count_stayed(verdicts, id) > 0)
+  }
+}
+
+pub proof fn Judge.finds_old_code(self, call: Call, was: Call, lowest: Int, library: Library) {
+  require @accounts_for(was.frames(), call.frames(), lowest, library)
+  require every id in call.codes()[..lowest] { not library.is_old(id) }
+  claim are_held_in(@verdicts, call.codes(), library)
+
+  prove call.codes() == call.codes()[..lowest] + codes_of(call.frames()[lowest..])
+}
