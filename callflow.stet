@@ -12,9 +12,13 @@ import ./engine/calls { Call, Calls, Visit, batch_size, is_visited, nowhere }
 import ./engine/frames { Cells, Frame, Pool }
 import ./engine/library { Code, CodeId, Library }
 import ./engine/machine { Machine }
-import ./engine/migration { Judge, Verdict, are_held_in, are_judged, count_stayed }
+import ./engine/migration { Judge, Verdict, are_held_in, are_judged, can_move, count_stayed }
 import ./engine/moves { find_route, lacks_value }
 import ./engine/refusal
+import ./engine/watching {
+  catches_up, freeing_keeps_watch, has_caught_up, has_settled, history_keeps_watch, is_watched,
+  judging_keeps_watch, judging_settles, settles_all,
+}
 import ./script { Number, Prompt, Script }
 
 pub type Refusal = refusal.Refusal
@@ -84,6 +88,8 @@ CallError is Shown {
 // A copy would issue every call's actions a second time, so there can't be one.
 pub unique type Runtime { calls: Calls, engine: Engine }
   claim @engine.keeps(@calls)
+  // A frame moves as soon as it can.
+  claim @engine.has_caught_up(@calls)
   // An action's name keeps its number while any call has had it.
   claim every call in @calls.slots {
     every name: Name {
@@ -203,6 +209,7 @@ pub fn Runtime.answer(edit self, ticket: Ticket, value: Number = 0) fails CallEr
   @engine.library.executable(call.top.code).prefetch(call.top.place.next)
   if not call.history.answer(ticket.number, value) { fail :stale_ticket }
   call.top.deliver(value)
+  proof history_keeps_watch(call, old @calls.slots[slot], @engine.library)
   @engine.catch_up(edit call)  // A fallback may have been waiting for this value.
   proof @engine.still_keeps(@calls, old @engine, old @calls, slot)
 }
@@ -394,29 +401,13 @@ fn Runtime.forget_unused_names(edit self) {
 // Judges every call that may be in a script that has just changed, or in one that was already old,
 // and frees the old code that's left empty.
 fn Engine.move_calls(edit self, edit calls: Calls, changed: [ScriptId]) -> Report {
-  proved require @links(calls) and every slot, call in calls.slots {
-    if calls.has_call_in(slot) {
-      is_left_behind(call, calls.lowest_of(slot), changed, @library)
-    }
-  }
-
-  claim @keeps(calls) and reports(result.stragglers, calls, @library)
+  proved require @links(calls) and are_left_behind(calls, changed, @library)
+  claim @keeps(calls) and @has_caught_up(calls) and reports(result.stragglers, calls, @library)
   claim calls.has_same_pasts(old calls) and identical(@library.names, old @library.names)
 
   visits = calls.maybe_behind(changed, @library.executables)
   if not visits.is_empty() { @library.compare_versions() }
-  prove every slot, call in calls.slots {
-    if calls.has_call_in(slot) {
-      is_left_behind(call, calls.lowest_of(slot), changed, @library)
-    }
-  }
-
-  prove every visit in visits { is_due(calls.slots[visit.slot], visit, @library) }
-  prove every slot, call in calls.slots {
-    if calls.has_call_in(slot) and not is_visited(visits, slot) {
-      call.is_in(@library) and is_current_below(nowhere, call.codes(), @library)
-    }
-  }
+  proof visits_suffice(visits, calls, changed, @library, old @library)
 
   var report = Report {
     changed: changed.map(script => @library.name_of(script)),
@@ -463,8 +454,11 @@ fn Engine.move_calls(edit self, edit calls: Calls, changed: [ScriptId]) -> Repor
   proof lists_all(report.stragglers, counted, calls, old calls, @library)
   spec judged = @library
   @library.keep_occupied(frame_counts)
-  prove every slot in 0..calls.slots.size { @library.has_same(judged, calls.codes_at(slot)) } by {
+  prove every slot, call in calls.slots {
+    if calls.has_call_in(slot) { is_undisturbed(call, @library, judged) }
+  } by {
     calls.counts_call(slot)
+    stays_undisturbed(call, @library, judged)
   }
 
   report
@@ -509,8 +503,10 @@ inline fn Engine.visit(
   @judge.move_frames(edit call, edit @pool, visit.depth_in(call), @library)
   proof @judge.leaves_sound(call, was, lowest, @library)
   proof @judge.finds_old_code(call, was, lowest, @library)
+  proof judging_settles(@judge, call, was, lowest, @library)
   call.waiters = if @judge.has_held_frame() { :held } else { :settled }
   call.held_at = 0
+  proof settles_all(@judge, call, lowest, @library)
   var lowest_old: u32? = none
   for at, verdict in @judge.verdicts {
     invariant every id in 0..frame_counts.size {
@@ -542,6 +538,7 @@ inline fn Engine.visit(
 fn Engine.end(edit self, edit calls: Calls, slot: u32) {
   proved require @keeps(calls) and calls.has_call_in(slot)
   claim @keeps(calls) and calls.is_without(old calls, slot) and @library.is_left_from(old @library)
+  claim @spares_caught_up(calls, old self, old calls, slot)
 
   proof @lends(calls, slot)
   @drop_frames(edit calls.at(slot))
@@ -573,11 +570,14 @@ fn Engine.drop_frames(edit self, edit call: Call) {
 inline fn Engine.catch_up(edit self, edit call: Call) {
   proved require @has_paused(call)
   claim @has_paused(call) and @follows(call, old self, old call)
+  claim has_caught_up(call, @library)
 
   if @library.executable(call.top.code).is_old { @move_top(edit call) }
+  proof if call.waiters is not :due { catches_up(call, @library) }
   if call.waiters is :due {
     @move_frames(edit call, call.top.depth)
     call.waiters = if @judge.has_held_frame() { :held } else { :settled }
+    proof settles_all(@judge, call, 0, @library)
   }
 }
 
@@ -589,13 +589,14 @@ fn Engine.move_top(edit self, edit call: Call) {
     identical(call.top, old call.top) and @library.has_same(old @library, [call.top.code])
   }
 
+  claim not (@library.is_old(call.top.code) and can_move(call.top, call.history, [], @library))
+
   Code { bytecode, plan, .. } = @library.code(call.top.code)
   index = find_route(call.top.place.position, bytecode, plan) catch _ { return }
-  bit: u16 = if index < 16 { 1 << index } else { 0 }
-  if call.held_at & bit != 0 { return }
+  if call.is_held_at(index) { return }
   if plan.routes[index] is some(route) and lacks_value(call.top, route, plan.sources) { return }
   @move_frames(edit call, 0)
-  if @judge.has_held_frame() { call.held_at |= bit }
+  if @judge.has_held_frame() { call.note_held_at(index) }
 }
 
 // Moves the top frame if it can move, and any of the `depth` that are under it.
@@ -605,15 +606,20 @@ fn Engine.move_frames(edit self, edit call: Call, depth: u32) {
   claim @has_paused(call) and @follows(call, old self, old call)
   claim are_judged((old call).frames(), call.frames(), lowest, call.history, old @library)
   claim @library.has_same(old @library, call.codes())
+    and has_settled(@judge, call, lowest, @library)
 
   @judge.move_frames(edit call, edit @pool, depth, @library)
   proof @judge.leaves_sound(call, old call, lowest, @library)
+  proof judging_settles(@judge, call, old call, lowest, @library)
   has_moved = @judge.release_moved(edit @library)
   prove @machine.codes(call) == call.codes() and @machine.codes(old call) == (old call).codes()
   prove @library.has_same(old @library, call.codes())
   proof call.stays_in(@library, old @library)
   prove @library.has_released(old @library, (old call).codes(), call.codes())
   if has_moved { call.stir() }
+  proof judging_keeps_watch(@judge, call, old call, lowest, old @library)
+  proof stays_undisturbed(call, @library, old @library)
+  proof freeing_keeps_watch(call, call.top.code, @library, old @library)
 }
 
 fn Engine.advance(edit self, edit call: Call, id: CallId) -> Event {
@@ -645,9 +651,11 @@ fn Engine.advance(edit self, edit call: Call, id: CallId) -> Event {
     match take stop {
       :acting(action, index, numbers) => {
         @machine.save(edit call, edit @pool, @library)
+        spec was = call
         match call.history.reach(action) {
           :issue(number) => {
             if is_one_time(action) { call.stir() }
+            proof if not is_one_time(action) { history_keeps_watch(call, was, @library) }
             ticket = Ticket { call: id, number }
             prompt = @library.executable(call.top.code).prompts[index]
             return :action(Action { ticket, numbers, prompt })
@@ -698,6 +706,8 @@ inline fn Engine.release(edit self, id: CodeId, call: ProofOnly<Call>) {
 
   @library.release(id)
   prove @library.has_same(old @library, codes)
+  prove codes[call.under.size] == @machine.base(call)
+  proof freeing_keeps_watch(call, @machine.base(call), @library, old @library)
 }
 
 // The top frame is the one at fault. The frames are saved so that they can all be released.

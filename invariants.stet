@@ -9,12 +9,21 @@ spec fn Engine.keeps(self, calls: Calls) -> Bool {
     and @library.covers([])
     and (every slot, call in calls.slots {
       if calls.has_call_in(slot) {
-        call.is_in(@library) and is_current_below(calls.lowest_of(slot), call.codes(), @library)
+        call.is_in(@library)
+          and is_watched(call, call.top.code, @library)
+          and is_current_below(calls.lowest_of(slot), call.codes(), @library)
       }
     })
     and every id: CodeId {
       if @library.is_old(id) { @library.frames_in(id) == calls.frames_in(id) }
     }
+}
+
+// Whether no frame is on old code that could move.
+spec fn Engine.has_caught_up(self, calls: Calls) -> Bool {
+  every slot, call in calls.slots {
+    if calls.has_call_in(slot) { has_caught_up(call, @library) }
+  }
 }
 
 // Whether each call's frames are its own.
@@ -31,13 +40,49 @@ spec fn is_current_below(lowest: Int, codes: [CodeId], library: Library) -> Bool
   every depth, id in codes { depth >= lowest or not library.is_old(id) }
 }
 
-// What's left of `keeps` for one call, just after some scripts have changed.
-spec fn is_left_behind(call: Call, lowest: Int, changed: [ScriptId], library: Library) -> Bool {
-  call.has_noted_all(library) and every depth, frame in call.frames() {
-    library.can_judge(frame)
-      and (depth >= lowest
-        or not library.is_old(frame.code)
-        or changed.has(library.script_of(frame.code)))
+// What's left of `keeps` and `has_caught_up`, just after some scripts have changed.
+spec fn are_left_behind(calls: Calls, changed: [ScriptId], library: Library) -> Bool {
+  every slot, call in calls.slots {
+    if calls.has_call_in(slot) {
+      call.waiters is not :due
+        and call.has_noted_all(library)
+        and every depth, frame in call.frames() {
+          library.can_judge(frame)
+            and (depth >= calls.lowest_of(slot)
+              or not library.is_old(frame.code)
+              or changed.has(library.script_of(frame.code)))
+        }
+    }
+  }
+}
+
+// A call that isn't visited has no frame on old code.
+proof fn visits_suffice(
+  visits: [Visit],
+  calls: Calls,
+  changed: [ScriptId],
+  library: Library,
+  before: Library,
+) {
+  require are_left_behind(calls, changed, before), library.grows_from(before, [])
+  require calls.are_covered_by(visits, changed, before.executables)
+  require every slot, call in calls.slots {
+    call.top.depth == call.under.size or not calls.has_call_in(slot)
+  }
+
+  claim every visit in visits {
+    calls.has_call_in(visit.slot) and is_due(calls.slots[visit.slot], visit, library)
+  }
+
+  claim every slot in 0..calls.slots.size {
+    is_visited(visits, slot) or is_counted(calls, slot, [], library)
+  }
+
+  prove are_left_behind(calls, changed, library)
+  prove every slot, call in calls.slots {
+    if calls.has_call_in(slot) and not is_visited(visits, slot) {
+      call.is_in(library) and every frame in call.frames() { not library.is_old(frame.code) }
+    }
   }
 }
 
@@ -55,6 +100,8 @@ spec fn is_counted(calls: Calls, slot: Int, codes: [CodeId], library: Library) -
   })
     and if calls.has_call_in(slot) {
       calls.slots[slot].is_in(library)
+        and is_watched(calls.slots[slot], calls.slots[slot].top.code, library)
+        and has_caught_up(calls.slots[slot], library)
         and is_current_below(calls.lowest_of(slot), calls.codes_at(slot), library)
     }
 }
@@ -100,21 +147,41 @@ proof fn Engine.still_keeps(self, calls: Calls, before: Engine, was: Calls, slot
     @has_paused(calls.slots[slot]) and calls.slots[slot].top.owner == slot
   }
 
-  claim @keeps(calls)
-  claim every other, call in calls.slots {
-    if calls.has_call_in(other) and other != slot {
-      @library.has_same(before.library, call.codes())
-    }
-  }
+  claim @keeps(calls) and @spares_caught_up(calls, before, was, slot)
 
   calls.counts_change(was, slot)
   prove every other, call in calls.slots {
-    if calls.has_call_in(other) and other != slot {
-      @library.has_same(before.library, call.codes())
-    }
+    if calls.has_call_in(other) and other != slot { is_undisturbed(call, @library, before.library) }
   } by {
     calls.counts_call(other)
+    stays_undisturbed(call, @library, before.library)
   }
+}
+
+spec fn Engine.spares_caught_up(self, calls: Calls, before: Engine, was: Calls, slot: u32) -> Bool {
+  every other, call in calls.slots {
+    if calls.has_call_in(other)
+        and other != slot
+        and has_caught_up(was.slots.get(other) else call, before.library) {
+      has_caught_up(call, @library)
+    }
+  }
+}
+
+spec fn is_undisturbed(call: Call, library: Library, before: Library) -> Bool {
+  call.is_in(library)
+    and is_watched(call, call.top.code, library)
+    and (has_caught_up(call, library) or not has_caught_up(call, before))
+    and library.has_same(before, call.codes())
+}
+
+proof fn stays_undisturbed(call: Call, library: Library, before: Library) {
+  require call.is_in(before), is_watched(call, call.top.code, before)
+  require identical(library.prospects, before.prospects), library.has_same(before, call.codes())
+  claim is_undisturbed(call, library, before)
+
+  call.stays_in(library, before)
+  freeing_keeps_watch(call, call.top.code, library, before)
 }
 
 proof fn Runtime.keeps_pasts(self, before: Runtime) {

@@ -55,6 +55,7 @@ pub spec fn Call.is_linked(self, pool: Pool) -> Bool {
 // Whether this is as a call begins, apart from its top frame.
 pub spec fn Call.is_blank(self) -> Bool {
   @under.size == 0
+    and @waiters is :settled
     and not @history.is_waiting()
     and @history.issued == 0
     and every name: Name { not @history.has_issued(name) }
@@ -111,7 +112,24 @@ pub spec fn Calls.lowest_after(self, slot: Int, replaced: [ScriptId]) -> Int {
   }
 }
 
-pub spec fn Calls.is_concerned(
+// Whether the visits go to every call that an upgrade concerns, and go deep enough.
+pub spec fn Calls.are_covered_by(
+  self,
+  visits: [Visit],
+  replaced: [ScriptId],
+  executables: [Executable],
+) -> Bool {
+  (every visit in visits {
+    @has_call_in(visit.slot) and visit.lowest <= @lowest_after(visit.slot, replaced)
+  })
+    and every slot in 0..@slots.size {
+      if @has_call_in(slot) and @is_concerned(slot, replaced, executables) {
+        is_visited(visits, slot)
+      }
+    }
+}
+
+spec fn Calls.is_concerned(
   self,
   slot: Int,
   replaced: [ScriptId],

@@ -110,6 +110,18 @@ pub fn Calls.remove(edit self, slot: u32) {
   @vacant.push(slot)
 }
 
+pub inline fn Call.is_held_at(self, index: u32) -> Bool {
+  index < 16 and @held_at & (1 << index) != 0
+}
+
+pub inline fn Call.note_held_at(edit self, index: u32) {
+  claim every each: u32 {
+    if @is_held_at(each) { each == index or (old self).is_held_at(each) }
+  }
+
+  if index < 16 { @held_at |= 1 << index }
+}
+
 // Something has happened that may let a held frame go.
 pub inline fn Call.stir(edit self) {
   @held_at = 0
@@ -161,16 +173,7 @@ pub fn Calls.behind(self) -> List<Visit> {
 // Lists those too, along with any that may be in a script that has just been replaced.
 pub fn Calls.maybe_behind(self, replaced: [ScriptId], executables: [Executable]) -> List<Visit> {
   proved require @is_consistent()
-  claim are_apart(result)
-  claim every visit in result {
-    @has_call_in(visit.slot) and visit.lowest <= @lowest_after(visit.slot, replaced)
-  }
-
-  claim every slot in 0..@slots.size {
-    if @has_call_in(slot) and @is_concerned(slot, replaced, executables) {
-      is_visited(result, slot)
-    }
-  }
+  claim are_apart(result) and @are_covered_by(result, replaced, executables)
 
   signatures = signatures_of(replaced)
   var visits = copy @order, count = 0

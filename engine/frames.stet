@@ -217,7 +217,11 @@ pub spec fn Pool.holds(self, under: [Frame], top: Frame) -> Bool {
   }
 }
 
-pub spec fn codes_of(frames: [Frame]) -> [CodeId] { frames.map(frame => frame.code) }
+pub spec fn codes_of(frames: [Frame]) -> [CodeId] {
+  claim every frame in frames { result.has(frame.code) }
+
+  frames.map(frame => frame.code)
+}
 
 pub spec fn id_at(under: [Frame], top: Frame, depth: Int) -> FrameId {
   if under.get(depth + 1) is some(above) { above.below } else { top.below }

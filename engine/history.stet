@@ -117,6 +117,14 @@ pub spec fn History.follows(self, before: History, action: Marked) -> Bool {
     }
 }
 
+// Whether this has all the actions that `before` had, and no more that are one-time.
+pub spec fn History.has_same_one_time(self, before: History) -> Bool {
+  every name: Name {
+    (@has_issued(name) or not before.has_issued(name))
+      and @has_issued_one_time(name) == before.has_issued_one_time(name)
+  }
+}
+
 // The action that's waiting for its answer.
 pub spec fn History.pending(self) -> Marked? {
   if @is_pending { @latest } else { none }

@@ -62,7 +62,7 @@ pub type Library {
 
   // These are only up to date while there's old code, since their one use is to hold back its
   // frames. `is_edited` marks the scripts that they have yet to catch up with.
-  prospects: List<Prospect> = [],
+  pub readonly prospects: List<Prospect> = [],
   pub readonly ranks: List<u32> = [],
   is_edited: List<Bool> = [],
 }

@@ -7,6 +7,7 @@ import ./bytecode { Cell, ScriptId, first_variable, if_less, unset, zero_slot }
 import ./calls { Call }
 import ./frames { Cells, Frame, Place, Pool, codes_of, packed_size, unpack }
 import ./library { Code, CodeId, Library }
+import ./watching { is_watched, waiting_keeps_watch }
 
 pub type Stop =
   | acting(Marked, u32, List<Number>)  // The number is an index into the code's prompts.
@@ -58,8 +59,11 @@ spec fn Machine.can_save(self, call: Call, pool: Pool, library: Library) -> Bool
   pool.holds(call.under, call.top)
     and call.top.depth == call.under.size + @invokers.size
     and call.is_in(library)
+    and is_watched(call, @base(call), library)
     and every invoker in @invokers { library.can_resume(invoker.code, invoker.place, packed_size) }
 }
+
+pub spec fn Machine.base(self, call: Call) -> CodeId { @invokers.first()?.code else call.top.code }
 
 // The code that each of a running call's frames is in, outermost first.
 pub spec fn Machine.codes(self, call: Call) -> [CodeId] {
@@ -95,7 +99,9 @@ fn Machine.save_invokers(edit self, edit call: Call, edit pool: Pool, library: L
     invariant call.under.size == old call.under.size + at and call.is_in(library)
     invariant codes_of(call.under)
       == codes_of(old call.under) + @invokers[..at].map(each => each.code)
+    invariant is_watched(call, @invokers.get(at)?.code else call.top.code, library)
 
+    spec was = call
     call.note_waiting(library.executable(invoker.code))
     depth = call.top.depth - u32(@invokers.size - at)
     pool.insert(
@@ -106,6 +112,7 @@ fn Machine.save_invokers(edit self, edit call: Call, edit pool: Pool, library: L
       depth,
       @cells[at * packed_size..],
     )
+    proof waiting_keeps_watch(call, was, @invokers.get(at + 1)?.code else call.top.code, library)
   }
 
   @invokers.clear()
@@ -156,9 +163,11 @@ fn Machine.enter_by_pool(
   claim call.top.owner == old call.top.owner and pool.spares_others(old pool, call.top.owner)
 
   @save(edit call, edit pool, library)
+  spec was = call
   call.note_waiting(library.executable(call.top.code))
   pool.push(edit call.top, edit call.under, code)
   call.top.cells = Cells.new(library.executable(code).frame_size, @arguments)
+  proof waiting_keeps_watch(call, was, code, library)
   @load(call.top)
 }
 
