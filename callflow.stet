@@ -7,13 +7,15 @@ part invariants
 import bitset { BitSet }
 import ./engine/actions { Name, is_one_time }
 import ./engine/arithmetic
-import ./engine/bytecode { Cell, ScriptId }
+import ./engine/bytecode { Cell, ScriptId, number_in }
 import ./engine/calls { Call, Calls, Visit, batch_size, is_visited, nowhere }
-import ./engine/frames { Cells, Frame, Pool }
+import ./engine/frames { Cells, Frame, Pool, too_many }
 import ./engine/library { Code, CodeId, Library }
-import ./engine/machine { Machine }
+import ./engine/machine { Machine, check_arguments }
 import ./engine/migration { Judge, Verdict, are_held_in, are_judged, can_move, count_stayed }
 import ./engine/moves { find_route, lacks_value }
+import ./engine/history { History }
+import ./engine/outlook { reopened_action }
 import ./engine/refusal
 import ./engine/watching {
   catches_up, freeing_keeps_watch, has_caught_up, has_settled, history_keeps_watch, is_watched,
@@ -145,6 +147,8 @@ pub fn Runtime.call_count(self) -> Size { @calls.size() }
 
 // Begins a call, which does nothing until it's run.
 pub fn Runtime.start(edit self, script: Str, arguments: [Number] = []) -> CallId fails CallError {
+  claim never panics except [too_many, Library.find]
+
   code = @engine.library.find(script) else fail :unknown_script(script)
   bytecode = @engine.library.code(code).bytecode
   if arguments.size != bytecode.parameter_count { fail :wrong_argument_count(script) }
@@ -156,6 +160,18 @@ pub fn Runtime.start(edit self, script: Str, arguments: [Number] = []) -> CallId
 
 // Runs a call until its next event. A call that finishes or faults is removed.
 pub fn Runtime.run(edit self, id: CallId) -> Event fails CallError {
+  claim never panics except [
+    number_in,
+    check_arguments,
+    too_many,
+    Library.current_of,
+    Library.reach_of,
+    reopened_action,
+    History.reach,
+    Pool.pop,
+    "deep recursion",
+  ]
+
   claim if succeeds and result is :action(action) {
     action.ticket.call == id and @awaits(action.ticket)
   }
@@ -198,6 +214,7 @@ pub fn Runtime.run(edit self, id: CallId) -> Event fails CallError {
 
 // Gives an action its answer, after which its call can run again.
 pub fn Runtime.answer(edit self, ticket: Ticket, value: Number = 0) fails CallError {
+  claim never panics except [Library.reach_of, reopened_action, "deep recursion"]
   claim succeeds == (old self).awaits(ticket)
   claim every each: Ticket {
     @awaits(each) == ((old self).awaits(each) and each != ticket)
@@ -216,6 +233,7 @@ pub fn Runtime.answer(edit self, ticket: Ticket, value: Number = 0) fails CallEr
 
 // Ends a call wherever it is. Returns false if it had already ended.
 pub fn Runtime.hang_up(edit self, id: CallId) -> Bool {
+  claim never panics except [Pool.pop]
   claim every ticket: Ticket {
     @awaits(ticket) == ((old self).awaits(ticket) and ticket.call != id)
   }
@@ -557,7 +575,7 @@ fn Engine.drop_frames(edit self, edit call: Call) {
       and @pool.spares_others(old @pool, call.top.owner)
     invariant @library.covers(call.codes())
       and @library.has_released(old @library, (old call).codes(), call.codes())
-    invariant every id in call.codes() { (old @library).loaded(id) is not none }
+    invariant every id in call.codes() { @library.loaded(id) is not none }
     decreases call.top.depth
 
     if @library.executable(call.top.code).is_old { @library.release(call.top.code) }
@@ -583,7 +601,7 @@ inline fn Engine.catch_up(edit self, edit call: Call) {
 
 // Moves a top frame that's on old code, if it can move. Most that are asked can't.
 fn Engine.move_top(edit self, edit call: Call) {
-  proved require @has_paused(call)
+  proved require @has_paused(call) and @library.is_old(call.top.code)
   claim @has_paused(call) and @follows(call, old self, old call)
   claim if @library.is_old(call.top.code) {
     identical(call.top, old call.top) and @library.has_same(old @library, [call.top.code])
@@ -594,6 +612,7 @@ fn Engine.move_top(edit self, edit call: Call) {
   Code { bytecode, plan, .. } = @library.code(call.top.code)
   index = find_route(call.top.place.position, bytecode, plan) catch _ { return }
   if call.is_held_at(index) { return }
+  proof plan.reads_only_frame(call.top, bytecode)
   if plan.routes[index] is some(route) and lacks_value(call.top, route, plan.sources) { return }
   @move_frames(edit call, 0)
   if @judge.has_held_frame() { call.note_held_at(index) }
@@ -623,7 +642,7 @@ fn Engine.move_frames(edit self, edit call: Call, depth: u32) {
 }
 
 fn Engine.advance(edit self, edit call: Call, id: CallId) -> Event {
-  proved require @has_paused(call)
+  proved require @has_paused(call) and not call.history.is_waiting()
   claim @has_paused(call) and @follows(call, old self, old call)
   claim if result is :action(action) {
     action.ticket.call == id and call.history.awaits(action.ticket.number)
@@ -650,6 +669,7 @@ fn Engine.advance(edit self, edit call: Call, id: CallId) -> Event {
 
     match take stop {
       :acting(action, index, numbers) => {
+        proof @library.has_prompt(call.top.code, index)
         @machine.save(edit call, edit @pool, @library)
         spec was = call
         match call.history.reach(action) {
@@ -702,6 +722,7 @@ fn Engine.advance(edit self, edit call: Call, id: CallId) -> Event {
 inline fn Engine.release(edit self, id: CodeId, call: ProofOnly<Call>) {
   spec codes = (old @machine).codes(call)
   proved require @machine.is_running(call, @pool, @library) and @library.covers(codes + [id])
+  proved require @library.is_old(id)
   claim @is_running(call) and @library.has_released(old @library, codes + [id], codes)
 
   @library.release(id)

@@ -1,7 +1,9 @@
 // A script's arithmetic, which is exact or else fails.
 
+must only panic explicitly
+
 import ../script { Number, Operator }
-import ./bytecode { Cell, Constant, Terms, unset }
+import ./bytecode { Cell, Constant, Terms, number_in, unset }
 
 pub type Fault = overflow | division_by_zero | too_deep
 
@@ -16,7 +18,7 @@ inline fn multiply(a: Cell, b: Cell) -> Number fails Fault {
 
 inline fn divide(a: Cell, b: Cell) -> Number fails Fault {
   if b == 0 { fail :division_by_zero }
-  a / b
+  number_in(a) / b
 }
 
 inline fn remainder(a: Cell, b: Cell) -> Number fails Fault {
@@ -28,6 +30,8 @@ inline fn remainder(a: Cell, b: Cell) -> Number fails Fault {
 const safe_operand = 1 << 43
 
 pub inline fn sum(terms: Terms, constant: Constant, cells: [Cell]) -> Number fails Fault {
+  proved require terms.a < cells.size and terms.b < cells.size
+
   (a, b) = (cells[terms.a], cells[terms.b])
   if -safe_operand < a < safe_operand and -safe_operand < b < safe_operand {
     return a * terms.times_a + b * terms.times_b + constant

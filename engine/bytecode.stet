@@ -11,6 +11,12 @@ pub const unset = -1_000_000_000_000_000_000
 
 pub type Cell = Int where unset <= it < -unset
 
+// The compiler refuses a script that may read a variable too soon, and a frame doesn't move without
+// those that it needs.
+pub inline fn number_in(cell: Cell) -> Number {
+  Number.of(cell) else panic("a variable has a value before it's read")
+}
+
 // The index of a cell in a frame. The first always holds 0, and the next few hold partial results,
 // which never outlast the step that computes them. The variables follow, with the parameters first.
 pub type Slot = u32

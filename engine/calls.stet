@@ -3,9 +3,11 @@
 
 part call_rules
 
+must only panic explicitly
+
 import ./actions { Name }
 import ./bytecode { Executable, ScriptId }
-import ./frames { Frame, Pool, Under, codes_of }
+import ./frames { Frame, Pool, Under, codes_of, too_many }
 import ./growth { push_to_table }
 import ./history { History }
 import ./library { CodeId, Library }
@@ -52,8 +54,18 @@ pub type Calls {
 
 pub fn Calls.new() -> Calls { Calls {} }
 pub fn Calls.size(self) -> Size { @order.size }
-pub fn Calls.at(self, slot: u32) -> edit Call { @slots[slot] }
-pub fn Calls.id_at(self, slot: u32) -> u64 { (u64(@slots[slot].generation) << 32) | u64(slot) }
+
+pub fn Calls.at(self, slot: u32) -> edit Call {
+  require slot < @slots.size
+
+  @slots[slot]
+}
+
+pub fn Calls.id_at(self, slot: u32) -> u64 {
+  proved require slot < @slots.size
+
+  (u64(@slots[slot].generation) << 32) | u64(slot)
+}
 
 // Returns the slot of the call with this id, if it's still in progress.
 pub inline fn Calls.find(self, id: u64) -> u32? {
@@ -82,13 +94,13 @@ pub fn Calls.add(edit self, take top: Frame) -> u64 {
   slot = @vacant.pop() else {
     push_to_table(edit @slots, Call { top: Frame { code: 0 } })
     @positions.push(0)
-    u32(@slots.size - 1)
+    u32.of(@slots.size - 1) else too_many()
   }
 
   top.owner = proof_only(Int(slot))
   @slots[slot].top = top
   @slots[slot].is_in_progress = true
-  @positions[slot] = u32(@order.size)
+  @positions[slot] = u32.of(@order.size) else too_many()
   @order.push(Visit { slot, lowest: nowhere })
   @id_at(slot)
 }
@@ -173,6 +185,7 @@ pub fn Calls.behind(self) -> List<Visit> {
 // Lists those too, along with any that may be in a script that has just been replaced.
 pub fn Calls.maybe_behind(self, replaced: [ScriptId], executables: [Executable]) -> List<Visit> {
   proved require @is_consistent()
+    and every slot, call in @slots { call.top.code < executables.size or not @has_call_in(slot) }
   claim are_apart(result) and @are_covered_by(result, replaced, executables)
 
   signatures = signatures_of(replaced)
@@ -240,6 +253,8 @@ pub const batch_size = 32
 
 // Reads a batch of visits' frames into the cache, a level at a time, so that the waits overlap.
 pub fn Calls.prefetch(self, visits: [Visit], first: Size, pool: Pool) {
+  proved require first <= visits.size and every visit in visits { visit.slot < @slots.size }
+
   for visit in visits[first..].first_items(2 * batch_size) { @slots.prefetch(visit.slot) }
 
   // Each entry is a frame, and how many more are wanted under it.
@@ -254,7 +269,7 @@ pub fn Calls.prefetch(self, visits: [Visit], first: Size, pool: Pool) {
     for (id, _) in wanted[..count] { pool.prefetch(id) }
     for at in 0..replace(edit count, 0) {
       (id, left) = wanted[at]
-      wanted[count] = (pool.frame(id).below, left - 1)
+      wanted[count] = (pool.below(id), left - 1)
       count += Int(left > 1)
     }
   }

@@ -1,6 +1,8 @@
 // How a paused frame is kept. With tens of thousands of calls, reading one from memory takes longer
 // than running it, so the usual frame is small and is all in one place.
 
+must only panic explicitly
+
 import ../script { Number }
 import ./bytecode { Cell, Position, Slot, first_variable, unset, zero_slot }
 import ./growth { push_to_table }
@@ -66,11 +68,10 @@ inline fn widened(packed: i32) -> Cell {
 
 // Makes a frame's cells from the values of its first variables.
 pub inline fn Cells.new(frame_size: Size, variables: [Cell]) -> Cells {
+  proved require first_variable + variables.size <= frame_size
   claim result.size() >= frame_size
-  claim if first_variable + variables.size <= frame_size {
-    every slot in first_variable..frame_size {
-      result.at(slot) == (variables.get(slot - first_variable) else unset)
-    }
+  claim every slot in first_variable..frame_size {
+    result.at(slot) == (variables.get(slot - first_variable) else unset)
   }
 
   if frame_size > packed_size { return Cells.new_wide(frame_size, variables) }
@@ -91,6 +92,8 @@ pub inline fn Cells.new(frame_size: Size, variables: [Cell]) -> Cells {
 }
 
 fn Cells.new_wide(frame_size: Size, variables: [Cell]) -> Cells {
+  proved require first_variable + variables.size <= frame_size
+
   var cells = List<Cell>.filled(frame_size, unset)
   cells[zero_slot] = 0
   cells[first_variable..][..variables.size].copy_from(variables)
@@ -126,6 +129,7 @@ inline fn pack(cells: [Cell], edit packed: [i32; packed_count]) -> Bool {
 
 // Undoes `unpack` on cells that are packed, or makes them wide if a number no longer fits.
 pub inline fn Cells.repack(edit self, cells: [Cell]) {
+  proved require cells.size >= packed_size
   claim if old self is :packed(_) {
     @size() == packed_size
       and every slot in first_variable..packed_size { @at(slot) == cells[slot] }
@@ -152,6 +156,7 @@ pub spec fn Cells.at(self, slot: Int) -> Int {
 
 // Returns a variable's cell.
 pub inline fn Cells.get(self, slot: Slot) -> Cell {
+  proved require first_variable <= slot < @size()
   claim result == @at(slot)
 
   match self {
@@ -171,6 +176,7 @@ pub spec fn Frame.values(self) -> Values { Values { cells: @cells, awaited: @awa
 
 // Gives a frame the result that it's waiting for.
 pub inline fn Frame.deliver(edit self, value: Number) {
+  proved require @place.awaited < @cells.size()
   claim identical(self, Frame {
     ..old self,
     place: Place { ..old @place, awaited: zero_slot },
@@ -194,6 +200,8 @@ pub inline fn Frame.deliver(edit self, value: Number) {
 }
 
 fn Cells.set_wide(edit self, slot: Slot, value: Number) {
+  proved require slot < @size()
+
   if self is :packed(packed) {
     var cells = List<Cell>.filled(packed_size, 0)
     unpack(packed, edit cells)
@@ -203,8 +211,21 @@ fn Cells.set_wide(edit self, slot: Slot, value: Number) {
   if edit self is :wide(cells) { cells[slot] = value }
 }
 
+pub inline fn deeper(depth: Depth) -> Depth { Depth.of(depth + 1) else too_many() }
+
+// That many would take hundreds of gigabytes.
+pub fn too_many() -> never { panic("there are fewer than 2^32 calls and frames") }
+
 pub fn Pool.new() -> Pool { Pool {} }
-pub fn Pool.frame(self, id: FrameId) -> edit Frame { @frames[id] }
+
+pub fn Pool.frame(self, id: FrameId) -> edit Frame {
+  require id < @frames.size
+
+  @frames[id]
+}
+
+// Is only for guessing what to fetch, so any id will do.
+pub inline fn Pool.below(self, id: FrameId) -> FrameId { @frames.get(id)?.below else id }
 pub inline fn Pool.prefetch(self, id: FrameId) { @frames.prefetch(id) }
 
 // Whether the links from a top frame lead through these frames, which are all its call's own.
@@ -257,7 +278,7 @@ inline fn Pool.allocate(edit self) -> FrameId {
 
   if @vacant_count == 0 {
     push_to_table(edit @frames, Frame { code: 0 })
-    return u32(@frames.size - 1)
+    return FrameId.of(@frames.size - 1) else too_many()
   }
 
   @vacant_count -= 1
@@ -277,7 +298,8 @@ pub fn Pool.push(edit self, edit top: Frame, edit under: Under, code: CodeId) {
 
   below = @allocate()
   under = proof_only(under + [top])
-  @frames[below] = replace(edit top, Frame { code, depth: top.depth + 1, below, owner: top.owner })
+  @frames[below] =
+    replace(edit top, Frame { code, depth: deeper(top.depth), below, owner: top.owner })
 }
 
 // Links a frame in straight under a call's top one, and packs its cells if it can.
@@ -290,7 +312,7 @@ pub inline fn Pool.insert(
   depth: Depth,
   cells: [Cell],
 ) {
-  proved require @holds(under, top) and depth == under.size
+  proved require @holds(under, top) and depth == under.size and cells.size >= packed_size
   claim @holds(under, top) and @spares_others(old self, top.owner)
   claim identical(top, Frame { ..old top, below: top.below })
   claim under.size == depth + 1 and identical(under[..depth], old under)

@@ -90,6 +90,7 @@ pub type Library {
         and @current.get(code.script) is some(id)
         and @codes.get(id) is some(some(successor))
         and version <= successor.version
+        and code.plan.applies_to(code.bytecode)
         and (version < successor.version or code.plan.is_between(code.bytecode, successor.bytecode))
     }
   }
@@ -270,6 +271,8 @@ pub fn Library.retain_names(edit self, take in_use: BitSet) {
 
 // Records that a frame has left some code, and frees the code if it's old and that was its last.
 pub fn Library.release(edit self, id: CodeId) {
+  proved require @loaded(id) is some(code) and (@frames_in(id) > 0 or not code.is_old)
+  claim never panics
   claim @is_left_from(old self)
   claim if (old self).is_old(id) {
     @frames_in(id) == (old self).frames_in(id) - 1 and (@codes[id] is none) == (@frames_in(id) == 0)
@@ -455,6 +458,7 @@ fn Library.free(edit self, id: CodeId) {
 pub spec fn Code.is_run_by(self, executable: Executable) -> Bool {
   @bytecode.is_valid()
     and @starts.size == @bytecode.listing.size
+    and executable.prompts.size == @bytecode.requests.size
     and executable.is_form_of(@bytecode, @starts)
     and executable.script == @script
     and executable.is_old == @is_old

@@ -111,3 +111,10 @@ pub spec fn Library.can_judge(self, frame: Frame) -> Bool {
   @can_run(frame)
     or (@is_old(frame.code) and @has_place(frame.code, frame.place, frame.cells.size()))
 }
+
+pub proof fn Library.has_prompt(self, id: CodeId, index: u32) {
+  claim if @loaded(id) is some(code) and code.bytecode.requests.get(index) is some(request) {
+    @executables[id].prompts.get(index) is some(prompt)
+      and @names.stands_for(request.action, prompt)
+  }
+}

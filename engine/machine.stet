@@ -1,11 +1,13 @@
 // The interpreter.
 
+must only panic explicitly
+
 import ../script { Number }
 import ./actions { Marked }
 import ./arithmetic { Fault, apply, sum }
-import ./bytecode { Cell, ScriptId, first_variable, if_less, unset, zero_slot }
+import ./bytecode { Cell, ScriptId, first_variable, if_less, number_in, unset, zero_slot }
 import ./calls { Call }
-import ./frames { Cells, Frame, Place, Pool, codes_of, packed_size, unpack }
+import ./frames { Cells, Frame, Place, Pool, codes_of, deeper, packed_size, unpack }
 import ./library { Code, CodeId, Library }
 import ./watching { is_watched, waiting_keeps_watch }
 
@@ -24,7 +26,9 @@ pub spec fn Stop.is_from(self, library: Library, id: CodeId, place: Place) -> Bo
     :acting(action, index, _) => code.bytecode.requests.get(index)?.action == action
     :finished(_) => not code.is_old
     :leaving_old_code(_) => code.is_old
-    :at_old_checkpoint => code.is_old and code.starts.get(place.position + 1) == place.next + 1
+    :at_old_checkpoint => code.is_old
+      and code.starts.get(place.position + 1) == place.next + 1
+      and place.position + 1 < 1 << 32
     :invoking(_) | :out_of_steps => true
   }
 }
@@ -34,6 +38,7 @@ data Invoker { code: CodeId, place: Place }
 
 const max_invokers = 32
 const near_slot_count = 256
+const cell_count = max_invokers * packed_size + near_slot_count
 
 // Runs a call. A wide frame runs in its own cells. A packed one runs in the machine's, and stays
 // there while it waits, so an invocation that returns before the next pause packs nothing. The
@@ -43,9 +48,10 @@ pub type Machine {
 
   // Has `packed_size` cells for each invoker, and then the top frame's. Those run on far enough
   // that a NearSlot needs no test.
-  cells: List<Cell> = List.filled(max_invokers * packed_size + near_slot_count, 0),
+  cells: List<Cell> = List.filled(cell_count, 0),
   arguments: List<Cell> = [],
 }
+  claim @invokers.size <= max_invokers and @cells.size == cell_count
 
 pub fn Machine.new() -> Machine { Machine {} }
 
@@ -136,6 +142,7 @@ pub inline fn Machine.enter(
   executable = library.executable(code)
   executable.prefetch(0)
   executable.prefetch(16)
+  check_arguments(@arguments.size, executable.frame_size)
   if call.top.cells is :wide(_)
       or executable.frame_size > packed_size
       or @invokers.size == max_invokers {
@@ -144,10 +151,16 @@ pub inline fn Machine.enter(
 
   edit top = call.top
   @invokers.push(Invoker { code: top.code, place: top.place })
-  (top.code, top.place, top.depth) = (code, Place {}, top.depth + 1)
+  (top.code, top.place, top.depth) = (code, Place {}, deeper(top.depth))
   edit variables = @cells[@top_base()..][first_variable..packed_size]
   variables.fill(unset)
   for at, argument in @arguments { variables[at] = argument }
+}
+
+pub inline fn check_arguments(count: Size, frame_size: u32) {
+  if first_variable + count > frame_size {
+    panic("an invocation has its script's number of arguments")
+  }
 }
 
 fn Machine.enter_by_pool(
@@ -157,7 +170,9 @@ fn Machine.enter_by_pool(
   library: Library,
   code: CodeId,
 ) {
-  proved require @is_running(call, pool, library) and library.loaded(code) is not none
+  proved require @is_running(call, pool, library)
+  proved require library.loaded(code) is some(entered)
+    and first_variable + @arguments.size <= entered.bytecode.frame_size
   claim @codes(call) == (old self).codes(old call) + [code]
   claim @is_running(call, pool, library)
   claim call.top.owner == old call.top.owner and pool.spares_others(old pool, call.top.owner)
@@ -262,6 +277,8 @@ inline fn execute(
 
     at = next
     next += 1
+    prove library.loaded(id) is some(code)
+      and library.executable(id).may_run(at, code.bytecode, code.starts)
     match ops[at] {
       :sum(to, terms, constant) => cells[to] = sum(terms, constant, cells)
       :sum_divided(to, terms, constant, by) => cells[to] = sum(terms, constant, cells) / by
@@ -286,7 +303,7 @@ inline fn execute(
       }
       :short_act(operands, index, after, action) => {
         place = Place { next: u32(next), position: after, awaited: operands.into }
-        return :acting(action, index, operands.slots().map(slot => Number(cells[slot])))
+        return :acting(action, index, operands.slots().map(slot => number_in(cells[slot])))
       }
       :act(index) => {
         request = library.code(id).bytecode.requests[index]
@@ -296,7 +313,7 @@ inline fn execute(
           awaited: request.into else zero_slot,
         }
 
-        return :acting(request.action, index, request.arguments.map(slot => Number(cells[slot])))
+        return :acting(request.action, index, request.arguments.map(slot => number_in(cells[slot])))
       }
       :short_invoke(operands, index, after, callee) => {
         if steps_left == 0 {
@@ -325,8 +342,8 @@ inline fn execute(
         arguments = invocation.arguments.map(slot => cells[slot])
         return :invoking(invocation.callee)
       }
-      :finish(a) => return :finished(cells[a])
-      :finish_old(a) => return :leaving_old_code(cells[a])
+      :finish(a) => return :finished(number_in(cells[a]))
+      :finish_old(a) => return :leaving_old_code(number_in(cells[a]))
       :checkpoint(_) => {
         place = Place { next: u32(at), position: u32(at) }
         return :at_old_checkpoint
@@ -337,6 +354,9 @@ inline fn execute(
 
 // Partial results aren't kept at a pause, so the frame will compute the arguments again.
 fn put_off_invocation(code: Code, index: u32, edit place: Place) -> Stop {
+  proved require code.bytecode.is_valid() and code.starts.size == code.bytecode.listing.size
+  proved require index < code.bytecode.invocations.size
+
   position = code.bytecode.invocations[index].start
   place = Place { next: code.starts[position], position }
   :out_of_steps

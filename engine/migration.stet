@@ -2,6 +2,8 @@
 
 part stack_rules
 
+must only panic explicitly
+
 import ./action_set { ActionSet }
 import ./actions { Marked }
 import ./bytecode { Cell, first_variable, zero_slot }
@@ -46,6 +48,7 @@ pub fn Judge.move_frames(
   spec before = (old call).frames()
   spec lowest = old call.top.depth - depth
   proved require call.is_linked(pool) and depth <= call.top.depth and library.is_compared()
+  proved require every frame in call.frames() { library.can_judge(frame) }
   claim call.is_linked(pool)
   claim call.top.owner == old call.top.owner and pool.spares_others(old pool, call.top.owner)
   claim are_judged(before, call.frames(), lowest, call.history, library)
@@ -77,7 +80,8 @@ pub fn Judge.move_frames(
 // Finds why each old frame is still there, among the top one and the `depth` that are under it.
 pub fn Judge.find_hitches(edit self, call: Call, pool: Pool, depth: u32, library: Library) {
   spec frames = call.frames()
-  proved require call.is_linked(pool) and depth <= call.top.depth
+  proved require call.is_linked(pool) and depth <= call.top.depth and library.is_compared()
+  proved require every frame in call.frames() { library.can_judge(frame) }
   claim @accounts_for(frames, frames, call.top.depth - depth, library)
 
   @begin()
@@ -97,10 +101,8 @@ pub fn Judge.find_hitches(edit self, call: Call, pool: Pool, depth: u32, library
 
 // Releases the code that the frames that moved have left. Returns true if there were any.
 pub fn Judge.release_moved(self, edit library: Library) -> Bool {
-  proved require library.covers([]) and every id: CodeId {
-    if library.is_old(id) { library.frames_in(id) >= @moved_from(id) }
-  }
-
+  proved require library.covers([])
+    and every id: CodeId { library.frames_in(id) >= @moved_from(id) }
   claim result == @verdicts.any(verdict => verdict.hitch is none)
   claim library.covers([]) and library.is_left_from(old library)
   claim every id: CodeId {
@@ -120,6 +122,7 @@ pub fn Judge.release_moved(self, edit library: Library) -> Bool {
     }
 
     if verdict.hitch is not none { continue }
+    prove count_moved(@verdicts[..at], verdict.code) < @moved_from(verdict.code)
     library.release(verdict.code)
     has_released = true
   }
@@ -144,7 +147,7 @@ inline fn Judge.move(
   above: Above,
   library: Library,
 ) {
-  proved require @is_under(above, library) and library.is_compared()
+  proved require @is_under(above, library) and library.is_compared() and library.can_judge(frame)
   claim @is_under([frame] + above, library)
   claim is_judged(old frame, frame, history, above, library)
   claim @adds_verdict(old self, old frame, frame, library)
@@ -156,22 +159,21 @@ inline fn Judge.move(
       frame.cells = Cells.new(@after.size, @after[first_variable..])
       frame.place.position = landing.position
       frame.place.awaited = landing.awaited else zero_slot
-      frame.place.next = library.code(frame.code).starts[frame.place.position]
       proof if library.loaded(before.code) is some(from)
           and library.loaded(frame.code) is some(to) {
         from.plan.moves_fairly(before, frame, from.bytecode, to.bytecode)
       }
-    } else {
-      // Code gets new instructions when it becomes old.
-      frame.place.next = library.code(frame.code).starts[frame.place.position]
     }
+
+    // A frame that stays needs this too, since code gets new instructions when it becomes old.
+    frame.place.next = library.code(frame.code).starts[frame.place.position]
   }
 
   @uncounted.push(frame.code)
 }
 
 inline fn Judge.explain(edit self, frame: Frame, history: History, above: Above, library: Library) {
-  proved require @is_under(above, library)
+  proved require @is_under(above, library) and library.is_compared() and library.can_judge(frame)
   claim @is_under([frame] + above, library)
   claim @adds_verdict(old self, frame, frame, library)
 
@@ -190,7 +192,8 @@ fn Judge.judge(
   above: Above,
   library: Library,
 ) -> Landing? {
-  proved require @is_under(above, library)
+  proved require @is_under(above, library) and library.is_compared() and library.can_judge(frame)
+  proved require library.is_old(frame.code)
   claim @is_under(above, library)
   claim (result is not none) == can_move(frame, history, above, library)
   claim if result is some(landing) { @holds_landing(frame, landing, library) }
@@ -215,7 +218,8 @@ inline fn Judge.find_landing(
   above: Above,
   library: Library,
 ) -> Landing fails Hitch {
-  proved require @is_under(above, library)
+  proved require @is_under(above, library) and library.is_compared() and library.can_judge(frame)
+  proved require library.is_old(frame.code)
   claim @is_under(above, library)
   claim succeeds == can_move(frame, history, above, library)
   claim if succeeds {
@@ -234,6 +238,7 @@ inline fn Judge.find_landing(
 
 // A frame counts in the version that it's running, and in the current one.
 fn Judge.count_frames_above(edit self, library: Library) {
+  proved require every id in @uncounted { library.loaded(id) is not none }
   claim every action: Marked { @above.holds(action) == (old self).expects(action, library) }
   claim @uncounted == []
 

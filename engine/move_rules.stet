@@ -52,6 +52,49 @@ pub spec fn Route.stays_within(self, frame_size: Int) -> Bool {
     and every slot in @new_needs { @needs.has(slot) }
 }
 
+// Whether the plan only asks for what a frame in this version has.
+pub spec fn Plan.applies_to(self, from: Bytecode) -> Bool {
+  from.is_valid()
+    and @routes.size == from.checkpoints.size
+    and @sources.size < 1 << 32
+    and every entry in @routes {
+      if entry is some(route) { route.reads_within(@sources, from.frame_size) }
+    }
+}
+
+pub spec fn Route.reads_within(self, sources: [Slot?], frame_size: Int) -> Bool {
+  (every source in sources {
+    if source is some(slot) { first_variable <= slot < frame_size }
+  }) and every given in @fallbacks { stays_in_frame(given.1, frame_size) }
+}
+
+spec fn stays_in_frame(value: Formula, frame_size: Int) -> Bool {
+  match value {
+    :number(_) | :missing => true
+    :cell(slot) => first_variable <= slot < frame_size
+    :arithmetic(_, left, right) =>
+      stays_in_frame(left, frame_size) and stays_in_frame(right, frame_size)
+  }
+}
+
+pub spec fn has_room(frame: Frame, code: Bytecode) -> Bool {
+  frame.place.position < code.listing.size and frame.cells.size() >= code.frame_size
+}
+
+pub proof fn Plan.reads_only_frame(self, frame: Frame, from: Bytecode) {
+  require @applies_to(from), has_room(frame, from)
+  claim every entry in @routes {
+    if entry is some(route) { route.reads_within(@sources, frame.cells.size()) }
+  }
+}
+
+proof fn stays_in_larger_frame(value: Formula, frame_size: Int, larger: Int) {
+  about stays_in_frame(value, frame_size), stays_in_frame(value, larger)
+  claim if stays_in_frame(value, frame_size) and frame_size <= larger {
+    stays_in_frame(value, larger)
+  }
+}
+
 // The checkpoint that comes next from a position, with only jumps before it.
 pub spec fn checkpoint_at(code: Bytecode, position: Position) -> u32? {
   after_jumps(code.listing, position, code.listing.size)

@@ -2,6 +2,8 @@
 
 part move_rules
 
+must only panic explicitly
+
 import bitset { BitSet }
 import ../script { Expression, Number, Operator }
 import ./action_set { ActionSet }
@@ -75,8 +77,8 @@ pub fn Plan.empty() -> Plan { Plan {} }
 // `reopened` is what `reopened_at_checkpoints` gave for the two versions.
 pub fn Plan.new(from: Bytecode, to: Bytecode, reopened: [ActionSet]) -> Plan {
   require reopened.size == from.checkpoints.size
-  proved require to.is_valid()
-  claim result.is_between(from, to)
+  proved require from.is_valid() and to.is_valid()
+  claim result.is_between(from, to) and result.applies_to(from)
   claim every index, entry in result.routes {
     if entry is some(route) { route.reopened == reopened[index] }
   }
@@ -94,10 +96,15 @@ fn route_between(
   sources: [Slot?],
   reopened: ActionSet,
 ) -> Route? {
-  proved require to.is_valid()
+  proved require from.is_valid()
+    and to.is_valid()
+    and index < from.checkpoints.size
+    and sources.size == to.frame_size
   claim leads_to(result, to.checkpoints.get(from.checkpoints.key_at(index)), from)
   claim if result is some(route) {
-    route.reopened == reopened and route.stays_within(to.frame_size)
+    route.reopened == reopened
+      and route.stays_within(to.frame_size)
+      and every given in route.fallbacks { stays_in_frame(given.1, from.frame_size) }
   }
 
   shared = try to.checkpoints.get(from.checkpoints.key_at(index))
@@ -140,6 +147,7 @@ pub fn land(
   edit cells: [Cell],
 ) -> Landing fails Hitch {
   require cells.size == plan.sources.size
+  proved require plan.applies_to(from) and has_room(frame, from)
 
   claim match route_from(frame.place.position, from, plan) {
     none => fails :between_checkpoints or fails :checkpoint_gone(_)
@@ -200,6 +208,7 @@ pub fn land(
   }
 
   route = plan.routes[find_route(frame.place.position, from, plan)] else panic("it was found")
+  proof plan.reads_only_frame(frame, from)
 
   // Variables that aren't needed come along too, since a later version may need them.
   for slot in first_variable..cells.size {
@@ -243,6 +252,7 @@ pub fn land(
 // A quick test for a frame that's asked at each pause. If it's true, `land` would fail.
 pub inline fn lacks_value(frame: Frame, route: Route, sources: [Slot?]) -> Bool {
   proved require route.stays_within(sources.size)
+    and route.reads_within(sources, frame.cells.size())
   claim if result { not route.has_values_for(frame.values(), sources) }
 
   route.new_needs.any(slot => {
@@ -260,6 +270,7 @@ pub inline fn lacks_value(frame: Frame, route: Route, sources: [Slot?]) -> Bool 
 // Returns the index of the route from a position. Most frames that stay fail here, before any of
 // their cells is read.
 pub fn find_route(position: Position, from: Bytecode, plan: Plan) -> u32 fails Hitch {
+  proved require plan.applies_to(from) and position < from.listing.size
   claim if succeeds {
     checkpoint_at(from, position) == result and plan.routes.get(result) is some(some(_))
   } else {
@@ -274,7 +285,8 @@ pub fn find_route(position: Position, from: Bytecode, plan: Plan) -> u32 fails H
 }
 
 fn formula_for(value: Expression, code: Bytecode) -> Formula {
-  claim is_formula_for(result, value, code)
+  proved require code.is_valid()
+  claim is_formula_for(result, value, code) and stays_in_frame(result, code.frame_size)
 
   match value {
     :number(n) => :number(n)
@@ -300,6 +312,7 @@ fn awaits_part_of(frame: Frame, value: Formula) -> Bool {
 }
 
 fn evaluate(frame: Frame, value: Formula) -> Number? {
+  proved require stays_in_frame(value, frame.cells.size())
   claim result == value_of(frame.values(), value)
 
   match value {
@@ -315,6 +328,8 @@ fn evaluate(frame: Frame, value: Formula) -> Number? {
 
 // A frame counts as at a checkpoint if it will get there with nothing but jumps.
 fn checkpoint_ahead(code: Bytecode, position: Position) -> u32? {
+  proved require code.is_valid() and position < code.listing.size
+  claim if result is some(index) { index < code.checkpoints.size }
   claim result == checkpoint_at(code, position)
   claim if code.listing.get(position) is some(:checkpoint(index)) { result == index }
 
@@ -322,6 +337,7 @@ fn checkpoint_ahead(code: Bytecode, position: Position) -> u32? {
 
   // Any more jumps than this would be going round an empty loop.
   for jumps in 0..code.listing.size {
+    invariant at < code.listing.size
     invariant after_jumps(code.listing, at, code.listing.size - jumps)
       == checkpoint_at(code, position)
 

@@ -149,7 +149,7 @@ spec fn Judge.adds_verdict(
 
 // Whether the judge has just these frames' actions in mind.
 spec fn Judge.is_under(self, above: [Frame], library: Library) -> Bool {
-  every action: Marked {
+  (every id in @uncounted { library.loaded(id) is not none }) and every action: Marked {
     @expects(action, library) == could_come_from(above, action, library)
   }
 }

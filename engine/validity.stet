@@ -89,7 +89,7 @@ spec fn Executable.is_indexed_by(self, starts: [Position], listing_size: Int) ->
     }
 }
 
-spec fn Executable.may_run(self, at: Int, code: Bytecode, starts: [Position]) -> Bool {
+pub spec fn Executable.may_run(self, at: Int, code: Bytecode, starts: [Position]) -> Bool {
   op = @ops.get(at) else return false
   op.stays_within(@frame_size, @ops.size)
     and (at + 1 < @ops.size or not op.falls_through())
