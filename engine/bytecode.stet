@@ -4,6 +4,7 @@ part validity
 
 import ../script { Expression, Number, Operator, Prompt }
 import ./actions { Marked }
+import ./liveness { slot_written, slots_read }
 
 // What a slot holds until it's first written. It's just outside Number's range, so an upgrade can
 // tell which variables have values without any instruction having to keep track.
@@ -262,24 +263,28 @@ pub fn Bytecode.name_of(self, slot: Slot) -> Str {
   panic("only a variable's slot has a name")
 }
 
-// Visits each slot that an instruction of the listing reads.
-pub fn Bytecode.each_read(self, op: Op, visit: fn(Slot)) {
+// Lists the slots that an instruction of the listing reads.
+pub fn Bytecode.reads(self, op: Op) -> List<Slot> {
+  claim result == slots_read(self, op)
+
   match op {
-    :sum(_, terms, _) | :sum_divided(_, terms, _, _) | :sum_remainder(_, terms, _, _) => {
-      visit(terms.a)
-      visit(terms.b)
-    }
-    :assign(_, a) | :finish(a) => visit(a)
-    :arithmetic(_, _, a, b) => for slot in [a, b] { visit(slot) }
-    :jump_if(_, a, b, _, _) => for slot in [a, b] { visit(slot) }
-    :act(index) => for slot in @requests[index].arguments { visit(slot) }
-    :invoke(index) => for slot in @invocations[index].arguments { visit(slot) }
-    :load(_, _) | :jump(_) | :repeat(_) | :checkpoint(_) => {}
+    :sum(_, terms, _) | :sum_divided(_, terms, _, _) | :sum_remainder(_, terms, _, _) => [
+      terms.a,
+      terms.b,
+    ]
+    :assign(_, a) | :finish(a) => [a]
+    :arithmetic(_, _, a, b) => [a, b]
+    :jump_if(_, a, b, _, _) => [a, b]
+    :act(index) => @requests[index].arguments
+    :invoke(index) => @invocations[index].arguments
+    :load(_, _) | :jump(_) | :repeat(_) | :checkpoint(_) => []
     :short_act(_, _, _, _) | :short_invoke(_, _, _, _) | :finish_old(_) => panic("not in a listing")
   }
 }
 
 pub fn Bytecode.writes(self, op: Op) -> Slot? {
+  claim result == slot_written(self, op)
+
   match op {
     :sum(to, _, _) | :sum_divided(to, _, _, _) | :sum_remainder(to, _, _, _) => Slot(to)
     :load(to, _) | :assign(to, _) | :arithmetic(_, to, _, _) => to

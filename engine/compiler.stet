@@ -6,6 +6,7 @@ import ./bytecode {
   first_variable, if_equal, if_greater, if_less, zero_slot,
 }
 import ./flow
+import ./liveness { has_true_needs }
 import ./refusal { Flaw, Refusal }
 import ./sums { Sum }
 
@@ -30,6 +31,8 @@ type Compiler {
 type Value = in_slot(Slot) | pending(Sum)
 
 pub fn compile(source: Script) -> Bytecode fails Refusal {
+  claim if succeeds { has_true_needs(result) }
+
   var compiler = Compiler {}
   compiler.add_script(source) catch e {
     flaw: Flaw = match e {
@@ -44,6 +47,8 @@ pub fn compile(source: Script) -> Bytecode fails Refusal {
 }
 
 fn Compiler.add_script(edit self, source: Script) {
+  claim if succeeds { has_true_needs(@code) }
+
   for name in source.parameters {
     if @code.variables.has(name) { fail Flaw.parameter_twice(name) }
     _ = @variable(name)
@@ -53,10 +58,10 @@ fn Compiler.add_script(edit self, source: Script) {
   @add_steps(source.steps, none)
   @emit(:finish(zero_slot))
   for edit op in @code.listing { op = op.retargeted(@labels) }
-  flow.trace_variables(edit @code)
   @code.listing.shrink_to_fit()
   @code.requests.shrink_to_fit()
   @code.invocations.shrink_to_fit()
+  flow.trace_variables(edit @code)
 }
 
 fn Compiler.add_steps(edit self, steps: [Step], loop_exit: Label?) {

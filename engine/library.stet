@@ -9,6 +9,7 @@ import ./actions { Fresh, Marked, Name, Names, is_one_time, name_in }
 import ./bytecode { Bytecode, Executable, Position, Request, ScriptId, Starts, zero_slot }
 import ./compiler { compile }
 import ./frames { Frame, Place }
+import ./liveness { has_true_needs, keeps_needs }
 import ./moves { Hitch, Obstacle, Plan }
 import ./outlook {
   Prospect, rank_names, reach_from_start, reopened_at_checkpoints, revise_prospects,
@@ -16,7 +17,7 @@ import ./outlook {
 import ./program { CallGraph }
 import ./refusal { Refusal }
 import ./repeats { OneTime, check_one_time_actions }
-import ./source { spelling_of }
+import ./source { spelling_of, spells }
 
 // Stands for one version of a script. It's reused once that version is freed.
 pub type CodeId = u32
@@ -291,8 +292,24 @@ pub fn Library.release(edit self, id: CodeId) {
 
 // Compiles the scripts that differ from their current versions.
 fn Library.stage(self, scripts: [Script]) -> Staged fails Refusal {
+  claim if succeeds {
+    result.new_names.is_empty() and every code in result.codes { code.is_new() }
+  }
+
+  // A script is only left as it is if it has just the steps that are installed.
+  claim if succeeds {
+    every source in scripts {
+      @has_steps_of(source) or any code in result.codes { code.is_of(source) }
+    }
+  }
+
   var staged = Staged {}, seen = Set<Str>()
-  for source in scripts {
+  for at, source in scripts {
+    invariant staged.new_names.is_empty() and every code in staged.codes { code.is_new() }
+    invariant every done in scripts[..at] {
+      @has_steps_of(done) or any code in staged.codes { code.is_of(done) }
+    }
+
     script = source.name
     if seen.has(script) { fail Refusal { script, flaw: :given_twice } }
     seen.add(script)
@@ -331,8 +348,11 @@ fn Library.id_of(self, name: Str, new_scripts: Set<Text>) -> ScriptId? {
 
 // Gives numbers to the actions and the scripts that the staged code names.
 fn Library.link(self, edit staged: Staged) fails Refusal {
-  proved require @names.can_add(staged.new_names)
-  claim @names.can_add(staged.new_names)
+  proved require @names.can_add(staged.new_names) and every code in staged.codes { code.is_new() }
+  claim if succeeds {
+    @names.can_add(staged.new_names) and every code in staged.codes { code.is_new() }
+  }
+
   claim if succeeds {
     every code in staged.codes { @are_proposed(code.bytecode.requests, staged.new_names) }
   }
@@ -343,11 +363,12 @@ fn Library.link(self, edit staged: Staged) fails Refusal {
   }
 
   for at, edit code in staged.codes {
-    invariant @names.can_add(staged.new_names)
+    invariant @names.can_add(staged.new_names) and every each in staged.codes { each.is_new() }
     invariant every done in staged.codes[..at] {
       @are_proposed(done.bytecode.requests, staged.new_names)
     }
 
+    spec compiled = code.bytecode
     @number_actions(edit code.bytecode.requests, edit staged.new_names)
     script = code.name
     for edit invocation in code.bytecode.invocations {
@@ -361,6 +382,8 @@ fn Library.link(self, edit staged: Staged) fails Refusal {
 
       invocation.callee = callee
     }
+
+    proof keeps_needs(code.bytecode, compiled)
   }
 }
 
@@ -368,6 +391,9 @@ fn Library.number_actions(self, edit requests: [Request], edit new_names: Fresh)
   proved require @names.can_add(new_names)
   claim @names.can_add(new_names) and @are_proposed(requests, new_names)
   claim every text, name in old new_names { new_names.get(text) == name }
+  claim every at, request in requests {
+    identical(request, Request { ..old requests[at], action: request.action })
+  }
 
   for at, edit request in requests {
     invariant @names.can_add(new_names) and @are_proposed(requests[..at], new_names)
@@ -421,7 +447,9 @@ fn Library.current_bytecode(self) -> List<read Bytecode> {
 
 // The version that this replaces, if there is one, becomes old.
 fn Library.make_current(edit self, take code: Code) {
-  proved require code.bytecode.is_valid() and code.is_numbered_by(@names)
+  proved require code.bytecode.is_valid()
+    and has_true_needs(code.bytecode)
+    and code.is_numbered_by(@names)
   proved require not code.is_old and code.compared_with is none
   claim @grows_from(old self, [code.script])
 
@@ -457,6 +485,7 @@ fn Library.free(edit self, id: CodeId) {
 
 pub spec fn Code.is_run_by(self, executable: Executable) -> Bool {
   @bytecode.is_valid()
+    and has_true_needs(@bytecode)
     and @starts.size == @bytecode.listing.size
     and executable.prompts.size == @bytecode.requests.size
     and executable.is_form_of(@bytecode, @starts)

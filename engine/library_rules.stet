@@ -118,3 +118,18 @@ pub proof fn Library.has_prompt(self, id: CodeId, index: u32) {
       and @names.stands_for(request.action, prompt)
   }
 }
+
+spec fn Library.has_steps_of(self, source: Script) -> Bool {
+  @scripts.position(source.name) is some(script)
+    and @current.get(script) is some(id)
+    and @loaded(id) is some(code)
+    and spells(code.spelling, source.steps)
+}
+
+spec fn Code.is_of(self, source: Script) -> Bool {
+  @name == source.name and spells(@spelling, source.steps)
+}
+
+spec fn Code.is_new(self) -> Bool {
+  not @is_old and @compared_with is none and has_true_needs(@bytecode)
+}

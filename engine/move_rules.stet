@@ -173,7 +173,11 @@ pub spec fn is_fair_move(before: Frame, after: Frame, from: Bytecode, to: Byteco
   if index >= from.checkpoints.size { return false }
   shared = to.checkpoints.get(from.checkpoints.key_at(index)) else return false
   after.place.position == shared.position
-    and (every slot in shared.needs { after.cells.at(slot) != unset or slot == after.awaited() })
+    and (every _, slot in to.variables {
+      if may_read(nodes_of(to), shared.position, slot) {
+        after.cells.at(slot) != unset or slot == after.awaited()
+      }
+    })
     and every name, slot in to.variables {
       source = from.variables.get(name)
       is_awaited = source is not none and source == before.awaited()
@@ -185,7 +189,7 @@ pub spec fn is_fair_move(before: Frame, after: Frame, from: Bytecode, to: Byteco
 }
 
 pub proof fn Plan.moves_fairly(self, before: Frame, after: Frame, from: Bytecode, to: Bytecode) {
-  require from.is_valid(), to.is_valid(), @is_between(from, to)
+  require from.is_valid(), to.is_valid(), has_true_needs(to), @is_between(from, to)
   require route_from(before.place.position, from, self) is some(route)
     and route.has_values_for(before.values(), @sources)
     and route.brings(before, after, @sources)
@@ -195,6 +199,7 @@ pub proof fn Plan.moves_fairly(self, before: Frame, after: Frame, from: Bytecode
 
   from.variables_are_apart()
   to.variables_are_apart()
+  needs_what_it_may_read(to)
 }
 
 spec fn awaited_among(values: Values, sources: [Slot?]) -> Int? {

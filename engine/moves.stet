@@ -12,6 +12,7 @@ import ./arithmetic { apply, outcome_of }
 import ./bytecode { Bytecode, Cell, Checkpoint, Op, Position, Slot, first_variable, unset }
 import ./frames { Frame, Values }
 import ./history { History }
+import ./liveness { has_true_needs, may_read, needs_what_it_may_read, nodes_of }
 import ./outlook { reopened_action }
 
 // Why a frame can't move from where it's paused.
