@@ -12,7 +12,8 @@ import ./frames { Frame, Place }
 import ./liveness { has_true_needs, keeps_needs }
 import ./moves { Hitch, Obstacle, Plan }
 import ./outlook {
-  Prospect, rank_names, reach_from_start, reopened_at_checkpoints, revise_prospects,
+  Prospect, is_reach, is_reopened_at, keeps_ways, ways_of, rank_names, reach_from_start,
+  reopened_at_checkpoints, revise_prospects,
 }
 import ./program { CallGraph }
 import ./refusal { Refusal }
@@ -84,7 +85,7 @@ pub type Library {
       code.script < @current.size and (code.is_old or @current[code.script] == id)
     }
   }
-  // A plan that's marked as being for the current version is.
+  // What's marked as having been worked out for the current version is right for it.
   claim every entry in @codes {
     if entry is some(code) and code.compared_with is some(version) {
       code.is_old
@@ -92,7 +93,7 @@ pub type Library {
         and @codes.get(id) is some(some(successor))
         and version <= successor.version
         and code.plan.applies_to(code.bytecode)
-        and (version < successor.version or code.plan.is_between(code.bytecode, successor.bytecode))
+        and (version < successor.version or code.is_compared_with(successor, @prospects))
     }
   }
   // An id is only reused once its code is freed.
@@ -105,8 +106,10 @@ type Staged { codes: List<Code> = [], new_scripts: Set<Text> = Set(), new_names:
 
 pub fn Library.new() -> Library { Library {} }
 
-pub fn Library.code(self, id: CodeId) -> read Code {
-  @codes[id] else panic("code isn't freed while it's current or a frame is in it")
+pub fn Library.code(self, id: CodeId) -> read Code { code_in(@codes, id) }
+
+inline fn code_in(codes: [Code?], id: CodeId) -> read Code {
+  codes[id] else panic("code isn't freed while it's current or a frame is in it")
 }
 
 pub inline fn Library.executable(self, id: CodeId) -> read Executable { @executables[id] }
@@ -208,24 +211,54 @@ pub fn Library.compare_versions(edit self) {
   }
 
   if old_ids.is_empty() { return }
-  var prospects = @prospects.take()
-  differs = revise_prospects(@current_bytecode(), @calls, @is_edited, edit prospects)
-  @prospects = prospects
-  @is_edited.fill(false)
-
+  @update_prospects(old_ids)
   for at, id in old_ids {
     invariant every each: CodeId { @is_old(each) == old_ids.has(each) }
     invariant @grows_from(old self, []) and @codes.size == old @codes.size
     invariant every done in old_ids[..at] { @is_compared_at(done) }
 
-    (from, to) = (@code(id), @code(@successor_of(id)))
-    is_stale =
-      from.compared_with != to.version or from.invokes_any(differs) or to.invokes_any(differs)
-    if is_stale { @compare(id) }
+    if @code(id).compared_with != @code(@successor_of(id)).version { @compare(id) }
   }
 
   if old_ids.any(id => @code(id).plan.reopens_actions) {
-    @ranks = rank_names(@current_bytecode(), @names.end())
+    @ranks = rank_names(bytecode_of(@current, @codes), @names.end())
+  }
+}
+
+// Code has to be compared again if either version invokes a script whose prospect has changed.
+fn Library.update_prospects(edit self, old_ids: [CodeId]) {
+  proved require every id: CodeId { @is_old(id) == old_ids.has(id) }
+  claim @grows_from(old self, [])
+    and @codes.size == old @codes.size
+    and identical(@names, old @names)
+
+  differs = revise_prospects(bytecode_of(@current, @codes), @calls, @is_edited, edit @prospects)
+  @is_edited.fill(false)
+  for at, id in old_ids {
+    invariant @codes.size == old @codes.size
+    invariant every each, entry in old @codes {
+      identical(@codes[each], entry)
+        or (entry is some(code)
+          and identical(@codes[each], some(Code { ..code, compared_with: none })))
+    }
+
+    invariant every done in old_ids[..at] {
+      if @codes[done] is some(code) and code.compared_with is not none {
+        @current.get(code.script) is some(current)
+          and (old @codes).get(current) is some(some(successor))
+          and code.is_unaffected(successor, @prospects, old @prospects)
+      }
+    }
+
+    from = code_in(@codes, id)
+    to = code_in(@codes, @current[from.script])
+    is_stale = from.invokes_any(differs) or to.invokes_any(differs)
+    proof if not is_stale {
+      keeps_ways(from.bytecode, @prospects, old @prospects)
+      keeps_ways(to.bytecode, @prospects, old @prospects)
+    }
+
+    if is_stale and edit @codes[id] is some(code) { code.compared_with = none }
   }
 }
 
@@ -414,7 +447,7 @@ spec fn Library.are_proposed(self, requests: [Request], new_names: Fresh) -> Boo
 // Checks the program that the staged scripts would make with those that they don't replace.
 fn Library.check_together(self, staged: Staged) -> (CallGraph, Map<ScriptId, OneTime>)
     fails Refusal {
-  var program = @current_bytecode()
+  var program = bytecode_of(@current, @codes)
   var is_edited = List.filled(@scripts.size + staged.new_scripts.size, false)
   for code in staged.codes {
     is_edited[code.script] = true
@@ -439,9 +472,9 @@ fn Library.check_together(self, staged: Staged) -> (CallGraph, Map<ScriptId, One
   (calls, one_time)
 }
 
-fn Library.current_bytecode(self) -> List<read Bytecode> {
+fn bytecode_of(ids: [CodeId], codes: [Code?]) -> List<read Bytecode> {
   var program = List<read Bytecode>()
-  for id in @current { program.push(@code(id).bytecode) }
+  for id in ids { program.push(code_in(codes, id).bytecode) }
   program
 }
 

@@ -133,3 +133,24 @@ spec fn Code.is_of(self, source: Script) -> Bool {
 spec fn Code.is_new(self) -> Bool {
   not @is_old and @compared_with is none and has_true_needs(@bytecode)
 }
+
+// Whether some old code's plan and reach are those for this version and these prospects.
+spec fn Code.is_compared_with(self, successor: Code, prospects: [Prospect]) -> Bool {
+  @plan.is_between(@bytecode, successor.bytecode)
+    and is_reach(@reach, ways_of(@bytecode, prospects), 0)
+    and every index, entry in @plan.routes {
+      if entry is some(route) {
+        is_reopened_at(route.reopened, index, @bytecode, successor.bytecode, prospects)
+      }
+    }
+}
+
+spec fn Code.is_unaffected(
+  self,
+  successor: Code,
+  prospects: [Prospect],
+  before: [Prospect],
+) -> Bool {
+  ways_of(@bytecode, prospects) == ways_of(@bytecode, before)
+    and ways_of(successor.bytecode, prospects) == ways_of(successor.bytecode, before)
+}

@@ -1,12 +1,15 @@
 // Works out which actions a frame could go on to reach from each checkpoint, if it stays on old
 // code and if it moves. "Could" takes both sides of every branch, and follows invocations.
 
+part outlook_rules
+
 import bitset { BitSet }
 import graph { Graph }
 import ./action_set { ActionSet, may_have }
-import ./actions { Name, is_one_time, marked, name_in }
+import ./actions { Marked, Name, is_one_time, marked, name_in }
 import ./bytecode { Bytecode, Position, ScriptId }
 import ./history { History }
+import ./liveness { Steps, is_among, positions_after }
 import ./program { CallGraph, Program }
 
 // What could follow the start of a script's current version.
@@ -23,15 +26,65 @@ pub fn revise_prospects(
   is_edited: [Bool],
   edit prospects: List<Prospect>,
 ) -> List<Bool> {
+  claim every script: ScriptId {
+    result.get(script) != false
+      or prospect_of(prospects, script) == prospect_of(old prospects, script)
+  }
+
+  prospects.grow_to(program.size, Prospect {})
+  var differs = List.filled(is_edited.size, false)
+  for number in 0..calls.group_count() {
+    invariant every script: ScriptId {
+      differs.get(script) != false
+        or prospect_of(prospects, script) == prospect_of(old prospects, script)
+    }
+
+    group = Set.of(calls.affected(number, is_edited, differs) else continue)
+    redo_group(program, group, edit prospects, edit differs)
+  }
+
+  differs
+}
+
+fn redo_group(
+  program: Program,
+  group: Set<ScriptId>,
+  edit prospects: [Prospect],
+  edit differs: [Bool],
+) {
+  claim every script: ScriptId {
+    differs.get(script) != false
+      or ((old differs).get(script) == false
+        and prospects.get(script) == (old prospects).get(script))
+  }
+
+  before = List.filled_by(group.size, member => prospects[group.key_at(member)])
   blank = Prospect {}
-  prospects.grow_to(program.size, blank)
-  calls.revise(is_edited, (members, edit differs) => {
-    before = members.map(script => replace(edit prospects[script], blank))
-    group = Set.of(members)
-    find_finishers(program, group, edit prospects)
-    find_reaches(program, group, edit prospects)
-    for at, script in members { differs[script] = prospects[script] != before[at] }
-  })
+  for script in group {
+    invariant every each: ScriptId {
+      group.has(each) or prospects.get(each) == (old prospects).get(each)
+    }
+
+    prospects[script] = blank
+  }
+
+  prove every member, earlier in before { (old prospects).get(group.key_at(member)) == earlier }
+  find_finishers(program, group, edit prospects)
+  find_reaches(program, group, edit prospects)
+  for member, earlier in before {
+    invariant every script, is_marked in differs { is_marked or not old differs[script] }
+    invariant every done in 0..member {
+      differs.get(group.key_at(done)) != false or prospects.get(group.key_at(done)) == before[done]
+    }
+
+    if prospects[group.key_at(member)] != earlier { differs[group.key_at(member)] = true }
+  }
+
+  prove every script: ScriptId {
+    if group.position(script) is some(member) {
+      member < before.size and group.key_at(member) == script
+    }
+  }
 }
 
 // For each of the old version's checkpoints, lists the actions that only the new version could ask
@@ -41,6 +94,10 @@ pub fn reopened_at_checkpoints(
   to: Bytecode,
   prospects: [Prospect],
 ) -> List<ActionSet> {
+  proved require from.is_valid() and to.is_valid()
+  claim result.size == from.checkpoints.size
+  claim every index, reopened in result { is_reopened_at(reopened, index, from, to, prospects) }
+
   staying = reach_from_checkpoints(from, prospects)
   moving = reach_from_checkpoints(to, prospects)
   List.filled_by(staying.size, index => {
@@ -51,6 +108,8 @@ pub fn reopened_at_checkpoints(
 
 // What any version of a script could reach from its start.
 pub fn reach_from_start(code: Bytecode, prospects: [Prospect]) -> ActionSet {
+  claim is_reach(result, ways_of(code, prospects), 0)
+
   reach_from(code, 0, prospects, [])
 }
 
@@ -104,6 +163,10 @@ pub spec fn reopens(reopened: ActionSet, history: History, above: ActionSet, nam
 // Every member is followed from its start. A path waits at an invocation until the script that it
 // invokes is known to finish, so that it goes no further if that script never does.
 fn find_finishers(program: Program, group: Set<ScriptId>, edit prospects: [Prospect]) {
+  claim every script: ScriptId {
+    group.has(script) or prospects.get(script) == (old prospects).get(script)
+  }
+
   var pending = List.filled_by(group.size, member => (member, Position(0)))
   var waiting = List.filled(group.size, List<(Int, Position)>())
   var seen = List.filled(group.size, BitSet.new())
@@ -129,6 +192,10 @@ fn find_finishers(program: Program, group: Set<ScriptId>, edit prospects: [Prosp
 // Members that could get as far as invoking each other reach the same actions. Each such part of
 // the group is done once, after the parts that it invokes.
 fn find_reaches(program: Program, group: Set<ScriptId>, edit prospects: [Prospect]) {
+  claim every script: ScriptId {
+    group.has(script) or prospects.get(script) == (old prospects).get(script)
+  }
+
   var own = List.filled(group.size, ActionSet.new())
   invokes = Graph.filled_by(group.size, (edit edges, member) => {
     for callee in walk(program[group.key_at(member)], 0, prospects, [], edit own[member]) {
@@ -157,12 +224,20 @@ fn find_reaches(program: Program, group: Set<ScriptId>, edit prospects: [Prospec
 
 // Goes from the last checkpoint to the first, so that most walks soon meet one that's been done.
 fn reach_from_checkpoints(code: Bytecode, prospects: [Prospect]) -> List<ActionSet> {
+  proved require code.is_valid()
+  claim result.size == code.checkpoints.size
+  claim every index, reach in result {
+    is_reach(reach, ways_of(code, prospects), code.checkpoints.value_at(index).position)
+  }
+
   var done = List<ActionSet?>.filled(code.checkpoints.size, none)
   for index in reverse 0..done.size {
+    invariant done.size == code.checkpoints.size and are_done(done, code, prospects)
+
     done[index] = reach_from(code, code.checkpoints.value_at(index).position, prospects, done)
   }
 
-  done.filter_map(reach => reach)
+  List.filled_by(done.size, index => done[index].take() else panic("each has been done"))
 }
 
 fn reach_from(
@@ -171,8 +246,17 @@ fn reach_from(
   prospects: [Prospect],
   done: [ActionSet?],
 ) -> ActionSet {
+  proved require are_done(done, code, prospects)
+  claim is_reach(result, ways_of(code, prospects), start)
+
   var reach = ActionSet.new()
-  for script in walk(code, start, prospects, done, edit reach) {
+  invoked = walk(code, start, prospects, done, edit reach)
+  spec found = Found { own: reach, invoked }
+  for at, script in invoked {
+    invariant every action: Marked {
+      reach.holds(action) == Found { ..found, invoked: invoked[..at] }.has(action, prospects)
+    }
+
     reach.add_all(prospects[script].reach)
   }
 
@@ -188,10 +272,35 @@ fn walk(
   done: [ActionSet?],
   edit reach: ActionSet,
 ) -> List<ScriptId> {
+  spec ways = ways_of(code, prospects)
+  proved require are_done(done, code, prospects)
+  claim every action: Marked {
+    Found { own: reach, invoked: result }.has(action, prospects)
+      == ((old reach).holds(action) or could_reach(ways, start, action))
+  }
+
   var invoked = List<ScriptId>(), seen = BitSet.new(), pending: List<Position> = [start]
   while pending.pop() is some(at) {
+    spec found = Found { own: reach, invoked }
+
+    invariant (seen.has(start) and start < ways.size) or pending.has(start)
+    invariant every each in pending { leads_from(ways, start, each) }
+    invariant every each in 0..ways.size {
+      found.covers(ways, each, seen, pending, prospects) or not is_seen(seen, each)
+    }
+
+    invariant every each: Position { each < ways.size or not seen.has(each) }
+    invariant every action: Marked {
+      if (old reach).holds(action) {
+        reach.holds(action)
+      } else {
+        could_reach(ways, start, action) or not found.has(action, prospects)
+      }
+    }
+
     if not seen.add(at) { continue }
     op = code.listing[at]
+    proof takes_step(ways, at)
     if op is :checkpoint(index) and done.get(index) is some(some(rest)) {
       reach.add_all(rest)
       continue
@@ -208,5 +317,6 @@ fn walk(
     if op.target() is some(target) { pending.push(target) }
   }
 
+  proof Found { own: reach, invoked }.has_all(ways, seen, prospects)
   invoked
 }

@@ -17,23 +17,18 @@ pub fn CallGraph.new(program: Program) -> CallGraph {
   CallGraph { groups: invokes.strongly_connected_components(), invokes }
 }
 
-// Brings up to date something that's worked out for each script from its code and from the scripts
-// that it invokes. `redo` is given each group that has an edited script, or invokes one that came
-// out differently, and marks those of its members that do. Returns all the marks.
-pub fn CallGraph.revise<E>(
-  self,
-  is_edited: [Bool],
-  redo: fn([ScriptId], edit [Bool]) fails E,
-) -> List<Bool> fails E {
-  var differs = List.filled(is_edited.size, false)
-  for group in 0..@groups.count {
-    members = @groups.members(group)
-    is_affected = members.any(script => {
-      is_edited[script] or @invokes.successors(script).any(callee => differs[callee])
-    })
+pub fn CallGraph.group_count(self) -> Size { @groups.count }
 
-    if is_affected { redo(members, edit differs) }
-  }
+// For bringing up to date something that's worked out for each script from its code and from the
+// scripts that it invokes, a group at a time. Returns the members of a group that has an edited
+// script, or that invokes one that came out differently.
+pub fn CallGraph.affected(self, group: Size, is_edited: [Bool], differs: [Bool]) -> [ScriptId]? {
+  from self
 
-  differs
+  members = @groups.members(group)
+  is_affected = members.any(script => {
+    is_edited[script] or @invokes.successors(script).any(callee => differs[callee])
+  })
+
+  if is_affected { members } else { none }
 }

@@ -23,8 +23,9 @@ pub fn check_one_time_actions(
   is_edited: [Bool],
   known: [OneTime],
 ) -> Map<ScriptId, OneTime> fails Repeat {
-  var changes = Map<ScriptId, OneTime>()
-  _ = calls.revise(is_edited, (members, edit differs) => {
+  var changes = Map<ScriptId, OneTime>(), differs = List.filled(is_edited.size, false)
+  for group in 0..calls.group_count() {
+    members = calls.affected(group, is_edited, differs) else continue
     var found = ActionSet.new()
     for script in members { changes[script] = Frozen.of(found) }
     for script in members {
@@ -46,7 +47,7 @@ pub fn check_one_time_actions(
     if members.any(script => has_repeat(program[script], changes, known)) {
       fail first_repeat(program) else panic("the two searches agree")
     }
-  })
+  }
 
   changes
 }
