@@ -13,7 +13,7 @@ import ./engine/frames { Cells, Frame, Pool, too_many }
 import ./engine/library { Code, CodeId, Library }
 import ./engine/machine { Machine, check_arguments }
 import ./engine/migration { Judge, Verdict, are_held_in, are_judged, can_move, count_stayed }
-import ./engine/moves { find_route, lacks_value }
+import ./engine/moves { find_route, is_fair_move, lacks_value }
 import ./engine/history { History }
 import ./engine/outlook { reopened_action }
 import ./engine/refusal
@@ -148,6 +148,9 @@ pub fn Runtime.call_count(self) -> Size { @calls.size() }
 // Begins a call, which does nothing until it's run.
 pub fn Runtime.start(edit self, script: Str, arguments: [Number] = []) -> CallId fails CallError {
   claim never panics except [too_many, Library.find]
+  claim if succeeds {
+    @has_call(result) and not (old self).has_call(result) and not (old self).has_ended(result)
+  }
 
   code = @engine.library.find(script) else fail :unknown_script(script)
   bytecode = @engine.library.code(code).bytecode
@@ -193,6 +196,10 @@ pub fn Runtime.run(edit self, id: CallId) -> Event fails CallError {
     }
   }
 
+  // It's only refused for a call that isn't in progress, or that's waiting for an answer.
+  claim succeeds
+    == ((old @calls).find(id.number) is some(slot)
+      and not (old @calls).slots[slot].history.is_waiting())
   claim if (old self).has_ended(id) { fails :unknown_call }
 
   // A call can't run on past an action that hasn't been answered.
@@ -248,6 +255,11 @@ pub fn Runtime.hang_up(edit self, id: CallId) -> Bool {
 pub fn Runtime.upgrade(edit self, scripts: [Script]) -> Report fails Refusal {
   claim if fails { identical(self, old self) }
   claim if succeeds { @is_reported_by(result.stragglers) }
+
+  // Each frame stays as it was, or moves fairly to the current version of its script.
+  claim if succeeds {
+    are_carried(@calls, old @calls, @engine.library, old @engine.library)
+  }
 
   // Every call is still there, and is waiting for the same answer with the same past.
   claim @calls.slots.size == old @calls.slots.size
@@ -358,6 +370,8 @@ pub fn Runtime.loaded_versions(self) -> List<Version> {
   found.sorted_by(each => (each.script[..], each.version))
 }
 
+pub spec fn Runtime.has_call(self, id: CallId) -> Bool { @calls.find(id.number) is not none }
+
 // Whether the ticket's action has been issued, and hasn't been answered.
 pub spec fn Runtime.awaits(self, ticket: Ticket) -> Bool {
   @calls.find(ticket.call.number) is some(slot) and @calls.at(slot).history.awaits(ticket.number)
@@ -422,6 +436,7 @@ fn Engine.move_calls(edit self, edit calls: Calls, changed: [ScriptId]) -> Repor
   proved require @links(calls) and are_left_behind(calls, changed, @library)
   claim @keeps(calls) and @has_caught_up(calls) and reports(result.stragglers, calls, @library)
   claim calls.has_same_pasts(old calls) and identical(@library.names, old @library.names)
+  claim are_carried(calls, old calls, @library, old @library)
 
   visits = calls.maybe_behind(changed, @library.executables)
   if not visits.is_empty() { @library.compare_versions() }
@@ -451,6 +466,11 @@ fn Engine.move_calls(edit self, edit calls: Calls, changed: [ScriptId]) -> Repor
     }
 
     invariant lists(report.stragglers, counted, old calls, @library)
+    invariant every later in visits[at..] {
+      identical(calls.slots[later.slot], old calls.slots[later.slot])
+    }
+
+    invariant are_carried(calls, old calls, @library, @library)
     invariant at > 0 or every count in frame_counts { count == 0 }
 
     if at % batch_size == 0 { calls.prefetch(visits, at, @pool) }
@@ -508,6 +528,7 @@ inline fn Engine.visit(
     calls.codes_at(visit.slot),
     @library,
   )
+  claim is_carried(calls.slots[visit.slot], old calls.slots[visit.slot], @library, @library)
   claim is_counted(calls, visit.slot, calls.codes_at(visit.slot), @library)
   claim every id: CodeId {
     if @library.is_old(id) {

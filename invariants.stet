@@ -316,3 +316,26 @@ proof fn Runtime.has_frames_in_old_code(self) {
     }
   }
 }
+
+spec fn are_carried(calls: Calls, was: Calls, library: Library, before: Library) -> Bool {
+  calls.slots.size == was.slots.size and every slot, call in calls.slots {
+    if calls.has_call_in(slot) { is_carried(call, was.slots[slot], library, before) }
+  }
+}
+
+// Whether each frame has the position and the values that it had, or else has moved fairly.
+spec fn is_carried(call: Call, was: Call, library: Library, before: Library) -> Bool {
+  call.under.size == was.under.size and every depth, frame in call.frames() {
+    earlier = was.frames()[depth]
+    before.loaded(earlier.code) is some(from)
+      and library.loaded(frame.code) is some(to)
+      and to.script == from.script
+      and if frame.code == earlier.code {
+        identical(to.bytecode, from.bytecode)
+          and frame.place.position == earlier.place.position
+          and frame.values() == earlier.values()
+      } else {
+        not to.is_old and is_fair_move(earlier, frame, from.bytecode, to.bytecode)
+      }
+  }
+}
