@@ -323,7 +323,6 @@ fn add_stragglers(
   claim adds_call(found, old found, call, codes, library)
 
   for at, verdict in reverse verdicts {
-    invariant (old found).is_prefix_of(found)
     invariant every each in found[old found.size..] {
       each.call.number == call and each.is_in(codes, library)
     }
@@ -465,7 +464,6 @@ fn Engine.move_calls(edit self, edit calls: Calls, changed: [ScriptId]) -> Repor
       if @library.is_old(id) { frame_counts[id] == counted.sum(codes => codes.count_of(id)) }
     }
 
-    invariant lists(report.stragglers, counted, old calls, @library)
     invariant every later in visits[at..] {
       identical(calls.slots[later.slot], old calls.slots[later.slot])
     }
@@ -681,7 +679,6 @@ fn Engine.advance(edit self, edit call: Call, id: CallId) -> Event {
   var steps_left: Size = @limits.steps_per_run
   @machine.load(call.top)
   loop {
-    invariant identical(call.history, old call.history)
     invariant @is_running(call) and @follows(call, old self, old call)
 
     stop = @machine.run(edit call.top, @library, edit steps_left) catch fault {
@@ -748,7 +745,6 @@ inline fn Engine.release(edit self, id: CodeId, call: ProofOnly<Call>) {
 
   @library.release(id)
   prove @library.has_same(old @library, codes)
-  prove codes[call.under.size] == @machine.base(call)
   proof freeing_keeps_watch(call, @machine.base(call), @library, old @library)
 }
 

@@ -180,7 +180,6 @@ proof fn stays_undisturbed(call: Call, library: Library, before: Library) {
   require identical(library.prospects, before.prospects), library.has_same(before, call.codes())
   claim is_undisturbed(call, library, before)
 
-  call.stays_in(library, before)
   freeing_keeps_watch(call, call.top.code, library, before)
 }
 
@@ -263,8 +262,6 @@ proof fn lists_more(
   require lists(before, stacks, calls, library),
     adds_call(found, before, calls.id_at(slot), codes, library)
   claim lists(found, stacks.with_item_at(slot, codes), calls, library)
-
-  calls.ids_are_slots()
 }
 
 proof fn lists_all(
@@ -291,8 +288,6 @@ proof fn lists_all(
 proof fn Runtime.reports_exactly(self, found: [Straggler]) {
   require reports(found, @calls, @engine.library)
   claim @is_reported_by(found)
-
-  @calls.ids_are_slots()
 }
 
 proof fn Runtime.has_frames_in_old_code(self) {

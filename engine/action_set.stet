@@ -52,7 +52,6 @@ pub fn ActionSet.has(self, action: Marked) -> Bool {
 
   wanted = block_of(action)
   block = @blocks.get(@place_of(wanted.number)) else return false
-  proof tests_one_bit(block.bits, action)
   block.number == wanted.number and block.bits & wanted.bits != 0
 }
 
@@ -63,13 +62,7 @@ pub fn ActionSet.hints(self) -> u64 {
   }
 
   var hints: u64 = 0
-  for at, block in @blocks {
-    invariant every action: Marked {
-      if is_among(@blocks[..at], action) { may_have(hints, name_in(action)) }
-    }
-
-    hints = with_hints(hints, block)
-  }
+  for block in @blocks { hints = with_hints(hints, block) }
 
   hints
 }
@@ -113,7 +106,6 @@ pub fn ActionSet.add_all(edit self, other: ActionSet) {
   @blocks.grow_by(left, Block { number: 0, bits: 0 })
   var free = @blocks.size
   while left > 0 {
-    invariant 0 <= unmoved <= before.size and 0 <= left <= other.blocks.size
     invariant unmoved + left <= free <= @blocks.size and @blocks[..unmoved] == before[..unmoved]
     invariant merged(before[..unmoved], other.blocks[..left]) + @blocks[free..]
       == merged(before, other.blocks)
@@ -153,11 +145,7 @@ pub fn ActionSet.shared_with(self, other: ActionSet) -> List<Marked> {
 
   var found = List<Marked>(), at: Size = 0
   for done, block in @blocks {
-    invariant at <= other.blocks.size
     invariant at == 0 or (done > 0 and other.blocks[at - 1].number < @blocks[done - 1].number)
-    invariant every action: Marked {
-      found.has(action) == (is_among(@blocks[..done], action) and other.holds(action))
-    }
 
     list_actions(edit found, Block {
       ..block,
@@ -179,8 +167,6 @@ pub fn ActionSet.asks_again_unlike(self, other: ActionSet) -> ActionSet {
   for done, block in @blocks {
     invariant at <= other.blocks.size
     invariant at == 0 or (done > 0 and other.blocks[at - 1].number < @blocks[done - 1].number)
-    invariant are_ascending(blocks)
-    invariant every each in blocks { each.bits != 0 }
     invariant every each in blocks { done > 0 and each.number <= @blocks[done - 1].number }
     invariant every had: Marked {
       is_among(blocks, had)
@@ -337,10 +323,6 @@ proof fn common_bits(a: u32, b: u32, action: Marked) {
 proof fn other_bits(bits: u32, action: Marked) {
   about has_bit(~bits, action)
   claim has_bit(~bits, action) == not has_bit(bits, action)
-}
-
-proof fn tests_one_bit(bits: u32, action: Marked) {
-  claim (bits & block_of(action).bits != 0) == has_bit(bits, action) by { cases action % 32 }
 }
 
 proof fn drops_lowest_bit(bits: u32) {

@@ -89,16 +89,6 @@ pub fn Names.add_all(edit self, fresh: Fresh) {
       not @numbers.has(fresh.key_at(later)) and fresh.value_at(later) == @next_after(later - at)
     }
 
-    invariant every text: Text {
-      @number_of(text)
-        == ((old self).number_of(text)
-          else if fresh.position(text) is some(place) and place < at {
-            fresh.get(text)
-          } else {
-            none
-          })
-    }
-
     @add(fresh.key_at(at), fresh.value_at(at))
   }
 }
@@ -136,10 +126,6 @@ pub fn Names.retain(edit self, in_use: BitSet) {
       if _rest.has(each) or in_use.has(number) {
         @texts.get(number) == each and not @vacant.has(number)
       }
-    }
-
-    invariant every j, number in @vacant {
-      number < @texts.size and every i in 0..j { @vacant[i] != number }
     }
 
     if in_use.has(name) { continue }

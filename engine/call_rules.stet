@@ -77,8 +77,6 @@ pub spec fn Call.is_in(self, library: Library) -> Bool {
 pub proof fn Call.stays_in(self, library: Library, before: Library) {
   require @is_in(before), library.has_same(before, @codes())
   claim @is_in(library)
-
-  prove every depth, frame in @under { @codes()[depth] == frame.code }
 }
 
 pub spec fn Call.has_noted_all(self, library: Library) -> Bool {
@@ -177,16 +175,6 @@ pub spec fn Calls.differs_only_at(self, before: Calls, slot: Int) -> Bool {
 
 pub proof fn Calls.counts_call(self, slot: Int) {
   claim every id: CodeId { @codes_at(slot).count_of(id) <= @frames_in(id) }
-
-  prove every id: CodeId { @codes_at(slot).count_of(id) <= @frames_in(id) } by {
-    @counts_among(@slots.size, slot, id)
-  }
-}
-
-proof fn Calls.counts_among(self, slot_count: Int, slot: Int, id: CodeId) {
-  claim slot >= slot_count or @codes_at(slot).count_of(id) <= @frames_among(slot_count, id)
-
-  if slot_count > 0 { @counts_among(slot_count - 1, slot, id) }
 }
 
 pub proof fn Calls.finds_counted(self, slot_count: Int, id: CodeId) {

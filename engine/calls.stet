@@ -191,7 +191,6 @@ pub fn Calls.maybe_behind(self, replaced: [ScriptId], executables: [Executable])
   signatures = signatures_of(replaced)
   var visits = copy @order, count = 0
   for at, visit in @order {
-    invariant count <= at and visits.size == @order.size and are_apart(visits[..count])
     invariant every kept in visits[..count] {
       @has_call_in(kept.slot)
         and @positions[kept.slot] < at

@@ -129,8 +129,6 @@ fn readers_in(code: Bytecode) -> List<List<Position>> {
 
   var readers = List.filled(code.frame_size, List<Position>())
   for at, op in code.listing {
-    invariant every slot, found in readers { are_readers(found, code, slot, at) }
-
     spec before = readers
     slots = code.reads(op)
     for done, slot in slots {
@@ -166,15 +164,12 @@ pub fn trace_variables(edit code: Bytecode) fails Flaw {
   var needs = find_needs(code)
   spec found = needs
   for index in 0..needs.size {
-    invariant has_same_flow(code, old code) and code.checkpoints.size == needs.size == found.size
     invariant every each in 0..found.size {
       found[each] == if each < index { code.checkpoints.value_at(each).needs } else { needs[each] }
     }
 
     code.checkpoints.value_at(index).needs = needs[index].take()
   }
-
-  proof keeps_needs(code, old code)
 }
 
 fn find_needs(code: Bytecode) -> List<List<Slot>> fails Flaw {
@@ -186,11 +181,11 @@ fn find_needs(code: Bytecode) -> List<List<Slot>> fails Flaw {
   readers = readers_in(code)
   var graph = Graph.new(code.listing), needs = List.filled(code.checkpoints.size, List<Slot>())
   for name, slot in code.variables {
-    invariant graph.is_of(code.listing) and needs.size == code.checkpoints.size
     invariant every index, slots in needs {
       every each in slots { is_needed(code, index, each) }
     }
 
+    // Each variable so far is on the list of every checkpoint that needs it.
     invariant every other, each in code.variables {
       _rest.has(other) or is_traced(each, needs, code)
     }
@@ -212,15 +207,7 @@ fn add_need(edit needs: [List<Slot>], slot: Slot, live: [Position], listing: [Op
     }
   }
 
-  for done, at in live {
-    invariant every index, slots in needs {
-      every each: Slot {
-        slots.has(each)
-          == ((old needs)[index].has(each)
-            or (each == slot and is_at_checkpoint(live[..done], index, listing)))
-      }
-    }
-
+  for at in live {
     if listing[at] is :checkpoint(index) { needs[index].push(slot) }
   }
 }

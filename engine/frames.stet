@@ -77,10 +77,6 @@ pub inline fn Cells.new(frame_size: Size, variables: [Cell]) -> Cells {
   if frame_size > packed_size { return Cells.new_wide(frame_size, variables) }
   var packed = [i32(packed_unset); packed_count]
   for at, value in variables {
-    invariant every each in 0..packed_count {
-      widened(packed[each]) == if each < at { variables[each] } else { unset }
-    }
-
     if fits(value) {
       packed[at] = i32(value)
     } else if value != unset {

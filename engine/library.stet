@@ -161,8 +161,6 @@ pub fn Library.install(edit self, scripts: [Script]) -> List<ScriptId> fails Ref
 
   changed = staged.codes.map(code => code.script)
   for code in take staged.codes {
-    invariant @grows_from(old self, changed)
-
     @is_edited[code.script] = true
     @make_current(code)
   }
@@ -214,7 +212,6 @@ pub fn Library.compare_versions(edit self) {
   @update_prospects(old_ids)
   for at, id in old_ids {
     invariant every each: CodeId { @is_old(each) == old_ids.has(each) }
-    invariant @grows_from(old self, []) and @codes.size == old @codes.size
     invariant every done in old_ids[..at] { @is_compared_at(done) }
 
     if @code(id).compared_with != @code(@successor_of(id)).version { @compare(id) }
@@ -338,7 +335,6 @@ fn Library.stage(self, scripts: [Script]) -> Staged fails Refusal {
 
   var staged = Staged {}, seen = Set<Str>()
   for at, source in scripts {
-    invariant staged.new_names.is_empty() and every code in staged.codes { code.is_new() }
     invariant every done in scripts[..at] {
       @has_steps_of(done) or any code in staged.codes { code.is_of(done) }
     }
@@ -430,7 +426,6 @@ fn Library.number_actions(self, edit requests: [Request], edit new_names: Fresh)
 
   for at, edit request in requests {
     invariant @names.can_add(new_names) and @are_proposed(requests[..at], new_names)
-    invariant every text, name in old new_names { new_names.get(text) == name }
 
     request.action = @names.propose(request.prompt, edit new_names)
   }

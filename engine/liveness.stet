@@ -116,8 +116,6 @@ pub proof fn keeps_needs(a: Bytecode, b: Bytecode) {
   require has_same_flow(a, b)
   claim nodes_of(a) == nodes_of(b)
   claim if identical(a.checkpoints, b.checkpoints) { has_true_needs(a) == has_true_needs(b) }
-
-  prove every at in 0..a.listing.size { node_at(a, at) == node_at(b, at) }
 }
 
 pub proof fn needs_what_it_may_read(code: Bytecode) {
@@ -127,22 +125,11 @@ pub proof fn needs_what_it_may_read(code: Bytecode) {
       checkpoint.needs.has(slot) == may_read(nodes_of(code), checkpoint.position, slot)
     }
   }
-
-  prove every index in 0..code.checkpoints.size {
-    every _, slot in code.variables {
-      is_needed(code, index, slot)
-        == may_read(nodes_of(code), code.checkpoints.value_at(index).position, slot)
-    }
-  }
 }
 
 pub proof fn reads_at_once(nodes: [Node], slot: Slot) {
   claim every at, node in nodes {
     if node.reads.has(slot) { may_read(nodes, at, slot) }
-  }
-
-  prove every at, node in nodes {
-    if node.reads.has(slot) { reads_within(nodes, at, slot, Steps { count: 0 }.count) }
   }
 }
 

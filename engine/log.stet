@@ -56,7 +56,7 @@ pub inline fn Tail.read(self) -> Reader {
 
 pub proof fn Tail.has_room_when_empty(self, number: u64) {
   require @numbers == [], room >= leb128.max_size
-  claim @fits(number) by { unfold leb128.encoding(number) 10 }
+  claim @fits(number)
 }
 
 pub inline fn Tail.clear(edit self) {
@@ -71,9 +71,7 @@ pub spec fn Tail.fits(self, number: u64) -> Bool { @size + leb128.encoding(numbe
 pub inline fn Tail.has_room_for(self, number: u64) -> Bool {
   claim if result { @fits(number) }
 
-  prove 7 * leb128.encoding(number).size < (number | 1).bit_width() + 7 by {
-    unfold leb128.encoding(number) 10
-  }
+  prove 7 * leb128.encoding(number).size < (number | 1).bit_width() + 7
 
   (number | 1).bit_width() <= 7 * (room - @size)
 }

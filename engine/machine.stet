@@ -101,7 +101,6 @@ fn Machine.save_invokers(edit self, edit call: Call, edit pool: Pool, library: L
   claim call.top.owner == old call.top.owner and pool.spares_others(old pool, call.top.owner)
 
   for at, invoker in @invokers {
-    invariant pool.holds(call.under, call.top) and pool.spares_others(old pool, call.top.owner)
     invariant call.under.size == old call.under.size + at and call.is_in(library)
     invariant codes_of(call.under)
       == codes_of(old call.under) + @invokers[..at].map(each => each.code)

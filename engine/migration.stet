@@ -114,7 +114,6 @@ pub fn Judge.release_moved(self, edit library: Library) -> Bool {
   var has_released = false
   for at, verdict in @verdicts {
     invariant has_released == @verdicts[..at].any(done => done.hitch is none)
-    invariant library.covers([]) and library.is_left_from(old library)
     invariant every id: CodeId {
       if (old library).is_old(id) {
         library.frames_in(id) == (old library).frames_in(id) - count_moved(@verdicts[..at], id)

@@ -209,7 +209,6 @@ pub fn land(
   }
 
   route = plan.routes[find_route(frame.place.position, from, plan)] else panic("it was found")
-  proof plan.reads_only_frame(frame, from)
 
   // Variables that aren't needed come along too, since a later version may need them.
   for slot in first_variable..cells.size {
@@ -223,13 +222,8 @@ pub fn land(
   }
 
   for at, (slot, value) in route.fallbacks {
-    invariant cells.size == plan.sources.size
     invariant every each in first_variable..cells.size {
       cells[each] == arriving(frame.values(), plan.sources, route.fallbacks[..at], each)
-    }
-
-    invariant every done in 0..at {
-      not waits_for_answer(frame.values(), plan.sources, route.fallbacks, done)
     }
 
     if cells[slot] != unset or slot == awaited { continue }
@@ -338,7 +332,6 @@ fn checkpoint_ahead(code: Bytecode, position: Position) -> u32? {
 
   // Any more jumps than this would be going round an empty loop.
   for jumps in 0..code.listing.size {
-    invariant at < code.listing.size
     invariant after_jumps(code.listing, at, code.listing.size - jumps)
       == checkpoint_at(code, position)
 

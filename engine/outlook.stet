@@ -34,11 +34,6 @@ pub fn revise_prospects(
   prospects.grow_to(program.size, Prospect {})
   var differs = List.filled(is_edited.size, false)
   for number in 0..calls.group_count() {
-    invariant every script: ScriptId {
-      differs.get(script) != false
-        or prospect_of(prospects, script) == prospect_of(old prospects, script)
-    }
-
     group = Set.of(calls.affected(number, is_edited, differs) else continue)
     redo_group(program, group, edit prospects, edit differs)
   }
@@ -68,7 +63,6 @@ fn redo_group(
     prospects[script] = blank
   }
 
-  prove every member, earlier in before { (old prospects).get(group.key_at(member)) == earlier }
   find_finishers(program, group, edit prospects)
   find_reaches(program, group, edit prospects)
   for member, earlier in before {
@@ -78,12 +72,6 @@ fn redo_group(
     }
 
     if prospects[group.key_at(member)] != earlier { differs[group.key_at(member)] = true }
-  }
-
-  prove every script: ScriptId {
-    if group.position(script) is some(member) {
-      member < before.size and group.key_at(member) == script
-    }
   }
 }
 

@@ -86,8 +86,6 @@ pub proof fn keeps_ways(code: Bytecode, prospects: [Prospect], before: [Prospect
   }
 
   claim ways_of(code, prospects) == ways_of(code, before)
-
-  prove every at in 0..code.listing.size { way_at(code, at, prospects) == way_at(code, at, before) }
 }
 
 // Whether each set that's there is the reach of its checkpoint.
@@ -195,11 +193,4 @@ proof fn Found.finds_nearby(self, ways: [Way], seen: BitSet, prospects: [Prospec
   claim @has_nearby(ways, seen, prospects, steps)
 
   if steps > 0 { @finds_nearby(ways, seen, prospects, steps - 1) }
-  prove every at in 0..ways.size {
-    every action: Marked {
-      could_reach(ways, at, action) or not reaches_within(ways, at, action, steps)
-    }
-  } by {
-    reaches_in(ways, at, action, Steps { count: steps })
-  }
 }

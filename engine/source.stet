@@ -78,9 +78,7 @@ fn put_steps(edit out: List<u8>, steps: [Step]) {
 fn put_fallbacks(edit out: List<u8>, fallbacks: [Fallback]) {
   claim if succeeds { out == old out + spelled_fallbacks(fallbacks) }
 
-  for at, fallback in fallbacks {
-    invariant out + spelled_fallbacks(fallbacks[at..]) == old out + spelled_fallbacks(fallbacks)
-
+  for fallback in fallbacks {
     put_text(edit out, 'f', fallback.variable)
     put_expression(edit out, fallback.value)
   }

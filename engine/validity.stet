@@ -117,8 +117,4 @@ pub proof fn Bytecode.variables_are_apart(self) {
   claim every name, slot in @variables {
     @is_variable(slot) and every other, each in @variables { each != slot or other == name }
   }
-
-  prove every j in 0..@variables.size {
-    every i in 0..j { @variables.value_at(i) < @variables.value_at(j) }
-  }
 }

@@ -105,6 +105,7 @@ pub proof fn judging_keeps_watch(
 
   claim is_watched(call, call.top.code, library)
 
+  // A frame is either as it was, or has gone from old code to current code.
   prove every depth, frame in call.frames() {
     before = was.frames()[depth]
     identical(frame, before)
@@ -112,7 +113,6 @@ pub proof fn judging_keeps_watch(
   }
 
   if not judge.verdicts.any(verdict => verdict.hitch is none) {
-    prove identical(call.frames(), was.frames())
     prove identical(call.under, was.under) and call.top.code == was.top.code
   }
 }
@@ -124,8 +124,6 @@ pub proof fn settles_all(judge: Judge, call: Call, lowest: Int, library: Library
   require call.waiters == if judge.has_held_frame() { :held } else { :settled }
   require are_holds_true(call, call.top.code, library)
   claim is_watched(call, call.top.code, library) and has_caught_up(call, library)
-
-  holds_agree(call, library)
 }
 
 pub proof fn catches_up(call: Call, library: Library) {
@@ -141,15 +139,6 @@ proof fn holds_agree(call: Call, library: Library) {
     is_held(call.under, depth, call.top.code, call.history, library)
       == would_repeat(frame, call.history, call.frames()[depth + 1..], library)
   }
-
-  prove every depth in 0..call.under.size {
-    every action: Marked {
-      could_come_from(call.frames()[depth + 1..], action, library)
-        == (library.could_issue(call.top.code, action) or any above in depth + 1..call.under.size {
-          library.could_issue(call.under[above].code, action)
-        })
-    }
-  }
 }
 
 // One more frame above only holds those under it the more.
@@ -160,12 +149,6 @@ pub proof fn waiting_keeps_watch(call: Call, was: Call, base: CodeId, library: L
   require call.waiters
     == if library.is_old(call.under[was.under.size].code) { :due } else { was.waiters }
   claim is_watched(call, base, library)
-
-  prove every depth in 0..was.under.size {
-    if is_held(was.under, depth, call.under[was.under.size].code, was.history, library) {
-      is_held(call.under, depth, base, call.history, library)
-    }
-  }
 }
 
 // So do an answer, and an action that isn't one-time.
