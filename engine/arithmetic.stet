@@ -31,6 +31,8 @@ const safe_operand = 1 << 43
 
 pub inline fn sum(terms: Terms, constant: Constant, cells: [Cell]) -> Number fails Fault {
   proved require terms.a < cells.size and terms.b < cells.size
+  claim result_of_sum(terms, constant, cells[terms.a], cells[terms.b])
+    == if succeeds { some(Int(result)) } else { none }
 
   (a, b) = (cells[terms.a], cells[terms.b])
   if -safe_operand < a < safe_operand and -safe_operand < b < safe_operand {
@@ -41,7 +43,15 @@ pub inline fn sum(terms: Terms, constant: Constant, cells: [Cell]) -> Number fai
 }
 
 fn large_sum(a: Cell, b: Cell, terms: Terms, constant: Constant) -> Number fails Fault {
+  claim result_of_sum(terms, constant, a, b) == if succeeds { some(Int(result)) } else { none }
+
   add(add(multiply(a, terms.times_a), multiply(b, terms.times_b)), constant)
+}
+
+// What a sum's four operations give one at a time, unless one of them faults.
+spec fn result_of_sum(terms: Terms, constant: Int, a: Int, b: Int) -> Int? {
+  (left, right) = (outcome_of(:times, a, terms.times_a), outcome_of(:times, b, terms.times_b))
+  outcome_of(:plus, try outcome_of(:plus, try left, try right), constant)
 }
 
 // What an operation gives, unless it faults.
