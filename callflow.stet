@@ -136,6 +136,10 @@ type Engine {
 }
 
 pub fn Runtime.new(scripts: [Script], limits: Limits = Limits {}) -> Runtime fails Refusal {
+  claim if succeeds {
+    every script in scripts { result.has_installed(script) }
+  }
+
   var library = Library.new()
   _ = library.install(scripts)
   library.keep_occupied(List.filled(library.codes.size, 0))
@@ -255,6 +259,9 @@ pub fn Runtime.hang_up(edit self, id: CallId) -> Bool {
 pub fn Runtime.upgrade(edit self, scripts: [Script]) -> Report fails Refusal {
   claim if fails { identical(self, old self) }
   claim if succeeds { @is_reported_by(result.stragglers) }
+  claim if succeeds {
+    every script in scripts { @has_installed(script) }
+  }
 
   // Each frame stays as it was, or moves fairly to the current version of its script.
   claim if succeeds {
@@ -371,6 +378,11 @@ pub fn Runtime.loaded_versions(self) -> List<Version> {
 
 pub spec fn Runtime.has_call(self, id: CallId) -> Bool { @calls.find(id.number) is not none }
 
+// Whether the current version of the script with this name is on record as having just these steps.
+pub spec fn Runtime.has_installed(self, script: Script) -> Bool {
+  @engine.library.has_steps_of(script)
+}
+
 // Whether the ticket's action has been issued, and hasn't been answered.
 pub spec fn Runtime.awaits(self, ticket: Ticket) -> Bool {
   @calls.find(ticket.call.number) is some(slot) and @calls.at(slot).history.awaits(ticket.number)
@@ -410,6 +422,7 @@ pub spec fn Runtime.has_ended(self, id: CallId) -> Bool { @calls.is_spent(id.num
 fn Runtime.forget_unused_names(edit self) {
   claim identical(@calls, old @calls)
     and identical(@engine.library.codes, old @engine.library.codes)
+    and @engine.library.has_same_current(old @engine.library)
   claim every id: CallId {
     every name: Text { @has_had_once(id, name) == (old self).has_had_once(id, name) }
   }
@@ -436,6 +449,7 @@ fn Engine.move_calls(edit self, edit calls: Calls, changed: [ScriptId]) -> Repor
   claim @keeps(calls) and @has_caught_up(calls) and reports(result.stragglers, calls, @library)
   claim calls.has_same_pasts(old calls) and identical(@library.names, old @library.names)
   claim are_carried(calls, old calls, @library, old @library)
+  claim @library.has_same_current(old @library)
 
   visits = calls.maybe_behind(changed, @library.executables)
   if not visits.is_empty() { @library.compare_versions() }

@@ -96,6 +96,8 @@ pub type Library {
         and (version < successor.version or code.is_compared_with(successor, @prospects))
     }
   }
+  // Nothing else changes which steps are current.
+  claim every pub method except [install] { @has_same_current(old self) }
   // An id is only reused once its code is freed.
   claim every j, id in @vacant {
     @codes.get(id) is some(none) and every i in 0..j { @vacant[i] != id }
@@ -143,6 +145,9 @@ pub fn Library.install(edit self, scripts: [Script]) -> List<ScriptId> fails Ref
   claim if fails { identical(self, old self) }
   claim @names.extends(old @names)
   claim if succeeds { @grows_from(old self, result) }
+  claim if succeeds {
+    every source in scripts { @has_steps_of(source) }
+  }
 
   var staged = @stage(scripts)
   @link(edit staged)
@@ -153,19 +158,46 @@ pub fn Library.install(edit self, scripts: [Script]) -> List<ScriptId> fails Ref
   (calls, one_time) = @check_together(staged)
 
   @calls = calls
-  @scripts.add_all(staged.new_scripts)
+  @add_scripts(staged.new_scripts)
   @names.add_all(staged.new_names)
   @one_time.grow_to(@scripts.size, Frozen.of(ActionSet.new()))
   @is_edited.grow_to(@scripts.size, true)
   for script, actions in one_time { @one_time[script] = actions }
 
   changed = staged.codes.map(code => code.script)
-  for code in take staged.codes {
+  spec codes = staged.codes
+  for at, code in take staged.codes {
+    invariant every each in codes { @scripts.position(each.name) == each.script }
+    invariant every source in scripts { @would_have_steps_of(source, codes[at..]) }
+
     @is_edited[code.script] = true
     @make_current(code)
   }
 
   changed
+}
+
+fn Library.add_scripts(edit self, names: Set<Text>) {
+  proved require every name in names { not @scripts.has(name) }
+  claim identical(self, Library { ..old self, scripts: @scripts })
+  claim every name: Text {
+    @scripts.position(name) == (old self).position_of(name, names)
+  }
+
+  for at in 0..names.size {
+    invariant identical(self, Library { ..old self, scripts: @scripts })
+    invariant @scripts.size == old @scripts.size + at
+    invariant every name: Text {
+      @scripts.position(name)
+        == if names.position(name) is some(place) and place >= at {
+          none
+        } else {
+          (old self).position_of(name, names)
+        }
+    }
+
+    @scripts.add(names.key_at(at))
+  }
 }
 
 // Takes the number of frames in each code, and frees the old code that has none.
@@ -212,6 +244,8 @@ pub fn Library.compare_versions(edit self) {
   @update_prospects(old_ids)
   for at, id in old_ids {
     invariant every each: CodeId { @is_old(each) == old_ids.has(each) }
+    invariant @grows_from(old self, []) and @codes.size == old @codes.size
+    invariant @has_same_current(old self)
     invariant every done in old_ids[..at] { @is_compared_at(done) }
 
     if @code(id).compared_with != @code(@successor_of(id)).version { @compare(id) }
@@ -228,6 +262,7 @@ fn Library.update_prospects(edit self, old_ids: [CodeId]) {
   claim @grows_from(old self, [])
     and @codes.size == old @codes.size
     and identical(@names, old @names)
+    and @has_same_current(old self)
 
   differs = revise_prospects(bytecode_of(@current, @codes), @calls, @is_edited, edit @prospects)
   @is_edited.fill(false)
@@ -261,6 +296,7 @@ fn Library.update_prospects(edit self, old_ids: [CodeId]) {
 
 fn Library.compare(edit self, id: CodeId) {
   proved require @is_old(id)
+  claim @has_same_current(old self)
 
   from = @code(id).bytecode
   successor = @code(@successor_of(id))
@@ -327,17 +363,13 @@ fn Library.stage(self, scripts: [Script]) -> Staged fails Refusal {
   }
 
   // A script is only left as it is if it has just the steps that are installed.
-  claim if succeeds {
-    every source in scripts {
-      @has_steps_of(source) or any code in result.codes { code.is_of(source) }
-    }
-  }
+  claim if succeeds { @is_staged(scripts, result) }
 
   var staged = Staged {}, seen = Set<Str>()
   for at, source in scripts {
-    invariant every done in scripts[..at] {
-      @has_steps_of(done) or any code in staged.codes { code.is_of(done) }
-    }
+    invariant @is_staged(scripts[..at], staged)
+    invariant (every done in scripts[..at] { seen.has(done.name) })
+      and every code in staged.codes { seen.has(code.name) }
 
     script = source.name
     if seen.has(script) { fail Refusal { script, flaw: :given_twice } }
@@ -372,7 +404,11 @@ fn Library.stage(self, scripts: [Script]) -> Staged fails Refusal {
 
 // New scripts are numbered after those that are installed.
 fn Library.id_of(self, name: Str, new_scripts: Set<Text>) -> ScriptId? {
-  u32(@scripts.position(name) else (@scripts.size + (try new_scripts.position(name))))
+  u32(try @position_of(name, new_scripts))
+}
+
+fn Library.position_of(self, name: Str, new_scripts: Set<Text>) -> Int? {
+  @scripts.position(name) else (@scripts.size + (try new_scripts.position(name)))
 }
 
 // Gives numbers to the actions and the scripts that the staged code names.
@@ -386,6 +422,8 @@ fn Library.link(self, edit staged: Staged) fails Refusal {
     every code in staged.codes { @are_proposed(code.bytecode.requests, staged.new_names) }
   }
 
+  claim if succeeds { staged.has_same_scripts(old staged) }
+
   var parameter_counts = Map<ScriptId, Size>()
   for code in staged.codes {
     parameter_counts[code.script] = code.bytecode.parameter_count
@@ -393,6 +431,7 @@ fn Library.link(self, edit staged: Staged) fails Refusal {
 
   for at, edit code in staged.codes {
     invariant @names.can_add(staged.new_names) and every each in staged.codes { each.is_new() }
+    invariant staged.has_same_scripts(old staged)
     invariant every done in staged.codes[..at] {
       @are_proposed(done.bytecode.requests, staged.new_names)
     }
@@ -479,7 +518,11 @@ fn Library.make_current(edit self, take code: Code) {
     and has_true_needs(code.bytecode)
     and code.is_numbered_by(@names)
   proved require not code.is_old and code.compared_with is none
-  claim @grows_from(old self, [code.script])
+  claim @grows_from(old self, [code.script]) and identical(@scripts, old @scripts)
+  claim @spelling_at(old code.script) == old code.spelling
+  claim every script: ScriptId {
+    script == old code.script or @spelling_at(script) == (old self).spelling_at(script)
+  }
 
   id = @vacant.pop() else {
     @codes.push(none)

@@ -119,15 +119,41 @@ pub proof fn Library.has_prompt(self, id: CodeId, index: u32) {
   }
 }
 
-spec fn Library.has_steps_of(self, source: Script) -> Bool {
+pub spec fn Library.has_steps_of(self, source: Script) -> Bool {
   @scripts.position(source.name) is some(script)
-    and @current.get(script) is some(id)
-    and @loaded(id) is some(code)
-    and spells(code.spelling, source.steps)
+    and @spelling_at(script) is some(spelling)
+    and spells(spelling, source.steps)
 }
 
-spec fn Code.is_of(self, source: Script) -> Bool {
-  @name == source.name and spells(@spelling, source.steps)
+pub spec fn Library.has_same_current(self, before: Library) -> Bool {
+  identical(@scripts, before.scripts)
+    and every script: Int { @spelling_at(script) == before.spelling_at(script) }
+}
+
+spec fn Library.spelling_at(self, script: Int) -> List<u8>? {
+  (try @loaded(try @current.get(script))).spelling
+}
+
+// Whether it would, once these codes had been made current.
+spec fn Library.would_have_steps_of(self, source: Script, codes: [Code]) -> Bool {
+  (@has_steps_of(source) or any code in codes { code.name == source.name })
+    and every code in codes {
+      code.name != source.name or spells(code.spelling, source.steps)
+    }
+}
+
+spec fn Library.is_staged(self, scripts: [Script], staged: Staged) -> Bool {
+  (every source in scripts { @would_have_steps_of(source, staged.codes) })
+    and (every code in staged.codes { @position_of(code.name, staged.new_scripts) == code.script })
+    and every name in staged.new_scripts { not @scripts.has(name) }
+}
+
+spec fn Staged.has_same_scripts(self, before: Staged) -> Bool {
+  identical(@new_scripts, before.new_scripts)
+    and @codes.size == before.codes.size
+    and every at, code in @codes {
+      identical(code, Code { ..before.codes[at], bytecode: code.bytecode })
+    }
 }
 
 spec fn Code.is_new(self) -> Bool {
