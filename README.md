@@ -171,36 +171,76 @@ whose actions have changed. With 100,000 scripts that invoke nothing, it takes a
 of 10,000 whose last gains an action, it takes about 45 ms.
 
 ## What's proved
-- A frame is only cleared to move from a checkpoint to the one of the same name, and only if each
-  variable on that checkpoint's list of needs has a value or is about to get the awaited answer.
-  Variables are matched by name, and a matched variable's value is kept. A frame that has all of
-  those values is cleared when it's judged, unless it's awaiting an answer and the checkpoint has
-  fallbacks, or the next rule stops it. Choosing which frames to judge, and when, is only tested.
-- A frame is never cleared if the search for an action that it could repeat finds one. That search is
-  only tested.
-- An upgrade keeps every call, and changes nothing about which actions it has issued or is waiting on.
-- An answer is accepted exactly when its action is waiting for one, and a call can't run until then.
-- Whatever actions a call reaches, each is answered at most once (proved.stet).
-- A one-time action is skipped exactly when the call's record says that it has had it as one-time.
-  That the record forgets nothing, so that none is issued twice, is only tested.
-- Old code is freed exactly when its count of frames is zero, and current code is never freed by
-  that count.
-- An upgrade that's refused changes nothing.
-- The instructions that are made for current code include no checkpoints.
+These hold for any scripts, any calls and any order of requests, unless the package panics, which
+the last section covers. The claims are in callflow.stet and proved.stet, and their terms are in
+invariants.stet and the engine's files that say "None of this is built".
+
+**Actions**
+- `run` hands the host a one-time action at most once in a call, whatever upgrades come between.
+  One is only skipped if the host has been asked for it in that call. The call's record keeps the
+  first answer, but passing that to the script is only tested.
+- An action waits until it's answered or its caller hangs up. An answer is accepted exactly when its
+  action is waiting, and so only once. `run` is refused exactly when its call isn't in progress, or
+  is waiting for an answer. A call's id is never reused.
+- An upgrade keeps every call, and changes nothing about which actions it has had or is waiting on.
+
+**Moves**
+- A frame only moves from a checkpoint to the one of the same name in its script's current version.
+  Each variable that both versions have keeps its value, or is still about to get the awaited answer.
+  Fallbacks only fill in the others, and give what their expressions say.
+- After a move, no path through the new version's bytecode reads a variable that has no value and
+  isn't about to get the answer. A variable only counts as needed if some path does read it.
+- A frame never moves if that would break the rule under **Repeats** or **Waiting**, with every frame
+  above it counted. That's proved for the actions in its own two versions. It takes on trust what
+  each script's current version could issue from its start, and whether it could finish. Those are
+  only tested, and they're what counts for an invoked script and for a frame above.
+- Between requests, no frame is on old code that those rules would let move. That a running frame
+  stops at each checkpoint of old code that it passes is only tested.
+- An upgrade leaves each frame that doesn't move at its place, with its values.
+
+**Code and reports**
+- An upgrade that's refused changes nothing. After one that's accepted, each script that was given
+  has a current version that's on record as having just its steps. That its bytecode does what those
+  steps say is only tested, and so is which upgrades are refused.
+- Old code is in memory, and in `loaded_versions`, exactly while some call has a frame in it.
+- An upgrade's report and `stragglers` name exactly the calls that have frames on old code, with each
+  script and version. The reasons, the order, one entry for each frame, `changed` and `moved_frames`
+  are only tested.
+- The instructions that are made for current code include no checkpoints. The rest of what's said
+  under Speed is only measured.
+
+**Values**
+- An operation, or a sum that's fused from several, gives the exact result or else a fault.
+- Packing a frame keeps its values. An action's name keeps its number while any call or code has it.
+
+`stet prove` lists `Map.key_at` as assumed to return. The claims only call it with an index that
+they've checked.
 
 ## What's only tested
-The compiler, the interpreter, the packing of frames, the lists of needs and of the actions that
-could follow a checkpoint or a script's start, that a frame is judged by every frame above it,
-fallbacks' values, putting a moved frame back on its stack, the counts of frames, the report and the
-checks that refuse a script. Five claims are marked `tested`: three on a call's record of actions,
-and two on the search for a repeat.
+Besides what's named above, there's the compiler, and what the interpreter computes: which
+instruction comes next, which fault is reported, and that a frame's values are the same after it has
+been loaded and saved. So the claims on moves speak of the bytecode, and not of a script's steps.
 
 Besides examples, tests/agreement.tests runs random scripts, and some of the call center's, through
 upgrades with several calls in progress. After every step it compares the events, the stragglers and
 the code in memory with a plain model's, and tests/expressions.tests does so for arithmetic near its
 limits. tests/paying_once.tests shuffles scripts' charges while callers are paying or about to, and
-checks that nobody is asked for one that they've paid. test/transcripts.stet and test/day.stet check
-fingerprints of ids, reasons and their order, which were taken before the runtime was tuned.
+checks that nobody is asked for one that they've paid. engine/library.tests upgrades random programs
+many times, and compares the refusals, and what each script could issue, with starting over.
+test/transcripts.stet and test/day.stet check fingerprints of ids, reasons and their order, which
+were taken before the runtime was tuned.
 
-A script's overflow, division by zero and depth are checked as it runs. So are the interpreter's
-indexes, where a failure would be a bug in this package, and panics.
+## What's checked at run time
+A script's overflow, division by zero and depth are checked as it runs, and only end that call. Any
+other check panics. That would be a bug in this package, or a size beyond its limits.
+
+- The compiler's output is checked as each script is installed, for jumps and slots that are out of
+  range. From there, the interpreter's indexes are proved.
+- `start`, `run`, `answer` and `hang_up` are proved to panic only at the checks that their claims
+  list. Those are that a variable has a value when it's read, that an invoked script is installed
+  and gets its number of arguments, that the tables of scripts and actions have the entry that's
+  looked up, that counts of calls, frames and actions fit, and that a fallback doesn't nest too deep.
+- `new`, `upgrade`, `stragglers` and `loaded_versions` aren't proved not to panic. `stet add` warns
+  of about 140 unproved guards, nearly all in code that compiles and compares scripts.
+
+`stet add` takes about a minute, since it proves the claims that the interpreter's indexes rest on.
