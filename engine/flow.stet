@@ -129,18 +129,8 @@ fn readers_in(code: Bytecode) -> List<List<Position>> {
 
   var readers = List.filled(code.frame_size, List<Position>())
   for at, op in code.listing {
-    spec before = readers
     slots = code.reads(op)
-    for done, slot in slots {
-      invariant readers.size == before.size and every each, found in readers {
-        every position: Position {
-          found.has(position)
-            == (before[each].has(position) or (position == at and is_among(slots[..done], each)))
-        }
-      }
-
-      readers[slot].push(u32(at))
-    }
+    for slot in slots { readers[slot].push(u32(at)) }
   }
 
   readers

@@ -185,7 +185,6 @@ fn Library.add_scripts(edit self, names: Set<Text>) {
   }
 
   for at in 0..names.size {
-    invariant identical(self, Library { ..old self, scripts: @scripts })
     invariant @scripts.size == old @scripts.size + at
     invariant every name: Text {
       @scripts.position(name)

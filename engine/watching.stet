@@ -111,10 +111,6 @@ pub proof fn judging_keeps_watch(
     identical(frame, before)
       or (not library.is_old(frame.code) and library.is_old(before.code) and depth >= lowest)
   }
-
-  if not judge.verdicts.any(verdict => verdict.hitch is none) {
-    prove identical(call.under, was.under) and call.top.code == was.top.code
-  }
 }
 
 // The flags can be set from a judgement of all the old frames.
