@@ -1,4 +1,5 @@
-// Times the interpreter, and upgrades under load. It panics if any count comes out wrong.
+// Times the interpreter, and upgrades under load. It panics if any count comes out wrong, or if an
+// upgrade stalls.
 
 import callflow { Limits, Runtime, Ticket }
 import callflow/script {
@@ -142,6 +143,28 @@ fn time_long_script(questions: Int) {
   })
 }
 
+// Each option has its own checkpoint, which a caller who presses another key goes past.
+fn menu(options: Int, greeting: Str) -> Script {
+  choices = List.filled_by(options, i => when(n.equals(number(i)), [
+    act("option {i}", repeatable: true),
+    checkpoint("heard {i}"),
+  ]))
+
+  prompt = act("menu", greeting, into: "n", repeatable: true)
+  Script { name: "menu", steps: [repeat([prompt, checkpoint("pressed")] + choices)] }
+}
+
+fn time_long_menu(options: Int) {
+  var runtime = Runtime.new([menu(options, "Hello")])
+  _ = runtime.run(runtime.start("menu"))
+  reworded = menu(options, "Good morning")
+  start = Clock.monotonic()
+  report =
+    timed("replacing a menu of {options}", options, "option", () => runtime.upgrade([reworded]))
+  verify(report.moved_frames == 1, "the caller moved")
+  verify(Clock.monotonic() - start < 2s, "a menu replaced without a stall")
+}
+
 // Every caller is entering their card when the payment is moved to after the checkpoint.
 fn time_waiting_frames() {
   pay = Script { name: "pay", steps: [act("card"), act("charge", repeatable: true)] }
@@ -175,4 +198,5 @@ fn main() {
   time_upgrades()
   time_waiting_frames()
   time_long_script(5_000)
+  time_long_menu(5_000)
 }
