@@ -7,7 +7,7 @@ import bitset { BitSet }
 import graph { Graph }
 import ./action_set { ActionSet, may_have }
 import ./actions { Marked, Name, is_one_time, marked, name_in }
-import ./bytecode { Bytecode, Position, ScriptId }
+import ./bytecode { Bytecode, Op, Position, ScriptId }
 import ./history { History }
 import ./liveness { Steps, is_among, positions_after }
 import ./program { CallGraph, Program }
@@ -210,7 +210,8 @@ fn find_reaches(program: Program, group: Set<ScriptId>, edit prospects: [Prospec
   }
 }
 
-// Goes from the last checkpoint to the first, so that most walks soon meet one that's been done.
+// Goes from the last stop to the first, so that a walk soon meets one that's been done, unless it's
+// the first to go round a loop.
 fn reach_from_checkpoints(code: Bytecode, prospects: [Prospect]) -> List<ActionSet> {
   proved require code.is_valid()
   claim result.size == code.checkpoints.size
@@ -218,14 +219,30 @@ fn reach_from_checkpoints(code: Bytecode, prospects: [Prospect]) -> List<ActionS
     is_reach(reach, ways_of(code, prospects), code.checkpoints.value_at(index).position)
   }
 
-  var done = List<ActionSet?>.filled(code.checkpoints.size, none)
-  for index in reverse 0..done.size {
-    invariant done.size == code.checkpoints.size and are_done(done, code, prospects)
+  var done = List<ActionSet?>.filled(code.listing.size, none)
+  for at, is_stop in reverse find_stops(code.listing) {
+    invariant done.size == code.listing.size and are_done(done, code, prospects)
 
-    done[index] = reach_from(code, code.checkpoints.value_at(index).position, prospects, done)
+    if is_stop { done[at] = reach_from(code, u32(at), prospects, done) }
   }
 
-  List.filled_by(done.size, index => done[index].take() else panic("each has been done"))
+  List.filled_by(code.checkpoints.size, index => {
+    invariant are_done(done, code, prospects)
+
+    done[code.checkpoints.value_at(index).position].take() else panic("each checkpoint is a stop")
+  })
+}
+
+// Marks each checkpoint, and the end of each jump forward over one. Without those ends, a walk
+// could go past every later checkpoint, and would add up what follows each of them.
+fn find_stops(listing: [Op]) -> List<Bool> {
+  var is_stop = List.filled(listing.size, false), next_checkpoint = listing.size
+  for at, op in reverse listing {
+    if op is :checkpoint(_) { (is_stop[at], next_checkpoint) = (true, at) }
+    if op.target() is some(target) and target > next_checkpoint { is_stop[target] = true }
+  }
+
+  is_stop
 }
 
 fn reach_from(
@@ -252,7 +269,7 @@ fn reach_from(
 }
 
 // Adds the actions that one script could reach from `start`, and returns the scripts that it could
-// invoke. `done` has what's already known of its checkpoints.
+// invoke. `done` has what's already known to follow some of its positions.
 fn walk(
   code: Bytecode,
   start: Position,
@@ -289,7 +306,7 @@ fn walk(
     if not seen.add(at) { continue }
     op = code.listing[at]
     proof takes_step(ways, at)
-    if op is :checkpoint(index) and done.get(index) is some(some(rest)) {
+    if done.get(at) is some(some(rest)) {
       reach.add_all(rest)
       continue
     }

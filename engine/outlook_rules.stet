@@ -88,12 +88,10 @@ pub proof fn keeps_ways(code: Bytecode, prospects: [Prospect], before: [Prospect
   claim ways_of(code, prospects) == ways_of(code, before)
 }
 
-// Whether each set that's there is the reach of its checkpoint.
+// Whether each set that's there is the reach of its position.
 spec fn are_done(done: [ActionSet?], code: Bytecode, prospects: [Prospect]) -> Bool {
-  every at, op in code.listing {
-    if op is :checkpoint(index) and done.get(index) is some(some(reach)) {
-      is_reach(reach, ways_of(code, prospects), at)
-    }
+  every at, entry in done {
+    if entry is some(reach) { is_reach(reach, ways_of(code, prospects), at) }
   }
 }
 
