@@ -165,6 +165,28 @@ fn time_long_menu(options: Int) {
   verify(Clock.monotonic() - start < 2s, "a menu replaced without a stall")
 }
 
+// Each script asks ten questions and invokes the next. The last is changed to say goodbye twice.
+fn time_refusal(script_count: Int) {
+  last = Script { name: "script {script_count}", steps: [act("bye")] }
+  chain = List.filled_by(script_count, i => Script {
+    name: "script {i}",
+    steps: List.filled_by(10, j => act("ask {i} {j}")) + [invoke("script {i + 1}")],
+  })
+
+  var runtime = Runtime.new(chain + [last])
+  start = Clock.monotonic()
+  flaw = timed("a refusal among {script_count} scripts", script_count, "script", () => {
+    _ = runtime.upgrade([Script { ..last, steps: last.steps + last.steps }]) catch refusal {
+      return refusal.flaw
+    }
+
+    panic("the upgrade was accepted")
+  })
+
+  verify(flaw == :may_repeat("bye"), "the reason")
+  verify(Clock.monotonic() - start < 2s, "a refusal without a stall")
+}
+
 // Every caller is entering their card when the payment is moved to after the checkpoint.
 fn time_waiting_frames() {
   pay = Script { name: "pay", steps: [act("card"), act("charge", repeatable: true)] }
@@ -199,4 +221,5 @@ fn main() {
   time_waiting_frames()
   time_long_script(5_000)
   time_long_menu(5_000)
+  time_refusal(10_000)
 }
