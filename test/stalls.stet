@@ -1,5 +1,6 @@
-// No call can run during an upgrade. This tries large scripts of many shapes, and panics if any
-// upgrade takes far longer than installing the same scripts did.
+// No call can run during an upgrade. This tries large scripts and programs of many shapes, and
+// panics if any upgrade, accepted or refused, takes far longer than installing the same scripts
+// did.
 
 import callflow { Runtime }
 import callflow/script {
@@ -67,6 +68,52 @@ fn rewords_promptly(content: Content, entry: Entry, goes_round: Bool) -> Bool {
   })
 }
 
+// How a program's scripts invoke each other. Each has ten one-time actions.
+type Layout = chain | menu | menu_with_way_back
+
+fn questions(script: Int) -> List<Step> { List.filled_by(10, at => act("ask {script} {at}")) }
+
+fn large_program(layout: Layout) -> List<Script> {
+  maybe = number(0).equals(number(1))
+  scripts = List.filled_by(part_count, at => Script {
+    name: "script {at}",
+    steps: match layout {
+      :chain => questions(at) + [invoke("script {at + 1}")]
+      :menu => questions(at)
+      :menu_with_way_back => [when(maybe, [invoke("main")], questions(at))]
+    },
+  })
+
+  entered = if layout == :chain { 1 } else { part_count + 1 }
+  steps = List.filled_by(entered, at => when(maybe, [invoke("script {at}"), finish(number(0))]))
+  scripts + [Script { name: "main", steps: [act("wait", repeatable: true)] + steps }, last_with([])]
+}
+
+fn last_with(steps: List<Step>) -> Script { Script { name: "script {part_count}", steps } }
+
+// Each edit of the last script, and whether it's accepted.
+const edits: List<(List<Step>, Bool)> = [
+  ([act("bye")], true),
+  ([act("bye"), act("bye")], false),
+  ([repeat([act("bye")])], false),
+  ([act("bye"), invoke("main")], false),
+  ([invoke("script 0"), invoke("script 0")], false),
+  ([invoke("nothing")], false),
+  ([finish(variable("nothing"))], false),
+]
+
+fn is_accepted(edit runtime: Runtime, scripts: [Script]) -> Bool {
+  _ = runtime.upgrade(scripts) catch _ { return false }
+  true
+}
+
+fn edits_promptly(layout: Layout, index: Size) -> Bool {
+  (steps, is_valid) = edits[index]
+  is_prompt("{layout} edit {index}", large_program(layout), (edit runtime) => {
+    if is_accepted(edit runtime, [last_with(steps)]) != is_valid { panic("the wrong outcome") }
+  })
+}
+
 fn main() {
   var stalls = 0
   for content in Content.all {
@@ -74,6 +121,12 @@ fn main() {
       for goes_round in [false, true] {
         if not rewords_promptly(content, entry, goes_round) { stalls += 1 }
       }
+    }
+  }
+
+  for layout in Layout.all {
+    for index in 0..edits.size {
+      if not edits_promptly(layout, index) { stalls += 1 }
     }
   }
 
