@@ -133,9 +133,16 @@ pub fn ActionSet.has_all(self, other: ActionSet) -> Bool {
   other.blocks.all(block => block.bits & ~@bits_at(block.number, edit at) == 0)
 }
 
-pub fn ActionSet.has_any(self, other: ActionSet) -> Bool {
-  var at: Size = 0
-  other.blocks.any(block => block.bits & @bits_at(block.number, edit at) != 0)
+pub fn ActionSet.intersection(self, other: ActionSet) -> ActionSet {
+  var blocks = List<Block>(), at: Size = 0
+  for done, block in @blocks {
+    invariant every each in blocks { done > 0 and each.number <= @blocks[done - 1].number }
+
+    bits = block.bits & other.bits_at(block.number, edit at)
+    if bits != 0 { blocks.push(Block { ..block, bits }) }
+  }
+
+  ActionSet { blocks }
 }
 
 pub fn ActionSet.shared_with(self, other: ActionSet) -> List<Marked> {

@@ -11,7 +11,7 @@ test "an ActionSet agrees with a Set" (a: List<u8>, b: List<u8>) {
   for action in a { expect may_have(union.hints(), name_in(action)) }
   expect union == set_of(b + a) and union.has_all(set_of(b))
   expect set_of(a).has_all(set_of(b)) == Set.of(a).has_all(Set.of(b))
-  expect set_of(a).has_any(set_of(b)) == Set.of(a).has_any(Set.of(b))
+  expect set_of(a).intersection(set_of(b)) == set_of(a.filter(action => b.has(action)))
 }
 
 test "the shared actions are listed in order" (a: List<u8>, b: List<u8>) {

@@ -4,7 +4,7 @@
 
 import ./action_set { ActionSet }
 import ./actions { is_one_time }
-import ./bytecode { Bytecode, Position, ScriptId }
+import ./bytecode { Bytecode, Position, Request, ScriptId }
 import ./flow { Graph }
 import ./program { CallGraph, Program }
 
@@ -24,6 +24,7 @@ pub fn check_one_time_actions(
   known: [OneTime],
 ) -> Map<ScriptId, OneTime> fails Repeat {
   var changes = Map<ScriptId, OneTime>(), differs = List.filled(is_edited.size, false)
+  var repeated = ActionSet.new()
   for group in 0..calls.group_count() {
     members = calls.affected(group, is_edited, differs) else continue
     var found = ActionSet.new()
@@ -44,28 +45,37 @@ pub fn check_one_time_actions(
       differs[script] = script >= known.size or known[script] != shared
     }
 
-    if members.any(script => has_repeat(program[script], changes, known)) {
-      fail first_repeat(program) else panic("the two searches agree")
-    }
+    for script in members { add_repeats(edit repeated, program[script], changes, known) }
+  }
+
+  if not repeated.is_empty() {
+    fail first_repeat(program, repeated) else panic("the two searches agree")
   }
 
   changes
 }
 
-// Carries forward the one-time actions that could come before each instruction.
-fn has_repeat(code: Bytecode, changes: Map<ScriptId, OneTime>, known: [OneTime]) -> Bool {
+// Adds the one-time actions that a script could reach twice, by carrying forward those that could
+// come before each instruction.
+fn add_repeats(
+  edit repeated: ActionSet,
+  code: Bytecode,
+  changes: Map<ScriptId, OneTime>,
+  known: [OneTime],
+) {
   var by_jumps = List.filled(code.listing.size, ActionSet.new())
   loop {
     var before = ActionSet.new(), is_settled = true
     for at, op in code.listing {
       before.add_all(by_jumps[at])
       if op is :act(index) and is_one_time(code.requests[index].action) {
-        if before.has(code.requests[index].action) { return true }
-        before.add(code.requests[index].action)
+        action = code.requests[index].action
+        if before.has(action) { repeated.add(action) }
+        before.add(action)
       } else if op is :invoke(index) {
         callee = code.invocations[index].callee
         actions = changes.get(callee) else known[callee]
-        if before.has_any(actions) { return true }
+        repeated.add_all(before.intersection(actions))
         before.add_all(actions)
       } else if op.target() is some(target) and not by_jumps[target].has_all(before) {
         by_jumps[target].add_all(before)
@@ -75,22 +85,20 @@ fn has_repeat(code: Bytecode, changes: Map<ScriptId, OneTime>, known: [OneTime])
       if not op.falls_through() { before.clear() }
     }
 
-    if is_settled { return false }
+    if is_settled { return }
   }
 }
 
 // An instruction, in the script at some position of the program.
 data Site { script: Size, at: Position }
 
-// Searches the whole program, one action at a time. That's slow, so it only names the culprit.
-fn first_repeat(program: Program) -> Repeat? {
-  var graphs = List<Graph>(), actions = Map<Str, List<Site>>()
-  var invokers = List.filled(program.size, List<Site>())
+// Names the first of the repeated actions in the program, and a script that could reach it twice.
+fn first_repeat(program: Program, repeated: ActionSet) -> Repeat? {
+  first = try first_request(program, repeated)
+  var sites = List<Site>(), invokers = List.filled(program.size, List<Site>())
   for script, code in program {
-    graphs.push(Graph.new(code.listing))
     for request in code.requests {
-      if request.prompt.is_repeatable { continue }
-      actions.get_or_insert(request.prompt.name, []).push(Site { script, at: request.after - 1 })
+      if request.action == first.action { sites.push(Site { script, at: request.after - 1 }) }
     }
 
     for invocation in code.invocations {
@@ -98,11 +106,20 @@ fn first_repeat(program: Program) -> Repeat? {
     }
   }
 
-  for name, sites in actions {
-    for script, positions in leading_to(sites, invokers) {
-      if graphs[script].has_path_between(positions) {
-        return Repeat { script: u32(script), action: name }
-      }
+  for script, positions in leading_to(sites, invokers) {
+    var graph = Graph.new(program[script].listing)
+    if graph.has_path_between(positions) {
+      return Repeat { script: u32(script), action: first.prompt.name }
+    }
+  }
+
+  none
+}
+
+fn first_request(program: Program, actions: ActionSet) -> Request? {
+  for code in program {
+    for request in code.requests {
+      if actions.has(request.action) { return request }
     }
   }
 
