@@ -8,9 +8,20 @@
   4 or 5. So each action that a frame above could issue is counted by itself, and can only hold a
   frame back. Here `main` stays until the one-time charge really is issued.
 - **Should a frame above also count from where it's paused?** It's taken from its script's start, so
-  steps that the start no longer leads to don't count, even if the frame is about to run them. That
-  happens if an upgrade makes endless a script that it has already invoked. README.md lists this
-  among the ways that an action can come again.
+  steps that the start doesn't lead to don't count, even if the frame is about to run them. That
+  happens if an upgrade makes endless a script that it has already invoked, or moves it to a
+  checkpoint that comes after a `finish`. A caller can then pay twice after one upgrade, which rule 5
+  is there to prevent. Counting from both places would stop that, and would hold a few more frames
+  back. README.md lists this among the ways that an action can come again.
+- **What should happen when a loop on old code keeps reaching a one-time action?** Say that the old
+  `main` invokes `pay` until the charge is accepted, and an upgrade makes the charge one-time and
+  takes out the loop. A caller on the old `main` who is declined gets that answer at every turn, and
+  `run` returns `:busy` until they hang up. The call could fault instead, or the upgrade could be
+  refused while such a frame exists. README.md warns of this under "Old loops".
+- **Does rule 4 outrank rule 6?** It does today. If an upgrade changes the hold music and also adds a
+  way from the hold loop back to a menu that a caller has heard, they keep the old music for as long
+  as they hold. They're reported as `:would_repeat`. An action could instead be marked as harmless
+  to repeat.
 
 ## Rules that must always hold
 1. A caller moves to a new version only at a checkpoint that both versions have.

@@ -101,6 +101,10 @@ script.stet also has the calls that build expressions and conditions.
   one-time, the script gets the first answer and the host isn't asked. Actions are known by name, so
   give different actions different names. Scripts that could reach a one-time action twice by
   themselves are refused.
+- **Old loops.** That check leaves out old code. If a loop on old code invokes a script whose action
+  you make one-time, every later turn gets the same answer. A caller whose card is declined can then
+  go round for good, with `run` returning `:busy`. So put the one-time action in a script with a new
+  name, and have the host hang up a call that stays busy.
 - **Repeats.** `repeatable` lets a script repeat an action, and doesn't let a move do so. A frame
   stays if, from the checkpoint, the new version could ask the host for an action that the call has
   been issued, answered or not, and the old version couldn't. "Could" takes both sides of every
@@ -123,11 +127,11 @@ it as repeatable.
 
 | It can come again if | To avoid that |
 |-|-|
-| You put it in a script that old code invokes. Every invocation enters the newest version, whether or not any frame moves. | Leave that script as it is. Put the action in a script with a new name, which only the new version invokes. |
+| You put it in a script that the caller's version of another invokes, even if you don't change that other. Every invocation enters the newest version, whether or not any frame moves or is reported. | Leave that script as it is. Put the action in a script with a new name, which only the new version invokes. |
 | The old version had any way to it from the checkpoint, even a branch that this caller would never take. The frame moves. | Rename the checkpoint. |
 | The frame moves before the call has had it, and a frame underneath issues it too. Say that you move `charge` from `main` into `pay`, while a caller is inside `pay`, and their `main` frame can't move. They're charged by the new `pay`, and again by the old `main`. | Rename the checkpoints in the script that gains the action. |
 | A script that could never finish now can, and returns to one that issues it. | Rename the checkpoints in the script that changed. |
-| A frame above is at steps that its script's start no longer leads to, so they don't count. Say that `pay` invokes `queue` and then charges, and you make `queue` endless. A caller in the old `queue` is still charged by `pay`, but `main` doesn't wait for that. | Rename the checkpoint in the script that's waiting. |
+| A frame above is at steps that its script's start no longer leads to, so they don't count. Say that `pay` invokes `queue` and then charges, and you make `queue` endless. A caller in the old `queue` is still charged by `pay`, but `main` doesn't wait for that. The same goes for steps after a `finish`, which only a frame that moves can get to. | Rename the checkpoint in the script that's waiting. |
 | A second upgrade adds it, or marks it as repeatable, after a frame has moved. Say that you move `invoke("pay")` to after a checkpoint, and only later add a repeatable `charge` to `pay`. A caller who is still inside `pay` is charged there, and again when `main` invokes it. One who paid earlier in the call is charged again too. | Make both changes in one upgrade, or rename the checkpoint in the first. |
 
 A rename keeps every caller on the old version until the next shared checkpoint. An action that no

@@ -144,6 +144,18 @@ test "a caller who pays after the upgrade stays when they reach the checkpoint" 
   expect name_after(edit runtime, next_action(edit runtime, ticket.call).ticket) == "bye"
 }
 
+test "a hold loop keeps its old music if the new one has a way back to the menu" {
+  menu = act("menu", repeatable: true)
+  var runtime = Runtime.new([main_with([menu, music_loop("Pan pipes")])])
+  ticket = caller_after(edit runtime, [0])
+  way_back = when(number(0).equals(number(1)), [leave_loop()])
+  hold_loop = repeat([act("music", "Jazz", repeatable: true), checkpoint("waiting"), way_back])
+  report = runtime.upgrade([main_with([repeat([menu, hold_loop])])])
+  expect report.stragglers.map(s => s.obstacle) == [:would_repeat("menu")]
+  runtime.answer(ticket)
+  expect next_action(edit runtime, ticket.call).text() == "Pan pipes"
+}
+
 // The rest are README.md's ways for an action to come again, each with its way to avoid that.
 
 test "an action comes again from a script that old code invokes, but not from a new one" {
@@ -156,6 +168,14 @@ test "an action comes again from a script that old code invokes, but not from a 
   (name, next) = each(("wrap_up", "charge"), ("pay_and_wrap_up", "bye"))
   _ = runtime.upgrade([main_with([hold, held, invoke(name)]), Script { name, steps: [retry, bye] }])
   expect name_after(edit runtime, ticket) == next
+}
+
+test "it also comes again from a script that unchanged code invokes, with nobody reported" {
+  wrap_up = Script { name: "wrap_up", steps: [bye] }
+  var runtime = Runtime.new([main_with([invoke("pay"), hold, invoke("wrap_up")]), pay, wrap_up])
+  ticket = caller_after(edit runtime, [1])
+  report = runtime.upgrade([Script { ..pay, steps: [] }, Script { ..wrap_up, steps: [retry, bye] }])
+  expect report.stragglers.is_empty() and name_after(edit runtime, ticket) == "charge"
 }
 
 test "an action comes again if the old version had any way to it, unless the checkpoint is renamed" {
@@ -180,6 +200,15 @@ test "an action comes again if a frame underneath issues it, unless the checkpoi
   runtime.answer(ticket)
   first = next_action(edit runtime, ticket.call)
   expect first.name() == "charge" and name_after(edit runtime, first.ticket) == next
+}
+
+test "an action comes again if an endless script now returns to it, unless there's a rename" {
+  queue = Script { name: "queue", steps: [music_loop("Jazz")] }
+  var runtime = Runtime.new([main_with([retry, invoke("queue"), retry]), queue])
+  ticket = caller_after(edit runtime, [1])
+  (name, next) = each(("waiting", "charge"), ("about to return", "music"))
+  _ = runtime.upgrade([Script { ..queue, steps: [checkpoint(name)] }])
+  expect name_after(edit runtime, ticket) == next
 }
 
 test "an action comes again if a second upgrade adds it above a frame that has moved" {
@@ -219,6 +248,21 @@ test "an action comes again if its script's start no longer leads to it, unless 
   _ = runtime.upgrade([
     main_with([checkpoint(name), retry, bye]),
     Script { name: "queue", steps: [music_loop("Jazz")] },
+  ])
+
+  runtime.answer(ticket)
+  first = next_action(edit runtime, ticket.call)
+  expect first.name() == "charge" and name_after(edit runtime, first.ticket) == next
+}
+
+test "it also comes again from steps that only a moved frame gets to, unless there's a rename" {
+  var runtime =
+    Runtime.new([main_with([invoke("pay"), held, bye]), Script { ..pay, steps: [hold, held] }])
+  ticket = caller_after(edit runtime, [])
+  (name, next) = each(("held", "charge"), ("held before paying", "bye"))
+  _ = runtime.upgrade([
+    main_with([checkpoint(name), retry, bye]),
+    Script { ..pay, steps: [finish(number(0)), held, retry] },
   ])
 
   runtime.answer(ticket)
