@@ -167,12 +167,15 @@ test/load.stet measures the parts, with just a few scripts.
 | Answering an action and running to the next, among 100,000 calls | 60 ns |
 | An upgrade with 100,000 paused calls | 13 ms |
 | The same, if each has a frame that stays for the script that it's waiting for | 20 ms |
+| Replacing a menu of 5,000 options that each have a checkpoint | 40 ms |
 | Installing or replacing a script with 5,000 variables and 5,000 checkpoints | 0.4 s |
 
-The last grows with the script's length times the number of its variables. An upgrade also glances
-at every call and every script, and looks again at each script that invokes, however indirectly, one
+The last grows with the script's length times the number of its variables. A new version is compared
+with each old one that callers are still in, so those add to the time. An upgrade also glances at
+every call and every script, and looks again at each script that invokes, however indirectly, one
 whose actions have changed. With 100,000 scripts that invoke nothing, it takes about 30 ms. In a chain
-of 10,000 whose last gains an action, it takes about 45 ms.
+of 10,000 whose last gains an action, it takes about 45 ms. test/stalls.stet checks, on large scripts
+and programs of many shapes, that no upgrade or refusal takes far longer than installing them does.
 
 ## What's proved
 These hold for any scripts, any calls and any order of requests, unless the package panics, which
@@ -181,11 +184,12 @@ invariants.stet and the engine's files that say "None of this is built".
 
 **Actions**
 - `run` hands the host a one-time action at most once in a call, whatever upgrades come between.
-  One is only skipped if the host has been asked for it in that call. The call's record keeps the
-  first answer, but passing that to the script is only tested.
+  A call only counts as having had one if the host has been asked for it. That the host is asked for
+  every other action that a script reaches is only tested.
 - An action waits until it's answered or its caller hangs up. An answer is accepted exactly when its
   action is waiting, and so only once. `run` is refused exactly when its call isn't in progress, or
-  is waiting for an answer. A call's id is never reused.
+  is waiting for an answer. A call's id is never reused. That the script gets the host's answer, then
+  or when a one-time action is skipped, is only tested.
 - An upgrade keeps every call, and changes nothing about which actions it has had or is waiting on.
 
 **Moves**
@@ -214,7 +218,8 @@ invariants.stet and the engine's files that say "None of this is built".
   under Speed is only measured.
 
 **Values**
-- An operation, or a sum that's fused from several, gives the exact result or else a fault.
+- Arithmetic gives the exact result, and only faults on overflow or division by zero. That the
+  compiler picks the right operations, as when it fuses several into one, is only tested.
 - Packing a frame keeps its values. An action's name keeps its number while any call or code has it.
 
 `stet prove` lists `Map.key_at` as assumed to return. The claims only call it with an index that
@@ -224,6 +229,7 @@ they've checked.
 Besides what's named above, there's the compiler, and what the interpreter computes: which
 instruction comes next, which fault is reported, and that a frame's values are the same after it has
 been loaded and saved. So the claims on moves speak of the bytecode, and not of a script's steps.
+They cover the one function that moves frames, and not what else `run` and `answer` do to a frame.
 
 Besides examples, tests/agreement.tests runs random scripts, and some of the call center's, through
 upgrades with several calls in progress. After every step it compares the events, the stragglers and
@@ -247,4 +253,4 @@ other check panics. That would be a bug in this package, or a size beyond its li
 - `new`, `upgrade`, `stragglers` and `loaded_versions` aren't proved not to panic. `stet add` warns
   of about 140 unproved guards, nearly all in code that compiles and compares scripts.
 
-`stet add` takes about a minute, since it proves the claims that the interpreter's indexes rest on.
+`stet add` takes a minute or two, since it proves the claims that the interpreter's indexes rest on.
