@@ -235,37 +235,3 @@ test "an action comes again if a second upgrade puts it in a script that a moved
   _ = runtime.upgrade([invoking, pay])
   expect name_after(edit runtime, ticket) == next
 }
-
-test "an action comes again if its script's start no longer leads to it, unless there's a rename" {
-  var runtime = Runtime.new([
-    main_with([invoke("pay"), held, bye]),
-    Script { ..pay, steps: [invoke("queue"), retry] },
-    Script { name: "queue", steps: [hold] },
-  ])
-
-  ticket = caller_after(edit runtime, [])
-  (name, next) = each(("held", "charge"), ("held before paying", "bye"))
-  _ = runtime.upgrade([
-    main_with([checkpoint(name), retry, bye]),
-    Script { name: "queue", steps: [music_loop("Jazz")] },
-  ])
-
-  runtime.answer(ticket)
-  first = next_action(edit runtime, ticket.call)
-  expect first.name() == "charge" and name_after(edit runtime, first.ticket) == next
-}
-
-test "it also comes again from steps that only a moved frame gets to, unless there's a rename" {
-  var runtime =
-    Runtime.new([main_with([invoke("pay"), held, bye]), Script { ..pay, steps: [hold, held] }])
-  ticket = caller_after(edit runtime, [])
-  (name, next) = each(("held", "charge"), ("held before paying", "bye"))
-  _ = runtime.upgrade([
-    main_with([checkpoint(name), retry, bye]),
-    Script { ..pay, steps: [finish(number(0)), held, retry] },
-  ])
-
-  runtime.answer(ticket)
-  first = next_action(edit runtime, ticket.call)
-  expect first.name() == "charge" and name_after(edit runtime, first.ticket) == next
-}

@@ -2,7 +2,7 @@
 
 import callflow { Action, Obstacle, Report, Runtime }
 import callflow/script {
-  Script, Step, act, checkpoint, invoke, leave_loop, number, repeat, variable, when,
+  Script, Step, act, checkpoint, finish, invoke, leave_loop, number, repeat, variable, when,
 }
 import ./helpers { loaded, main_with, next_action }
 
@@ -192,6 +192,60 @@ test "a frame that stays for both marks moves once the one-time charge is issued
   charging = next_action(edit runtime, entering.ticket.call)
   expect runtime.stragglers().is_empty()
   expect names_after(edit runtime, charging) == ["charge", "bye"]
+}
+
+// Every step of a script above counts, even one that the script's start doesn't lead to.
+
+const hold = act("hold", repeatable: true)
+const plain_charge = act("charge", repeatable: true)
+const ready = checkpoint("ready")
+const done = finish(number(0))
+const brief_main = main_with([invoke("pay"), mid, bye])
+const late_charging_main = main_with([mid, plain_charge, bye])
+
+test "a frame stays for a charge that follows a script that has become endless" {
+  queue = Script { name: "queue", steps: [hold] }
+  var runtime = Runtime.new([brief_main, pay_with([invoke("queue"), plain_charge]), queue])
+  holding = first_action(edit runtime)
+  report = runtime.upgrade([late_charging_main, Script { ..queue, steps: [repeat([hold])] }])
+  expect names_after(edit runtime, holding) == ["charge", "bye"]
+  expect report.moved_frames == 0
+  expect reasons(report) == [kept_from_charge, ("queue", 1, :between_checkpoints)]
+}
+
+test "a frame stays for a charge past a finish, which the frame above moves to" {
+  var runtime = Runtime.new([brief_main, pay_with([hold, ready])])
+  holding = first_action(edit runtime)
+  report = runtime.upgrade([late_charging_main, pay_with([done, ready, plain_charge])])
+  expect names_after(edit runtime, holding) == ["charge", "bye"]
+  expect report.moved_frames == 1 and reasons(report) == [kept_from_charge]
+}
+
+test "it also stays if the frame above will only move there later" {
+  var runtime = Runtime.new([brief_main, pay_with([hold, card, ready])])
+  holding = first_action(edit runtime)
+  report = runtime.upgrade([late_charging_main, pay_with([done, ready, plain_charge])])
+  expect names_after(edit runtime, holding) == ["card", "charge", "bye"]
+  expect report.moved_frames == 0
+  expect reasons(report) == [kept_from_charge, ("pay", 1, :between_checkpoints)]
+}
+
+test "a step that will never run holds a frame back until its script returns" {
+  var runtime = Runtime.new([brief_main, pay_with([hold, done, plain_charge])])
+  holding = first_action(edit runtime)
+  report = runtime.upgrade([late_charging_main])
+  expect report.moved_frames == 0 and reasons(report) == [kept_from_charge]
+  expect names_after(edit runtime, holding) == ["charge", "bye"]
+  expect loaded(runtime) == ["main 2", "pay 1"]
+}
+
+test "an invocation above only counts what its script could issue from its start" {
+  (steps, moved): (List<Step>, Int) = each(([plain_charge], 0), ([done, plain_charge], 1))
+  bill = Script { name: "bill", steps }
+  var runtime = Runtime.new([brief_main, pay_with([hold, done, invoke("bill")]), bill])
+  holding = first_action(edit runtime)
+  expect runtime.upgrade([late_charging_main]).moved_frames == moved
+  expect names_after(edit runtime, holding) == ["charge", "bye"]
 }
 
 fn music(tune: Str) -> Step { act("music", tune, repeatable: true) }
