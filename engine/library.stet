@@ -12,8 +12,8 @@ import ./frames { Frame, Place }
 import ./liveness { has_true_needs, keeps_needs }
 import ./moves { Hitch, Obstacle, Plan }
 import ./outlook {
-  Prospect, is_reach, is_reopened_at, keeps_ways, ways_of, rank_names, reach_from_start,
-  reopened_at_checkpoints, revise_prospects,
+  Prospect, has_step_for, is_reach, is_reopened_at, keeps_ways, ways_of, rank_names,
+  reach_from_start, reopened_at_checkpoints, revise_prospects,
 }
 import ./program { CallGraph }
 import ./refusal { Refusal }

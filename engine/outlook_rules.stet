@@ -50,6 +50,16 @@ pub spec fn is_reach(reach: ActionSet, ways: [Way], at: Int) -> Bool {
   every action: Marked { reach.holds(action) == could_reach(ways, at, action) }
 }
 
+// Whether a step is the action, or invokes a script that could reach it from its start. It doesn't
+// matter whether anything leads to that step.
+pub spec fn has_step_for(code: Bytecode, action: Marked, prospects: [Prospect]) -> Bool {
+  opaque
+  (any request in code.requests { request.action == action })
+    or any invocation in code.invocations {
+      prospect_of(prospects, invocation.callee).reach.value.holds(action)
+    }
+}
+
 // Whether the host could be asked again for an action that a call has had. One that's been had as
 // one-time gets its first answer if it's reached as one-time.
 pub spec fn could_ask_again(ways: [Way], at: Int, had: Marked) -> Bool {

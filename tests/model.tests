@@ -234,13 +234,24 @@ pub fn Model.try_move(self, edit frame: Frame, issued: [Prompt], above: [Frame])
 fn Model.possible_pasts(self, issued: [Prompt], frames: [Frame]) -> List<List<Prompt>> {
   var prompts = Set<Prompt>()
   for frame in frames {
-    prompts.add_all(@explore(work_for(frame.script.steps)).prompts)
-    prompts.add_all(@prospects[frame.script.name].prompts)
+    prompts.extend(@prompts_in(frame.script.steps))
+    prompts.extend(@prompts_in(@scripts[frame.script.name].0.steps))
   }
 
   var pasts = prompts.map(prompt => issued + [prompt])
   pasts.push(issued)
   pasts
+}
+
+// Every step counts, whether or not anything leads to it.
+fn Model.prompts_in(self, steps: [Step]) -> List<Prompt> {
+  steps.flat_map(step => match step {
+    :act(prompt, _, _) => [prompt]
+    :invoke(name, _, _) => @prospects[name].prompts.keys()
+    :when(_, a, b) => @prompts_in(a + b)
+    :repeat(body) => @prompts_in(body)
+    :set(_, _) | :leave_loop | :finish(_) | :checkpoint(_, _) => []
+  })
 }
 
 // Which of the issued actions some work could ask the host for.

@@ -1,9 +1,9 @@
 // Shuffles a script's bills while callers are paying them. This knows nothing of the rule for
 // moving a frame, and only watches for the harm that the rule is there to prevent.
 
-import callflow { CallId, Runtime, Ticket }
+import callflow { CallId, Limits, Runtime, Ticket }
 import callflow/script {
-  Script, Step, act, checkpoint, invoke, leave_loop, number, repeat, variable, when,
+  Script, Step, act, checkpoint, finish, invoke, leave_loop, number, repeat, variable, when,
 }
 import random { Rng }
 import ./helpers { main_with }
@@ -94,6 +94,51 @@ test "nor are they if an upgrade also changes the scripts that they're paying in
     var payers = List.filled_by(8, _ => Payer { call: runtime.start("main") })
     for _ in 0..rng.below(100) { serve_one(edit runtime, edit payers, edit rng) }
     _ = runtime.upgrade(random_desks(edit rng) + [random_version(edit rng)])
+    for _ in 0..200 { serve_one(edit runtime, edit payers, edit rng) }
+  }
+}
+
+// A desk's start may not lead to all of its steps, since they come after a finish, a loop that
+// never ends, or a queue that's closed. A caller who moves, or who is already there, still runs
+// them.
+fn desks_with_dead_ends(edit rng: Rng, may_close_queues: Bool) -> List<Script> {
+  bills.flat_map(bill => {
+    var steps: List<Step> = [
+      act("card for {bill}"),
+      checkpoint("a"),
+      checkpoint("b"),
+      invoke("queue for {bill}"),
+      any_of(edit rng, ways_to_collect(bill)),
+    ]
+
+    if rng.chance(0.5) {
+      steps.push(any_of(edit rng, [finish(number(0)), repeat([])]))
+    }
+
+    rng.shuffle(edit steps)
+    wait = if may_close_queues and rng.chance(0.5) { repeat([]) } else { act("wait for {bill}") }
+    [Script { name: "desk for {bill}", steps }, Script { name: "queue for {bill}", steps: [wait] }]
+  })
+}
+
+// Its frame is at a checkpoint whenever it's waiting for a desk.
+const desk_by_desk = main_with([
+  invoke("desk for deposit"),
+  checkpoint("a"),
+  invoke("desk for fare"),
+  checkpoint("b"),
+  invoke("desk for tip"),
+  checkpoint("c"),
+])
+
+test "nor if they're paying at steps that a script's start doesn't lead to" (seed: Int) {
+  var rng = random.new(seed)
+  for _ in 0..10 {
+    scripts = collectors() + desks_with_dead_ends(edit rng, false) + [desk_by_desk]
+    var runtime = Runtime.new(scripts, Limits { steps_per_run: 20 })
+    var payers = List.filled_by(8, _ => Payer { call: runtime.start("main") })
+    for _ in 0..rng.below(60) { serve_one(edit runtime, edit payers, edit rng) }
+    _ = runtime.upgrade(desks_with_dead_ends(edit rng, true) + [random_version(edit rng)])
     for _ in 0..200 { serve_one(edit runtime, edit payers, edit rng) }
   }
 }
