@@ -7,12 +7,6 @@
   `main` would move, and a caller who only gets the repeatable one would pay twice. That breaks rule
   4 or 5. So each action that a frame above could issue is counted by itself, and can only hold a
   frame back. Here `main` stays until the one-time charge really is issued.
-- **Should a frame above also count from where it's paused?** It's taken from its script's start, so
-  steps that the start doesn't lead to don't count, even if the frame is about to run them. That
-  happens if an upgrade makes endless a script that it has already invoked, or moves it to a
-  checkpoint that comes after a `finish`. A caller can then pay twice after one upgrade, which rule 5
-  is there to prevent. Counting from both places would stop that, and would hold a few more frames
-  back. README.md lists this among the ways that an action can come again.
 - **What should happen when a loop on old code keeps reaching a one-time action?** Say that the old
   `main` invokes `pay` until the charge is accepted, and an upgrade makes the charge one-time and
   takes out the loop. A caller on the old `main` who is declined gets that answer at every turn, and
@@ -32,8 +26,8 @@
 4. Moving a frame never opens a way back to asking for an action that the caller has had, and that
    their old version was done with. Marking an action as repeatable lets a script repeat it, and
    doesn't let an upgrade do so.
-5. A frame never moves to where it could ask again for an action that a script it's waiting for could
-   issue, if its old version was done with that action.
+5. A frame never moves to where it could ask again for an action in any step of a script that it's
+   waiting for, if its old version was done with that action.
 6. Callers in a hold loop get new music at once.
 7. Old code is freed exactly when nothing can return to it.
 8. The report names exactly the callers who are still on old code.
@@ -43,8 +37,8 @@
 ## Other rules that a user would notice
 - A frame that moves skips an action that the new version puts before the checkpoint. It hadn't been
   issued, so it isn't counted as dropped. To keep callers on the old version, rename the checkpoint.
-- In deciding what a version could ask for, the steps after invoking a script that can never finish
-  don't count.
+- In deciding what a frame's own two versions or an invoked script could ask for, the steps after
+  invoking a script that can never finish don't count.
 - If several actions hold a frame back, the report names one that the call has had before one that
   it only could have.
 - An action that has only been issued as repeatable is asked of the host when it's reached as

@@ -112,9 +112,11 @@ script.stet also has the calls that build expressions and conditions.
   reported as `:would_repeat(action)`, if it has no other reason to stay, and tries again at later
   checkpoints and upgrades.
 - **Waiting.** For a frame that's waiting for a script it invoked, each action that any frame above
-  it could issue also counts as issued, one-time or repeatable as it's marked there. Each such
-  frame's script is taken from its start, both in the version that it's running and in the current
-  one. The waiting frame moves as soon as nothing holds it, which may be in the same upgrade, if the
+  it could issue also counts as issued. Every step of such a frame's script counts, whether or not
+  the script's start leads to it, both in the version that it's running and in the current one. An
+  action counts as one-time or repeatable as it's marked there, and an invocation counts what the
+  invoked script could issue from its start. So even a step that will never run may hold a frame
+  back. The waiting frame moves as soon as nothing holds it, which may be in the same upgrade, if the
   frames above it move. Once they've returned, only the actions that the call really had count.
 - **What can't change.** A script keeps its parameters, since old code may still invoke it, and it
   can't be removed. For other parameters, use a new name.
@@ -131,7 +133,6 @@ it as repeatable.
 | The old version had any way to it from the checkpoint, even a branch that this caller would never take. The frame moves. | Rename the checkpoint. |
 | The frame moves before the call has had it, and a frame underneath issues it too. Say that you move `charge` from `main` into `pay`, while a caller is inside `pay`, and their `main` frame can't move. They're charged by the new `pay`, and again by the old `main`. | Rename the checkpoints in the script that gains the action. |
 | A script that could never finish now can, and returns to one that issues it. | Rename the checkpoints in the script that changed. |
-| A frame above is at steps that its script's start no longer leads to, so they don't count. Say that `pay` invokes `queue` and then charges, and you make `queue` endless. A caller in the old `queue` is still charged by `pay`, but `main` doesn't wait for that. The same goes for steps after a `finish`, which only a frame that moves can get to. | Rename the checkpoint in the script that's waiting. |
 | A second upgrade adds it, or marks it as repeatable, after a frame has moved. Say that you move `invoke("pay")` to after a checkpoint, and only later add a repeatable `charge` to `pay`. A caller who is still inside `pay` is charged there, and again when `main` invokes it. One who paid earlier in the call is charged again too. | Make both changes in one upgrade, or rename the checkpoint in the first. |
 
 A rename keeps every caller on the old version until the next shared checkpoint. An action that no
@@ -174,8 +175,9 @@ The last grows with the script's length times the number of its variables. A new
 with each old one that callers are still in, so those add to the time. An upgrade also glances at
 every call and every script, and looks again at each script that invokes, however indirectly, one
 whose actions have changed. With 100,000 scripts that invoke nothing, it takes about 30 ms. In a chain
-of 10,000 whose last gains an action, it takes about 45 ms. test/stalls.stet checks, on large scripts
-and programs of many shapes, that no upgrade or refusal takes far longer than installing them does.
+of 10,000 whose last gains an action, it takes about 45 ms. Looking again takes up to twice as long
+while some move could repeat an action. test/stalls.stet checks, on large scripts and programs of many
+shapes, that no upgrade or refusal takes far longer than installing them does.
 
 ## What's proved
 These hold for any scripts, any calls and any order of requests, unless the package panics, which
@@ -199,9 +201,9 @@ invariants.stet and the engine's files that say "None of this is built".
 - After a move, no path through the new version's bytecode reads a variable that has no value and
   isn't about to get the answer. A variable only counts as needed if some path does read it.
 - A frame never moves if that would break the rule under **Repeats** or **Waiting**, with every frame
-  above it counted. That's proved for the actions in its own two versions. It takes on trust what
-  each script's current version could issue from its start, and whether it could finish. Those are
-  only tested, and they're what counts for an invoked script and for a frame above.
+  above it counted. That's proved for the actions in its own two versions, and for every action in
+  both versions of each frame above. For a script that any of those invokes, it takes on trust what
+  that script could issue from its start, and whether it could finish. Those are only tested.
 - Between requests, no frame is on old code that those rules would let move. That a running frame
   stops at each checkpoint of old code that it passes is only tested.
 - An upgrade leaves each frame that doesn't move at its place, with its values.
@@ -237,8 +239,7 @@ the code in memory with a plain model's, and tests/expressions.tests does so for
 limits. tests/paying_once.tests shuffles scripts' charges while callers are paying or about to, and
 checks that nobody is asked for one that they've paid. engine/library.tests upgrades random programs
 many times, and compares the refusals, and what each script could issue, with starting over.
-test/transcripts.stet and test/day.stet check fingerprints of ids, reasons and their order, which
-were taken before the runtime was tuned.
+test/transcripts.stet and test/day.stet check fingerprints of ids, reasons and their order.
 
 ## What's checked at run time
 A script's overflow, division by zero and depth are checked as it runs, and only end that call. Any

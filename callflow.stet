@@ -172,7 +172,6 @@ pub fn Runtime.run(edit self, id: CallId) -> Event fails CallError {
     check_arguments,
     too_many,
     Library.current_of,
-    Library.reach_of,
     reopened_action,
     History.reach,
     Pool.pop,
@@ -225,7 +224,7 @@ pub fn Runtime.run(edit self, id: CallId) -> Event fails CallError {
 
 // Gives an action its answer, after which its call can run again.
 pub fn Runtime.answer(edit self, ticket: Ticket, value: Number = 0) fails CallError {
-  claim never panics except [Library.reach_of, reopened_action, "deep recursion"]
+  claim never panics except [reopened_action, "deep recursion"]
   claim succeeds == (old self).awaits(ticket)
   claim every each: Ticket {
     @awaits(each) == ((old self).awaits(each) and each != ticket)

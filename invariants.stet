@@ -177,7 +177,7 @@ spec fn is_undisturbed(call: Call, library: Library, before: Library) -> Bool {
 
 proof fn stays_undisturbed(call: Call, library: Library, before: Library) {
   require call.is_in(before), is_watched(call, call.top.code, before)
-  require identical(library.prospects, before.prospects), library.has_same(before, call.codes())
+  require library.is_left_from(before), library.has_same(before, call.codes())
   claim is_undisturbed(call, library, before)
 
   freeing_keeps_watch(call, call.top.code, library, before)

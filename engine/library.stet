@@ -12,8 +12,8 @@ import ./frames { Frame, Place }
 import ./liveness { has_true_needs, keeps_needs }
 import ./moves { Hitch, Obstacle, Plan }
 import ./outlook {
-  Prospect, has_step_for, is_reach, is_reopened_at, keeps_ways, ways_of, rank_names,
-  reach_from_start, reopened_at_checkpoints, revise_prospects,
+  Prospect, has_step_for, actions_of_steps, are_step_actions, is_reopened_at, keeps_ways, ways_of,
+  rank_names, reopened_at_checkpoints, revise_prospects,
 }
 import ./program { CallGraph }
 import ./refusal { Refusal }
@@ -39,8 +39,8 @@ pub data Code {
   plan: Plan = Plan.empty(),
   compared_with: Int? = none,
 
-  // For old code, the actions that could follow its start.
-  reach: ActionSet = ActionSet.new(),
+  // What its steps could issue, if that has been worked out for today's prospects.
+  step_actions: Frozen<ActionSet>? = none,
 }
 
 pub type Library {
@@ -96,6 +96,10 @@ pub type Library {
         and (version < successor.version or code.is_compared_with(successor, @prospects))
     }
   }
+  // What's kept of the actions in some code's steps is never stale.
+  claim every entry in @codes {
+    if entry is some(code) { code.has_true_step_actions(@prospects) }
+  }
   // Nothing else changes which steps are current.
   claim every pub method except [install] { @has_same_current(old self) }
   // An id is only reused once its code is freed.
@@ -122,10 +126,12 @@ pub fn Library.current_of(self, script: ScriptId) -> CodeId { @current[script] }
 // The current version of the script that some code is a version of.
 pub fn Library.successor_of(self, id: CodeId) -> CodeId { @current[@executables[id].script] }
 
-// The actions that could follow the start of some code. Only ask while there's old code.
-pub fn Library.reach_of(self, id: CodeId) -> read ActionSet {
-  code = @code(id)
-  if code.is_old { code.reach } else { @prospects[code.script].reach.value }
+// What the steps of some code could issue.
+pub fn Library.step_actions_of(self, id: CodeId) -> read ActionSet {
+  proved require @has_step_actions() and @loaded(id) is not none
+  claim @loaded(id) is some(code) and are_step_actions(result, code.bytecode, @prospects)
+
+  (@code(id).step_actions else panic("they're worked out when versions are compared")).value
 }
 
 // Looks up the name in what's holding a frame on some old code.
@@ -252,6 +258,24 @@ pub fn Library.compare_versions(edit self) {
 
   if old_ids.any(id => @code(id).plan.reopens_actions) {
     @ranks = rank_names(bytecode_of(@current, @codes), @names.end())
+    @find_step_actions()
+  }
+}
+
+// Any code may come to be above a frame that's on old code.
+fn Library.find_step_actions(edit self) {
+  claim identical(self, Library { ..old self, codes: @codes }) and @codes.size == old @codes.size
+  claim @has_step_actions()
+  claim every id, entry in @codes { is_same_but_for_step_actions(entry, old @codes[id]) }
+
+  for edit entry in @codes {
+    edit code = entry else continue
+    if code.step_actions is not none { continue }
+    actions = actions_of_steps(code.bytecode, @prospects)
+
+    // The start of most scripts leads to every step, so one set can serve for both.
+    reach = @prospects[code.script].reach
+    code.step_actions = if actions == reach.value { reach } else { Frozen.of(actions) }
   }
 }
 
@@ -265,9 +289,19 @@ fn Library.update_prospects(edit self, old_ids: [CodeId]) {
 
   differs = revise_prospects(bytecode_of(@current, @codes), @calls, @is_edited, edit @prospects)
   @is_edited.fill(false)
+  forget_step_actions(edit @codes, differs)
+  spec codes = @codes
+  prove every entry in @codes {
+    if entry is some(code) { code.has_true_step_actions(@prospects) }
+  } by {
+    if entry is some(code) and code.step_actions is not none {
+      keeps_ways(code.bytecode, @prospects, old @prospects)
+    }
+  }
+
   for at, id in old_ids {
     invariant @codes.size == old @codes.size
-    invariant every each, entry in old @codes {
+    invariant every each, entry in codes {
       identical(@codes[each], entry)
         or (entry is some(code)
           and identical(@codes[each], some(Code { ..code, compared_with: none })))
@@ -293,6 +327,23 @@ fn Library.update_prospects(edit self, old_ids: [CodeId]) {
   }
 }
 
+// Drops them from the code that invokes a script whose prospect has changed.
+fn forget_step_actions(edit codes: [Code?], differs: [Bool]) {
+  claim every id, entry in codes { is_same_but_for_step_actions(entry, old codes[id]) }
+  claim every id, entry in codes {
+    if entry is some(code) and code.step_actions is not none {
+      identical(entry, old codes[id]) and every invocation in code.bytecode.invocations {
+        differs.get(invocation.callee) == false
+      }
+    }
+  }
+
+  for edit entry in codes {
+    edit code = entry else continue
+    if code.step_actions is not none and code.invokes_any(differs) { code.step_actions = none }
+  }
+}
+
 fn Library.compare(edit self, id: CodeId) {
   proved require @is_old(id)
   claim @has_same_current(old self)
@@ -301,12 +352,10 @@ fn Library.compare(edit self, id: CodeId) {
   successor = @code(@successor_of(id))
   reopened = reopened_at_checkpoints(from, successor.bytecode, @prospects)
   plan = Plan.new(from, successor.bytecode, reopened)
-  reach = reach_from_start(from, @prospects)
   version = successor.version
 
   edit code = @codes[id] else panic("it was just read")
   code.plan = plan
-  code.reach = reach
   code.compared_with = version
 }
 
@@ -516,7 +565,7 @@ fn Library.make_current(edit self, take code: Code) {
   proved require code.bytecode.is_valid()
     and has_true_needs(code.bytecode)
     and code.is_numbered_by(@names)
-  proved require not code.is_old and code.compared_with is none
+  proved require not code.is_old and code.compared_with is none and code.step_actions is none
   claim @grows_from(old self, [code.script]) and identical(@scripts, old @scripts)
   claim @spelling_at(old code.script) == old code.spelling
   claim every script: ScriptId {

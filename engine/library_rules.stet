@@ -24,9 +24,23 @@ pub spec fn Library.is_old_version(self, id: Int, script: Str, version: Int) -> 
   @loaded(id) is some(code) and code.is_old and code.name == script and code.version == version
 }
 
-// Whether all the old code has been compared with today's versions.
+// Whether all the old code has been compared with today's versions, and what could hold its frames
+// back is known.
 pub spec fn Library.is_compared(self) -> Bool {
-  every id in 0..@codes.size { @is_compared_at(id) }
+  (every id in 0..@codes.size { @is_compared_at(id) })
+    and (@has_step_actions() or not @reopens_actions())
+}
+
+spec fn Library.reopens_actions(self) -> Bool {
+  any entry in @codes {
+    entry is some(code) and code.is_old and code.plan.reopens_actions
+  }
+}
+
+pub spec fn Library.has_step_actions(self) -> Bool {
+  every entry in @codes {
+    if entry is some(code) { code.step_actions is not none }
+  }
 }
 
 spec fn Library.is_compared_at(self, id: Int) -> Bool {
@@ -50,6 +64,15 @@ pub spec fn Library.is_left_from(self, before: Library) -> Bool {
     and every id, entry in before.codes {
       identical(@codes[id], entry) or (before.is_old(id) and @codes[id] is none)
     }
+}
+
+pub proof fn Library.keeps_issuers(self, before: Library) {
+  require @is_left_from(before)
+  claim every id: CodeId {
+    every action: Marked {
+      @loaded(id) is none or @could_issue(id, action) == before.could_issue(id, action)
+    }
+  }
 }
 
 // Whether all of this code is just as it was.
@@ -162,18 +185,25 @@ spec fn Staged.has_same_scripts(self, before: Staged) -> Bool {
 }
 
 spec fn Code.is_new(self) -> Bool {
-  not @is_old and @compared_with is none and has_true_needs(@bytecode)
+  not @is_old and @compared_with is none and @step_actions is none and has_true_needs(@bytecode)
 }
 
-// Whether some old code's plan and reach are those for this version and these prospects.
+// Whether some old code's plan is the one for this version and these prospects.
 spec fn Code.is_compared_with(self, successor: Code, prospects: [Prospect]) -> Bool {
-  @plan.is_between(@bytecode, successor.bytecode)
-    and is_reach(@reach, ways_of(@bytecode, prospects), 0)
-    and every index, entry in @plan.routes {
-      if entry is some(route) {
-        is_reopened_at(route.reopened, index, @bytecode, successor.bytecode, prospects)
-      }
+  @plan.is_between(@bytecode, successor.bytecode) and every index, entry in @plan.routes {
+    if entry is some(route) {
+      is_reopened_at(route.reopened, index, @bytecode, successor.bytecode, prospects)
     }
+  }
+}
+
+spec fn Code.has_true_step_actions(self, prospects: [Prospect]) -> Bool {
+  if @step_actions is some(actions) { are_step_actions(actions.value, @bytecode, prospects) }
+}
+
+spec fn is_same_but_for_step_actions(entry: Code?, before: Code?) -> Bool {
+  code = entry else return before is none
+  before is some(was) and identical(code, Code { ..was, step_actions: code.step_actions })
 }
 
 spec fn Code.is_unaffected(

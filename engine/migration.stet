@@ -235,8 +235,9 @@ inline fn Judge.find_landing(
   land(frame, history, @above, code.bytecode, code.plan, library.ranks, edit @after)
 }
 
-// A frame counts in the version that it's running, and in the current one.
+// Every step of a frame's script counts, in the version that it's running and in the current one.
 fn Judge.count_frames_above(edit self, library: Library) {
+  proved require library.has_step_actions()
   proved require every id in @uncounted { library.loaded(id) is not none }
   claim every action: Marked { @above.holds(action) == (old self).expects(action, library) }
   claim @uncounted == []
@@ -248,8 +249,10 @@ fn Judge.count_frames_above(edit self, library: Library) {
           or any done in @uncounted[..at] { library.could_issue(done, action) })
     }
 
-    @above.add_all(library.reach_of(id))
-    if library.code(id).is_old { @above.add_all(library.reach_of(library.successor_of(id))) }
+    @above.add_all(library.step_actions_of(id))
+    if library.code(id).is_old {
+      @above.add_all(library.step_actions_of(library.successor_of(id)))
+    }
   }
 
   @uncounted.clear()

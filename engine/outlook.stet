@@ -94,11 +94,32 @@ pub fn reopened_at_checkpoints(
   })
 }
 
-// What any version of a script could reach from its start.
-pub fn reach_from_start(code: Bytecode, prospects: [Prospect]) -> ActionSet {
-  claim is_reach(result, ways_of(code, prospects), 0)
+// What all of a version's steps could issue, whether or not its start leads to them.
+pub fn actions_of_steps(code: Bytecode, prospects: [Prospect]) -> ActionSet {
+  claim are_step_actions(result, code, prospects)
 
-  reach_from(code, 0, prospects, [])
+  var actions = ActionSet.new()
+  for at, request in code.requests {
+    invariant every action: Marked {
+      actions.holds(action) == any done in code.requests[..at] { done.action == action }
+    }
+
+    actions.add(request.action)
+  }
+
+  spec own = actions
+  for at, invocation in code.invocations {
+    invariant every action: Marked {
+      actions.holds(action)
+        == (own.holds(action) or any done in code.invocations[..at] {
+          prospect_of(prospects, done.callee).reach.value.holds(action)
+        })
+    }
+
+    actions.add_all(prospects[invocation.callee].reach)
+  }
+
+  actions
 }
 
 // Numbers the names in the order that the program first has them, whenever they were installed.

@@ -112,18 +112,20 @@ test "an action that hasn't been issued isn't reopened" {
   expect not is_reopened([here], [here, retry], [])
 }
 
-test "a script reaches the same from its start, whether it's old or current" {
-  (steps, charges): (List<Step>, Bool) = each(
-    ([retry, here], true),
-    ([invoke("pong"), here], true),
-    ([when(maybe, [invoke("main")], [retry])], true),
-    ([invoke("forever"), retry], false),
-    ([finish(number(0)), here, retry], false),
+test "a script's steps count even if its start doesn't lead to them" {
+  (steps, is_reached, is_counted): (List<Step>, Bool, Bool) = each(
+    ([retry, here], true, true),
+    ([invoke("pong"), here], true, true),
+    ([when(maybe, [invoke("main")], [retry])], true, true),
+    ([invoke("forever"), retry], false, true),
+    ([finish(number(0)), here, retry], false, true),
+    ([repeat([]), invoke("outer")], false, true),
+    ([invoke("forever"), charge], false, false),
   )
 
   code = linked(Script { name: "main", steps })
   prospects = prospects_with(code)
   action = marked(charge_name, false)
-  expect prospects[others.size].reach.has(action) == charges
-  expect reach_from_start(code, prospects).has(action) == charges
+  expect prospects[others.size].reach.has(action) == is_reached
+  expect actions_of_steps(code, prospects).has(action) == is_counted
 }

@@ -60,6 +60,12 @@ pub spec fn has_step_for(code: Bytecode, action: Marked, prospects: [Prospect]) 
     }
 }
 
+pub spec fn are_step_actions(actions: ActionSet, code: Bytecode, prospects: [Prospect]) -> Bool {
+  every action: Marked {
+    actions.holds(action) == has_step_for(code, action, prospects)
+  }
+}
+
 // Whether the host could be asked again for an action that a call has had. One that's been had as
 // one-time gets its first answer if it's reached as one-time.
 pub spec fn could_ask_again(ways: [Way], at: Int, had: Marked) -> Bool {
@@ -96,6 +102,9 @@ pub proof fn keeps_ways(code: Bytecode, prospects: [Prospect], before: [Prospect
   }
 
   claim ways_of(code, prospects) == ways_of(code, before)
+  claim every action: Marked {
+    has_step_for(code, action, prospects) == has_step_for(code, action, before)
+  }
 }
 
 // Whether each set that's there is the reach of its position.

@@ -162,7 +162,7 @@ pub proof fn history_keeps_watch(call: Call, was: Call, library: Library) {
 
 // Freeing code that a call isn't in changes nothing about whether its frames could move.
 pub proof fn freeing_keeps_watch(call: Call, base: CodeId, library: Library, before: Library) {
-  require identical(library.prospects, before.prospects)
+  require library.is_left_from(before)
   require identical(library.loaded(base), before.loaded(base))
   require every frame in call.under {
     identical(library.loaded(frame.code), before.loaded(frame.code))
@@ -177,6 +177,7 @@ pub proof fn freeing_keeps_watch(call: Call, base: CodeId, library: Library, bef
     }
   }
 
+  library.keeps_issuers(before)
   prove every depth in 0..call.under.size {
     is_held(call.under, depth, base, call.history, library)
       == is_held(call.under, depth, base, call.history, before)

@@ -248,6 +248,13 @@ test "an invocation above only counts what its script could issue from its start
   expect names_after(edit runtime, holding) == ["charge", "bye"]
 }
 
+test "a waiting frame is still held after it has moved to a version that invokes nothing" {
+  var runtime = Runtime.new([brief_main, pay_with([hold, done, plain_charge])])
+  _ = first_action(edit runtime)
+  expect runtime.upgrade([main_with([mid, bye])]).moved_frames == 1
+  expect reasons(runtime.upgrade([late_charging_main])) == [("main", 2, :would_repeat("charge"))]
+}
+
 fn music(tune: Str) -> Step { act("music", tune, repeatable: true) }
 
 test "a hold loop that's waiting for a script gets new music at once" {
