@@ -5,7 +5,11 @@ must only panic explicitly
 import ../script { Number, Operator }
 import ./bytecode { Cell, Constant, Terms, number_in, unset }
 
-pub type Fault = overflow | division_by_zero | too_deep
+pub type Fault =
+  | overflow
+  | division_by_zero
+  | too_deep
+  | stuck  // The call kept skipping a one-time action, and issued nothing.
 
 inline fn add(a: Cell, b: Cell) -> Number fails Fault { Number.of(a + b) else fail :overflow }
 

@@ -56,27 +56,6 @@ test "a repeatable action is issued each time that it's reached" {
   expect rest_of_call(edit runtime, ticket.call) == ["music", "music"]
 }
 
-// README.md warns of this, and NOTES.md asks whether it should be so.
-test "an old loop is stuck with the first answer of an action that has become one-time" {
-  result = finish(variable("ok"))
-  until_paid = when(variable("ok").equals(number(1)), [leave_loop()])
-  var runtime = Runtime.new([
-    main_with([repeat([invoke("pay", into: "ok"), until_paid])]),
-    Script { name: "pay", steps: [act("charge", into: "ok", repeatable: true), result] },
-  ])
-
-  call = runtime.start("main")
-  runtime.answer(next_action(edit runtime, call).ticket, 0)
-  name = each("pay", "pay once")
-  _ = runtime.upgrade([
-    main_with([invoke(name)]),
-    Script { name, steps: [act("charge", into: "ok"), result] },
-  ])
-
-  runtime.answer(next_action(edit runtime, call).ticket, 0)
-  expect (runtime.run(call) == :busy) == (name == "pay")
-}
-
 const maybe = number(1).equals(number(1))
 
 const payment_scripts = [
