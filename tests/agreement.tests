@@ -4,6 +4,7 @@ import callflow { CallId, Limits, Obstacle, Runtime, Ticket, Version }
 import random { Rng }
 import callflow/script { Number, Script }
 import ./model { Call, Model, as_outcome, may_read_unset }
+import ./random_loops { looping_program, straight_program }
 import ../test/support/center { main_hold, name_of, script_for }
 import ../test/support/random_scripts { Style, any_number, extreme, random_script }
 
@@ -235,6 +236,47 @@ test "it agrees on the call center's scripts" {
   }
 
   expect trial.seen.has("move") and trial.seen.has("finished")
+}
+
+// The other trials are too short for a call to skip an action 100 times.
+fn run_loop_trial(seed: Int) -> Set<Text> {
+  var rng = random.new(seed)
+  scripts = looping_program(edit rng)
+  roomy = Limits { steps_per_run: 1 << rng.between(4, 9) }
+  var trial = Trial {
+    rng,
+    style: Style {},
+    runtime: Runtime.new(scripts, roomy),
+    model: Model { limits: roomy },
+  }
+
+  trial.model.install(scripts)
+  for _ in 0..2 {
+    for _ in 0..3 { trial.start_in("main", []) }
+    for _ in 0..trial.rng.below(20) { trial.advance() }
+    for _ in 0..3 {
+      trial.upgrade_to(straight_program(edit trial.rng))
+      for _ in 0..trial.rng.below(40) { trial.advance() }
+      trial.compare()
+    }
+
+    trial.hang_up()
+    trial.upgrade_to(looping_program(edit trial.rng))
+  }
+
+  trial.seen
+}
+
+test "it agrees on old loops whose actions become one-time" (seed: Int) {
+  set_time_limit(120s)
+  _ = run_loop_trial(seed)
+}
+
+test "those loops often get stuck, and often don't" {
+  outcomes = List.filled_by(20, run_loop_trial)
+  for kind in ["stuck", "finished", "busy", "later move"] {
+    expect outcomes.count(seen => seen.has(kind)) >= 5
+  }
 }
 
 test "the trials reach every kind of outcome" {

@@ -25,6 +25,9 @@ pub data Call {
   one_time_pending: Text? = none,
   answers: Map<Text, Int> = Map(),
   reused_answers: Int = 0,
+
+  // The one-time actions that have been skipped since any action was last issued.
+  skipped: List<Text> = [],
 }
 
 pub type Outcome = action(Text, Text, List<Int>) | busy | finished(Int) | faulted(Fault, Text)
@@ -119,6 +122,8 @@ fn Model.take_step(self, edit call: Call, edit steps_left: Int) -> Outcome? fail
       numbers = values.map(value => evaluate(value, frame.variables))
       frame.awaited = into
       if not prompt.is_repeatable and call.answers.has(prompt.name) {
+        call.skipped.push(prompt.name)
+        if call.skipped.count(each => each == prompt.name) == 100 { fail :stuck }
         call.reused_answers += 1
         call.receive(call.answers[prompt.name])
         return none
@@ -126,6 +131,7 @@ fn Model.take_step(self, edit call: Call, edit steps_left: Int) -> Outcome? fail
 
       if not prompt.is_repeatable { call.one_time_pending = prompt.name }
       call.issued.push(prompt)
+      call.skipped = []
       return :action(prompt.name, prompt.text, numbers)
     }
     :step(:invoke(name, values, into)) => {

@@ -5,7 +5,9 @@ import callflow/script {
   Number, Script, Step, act, finish, invoke, leave_loop, number, repeat, repeat_while, set,
   variable, when,
 }
+import random
 import ./helpers { loaded, main_with, next_action }
+import ./random_loops { looping_program, straight_program }
 
 const tries = variable("tries")
 const try_to_pay = invoke("pay", into: "ok")
@@ -105,4 +107,33 @@ test "an old loop goes on asking if the one-time action is in a script with a ne
   decline(edit runtime, call)
   _ = runtime.upgrade([main_with([invoke("pay once")]), pay(false, "pay once")])
   for _ in 0..200 { decline(edit runtime, call) }
+}
+
+data Caller { call: CallId, busy_runs: Int = 0, had_once: Set<Text> = Set() }
+
+// This knows nothing of the counts. Every turn of these loops reaches an action, so a caller who is
+// busy for thousands of steps has been skipping them.
+test "whatever an old loop invokes, no caller is left in silence or asked twice" (seed: Int) {
+  var rng = random.new(seed)
+  var runtime = Runtime.new(looping_program(edit rng), Limits { steps_per_run: 50 })
+  var callers = List.filled_by(3, _ => Caller { call: runtime.start("main") })
+  _ = runtime.upgrade(straight_program(edit rng))
+  for _ in 0..400 {
+    if callers.is_empty() { return }
+    if rng.chance(0.02) { _ = runtime.upgrade(straight_program(edit rng)) }
+    at = rng.below(callers.size)
+    edit caller = callers[at]
+    match runtime.run(caller.call) {
+      :action(action) => {
+        caller.busy_runs = 0
+        if action.text() == "once" { expect caller.had_once.add(action.name()) }
+        runtime.answer(action.ticket)
+      }
+      :busy => {
+        caller.busy_runs += 1
+        expect caller.busy_runs < 60
+      }
+      :finished(_) | :faulted(_, _) => callers.swap_remove(at)
+    }
+  }
 }
