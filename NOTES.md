@@ -7,11 +7,6 @@
   `main` would move, and a caller who only gets the repeatable one would pay twice. That breaks rule
   4 or 5. So each action that a frame above could issue is counted by itself, and can only hold a
   frame back. Here `main` stays until the one-time charge really is issued.
-- **What should happen when a loop on old code keeps reaching a one-time action?** Say that the old
-  `main` invokes `pay` until the charge is accepted, and an upgrade makes the charge one-time and
-  takes out the loop. A caller on the old `main` who is declined gets that answer at every turn, and
-  `run` returns `:busy` until they hang up. The call could fault instead, or the upgrade could be
-  refused while such a frame exists. README.md warns of this under "Old loops".
 - **Does rule 4 outrank rule 6?** It does today. If an upgrade changes the hold music and also adds a
   way from the hold loop back to a menu that a caller has heard, they keep the old music for as long
   as they hold. They're reported as `:would_repeat`. An action could instead be marked as harmless
@@ -33,6 +28,7 @@
 8. The report names exactly the callers who are still on old code.
 9. An upgrade that's refused changes nothing.
 10. Ordinary instructions pay nothing for upgrades.
+11. A call never goes on skipping a one-time action for good while issuing nothing.
 
 ## Other rules that a user would notice
 - A frame that moves skips an action that the new version puts before the checkpoint. It hadn't been

@@ -102,9 +102,12 @@ script.stet also has the calls that build expressions and conditions.
   give different actions different names. Scripts that could reach a one-time action twice by
   themselves are refused.
 - **Old loops.** That check leaves out old code. If a loop on old code invokes a script whose action
-  you make one-time, every later turn gets the same answer. A caller whose card is declined can then
-  go round for good, with `run` returning `:busy`. So put the one-time action in a script with a new
-  name, and have the host hang up a call that stays busy.
+  you make one-time, every later turn skips it and gets the same answer. When a call is about to skip
+  the same action for the 100th time since it last issued any action, it ends with the fault `:stuck`,
+  in the script that has that step. Each action is counted by itself, in each call, and the counts
+  carry across `:busy`, moves and upgrades. A loop that does issue something at each turn, such as
+  "please try another card", isn't stopped, and goes on getting that answer. To spare callers both,
+  put the one-time action in a script with a new name.
 - **Repeats.** `repeatable` lets a script repeat an action, and doesn't let a move do so. A frame
   stays if, from the checkpoint, the new version could ask the host for an action that the call has
   been issued, answered or not, and the old version couldn't. "Could" takes both sides of every
@@ -157,7 +160,8 @@ with `50000 200`. These times are from one core of a shared server, where they v
 Most of that is waiting for memory, so calls are kept small. One takes 256 bytes, and 96 more for
 each waiting frame. That room is reused, and isn't given back. A frame with over 16 variables, or with
 a number that doesn't fit in 32 bits, also takes a list of its own. If every frame does, the day takes
-40% longer and 70 MB.
+40% longer and 70 MB. A call that has skipped a one-time action keeps about 200 bytes more until it
+ends, and no other call pays for counting skips.
 
 test/load.stet measures the parts, with just a few scripts.
 
@@ -193,6 +197,10 @@ invariants.stet and the engine's files that say "None of this is built".
   is waiting for an answer. A call's id is never reused. That the script gets the host's answer, then
   or when a one-time action is skipped, is only tested.
 - An upgrade keeps every call, and changes nothing about which actions it has had or is waiting on.
+- The count of skips allows a call 99 of each action and no more, and `run` only hands a script a first
+  answer once the count has allowed one. Upgrades, answers and other calls leave it alone. That every
+  skip is counted under the right action, that a 100th ends the call with `:stuck`, and that issuing
+  an action starts the counts again, are only tested.
 
 **Moves**
 - A frame only moves from a checkpoint to the one of the same name in its script's current version.
@@ -237,13 +245,14 @@ Besides examples, tests/agreement.tests runs random scripts, and some of the cal
 upgrades with several calls in progress. After every step it compares the events, the stragglers and
 the code in memory with a plain model's, and tests/expressions.tests does so for arithmetic near its
 limits. tests/paying_once.tests shuffles scripts' charges while callers are paying or about to, and
-checks that nobody is asked for one that they've paid. engine/library.tests upgrades random programs
-many times, and compares the refusals, and what each script could issue, with starting over.
+checks that nobody is asked for one that they've paid. tests/old_loops.tests makes the actions in
+random loops one-time, and checks that nobody is left in silence. engine/library.tests upgrades random
+programs many times, and compares the refusals, and what each script could issue, with starting over.
 test/transcripts.stet and test/day.stet check fingerprints of ids, reasons and their order.
 
 ## What's checked at run time
-A script's overflow, division by zero and depth are checked as it runs, and only end that call. Any
-other check panics. That would be a bug in this package, or a size beyond its limits.
+A script's overflow, division by zero, depth and skips are checked as it runs, and only end that call.
+Any other check panics. That would be a bug in this package, or a size beyond its limits.
 
 - The compiler's output is checked as each script is installed, for jumps and slots that are out of
   range. From there, the interpreter's indexes are proved.

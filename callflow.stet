@@ -5,7 +5,8 @@ pub module
 part invariants
 
 import bitset { BitSet }
-import ./engine/actions { Name, is_one_time }
+import hint
+import ./engine/actions { Name, is_one_time, name_in }
 import ./engine/arithmetic
 import ./engine/bytecode { Cell, ScriptId, number_in }
 import ./engine/calls { Call, Calls, Visit, batch_size, is_visited, nowhere }
@@ -17,6 +18,7 @@ import ./engine/moves { find_route, is_fair_move, lacks_value }
 import ./engine/history { History }
 import ./engine/outlook { reopened_action }
 import ./engine/refusal
+import ./engine/skips { Skips }
 import ./engine/watching {
   catches_up, freeing_keeps_watch, has_caught_up, has_settled, history_keeps_watch, is_watched,
   judging_keeps_watch, judging_settles, settles_all,
@@ -125,6 +127,8 @@ pub unique type Runtime { calls: Calls, engine: Engine }
       if (old self).awaits(ticket) { @awaits(ticket) }
     }
   }
+  // Only running or ending a call changes what it's counted as having skipped.
+  claim every pub method except [run, hang_up] { identical(@engine.skips, old @engine.skips) }
 
 // What all calls share.
 type Engine {
@@ -133,6 +137,7 @@ type Engine {
   pool: Pool = Pool.new(),
   machine: Machine = Machine.new(),
   judge: Judge = Judge.new(),
+  skips: Skips = Skips.new(),
 }
 
 pub fn Runtime.new(scripts: [Script], limits: Limits = Limits {}) -> Runtime fails Refusal {
@@ -204,6 +209,7 @@ pub fn Runtime.run(edit self, id: CallId) -> Event fails CallError {
     == ((old @calls).find(id.number) is some(slot)
       and not (old @calls).slots[slot].history.is_waiting())
   claim if (old self).has_ended(id) { fails :unknown_call }
+  claim @engine.skips.spares_others(old @engine.skips, id.number)
 
   // A call can't run on past an action that hasn't been answered.
   claim every ticket: Ticket {
@@ -218,6 +224,7 @@ pub fn Runtime.run(edit self, id: CallId) -> Event fails CallError {
   is_over = event is :finished(_) | :faulted(_, _)
   if not is_over { @engine.catch_up(edit call) }
   proof @engine.still_keeps(@calls, old @engine, old @calls, slot)
+  prove @calls.id_at(slot) == id.number by { @calls.ids_are_slots() }
   if is_over { @engine.end(edit @calls, slot) }
   event
 }
@@ -244,11 +251,13 @@ pub fn Runtime.answer(edit self, ticket: Ticket, value: Number = 0) fails CallEr
 // Ends a call wherever it is. Returns false if it had already ended.
 pub fn Runtime.hang_up(edit self, id: CallId) -> Bool {
   claim never panics except [Pool.pop]
+  claim @engine.skips.spares_others(old @engine.skips, id.number)
   claim every ticket: Ticket {
     @awaits(ticket) == ((old self).awaits(ticket) and ticket.call != id)
   }
 
   slot = @calls.find(id.number) else return false
+  proof @calls.ids_are_slots()
   @engine.end(edit @calls, slot)
   true
 }
@@ -589,9 +598,11 @@ fn Engine.end(edit self, edit calls: Calls, slot: u32) {
   proved require @keeps(calls) and calls.has_call_in(slot)
   claim @keeps(calls) and calls.is_without(old calls, slot) and @library.is_left_from(old @library)
   claim @spares_caught_up(calls, old self, old calls, slot)
+  claim @skips.spares_others(old @skips, (old calls).id_at(slot))
 
   proof @lends(calls, slot)
   @drop_frames(edit calls.at(slot))
+  @skips.forget(calls.id_at(slot))
   calls.remove(slot)
   proof @still_keeps(calls, old self, old calls, slot)
 }
@@ -689,10 +700,15 @@ fn Engine.advance(edit self, edit call: Call, id: CallId) -> Event {
     identical(call.history, old call.history)
   }
 
+  // A first answer is only given once a skip has been allowed, and no count falls before an action.
+  claim before Frame.deliver(_, _) { last Skips.allow(_, _, _, _) returned true }
+  claim @skips.grows_from(old @skips, id.number, old call.history.issued)
+
   var steps_left: Size = @limits.steps_per_run
   @machine.load(call.top)
   loop {
     invariant @is_running(call) and @follows(call, old self, old call)
+    invariant @skips.grows_from(old @skips, id.number, old call.history.issued)
 
     stop = @machine.run(edit call.top, @library, edit steps_left) catch fault {
       return @fault(edit call, fault)
@@ -712,6 +728,11 @@ fn Engine.advance(edit self, edit call: Call, id: CallId) -> Event {
             return :action(Action { ticket, numbers, prompt })
           }
           :reuse_answer(value) => {
+            hint.cold_path()
+            if not @skips.allow(id.number, call.history.issued, name_in(action)) {
+              return @fault(edit call, :stuck)
+            }
+
             call.top.deliver(value)
             @machine.load(call.top)
           }

@@ -95,7 +95,8 @@ pub fn leave_loop() -> Step { :leave_loop }
 // Asks the host to do something, and pauses until it answers. The answer goes in `into`.
 //
 // Unless it's repeatable, an action of this name is issued at most once in a call. If an upgrade
-// brings the call to it again, the script gets the first answer, and the host isn't asked.
+// brings the call to it again, the script gets the first answer, and the host isn't asked. At the
+// 100th such skip with no action issued between, the call faults with :stuck instead.
 //
 // A frame doesn't move to a version that could ask the host for it again, unless its own version
 // could too. README.md says where a repeatable action can still come again.

@@ -274,7 +274,7 @@ test "it agrees on old loops whose actions become one-time" (seed: Int) {
 
 test "those loops often get stuck, and often don't" {
   outcomes = List.filled_by(20, run_loop_trial)
-  for kind in ["stuck", "finished", "busy", "later move"] {
+  for kind in ["stuck", "finished", "busy", "move"] {
     expect outcomes.count(seen => seen.has(kind)) >= 5
   }
 }

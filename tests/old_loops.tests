@@ -2,8 +2,8 @@
 
 import callflow { CallId, Event, Limits, Runtime }
 import callflow/script {
-  Number, Script, Step, act, finish, invoke, leave_loop, number, repeat, repeat_while, set,
-  variable, when,
+  Number, Script, Step, act, checkpoint, finish, invoke, leave_loop, number, repeat, repeat_while,
+  set, variable, when,
 }
 import random
 import ./helpers { loaded, main_with, next_action }
@@ -80,6 +80,24 @@ test "a call may skip an action 99 times, and faults at the 100th" {
   } else {
     expect event == :faulted(:stuck, "pay")
   }
+}
+
+test "the skips are counted across a move and an upgrade" {
+  limit = each(100, 101)
+  looping = giving_up_after(limit)
+  paying_last = main_with([checkpoint("gave up"), try_to_pay, act("bye")])
+  var runtime = Runtime.new(
+    [main_with(looping.steps[..2] + [checkpoint("gave up")]), pay(true)],
+    Limits { steps_per_run: 150 },
+  )
+
+  call = declined_twice(edit runtime)
+  expect runtime.run(call) == :busy
+  _ = runtime.upgrade([paying_last])
+
+  // The last skip is on the new version.
+  expect (runtime.run(call) == :faulted(:stuck, "pay")) == (limit == 101)
+  expect loaded(runtime) == ["main 3", "pay 2"]
 }
 
 test "a loop that issues something at each turn isn't stopped" {
