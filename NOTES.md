@@ -1,16 +1,7 @@
 # Notes
 
 ## Open questions about the spec
-- **Can a one-time action that hasn't been issued yet let a frame move?** Say that `pay` could issue
-  `charge` as one-time, that it could also issue it as repeatable or the call has had it that way,
-  and that the new `main` has a one-time `charge`. If the one-time charge in `pay` counted as done,
-  `main` would move, and a caller who only gets the repeatable one would pay twice. That breaks rule
-  4 or 5. So each action that a frame above could issue is counted by itself, and can only hold a
-  frame back. Here `main` stays until the one-time charge really is issued.
-- **Does rule 4 outrank rule 6?** It does today. If an upgrade changes the hold music and also adds a
-  way from the hold loop back to a menu that a caller has heard, they keep the old music for as long
-  as they hold. They're reported as `:would_repeat`. An action could instead be marked as harmless
-  to repeat.
+None.
 
 ## Rules that must always hold
 1. A caller moves to a new version only at a checkpoint that both versions have.
@@ -23,7 +14,9 @@
    doesn't let an upgrade do so.
 5. A frame never moves to where it could ask again for an action in any step of a script that it's
    waiting for, if its old version was done with that action.
-6. Callers in a hold loop get new music at once.
+6. Callers in a hold loop get new music at once, but rule 4 outranks this. If the upgrade also adds a
+   way back to a menu that a caller has heard, they keep the old music, and are reported as
+   `:would_repeat`.
 7. Old code is freed exactly when nothing can return to it.
 8. The report names exactly the callers who are still on old code.
 9. An upgrade that's refused changes nothing.
@@ -35,6 +28,8 @@
   issued, so it isn't counted as dropped. To keep callers on the old version, rename the checkpoint.
 - In deciding what a frame's own two versions or an invoked script could ask for, the steps after
   invoking a script that can never finish don't count.
+- Each action that a frame above could issue is counted by itself, and can only hold a frame back. So
+  a one-time `charge` there doesn't excuse a repeatable one until it really has been issued.
 - If several actions hold a frame back, the report names one that the call has had before one that
   it only could have.
 - An action that has only been issued as repeatable is asked of the host when it's reached as
