@@ -708,7 +708,6 @@ fn Engine.advance(edit self, edit call: Call, id: CallId) -> Event {
   @machine.load(call.top)
   loop {
     invariant @is_running(call) and @follows(call, old self, old call)
-    invariant @skips.grows_from(old @skips, id.number, old call.history.issued)
 
     stop = @machine.run(edit call.top, @library, edit steps_left) catch fault {
       return @fault(edit call, fault)

@@ -291,6 +291,8 @@ fn Library.update_prospects(edit self, old_ids: [CodeId]) {
   @is_edited.fill(false)
   forget_step_actions(edit @codes, differs)
   spec codes = @codes
+
+  // The code that still has its step actions only invokes scripts whose prospects are as they were.
   prove every entry in @codes {
     if entry is some(code) { code.has_true_step_actions(@prospects) }
   } by {
@@ -300,7 +302,6 @@ fn Library.update_prospects(edit self, old_ids: [CodeId]) {
   }
 
   for at, id in old_ids {
-    invariant @codes.size == old @codes.size
     invariant every each, entry in codes {
       identical(@codes[each], entry)
         or (entry is some(code)

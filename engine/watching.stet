@@ -127,6 +127,7 @@ pub proof fn catches_up(call: Call, library: Library) {
   require not (library.is_old(call.top.code) and can_move(call.top, call.history, [], library))
   claim has_caught_up(call, library)
 
+  // A frame that the flags take to be held is one that the rules hold.
   holds_agree(call, library)
 }
 
