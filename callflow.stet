@@ -5,7 +5,6 @@ pub module
 part invariants
 
 import bitset { BitSet }
-import hint
 import ./engine/actions { Name, is_one_time, name_in }
 import ./engine/arithmetic
 import ./engine/bytecode { Cell, ScriptId, number_in }
@@ -727,7 +726,6 @@ fn Engine.advance(edit self, edit call: Call, id: CallId) -> Event {
             return :action(Action { ticket, numbers, prompt })
           }
           :reuse_answer(value) => {
-            hint.cold_path()
             if not @skips.allow(id.number, call.history.issued, name_in(action)) {
               return @fault(edit call, :stuck)
             }

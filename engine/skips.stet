@@ -33,8 +33,12 @@ pub fn Skips.allow(edit self, call: u64, issued: Size, name: Name) -> Bool {
 
   claim @spares_others(old self, call)
 
-  edit tally = @tallies.get_or_insert(call, Tally { issued })
-  if tally.issued != issued { tally = Tally { issued } }
+  edit tally = @tallies.get_or_insert_by(call, () => Tally { issued })
+  if tally.issued != issued {
+    tally.issued = issued
+    tally.counts.clear()
+  }
+
   edit count = tally.counts.get_or_insert(name, 0)
   if count == max_skips { return false }
   count += 1
