@@ -14,18 +14,32 @@ None.
    doesn't let an upgrade do so.
 5. A frame never moves to where it could ask again for an action in any step of a script that it's
    waiting for, if its old version was done with that action.
-6. Callers in a hold loop get new music at once, but rule 4 outranks this. If the upgrade also adds a
-   way back to a menu that a caller has heard, they keep the old music, and are reported as
-   `:would_repeat`.
+6. Callers in a hold loop get new music at once, but rules 4 and 5 outrank this. If the upgrade also
+   adds a way back to a menu that a caller has heard, or to one in a script that the loop is waiting
+   for, they keep the old music, and are reported as `:would_repeat`.
 7. Old code is freed exactly when nothing can return to it.
 8. The report names exactly the callers who are still on old code.
 9. An upgrade that's refused changes nothing.
 10. Ordinary instructions pay nothing for upgrades.
 11. A call never goes on skipping a one-time action for good while issuing nothing.
+12. A preview changes nothing that a host could ever see, and an upgrade made straight after it does
+    just what it said.
+13. Until the next upgrade, no move, at once or later, misses an action that an accepted upgrade
+    protected.
+14. An upgrade is refused for an action that it protects exactly when a preview at that moment would
+    have a total for it, and no other refusal applies. Protection never changes which frames an
+    accepted upgrade moves.
 
 ## Other rules that a user would notice
 - A frame that moves skips an action that the new version puts before the checkpoint. It hadn't been
-  issued, so it isn't counted as dropped. To keep callers on the old version, rename the checkpoint.
+  issued, so it isn't counted as dropped, but a preview lists it as missed. To keep callers on the
+  old version, rename the checkpoint.
+- A way to a checkpoint may go round a loop, and so through that same checkpoint. A checkpoint that
+  the script's start doesn't lead to has nothing on the way to it.
+- A risk goes by what the call has been issued so far. So it can name an action that the frame is
+  sure to issue before it gets to the checkpoint.
+- If several protected actions would be missed, the refusal names the one that sorts first, whatever
+  order they were given in. Names sort by their bytes, so `Z` comes before `a`.
 - In deciding what a frame's own two versions or an invoked script could ask for, the steps after
   invoking a script that can never finish don't count.
 - Each action that a frame above could issue is counted by itself, and can only hold a frame back. So
