@@ -2,14 +2,14 @@
 
 pub module
 
-part invariants
+part invariants, preview
 
 import bitset { BitSet }
 import ./engine/actions { Name, is_one_time, name_in }
 import ./engine/arithmetic
 import ./engine/bytecode { Cell, ScriptId, number_in }
 import ./engine/calls { Call, Calls, Visit, batch_size, is_visited, nowhere }
-import ./engine/frames { Cells, Frame, Pool, too_many }
+import ./engine/frames { Cells, Frame, Pool, codes_of, too_many }
 import ./engine/library { Code, CodeId, Library }
 import ./engine/machine { Machine, check_arguments }
 import ./engine/migration { Judge, Verdict, are_held_in, are_judged, can_move, count_stayed }
@@ -366,12 +366,24 @@ pub fn Runtime.loaded_versions(self) -> List<Version> {
     }
   }
 
+  proof @has_frames_in_old_code()
+  versions_in(@engine.library)
+}
+
+fn versions_in(library: Library) -> List<Version> {
+  claim every script: Text {
+    every version: Int {
+      result.has(Version { script, version, is_old: true })
+        == any id in 0..library.codes.size { library.is_old_version(id, script, version) }
+    }
+  }
+
   var found = List<Version>()
-  for at, entry in @engine.library.codes {
+  for at, entry in library.codes {
     invariant every script: Text {
       every version: Int {
         found.has(Version { script, version, is_old: true })
-          == any id in 0..at { @engine.library.is_old_version(id, script, version) }
+          == any id in 0..at { library.is_old_version(id, script, version) }
       }
     }
 
@@ -379,7 +391,6 @@ pub fn Runtime.loaded_versions(self) -> List<Version> {
     found.push(Version { script: code.name, version: code.version, is_old: code.is_old })
   }
 
-  proof @has_frames_in_old_code()
   found.sorted_by(each => (each.script[..], each.version))
 }
 
@@ -462,12 +473,7 @@ fn Engine.move_calls(edit self, edit calls: Calls, changed: [ScriptId]) -> Repor
   if not visits.is_empty() { @library.compare_versions() }
   proof visits_suffice(visits, calls, changed, @library, old @library)
 
-  var report = Report {
-    changed: changed.map(script => @library.name_of(script)),
-    moved_frames: 0,
-    stragglers: [],
-  }
-
+  var report = begin_report(changed, @library)
   var frame_counts = List<Size>.filled(@library.codes.size, 0)
   spec var counted: List<List<CodeId>> = range_list(0, calls.slots.size).map(_ => [])
   for at, visit in visits {
@@ -519,6 +525,14 @@ fn Engine.move_calls(edit self, edit calls: Calls, changed: [ScriptId]) -> Repor
   }
 
   report
+}
+
+fn begin_report(changed: [ScriptId], library: Library) -> Report {
+  Report {
+    changed: changed.map(script => library.name_of(script)),
+    moved_frames: 0,
+    stragglers: [],
+  }
 }
 
 // Moves a call's frames that can move, and counts and reports the rest.

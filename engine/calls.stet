@@ -122,6 +122,16 @@ pub fn Calls.remove(edit self, slot: u32) {
   @vacant.push(slot)
 }
 
+// Copies the top frame and the `depth` that are under it, outermost first.
+pub fn Call.upper_frames(self, pool: Pool, depth: u32) -> List<Frame> {
+  proved require @is_linked(pool) and depth <= @top.depth
+
+  var frames: List<Frame> = [@top]
+  for done in 0..depth { frames.push(pool.frame(frames[done].below)) }
+  frames.reverse()
+  frames
+}
+
 pub inline fn Call.is_held_at(self, index: u32) -> Bool {
   index < 16 and @held_at & (1 << index) != 0
 }

@@ -77,6 +77,28 @@ pub fn Judge.move_frames(
   }
 }
 
+// Returns what `move_frames` would make of the frames that it's given, outermost first.
+pub fn Judge.rehearse(
+  edit self,
+  call: Call,
+  pool: Pool,
+  depth: u32,
+  library: Library,
+) -> List<Frame> {
+  spec lowest = call.top.depth - depth
+  proved require call.is_linked(pool) and depth <= call.top.depth and library.is_compared()
+  proved require every frame in call.frames() { library.can_judge(frame) }
+
+  @begin()
+  var frames = call.upper_frames(pool, depth)
+  for at in reverse 0..frames.size {
+    spec above = frames[at + 1..]
+    @move(edit frames[at], call.history, proof_only(above), library)
+  }
+
+  frames
+}
+
 // Finds why each old frame is still there, among the top one and the `depth` that are under it.
 pub fn Judge.find_hitches(edit self, call: Call, pool: Pool, depth: u32, library: Library) {
   spec frames = call.frames()

@@ -1,6 +1,6 @@
 // Runs several calls at once through random upgrades, on the runtime and on the model.
 
-import callflow { CallId, Limits, Obstacle, Runtime, Ticket, Version }
+import callflow { CallId, Limits, Obstacle, Refusal, Runtime, Ticket, Version }
 import random { Rng }
 import callflow/script { Number, Script }
 import ./model { Call, Model, as_outcome, may_read_unset }
@@ -74,16 +74,19 @@ fn Trial.upgrade(edit self) {
 }
 
 fn Trial.upgrade_to(edit self, scripts: [Script]) {
-  report = @runtime.upgrade(scripts) catch refusal {
+  preview = @runtime.preview(scripts) catch refusal {
     match refusal.flaw {
       :may_be_unset(_) => expect scripts.any(may_read_unset)
       else => expect refusal.flaw is :may_repeat(_)
     }
 
+    expect refusal_of(edit @runtime, scripts) == refusal
     @seen.add("refusal")
     return
   }
 
+  report = @runtime.upgrade(scripts)
+  expect preview.report == report and preview.loaded_versions == @runtime.loaded_versions()
   expect not scripts.any(may_read_unset)
   @model.install(scripts)
   var moved = 0
@@ -94,6 +97,11 @@ fn Trial.upgrade_to(edit self, scripts: [Script]) {
 
   if moved > 0 { @seen.add("move") }
   expect report.moved_frames == moved and report.stragglers == @runtime.stragglers()
+}
+
+fn refusal_of(edit runtime: Runtime, scripts: [Script]) -> Refusal? {
+  _ = runtime.upgrade(scripts) catch refusal { return refusal }
+  none
 }
 
 // One frame's move may free another, so this goes round until none moves.
