@@ -9,6 +9,7 @@ import ./engine/actions { Name, is_one_time, name_in }
 import ./engine/arithmetic
 import ./engine/bytecode { Cell, ScriptId, number_in }
 import ./engine/calls { Call, Calls, Visit, batch_size, is_visited, nowhere }
+import ./engine/changes { Changes }
 import ./engine/frames { Cells, Frame, Pool, codes_of, too_many }
 import ./engine/library { Code, CodeId, Library }
 import ./engine/machine { Machine, check_arguments }

@@ -2,10 +2,34 @@
 
 part of callflow
 
+pub type Filled = changes.Filled
+
+// A frame that would move at once, from this version of its script. Variables are sorted by name.
+pub type Move {
+  pub call: CallId,
+  pub script: Text,
+  pub version: Int,
+  pub checkpoint: Text,
+
+  // The variables that have values or await an answer, and that the new version doesn't mention.
+  pub lost: List<Text>,
+  pub filled: List<Filled>,
+}
+
 pub data Preview {
   // What `upgrade` would return, and what `loaded_versions` would then.
   report: Report,
   loaded_versions: List<Version>,
+
+  // A call's frames are together, outermost first.
+  moves: List<Move>,
+}
+
+// What a preview has found out about the calls so far.
+type Forecast {
+  // Has an entry for each code, which is filled in when a frame is first found there.
+  changes: List<Changes?>,
+  moves: List<Move> = [],
 }
 
 // Says what `upgrade` would do with these scripts now, or fails as it would.
@@ -18,23 +42,39 @@ pub fn Runtime.preview(self, scripts: [Script]) -> Preview fails Refusal {
 
   var report = begin_report(changed, library), judge = Judge.new()
   var frame_counts = List<Size>.filled(library.codes.size, 0)
+  var forecast = Forecast { changes: library.codes.map(_ => none) }
   for at, visit in visits {
     if at % batch_size == 0 { @calls.prefetch(visits, at, @engine.pool) }
-    call = @calls.at(visit.slot)
+    (call, id) = (@calls.at(visit.slot), @calls.id_at(visit.slot))
+    before = call.upper_frames(@engine.pool, visit.depth_in(call))
     after = judge.rehearse(call, @engine.pool, visit.depth_in(call), library)
     for verdict in judge.verdicts {
       if verdict.hitch is none { report.moved_frames += 1 } else { frame_counts[verdict.code] += 1 }
     }
 
-    add_stragglers(
-      edit report.stragglers,
-      @calls.id_at(visit.slot),
-      judge.verdicts,
-      proof_only(codes_of(after)),
-      library,
-    )
+    add_stragglers(edit report.stragglers, id, judge.verdicts, proof_only(codes_of(after)), library)
+    forecast.add_call(CallId { number: id }, before, after, library)
   }
 
   library.keep_occupied(frame_counts)
-  Preview { report, loaded_versions: versions_in(library) }
+  Preview { report, loaded_versions: versions_in(library), moves: forecast.moves }
+}
+
+// Takes a call's frames as they are, and as the upgrade would leave them.
+fn Forecast.add_call(edit self, call: CallId, before: [Frame], after: [Frame], library: Library) {
+  for at, frame in before {
+    if after[at].code == frame.code { continue }
+    if @changes[frame.code] is none { @changes[frame.code] = Changes.new(frame.code, library) }
+    changes = @changes[frame.code] else panic("it was just filled in")
+    Code { name, version, bytecode, plan, .. } = library.code(frame.code)
+    index = find_route(frame.place.position, bytecode, plan) catch _ { panic("it would move") }
+    @moves.push(Move {
+      call,
+      script: name,
+      version,
+      checkpoint: bytecode.checkpoints.key_at(index),
+      lost: changes.lost(frame),
+      filled: changes.filled(frame, after[at]),
+    })
+  }
 }

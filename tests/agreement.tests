@@ -1,9 +1,9 @@
 // Runs several calls at once through random upgrades, on the runtime and on the model.
 
-import callflow { CallId, Limits, Obstacle, Refusal, Runtime, Ticket, Version }
+import callflow { CallId, Limits, Move, Obstacle, Preview, Refusal, Runtime, Ticket, Version }
 import random { Rng }
 import callflow/script { Number, Script }
-import ./model { Call, Model, as_outcome, may_read_unset }
+import ./model { Call, Frame, Model, Moved, as_outcome, describe_move, may_read_unset }
 import ./random_loops { looping_program, straight_program }
 import ../test/support/center { main_hold, name_of, script_for }
 import ../test/support/random_scripts { Style, any_number, extreme, random_script }
@@ -89,6 +89,7 @@ fn Trial.upgrade_to(edit self, scripts: [Script]) {
   expect preview.report == report and preview.loaded_versions == @runtime.loaded_versions()
   expect not scripts.any(may_read_unset)
   @model.install(scripts)
+  before = @callers.map(caller => caller.call.frames)
   var moved = 0
   for edit caller in @callers {
     caller.has_seen_upgrade = true
@@ -97,6 +98,38 @@ fn Trial.upgrade_to(edit self, scripts: [Script]) {
 
   if moved > 0 { @seen.add("move") }
   expect report.moved_frames == moved and report.stragglers == @runtime.stragglers()
+  @compare_preview(preview, before)
+}
+
+// `before` has each caller's frames from before the upgrade that was previewed.
+fn Trial.compare_preview(edit self, preview: Preview, before: [List<Frame>]) {
+  var moves = Map<CallId, List<Moved>>()
+  for at, caller in @callers {
+    for depth, after in caller.call.frames {
+      frame = before[at][depth]
+      if frame.version != after.version {
+        moves.get_or_insert(caller.id, []).push(describe_move(frame, after))
+      }
+    }
+  }
+
+  expect moves.size == preview.moves.chunks_by(move => move.call).size
+  for of_call in preview.moves.chunks_by(move => move.call) {
+    expect of_call.map(as_moved) == moves[of_call[0].call]
+  }
+
+  if preview.moves.any(move => not move.lost.is_empty()) { @seen.add("lost value") }
+  if preview.moves.any(move => not move.filled.is_empty()) { @seen.add("filled value") }
+}
+
+fn as_moved(move: Move) -> Moved {
+  Moved {
+    script: move.script,
+    version: move.version,
+    checkpoint: move.checkpoint,
+    lost: move.lost,
+    filled: move.filled.map(each => (each.variable, Int(each.value))),
+  }
 }
 
 fn refusal_of(edit runtime: Runtime, scripts: [Script]) -> Refusal? {
@@ -295,6 +328,8 @@ test "the trials reach every kind of outcome" {
     "refusal",
     "move",
     "later move",
+    "lost value",
+    "filled value",
     "reused answer",
     "busy",
     "finished",

@@ -236,6 +236,32 @@ pub fn Model.try_move(self, edit frame: Frame, issued: [Prompt], above: [Frame])
   []
 }
 
+// A frame's move, as a preview would give it.
+pub data Moved {
+  script: Text,
+  version: Int,
+  checkpoint: Text,
+  lost: List<Text>,
+  filled: List<(Text, Int)>,
+}
+
+pub fn describe_move(before: Frame, after: Frame) -> Moved {
+  (had, has) = (before.names_with_values(), after.names_with_values())
+  Moved {
+    script: before.script.name,
+    version: before.version,
+    checkpoint: checkpoint_ahead(before.work) else panic("it moved"),
+    lost: had.difference(has).keys().sorted(),
+    filled: has.difference(had).map(name => (name, after.variables[name])).sorted(),
+  }
+}
+
+fn Frame.names_with_values(self) -> Set<Text> {
+  var names = Set.of(@variables.keys())
+  if @awaited is some(name) { names.add(name) }
+  names
+}
+
 // What a call has been issued, alone and with each action that one of the frames could issue.
 fn Model.possible_pasts(self, issued: [Prompt], frames: [Frame]) -> List<List<Prompt>> {
   var prompts = Set<Prompt>()

@@ -1,7 +1,7 @@
 // A preview says what an upgrade would do, and what callers would miss by it.
 
-import callflow { Preview, Refusal, Report, Runtime, Ticket }
-import callflow/script { Script, act, checkpoint }
+import callflow { Filled, Preview, Refusal, Report, Runtime, Ticket }
+import callflow/script { Script, act, checkpoint, fallback, number, set, variable }
 import ./helpers { loaded, main_with, next_action, rest_of_call }
 
 const greet = act("greet", "greet")
@@ -45,6 +45,8 @@ test "two callers on hold would both move past the charge, and a preview moves n
   preview = runtime.preview([charging_early])
   expect preview.report == Report { changed: ["main"], moved_frames: 2, stragglers: [] }
   expect would_be_loaded(preview) == ["main 2"]
+  expect preview.moves.map(move => (move.call, move.script, move.version, move.checkpoint))
+    == [(ana.call, "main", 1, "held"), (bo.call, "main", 1, "held")]
 
   expect loaded(runtime) == ["main 1"]
   for ticket in [ana, bo] {
@@ -54,10 +56,11 @@ test "two callers on hold would both move past the charge, and a preview moves n
 
 test "of callers before, at and after the checkpoint, only the second would move" {
   var runtime = Runtime.new([charging_late])
-  (ana, _, cy) = three_callers(edit runtime)
+  (ana, bo, cy) = three_callers(edit runtime)
   preview = runtime.preview([charging_early])
   expect preview.report.stragglers.map(each => each.call) == [ana.call, cy.call]
   expect would_be_loaded(preview) == ["main 1", "main 2"]
+  expect preview.moves.map(move => move.call) == [bo.call]
 }
 
 test "a preview is refused as the upgrade would be" {
@@ -66,4 +69,32 @@ test "a preview is refused as the upgrade would be" {
     script: "main",
     flaw: :parameters_changed,
   }
+}
+
+test "a move names the variables that it would lose, and those that fallbacks would fill" {
+  var runtime =
+    Runtime.new([main_with([set("seconds", number(300)), act("hold", into: "key"), held, ship])])
+  _ = waiting_in(edit runtime, "hold")
+  minutes = fallback("minutes", variable("seconds").divided_by(number(60)))
+  preview = runtime.preview([main_with([hold, checkpoint("held", [minutes]), ship])])
+  expect preview.moves.map(move => move.lost) == [["key", "seconds"]]
+  expect preview.moves.map(move => move.filled) == [[Filled { variable: "minutes", value: 5 }]]
+}
+
+test "a variable with no value isn't lost, and one that has or awaits a value isn't filled" {
+  var runtime = Runtime.new([
+    main_with([
+      set("kept", number(1)),
+      act("hold", into: "key"),
+      held,
+      set("later", number(2)),
+      set("gone", number(3)),
+    ]),
+  ])
+
+  _ = waiting_in(edit runtime, "hold")
+  fallbacks = ["later", "key", "kept", "extra"].map(name => fallback(name, number(9)))
+  preview = runtime.preview([main_with([checkpoint("held", fallbacks)])])
+  expect preview.moves.map(move => move.lost) == [[]]
+  expect preview.moves.map(move => move.filled.map(each => each.variable)) == [["extra", "later"]]
 }
