@@ -5,7 +5,8 @@ pub module
 part invariants, preview
 
 import bitset { BitSet }
-import ./engine/actions { Name, is_one_time, name_in }
+import ./engine/action_set { ActionSet }
+import ./engine/actions { Name, Names, is_one_time, name_in }
 import ./engine/arithmetic
 import ./engine/bytecode { Cell, ScriptId, number_in }
 import ./engine/calls { Call, Calls, Visit, batch_size, is_visited, nowhere }
@@ -14,6 +15,7 @@ import ./engine/frames { Cells, Frame, Pool, codes_of, too_many }
 import ./engine/library { Code, CodeId, Library }
 import ./engine/machine { Machine, check_arguments }
 import ./engine/migration { Judge, Verdict, are_held_in, are_judged, can_move, count_stayed }
+import ./engine/misses { not_issued }
 import ./engine/moves { find_route, is_fair_move, lacks_value }
 import ./engine/history { History }
 import ./engine/outlook { reopened_action }

@@ -14,6 +14,18 @@ pub type Move {
   // The variables that have values or await an answer, and that the new version doesn't mention.
   pub lost: List<Text>,
   pub filled: List<Filled>,
+  misses: Misses,
+}
+
+// Lists the actions that the move would miss, sorted by name.
+pub fn Move.missed(self) -> List<Text> { @misses.list() }
+
+// Every caller may miss thousands of actions, and callers wait for a preview. So the names are only
+// spelled out when the host asks for them.
+type Misses { actions: ActionSet, names: Frozen<Names> }
+
+fn Misses.list(self) -> List<Text> {
+  @actions.list().map(action => Text(@names.text_of(name_in(action)))).sorted()
 }
 
 pub data Preview {
@@ -27,6 +39,8 @@ pub data Preview {
 
 // What a preview has found out about the calls so far.
 type Forecast {
+  names: Frozen<Names>,
+
   // Has an entry for each code, which is filled in when a frame is first found there.
   changes: List<Changes?>,
   moves: List<Move> = [],
@@ -42,7 +56,7 @@ pub fn Runtime.preview(self, scripts: [Script]) -> Preview fails Refusal {
 
   var report = begin_report(changed, library), judge = Judge.new()
   var frame_counts = List<Size>.filled(library.codes.size, 0)
-  var forecast = Forecast { changes: library.codes.map(_ => none) }
+  var forecast = Forecast { names: Frozen.of(library.names), changes: library.codes.map(_ => none) }
   for at, visit in visits {
     if at % batch_size == 0 { @calls.prefetch(visits, at, @engine.pool) }
     (call, id) = (@calls.at(visit.slot), @calls.id_at(visit.slot))
@@ -53,7 +67,7 @@ pub fn Runtime.preview(self, scripts: [Script]) -> Preview fails Refusal {
     }
 
     add_stragglers(edit report.stragglers, id, judge.verdicts, proof_only(codes_of(after)), library)
-    forecast.add_call(CallId { number: id }, before, after, library)
+    forecast.add_call(CallId { number: id }, call.history, before, after, library)
   }
 
   library.keep_occupied(frame_counts)
@@ -61,7 +75,14 @@ pub fn Runtime.preview(self, scripts: [Script]) -> Preview fails Refusal {
 }
 
 // Takes a call's frames as they are, and as the upgrade would leave them.
-fn Forecast.add_call(edit self, call: CallId, before: [Frame], after: [Frame], library: Library) {
+fn Forecast.add_call(
+  edit self,
+  call: CallId,
+  history: History,
+  before: [Frame],
+  after: [Frame],
+  library: Library,
+) {
   for at, frame in before {
     if after[at].code == frame.code { continue }
     if @changes[frame.code] is none { @changes[frame.code] = Changes.new(frame.code, library) }
@@ -75,6 +96,7 @@ fn Forecast.add_call(edit self, call: CallId, before: [Frame], after: [Frame], l
       checkpoint: bytecode.checkpoints.key_at(index),
       lost: changes.lost(frame),
       filled: changes.filled(frame, after[at]),
+      misses: Misses { actions: not_issued(changes.missed_at[index], history), names: @names },
     })
   }
 }

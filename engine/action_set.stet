@@ -190,6 +190,29 @@ pub fn ActionSet.asks_again_unlike(self, other: ActionSet) -> ActionSet {
   ActionSet { blocks }
 }
 
+// The names that this has and the other doesn't, however either marks them. They come out marked as
+// repeatable.
+pub fn ActionSet.names_not_in(self, other: ActionSet) -> ActionSet {
+  var blocks = List<Block>(), at: Size = 0
+  for done, block in @blocks {
+    invariant every each in blocks { done > 0 and each.number <= @blocks[done - 1].number }
+
+    bits = by_name(block.bits) & ~by_name(other.bits_at(block.number, edit at))
+    if bits != 0 { blocks.push(Block { ..block, bits }) }
+  }
+
+  ActionSet { blocks }
+}
+
+// Lists the actions in order of their numbers.
+pub fn ActionSet.list(self) -> List<Marked> {
+  var found = List<Marked>()
+  for block in @blocks { list_actions(edit found, block) }
+  found
+}
+
+fn by_name(bits: u32) -> u32 { (bits | (bits >> 1)) & 0x5555_5555 }
+
 fn asked_again(reached: u32) -> u32 {
   claim every had: Marked {
     has_bit(result, had)

@@ -32,3 +32,9 @@ test "an action is listed if just one set would ask for it again" (a: List<u8>, 
       == (asks_again(moving, u32(had)) and not asks_again(staying, u32(had)))
   }
 }
+
+test "a name is left if just the first set has it, however it's marked" (a: List<u8>, b: List<u8>) {
+  (first, second) = (Set.of(a.map(n => n / 2)), Set.of(b.map(n => n / 2)))
+  expect set_of(a).names_not_in(set_of(b)).list()
+    == first.difference(second).map(name => marked(u32(name), false)).sorted()
+}

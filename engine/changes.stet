@@ -1,9 +1,11 @@
 // What moving from an old version to the current one would change for a frame.
 
 import ../script { Number }
+import ./action_set { ActionSet }
 import ./bytecode { Slot, unset }
 import ./frames { Frame }
 import ./library { CodeId, Library }
+import ./misses { missed_at_checkpoints }
 
 // A variable that a fallback would give a value.
 pub data Filled { variable: Text, value: Number }
@@ -15,6 +17,9 @@ pub type Changes {
 
   // The current version's variables, each with its slot there and in the old version.
   variables: List<(Text, Slot, Slot?)>,
+
+  // What a move would miss at each of the old version's checkpoints.
+  pub readonly missed_at: List<ActionSet>,
 }
 
 pub fn Changes.new(id: CodeId, library: Library) -> Changes {
@@ -25,6 +30,7 @@ pub fn Changes.new(id: CodeId, library: Library) -> Changes {
     variables: to.variables
       .map((name, slot) => (name, slot, from.variables.get(name)))
       .sorted_by(each => each.0[..]),
+    missed_at: missed_at_checkpoints(from, to, library.prospects),
   }
 }
 

@@ -233,7 +233,7 @@ fn find_reaches(program: Program, group: Set<ScriptId>, edit prospects: [Prospec
 
 // Goes from the last stop to the first, so that a walk soon meets one that's been done, unless it's
 // the first to go round a loop.
-fn reach_from_checkpoints(code: Bytecode, prospects: [Prospect]) -> List<ActionSet> {
+pub fn reach_from_checkpoints(code: Bytecode, prospects: [Prospect]) -> List<ActionSet> {
   proved require code.is_valid()
   claim result.size == code.checkpoints.size
   claim every index, reach in result {

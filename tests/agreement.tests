@@ -3,7 +3,7 @@
 import callflow { CallId, Limits, Move, Obstacle, Preview, Refusal, Runtime, Ticket, Version }
 import random { Rng }
 import callflow/script { Number, Script }
-import ./model { Call, Frame, Model, Moved, as_outcome, describe_move, may_read_unset }
+import ./model { Call, Frame, Model, Moved, as_outcome, may_read_unset }
 import ./random_loops { looping_program, straight_program }
 import ../test/support/center { main_hold, name_of, script_for }
 import ../test/support/random_scripts { Style, any_number, extreme, random_script }
@@ -108,7 +108,8 @@ fn Trial.compare_preview(edit self, preview: Preview, before: [List<Frame>]) {
     for depth, after in caller.call.frames {
       frame = before[at][depth]
       if frame.version != after.version {
-        moves.get_or_insert(caller.id, []).push(describe_move(frame, after))
+        moves.get_or_insert(caller.id, [])
+          .push(@model.describe_move(frame, after, caller.call.issued))
       }
     }
   }
@@ -118,6 +119,7 @@ fn Trial.compare_preview(edit self, preview: Preview, before: [List<Frame>]) {
     expect of_call.map(as_moved) == moves[of_call[0].call]
   }
 
+  if preview.moves.any(move => not move.missed().is_empty()) { @seen.add("missed action") }
   if preview.moves.any(move => not move.lost.is_empty()) { @seen.add("lost value") }
   if preview.moves.any(move => not move.filled.is_empty()) { @seen.add("filled value") }
 }
@@ -127,6 +129,7 @@ fn as_moved(move: Move) -> Moved {
     script: move.script,
     version: move.version,
     checkpoint: move.checkpoint,
+    missed: move.missed(),
     lost: move.lost,
     filled: move.filled.map(each => (each.variable, Int(each.value))),
   }
@@ -328,6 +331,7 @@ test "the trials reach every kind of outcome" {
     "refusal",
     "move",
     "later move",
+    "missed action",
     "lost value",
     "filled value",
     "reused answer",

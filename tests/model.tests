@@ -241,16 +241,19 @@ pub data Moved {
   script: Text,
   version: Int,
   checkpoint: Text,
+  missed: List<Text>,
   lost: List<Text>,
   filled: List<(Text, Int)>,
 }
 
-pub fn describe_move(before: Frame, after: Frame) -> Moved {
+pub fn Model.describe_move(self, before: Frame, after: Frame, issued: [Prompt]) -> Moved {
+  checkpoint = checkpoint_ahead(before.work) else panic("it moved")
   (had, has) = (before.names_with_values(), after.names_with_values())
   Moved {
     script: before.script.name,
     version: before.version,
-    checkpoint: checkpoint_ahead(before.work) else panic("it moved"),
+    checkpoint,
+    missed: @missed_at(checkpoint, before.script, issued).keys().sorted(),
     lost: had.difference(has).keys().sorted(),
     filled: has.difference(had).map(name => (name, after.variables[name])).sorted(),
   }
@@ -261,6 +264,60 @@ fn Frame.names_with_values(self) -> Set<Text> {
   if @awaited is some(name) { names.add(name) }
   names
 }
+
+// What a call misses if it moves at a checkpoint, from an old version to the current one.
+fn Model.missed_at(self, name: Str, from: Script, issued: [Prompt]) -> Set<Text> {
+  to = @scripts[from.name].0
+  moving = @explore(work_from(name, work_for(to.steps)) else return Set()).names()
+  staying = @explore(work_from(name, work_for(from.steps)) else panic("no checkpoint")).names()
+  (passed, skipped) = (@on_ways_to(name, from), @on_ways_to(name, to))
+  staying.union(skipped.difference(passed))
+    .filter(action => not moving.has(action) and not issued.any(prompt => prompt.name == action))
+}
+
+// The actions of each step that the script's start has a way to, and that has a way on to the
+// checkpoint.
+fn Model.on_ways_to(self, name: Str, source: Script) -> Set<Text> {
+  var found = Set<Text>()
+  for work in ways_from(work_for(source.steps)) {
+    some(:step(step)) = work.last() else continue
+    if step is :act(_, _, _) | :invoke(_, _, _) and checkpoints_from(work).has(name) {
+      found.extend(@prompts_in([step]).map(prompt => prompt.name))
+    }
+  }
+
+  found
+}
+
+fn checkpoints_from(work: [Work]) -> List<Text> {
+  ways_from(work)
+    .filter_map(each => if each.last() is some(:step(:checkpoint(name, _))) { name } else { none })
+}
+
+// Lists the work that's left before each step that some path comes to, if every invocation returns.
+// It leaves out the steps that only set a variable.
+fn ways_from(from: [Work]) -> List<List<Work>> {
+  var seen = List<List<Work>>(), pending = [copy from].map(work => work)
+  while not pending.is_empty() {
+    var work = pending.remove(pending.size - 1)
+    if work.last() is not some(:step(:set(_, _))) {
+      if seen.has(work) { continue }
+      seen.push(work)
+    }
+
+    match work.pop() else continue {
+      :loop_end(body) | :step(:repeat(body)) => pending.push(work + in_loop(body))
+      :step(:leave_loop) => pending.push(after_loop(work))
+      :step(:when(_, a, b)) => pending += [work + work_for(a), work + work_for(b)]
+      :step(:finish(_)) => {}
+      :step(_) => pending.push(work)
+    }
+  }
+
+  seen
+}
+
+fn Prospect.names(self) -> Set<Text> { Set.of(@prompts.map(prompt => prompt.name)) }
 
 // What a call has been issued, alone and with each action that one of the frames could issue.
 fn Model.possible_pasts(self, issued: [Prompt], frames: [Frame]) -> List<List<Prompt>> {

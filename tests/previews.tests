@@ -1,7 +1,10 @@
 // A preview says what an upgrade would do, and what callers would miss by it.
 
 import callflow { Filled, Preview, Refusal, Report, Runtime, Ticket }
-import callflow/script { Script, act, checkpoint, fallback, number, set, variable }
+import callflow/script {
+  Script, Step, act, checkpoint, fallback, finish, invoke, leave_loop, number, repeat, set,
+  variable, when,
+}
 import ./helpers { loaded, main_with, next_action, rest_of_call }
 
 const greet = act("greet", "greet")
@@ -9,6 +12,7 @@ const hold = act("hold", "hold")
 const charge = act("charge", "charge")
 const ship = act("ship", "ship")
 const held = checkpoint("held")
+const never_so = number(0).equals(number(1))
 
 const charging_late = Script { name: "main", steps: [greet, hold, held, charge, ship] }
 const charging_early = Script { name: "main", steps: [greet, charge, hold, held, ship] }
@@ -39,6 +43,8 @@ fn would_be_loaded(preview: Preview) -> List<Text> {
   preview.loaded_versions.map(code => "{code.script} {code.version}")
 }
 
+fn missed_at_once(preview: Preview) -> List<List<Text>> { preview.moves.map(move => move.missed()) }
+
 test "two callers on hold would both move past the charge, and a preview moves neither" {
   var runtime = Runtime.new([charging_late])
   (ana, bo) = (waiting_in(edit runtime, "hold"), waiting_in(edit runtime, "hold"))
@@ -47,6 +53,7 @@ test "two callers on hold would both move past the charge, and a preview moves n
   expect would_be_loaded(preview) == ["main 2"]
   expect preview.moves.map(move => (move.call, move.script, move.version, move.checkpoint))
     == [(ana.call, "main", 1, "held"), (bo.call, "main", 1, "held")]
+  expect missed_at_once(preview) == [["charge"], ["charge"]]
 
   expect loaded(runtime) == ["main 1"]
   for ticket in [ana, bo] {
@@ -61,6 +68,7 @@ test "of callers before, at and after the checkpoint, only the second would move
   expect preview.report.stragglers.map(each => each.call) == [ana.call, cy.call]
   expect would_be_loaded(preview) == ["main 1", "main 2"]
   expect preview.moves.map(move => move.call) == [bo.call]
+    and missed_at_once(preview) == [["charge"]]
 }
 
 test "a preview is refused as the upgrade would be" {
@@ -77,6 +85,7 @@ test "a move names the variables that it would lose, and those that fallbacks wo
   _ = waiting_in(edit runtime, "hold")
   minutes = fallback("minutes", variable("seconds").divided_by(number(60)))
   preview = runtime.preview([main_with([hold, checkpoint("held", [minutes]), ship])])
+  expect missed_at_once(preview) == [[]]
   expect preview.moves.map(move => move.lost) == [["key", "seconds"]]
   expect preview.moves.map(move => move.filled) == [[Filled { variable: "minutes", value: 5 }]]
 }
@@ -97,4 +106,90 @@ test "a variable with no value isn't lost, and one that has or awaits a value is
   preview = runtime.preview([main_with([checkpoint("held", fallbacks)])])
   expect preview.moves.map(move => move.lost) == [[]]
   expect preview.moves.map(move => move.filled.map(each => each.variable)) == [["extra", "later"]]
+}
+
+test "a new notice is missed if it's before the hold loop, and not if it's in it" {
+  welcome = when(never_so, [act("hola")], [act("hello")])
+  turn: List<Step> = [act("music", repeatable: true), held]
+  var runtime = Runtime.new([main_with([welcome, repeat(turn)])])
+  _ = waiting_in(edit runtime, "music")
+  legal = Script { name: "legal", steps: [act("notice", repeatable: true)] }
+
+  before_loop = runtime.preview([legal, main_with([welcome, invoke("legal"), repeat(turn)])])
+  expect missed_at_once(before_loop) == [["notice"]]
+  in_loop = runtime.preview([legal, main_with([welcome, repeat([invoke("legal")] + turn)])])
+  expect missed_at_once(in_loop) == [[]]
+}
+
+test "each of a call's frames has its own move, outermost first" {
+  survey = act("survey", repeatable: true)
+  var runtime = Runtime.new([
+    main_with([invoke("queue"), held, survey]),
+    Script { name: "queue", steps: [hold, held, survey] },
+  ])
+
+  _ = waiting_in(edit runtime, "hold")
+  preview = runtime.preview([
+    Script { name: "queue", steps: [hold, held] },
+    main_with([invoke("queue"), held]),
+  ])
+  expect preview.moves.map(move => move.script) == ["main", "queue"]
+  expect missed_at_once(preview) == [["survey"], ["survey"]]
+}
+
+const others = [
+  Script { name: "pay", steps: [charge] },
+  Script { name: "forever", steps: [repeat([])] },
+]
+
+// What a caller who is waiting in `hold` misses, if `main` goes from these steps to those.
+fn missed_between(from: List<Step>, to: List<Step>) -> List<Text> {
+  var runtime = Runtime.new([main_with(from)] + others)
+  _ = waiting_in(edit runtime, "hold")
+  [missed] = missed_at_once(runtime.preview([main_with(to)])) else panic("there isn't one move")
+  missed
+}
+
+test "an action is missed if only the old version could still issue it, or only the new has it earlier" {
+  (from, to): (List<Step>, List<Step>) = each(
+    ([hold, held, charge], [held]),
+    ([hold, held, when(never_so, [invoke("pay")])], [held]),
+    ([hold, held, charge], [held, invoke("forever"), charge]),
+    ([hold, held], [when(never_so, [charge]), held]),
+    ([hold, held], [invoke("forever"), invoke("pay"), held]),
+    ([when(never_so, [charge, finish(number(0))]), hold, held], [charge, held]),
+    ([hold, held], [repeat([held, invoke("forever"), act("charge", repeatable: true)])]),
+  )
+
+  expect missed_between(from, to) == ["charge"]
+}
+
+test "it isn't missed if the call has had it, could still get it, or was never on the way to it" {
+  again = act("charge", repeatable: true)
+  (from, to): (List<Step>, List<Step>) = each(
+    ([again, hold, held, again], [held]),
+    ([act("hold", repeatable: true), held, act("hold", repeatable: true)], [held]),
+    ([hold, held, charge], [held, when(never_so, [again])]),
+    ([hold, held, again], [held, invoke("pay")]),
+    ([hold, held, invoke("forever"), charge], [held]),
+    ([when(never_so, [again]), hold, held], [charge, held]),
+    ([hold, held], [when(never_so, [charge], [held])]),
+    ([hold, held], [repeat([leave_loop(), again]), held]),
+    ([hold, held], [charge, finish(number(0)), held]),
+  )
+
+  expect missed_between(from, to) == []
+}
+
+test "an action that only goes from one invoked script to another isn't listed" {
+  main = main_with([invoke("intro"), hold, held, invoke("pay")])
+  var runtime = Runtime.new([main, Script { name: "intro", steps: [] }] + others)
+  _ = waiting_in(edit runtime, "hold")
+  preview = runtime.preview([
+    main_with(main.steps + [ship]),
+    Script { name: "intro", steps: [charge] },
+    Script { name: "pay", steps: [] },
+  ])
+
+  expect missed_at_once(preview) == [[]]
 }

@@ -1,0 +1,103 @@
+// Works out which actions a move would leave out of a call. Only their names matter here.
+
+import graph { Graph }
+import ./action_set { ActionSet, may_have }
+import ./actions { marked }
+import ./bytecode { Bytecode }
+import ./history { History }
+import ./outlook { Prospect, reach_from_checkpoints }
+
+// For each of the old version's checkpoints, the actions that a move there would miss, in a call
+// that hadn't been issued them.
+pub fn missed_at_checkpoints(
+  from: Bytecode,
+  to: Bytecode,
+  prospects: [Prospect],
+) -> List<ActionSet> {
+  proved require from.is_valid() and to.is_valid()
+
+  (staying, moving) =
+    (reach_from_checkpoints(from, prospects), reach_from_checkpoints(to, prospects))
+  (passed, skipped) =
+    (on_ways_to_checkpoints(from, prospects), on_ways_to_checkpoints(to, prospects))
+  List.filled_by(staying.size, index => {
+    arrival = to.checkpoints.position(from.checkpoints.key_at(index)) else return ActionSet.new()
+    var owed = skipped[arrival].names_not_in(passed[index])
+    owed.add_all(staying[index])
+    owed.names_not_in(moving[arrival])
+  })
+}
+
+// Leaves out the actions that a call has been issued, answered or not.
+pub fn not_issued(missed: ActionSet, history: History) -> ActionSet {
+  if missed.is_empty() { return ActionSet.new() }
+  hints = missed.hints()
+  var issued = ActionSet.new()
+  for name in history.names() {
+    if may_have(hints, name) { issued.add(marked(name, false)) }
+  }
+
+  missed.names_not_in(issued)
+}
+
+// For each checkpoint, the actions that are on some way from the script's start to it.
+fn on_ways_to_checkpoints(code: Bytecode, prospects: [Prospect]) -> List<Frozen<ActionSet>> {
+  ways = ways_through(code)
+  is_reached = ways.reached([0])
+  found = carry(
+    ways,
+    at => code.listing[at] is :checkpoint(_),
+    (edit actions, at) => {
+      if not is_reached[at] { return }
+      op = code.listing[at]
+      if op is :act(index) { actions.add(code.requests[index].action) }
+      if op is :invoke(index) {
+        actions.add_all(prospects[code.invocations[index].callee].reach)
+      }
+    },
+  )
+
+  code.checkpoints.map((_, checkpoint) => found[checkpoint.position])
+}
+
+// A way takes both sides of every branch, and supposes that every invocation returns.
+fn ways_through(code: Bytecode) -> Graph {
+  Graph.filled_by(code.listing.size, (edit edges, at) => {
+    op = code.listing[at]
+    if op.falls_through() { edges.add(at + 1) }
+    if op.target() is some(target) { edges.add(target) }
+  })
+}
+
+// Gives each wanted position the actions that are picked up there, or anywhere that leads there. A
+// loop is done all at once, and a set is passed on without a copy unless it's also kept.
+fn carry(
+  ways: Graph,
+  is_wanted: fn(Int) -> Bool,
+  pick_up: fn(edit ActionSet, Int),
+) -> List<Frozen<ActionSet>> {
+  parts = ways.strongly_connected_components()
+  nothing = Frozen.of(ActionSet.new())
+  var brought = List.filled(parts.count, nothing), found = List.filled(ways.node_count, nothing)
+  for part in reverse 0..parts.count {
+    var carried = replace(edit brought[part], nothing), own = ActionSet.new()
+    for at in parts.members(part) { pick_up(edit own, at) }
+    if not own.is_empty() { carried.edit_value(actions => actions.add_all(own)) }
+    for at in parts.members(part) {
+      if is_wanted(at) { found[at] = carried }
+      for next in ways.successors(at) {
+        if parts.labels[next] != part { join(edit brought[parts.labels[next]], carried) }
+      }
+    }
+  }
+
+  found
+}
+
+fn join(edit found: Frozen<ActionSet>, more: Frozen<ActionSet>) {
+  if found.is_empty() {
+    found = more
+  } else if not found.has_all(more) {
+    found.edit_value(actions => actions.add_all(more))
+  }
+}
