@@ -20,6 +20,13 @@ pub type Move {
 // Lists the actions that the move would miss, sorted by name.
 pub fn Move.missed(self) -> List<Text> { @misses.list() }
 
+// A frame that would stay on this version of its script for now, and might miss an action later.
+pub type Risk { pub call: CallId, pub script: Text, pub version: Int, misses: Misses }
+
+// Lists the actions that a move would miss at any shared checkpoint that the frame is at or has a
+// way to, whatever might hold it back there. They're sorted by name.
+pub fn Risk.missed(self) -> List<Text> { @misses.list() }
+
 // Every caller may miss thousands of actions, and callers wait for a preview. So the names are only
 // spelled out when the host asks for them.
 type Misses { actions: ActionSet, names: Frozen<Names> }
@@ -33,8 +40,9 @@ pub data Preview {
   report: Report,
   loaded_versions: List<Version>,
 
-  // A call's frames are together, outermost first.
+  // In each of these, a call's frames are together, outermost first.
   moves: List<Move>,
+  risks: List<Risk>,
 }
 
 // What a preview has found out about the calls so far.
@@ -44,6 +52,7 @@ type Forecast {
   // Has an entry for each code, which is filled in when a frame is first found there.
   changes: List<Changes?>,
   moves: List<Move> = [],
+  risks: List<Risk> = [],
 }
 
 // Says what `upgrade` would do with these scripts now, or fails as it would.
@@ -71,7 +80,8 @@ pub fn Runtime.preview(self, scripts: [Script]) -> Preview fails Refusal {
   }
 
   library.keep_occupied(frame_counts)
-  Preview { report, loaded_versions: versions_in(library), moves: forecast.moves }
+  Forecast { moves, risks, .. } = take forecast
+  Preview { report, loaded_versions: versions_in(library), moves, risks }
 }
 
 // Takes a call's frames as they are, and as the upgrade would leave them.
@@ -84,10 +94,17 @@ fn Forecast.add_call(
   library: Library,
 ) {
   for at, frame in before {
-    if after[at].code == frame.code { continue }
+    Code { name, version, bytecode, plan, is_old, .. } = library.code(frame.code)
+    if not is_old { continue }
     if @changes[frame.code] is none { @changes[frame.code] = Changes.new(frame.code, library) }
     changes = @changes[frame.code] else panic("it was just filled in")
-    Code { name, version, bytecode, plan, .. } = library.code(frame.code)
+    if after[at].code == frame.code {
+      actions = not_issued(changes.missed_from[frame.place.position], history)
+      if actions.is_empty() { continue }
+      @risks.push(Risk { call, script: name, version, misses: Misses { actions, names: @names } })
+      continue
+    }
+
     index = find_route(frame.place.position, bytecode, plan) catch _ { panic("it would move") }
     @moves.push(Move {
       call,

@@ -5,7 +5,7 @@ import ./action_set { ActionSet }
 import ./bytecode { Slot, unset }
 import ./frames { Frame }
 import ./library { CodeId, Library }
-import ./misses { missed_at_checkpoints }
+import ./misses { missed_ahead, missed_at_checkpoints }
 
 // A variable that a fallback would give a value.
 pub data Filled { variable: Text, value: Number }
@@ -18,19 +18,23 @@ pub type Changes {
   // The current version's variables, each with its slot there and in the old version.
   variables: List<(Text, Slot, Slot?)>,
 
-  // What a move would miss at each of the old version's checkpoints.
+  // What a move would miss at each of the old version's checkpoints, and what one might miss from
+  // each position onward.
   pub readonly missed_at: List<ActionSet>,
+  pub readonly missed_from: List<Frozen<ActionSet>>,
 }
 
 pub fn Changes.new(id: CodeId, library: Library) -> Changes {
   (from, to) = (library.code(id).bytecode, library.code(library.successor_of(id)).bytecode)
   dropped = from.variables.filter((name, _) => not to.variables.has(name))
+  missed_at = missed_at_checkpoints(from, to, library.prospects)
   Changes {
     dropped: dropped.map((name, slot) => (name, slot)).sorted(),
     variables: to.variables
       .map((name, slot) => (name, slot, from.variables.get(name)))
       .sorted_by(each => each.0[..]),
-    missed_at: missed_at_checkpoints(from, to, library.prospects),
+    missed_from: missed_ahead(from, missed_at),
+    missed_at,
   }
 }
 

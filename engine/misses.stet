@@ -28,6 +28,17 @@ pub fn missed_at_checkpoints(
   })
 }
 
+// For each position in an old version, all that's missed at the checkpoints that it has a way to.
+pub fn missed_ahead(code: Bytecode, missed_at: [ActionSet]) -> List<Frozen<ActionSet>> {
+  carry(
+    ways_through(code).reversed(),
+    _ => true,
+    (edit actions, at) => {
+      if code.listing[at] is :checkpoint(index) { actions.add_all(missed_at[index]) }
+    },
+  )
+}
+
 // Leaves out the actions that a call has been issued, answered or not.
 pub fn not_issued(missed: ActionSet, history: History) -> ActionSet {
   if missed.is_empty() { return ActionSet.new() }

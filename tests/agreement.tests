@@ -103,25 +103,37 @@ fn Trial.upgrade_to(edit self, scripts: [Script]) {
 
 // `before` has each caller's frames from before the upgrade that was previewed.
 fn Trial.compare_preview(edit self, preview: Preview, before: [List<Frame>]) {
-  var moves = Map<CallId, List<Moved>>()
   for at, caller in @callers {
-    for depth, after in caller.call.frames {
-      frame = before[at][depth]
-      if frame.version != after.version {
-        moves.get_or_insert(caller.id, [])
-          .push(@model.describe_move(frame, after, caller.call.issued))
+    Call { frames, issued, .. } = caller.call
+    var moves = List<Moved>(), risks = List<(Text, Int, List<Text>)>()
+    for depth, frame in frames {
+      earlier = before[at][depth]
+      if earlier.version != frame.version {
+        moves.push(@model.describe_move(earlier, frame, issued))
       }
+
+      missed = @model.risk_of(frame, issued)
+      if not missed.is_empty() { risks.push((frame.script.name, frame.version, missed)) }
     }
+
+    expect preview.moves.filter(move => move.call == caller.id).map(as_moved) == moves
+    expect preview.risks
+        .filter(risk => risk.call == caller.id)
+        .map(risk => (risk.script, risk.version, risk.missed()))
+      == risks
   }
 
-  expect moves.size == preview.moves.chunks_by(move => move.call).size
-  for of_call in preview.moves.chunks_by(move => move.call) {
-    expect of_call.map(as_moved) == moves[of_call[0].call]
-  }
-
+  expect preview.moves.size == preview.report.moved_frames
+  expect @has_calls_together(preview.moves.map(move => move.call))
+  expect @has_calls_together(preview.risks.map(risk => risk.call))
+  if not preview.risks.is_empty() { @seen.add("risk") }
   if preview.moves.any(move => not move.missed().is_empty()) { @seen.add("missed action") }
   if preview.moves.any(move => not move.lost.is_empty()) { @seen.add("lost value") }
   if preview.moves.any(move => not move.filled.is_empty()) { @seen.add("filled value") }
+}
+
+fn Trial.has_calls_together(self, calls: [CallId]) -> Bool {
+  calls.chunks_by(call => call).size == @callers.count(caller => calls.has(caller.id))
 }
 
 fn as_moved(move: Move) -> Moved {
@@ -332,6 +344,7 @@ test "the trials reach every kind of outcome" {
     "move",
     "later move",
     "missed action",
+    "risk",
     "lost value",
     "filled value",
     "reused answer",

@@ -265,6 +265,14 @@ fn Frame.names_with_values(self) -> Set<Text> {
   names
 }
 
+// All that a frame might miss by a move, now or later.
+pub fn Model.risk_of(self, frame: Frame, issued: [Prompt]) -> List<Text> {
+  if not @is_old(frame) { return [] }
+  var found = Set<Text>()
+  for name in checkpoints_from(frame.work) { found.add_all(@missed_at(name, frame.script, issued)) }
+  found.keys().sorted()
+}
+
 // What a call misses if it moves at a checkpoint, from an old version to the current one.
 fn Model.missed_at(self, name: Str, from: Script, issued: [Prompt]) -> Set<Text> {
   to = @scripts[from.name].0

@@ -1,6 +1,6 @@
 // A preview says what an upgrade would do, and what callers would miss by it.
 
-import callflow { Filled, Preview, Refusal, Report, Runtime, Ticket }
+import callflow { CallId, Filled, Preview, Refusal, Report, Runtime, Ticket }
 import callflow/script {
   Script, Step, act, checkpoint, fallback, finish, invoke, leave_loop, number, repeat, set,
   variable, when,
@@ -45,6 +45,10 @@ fn would_be_loaded(preview: Preview) -> List<Text> {
 
 fn missed_at_once(preview: Preview) -> List<List<Text>> { preview.moves.map(move => move.missed()) }
 
+fn risks_in(preview: Preview) -> List<(CallId, Text, Int, List<Text>)> {
+  preview.risks.map(risk => (risk.call, risk.script, risk.version, risk.missed()))
+}
+
 test "two callers on hold would both move past the charge, and a preview moves neither" {
   var runtime = Runtime.new([charging_late])
   (ana, bo) = (waiting_in(edit runtime, "hold"), waiting_in(edit runtime, "hold"))
@@ -53,7 +57,7 @@ test "two callers on hold would both move past the charge, and a preview moves n
   expect would_be_loaded(preview) == ["main 2"]
   expect preview.moves.map(move => (move.call, move.script, move.version, move.checkpoint))
     == [(ana.call, "main", 1, "held"), (bo.call, "main", 1, "held")]
-  expect missed_at_once(preview) == [["charge"], ["charge"]]
+  expect missed_at_once(preview) == [["charge"], ["charge"]] and preview.risks.is_empty()
 
   expect loaded(runtime) == ["main 1"]
   for ticket in [ana, bo] {
@@ -61,7 +65,7 @@ test "two callers on hold would both move past the charge, and a preview moves n
   }
 }
 
-test "of callers before, at and after the checkpoint, only the second would move" {
+test "of callers before, at and after the checkpoint, one is at risk and one would move" {
   var runtime = Runtime.new([charging_late])
   (ana, bo, cy) = three_callers(edit runtime)
   preview = runtime.preview([charging_early])
@@ -69,6 +73,7 @@ test "of callers before, at and after the checkpoint, only the second would move
   expect would_be_loaded(preview) == ["main 1", "main 2"]
   expect preview.moves.map(move => move.call) == [bo.call]
     and missed_at_once(preview) == [["charge"]]
+  expect risks_in(preview) == [(ana.call, "main", 1, ["charge"])]
 }
 
 test "a preview is refused as the upgrade would be" {
@@ -192,4 +197,52 @@ test "an action that only goes from one invoked script to another isn't listed" 
   ])
 
   expect missed_at_once(preview) == [[]]
+}
+
+test "a caller who is held back at the checkpoint is still at risk" {
+  var runtime = Runtime.new([charging_late])
+  ana = waiting_in(edit runtime, "hold")
+  preview = runtime.preview([
+    main_with([
+      greet,
+      act("charge", into: "receipt"),
+      hold,
+      held,
+      act("ship", "", [variable("receipt")]),
+    ]),
+  ])
+
+  expect preview.moves.is_empty()
+  expect preview.report.stragglers.map(each => each.obstacle) == [:no_value("receipt")]
+  expect risks_in(preview) == [(ana.call, "main", 1, ["charge"])]
+}
+
+test "a preview of no scripts has the risks that an earlier upgrade left" {
+  var runtime = Runtime.new([charging_late])
+  (ana, _, _) = three_callers(edit runtime)
+  _ = runtime.upgrade([charging_early])
+  preview = runtime.preview([])
+  expect preview.moves.is_empty() and risks_in(preview) == [(ana.call, "main", 1, ["charge"])]
+}
+
+test "a risk has every shared checkpoint down any branch, round a loop or past any invocation" {
+  (wait, other) = (act("hold", repeatable: true), checkpoint("other"))
+  (steps, missed): (List<Step>, List<Text>) = each(
+    ([wait, when(never_so, [held], [other])], ["charge", "ship"]),
+    ([wait, held, other], ["charge", "ship"]),
+    ([repeat([other, wait, set("turns", number(1))])], ["ship"]),
+    ([wait, invoke("forever"), other], ["ship"]),
+    ([wait, checkpoint("gone"), other], ["ship"]),
+    ([other, wait, finish(number(0)), held], []),
+  )
+
+  var runtime = Runtime.new([main_with(steps)] + others)
+  _ = waiting_in(edit runtime, "hold")
+  needy = act("say", "", [variable("key")])
+  preview = runtime.preview([
+    main_with([set("key", number(0)), when(never_so, [ship, other], [charge, held]), needy]),
+  ])
+
+  expect preview.moves.is_empty()
+  expect preview.risks.map(risk => risk.missed()) == if missed.is_empty() { [] } else { [missed] }
 }
