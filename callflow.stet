@@ -21,6 +21,7 @@ import ./engine/history { History }
 import ./engine/outlook { reopened_action }
 import ./engine/refusal
 import ./engine/skips { Skips }
+import ./engine/totals { Totals }
 import ./engine/watching {
   catches_up, freeing_keeps_watch, has_caught_up, has_settled, history_keeps_watch, is_watched,
   judging_keeps_watch, judging_settles, settles_all,

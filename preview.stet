@@ -3,6 +3,7 @@
 part of callflow
 
 pub type Filled = changes.Filled
+pub type Total = totals.Total
 
 // A frame that would move at once, from this version of its script. Variables are sorted by name.
 pub type Move {
@@ -43,6 +44,9 @@ pub data Preview {
   // In each of these, a call's frames are together, outermost first.
   moves: List<Move>,
   risks: List<Risk>,
+
+  // One for each action in those, sorted by name. A call only counts once in each.
+  totals: List<Total>,
 }
 
 // What a preview has found out about the calls so far.
@@ -53,6 +57,7 @@ type Forecast {
   changes: List<Changes?>,
   moves: List<Move> = [],
   risks: List<Risk> = [],
+  totals: Totals,
 }
 
 // Says what `upgrade` would do with these scripts now, or fails as it would.
@@ -65,7 +70,12 @@ pub fn Runtime.preview(self, scripts: [Script]) -> Preview fails Refusal {
 
   var report = begin_report(changed, library), judge = Judge.new()
   var frame_counts = List<Size>.filled(library.codes.size, 0)
-  var forecast = Forecast { names: Frozen.of(library.names), changes: library.codes.map(_ => none) }
+  var forecast = Forecast {
+    names: Frozen.of(library.names),
+    changes: library.codes.map(_ => none),
+    totals: Totals.new(library.names),
+  }
+
   for at, visit in visits {
     if at % batch_size == 0 { @calls.prefetch(visits, at, @engine.pool) }
     (call, id) = (@calls.at(visit.slot), @calls.id_at(visit.slot))
@@ -80,8 +90,14 @@ pub fn Runtime.preview(self, scripts: [Script]) -> Preview fails Refusal {
   }
 
   library.keep_occupied(frame_counts)
-  Forecast { moves, risks, .. } = take forecast
-  Preview { report, loaded_versions: versions_in(library), moves, risks }
+  Forecast { moves, risks, totals, .. } = take forecast
+  Preview {
+    report,
+    loaded_versions: versions_in(library),
+    moves,
+    risks,
+    totals: totals.list(library.names),
+  }
 }
 
 // Takes a call's frames as they are, and as the upgrade would leave them.
@@ -93,6 +109,7 @@ fn Forecast.add_call(
   after: [Frame],
   library: Library,
 ) {
+  var missed = ActionSet.new(), risked = ActionSet.new()
   for at, frame in before {
     Code { name, version, bytecode, plan, is_old, .. } = library.code(frame.code)
     if not is_old { continue }
@@ -101,19 +118,23 @@ fn Forecast.add_call(
     if after[at].code == frame.code {
       actions = not_issued(changes.missed_from[frame.place.position], history)
       if actions.is_empty() { continue }
+      risked.add_all(actions)
       @risks.push(Risk { call, script: name, version, misses: Misses { actions, names: @names } })
-      continue
+    } else {
+      index = find_route(frame.place.position, bytecode, plan) catch _ { panic("it would move") }
+      actions = not_issued(changes.missed_at[index], history)
+      missed.add_all(actions)
+      @moves.push(Move {
+        call,
+        script: name,
+        version,
+        checkpoint: bytecode.checkpoints.key_at(index),
+        lost: changes.lost(frame),
+        filled: changes.filled(frame, after[at]),
+        misses: Misses { actions, names: @names },
+      })
     }
-
-    index = find_route(frame.place.position, bytecode, plan) catch _ { panic("it would move") }
-    @moves.push(Move {
-      call,
-      script: name,
-      version,
-      checkpoint: bytecode.checkpoints.key_at(index),
-      lost: changes.lost(frame),
-      filled: changes.filled(frame, after[at]),
-      misses: Misses { actions: not_issued(changes.missed_at[index], history), names: @names },
-    })
   }
+
+  @totals.add_call(missed, risked)
 }

@@ -1,6 +1,8 @@
 // Runs several calls at once through random upgrades, on the runtime and on the model.
 
-import callflow { CallId, Limits, Move, Obstacle, Preview, Refusal, Runtime, Ticket, Version }
+import callflow {
+  CallId, Limits, Move, Obstacle, Preview, Refusal, Runtime, Ticket, Total, Version,
+}
 import random { Rng }
 import callflow/script { Number, Script }
 import ./model { Call, Frame, Model, Moved, as_outcome, may_read_unset }
@@ -103,6 +105,7 @@ fn Trial.upgrade_to(edit self, scripts: [Script]) {
 
 // `before` has each caller's frames from before the upgrade that was previewed.
 fn Trial.compare_preview(edit self, preview: Preview, before: [List<Frame>]) {
+  var at_once = List<Text>(), at_risk = List<Text>()
   for at, caller in @callers {
     Call { frames, issued, .. } = caller.call
     var moves = List<Moved>(), risks = List<(Text, Int, List<Text>)>()
@@ -121,7 +124,17 @@ fn Trial.compare_preview(edit self, preview: Preview, before: [List<Frame>]) {
         .filter(risk => risk.call == caller.id)
         .map(risk => (risk.script, risk.version, risk.missed()))
       == risks
+
+    missed_now = Set.of(moves.flat_map(move => move.missed))
+    at_once += missed_now.keys()
+    at_risk += Set.of(risks.flat_map(risk => risk.2)).difference(missed_now).keys()
   }
+
+  expect preview.totals == Set.of(at_once + at_risk).keys().sorted().map(action => Total {
+    action,
+    at_once: at_once.count(each => each == action),
+    at_risk: at_risk.count(each => each == action),
+  })
 
   expect preview.moves.size == preview.report.moved_frames
   expect @has_calls_together(preview.moves.map(move => move.call))

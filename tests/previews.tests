@@ -1,6 +1,6 @@
 // A preview says what an upgrade would do, and what callers would miss by it.
 
-import callflow { CallId, Filled, Preview, Refusal, Report, Runtime, Ticket }
+import callflow { CallId, Filled, Preview, Refusal, Report, Runtime, Ticket, Total }
 import callflow/script {
   Script, Step, act, checkpoint, fallback, finish, invoke, leave_loop, number, repeat, set,
   variable, when,
@@ -49,6 +49,10 @@ fn risks_in(preview: Preview) -> List<(CallId, Text, Int, List<Text>)> {
   preview.risks.map(risk => (risk.call, risk.script, risk.version, risk.missed()))
 }
 
+fn totals_in(preview: Preview) -> List<(Text, Size, Size)> {
+  preview.totals.map(total => (total.action, total.at_once, total.at_risk))
+}
+
 test "two callers on hold would both move past the charge, and a preview moves neither" {
   var runtime = Runtime.new([charging_late])
   (ana, bo) = (waiting_in(edit runtime, "hold"), waiting_in(edit runtime, "hold"))
@@ -58,6 +62,7 @@ test "two callers on hold would both move past the charge, and a preview moves n
   expect preview.moves.map(move => (move.call, move.script, move.version, move.checkpoint))
     == [(ana.call, "main", 1, "held"), (bo.call, "main", 1, "held")]
   expect missed_at_once(preview) == [["charge"], ["charge"]] and preview.risks.is_empty()
+  expect preview.totals == [Total { action: "charge", at_once: 2, at_risk: 0 }]
 
   expect loaded(runtime) == ["main 1"]
   for ticket in [ana, bo] {
@@ -74,6 +79,7 @@ test "of callers before, at and after the checkpoint, one is at risk and one wou
   expect preview.moves.map(move => move.call) == [bo.call]
     and missed_at_once(preview) == [["charge"]]
   expect risks_in(preview) == [(ana.call, "main", 1, ["charge"])]
+  expect totals_in(preview) == [("charge", 1, 1)]
 }
 
 test "a preview is refused as the upgrade would be" {
@@ -123,7 +129,7 @@ test "a new notice is missed if it's before the hold loop, and not if it's in it
   before_loop = runtime.preview([legal, main_with([welcome, invoke("legal"), repeat(turn)])])
   expect missed_at_once(before_loop) == [["notice"]]
   in_loop = runtime.preview([legal, main_with([welcome, repeat([invoke("legal")] + turn)])])
-  expect missed_at_once(in_loop) == [[]]
+  expect missed_at_once(in_loop) == [[]] and in_loop.totals.is_empty()
 }
 
 test "each of a call's frames has its own move, outermost first" {
@@ -140,6 +146,7 @@ test "each of a call's frames has its own move, outermost first" {
   ])
   expect preview.moves.map(move => move.script) == ["main", "queue"]
   expect missed_at_once(preview) == [["survey"], ["survey"]]
+  expect totals_in(preview) == [("survey", 1, 0)]
 }
 
 const others = [
@@ -215,6 +222,7 @@ test "a caller who is held back at the checkpoint is still at risk" {
   expect preview.moves.is_empty()
   expect preview.report.stragglers.map(each => each.obstacle) == [:no_value("receipt")]
   expect risks_in(preview) == [(ana.call, "main", 1, ["charge"])]
+  expect totals_in(preview) == [("charge", 0, 1)]
 }
 
 test "a preview of no scripts has the risks that an earlier upgrade left" {
@@ -223,6 +231,7 @@ test "a preview of no scripts has the risks that an earlier upgrade left" {
   _ = runtime.upgrade([charging_early])
   preview = runtime.preview([])
   expect preview.moves.is_empty() and risks_in(preview) == [(ana.call, "main", 1, ["charge"])]
+  expect totals_in(preview) == [("charge", 0, 1)]
 }
 
 test "a risk has every shared checkpoint down any branch, round a loop or past any invocation" {
@@ -245,4 +254,18 @@ test "a risk has every shared checkpoint down any branch, round a loop or past a
 
   expect preview.moves.is_empty()
   expect preview.risks.map(risk => risk.missed()) == if missed.is_empty() { [] } else { [missed] }
+}
+
+test "a call that would miss an action at once isn't also counted as at risk of it" {
+  survey = act("survey", repeatable: true)
+  var runtime = Runtime.new([
+    main_with([invoke("queue"), ship, held, survey, charge]),
+    Script { name: "queue", steps: [greet, hold, held, survey] },
+  ])
+
+  _ = waiting_in(edit runtime, "greet")
+  _ = waiting_in(edit runtime, "hold")
+  preview = runtime.preview([main_with([held]), Script { name: "queue", steps: [held] }])
+  expect preview.risks.map(risk => risk.script) == ["main", "queue", "main"]
+  expect totals_in(preview) == [("charge", 0, 2), ("survey", 1, 1)]
 }
