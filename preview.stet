@@ -1,4 +1,4 @@
-// Says what an upgrade would do, without making it.
+// Says what an upgrade would do without making it, and protects actions from being missed.
 
 part of callflow
 
@@ -47,6 +47,15 @@ pub data Preview {
 
   // One for each action in those, sorted by name. A call only counts once in each.
   totals: List<Total>,
+}
+
+// Why an upgrade was refused for an action that it was to protect. This is that action's total.
+pub data WouldMiss { action: Text, at_once: Size, at_risk: Size }
+
+WouldMiss is Shown {
+  fn text(self) -> Text {
+    "{@at_once.with_noun("call", "calls")} would miss {@action} at once, and {@at_risk} more might"
+  }
 }
 
 // What a preview has found out about the calls so far.
@@ -98,6 +107,21 @@ pub fn Runtime.preview(self, scripts: [Script]) -> Preview fails Refusal {
     risks,
     totals: totals.list(library.names),
   }
+}
+
+// Makes the upgrade, unless a preview would have a total for one of these actions. Then no move
+// misses any of them, until the next upgrade.
+pub fn Runtime.upgrade_protecting(edit self, scripts: [Script], actions: [Text]) -> Report
+    fails Refusal | WouldMiss {
+  if not actions.is_empty() {
+    protected = Set.of(actions)
+    totals = @preview(scripts).totals
+    if totals.first_where(total => protected.has(total.action)) is some(total) {
+      fail WouldMiss { action: total.action, at_once: total.at_once, at_risk: total.at_risk }
+    }
+  }
+
+  @upgrade(scripts)
 }
 
 // Takes a call's frames as they are, and as the upgrade would leave them.

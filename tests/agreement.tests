@@ -1,7 +1,7 @@
 // Runs several calls at once through random upgrades, on the runtime and on the model.
 
 import callflow {
-  CallId, Limits, Move, Obstacle, Preview, Refusal, Runtime, Ticket, Total, Version,
+  CallId, Limits, Move, Obstacle, Preview, Refusal, Runtime, Ticket, Total, Version, WouldMiss,
 }
 import random { Rng }
 import callflow/script { Number, Script }
@@ -26,12 +26,13 @@ type Trial {
   runtime: Runtime,
   model: Model,
   callers: List<Caller> = [],
+  protects: Bool = false,
 
   // The kinds of thing that have happened, to show that the trials get somewhere.
   seen: Set<Text> = Set(),
 }
 
-fn run_trial(seed: Int, style: Style = Style {}) -> Set<Text> {
+fn Trial.new(seed: Int, style: Style) -> Trial {
   scripts = style.script_names.map(name => Script { name, parameters: ["p"], steps: [] })
   var trial = Trial {
     rng: random.new(seed),
@@ -41,6 +42,11 @@ fn run_trial(seed: Int, style: Style = Style {}) -> Set<Text> {
   }
 
   trial.model.install(scripts)
+  trial
+}
+
+fn run_trial(seed: Int, style: Style = Style {}) -> Set<Text> {
+  var trial = Trial.new(seed, style)
   for _ in 0..150 {
     match trial.rng.below(20) {
       0..=3 => trial.upgrade()
@@ -87,7 +93,16 @@ fn Trial.upgrade_to(edit self, scripts: [Script]) {
     return
   }
 
-  report = @runtime.upgrade(scripts)
+  protected = if @protects { @rng.sample(@style.action_names, @rng.between(1, 2)) } else { [] }
+  if preview.totals.filter(total => protected.has(total.action)).min_by(total => total.action[..])
+      is some(total) {
+    expect would_miss(edit @runtime, scripts, protected) == total
+    @seen.add(if total.at_once > 0 { "refused for a move" } else { "refused for a risk" })
+    return
+  }
+
+  report = @runtime.upgrade_protecting(scripts, protected)
+  @model.protected = protected
   expect preview.report == report and preview.loaded_versions == @runtime.loaded_versions()
   expect not scripts.any(may_read_unset)
   @model.install(scripts)
@@ -162,6 +177,14 @@ fn as_moved(move: Move) -> Moved {
 
 fn refusal_of(edit runtime: Runtime, scripts: [Script]) -> Refusal? {
   _ = runtime.upgrade(scripts) catch refusal { return refusal }
+  none
+}
+
+fn would_miss(edit runtime: Runtime, scripts: [Script], protected: [Text]) -> Total? {
+  _ = runtime.upgrade_protecting(scripts, protected) catch WouldMiss(refusal) {
+    return Total { action: refusal.action, at_once: refusal.at_once, at_risk: refusal.at_risk }
+  }
+
   none
 }
 
@@ -263,6 +286,39 @@ table kind_of(obstacle: Obstacle) -> Str {
 test "the runtime agrees with the model" (seed: Int) {
   set_time_limit(120s)
   _ = run_trial(seed)
+}
+
+// This keeps more callers on the line, so that most upgrades find some to move or to leave behind.
+fn run_protected_trial(seed: Int) -> Set<Text> {
+  var trial = Trial.new(seed, Style {
+    script_names: ["a", "b"],
+    action_names: List.filled_by(6, number => "action {number}"),
+  })
+
+  trial.protects = true
+  for _ in 0..40 {
+    while trial.callers.size > 6 { trial.hang_up() }
+    for _ in 0..4 { trial.start() }
+    for _ in 0..trial.rng.below(10) { trial.advance() }
+    trial.upgrade()
+    for _ in 0..10 { trial.advance() }
+    trial.compare()
+  }
+
+  trial.seen
+}
+
+test "no move misses an action that the latest upgrade protected" (seed: Int) {
+  set_time_limit(120s)
+  _ = run_protected_trial(seed)
+}
+
+test "protected upgrades are refused for moves and for risks, and others still move frames" {
+  set_time_limit(120s)
+  outcomes = List.filled_by(20, run_protected_trial)
+  for kind in ["refused for a move", "refused for a risk", "missed action", "later move"] {
+    expect outcomes.count(seen => seen.has(kind)) >= 5
+  }
 }
 
 // The model is slow with hundreds of variables, so test/transcripts.stet has more of these trials.

@@ -45,6 +45,9 @@ pub data Model {
   limits: Limits,
   scripts: Map<Text, (Script, Int)> = Map(),
   prospects: Map<Text, Prospect> = Map(),  // For each script, from its start.
+
+  // What the latest upgrade protected. This holds no frame back, and every move is checked for it.
+  protected: List<Text> = [],
 }
 
 // What some work could lead to.
@@ -230,6 +233,10 @@ pub fn Model.try_move(self, edit frame: Frame, issued: [Prompt], above: [Frame])
   }
 
   if not reopened.is_empty() { return reopened.map(action => :would_repeat(action)) }
+
+  for action in @protected {
+    expect not @missed_at(name, frame.script, issued).has(action)
+  }
 
   awaited = if names.any(each => each == frame.awaited) { frame.awaited } else { none }
   frame = Frame { script: source, version, work, variables, awaited }

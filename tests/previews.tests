@@ -1,6 +1,6 @@
-// A preview says what an upgrade would do, and what callers would miss by it.
+// A preview says what an upgrade would do and what callers would miss, which protection refuses.
 
-import callflow { CallId, Filled, Preview, Refusal, Report, Runtime, Ticket, Total }
+import callflow { CallId, Filled, Preview, Refusal, Report, Runtime, Ticket, Total, WouldMiss }
 import callflow/script {
   Script, Step, act, checkpoint, fallback, finish, invoke, leave_loop, number, repeat, set,
   variable, when,
@@ -82,9 +82,12 @@ test "of callers before, at and after the checkpoint, one is at risk and one wou
   expect totals_in(preview) == [("charge", 1, 1)]
 }
 
-test "a preview is refused as the upgrade would be" {
-  runtime = Runtime.new([charging_late])
-  expect runtime.preview([Script { ..charging_early, parameters: ["line"] }]) fails Refusal {
+test "a preview is refused as the upgrade would be, and that comes before any protection" {
+  var runtime = Runtime.new([charging_late])
+  _ = three_callers(edit runtime)
+  edited = Script { ..charging_early, parameters: ["line"] }
+  expect runtime.preview([edited]) fails Refusal { script: "main", flaw: :parameters_changed }
+  expect runtime.upgrade_protecting([edited], ["charge"]) fails Refusal {
     script: "main",
     flaw: :parameters_changed,
   }
@@ -228,7 +231,7 @@ test "a caller who is held back at the checkpoint is still at risk" {
 test "a preview of no scripts has the risks that an earlier upgrade left" {
   var runtime = Runtime.new([charging_late])
   (ana, _, _) = three_callers(edit runtime)
-  _ = runtime.upgrade([charging_early])
+  expect runtime.upgrade_protecting([charging_early], ["ship"]).moved_frames == 1
   preview = runtime.preview([])
   expect preview.moves.is_empty() and risks_in(preview) == [(ana.call, "main", 1, ["charge"])]
   expect totals_in(preview) == [("charge", 0, 1)]
@@ -268,4 +271,56 @@ test "a call that would miss an action at once isn't also counted as at risk of 
   preview = runtime.preview([main_with([held]), Script { name: "queue", steps: [held] }])
   expect preview.risks.map(risk => risk.script) == ["main", "queue", "main"]
   expect totals_in(preview) == [("charge", 0, 2), ("survey", 1, 1)]
+}
+
+test "an upgrade that protects the charge is refused until no caller could miss it" {
+  var runtime = Runtime.new([charging_late])
+  (ana, bo, _) = three_callers(edit runtime)
+  protected: List<Text> = ["refund", "charge"]
+  expect runtime.upgrade_protecting([charging_early], protected) fails WouldMiss {
+    action: "charge",
+    at_once: 1,
+    at_risk: 1,
+  }
+
+  expect runtime.hang_up(bo.call)
+  expect runtime.upgrade_protecting([charging_early], protected) fails WouldMiss {
+    action: "charge",
+    at_once: 0,
+    at_risk: 1,
+  }
+
+  expect loaded(runtime) == ["main 1"]
+
+  renamed = main_with([greet, charge, hold, checkpoint("paid"), ship])
+  expect runtime.upgrade_protecting([renamed], protected).moved_frames == 0
+  expect loaded(runtime) == ["main 1", "main 2"]
+  expect heard_after(edit runtime, ana) == ["hold", "charge", "ship"]
+}
+
+test "the refusal is for the protected action whose name comes first" {
+  var runtime = Runtime.new([main_with([hold, held, ship, greet, charge])])
+  _ = waiting_in(edit runtime, "hold")
+  expect runtime.upgrade_protecting(
+    [main_with([held])],
+    ["ship", "greet", "ship"],
+  ) fails WouldMiss { action: "greet", at_once: 1, at_risk: 0 }
+}
+
+expect "{WouldMiss { action: "charge", at_once: 1, at_risk: 2 }}"
+  == "1 call would miss charge at once, and 2 more might"
+
+test "a risk from an earlier upgrade refuses one that protects it, and holds no other back" {
+  var runtime = Runtime.new([charging_late])
+  ana = waiting_in(edit runtime, "greet")
+  renamed = main_with([greet, charge, hold, checkpoint("paid"), ship])
+  _ = runtime.upgrade_protecting([renamed], ["charge"])
+  _ = runtime.upgrade_protecting([charging_early], [])
+  expect runtime.upgrade_protecting(others[1..], ["charge"]) fails WouldMiss {
+    action: "charge",
+    at_once: 0,
+    at_risk: 1,
+  }
+
+  expect heard_after(edit runtime, ana) == ["hold", "ship"]
 }
