@@ -5,7 +5,6 @@ pub module
 part invariants, preview
 
 import bitset { BitSet }
-import ./engine/action_set { ActionSet }
 import ./engine/actions { Name, Names, is_one_time, name_in }
 import ./engine/arithmetic
 import ./engine/bytecode { Cell, ScriptId, number_in }
@@ -15,13 +14,13 @@ import ./engine/frames { Cells, Frame, Pool, codes_of, too_many }
 import ./engine/library { Code, CodeId, Library }
 import ./engine/machine { Machine, check_arguments }
 import ./engine/migration { Judge, Verdict, are_held_in, are_judged, can_move, count_stayed }
-import ./engine/misses { not_issued }
+import ./engine/misses { Misses }
 import ./engine/moves { find_route, is_fair_move, lacks_value }
 import ./engine/history { History }
 import ./engine/outlook { reopened_action }
 import ./engine/refusal
 import ./engine/skips { Skips }
-import ./engine/totals { Totals }
+import ./engine/totals { Loss, Totals }
 import ./engine/watching {
   catches_up, freeing_keeps_watch, has_caught_up, has_settled, history_keeps_watch, is_watched,
   judging_keeps_watch, judging_settles, settles_all,

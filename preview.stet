@@ -15,26 +15,28 @@ pub type Move {
   // The variables that have values or await an answer, and that the new version doesn't mention.
   pub lost: List<Text>,
   pub filled: List<Filled>,
+
+  // Every caller may miss thousands of actions, and callers wait for a preview. So their names are
+  // only spelled out when the host asks for them.
   misses: Misses,
+  names: Frozen<Names>,
 }
 
 // Lists the actions that the move would miss, sorted by name.
-pub fn Move.missed(self) -> List<Text> { @misses.list() }
+pub fn Move.missed(self) -> List<Text> { @misses.list(@names) }
 
 // A frame that would stay on this version of its script for now, and might miss an action later.
-pub type Risk { pub call: CallId, pub script: Text, pub version: Int, misses: Misses }
+pub type Risk {
+  pub call: CallId,
+  pub script: Text,
+  pub version: Int,
+  misses: Misses,
+  names: Frozen<Names>,
+}
 
 // Lists the actions that a move would miss at any shared checkpoint that the frame is at or has a
 // way to, whatever might hold it back there. They're sorted by name.
-pub fn Risk.missed(self) -> List<Text> { @misses.list() }
-
-// Every caller may miss thousands of actions, and callers wait for a preview. So the names are only
-// spelled out when the host asks for them.
-type Misses { actions: ActionSet, names: Frozen<Names> }
-
-fn Misses.list(self) -> List<Text> {
-  @actions.list().map(action => Text(@names.text_of(name_in(action)))).sorted()
-}
+pub fn Risk.missed(self) -> List<Text> { @misses.list(@names) }
 
 pub data Preview {
   // What `upgrade` would return, and what `loaded_versions` would then.
@@ -133,21 +135,25 @@ fn Forecast.add_call(
   after: [Frame],
   library: Library,
 ) {
-  var missed = ActionSet.new(), risked = ActionSet.new()
+  var losses = List<Loss>()
   for at, frame in before {
     Code { name, version, bytecode, plan, is_old, .. } = library.code(frame.code)
     if not is_old { continue }
     if @changes[frame.code] is none { @changes[frame.code] = Changes.new(frame.code, library) }
     changes = @changes[frame.code] else panic("it was just filled in")
+    position = frame.place.position
     if after[at].code == frame.code {
-      actions = not_issued(changes.missed_from[frame.place.position], history)
-      if actions.is_empty() { continue }
-      risked.add_all(actions)
-      @risks.push(Risk { call, script: name, version, misses: Misses { actions, names: @names } })
+      misses = Misses.new(changes.missed_from[position], history)
+      if misses.is_empty() { continue }
+      losses.push(Loss { code: frame.code, position, is_at_once: false, misses })
+      @risks.push(Risk { call, script: name, version, misses, names: @names })
     } else {
-      index = find_route(frame.place.position, bytecode, plan) catch _ { panic("it would move") }
-      actions = not_issued(changes.missed_at[index], history)
-      missed.add_all(actions)
+      index = find_route(position, bytecode, plan) catch _ { panic("it would move") }
+      misses = Misses.new(changes.missed_at[index], history)
+      if not misses.is_empty() {
+        losses.push(Loss { code: frame.code, position, is_at_once: true, misses })
+      }
+
       @moves.push(Move {
         call,
         script: name,
@@ -155,10 +161,11 @@ fn Forecast.add_call(
         checkpoint: bytecode.checkpoints.key_at(index),
         lost: changes.lost(frame),
         filled: changes.filled(frame, after[at]),
-        misses: Misses { actions, names: @names },
+        misses,
+        names: @names,
       })
     }
   }
 
-  @totals.add_call(missed, risked)
+  @totals.add_call(losses)
 }

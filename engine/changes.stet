@@ -20,7 +20,7 @@ pub type Changes {
 
   // What a move would miss at each of the old version's checkpoints, and what one might miss from
   // each position onward.
-  pub readonly missed_at: List<ActionSet>,
+  pub readonly missed_at: List<Frozen<ActionSet>>,
   pub readonly missed_from: List<Frozen<ActionSet>>,
 }
 

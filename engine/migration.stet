@@ -85,7 +85,6 @@ pub fn Judge.rehearse(
   depth: u32,
   library: Library,
 ) -> List<Frame> {
-  spec lowest = call.top.depth - depth
   proved require call.is_linked(pool) and depth <= call.top.depth and library.is_compared()
   proved require every frame in call.frames() { library.can_judge(frame) }
 

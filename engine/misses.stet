@@ -1,8 +1,8 @@
 // Works out which actions a move would leave out of a call. Only their names matter here.
 
 import graph { Graph }
-import ./action_set { ActionSet, may_have }
-import ./actions { marked }
+import ./action_set { ActionSet }
+import ./actions { Names, marked, name_in }
 import ./bytecode { Bytecode }
 import ./history { History }
 import ./outlook { Prospect, reach_from_checkpoints }
@@ -13,7 +13,7 @@ pub fn missed_at_checkpoints(
   from: Bytecode,
   to: Bytecode,
   prospects: [Prospect],
-) -> List<ActionSet> {
+) -> List<Frozen<ActionSet>> {
   proved require from.is_valid() and to.is_valid()
 
   (staying, moving) =
@@ -21,15 +21,16 @@ pub fn missed_at_checkpoints(
   (passed, skipped) =
     (on_ways_to_checkpoints(from, prospects), on_ways_to_checkpoints(to, prospects))
   List.filled_by(staying.size, index => {
-    arrival = to.checkpoints.position(from.checkpoints.key_at(index)) else return ActionSet.new()
+    arrival =
+      to.checkpoints.position(from.checkpoints.key_at(index)) else return Frozen.of(ActionSet.new())
     var owed = skipped[arrival].names_not_in(passed[index])
     owed.add_all(staying[index])
-    owed.names_not_in(moving[arrival])
+    Frozen.of(owed.names_not_in(moving[arrival]))
   })
 }
 
 // For each position in an old version, all that's missed at the checkpoints that it has a way to.
-pub fn missed_ahead(code: Bytecode, missed_at: [ActionSet]) -> List<Frozen<ActionSet>> {
+pub fn missed_ahead(code: Bytecode, missed_at: [Frozen<ActionSet>]) -> List<Frozen<ActionSet>> {
   carry(
     ways_through(code).reversed(),
     _ => true,
@@ -39,22 +40,35 @@ pub fn missed_ahead(code: Bytecode, missed_at: [ActionSet]) -> List<Frozen<Actio
   )
 }
 
-// Leaves out the actions that a call has been issued, answered or not.
-pub fn not_issued(missed: ActionSet, history: History) -> ActionSet {
-  if missed.is_empty() { return ActionSet.new() }
-  hints = missed.hints()
+// What one frame would miss: the actions at stake, but for those of them that its call has been
+// issued, answered or not. Many frames may share the same large set, so it's never copied.
+pub type Misses { pub readonly at_stake: Frozen<ActionSet>, pub readonly issued: ActionSet }
+
+pub fn Misses.new(take at_stake: Frozen<ActionSet>, history: History) -> Misses {
   var issued = ActionSet.new()
-  for name in history.names() {
-    if may_have(hints, name) { issued.add(marked(name, false)) }
+  if not at_stake.is_empty() {
+    for name in history.names() {
+      if at_stake.has(marked(name, false)) { issued.add(marked(name, false)) }
+    }
   }
 
-  missed.names_not_in(issued)
+  Misses { at_stake, issued }
+}
+
+pub fn Misses.is_empty(self) -> Bool { @at_stake.value == @issued }
+
+// Lists the actions, sorted by name.
+pub fn Misses.list(self, names: Names) -> List<Text> {
+  @at_stake.names_not_in(@issued)
+    .list()
+    .map(action => Text(names.text_of(name_in(action))))
+    .sorted()
 }
 
 // For each checkpoint, the actions that are on some way from the script's start to it.
 fn on_ways_to_checkpoints(code: Bytecode, prospects: [Prospect]) -> List<Frozen<ActionSet>> {
   ways = ways_through(code)
-  is_reached = ways.reached([0])
+  is_reached = ways.descendants([true])  // Only the first position is a start.
   found = carry(
     ways,
     at => code.listing[at] is :checkpoint(_),

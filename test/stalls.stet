@@ -1,6 +1,6 @@
 // No call can run during an upgrade. This tries large scripts and programs of many shapes, and
-// panics if any upgrade, accepted or refused, takes far longer than installing the same scripts
-// did.
+// panics if any upgrade or preview, accepted or refused, takes far longer than installing the same
+// scripts did.
 
 import callflow { Runtime }
 import callflow/script {
@@ -68,6 +68,18 @@ fn rewords_promptly(content: Content, entry: Entry, goes_round: Bool) -> Bool {
   })
 }
 
+// The new version has nothing but checkpoints, so a move at any of them would miss all that
+// follows.
+fn previews_promptly(content: Content, entry: Entry, goes_round: Bool) -> Bool {
+  first = long_script("Hello", content, entry, goes_round)
+  steps = List.filled_by(part_count, at => checkpoint("said {at}")) + [checkpoint("menu")]
+  is_prompt("preview of {content} {entry} {goes_round}", [first, notices], (edit runtime) => {
+    if runtime.preview([Script { ..first, steps }]).totals.size < notices.steps.size {
+      panic("the caller would miss too little")
+    }
+  })
+}
+
 // How a program's scripts invoke each other. Each has ten one-time actions.
 type Layout = chain | menu | menu_with_way_back
 
@@ -107,9 +119,15 @@ fn is_accepted(edit runtime: Runtime, scripts: [Script]) -> Bool {
   true
 }
 
+fn has_preview(runtime: Runtime, scripts: [Script]) -> Bool {
+  _ = runtime.preview(scripts) catch _ { return false }
+  true
+}
+
 fn edits_promptly(layout: Layout, index: Size) -> Bool {
   (steps, is_valid) = edits[index]
   is_prompt("{layout} edit {index}", large_program(layout), (edit runtime) => {
+    if has_preview(runtime, [last_with(steps)]) != is_valid { panic("the wrong preview") }
     if is_accepted(edit runtime, [last_with(steps)]) != is_valid { panic("the wrong outcome") }
   })
 }
@@ -120,6 +138,7 @@ fn main() {
     for entry in Entry.all {
       for goes_round in [false, true] {
         if not rewords_promptly(content, entry, goes_round) { stalls += 1 }
+        if not previews_promptly(content, entry, goes_round) { stalls += 1 }
       }
     }
   }

@@ -324,3 +324,24 @@ test "a risk from an earlier upgrade refuses one that protects it, and holds no 
 
   expect heard_after(edit runtime, ana) == ["hold", "ship"]
 }
+
+test "of callers at one place, only those who haven't had an action are counted for it" {
+  (offer, survey) = (act("offer", repeatable: true), act("survey", repeatable: true))
+  is_offered = variable("key").equals(number(1))
+  start: List<Step> = [act("menu", into: "key"), when(is_offered, [offer]), hold]
+  gap: List<Step> = each([], [ship])
+  var runtime = Runtime.new([main_with(start + gap + [held, offer, survey])])
+  for key in [1, 0, 1] {
+    menu = waiting_in(edit runtime, "menu")
+    runtime.answer(menu, key)
+    if key == 1 { runtime.answer(next_action(edit runtime, menu.call).ticket) }
+    expect next_action(edit runtime, menu.call).name() == "hold"
+  }
+
+  expect totals_in(runtime.preview([main_with([held])]))
+    == if gap.is_empty() {
+      [("offer", 1, 0), ("survey", 3, 0)]
+    } else {
+      [("offer", 0, 1), ("survey", 0, 3)]
+    }
+}
