@@ -77,7 +77,9 @@ pub fn Runtime.preview(self, scripts: [Script]) -> Preview fails Refusal {
   var library = copy @engine.library
   changed = library.install(scripts)
   visits = @calls.maybe_behind(changed, library.executables)
+  spec installed = library
   if not visits.is_empty() { library.compare_versions() }
+  proof visits_suffice(visits, @calls, changed, library, installed)
 
   var report = begin_report(changed, library), judge = Judge.new()
   var frame_counts = List<Size>.filled(library.codes.size, 0)
@@ -115,6 +117,34 @@ pub fn Runtime.preview(self, scripts: [Script]) -> Preview fails Refusal {
 // misses any of them, until the next upgrade.
 pub fn Runtime.upgrade_protecting(edit self, scripts: [Script], actions: [Text]) -> Report
     fails Refusal | WouldMiss {
+  claim if fails { identical(self, old self) }
+
+  // It only changes anything by a plain upgrade, so protection has no say in which frames move.
+  claim before Runtime.upgrade(runtime, given) { identical(runtime, old self) and given == scripts }
+  claim if succeeds {
+    last Runtime.upgrade(runtime, _) returned report
+      and report == result
+      and identical(runtime, self)
+  }
+
+  // It goes ahead exactly when a preview at that moment has no total for any of the actions.
+  claim before Runtime.preview(runtime, given) { identical(runtime, old self) and given == scripts }
+  claim before Runtime.upgrade(_, _) {
+    actions.is_empty()
+      or (last Runtime.preview returned preview
+        and every total in preview.totals { not actions.has(total.action) })
+  }
+
+  claim if fails Refusal(_) { Runtime.preview failed or Runtime.upgrade failed }
+  claim if fails WouldMiss(refusal) {
+    actions.has(refusal.action)
+      and last Runtime.preview returned preview
+      and any total in preview.totals {
+        (total.action, total.at_once, total.at_risk)
+          == (refusal.action, refusal.at_once, refusal.at_risk)
+      }
+  }
+
   if not actions.is_empty() {
     protected = Set.of(actions)
     totals = @preview(scripts).totals
@@ -135,37 +165,72 @@ fn Forecast.add_call(
   after: [Frame],
   library: Library,
 ) {
+  proved require library.is_compared() and before.size == after.size
+  proved require every at, frame in before {
+    library.can_judge(frame) and library.can_judge(after[at])
+  }
+
   var losses = List<Loss>()
   for at, frame in before {
-    Code { name, version, bytecode, plan, is_old, .. } = library.code(frame.code)
-    if not is_old { continue }
+    if not library.code(frame.code).is_old { continue }
     if @changes[frame.code] is none { @changes[frame.code] = Changes.new(frame.code, library) }
-    changes = @changes[frame.code] else panic("it was just filled in")
-    position = frame.place.position
-    if after[at].code == frame.code {
-      misses = Misses.new(changes.missed_from[position], history)
-      if misses.is_empty() { continue }
-      losses.push(Loss { code: frame.code, position, is_at_once: false, misses })
-      @risks.push(Risk { call, script: name, version, misses, names: @names })
+    is_at_once = after[at].code != frame.code
+    misses = if is_at_once {
+      @add_move(call, history, frame, after[at], library)
     } else {
-      index = find_route(position, bytecode, plan) catch _ { panic("it would move") }
-      misses = Misses.new(changes.missed_at[index], history)
-      if not misses.is_empty() {
-        losses.push(Loss { code: frame.code, position, is_at_once: true, misses })
-      }
-
-      @moves.push(Move {
-        call,
-        script: name,
-        version,
-        checkpoint: bytecode.checkpoints.key_at(index),
-        lost: changes.lost(frame),
-        filled: changes.filled(frame, after[at]),
-        misses,
-        names: @names,
-      })
+      @add_risk(call, history, frame, library)
     }
+
+    if misses.is_empty() { continue }
+    losses.push(Loss { code: frame.code, position: frame.place.position, is_at_once, misses })
   }
 
   @totals.add_call(losses)
+}
+
+fn Forecast.add_move(
+  edit self,
+  call: CallId,
+  history: History,
+  before: Frame,
+  after: Frame,
+  library: Library,
+) -> Misses {
+  proved require library.is_compared() and library.is_old(before.code)
+  proved require library.can_judge(before) and library.can_judge(after)
+
+  Code { name, version, bytecode, plan, .. } = library.code(before.code)
+  changes = @changes[before.code] else panic("they're worked out first")
+  index = find_route(before.place.position, bytecode, plan) catch _ { panic("it would move") }
+  misses = Misses.new(changes.missed_at[index], history)
+  @moves.push(Move {
+    call,
+    script: name,
+    version,
+    checkpoint: bytecode.checkpoints.key_at(index),
+    lost: changes.lost(before, bytecode),
+    filled: changes.filled(before, bytecode, after, library.code(after.code).bytecode),
+    misses,
+    names: @names,
+  })
+
+  misses
+}
+
+// Adds none if the frame couldn't miss anything.
+fn Forecast.add_risk(
+  edit self,
+  call: CallId,
+  history: History,
+  frame: Frame,
+  library: Library,
+) -> Misses {
+  Code { name, version, .. } = library.code(frame.code)
+  changes = @changes[frame.code] else panic("they're worked out first")
+  misses = Misses.new(changes.missed_from[frame.place.position], history)
+  if not misses.is_empty() {
+    @risks.push(Risk { call, script: name, version, misses, names: @names })
+  }
+
+  misses
 }

@@ -19,6 +19,10 @@ ActionSet is Equal
 
 pub spec fn ActionSet.holds(self, action: Marked) -> Bool { is_among(@blocks, action) }
 
+pub spec fn ActionSet.has_name(self, name: Name) -> Bool {
+  @holds(marked(name, false)) or @holds(marked(name, true))
+}
+
 // Whether reaching these actions would ask the host again for one that a call has had. A repeatable
 // action is asked for however the call has had it. A one-time action is only asked for if the call
 // has had it as repeatable, since otherwise it gets its first answer.
@@ -193,9 +197,26 @@ pub fn ActionSet.asks_again_unlike(self, other: ActionSet) -> ActionSet {
 // The names that this has and the other doesn't, however either marks them. They come out marked as
 // repeatable.
 pub fn ActionSet.names_not_in(self, other: ActionSet) -> ActionSet {
+  claim every action: Marked {
+    result.holds(action)
+      == (not is_one_time(action)
+        and @has_name(name_in(action))
+        and not other.has_name(name_in(action)))
+  }
+
   var blocks = List<Block>(), at: Size = 0
   for done, block in @blocks {
+    invariant at <= other.blocks.size
+    invariant at == 0 or (done > 0 and other.blocks[at - 1].number < @blocks[done - 1].number)
     invariant every each in blocks { done > 0 and each.number <= @blocks[done - 1].number }
+    invariant every action: Marked {
+      is_among(blocks, action)
+        == (done > 0
+          and action / 32 <= @blocks[done - 1].number
+          and not is_one_time(action)
+          and @has_name(name_in(action))
+          and not other.has_name(name_in(action)))
+    }
 
     bits = by_name(block.bits) & ~by_name(other.bits_at(block.number, edit at))
     if bits != 0 { blocks.push(Block { ..block, bits }) }
@@ -206,12 +227,23 @@ pub fn ActionSet.names_not_in(self, other: ActionSet) -> ActionSet {
 
 // Lists the actions in order of their numbers.
 pub fn ActionSet.list(self) -> List<Marked> {
+  claim every action: Marked { result.has(action) == @holds(action) }
+
   var found = List<Marked>()
   for block in @blocks { list_actions(edit found, block) }
   found
 }
 
-fn by_name(bits: u32) -> u32 { (bits | (bits >> 1)) & 0x5555_5555 }
+fn by_name(bits: u32) -> u32 {
+  claim every action: Marked {
+    has_bit(result, action)
+      == (not is_one_time(action)
+        and (has_bit(bits, marked(name_in(action), false))
+          or has_bit(bits, marked(name_in(action), true))))
+  }
+
+  (bits | (bits >> 1)) & 0x5555_5555
+}
 
 fn asked_again(reached: u32) -> u32 {
   claim every had: Marked {

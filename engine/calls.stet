@@ -125,9 +125,16 @@ pub fn Calls.remove(edit self, slot: u32) {
 // Copies the top frame and the `depth` that are under it, outermost first.
 pub fn Call.upper_frames(self, pool: Pool, depth: u32) -> List<Frame> {
   proved require @is_linked(pool) and depth <= @top.depth
+  claim identical(result, @frames()[@top.depth - depth..])
 
   var frames: List<Frame> = [@top]
-  for done in 0..depth { frames.push(pool.frame(frames[done].below)) }
+  for done in 0..depth {
+    invariant frames.size == done + 1
+    invariant every at, frame in frames { identical(frame, @frames()[@top.depth - at]) }
+
+    frames.push(pool.frame(frames[done].below))
+  }
+
   frames.reverse()
   frames
 }

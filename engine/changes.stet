@@ -2,7 +2,7 @@
 
 import ../script { Number }
 import ./action_set { ActionSet }
-import ./bytecode { Slot, unset }
+import ./bytecode { Bytecode, unset }
 import ./frames { Frame }
 import ./library { CodeId, Library }
 import ./misses { missed_ahead, missed_at_checkpoints }
@@ -10,13 +10,14 @@ import ./misses { missed_ahead, missed_at_checkpoints }
 // A variable that a fallback would give a value.
 pub data Filled { variable: Text, value: Number }
 
-// All that's the same for every frame on one old version. Variables are in order of their names.
+// All that's the same for every frame on one old version. A variable is given by its position in
+// its version's `variables`, and they're listed in order of their names.
 pub type Changes {
   // The old version's variables that the current one doesn't mention.
-  dropped: List<(Text, Slot)>,
+  dropped: List<Int>,
 
-  // The current version's variables, each with its slot there and in the old version.
-  variables: List<(Text, Slot, Slot?)>,
+  // The current version's variables, each with the old version's of the same name.
+  matched: List<(Int, Int?)>,
 
   // What a move would miss at each of the old version's checkpoints, and what one might miss from
   // each position onward.
@@ -26,32 +27,56 @@ pub type Changes {
 
 pub fn Changes.new(id: CodeId, library: Library) -> Changes {
   (from, to) = (library.code(id).bytecode, library.code(library.successor_of(id)).bytecode)
-  dropped = from.variables.filter((name, _) => not to.variables.has(name))
   missed_at = missed_at_checkpoints(from, to, library.prospects)
   Changes {
-    dropped: dropped.map((name, slot) => (name, slot)).sorted(),
-    variables: to.variables
-      .map((name, slot) => (name, slot, from.variables.get(name)))
-      .sorted_by(each => each.0[..]),
+    dropped: by_name(from).filter(at => not to.variables.has(from.variables.key_at(at))),
+    matched: by_name(to)
+      .map(at => (at, from.variables.position(to.variables.key_at(at)).map(n => Int(n)))),
     missed_from: missed_ahead(from, missed_at),
     missed_at,
   }
 }
 
+fn by_name(code: Bytecode) -> List<Int> {
+  List.filled_by(code.variables.size, at => at).sorted_by(at => code.variables.key_at(at)[..])
+}
+
 // The variables whose values a frame would lose by moving.
-pub fn Changes.lost(self, frame: Frame) -> List<Text> {
-  @dropped.filter_map(((name, slot)) => if has_value(frame, slot) { name } else { none })
+pub fn Changes.lost(self, frame: Frame, from: Bytecode) -> List<Text> {
+  proved require is_laid_out_by(frame, from)
+
+  @dropped.filter_map(at => if has_value(frame, from, at) {
+    Text(from.variables.key_at(at))
+  } else {
+    none
+  })
 }
 
 // The variables that only have values once it has moved.
-pub fn Changes.filled(self, before: Frame, after: Frame) -> List<Filled> {
-  @variables.filter_map(((variable, slot, source)) => {
-    if source is some(old_slot) and has_value(before, old_slot) { return none }
-    Filled { variable, value: try Number.of(after.cells.get(slot)) }
+pub fn Changes.filled(
+  self,
+  before: Frame,
+  from: Bytecode,
+  after: Frame,
+  to: Bytecode,
+) -> List<Filled> {
+  proved require is_laid_out_by(before, from) and is_laid_out_by(after, to)
+
+  @matched.filter_map(((at, source)) => {
+    if source is some(old_at) and has_value(before, from, old_at) { return none }
+    value = try Number.of(after.cells.get(to.variables.value_at(at)))
+    Filled { variable: to.variables.key_at(at), value }
   })
 }
 
 // A value that's on its way counts.
-fn has_value(frame: Frame, slot: Slot) -> Bool {
+fn has_value(frame: Frame, code: Bytecode, variable: Int) -> Bool {
+  proved require is_laid_out_by(frame, code)
+
+  slot = code.variables.value_at(variable)
   slot == frame.awaited() or frame.cells.get(slot) != unset
+}
+
+spec fn is_laid_out_by(frame: Frame, code: Bytecode) -> Bool {
+  code.is_valid() and frame.cells.size() >= code.frame_size
 }

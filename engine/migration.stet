@@ -85,14 +85,27 @@ pub fn Judge.rehearse(
   depth: u32,
   library: Library,
 ) -> List<Frame> {
+  spec before = call.frames()
+  spec lowest = call.top.depth - depth
   proved require call.is_linked(pool) and depth <= call.top.depth and library.is_compared()
   proved require every frame in call.frames() { library.can_judge(frame) }
+  claim are_judged(before, before[..lowest] + result, lowest, call.history, library)
+  claim @accounts_for(before, before[..lowest] + result, lowest, library)
 
   @begin()
   var frames = call.upper_frames(pool, depth)
   for at in reverse 0..frames.size {
+    invariant are_judged(before, before[..lowest] + frames, lowest + at, call.history, library)
+    invariant @accounts_for(before, before[..lowest] + frames, lowest + at, library)
+    invariant @is_under(frames[at..], library)
+
     spec above = frames[at + 1..]
     @move(edit frames[at], call.history, proof_only(above), library)
+    prove identical((before[..lowest] + frames)[lowest + at..], [frames[at]] + above)
+    prove codes_of((before[..lowest] + frames)[lowest + at..])
+      == [frames[at].code] + codes_of(above)
+    prove codes_of(before[lowest + at..])
+      == [before[lowest + at].code] + codes_of(before[lowest + at + 1..])
   }
 
   frames

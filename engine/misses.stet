@@ -2,10 +2,10 @@
 
 import graph { Graph }
 import ./action_set { ActionSet }
-import ./actions { Names, marked, name_in }
+import ./actions { Name, Names, marked, name_in }
 import ./bytecode { Bytecode }
 import ./history { History }
-import ./outlook { Prospect, reach_from_checkpoints }
+import ./outlook { Prospect, could_reach, reach_from_checkpoints, ways_of }
 
 // For each of the old version's checkpoints, the actions that a move there would miss, in a call
 // that hadn't been issued them.
@@ -15,6 +15,20 @@ pub fn missed_at_checkpoints(
   prospects: [Prospect],
 ) -> List<Frozen<ActionSet>> {
   proved require from.is_valid() and to.is_valid()
+  claim result.size == from.checkpoints.size
+
+  // Nothing is listed that the caller could still get, and all is listed that they no longer could.
+  claim every index, missed in result {
+    every name: Name {
+      if to.checkpoints.get(from.checkpoints.key_at(index)) is some(shared)
+          and not could_issue(to, shared.position, name, prospects) {
+        missed.value.holds(marked(name, false))
+          or not could_issue(from, from.checkpoints.value_at(index).position, name, prospects)
+      } else {
+        not missed.value.has_name(name)
+      }
+    }
+  }
 
   (staying, moving) =
     (reach_from_checkpoints(from, prospects), reach_from_checkpoints(to, prospects))
@@ -27,6 +41,11 @@ pub fn missed_at_checkpoints(
     owed.add_all(staying[index])
     Frozen.of(owed.names_not_in(moving[arrival]))
   })
+}
+
+spec fn could_issue(code: Bytecode, at: Int, name: Name, prospects: [Prospect]) -> Bool {
+  could_reach(ways_of(code, prospects), at, marked(name, false))
+    or could_reach(ways_of(code, prospects), at, marked(name, true))
 }
 
 // For each position in an old version, all that's missed at the checkpoints that it has a way to.
@@ -45,9 +64,24 @@ pub fn missed_ahead(code: Bytecode, missed_at: [Frozen<ActionSet>]) -> List<Froz
 pub type Misses { pub readonly at_stake: Frozen<ActionSet>, pub readonly issued: ActionSet }
 
 pub fn Misses.new(take at_stake: Frozen<ActionSet>, history: History) -> Misses {
+  claim every name: Name {
+    result.has(name)
+      == ((old at_stake).value.holds(marked(name, false)) and not history.has_issued(name))
+  }
+
   var issued = ActionSet.new()
   if not at_stake.is_empty() {
     for name in history.names() {
+      invariant every each: Name {
+        if issued.has_name(each) or _rest.remaining().has(each) { history.has_issued(each) }
+      }
+
+      invariant every each: Name {
+        if history.has_issued(each) and at_stake.value.holds(marked(each, false)) {
+          issued.has_name(each) or _rest.remaining().has(each)
+        }
+      }
+
       if at_stake.has(marked(name, false)) { issued.add(marked(name, false)) }
     }
   }
@@ -55,10 +89,24 @@ pub fn Misses.new(take at_stake: Frozen<ActionSet>, history: History) -> Misses 
   Misses { at_stake, issued }
 }
 
-pub fn Misses.is_empty(self) -> Bool { @at_stake.value == @issued }
+spec fn Misses.has(self, name: Name) -> Bool {
+  @at_stake.value.holds(marked(name, false)) and not @issued.has_name(name)
+}
+
+pub fn Misses.is_empty(self) -> Bool {
+  claim if result {
+    every name: Name { not @has(name) }
+  }
+
+  @at_stake.value == @issued
+}
 
 // Lists the actions, sorted by name.
 pub fn Misses.list(self, names: Names) -> List<Text> {
+  claim every text: Text {
+    if names.number_of(text) is some(name) and @has(name) { result.has(text) }
+  }
+
   @at_stake.names_not_in(@issued)
     .list()
     .map(action => Text(names.text_of(name_in(action))))
