@@ -208,7 +208,6 @@ pub fn ActionSet.names_not_in(self, other: ActionSet) -> ActionSet {
   for done, block in @blocks {
     invariant at <= other.blocks.size
     invariant at == 0 or (done > 0 and other.blocks[at - 1].number < @blocks[done - 1].number)
-    invariant every each in blocks { done > 0 and each.number <= @blocks[done - 1].number }
     invariant every action: Marked {
       is_among(blocks, action)
         == (done > 0

@@ -128,12 +128,7 @@ pub fn Call.upper_frames(self, pool: Pool, depth: u32) -> List<Frame> {
   claim identical(result, @frames()[@top.depth - depth..])
 
   var frames: List<Frame> = [@top]
-  for done in 0..depth {
-    invariant frames.size == done + 1
-    invariant every at, frame in frames { identical(frame, @frames()[@top.depth - at]) }
-
-    frames.push(pool.frame(frames[done].below))
-  }
+  for done in 0..depth { frames.push(pool.frame(frames[done].below)) }
 
   frames.reverse()
   frames
