@@ -82,6 +82,8 @@ script.stet also has the calls that build expressions and conditions.
 | `answer(ticket, value)` | Answers an action, so that its call can run again. |
 | `hang_up(call)` | Ends a call wherever it is. |
 | `upgrade(scripts)` | Adds and replaces scripts, all or none, and reports who moved and who didn't. |
+| `preview(scripts)` | Says what that would do and what callers would miss, and changes nothing. |
+| `upgrade_protecting(scripts, actions)` | Upgrades, unless a caller could miss one of these actions. |
 | `stragglers()` | Lists the frames that are on old code now, each with its call and the reason. |
 | `loaded_versions()` | Lists the code that's in memory. |
 
@@ -142,6 +144,77 @@ A rename keeps every caller on the old version until the next shared checkpoint.
 version marks as repeatable is never issued twice, unless you change its name, which makes it another
 action. Where a second charge would be costly, also have the host remember which calls have paid.
 
+## Previews and protected actions
+A move skips whatever the new version puts before the checkpoint, and is never undone. Here a shift
+lead wants to charge callers before they hold, while Ana hears the greeting and Bo is holding.
+
+```stet
+import acme/callflow { Runtime, WouldMiss }
+import acme/callflow/script { Script, Step, act, checkpoint }
+
+fn order(steps: List<Step>) -> Script { Script { name: "order", steps } }
+
+fn main() {
+  (greet, hold, charge, ship) = (act("greet"), act("hold"), act("charge"), act("ship"))
+  var runtime = Runtime.new([order([greet, hold, checkpoint("held"), charge, ship])])
+  (ana, bo) = (runtime.start("order"), runtime.start("order"))
+  _ = runtime.run(ana)
+  if runtime.run(bo) is :action(greeting) { runtime.answer(greeting.ticket) }
+  _ = runtime.run(bo)
+
+  edited = order([greet, charge, hold, checkpoint("held"), ship])
+  preview = runtime.preview([edited])
+  for move in preview.moves { Console.print("A move at {move.checkpoint} misses {move.missed()}") }
+  for risk in preview.risks { Console.print("A later one might miss {risk.missed()}") }
+
+  // Calls carry on after a preview, so have the upgrade itself check what matters.
+  _ = runtime.upgrade_protecting([edited], ["charge"]) catch WouldMiss(refusal) {
+    Console.print("Refused: {refusal}")
+    renamed = order([greet, charge, hold, checkpoint("paid"), ship])
+    report = runtime.upgrade_protecting([renamed], ["charge"])
+    Console.print("With the checkpoint renamed, {report.stragglers.size} stay on old code")
+  }
+}
+```
+```text
+A move at held misses ["charge"]
+A later one might miss ["charge"]
+Refused: 1 call would miss charge at once, and 1 more might
+With the checkpoint renamed, 2 stay on old code
+```
+
+A preview fails with the `Refusal` that the upgrade would. Otherwise it has these.
+
+| Field | What it has |
+|-|-|
+| `report`, `loaded_versions` | The report that the upgrade would give now, and the code that would then be in memory. |
+| `moves` | Each frame that would move at once: its `call`, `script`, old `version` and `checkpoint`, the actions `missed()`, the variables whose values would be `lost` (counting one that awaits an answer), and those that fallbacks would have `filled`, with their values. |
+| `risks` | Each frame that would stay on old code and might miss something later: its `call`, `script` and `version`, and every action `missed()` by a move at any shared checkpoint that it's at or has a way to, whatever might hold it back there. |
+| `totals` | For each `action` in those, how many calls would miss it `at_once`, and how many others are `at_risk`. A call counts once. |
+
+Frames that earlier upgrades left behind count too, so `preview([])` shows who is at risk now. A
+call's frames are together, outermost first. Actions, variables and totals are sorted by name.
+
+- **What's missed.** A move misses an action if the call hasn't been issued it, the new version
+  couldn't issue it from the checkpoint, and either the old version could, or only the new version
+  has it on a way from its start to the checkpoint. "Could" is as under **Repeats**. A way takes both
+  sides of every branch and supposes that every invocation returns, and an invocation on it counts
+  what the invoked script could issue from its start. Invoked scripts are taken as they'd be after
+  the upgrade. Whether an action is repeatable doesn't matter.
+- **Protection.** `upgrade_protecting` fails with `WouldMiss`, and changes nothing, exactly when a
+  preview at that moment would have a total for one of the actions. It gives the first by name, with
+  its two numbers. A `Refusal` comes first. A name that no script has is allowed, so a misspelled one
+  protects nothing. If it's accepted, it's the same as `upgrade`, and no move misses those actions
+  until the next upgrade. That one may move the stragglers, so protect the actions every time.
+
+There are two limits.
+- **Each frame is judged by itself.** A caller may be listed who'd get the action from another frame,
+  and protecting it then refuses an upgrade that's harmless.
+- **Only moves are judged.** A caller who loses an action merely because an invoked script changed
+  isn't listed, and protection doesn't stop that. Say that `main` invokes `intro`, holds, and then
+  invokes `pay`. If you move `charge` from `pay` to `intro`, callers who are holding are never charged.
+  Give the changed scripts new names, so that it's a move of `main` that would miss the action.
+
 ## Speed
 Current code has no instructions for checkpoints, tests no versions and counts no frames. An upgrade
 swaps instructions that do into the code that it replaces. What's left is that an invocation or an
@@ -181,12 +254,27 @@ every call and every script, and looks again at each script that invokes, howeve
 whose actions have changed. With 100,000 scripts that invoke nothing, it takes about 30 ms. In a chain
 of 10,000 whose last gains an action, it takes about 45 ms. Looking again takes up to twice as long
 while some move could repeat an action. test/stalls.stet checks, on large scripts and programs of many
-shapes, that no upgrade or refusal takes far longer than installing them does.
+shapes, that no upgrade, preview or refusal takes far longer than installing them does.
+
+test/previews.stet times previews among 50,000 calls. A protected upgrade takes a preview and then an
+upgrade, unless it protects nothing.
+
+| A preview of | Time |
+|-|-|
+| The call center's hold routine | 30 ms |
+| All of its 500 scripts | 0.2 s |
+| A menu whose 5,000 options are all renamed, with callers at each | 0.3 s |
+| Dropping a chain of 10,000 scripts, so that every caller misses 100,000 actions | 0.2 s |
+
+A preview copies the code, and not the calls. With 100,000 scripts of ten actions each, that takes
+0.6 s. It also compares every old version that callers are in, whichever scripts it's given, at about
+35 ms for a menu of 5,000 options, and takes about 0.2 s for each million frames that would move.
+`missed()` only spells out its names when it's called, and doesn't need the runtime.
 
 ## What's proved
 These hold for any scripts, any calls and any order of requests, unless the package panics, which
-the last section covers. The claims are in callflow.stet and proved.stet, and their terms are in
-invariants.stet and the engine's files that say "None of this is built".
+the last section covers. The claims are in callflow.stet, preview.stet and proved.stet, and their
+terms are in invariants.stet and the engine's files that say "None of this is built".
 
 **Actions**
 - `run` hands the host a one-time action at most once in a call, whatever upgrades come between.
@@ -227,6 +315,20 @@ invariants.stet and the engine's files that say "None of this is built".
 - The instructions that are made for current code include no checkpoints. The rest of what's said
   under Speed is only measured.
 
+**Previews and protection**
+- A preview can't change the runtime, since it's only lent it to read. It decides which of a call's
+  frames would move, and with what values, by the rules under **Moves**. That its refusal, report and
+  versions are the upgrade's is only tested, and so are the variables that it lists.
+- A protected upgrade goes ahead only if a preview at that moment has no total for any of its actions,
+  and then it's just a plain upgrade. If it's refused it changes nothing, and a `WouldMiss` is one of
+  that preview's totals for a protected action. That it's the first by name is only tested.
+- What's worked out for a shared checkpoint has every action that the old version could issue from
+  there and the new one couldn't, and none that the new one could. As for repeats, that takes invoked
+  scripts on trust. Just the actions that a call has been issued are then taken out.
+- The rest is only tested: what's on a way to a checkpoint, which checkpoints a frame has a way to,
+  that each frame gets the right move or risk, and the totals. So it's tested, and not proved, that no
+  move misses a protected action.
+
 **Values**
 - Arithmetic gives the exact result, and only faults on overflow or division by zero. That the
   compiler picks the right operations, as when it fuses several into one, is only tested.
@@ -244,11 +346,14 @@ They cover the one function that moves frames, and not what else `run` and `answ
 Besides examples, tests/agreement.tests runs random scripts, and some of the call center's, through
 upgrades with several calls in progress. After every step it compares the events, the stragglers and
 the code in memory with a plain model's, and tests/expressions.tests does so for arithmetic near its
-limits. tests/paying_once.tests shuffles scripts' charges while callers are paying or about to, and
-checks that nobody is asked for one that they've paid. tests/old_loops.tests makes the actions in
-random loops one-time, and checks that nobody is left in silence. engine/library.tests upgrades random
-programs many times, and compares the refusals, and what each script could issue, with starting over.
-test/transcripts.stet and test/day.stet check fingerprints of ids, reasons and their order.
+limits. It also previews each upgrade first, compares the preview with the upgrade and with the
+model, and checks every move that follows a protected one. tests/shipping_paid.tests shuffles a
+script's steps with `charge` protected, and checks that no order ships unpaid.
+tests/paying_once.tests shuffles scripts' charges while callers are paying or about to, and checks
+that nobody is asked for one that they've paid. tests/old_loops.tests makes the actions in random
+loops one-time, and checks that nobody is left in silence. engine/library.tests upgrades random
+programs many times, and compares the refusals, and what each script could issue, with starting
+over. test/transcripts.stet and test/day.stet check fingerprints of ids, reasons and their order.
 
 ## What's checked at run time
 A script's overflow, division by zero, depth and skips are checked as it runs, and only end that call.
@@ -260,7 +365,8 @@ Any other check panics. That would be a bug in this package, or a size beyond it
   list. Those are that a variable has a value when it's read, that an invoked script is installed
   and gets its number of arguments, that the tables of scripts and actions have the entry that's
   looked up, that counts of calls, frames and actions fit, and that a fallback doesn't nest too deep.
-- `new`, `upgrade`, `stragglers` and `loaded_versions` aren't proved not to panic. `stet add` warns
-  of about 140 unproved guards, nearly all in code that compiles and compares scripts.
+- `new`, `upgrade`, `upgrade_protecting`, `preview`, `stragglers` and `loaded_versions` aren't proved
+  not to panic. `stet add` warns of about 180 unproved guards, nearly all in code that compiles and
+  compares scripts.
 
 `stet add` takes a minute or two, since it proves the claims that the interpreter's indexes rest on.
