@@ -20,11 +20,13 @@ const charging_early = Script { name: "main", steps: [greet, charge, hold, held,
 // Starts a call, and answers its actions until it's waiting in this one.
 fn waiting_in(edit runtime: Runtime, name: Str) -> Ticket {
   call = runtime.start("main")
-  loop {
+  for _ in 0..10 {
     action = next_action(edit runtime, call)
     if action.name() == name { return action.ticket }
     runtime.answer(action.ticket)
   }
+
+  panic("the call didn't come to {name}")
 }
 
 // One is before the checkpoint, one is at it and one is past it.
