@@ -1,7 +1,11 @@
 # Notes
 
 ## Open questions about the spec
-None.
+- **Should a removal wait for the callers who still need the script?** The ticket doesn't say what
+  becomes of a caller who is in it, or who is on an old menu that can still invoke it. Dropping its
+  code would strand them, against rule 7, and keeping it would leave a removed script in memory. So
+  that removal is refused as `:in_use`, and the host tries again later. The cost is that the script
+  can still be started until then.
 
 ## Rules that must always hold
 1. A caller moves to a new version only at a checkpoint that both versions have.
@@ -29,6 +33,10 @@ None.
 14. An upgrade is refused for an action that it protects exactly when a preview at that moment would
     have a total for it, and no other refusal applies. Protection never changes which frames an
     accepted upgrade moves.
+15. A removal that's refused changes nothing.
+16. No current script ever invokes one that isn't installed.
+17. A removal never changes a call in progress. No frame is in a removed script, in any version, or
+    goes on to invoke one.
 
 ## Other rules that a user would notice
 - A frame that moves skips an action that the new version puts before the checkpoint. It hadn't been
@@ -57,3 +65,8 @@ None.
 - Going back to an earlier script makes a new version. Frames on the earlier one are still old.
 - The checks on a script take both sides of every `when` to be possible.
 - A fault ends its call, and no other.
+- A removal is only refused as `:in_use` if the ticket's two refusals don't apply. A frame on old code
+  that has no way left to an invocation doesn't hold it up. One that has a way does, even if it would
+  move first.
+- A step of old code that invokes a removed script goes on counting what that script could issue when
+  it was removed, for rule 5 and for what's missed. A new script of that name has no part in it.
