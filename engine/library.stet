@@ -18,6 +18,7 @@ import ./outlook {
 import ./program { CallGraph }
 import ./refusal { Refusal }
 import ./repeats { OneTime, check_one_time_actions }
+import ./roster { Roster }
 import ./source { spelling_of, spells }
 
 // Stands for one version of a script. It's reused once that version is freed.
@@ -52,8 +53,7 @@ pub type Library {
   // frames aren't counted, since every invocation would pay for that.
   frame_counts: List<Size> = [],
 
-  // A script's id is its position here, so nothing is ever removed.
-  scripts: Set<Text> = Set(),
+  scripts: Roster = Roster.new(),
 
   // These have an entry for each script.
   current: List<CodeId> = [],
@@ -119,8 +119,8 @@ inline fn code_in(codes: [Code?], id: CodeId) -> read Code {
 }
 
 pub inline fn Library.executable(self, id: CodeId) -> read Executable { @executables[id] }
-pub fn Library.find(self, name: Str) -> CodeId? { @current[try @scripts.position(name)] }
-pub fn Library.name_of(self, script: ScriptId) -> Str { @scripts.key_at(script) }
+pub fn Library.find(self, name: Str) -> CodeId? { @current[try @scripts.id_of(name)] }
+pub fn Library.name_of(self, script: ScriptId) -> Str { @code(@current[script]).name }
 pub fn Library.current_of(self, script: ScriptId) -> CodeId { @current[script] }
 
 // The current version of the script that some code is a version of.
@@ -164,16 +164,16 @@ pub fn Library.install(edit self, scripts: [Script]) -> List<ScriptId> fails Ref
   (calls, one_time) = @check_together(staged)
 
   @calls = calls
-  @add_scripts(staged.new_scripts)
+  @scripts.add_all(staged.new_scripts)
   @names.add_all(staged.new_names)
-  @one_time.grow_to(@scripts.size, Frozen.of(ActionSet.new()))
-  @is_edited.grow_to(@scripts.size, true)
+  @one_time.grow_to(@scripts.end, Frozen.of(ActionSet.new()))
+  @is_edited.grow_to(@scripts.end, true)
   for script, actions in one_time { @one_time[script] = actions }
 
   changed = staged.codes.map(code => code.script)
   spec codes = staged.codes
   for at, code in take staged.codes {
-    invariant every each in codes { @scripts.position(each.name) == each.script }
+    invariant every each in codes { @scripts.id_of(each.name) == each.script }
     invariant every source in scripts { @would_have_steps_of(source, codes[at..]) }
 
     @is_edited[code.script] = true
@@ -181,28 +181,6 @@ pub fn Library.install(edit self, scripts: [Script]) -> List<ScriptId> fails Ref
   }
 
   changed
-}
-
-fn Library.add_scripts(edit self, names: Set<Text>) {
-  proved require every name in names { not @scripts.has(name) }
-  claim identical(self, Library { ..old self, scripts: @scripts })
-  claim every name: Text {
-    @scripts.position(name) == (old self).position_of(name, names)
-  }
-
-  for at in 0..names.size {
-    invariant @scripts.size == old @scripts.size + at
-    invariant every name: Text {
-      @scripts.position(name)
-        == if names.position(name) is some(place) and place >= at {
-          none
-        } else {
-          (old self).position_of(name, names)
-        }
-    }
-
-    @scripts.add(names.key_at(at))
-  }
 }
 
 // Takes the number of frames in each code, and frees the old code that has none.
@@ -439,7 +417,7 @@ fn Library.stage(self, scripts: [Script]) -> Staged fails Refusal {
     }
 
     bytecode = compile(source)
-    id = @id_of(script, staged.new_scripts) else panic("it's installed or new")
+    id = @scripts.id_with(script, staged.new_scripts) else panic("it's installed or new")
     staged.codes.push(Code {
       name: script,
       script: id,
@@ -449,15 +427,6 @@ fn Library.stage(self, scripts: [Script]) -> Staged fails Refusal {
   }
 
   staged
-}
-
-// New scripts are numbered after those that are installed.
-fn Library.id_of(self, name: Str, new_scripts: Set<Text>) -> ScriptId? {
-  u32(try @position_of(name, new_scripts))
-}
-
-fn Library.position_of(self, name: Str, new_scripts: Set<Text>) -> Int? {
-  @scripts.position(name) else (@scripts.size + (try new_scripts.position(name)))
 }
 
 // Gives numbers to the actions and the scripts that the staged code names.
@@ -490,7 +459,7 @@ fn Library.link(self, edit staged: Staged) fails Refusal {
     script = code.name
     for edit invocation in code.bytecode.invocations {
       name = invocation.script
-      callee = @id_of(name, staged.new_scripts)
+      callee = @scripts.id_with(name, staged.new_scripts)
         else fail Refusal { script, flaw: :unknown_script(name) }
       count = parameter_counts.get(callee) else @code(@current[callee]).bytecode.parameter_count
       if invocation.arguments.size != count {
@@ -531,7 +500,7 @@ spec fn Library.are_proposed(self, requests: [Request], new_names: Fresh) -> Boo
 fn Library.check_together(self, staged: Staged) -> (CallGraph, Map<ScriptId, OneTime>)
     fails Refusal {
   var program = bytecode_of(@current, @codes)
-  var is_edited = List.filled(@scripts.size + staged.new_scripts.size, false)
+  var is_edited = List.filled(@scripts.end + staged.new_scripts.size, false)
   for code in staged.codes {
     is_edited[code.script] = true
     if code.script == program.size {
@@ -543,10 +512,10 @@ fn Library.check_together(self, staged: Staged) -> (CallGraph, Map<ScriptId, One
 
   calls = CallGraph.new(program)
   one_time = check_one_time_actions(program, calls, is_edited, @one_time) catch repeat {
-    script = if repeat.script < @scripts.size {
-      @scripts.key_at(repeat.script)
+    script = if staged.codes.first_where(code => code.script == repeat.script) is some(code) {
+      code.name[..]
     } else {
-      staged.new_scripts.key_at(repeat.script - @scripts.size)
+      @name_of(repeat.script)
     }
 
     fail Refusal { script, flaw: :may_repeat(repeat.action) }

@@ -148,7 +148,7 @@ pub proof fn Library.has_prompt(self, id: CodeId, index: u32) {
 }
 
 pub spec fn Library.has_steps_of(self, source: Script) -> Bool {
-  @scripts.position(source.name) is some(script)
+  @scripts.id_of(source.name) is some(script)
     and @spelling_at(script) is some(spelling)
     and spells(spelling, source.steps)
 }
@@ -172,8 +172,10 @@ spec fn Library.would_have_steps_of(self, source: Script, codes: [Code]) -> Bool
 
 spec fn Library.is_staged(self, scripts: [Script], staged: Staged) -> Bool {
   (every source in scripts { @would_have_steps_of(source, staged.codes) })
-    and (every code in staged.codes { @position_of(code.name, staged.new_scripts) == code.script })
-    and every name in staged.new_scripts { not @scripts.has(name) }
+    and (every code in staged.codes {
+      @scripts.id_with(code.name, staged.new_scripts) == code.script
+    })
+    and every name in staged.new_scripts { @scripts.id_of(name) is none }
 }
 
 spec fn Staged.has_same_scripts(self, before: Staged) -> Bool {

@@ -1,0 +1,36 @@
+// The names of the installed scripts, and the ids that stand for them.
+
+import ./bytecode { ScriptId }
+
+pub type Roster {
+  ids: Map<Text, ScriptId> = Map(),
+
+  // Every id is below this.
+  pub readonly end: Size = 0,
+}
+  claim every name, id in @ids { id < @end }
+  // No two scripts have the same id.
+  claim every name, id in @ids {
+    every other, other_id in @ids { name == other or id != other_id }
+  }
+
+pub fn Roster.new() -> Roster { Roster {} }
+pub fn Roster.id_of(self, name: Str) -> ScriptId? { @ids.get(name) }
+
+// The id that a script has, or else will have once the new names are added.
+pub fn Roster.id_with(self, name: Str, new_names: Set<Text>) -> ScriptId? {
+  @id_of(name) else @unused(try new_names.position(name))
+}
+
+pub fn Roster.add_all(edit self, names: Set<Text>) {
+  proved require every name in names { @id_of(name) is none }
+  claim every name: Text { @id_of(name) == (old self).id_with(name, names) }
+
+  for name in names {
+    @ids[name] = @unused(0)
+    @end += 1
+  }
+}
+
+// The id that the next script will get, after `skipped` others.
+fn Roster.unused(self, skipped: Size) -> ScriptId { u32(@end + skipped) }
