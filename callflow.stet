@@ -29,6 +29,8 @@ import ./script { Number, Prompt, Script }
 
 pub type Refusal = refusal.Refusal
 pub type Flaw = refusal.Flaw
+pub type RemovalRefusal = refusal.RemovalRefusal
+pub type RemovalReason = refusal.RemovalReason
 pub type Fault = arithmetic.Fault
 pub type Obstacle = moves.Obstacle
 pub type Limit = Size where it >= 1
@@ -291,6 +293,14 @@ pub fn Runtime.upgrade(edit self, scripts: [Script]) -> Report fails Refusal {
   @forget_unused_names()
   proof @reports_exactly(report.stragglers)
   report
+}
+
+// Removes the scripts with these names, all or none. It's refused while a script that's staying
+// invokes one of them, or a call in progress still needs one.
+pub fn Runtime.remove(edit self, scripts: [Text]) fails RemovalRefusal {
+  if scripts.is_empty() { return }
+  occupied = @calls.occupied(@engine.pool, @engine.library.codes.size)
+  @engine.library.remove(Set.of(scripts), occupied)
 }
 
 // Lists every frame that's on old code. A call's frames are together, outermost first.

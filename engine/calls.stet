@@ -5,6 +5,7 @@ part call_rules
 
 must only panic explicitly
 
+import bitset { BitSet }
 import ./actions { Name }
 import ./bytecode { Executable, ScriptId }
 import ./frames { Frame, Pool, Under, codes_of, too_many }
@@ -132,6 +133,23 @@ pub fn Call.upper_frames(self, pool: Pool, depth: u32) -> List<Frame> {
 
   frames.reverse()
   frames
+}
+
+// For each code, the positions that frames are at.
+pub fn Calls.occupied(self, pool: Pool, code_count: Size) -> List<BitSet> {
+  var found = List.filled(code_count, BitSet.new())
+  for call in @slots {
+    if not call.is_in_progress { continue }
+    found[call.top.code].add(call.top.place.position)
+    var id = call.top.below
+    for _ in 0..call.top.depth {
+      frame = pool.frame(id)
+      found[frame.code].add(frame.place.position)
+      id = frame.below
+    }
+  }
+
+  found
 }
 
 pub inline fn Call.is_held_at(self, index: u32) -> Bool {

@@ -1,6 +1,6 @@
 // Holds the current version of every script, and each old version that a frame is still in.
 
-part library_rules
+part library_rules, removal
 
 import bitset { BitSet }
 import ../script { Script }
@@ -16,13 +16,20 @@ import ./outlook {
   rank_names, reopened_at_checkpoints, revise_prospects,
 }
 import ./program { CallGraph }
-import ./refusal { Refusal }
+import ./refusal { Refusal, RemovalRefusal }
 import ./repeats { OneTime, check_one_time_actions }
 import ./roster { Roster }
 import ./source { spelling_of, spells }
 
 // Stands for one version of a script. It's reused once that version is freed.
 pub type CodeId = u32
+
+// A removed script's current version. This entry is always empty, and its frame has no room, so an
+// invocation that tried to enter it would panic without needing a test of its own.
+const no_code: CodeId = 0
+
+// Takes a removed script's place in the program.
+const no_bytecode = Bytecode {}
 
 pub data Code {
   name: Text,
@@ -45,13 +52,13 @@ pub data Code {
 }
 
 pub type Library {
-  pub readonly codes: List<Code?> = [],
-  pub readonly executables: List<Executable> = [],  // One for each of those.
+  pub readonly codes: List<Code?> = [none],
+  pub readonly executables: List<Executable> = [Executable {}],  // One for each of those.
   vacant: List<CodeId> = [],
 
   // How many frames are in each old code. Nothing enters it, so this only falls. Current code's
   // frames aren't counted, since every invocation would pay for that.
-  frame_counts: List<Size> = [],
+  frame_counts: List<Size> = [0],
 
   scripts: Roster = Roster.new(),
 
@@ -166,6 +173,7 @@ pub fn Library.install(edit self, scripts: [Script]) -> List<ScriptId> fails Ref
   @calls = calls
   @scripts.add_all(staged.new_scripts)
   @names.add_all(staged.new_names)
+  @current.grow_to(@scripts.end, no_code)
   @one_time.grow_to(@scripts.end, Frozen.of(ActionSet.new()))
   @is_edited.grow_to(@scripts.end, true)
   for script, actions in one_time { @one_time[script] = actions }
@@ -526,7 +534,14 @@ fn Library.check_together(self, staged: Staged) -> (CallGraph, Map<ScriptId, One
 
 fn bytecode_of(ids: [CodeId], codes: [Code?]) -> List<read Bytecode> {
   var program = List<read Bytecode>()
-  for id in ids { program.push(code_in(codes, id).bytecode) }
+  for id in ids {
+    if id == no_code {
+      program.push(no_bytecode)
+    } else {
+      program.push(code_in(codes, id).bytecode)
+    }
+  }
+
   program
 }
 
@@ -549,10 +564,8 @@ fn Library.make_current(edit self, take code: Code) {
     u32(@codes.size - 1)
   }
 
-  if code.script == @current.size {
-    @current.push(id)
-  } else {
-    replaced_id = replace(edit @current[code.script], id)
+  replaced_id = replace(edit @current[code.script], id)
+  if replaced_id != no_code {
     edit replaced = @codes[replaced_id] else panic("current code isn't freed")
     replaced.is_old = true
     replaced.spelling = []

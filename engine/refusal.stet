@@ -1,4 +1,4 @@
-// Why a script can't be installed.
+// Why a script can't be installed, or can't be removed.
 
 pub type Flaw =
   | given_twice
@@ -30,5 +30,22 @@ Refusal is Shown {
     }
 
     "the script {@script} {reason}"
+  }
+}
+
+pub type RemovalReason =
+  | not_installed
+  | invoked_by(Text)  // The current version of this script, which is staying.
+  | in_use            // A call is in it, or could still invoke it. Try again later.
+
+pub data RemovalRefusal { script: Text, reason: RemovalReason }
+
+RemovalRefusal is Shown {
+  fn text(self) -> Text {
+    match @reason {
+      :not_installed => "the script {@script} isn't installed"
+      :invoked_by(invoker) => "the script {@script} is invoked by {invoker}"
+      :in_use => "the script {@script} is still needed by a call in progress"
+    }
   }
 }

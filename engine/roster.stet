@@ -32,5 +32,9 @@ pub fn Roster.add_all(edit self, names: Set<Text>) {
   }
 }
 
+pub fn Roster.remove_all(edit self, names: Set<Text>) {
+  @ids.retain((name, _) => not names.has(name))
+}
+
 // The id that the next script will get, after `skipped` others.
 fn Roster.unused(self, skipped: Size) -> ScriptId { u32(@end + skipped) }

@@ -1,0 +1,68 @@
+// Takes scripts out of a library, once nothing needs them.
+
+part of library
+
+// Removes all of the scripts, or none of them. `occupied` has the positions that frames are at, for
+// each code.
+pub fn Library.remove(edit self, names: Set<Text>, occupied: [BitSet]) fails RemovalRefusal {
+  if @first_unknown(names) is some(script) {
+    fail RemovalRefusal { script, reason: :not_installed }
+  }
+
+  if @first_invoked(names) is some((script, invoker)) {
+    fail RemovalRefusal { script, reason: :invoked_by(invoker) }
+  }
+
+  if @first_in_use(names, occupied) is some(script) {
+    fail RemovalRefusal { script, reason: :in_use }
+  }
+
+  for name in names {
+    @drop_script(@scripts.id_of(name) else panic("it's installed"))
+  }
+
+  @scripts.remove_all(names)
+  @calls = CallGraph.new(bytecode_of(@current, @codes))
+}
+
+fn Library.first_unknown(self, names: Set<Text>) -> Text? {
+  names.keys().filter(name => @scripts.id_of(name) is none).min()
+}
+
+// Finds one that's invoked by the current version of a script that's staying, and that script.
+fn Library.first_invoked(self, names: Set<Text>) -> (Text, Text)? {
+  var found = List<(Text, Text)>()
+  for entry in @codes {
+    code = entry else continue
+    if code.is_old or names.has(code.name) { continue }
+    for invocation in code.bytecode.invocations {
+      if names.has(invocation.script) { found.push((invocation.script, code.name)) }
+    }
+  }
+
+  found.min()
+}
+
+// Finds one that a frame is in, or that a frame's code invokes.
+fn Library.first_in_use(self, names: Set<Text>, occupied: [BitSet]) -> Text? {
+  var found = List<Text>()
+  for id, entry in @codes {
+    code = entry else continue
+    if not code.is_old and occupied[id].is_empty() { continue }
+    if names.has(code.name) { found.push(code.name) }
+    for invocation in code.bytecode.invocations {
+      if names.has(invocation.script) { found.push(invocation.script) }
+    }
+  }
+
+  found.min()
+}
+
+fn Library.drop_script(edit self, script: ScriptId) {
+  id = replace(edit @current[script], no_code)
+  @codes[id] = none
+  @executables[id] = Executable {}
+  @vacant.push(id)
+  @one_time[script] = Frozen.of(ActionSet.new())
+  @is_edited[script] = false
+}
