@@ -10,6 +10,7 @@ import ./bytecode { Bytecode, Executable, Position, Request, ScriptId, Starts, z
 import ./compiler { compile }
 import ./frames { Frame, Place }
 import ./liveness { has_true_needs, keeps_needs }
+import ./misses { ways_through }
 import ./moves { Hitch, Obstacle, Plan }
 import ./outlook {
   Prospect, has_step_for, actions_of_steps, are_step_actions, is_reopened_at, keeps_ways, ways_of,
@@ -70,7 +71,8 @@ pub type Library {
   pub readonly names: Names = Names.new(),
 
   // These are only up to date while there's old code, since their one use is to hold back its
-  // frames. `is_edited` marks the scripts that they have yet to catch up with.
+  // frames. `is_edited` marks the scripts that they have yet to catch up with. A removed script
+  // keeps its last prospect, so that old code which invokes it is judged as it was.
   pub readonly prospects: List<Prospect> = [],
   pub readonly ranks: List<u32> = [],
   is_edited: List<Bool> = [],
@@ -346,7 +348,7 @@ fn Library.compare(edit self, id: CodeId) {
   code.compared_with = version
 }
 
-// Forgets the names of actions that no code has, and that aren't among those given.
+// Forgets the names of actions that no code has or counts, and that aren't among those given.
 pub fn Library.retain_names(edit self, take in_use: BitSet) {
   claim identical(self, Library { ..old self, names: @names })
   claim (old @names).extends(@names)
@@ -368,6 +370,7 @@ pub fn Library.retain_names(edit self, take in_use: BitSet) {
     if entry is some(code) { code.add_names_to(edit in_use) }
   }
 
+  @add_removed_names_to(edit in_use)
   @names.retain(in_use)
 }
 

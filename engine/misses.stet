@@ -134,7 +134,7 @@ fn on_ways_to_checkpoints(code: Bytecode, prospects: [Prospect]) -> List<Frozen<
 }
 
 // A way takes both sides of every branch, and supposes that every invocation returns.
-fn ways_through(code: Bytecode) -> Graph {
+pub fn ways_through(code: Bytecode) -> Graph {
   Graph.filled_by(code.listing.size, (edit edges, at) => {
     op = code.listing[at]
     if op.falls_through() { edges.add(at + 1) }
