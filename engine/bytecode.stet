@@ -31,7 +31,8 @@ pub type NearSlot = u8
 // The index of an instruction.
 pub type Position = u32
 
-// Stands for a script's name, whichever version is current.
+// Stands for a script's name, whichever version is current. It's reused once the script is removed,
+// and no code invokes it.
 pub type ScriptId = u32
 
 // A number that can be negated, and still fits in an instruction.

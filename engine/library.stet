@@ -511,9 +511,7 @@ spec fn Library.are_proposed(self, requests: [Request], new_names: Fresh) -> Boo
 fn Library.check_together(self, staged: Staged) -> (CallGraph, Map<ScriptId, OneTime>)
     fails Refusal {
   var program = bytecode_of(@current, @codes)
-  var is_edited = List.filled(@scripts.end + staged.new_scripts.size, false)
   for code in staged.codes {
-    is_edited[code.script] = true
     if code.script == program.size {
       program.push(code.bytecode)
     } else {
@@ -521,6 +519,8 @@ fn Library.check_together(self, staged: Staged) -> (CallGraph, Map<ScriptId, One
     }
   }
 
+  var is_edited = List.filled(program.size, false)
+  for code in staged.codes { is_edited[code.script] = true }
   calls = CallGraph.new(program)
   one_time = check_one_time_actions(program, calls, is_edited, @one_time) catch repeat {
     script = if staged.codes.first_where(code => code.script == repeat.script) is some(code) {

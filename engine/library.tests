@@ -120,3 +120,14 @@ test "those upgrades are often refused, and often compared" {
   outcomes = List.filled_by(10, run_upgrades)
   expect outcomes.sum(each => each.0) > 40 and outcomes.sum(each => each.1) > 80
 }
+
+test "scripts that come and go leave nothing behind" {
+  var library = Library.new()
+  for round in 0..100 {
+    scripts = List.filled_by(3, at => Script { name: name_for(3 * round + at), steps: [] })
+    expect is_accepted(edit library, scripts)
+    library.remove(Set.of(scripts.map(source => source.name)), library.codes.map(_ => BitSet.new()))
+  }
+
+  expect library.current.size == 3 and library.codes.size == 4
+}

@@ -21,7 +21,7 @@ pub fn Library.remove(edit self, names: Set<Text>, occupied: [BitSet]) fails Rem
     @drop_script(@scripts.id_of(name) else panic("it's installed"))
   }
 
-  @scripts.remove_all(names)
+  @scripts.remove_all(names, @removed_callees())
   @calls = CallGraph.new(bytecode_of(@current, @codes))
 }
 

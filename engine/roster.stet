@@ -1,5 +1,6 @@
 // The names of the installed scripts, and the ids that stand for them.
 
+import bitset { BitSet }
 import ./bytecode { ScriptId }
 
 pub type Roster {
@@ -7,11 +8,17 @@ pub type Roster {
 
   // Every id is below this.
   pub readonly end: Size = 0,
+
+  // The ids of removed scripts, once they're free for reuse.
+  vacant: List<ScriptId> = [],
 }
-  claim every name, id in @ids { id < @end }
+  claim every name, id in @ids { id < @end and not @vacant.has(id) }
   // No two scripts have the same id.
   claim every name, id in @ids {
     every other, other_id in @ids { name == other or id != other_id }
+  }
+  claim every j, id in @vacant {
+    id < @end and every i in 0..j { @vacant[i] != id }
   }
 
 pub fn Roster.new() -> Roster { Roster {} }
@@ -28,13 +35,21 @@ pub fn Roster.add_all(edit self, names: Set<Text>) {
 
   for name in names {
     @ids[name] = @unused(0)
-    @end += 1
+    if @vacant.pop() is none { @end += 1 }
   }
 }
 
-pub fn Roster.remove_all(edit self, names: Set<Text>) {
+// Frees every id that's left with no name for reuse, apart from those that are `reserved`.
+pub fn Roster.remove_all(edit self, names: Set<Text>, take reserved: BitSet) {
   @ids.retain((name, _) => not names.has(name))
+  for _, id in @ids { reserved.add(id) }
+  @vacant.clear()
+  for id in 0..@end {
+    if not reserved.has(id) { @vacant.push(u32(id)) }
+  }
 }
 
 // The id that the next script will get, after `skipped` others.
-fn Roster.unused(self, skipped: Size) -> ScriptId { u32(@end + skipped) }
+fn Roster.unused(self, skipped: Size) -> ScriptId {
+  @vacant.get(@vacant.size - 1 - skipped) else u32(@end + skipped - @vacant.size)
+}
