@@ -1,11 +1,14 @@
 // Runs several calls at once through random upgrades, on the runtime and on the model.
 
 import callflow {
-  CallId, Limits, Move, Obstacle, Preview, Refusal, Runtime, Ticket, Total, Version, WouldMiss,
+  CallId, Limits, Move, Obstacle, Preview, Refusal, RemovalRefusal, Runtime, Ticket, Total, Version,
+  WouldMiss,
 }
 import random { Rng }
 import callflow/script { Number, Script }
-import ./model { Call, Frame, Model, Moved, as_outcome, may_read_unset }
+import ./model {
+  Call, Frame, Model, Moved, as_outcome, invoked_by, may_read_unset, with_callee_renamed,
+}
 import ./random_loops { looping_program, straight_program }
 import ../test/support/center { main_hold, name_of, script_for }
 import ../test/support/random_scripts { Style, any_number, extreme, random_script }
@@ -63,7 +66,11 @@ fn run_trial(seed: Int, style: Style = Style {}) -> Set<Text> {
 
 fn Trial.start(edit self) {
   name = @style.script_names[@rng.below(@style.script_names.size)]
-  @start_in(name, [any_number(edit @rng, @style)])
+  if @model.scripts.has(name) {
+    @start_in(name, [any_number(edit @rng, @style)])
+  } else {
+    expect @runtime.start(name, [0]) fails :unknown_script(_)
+  }
 }
 
 fn Trial.start_in(edit self, name: Str, arguments: [Number]) {
@@ -85,6 +92,11 @@ fn Trial.upgrade_to(edit self, scripts: [Script]) {
   preview = @runtime.preview(scripts) catch refusal {
     match refusal.flaw {
       :may_be_unset(_) => expect scripts.any(may_read_unset)
+      :unknown_script(name) => {
+        expect not @model.scripts.has(name) and not scripts.any(source => source.name == name)
+        expect scripts.any(source => invoked_by(source.steps).has(name))
+        @seen.add("invokes a removed script")
+      }
       else => expect refusal.flaw is :may_repeat(_)
     }
 
@@ -116,6 +128,42 @@ fn Trial.upgrade_to(edit self, scripts: [Script]) {
   if moved > 0 { @seen.add("move") }
   expect report.moved_frames == moved and report.stragglers == @runtime.stragglers()
   @compare_preview(preview, before)
+}
+
+fn Trial.remove(edit self) {
+  names = List.filled_by(
+    @rng.between(1, 2),
+    _ => @style.script_names[@rng.below(@style.script_names.size)],
+  )
+  expected = @model.refusal_to_remove(names, @callers.flat_map(caller => caller.call.frames))
+  stragglers = @runtime.stragglers()
+  expect removal_refusal(edit @runtime, names) == expected
+  expect @runtime.stragglers() == stragglers
+  if expected is some(refusal) {
+    @seen.add(match refusal.reason {
+      :not_installed => "not installed"
+      :invoked_by(_) => "invoked"
+      :in_use if @has_frame_in(refusal.script) => "has a frame"
+      :in_use => "could be invoked"
+    })
+
+    return
+  }
+
+  @seen.add("removal")
+  for name in Set.of(names) {
+    ghost = @model.remove(name)
+    for edit caller in @callers {
+      for edit frame in caller.call.frames {
+        if invoked_by(frame.script.steps).has(name) { @seen.add("removal behind a frame") }
+        frame.script.steps = with_callee_renamed(frame.script.steps, name, ghost)
+      }
+    }
+  }
+}
+
+fn Trial.has_frame_in(self, script: Str) -> Bool {
+  @callers.any(caller => caller.call.frames.any(frame => frame.script.name == script))
 }
 
 // `before` has each caller's frames from before the upgrade that was previewed.
@@ -177,6 +225,11 @@ fn as_moved(move: Move) -> Moved {
 
 fn refusal_of(edit runtime: Runtime, scripts: [Script]) -> Refusal? {
   _ = runtime.upgrade(scripts) catch refusal { return refusal }
+  none
+}
+
+fn removal_refusal(edit runtime: Runtime, names: [Text]) -> RemovalRefusal? {
+  runtime.remove(names) catch refusal { return refusal }
   none
 }
 
@@ -317,6 +370,50 @@ test "protected upgrades are refused for moves and for risks, and others still m
   set_time_limit(120s)
   outcomes = List.filled_by(20, run_protected_trial)
   for kind in ["refused for a move", "refused for a risk", "missed action", "later move"] {
+    expect outcomes.count(seen => seen.has(kind)) >= 5
+  }
+}
+
+// With few callers among more scripts, some can usually be removed.
+fn run_removal_trial(seed: Int) -> Set<Text> {
+  var trial = Trial.new(seed, Style {
+    script_names: ["a", "b", "c", "d"],
+    action_names: List.filled_by(6, number => "action {number}"),
+  })
+
+  trial.protects = true
+  for _ in 0..200 {
+    match trial.rng.below(20) {
+      0..=5 => trial.upgrade()
+      6..=9 => trial.remove()
+      10..=12 => if trial.callers.size < 4 { trial.start() } else { trial.hang_up() }
+      else => for _ in 0..2 { trial.advance() }
+    }
+
+    trial.compare()
+  }
+
+  trial.seen
+}
+
+test "it agrees while scripts are removed, and come back" (seed: Int) {
+  set_time_limit(120s)
+  _ = run_removal_trial(seed)
+}
+
+test "those removals are often refused for each reason, and often accepted" {
+  set_time_limit(120s)
+  outcomes = List.filled_by(40, run_removal_trial)
+  for kind in [
+    "not installed",
+    "invoked",
+    "has a frame",
+    "could be invoked",
+    "removal",
+    "removal behind a frame",
+    "invokes a removed script",
+    "move",
+  ] {
     expect outcomes.count(seen => seen.has(kind)) >= 5
   }
 }

@@ -2,7 +2,7 @@
 // keeps variables by name, gives each frame its own copy of its code, and uses nothing from
 // engine/.
 
-import callflow { Event, Fault, Limits, Obstacle }
+import callflow { Event, Fault, Limits, Obstacle, RemovalRefusal }
 import callflow/script { Condition, Expression, Prompt, Script, Step }
 
 // What a frame has left to do is a stack of these. `loop_end` sits under the steps of a loop's
@@ -48,6 +48,7 @@ pub data Model {
 
   // What the latest upgrade protected. This holds no frame back, and every move is checked for it.
   protected: List<Text> = [],
+  removal_count: Int = 0,
 }
 
 // What some work could lead to.
@@ -66,6 +67,63 @@ pub fn Model.install(edit self, scripts: [Script]) {
     for name, (source, _) in @scripts { @prospects[name] = @explore(work_for(source.steps)) }
     if @prospects == before { return }
   }
+}
+
+// `frames` has those of every call.
+pub fn Model.refusal_to_remove(self, names: [Text], frames: [Frame]) -> RemovalRefusal? {
+  for script in names.sorted() {
+    if not @scripts.has(script) { return RemovalRefusal { script, reason: :not_installed } }
+  }
+
+  for script in names.sorted() {
+    for invoker in @scripts.keys().sorted() {
+      if not names.has(invoker) and invoked_by(@scripts[invoker].0.steps).has(script) {
+        return RemovalRefusal { script, reason: :invoked_by(invoker) }
+      }
+    }
+  }
+
+  for script in names.sorted() {
+    if frames.any(frame => frame.needs(script)) {
+      return RemovalRefusal { script, reason: :in_use }
+    }
+  }
+
+  none
+}
+
+fn Frame.needs(self, script: Str) -> Bool {
+  @script.name == script or ways_from(@work).any(work => {
+    work.last() is some(:step(:invoke(name, _, _))) and name == script
+  })
+}
+
+// Returns a name that no script has, under which what it could issue is kept for old code.
+pub fn Model.remove(edit self, name: Str) -> Text {
+  ghost = "{name} {@removal_count}"
+  @removal_count += 1
+  _ = @scripts.swap_remove(name)
+  @prospects[ghost] = @prospects.swap_remove(name) else panic("it's installed")
+  ghost
+}
+
+pub fn invoked_by(steps: [Step]) -> List<Text> {
+  steps.flat_map(step => match step {
+    :invoke(name, _, _) => [name]
+    :when(_, a, b) => invoked_by(a + b)
+    :repeat(body) => invoked_by(body)
+    else => []
+  })
+}
+
+pub fn with_callee_renamed(steps: [Step], from: Str, to: Str) -> List<Step> {
+  steps.map(step => match step {
+    :invoke(name, values, into) if name == from => :invoke(to, values, into)
+    :when(condition, a, b) =>
+      :when(condition, with_callee_renamed(a, from, to), with_callee_renamed(b, from, to))
+    :repeat(body) => :repeat(with_callee_renamed(body, from, to))
+    else => step
+  })
 }
 
 pub fn Model.frame_for(self, name: Str, arguments: [Int]) -> Frame {
