@@ -12,7 +12,7 @@ pub type Roster {
   // The ids of removed scripts, once they're free for reuse.
   vacant: List<ScriptId> = [],
 }
-  claim every name, id in @ids { id < @end and not @vacant.has(id) }
+  claim every _, id in @ids { id < @end and not @vacant.has(id) }
   // No two scripts have the same id.
   claim every name, id in @ids {
     every other, other_id in @ids { name == other or id != other_id }
