@@ -98,6 +98,13 @@ pub unique type Runtime { calls: Calls, engine: Engine }
   claim @engine.keeps(@calls)
   // A frame moves as soon as it can.
   claim @engine.has_caught_up(@calls)
+  claim @engine.library.has_every_script()
+  // No current script invokes one that isn't installed.
+  claim every invoker: Text {
+    every callee: Text {
+      if @engine.library.invokes(invoker, callee) { @has_script(callee) }
+    }
+  }
   // An action's name keeps its number while any call has had it.
   claim every call in @calls.slots {
     every name: Name {
@@ -298,9 +305,40 @@ pub fn Runtime.upgrade(edit self, scripts: [Script]) -> Report fails Refusal {
 // Removes the scripts with these names, all or none. It's refused while a script that's staying
 // invokes one of them, or a call in progress still needs one.
 pub fn Runtime.remove(edit self, scripts: [Text]) fails RemovalRefusal {
+  claim if fails { identical(self, old self) }
+
+  // Just these scripts go, and no version of them is left in memory.
+  claim if succeeds {
+    every name: Text {
+      identical(
+        @engine.library.named(name),
+        if scripts.has(name) { none } else { (old @engine.library).named(name) },
+      )
+    }
+  }
+
+  claim if succeeds {
+    every entry in @engine.library.codes {
+      if entry is some(code) { not scripts.has(code.name) }
+    }
+  }
+
+  // Every call is just as it was, and so is the code that its frames are in.
+  claim identical(@calls, old @calls)
+  claim every slot in 0..@calls.slots.size {
+    @engine.library.has_same(old @engine.library, @calls.codes_at(slot))
+  }
+
+  claim (fails RemovalRefusal { reason: :not_installed, .. })
+    == any name in scripts { not (old self).has_script(name) }
+  claim if fails RemovalRefusal { script, reason: :invoked_by(invoker) } {
+    scripts.has(script) and not scripts.has(invoker) and @engine.library.invokes(invoker, script)
+  }
+
   if scripts.is_empty() { return }
   occupied = @calls.occupied(@engine.pool, @engine.library.codes.size)
   @engine.library.remove(Set.of(scripts), occupied)
+  proof @engine.keeps_after_removal(@calls, old @engine)
 }
 
 // Lists every frame that's on old code. A call's frames are together, outermost first.
@@ -408,6 +446,8 @@ fn versions_in(library: Library) -> List<Version> {
 }
 
 pub spec fn Runtime.has_call(self, id: CallId) -> Bool { @calls.find(id.number) is not none }
+
+pub spec fn Runtime.has_script(self, name: Str) -> Bool { @engine.library.named(name) is not none }
 
 // Whether the current version of the script with this name is on record as having just these steps.
 pub spec fn Runtime.has_installed(self, script: Script) -> Bool {

@@ -154,6 +154,7 @@ proof fn Engine.still_keeps(self, calls: Calls, before: Engine, was: Calls, slot
     if calls.has_call_in(other) and other != slot { is_undisturbed(call, @library, before.library) }
   } by {
     calls.counts_call(other)
+    prove @library.has_same(before.library, call.codes())
     stays_undisturbed(call, @library, before.library)
   }
 }
@@ -177,10 +178,28 @@ spec fn is_undisturbed(call: Call, library: Library, before: Library) -> Bool {
 
 proof fn stays_undisturbed(call: Call, library: Library, before: Library) {
   require call.is_in(before), is_watched(call, call.top.code, before)
-  require library.is_left_from(before), library.has_same(before, call.codes())
+  require library.is_part_of(before), library.has_same(before, call.codes())
   claim is_undisturbed(call, library, before)
 
   freeing_keeps_watch(call, call.top.code, library, before)
+}
+
+// Removing scripts that no call is in leaves every call as it was.
+proof fn Engine.keeps_after_removal(self, calls: Calls, before: Engine) {
+  require before.keeps(calls), before.has_caught_up(calls)
+  require identical(self, Engine { ..before, library: @library })
+  require @library.is_part_of(before.library), @library.has_same_old_code(before.library)
+  require every slot in 0..calls.slots.size {
+    @library.has_same(before.library, calls.codes_at(slot))
+  }
+
+  claim @keeps(calls) and @has_caught_up(calls)
+
+  prove every slot, call in calls.slots {
+    if calls.has_call_in(slot) { is_undisturbed(call, @library, before.library) }
+  } by {
+    stays_undisturbed(call, @library, before.library)
+  }
 }
 
 proof fn Runtime.keeps_pasts(self, before: Runtime) {

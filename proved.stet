@@ -53,6 +53,7 @@ pub type Request =
   | answer(Ticket, Number)
   | hang_up(CallId)
   | upgrade(List<Script>)
+  | remove(List<Text>)
 
 // Counts how often `run` hands the host a one-time action of some name for some call.
 pub fn times_asked(
@@ -73,6 +74,7 @@ pub fn times_asked(
       :answer(ticket, value) => runtime.answer(ticket, value) catch _ {}
       :hang_up(id) => _ = runtime.hang_up(id)
       :upgrade(scripts) => _ = runtime.upgrade(scripts) catch _ { continue }
+      :remove(scripts) => runtime.remove(scripts) catch _ {}
       :run(id) => {
         :action(action) = (runtime.run(id) catch _ { continue }) else continue
         spec count += Int(

@@ -218,3 +218,9 @@ proof fn Calls.changes_among(self, slot_count: Int, before: Calls, slot: Int, id
 
   if slot_count > 0 { @changes_among(slot_count - 1, before, slot, id) }
 }
+
+spec fn are_marked(frames: [Frame], occupied: [BitSet]) -> Bool {
+  every frame in frames {
+    occupied.get(frame.code) is some(positions) and positions.has(frame.place.position)
+  }
+}

@@ -8,7 +8,7 @@ must only panic explicitly
 import bitset { BitSet }
 import ./actions { Name }
 import ./bytecode { Executable, ScriptId }
-import ./frames { Frame, Pool, Under, codes_of, too_many }
+import ./frames { Frame, Pool, Under, codes_of, id_at, too_many }
 import ./growth { push_to_table }
 import ./history { History }
 import ./library { CodeId, Library }
@@ -137,12 +137,35 @@ pub fn Call.upper_frames(self, pool: Pool, depth: u32) -> List<Frame> {
 
 // For each code, the positions that frames are at.
 pub fn Calls.occupied(self, pool: Pool, code_count: Size) -> List<BitSet> {
+  proved require every call in @slots {
+    if call.is_in_progress {
+      call.is_linked(pool) and every frame in call.frames() { frame.code < code_count }
+    }
+  }
+
+  claim result.size == code_count
+  claim every call in @slots {
+    if call.is_in_progress { are_marked(call.frames(), result) }
+  }
+
   var found = List.filled(code_count, BitSet.new())
-  for call in @slots {
+  for slot, call in @slots {
+    invariant found.size == code_count and every done in @slots[..slot] {
+      if done.is_in_progress { are_marked(done.frames(), found) }
+    }
+
     if not call.is_in_progress { continue }
     found[call.top.code].add(call.top.place.position)
     var id = call.top.below
-    for _ in 0..call.top.depth {
+    for passed in 0..call.top.depth {
+      spec at = call.top.depth - 1 - passed
+
+      invariant found.size == code_count and every done in @slots[..slot] {
+        if done.is_in_progress { are_marked(done.frames(), found) }
+      }
+
+      invariant id == id_at(call.under, call.top, at) and are_marked(call.frames()[at + 1..], found)
+
       frame = pool.frame(id)
       found[frame.code].add(frame.place.position)
       id = frame.below

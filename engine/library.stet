@@ -6,7 +6,9 @@ import bitset { BitSet }
 import ../script { Script }
 import ./action_set { ActionSet }
 import ./actions { Fresh, Marked, Name, Names, is_one_time, name_in }
-import ./bytecode { Bytecode, Executable, Position, Request, ScriptId, Starts, zero_slot }
+import ./bytecode {
+  Bytecode, Executable, Invocation, Position, Request, ScriptId, Starts, zero_slot,
+}
 import ./compiler { compile }
 import ./frames { Frame, Place }
 import ./liveness { has_true_needs, keeps_needs }
@@ -79,20 +81,32 @@ pub type Library {
 }
   claim @executables.size == @frame_counts.size == @codes.size and @codes.size <= 1 << 32
   claim every id, entry in @codes {
-    if entry is some(code) { code.is_run_by(@executables[id]) } else { @executables[id].ops == [] }
+    if entry is some(code) {
+      code.is_run_by(@executables[id])
+    } else {
+      @executables[id].ops == [] and @executables[id].frame_size == 0
+    }
   }
+  claim @codes.get(no_code) is some(none) and not @vacant.has(no_code)
   // An action's name keeps its number while any code has it.
   claim every entry in @codes {
     if entry is some(code) { code.is_numbered_by(@names) }
   }
-  // Each script has one current version.
+  // Each script has one current version, and a removed one has no versions at all.
   claim every script, id in @current {
-    @codes.get(id) is some(some(code)) and code.script == script and not code.is_old
+    id == no_code
+      or (@codes.get(id) is some(some(code)) and code.script == script and not code.is_old)
   }
   claim every id, entry in @codes {
     if entry is some(code) {
-      code.script < @current.size and (code.is_old or @current[code.script] == id)
+      code.script < @current.size
+        and @current[code.script] != no_code
+        and (code.is_old or @current[code.script] == id)
     }
+  }
+  // No current script invokes one that isn't installed.
+  claim every entry in @codes {
+    if entry is some(code) { code.is_linked_by(@scripts) }
   }
   // What's marked as having been worked out for the current version is right for it.
   claim every entry in @codes {
@@ -110,7 +124,7 @@ pub type Library {
     if entry is some(code) { code.has_true_step_actions(@prospects) }
   }
   // Nothing else changes which steps are current.
-  claim every pub method except [install] { @has_same_current(old self) }
+  claim every pub method except [install, remove] { @has_same_current(old self) }
   // An id is only reused once its code is freed.
   claim every j, id in @vacant {
     @codes.get(id) is some(none) and every i in 0..j { @vacant[i] != id }
@@ -128,7 +142,13 @@ inline fn code_in(codes: [Code?], id: CodeId) -> read Code {
 }
 
 pub inline fn Library.executable(self, id: CodeId) -> read Executable { @executables[id] }
-pub fn Library.find(self, name: Str) -> CodeId? { @current[try @scripts.id_of(name)] }
+
+pub fn Library.find(self, name: Str) -> CodeId? {
+  id = @current[try @scripts.id_of(name)]
+  if id == no_code { panic("a script has code while it has a name") }
+  id
+}
+
 pub fn Library.name_of(self, script: ScriptId) -> Str { @code(@current[script]).name }
 pub fn Library.current_of(self, script: ScriptId) -> CodeId { @current[script] }
 
@@ -164,6 +184,8 @@ pub fn Library.install(edit self, scripts: [Script]) -> List<ScriptId> fails Ref
     every source in scripts { @has_steps_of(source) }
   }
 
+  claim if (old self).has_every_script() { @has_every_script() }
+
   var staged = @stage(scripts)
   @link(edit staged)
   if not staged.codes.all(code => code.bytecode.is_valid()) {
@@ -183,7 +205,13 @@ pub fn Library.install(edit self, scripts: [Script]) -> List<ScriptId> fails Ref
   changed = staged.codes.map(code => code.script)
   spec codes = staged.codes
   for at, code in take staged.codes {
-    invariant every each in codes { @scripts.id_of(each.name) == each.script }
+    invariant every each in codes { each.is_linked_by(@scripts) }
+    invariant every name: Text {
+      if (old self).has_every_script() and @scripts.id_of(name) is some(script) {
+        @spelling_at(script) is not none or any later in codes[at..] { later.name == name }
+      }
+    }
+
     invariant every source in scripts { @would_have_steps_of(source, codes[at..]) }
 
     @is_edited[code.script] = true
@@ -451,6 +479,10 @@ fn Library.link(self, edit staged: Staged) fails Refusal {
     every code in staged.codes { @are_proposed(code.bytecode.requests, staged.new_names) }
   }
 
+  claim if succeeds {
+    every code in staged.codes { @are_resolved(code.bytecode.invocations, staged.new_scripts) }
+  }
+
   claim if succeeds { staged.has_same_scripts(old staged) }
 
   var parameter_counts = Map<ScriptId, Size>()
@@ -463,12 +495,15 @@ fn Library.link(self, edit staged: Staged) fails Refusal {
     invariant staged.has_same_scripts(old staged)
     invariant every done in staged.codes[..at] {
       @are_proposed(done.bytecode.requests, staged.new_names)
+        and @are_resolved(done.bytecode.invocations, staged.new_scripts)
     }
 
     spec compiled = code.bytecode
     @number_actions(edit code.bytecode.requests, edit staged.new_names)
     script = code.name
-    for edit invocation in code.bytecode.invocations {
+    for index, edit invocation in code.bytecode.invocations {
+      invariant @are_resolved(code.bytecode.invocations[..index], staged.new_scripts)
+
       name = invocation.script
       callee = @scripts.id_with(name, staged.new_scripts)
         else fail Refusal { script, flaw: :unknown_script(name) }
@@ -504,6 +539,12 @@ spec fn Library.are_proposed(self, requests: [Request], new_names: Fresh) -> Boo
     name_in(request.action)
         == (@names.number_of(request.prompt.name) else new_names.get(request.prompt.name))
       and is_one_time(request.action) == not request.prompt.is_repeatable
+  }
+}
+
+spec fn Library.are_resolved(self, invocations: [Invocation], new_scripts: Set<Text>) -> Bool {
+  every invocation in invocations {
+    @scripts.planned_id(invocation.script, new_scripts) == invocation.callee
   }
 }
 
@@ -553,6 +594,7 @@ fn Library.make_current(edit self, take code: Code) {
   proved require code.bytecode.is_valid()
     and has_true_needs(code.bytecode)
     and code.is_numbered_by(@names)
+    and code.is_linked_by(@scripts)
   proved require not code.is_old and code.compared_with is none and code.step_actions is none
   claim @grows_from(old self, [code.script]) and identical(@scripts, old @scripts)
   claim @spelling_at(old code.script) == old code.spelling
@@ -600,6 +642,13 @@ pub spec fn Code.is_run_by(self, executable: Executable) -> Bool {
 
 pub spec fn Code.is_numbered_by(self, names: Names) -> Bool {
   every request in @bytecode.requests { names.stands_for(request.action, request.prompt) }
+}
+
+spec fn Code.is_linked_by(self, scripts: Roster) -> Bool {
+  scripts.id_of(@name) == @script
+    and (@is_old or every invocation in @bytecode.invocations {
+      scripts.id_of(invocation.script) == invocation.callee
+    })
 }
 
 fn Code.add_names_to(self, edit found: BitSet) {

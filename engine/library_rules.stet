@@ -57,21 +57,34 @@ pub spec fn Library.frames_in(self, id: Int) -> Int {
 
 // Whether nothing has changed but the counts of frames, and that old code may have been freed.
 pub spec fn Library.is_left_from(self, before: Library) -> Bool {
-  identical(@names, before.names)
-    and identical(@prospects, before.prospects)
+  @is_part_of(before)
+    and identical(@scripts, before.scripts)
     and @current == before.current
-    and @codes.size == before.codes.size
     and every id, entry in before.codes {
       identical(@codes[id], entry) or (before.is_old(id) and @codes[id] is none)
     }
 }
 
+// The same, except that whole scripts may have been removed too.
+pub spec fn Library.is_part_of(self, before: Library) -> Bool {
+  identical(@names, before.names)
+    and identical(@prospects, before.prospects)
+    and @codes.size == before.codes.size
+    and every id, entry in before.codes { identical(@codes[id], entry) or @codes[id] is none }
+}
+
 pub proof fn Library.keeps_issuers(self, before: Library) {
-  require @is_left_from(before)
+  require @is_part_of(before)
   claim every id: CodeId {
     every action: Marked {
       @loaded(id) is none or @could_issue(id, action) == before.could_issue(id, action)
     }
+  }
+}
+
+pub spec fn Library.has_same_old_code(self, before: Library) -> Bool {
+  @frame_counts == before.frame_counts and every id in 0..before.codes.size {
+    if before.is_old(id) { identical(@loaded(id), before.loaded(id)) }
   }
 }
 
@@ -153,6 +166,22 @@ pub spec fn Library.has_steps_of(self, source: Script) -> Bool {
     and spells(spelling, source.steps)
 }
 
+// The current version of the script that's installed under a name.
+pub spec fn Library.named(self, name: Str) -> Code? { @current_version(try @scripts.id_of(name)) }
+
+// Whether each name in the roster has its code. That's only false partway through a change.
+pub spec fn Library.has_every_script(self) -> Bool {
+  every name: Text {
+    if @scripts.id_of(name) is some(script) { @spelling_at(script) is not none }
+  }
+}
+
+// Whether any step of a script's current version invokes another.
+pub spec fn Library.invokes(self, invoker: Str, callee: Str) -> Bool {
+  @named(invoker) is some(code)
+    and any invocation in code.bytecode.invocations { invocation.script == callee }
+}
+
 pub spec fn Library.has_same_current(self, before: Library) -> Bool {
   identical(@scripts, before.scripts)
     and every script: Int { @spelling_at(script) == before.spelling_at(script) }
@@ -173,9 +202,11 @@ spec fn Library.would_have_steps_of(self, source: Script, codes: [Code]) -> Bool
 spec fn Library.is_staged(self, scripts: [Script], staged: Staged) -> Bool {
   (every source in scripts { @would_have_steps_of(source, staged.codes) })
     and (every code in staged.codes {
-      @scripts.id_with(code.name, staged.new_scripts) == code.script
+      @scripts.planned_id(code.name, staged.new_scripts) == code.script
     })
-    and every name in staged.new_scripts { @scripts.id_of(name) is none }
+    and every name in staged.new_scripts {
+      @scripts.id_of(name) is none and any code in staged.codes { code.name == name }
+    }
 }
 
 spec fn Staged.has_same_scripts(self, before: Staged) -> Bool {

@@ -163,7 +163,7 @@ pub proof fn history_keeps_watch(call: Call, was: Call, library: Library) {
 
 // Freeing code that a call isn't in changes nothing about whether its frames could move.
 pub proof fn freeing_keeps_watch(call: Call, base: CodeId, library: Library, before: Library) {
-  require library.is_left_from(before)
+  require library.is_part_of(before)
   require identical(library.loaded(base), before.loaded(base))
   require every frame in call.under {
     identical(library.loaded(frame.code), before.loaded(frame.code))
