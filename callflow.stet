@@ -721,6 +721,8 @@ fn Engine.move_top(edit self, edit call: Call) {
   Code { bytecode, plan, .. } = @library.code(call.top.code)
   index = find_route(call.top.place.position, bytecode, plan) catch _ { return }
   if call.is_held_at(index) { return }
+
+  // The plan only reads cells that this frame has.
   proof plan.reads_only_frame(call.top, bytecode)
   if plan.routes[index] is some(route) and lacks_value(call.top, route, plan.sources) { return }
   @move_frames(edit call, 0)

@@ -154,7 +154,6 @@ proof fn Engine.still_keeps(self, calls: Calls, before: Engine, was: Calls, slot
     if calls.has_call_in(other) and other != slot { is_undisturbed(call, @library, before.library) }
   } by {
     calls.counts_call(other)
-    prove @library.has_same(before.library, call.codes())
     stays_undisturbed(call, @library, before.library)
   }
 }
@@ -296,7 +295,6 @@ proof fn lists_all(
   require every slot, codes in stacks { is_counted(calls, slot, codes, library) }
   claim reports(found, calls, library)
 
-  prove every id: u64 { calls.find(id) == was.find(id) }
   prove every slot, codes in stacks {
     every id: CodeId {
       codes.has(id) == calls.codes_at(slot).has(id) or not library.is_old(id)

@@ -150,10 +150,6 @@ pub fn Calls.occupied(self, pool: Pool, code_count: Size) -> List<BitSet> {
 
   var found = List.filled(code_count, BitSet.new())
   for slot, call in @slots {
-    invariant found.size == code_count and every done in @slots[..slot] {
-      if done.is_in_progress { are_marked(done.frames(), found) }
-    }
-
     if not call.is_in_progress { continue }
     found[call.top.code].add(call.top.place.position)
     var id = call.top.below

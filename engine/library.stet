@@ -266,7 +266,6 @@ pub fn Library.compare_versions(edit self) {
   for at, id in old_ids {
     invariant every each: CodeId { @is_old(each) == old_ids.has(each) }
     invariant @grows_from(old self, []) and @codes.size == old @codes.size
-    invariant @has_same_current(old self)
     invariant every done in old_ids[..at] { @is_compared_at(done) }
 
     if @code(id).compared_with != @code(@successor_of(id)).version { @compare(id) }
@@ -491,8 +490,6 @@ fn Library.link(self, edit staged: Staged) fails Refusal {
   }
 
   for at, edit code in staged.codes {
-    invariant @names.can_add(staged.new_names) and every each in staged.codes { each.is_new() }
-    invariant staged.has_same_scripts(old staged)
     invariant every done in staged.codes[..at] {
       @are_proposed(done.bytecode.requests, staged.new_names)
         and @are_resolved(done.bytecode.invocations, staged.new_scripts)

@@ -82,8 +82,6 @@ fn Library.first_invoked(self, names: Set<Text>) -> (Text, Text)? {
     if code.is_old or names.has(code.name) { continue }
     prove identical(@named(code.name), entry)
     for invocation in code.bytecode.invocations {
-      invariant every pair in found { @is_reason_to_stay(pair.0, pair.1, names) }
-
       if names.has(invocation.script) { found.push((invocation.script, code.name)) }
     }
   }

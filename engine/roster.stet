@@ -44,15 +44,6 @@ pub fn Roster.add_all(edit self, names: Set<Text>) {
       @next_after(skipped) == (old self).next_after(skipped + at)
     }
 
-    invariant every name: Text {
-      @id_of(name)
-        == if names.position(name) is some(place) and place >= at {
-          none
-        } else {
-          (old self).planned_id(name, names)
-        }
-    }
-
     @add(names.key_at(at))
   }
 }
