@@ -338,7 +338,7 @@ pub fn Runtime.remove(edit self, scripts: [Text]) fails RemovalRefusal {
   if scripts.is_empty() { return }
   occupied = @calls.occupied(@engine.pool, @engine.library.codes.size)
   @engine.library.remove(Set.of(scripts), occupied)
-  proof @engine.keeps_after_removal(@calls, old @engine)
+  proof @engine.keeps_with_less(@calls, old @engine)
 }
 
 // Lists every frame that's on old code. A call's frames are together, outermost first.
@@ -511,6 +511,9 @@ fn Runtime.forget_unused_names(edit self) {
   }
 
   @engine.library.retain_names(in_use)
+
+  // Without this, the proof needs the longer search.
+  proof @engine.keeps_with_less(@calls, old @engine)
 }
 
 // Judges every call that may be in a script that has just changed, or in one that was already old,

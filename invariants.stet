@@ -183,8 +183,8 @@ proof fn stays_undisturbed(call: Call, library: Library, before: Library) {
   freeing_keeps_watch(call, call.top.code, library, before)
 }
 
-// Removing scripts that no call is in leaves every call as it was.
-proof fn Engine.keeps_after_removal(self, calls: Calls, before: Engine) {
+// Dropping scripts or names that no call needs leaves every call as it was.
+proof fn Engine.keeps_with_less(self, calls: Calls, before: Engine) {
   require before.keeps(calls), before.has_caught_up(calls)
   require identical(self, Engine { ..before, library: @library })
   require @library.is_part_of(before.library), @library.has_same_old_code(before.library)

@@ -58,6 +58,7 @@ pub spec fn Library.frames_in(self, id: Int) -> Int {
 // Whether nothing has changed but the counts of frames, and that old code may have been freed.
 pub spec fn Library.is_left_from(self, before: Library) -> Bool {
   @is_part_of(before)
+    and identical(@names, before.names)
     and identical(@scripts, before.scripts)
     and @current == before.current
     and every id, entry in before.codes {
@@ -65,10 +66,9 @@ pub spec fn Library.is_left_from(self, before: Library) -> Bool {
     }
 }
 
-// The same, except that whole scripts may have been removed too.
+// Whether the code that's left is as it was, and is judged by the same prospects.
 pub spec fn Library.is_part_of(self, before: Library) -> Bool {
-  identical(@names, before.names)
-    and identical(@prospects, before.prospects)
+  identical(@prospects, before.prospects)
     and @codes.size == before.codes.size
     and every id, entry in before.codes { identical(@codes[id], entry) or @codes[id] is none }
 }
