@@ -84,6 +84,7 @@ script.stet also has the calls that build expressions and conditions.
 | `upgrade(scripts)` | Adds and replaces scripts, all or none, and reports who moved and who didn't. |
 | `preview(scripts)` | Says what that would do and what callers would miss, and changes nothing. |
 | `upgrade_protecting(scripts, actions)` | Upgrades, unless a caller could miss one of these actions. |
+| `remove(scripts)` | Removes the scripts with these names, all or none. |
 | `stragglers()` | Lists the frames that are on old code now, each with its call and the reason. |
 | `loaded_versions()` | Lists the code that's in memory. |
 
@@ -123,8 +124,8 @@ script.stet also has the calls that build expressions and conditions.
   invoked script could issue from its start. So even a step that will never run may hold a frame
   back. The waiting frame moves as soon as nothing holds it, which may be in the same upgrade, if the
   frames above it move. Once they've returned, only the actions that the call really had count.
-- **What can't change.** A script keeps its parameters, since old code may still invoke it, and it
-  can't be removed. For other parameters, use a new name.
+- **What can't change.** A script keeps its parameters, since old code may still invoke it. For
+  other parameters, use a new name, or remove the script first.
 
 ### Where a repeatable action can still come again
 Those rules only decide whether one frame moves, by what its own two versions could do, what the call
@@ -215,6 +216,58 @@ There are two limits.
   invokes `pay`. If you move `charge` from `pay` to `intro`, callers who are holding are never charged.
   Give the changed scripts new names, so that it's a move of `main` that would miss the action.
 
+## Removing a script
+Edit it out of the scripts that invoke it, and then remove it. Here Ana is still on the old menu.
+
+```stet
+import acme/callflow { Runtime }
+import acme/callflow/script { Script, act, invoke }
+
+fn try_removing(edit runtime: Runtime, script: Text) {
+  runtime.remove([script]) catch refusal { return Console.print("Refused: {refusal}") }
+  Console.print("Removed, which leaves {runtime.loaded_versions().map(code => code.script)}")
+}
+
+fn main() {
+  var runtime = Runtime.new([
+    Script { name: "menu", steps: [act("greet"), invoke("promo")] },
+    Script { name: "promo", steps: [act("offer")] },
+  ])
+
+  ana = runtime.start("menu")
+  try_removing(edit runtime, "promo")
+
+  _ = runtime.upgrade([Script { name: "menu", steps: [act("greet")] }])
+  try_removing(edit runtime, "promo")
+
+  // Ana's call goes on, and she's the last to get the offer.
+  while runtime.run(ana) is :action(action) { runtime.answer(action.ticket) }
+  try_removing(edit runtime, "promo")
+}
+```
+```text
+Refused: the script promo is invoked by menu
+Refused: the script promo is still needed by a call in progress
+Removed, which leaves ["menu"]
+```
+
+A removed script can't be started or invoked, and an upgrade may give its name to a new one, with
+any parameters, at version 1. The scripts that it invoked stay. A name that's given twice counts
+once, and scripts that go together may invoke each other.
+
+A refusal changes nothing. It's a `RemovalRefusal`, with the first `reason` here that applies to any
+of the names, and of those the `script` that sorts first.
+
+| Reason | When |
+|-|-|
+| `:not_installed` | No script has the name. |
+| `:invoked_by(invoker)` | The current version of a script that's staying invokes it, in any step, even one that can never run. The invoker is the first by name. |
+| `:in_use` | A call has a frame in any version of it, or a frame that has a way to a step that invokes it. |
+
+A removal never disturbs a call, so after `:in_use`, try again once those callers have gone on, moved
+or hung up. Until then the script can still be started. Old code whose callers are all past the
+invocation doesn't hold it up.
+
 ## Speed
 Current code has no instructions for checkpoints, tests no versions and counts no frames. An upgrade
 swaps instructions that do into the code that it replaces. What's left is that an invocation or an
@@ -270,6 +323,9 @@ A preview copies the code, and not the calls. With 100,000 scripts of ten action
 0.6 s. It also compares every old version that callers are in, whichever scripts it's given, at about
 35 ms for a menu of 5,000 options, and takes about 0.2 s for each million frames that would move.
 `missed()` only spells out its names when it's called, and doesn't need the runtime.
+
+A removal looks at every frame and every script. In test/removals.stet it takes 4 ms in the call
+center, 0.1 s if all 50,000 calls are 100 frames deep, and 30 ms to remove 100,000 scripts at once.
 
 ## What's proved
 These hold for any scripts, any calls and any order of requests, unless the package panics, which
@@ -329,6 +385,16 @@ terms are in invariants.stet and the engine's files that say "None of this is bu
   that each frame gets the right move or risk, and the totals. So it's tested, and not proved, that no
   move misses a protected action.
 
+**Removal**
+- No current script's bytecode ever invokes a script that isn't installed.
+- A removal that's refused changes nothing. After one that's accepted, no version of those scripts is
+  in memory, and every other script has the current version that it had.
+- A removal leaves every call as it was, along with the code that its frames are in. That no frame on
+  old code goes on to invoke a removed script is only tested.
+- It's refused as `:not_installed` exactly when some name isn't installed. An `:invoked_by` names one
+  of the scripts, and one that's staying and does invoke it. Which reason and names are given
+  otherwise is only tested, and so is that a removal is accepted when nothing needs the scripts.
+
 **Values**
 - Arithmetic gives the exact result, and only faults on overflow or division by zero. That the
   compiler picks the right operations, as when it fuses several into one, is only tested.
@@ -347,8 +413,9 @@ Besides examples, tests/agreement.tests runs random scripts, and some of the cal
 upgrades with several calls in progress. After every step it compares the events, the stragglers and
 the code in memory with a plain model's, and tests/expressions.tests does so for arithmetic near its
 limits. It also previews each upgrade first, compares the preview with the upgrade and with the
-model, and checks every move that follows a protected one. tests/shipping_paid.tests shuffles a
-script's steps with `charge` protected, and checks that no order ships unpaid.
+model, and checks every move that follows a protected one. Some trials remove scripts and bring their
+names back, and compare each refusal. tests/shipping_paid.tests shuffles a script's
+steps with `charge` protected, and checks that no order ships unpaid.
 tests/paying_once.tests shuffles scripts' charges while callers are paying or about to, and checks
 that nobody is asked for one that they've paid. tests/old_loops.tests makes the actions in random
 loops one-time, and checks that nobody is left in silence. engine/library.tests upgrades random
@@ -365,8 +432,8 @@ Any other check panics. That would be a bug in this package, or a size beyond it
   list. Those are that a variable has a value when it's read, that an invoked script is installed
   and gets its number of arguments, that the tables of scripts and actions have the entry that's
   looked up, that counts of calls, frames and actions fit, and that a fallback doesn't nest too deep.
-- `new`, `upgrade`, `upgrade_protecting`, `preview`, `stragglers` and `loaded_versions` aren't proved
-  not to panic. `stet add` warns of about 180 unproved guards, nearly all in code that compiles and
-  compares scripts.
+- `new`, `upgrade`, `upgrade_protecting`, `preview`, `remove`, `stragglers` and `loaded_versions` aren't
+  proved not to panic. `stet add` warns of about 190 unproved guards, nearly all in code that compiles
+  and compares scripts.
 
 `stet add` takes a minute or two, since it proves the claims that the interpreter's indexes rest on.
