@@ -332,82 +332,89 @@ These hold for any scripts, any calls and any order of requests, unless the pack
 the last section covers. The claims are in callflow.stet, preview.stet and proved.stet, and their
 terms are in invariants.stet and the engine's files that say "None of this is built".
 
+Several rules share these three gaps.
+- **The proofs are about compiled scripts.** That a script compiles and runs as its steps say is only
+  tested.
+- **Invoked scripts are taken on trust.** Where a rule depends on what an invoked script could issue,
+  or on whether it could finish, working that out is only tested.
+- **Nothing is proved about time.** What's said under Speed is only measured, except that current
+  code is proved to have no instructions for checkpoints.
+
 **Actions**
-- `run` hands the host a one-time action at most once in a call, whatever upgrades come between.
-  A call only counts as having had one if the host has been asked for it. That the host is asked for
-  every other action that a script reaches is only tested.
+- In one call, `run` never hands the host two one-time actions of the same name, whatever upgrades
+  come between. A step that's marked `repeatable` isn't covered by this, even if it has that name.
+- A call only counts as having had a one-time action if the host was asked for it. That the host is
+  asked for every other action that a script reaches is only tested.
 - An action waits until it's answered or its caller hangs up. An answer is accepted exactly when its
-  action is waiting, and so only once. `run` is refused exactly when its call isn't in progress, or
-  is waiting for an answer. A call's id is never reused. That the script gets the host's answer, then
-  or when a one-time action is skipped, is only tested.
+  action is waiting, and so only once. That the script gets the host's answer, then or when a one-time
+  action is skipped, is only tested.
+- `run` is refused exactly when its call isn't in progress, or is waiting for an answer. A call's id
+  is never reused.
 - An upgrade keeps every call, and changes nothing about which actions it has had or is waiting on.
-- The count of skips allows a call 99 of each action and no more, and `run` only hands a script a first
-  answer once the count has allowed one. Upgrades, answers and other calls leave it alone. That every
-  skip is counted under the right action, that a 100th ends the call with `:stuck`, and that issuing
-  an action starts the counts again, are only tested.
+- A call's count of skips stops at 99 for each action, and upgrades, answers and other calls don't
+  change it. The rest of the `:stuck` rule under **Old loops** is only tested.
 
 **Moves**
+
+These are proved of each move. What else `run` and `answer` do to a frame, before and after it moves,
+is only tested.
 - A frame only moves from a checkpoint to the one of the same name in its script's current version.
-  Each variable that both versions have keeps its value, or is still about to get the awaited answer.
-  Fallbacks only fill in the others, and give what their expressions say.
-- After a move, no path through the new version's bytecode reads a variable that has no value and
-  isn't about to get the answer. A variable only counts as needed if some path does read it.
-- A frame never moves if that would break the rule under **Repeats** or **Waiting**, with every frame
-  above it counted. That's proved for the actions in its own two versions, and for every action in
-  both versions of each frame above. For a script that any of those invokes, it takes on trust what
-  that script could issue from its start, and whether it could finish. Those are only tested.
-- Between requests, no frame is on old code that those rules would let move. That a running frame
-  stops at each checkpoint of old code that it passes is only tested.
+- Each variable that both versions have keeps its value, or still gets the answer that it's waiting
+  for. Fallbacks only fill in the others, and give what their expressions say.
+- After a move, the new version can't read a variable that has no value. A variable that it could
+  never read doesn't hold a frame back.
+- A frame never moves if that would break the rule under **Repeats** or **Waiting**. Those rules
+  don't stop every repeat: see "Where a repeatable action can still come again".
+- Between requests, no frame is on old code that these rules would let move. That a running frame
+  stops to try at each checkpoint that it passes is only tested.
 - An upgrade leaves each frame that doesn't move at its place, with its values.
 
 **Code and reports**
-- An upgrade that's refused changes nothing. After one that's accepted, each script that was given
-  has a current version that's on record as having just its steps. That its bytecode does what those
-  steps say is only tested, and so is which upgrades are refused.
-- Old code is in memory, and in `loaded_versions`, exactly while some call has a frame in it.
+- An upgrade that's refused changes nothing. Which upgrades are refused is only tested.
+- After one that's accepted, each script that was given is the current version. That's proved of its
+  steps. Its parameters, its version number and that other scripts stay as they were are only tested.
+- Old code is in memory, and in `loaded_versions`, exactly while some call has a frame in it. That
+  current code is listed too is only tested.
 - An upgrade's report and `stragglers` name exactly the calls that have frames on old code, with each
   script and version. The reasons, the order, one entry for each frame, `changed` and `moved_frames`
   are only tested.
-- The instructions that are made for current code include no checkpoints. The rest of what's said
-  under Speed is only measured.
 
 **Previews and protection**
-- A preview can't change the runtime, since it's only lent it to read. It decides which of a call's
-  frames would move, and with what values, by the rules under **Moves**. That its refusal, report and
-  versions are the upgrade's is only tested, and so are the variables that it lists.
+
+That a protected action is never missed is tested, and not proved. So is everything that a preview
+returns, including that it agrees with the upgrade. These parts are proved.
+- A preview can't change the runtime.
+- When a preview judges a call's frames, it does so by the rules under **Moves**.
+- At a shared checkpoint, an action counts as missed if the call hasn't been issued it, the old version
+  could issue it from there and the new one couldn't. It never counts if the call has been issued it,
+  or the new version could still issue it. Finding the actions that only the new version has before
+  the checkpoint is only tested.
 - A protected upgrade goes ahead only if a preview at that moment has no total for any of its actions,
-  and then it's just a plain upgrade. If it's refused it changes nothing, and a `WouldMiss` is one of
-  that preview's totals for a protected action. That it's the first by name is only tested.
-- What's worked out for a shared checkpoint has every action that the old version could issue from
-  there and the new one couldn't, and none that the new one could. As for repeats, that takes invoked
-  scripts on trust. Just the actions that a call has been issued are then taken out.
-- The rest is only tested: what's on a way to a checkpoint, which checkpoints a frame has a way to,
-  that each frame gets the right move or risk, and the totals. So it's tested, and not proved, that no
-  move misses a protected action.
+  and then it's just a plain upgrade.
+- If it's refused it changes nothing, and a `WouldMiss` is that preview's total for a protected action.
+  That it's the first by name is only tested.
 
 **Removal**
-- No current script's bytecode ever invokes a script that isn't installed.
+- No current script ever invokes one that isn't installed. That no frame on old code goes on to invoke
+  a removed script is only tested.
 - A removal that's refused changes nothing. After one that's accepted, no version of those scripts is
   in memory, and every other script has the current version that it had.
-- A removal leaves every call as it was, along with the code that its frames are in. That no frame on
-  old code goes on to invoke a removed script is only tested.
+- A removal leaves every call as it was, along with the code that its frames are in.
 - It's refused as `:not_installed` exactly when some name isn't installed. An `:invoked_by` names one
   of the scripts, and one that's staying and does invoke it. Which reason and names are given
   otherwise is only tested, and so is that a removal is accepted when nothing needs the scripts.
 
 **Values**
-- Arithmetic gives the exact result, and only faults on overflow or division by zero. That the
-  compiler picks the right operations, as when it fuses several into one, is only tested.
-- Packing a frame keeps its values. An action's name keeps its number while any call or code has it.
+- Each arithmetic operation gives the exact result, and only faults on overflow or division by zero.
+- An action's name isn't forgotten while any call or code still has it.
 
 `stet prove` lists `Map.key_at` as assumed to return. The claims only call it with an index that
 they've checked.
 
 ## What's only tested
-Besides what's named above, there's the compiler, and what the interpreter computes: which
-instruction comes next, which fault is reported, and that a frame's values are the same after it has
-been loaded and saved. So the claims on moves speak of the bytecode, and not of a script's steps.
-They cover the one function that moves frames, and not what else `run` and `answer` do to a frame.
+Besides what's named above, there's what the interpreter computes: which instruction comes next,
+which fault is reported, and that a frame's values are the same after a pause. Of that, only packing
+them into less room is proved.
 
 Besides examples, tests/agreement.tests runs random scripts, and some of the call center's, through
 upgrades with several calls in progress. After every step it compares the events, the stragglers and
