@@ -151,11 +151,13 @@ type Engine {
   skips: Skips = Skips.new(),
 }
 
-pub fn Runtime.new(scripts: [Script], limits: Limits = Limits {}) -> Runtime fails Refusal {
+pub fn Runtime.new(scripts: [Script], limits: Limits = Limits {}, number: u32 = 0) -> Runtime
+    fails Refusal {
   claim if succeeds {
     every script in scripts { result.has_installed(script) }
   }
 
+  _ = number
   var library = Library.new()
   _ = library.install(scripts)
   library.keep_occupied(List.filled(library.codes.size, 0))
