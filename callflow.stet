@@ -27,6 +27,7 @@ import ./engine/watching {
 }
 import ./script { Number, Prompt, Script }
 
+pub type CallId = calls.CallId
 pub type Refusal = refusal.Refusal
 pub type Flaw = refusal.Flaw
 pub type RemovalRefusal = refusal.RemovalRefusal
@@ -42,9 +43,6 @@ pub data Limits {
   // How many loop turns and invocations `run` makes before it returns :busy.
   steps_per_run: Limit = 100_000,
 }
-
-// Names one call of one Runtime. No later call gets the same id.
-pub data CallId { number: u64 }
 
 // Names one action of one call, and is good for one answer.
 pub data Ticket { call: CallId, number: Size }
@@ -111,6 +109,11 @@ pub unique type Runtime { calls: Calls, engine: Engine }
       if call.history.has_issued(name) { @engine.library.names.has(name) }
     }
   }
+  // It keeps its number, and no id with another names any of its calls.
+  claim every pub method { @number() == (old self).number() }
+  claim every id: CallId {
+    if id.runtime != @number() { not @has_call(id) }
+  }
   // A call that has ended never comes back, and until then it forgets no one-time action.
   claim every pub method {
     every id: CallId {
@@ -151,17 +154,18 @@ type Engine {
   skips: Skips = Skips.new(),
 }
 
+// A host that may get answers from before a restart should give each runtime its own `number`, such
+// as the time in seconds. An id or a ticket from one with another number is that of an ended call.
 pub fn Runtime.new(scripts: [Script], limits: Limits = Limits {}, number: u32 = 0) -> Runtime
     fails Refusal {
   claim if succeeds {
-    every script in scripts { result.has_installed(script) }
+    result.number() == number and every script in scripts { result.has_installed(script) }
   }
 
-  _ = number
   var library = Library.new()
   _ = library.install(scripts)
   library.keep_occupied(List.filled(library.codes.size, 0))
-  Runtime { calls: Calls.new(), engine: Engine { limits, library } }
+  Runtime { calls: Calls.new(number), engine: Engine { limits, library } }
 }
 
 // The number of calls in progress.
@@ -179,8 +183,8 @@ pub fn Runtime.start(edit self, script: Str, arguments: [Number] = []) -> CallId
   if arguments.size != bytecode.parameter_count { fail :wrong_argument_count(script) }
   cells = Cells.new(bytecode.frame_size, arguments.map(number => Cell(number)))
   id = @calls.add(Frame { code, cells })
-  proof @engine.still_keeps(@calls, old @engine, old @calls, u32.wrap(id))
-  CallId { number: id }
+  proof @engine.still_keeps(@calls, old @engine, old @calls, u32.wrap(id.number))
+  id
 }
 
 // Runs a call until its next event. A call that finishes or faults is removed.
@@ -219,9 +223,8 @@ pub fn Runtime.run(edit self, id: CallId) -> Event fails CallError {
 
   // It's only refused for a call that isn't in progress, or that's waiting for an answer.
   claim succeeds
-    == ((old @calls).find(id.number) is some(slot)
-      and not (old @calls).slots[slot].history.is_waiting())
-  claim if (old self).has_ended(id) { fails :unknown_call }
+    == ((old @calls).find(id) is some(slot) and not (old @calls).slots[slot].history.is_waiting())
+  claim if (old self).has_ended(id) { fails :unknown_call and identical(self, old self) }
   claim @engine.skips.spares_others(old @engine.skips, id.number)
 
   // A call can't run on past an action that hasn't been answered.
@@ -229,7 +232,7 @@ pub fn Runtime.run(edit self, id: CallId) -> Event fails CallError {
     if ticket.call == id and (old self).awaits(ticket) { fails and @awaits(ticket) }
   }
 
-  slot = @calls.find(id.number) else fail :unknown_call
+  slot = @calls.find(id) else fail :unknown_call
   proof @engine.lends(@calls, slot)
   edit call = @calls.at(slot)
   if call.history.is_waiting() { fail :awaiting_answer }
@@ -237,7 +240,7 @@ pub fn Runtime.run(edit self, id: CallId) -> Event fails CallError {
   is_over = event is :finished(_) | :faulted(_, _)
   if not is_over { @engine.catch_up(edit call) }
   proof @engine.still_keeps(@calls, old @engine, old @calls, slot)
-  prove @calls.id_at(slot) == id.number by { @calls.ids_are_slots() }
+  prove @calls.id_at(slot) == id by { @calls.ids_are_slots() }
   if is_over { @engine.end(edit @calls, slot) }
   event
 }
@@ -246,11 +249,12 @@ pub fn Runtime.run(edit self, id: CallId) -> Event fails CallError {
 pub fn Runtime.answer(edit self, ticket: Ticket, value: Number = 0) fails CallError {
   claim never panics except [reopened_action, "deep recursion"]
   claim succeeds == (old self).awaits(ticket)
+  claim if (old self).has_ended(ticket.call) { fails :unknown_call and identical(self, old self) }
   claim every each: Ticket {
     @awaits(each) == ((old self).awaits(each) and each != ticket)
   }
 
-  slot = @calls.find(ticket.call.number) else fail :unknown_call
+  slot = @calls.find(ticket.call) else fail :unknown_call
   proof @engine.lends(@calls, slot)
   edit call = @calls.at(slot)
   @engine.library.executable(call.top.code).prefetch(call.top.place.next)
@@ -264,12 +268,13 @@ pub fn Runtime.answer(edit self, ticket: Ticket, value: Number = 0) fails CallEr
 // Ends a call wherever it is. Returns false if it had already ended.
 pub fn Runtime.hang_up(edit self, id: CallId) -> Bool {
   claim never panics except [Pool.pop]
+  claim if (old self).has_ended(id) { not result and identical(self, old self) }
   claim @engine.skips.spares_others(old @engine.skips, id.number)
   claim every ticket: Ticket {
     @awaits(ticket) == ((old self).awaits(ticket) and ticket.call != id)
   }
 
-  slot = @calls.find(id.number) else return false
+  slot = @calls.find(id) else return false
   proof @calls.ids_are_slots()
   @engine.end(edit @calls, slot)
   true
@@ -381,7 +386,7 @@ pub fn Runtime.stragglers(self) -> List<Straggler> {
 
 fn add_stragglers(
   edit found: List<Straggler>,
-  call: u64,
+  call: CallId,
   verdicts: [Verdict],
   codes: ProofOnly<List<CodeId>>,
   library: Library,
@@ -391,7 +396,7 @@ fn add_stragglers(
 
   for at, verdict in reverse verdicts {
     invariant every each in found[old found.size..] {
-      each.call.number == call and each.is_in(codes, library)
+      each.call == call and each.is_in(codes, library)
     }
 
     invariant every done in verdicts[at..] {
@@ -400,12 +405,7 @@ fn add_stragglers(
 
     obstacle = library.describe(verdict.hitch else continue, verdict.code)
     code = library.code(verdict.code)
-    found.push(Straggler {
-      call: CallId { number: call },
-      script: code.name,
-      version: code.version,
-      obstacle,
-    })
+    found.push(Straggler { call, script: code.name, version: code.version, obstacle })
   }
 }
 
@@ -447,7 +447,9 @@ fn versions_in(library: Library) -> List<Version> {
   found.sorted_by(each => (each.script[..], each.version))
 }
 
-pub spec fn Runtime.has_call(self, id: CallId) -> Bool { @calls.find(id.number) is not none }
+pub spec fn Runtime.number(self) -> u32 { @calls.runtime }
+
+pub spec fn Runtime.has_call(self, id: CallId) -> Bool { @calls.find(id) is not none }
 
 pub spec fn Runtime.has_script(self, name: Str) -> Bool { @engine.library.named(name) is not none }
 
@@ -458,19 +460,19 @@ pub spec fn Runtime.has_installed(self, script: Script) -> Bool {
 
 // Whether the ticket's action has been issued, and hasn't been answered.
 pub spec fn Runtime.awaits(self, ticket: Ticket) -> Bool {
-  @calls.find(ticket.call.number) is some(slot) and @calls.at(slot).history.awaits(ticket.number)
+  @calls.find(ticket.call) is some(slot) and @calls.at(slot).history.awaits(ticket.number)
 }
 
 // Whether a call in progress has been issued a one-time action of this name.
 pub spec fn Runtime.has_had_once(self, id: CallId, name: Str) -> Bool {
-  @calls.find(id.number) is some(slot)
+  @calls.find(id) is some(slot)
     and @engine.library.names.number_of(name) is some(number)
     and @calls.slots[slot].history.has_issued_one_time(number)
 }
 
 // Whether a call has a frame in this version of a script, which has been replaced.
 pub spec fn Runtime.has_old_frame(self, call: CallId, script: Str, version: Int) -> Bool {
-  @calls.find(call.number) is some(slot)
+  @calls.find(call) is some(slot)
     and any id in @calls.codes_at(slot) { @engine.library.is_old_version(id, script, version) }
 }
 
@@ -488,7 +490,11 @@ pub spec fn Runtime.is_reported_by(self, stragglers: [Straggler]) -> Bool {
 }
 
 // Whether no call has this id, and none ever will.
-pub spec fn Runtime.has_ended(self, id: CallId) -> Bool { @calls.is_spent(id.number) }
+pub spec fn Runtime.has_ended(self, id: CallId) -> Bool {
+  claim result or id.runtime == @number()
+
+  @calls.is_spent(id)
+}
 
 // A call's history can outlast the code that named its actions, and a later script may use the same
 // names. So they're only forgotten once no call has them either.
@@ -669,11 +675,11 @@ fn Engine.end(edit self, edit calls: Calls, slot: u32) {
   proved require @keeps(calls) and calls.has_call_in(slot)
   claim @keeps(calls) and calls.is_without(old calls, slot) and @library.is_left_from(old @library)
   claim @spares_caught_up(calls, old self, old calls, slot)
-  claim @skips.spares_others(old @skips, (old calls).id_at(slot))
+  claim @skips.spares_others(old @skips, (old calls).id_at(slot).number)
 
   proof @lends(calls, slot)
   @drop_frames(edit calls.at(slot))
-  @skips.forget(calls.id_at(slot))
+  @skips.forget(calls.id_at(slot).number)
   calls.remove(slot)
   proof @still_keeps(calls, old self, old calls, slot)
 }

@@ -208,16 +208,16 @@ proof fn Runtime.keeps_pasts(self, before: Runtime) {
     every name: Text { @has_had_once(id, name) == before.has_had_once(id, name) }
   }
 
-  prove every id: CallId { @calls.find(id.number) == before.calls.find(id.number) }
+  prove every id: CallId { @calls.find(id) == before.calls.find(id) }
 }
 
 spec fn Straggler.is_in(self, codes: [CodeId], library: Library) -> Bool {
   any id in codes { library.is_old_version(id, @script, @version) }
 }
 
-spec fn has_entry(found: [Straggler], call: u64, id: CodeId, library: Library) -> Bool {
+spec fn has_entry(found: [Straggler], call: CallId, id: CodeId, library: Library) -> Bool {
   any each in found {
-    each.call.number == call and library.is_old_version(id, each.script, each.version)
+    each.call == call and library.is_old_version(id, each.script, each.version)
   }
 }
 
@@ -225,14 +225,12 @@ spec fn has_entry(found: [Straggler], call: u64, id: CodeId, library: Library) -
 spec fn adds_call(
   found: [Straggler],
   before: [Straggler],
-  call: u64,
+  call: CallId,
   codes: [CodeId],
   library: Library,
 ) -> Bool {
   before.is_prefix_of(found)
-    and (every each in found[before.size..] {
-      each.call.number == call and each.is_in(codes, library)
-    })
+    and (every each in found[before.size..] { each.call == call and each.is_in(codes, library) })
     and every id in codes {
       has_entry(found, call, id, library) or not library.is_old(id)
     }
@@ -241,9 +239,7 @@ spec fn adds_call(
 // Whether `found` has just the old code in `stacks`, which has an entry for each slot.
 spec fn lists(found: [Straggler], stacks: [List<CodeId>], calls: Calls, library: Library) -> Bool {
   (every each in found {
-    calls.find(each.call.number) is some(slot)
-      and slot < stacks.size
-      and each.is_in(stacks[slot], library)
+    calls.find(each.call) is some(slot) and slot < stacks.size and each.is_in(stacks[slot], library)
   })
     and every slot: u32 {
       if calls.has_call_in(slot) and slot < stacks.size {
@@ -256,7 +252,7 @@ spec fn lists(found: [Straggler], stacks: [List<CodeId>], calls: Calls, library:
 
 spec fn reports(found: [Straggler], calls: Calls, library: Library) -> Bool {
   (every each in found {
-    calls.find(each.call.number) is some(slot) and each.is_in(calls.codes_at(slot), library)
+    calls.find(each.call) is some(slot) and each.is_in(calls.codes_at(slot), library)
   })
     and every slot: u32 {
       if calls.has_call_in(slot) {
@@ -324,7 +320,7 @@ proof fn Runtime.has_frames_in_old_code(self) {
           is some(slot)
         and @engine.library.loaded(id) is some(code) {
       @calls.ids_are_slots()
-      prove @has_old_frame(CallId { number: @calls.id_at(u32(slot)) }, code.name, code.version)
+      prove @has_old_frame(@calls.id_at(u32(slot)), code.name, code.version)
     }
   }
 }

@@ -99,7 +99,7 @@ pub fn Runtime.preview(self, scripts: [Script]) -> Preview fails Refusal {
     }
 
     add_stragglers(edit report.stragglers, id, judge.verdicts, proof_only(codes_of(after)), library)
-    forecast.add_call(CallId { number: id }, call.history, before, after, library)
+    forecast.add_call(id, call.history, before, after, library)
   }
 
   library.keep_occupied(frame_counts)

@@ -22,10 +22,11 @@ pub spec fn Calls.has_call_in(self, slot: Int) -> Bool {
 }
 
 // Whether no call has this id, and none ever will.
-pub spec fn Calls.is_spent(self, id: u64) -> Bool {
-  slot = u32.wrap(id)
+pub spec fn Calls.is_spent(self, id: CallId) -> Bool {
+  if id.runtime != @runtime { return true }
+  slot = u32.wrap(id.number)
   call = @slots.get(slot) else return false
-  call.generation > id >> 32 or not (call.is_in_progress or @vacant.has(slot))
+  call.generation > id.number >> 32 or not (call.is_in_progress or @vacant.has(slot))
 }
 
 // Whether the call in a slot has ended for good, and the others are as they were.
@@ -33,16 +34,19 @@ pub spec fn Calls.is_without(self, before: Calls, slot: u32) -> Bool {
   @differs_only_at(before, slot)
     and @slots.size == before.slots.size
     and not @has_call_in(slot)
-    and every id: u64 {
+    and every id: CallId {
       if before.is_spent(id) or before.find(id) == slot { @is_spent(id) }
     }
 }
 
 // Whether the same calls are in progress, each with the same history.
 pub spec fn Calls.has_same_pasts(self, before: Calls) -> Bool {
-  @slots.size == before.slots.size and @vacant == before.vacant and every slot, call in @slots {
-    call.is_same_call(before.slots[slot]) and identical(call.history, before.slots[slot].history)
-  }
+  @runtime == before.runtime
+    and @slots.size == before.slots.size
+    and @vacant == before.vacant
+    and every slot, call in @slots {
+      call.is_same_call(before.slots[slot]) and identical(call.history, before.slots[slot].history)
+    }
 }
 
 // Outermost first.
@@ -187,7 +191,7 @@ pub proof fn Calls.ids_are_slots(self) {
   require @is_consistent()
   claim every slot: u32 {
     if @has_call_in(slot) {
-      every id: u64 { (@find(id) == slot) == (id == @id_at(slot)) }
+      every id: CallId { (@find(id) == slot) == (id == @id_at(slot)) }
     }
   }
 }

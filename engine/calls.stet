@@ -13,6 +13,17 @@ import ./growth { push_to_table }
 import ./history { History }
 import ./library { CodeId, Library }
 
+// Names one call of the runtime with this number. No later call there gets the same id.
+pub data CallId { number: u64, runtime: u32 = 0 }
+
+// A host that gives its runtime no number isn't shown one.
+pub CallId is Shown {
+  fn text(self) -> Text {
+    runtime = if @runtime == 0 { "" } else { ", runtime: {@runtime}" }
+    "CallId \{ number: {@number}{runtime} }"
+  }
+}
+
 // Whether any of the frames that are waiting in a call might move.
 pub type Waiters =
   | settled  // Not before the next upgrade.
@@ -44,6 +55,7 @@ pub const nowhere = u32.max_value()
 pub data Visit { slot: u32, lowest: u32 }
 
 pub type Calls {
+  pub readonly runtime: u32,
   pub readonly slots: List<Call> = [],
   vacant: List<u32> = [],
 
@@ -53,7 +65,7 @@ pub type Calls {
   positions: List<u32> = [],
 }
 
-pub fn Calls.new() -> Calls { Calls {} }
+pub fn Calls.new(runtime: u32) -> Calls { Calls { runtime } }
 pub fn Calls.size(self) -> Size { @order.size }
 
 pub fn Calls.at(self, slot: u32) -> edit Call {
@@ -62,33 +74,33 @@ pub fn Calls.at(self, slot: u32) -> edit Call {
   @slots[slot]
 }
 
-pub fn Calls.id_at(self, slot: u32) -> u64 {
+pub fn Calls.id_at(self, slot: u32) -> CallId {
   proved require slot < @slots.size
 
-  (u64(@slots[slot].generation) << 32) | u64(slot)
+  CallId { number: (u64(@slots[slot].generation) << 32) | u64(slot), runtime: @runtime }
 }
 
 // Returns the slot of the call with this id, if it's still in progress.
-pub inline fn Calls.find(self, id: u64) -> u32? {
-  slot = u32.wrap(id)
+pub inline fn Calls.find(self, id: CallId) -> u32? {
+  slot = u32.wrap(id.number)
   @slots.prefetch(slot)  // Running it will need every cache line that it has.
   call = try @slots.get(slot)
-  if u64(call.generation) == id >> 32 and call.is_in_progress { slot } else { none }
+  if u64(call.generation) == id.number >> 32 and call.is_in_progress { slot } else { none }
 }
 
 // Adds a call, and returns an id that no other has had.
-pub fn Calls.add(edit self, take top: Frame) -> u64 {
+pub fn Calls.add(edit self, take top: Frame) -> CallId {
   proved require @is_consistent()
   claim @is_consistent()
 
-  spec added = u32.wrap(result)
+  spec added = u32.wrap(result.number)
   claim @find(result) == added
     and not (old self).has_call_in(added)
     and not (old self).is_spent(result)
   claim identical(@slots[added].top, Frame { ..top, owner: proof_only(added) })
     and @slots[added].is_blank()
   claim @differs_only_at(old self, added)
-  claim every id: u64 {
+  claim every id: CallId {
     if (old self).is_spent(id) { @is_spent(id) }
   }
 
