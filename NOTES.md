@@ -37,6 +37,7 @@
 16. No current script ever invokes one that isn't installed.
 17. A removal never changes a call in progress. No frame is in a removed script, in any version, or
     goes on to invoke one.
+18. An id or a ticket from a runtime with another number never affects a call.
 
 ## Other rules that a user would notice
 - A frame that moves skips an action that the new version puts before the checkpoint. It hadn't been

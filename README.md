@@ -76,7 +76,7 @@ script.stet also has the calls that build expressions and conditions.
 ## The runtime
 | Call | What it does |
 |-|-|
-| `Runtime.new(scripts, limits)` | Installs the first scripts. |
+| `Runtime.new(scripts, limits, number:)` | Installs the first scripts. |
 | `start(script, arguments)` | Begins a call, and returns its id. |
 | `run(call)` | Runs it until it issues an action, finishes, faults or has had its share of steps. |
 | `answer(ticket, value)` | Answers an action, so that its call can run again. |
@@ -90,6 +90,14 @@ script.stet also has the calls that build expressions and conditions.
 
 `Limits` sets the frames that a call may have (1,000) and the loop turns and invocations in one `run`
 (100,000). Steps and expressions may nest about 2,000 deep. Calls are kept only in memory.
+
+**Give each runtime its own number,** from 0 to 4,294,967,295, such as the time in seconds:
+`Runtime.new(scripts, number: u32(Clock.now().seconds()))`. After your host restarts, a payment service
+may still approve an earlier caller's `charge`. A runtime treats an id or a ticket from one with another
+number as it treats those of a call that has ended. Runtimes with the same number can't be told apart,
+so there that approval could ship a new caller's order. Giving no number means 0, and the time won't do
+if two runtimes can start in the same second. If you store or send an id, keep both its `number` and
+its `runtime`.
 
 ## Upgrades
 - **Where.** A frame is at a checkpoint if that's the next thing it will reach, so put one straight
@@ -350,6 +358,8 @@ Several rules share these three gaps.
   action is skipped, is only tested.
 - `run` is refused exactly when its call isn't in progress, or is waiting for an answer. A call's id
   is never reused.
+- An id or a ticket from a runtime with another number names no call. `run`, `answer` and `hang_up`
+  treat it as an ended call's, and change nothing.
 - An upgrade keeps every call, and changes nothing about which actions it has had or is waiting on.
 - A call's count of skips stops at 99 for each action, and upgrades, answers and other calls don't
   change it. The rest of the `:stuck` rule under **Old loops** is only tested.

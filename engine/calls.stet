@@ -82,6 +82,7 @@ pub fn Calls.id_at(self, slot: u32) -> CallId {
 
 // Returns the slot of the call with this id, if it's still in progress.
 pub inline fn Calls.find(self, id: CallId) -> u32? {
+  if id.runtime != @runtime { return none }
   slot = u32.wrap(id.number)
   @slots.prefetch(slot)  // Running it will need every cache line that it has.
   call = try @slots.get(slot)
