@@ -1,11 +1,7 @@
 # Notes
 
 ## Open questions about the spec
-- **Should a removal wait for the callers who still need the script?** The ticket doesn't say what
-  becomes of a caller who is in it, or who is on an old menu that can still invoke it. Dropping its
-  code would strand them, against rule 7, and keeping it would leave a removed script in memory. So
-  that removal is refused as `:in_use`, and the host tries again later. The cost is that the script
-  can still be started until then.
+None.
 
 ## Rules that must always hold
 1. A caller moves to a new version only at a checkpoint that both versions have.
@@ -40,6 +36,9 @@
 18. An id or a ticket from a runtime with another number never affects a call.
 
 ## Other rules that a user would notice
+- Keeping a checkpoint's name is the author's word that, at that place, the variables mean the same
+  and the caller has passed the same tests. Moves, previews and refusals never guess at whether it's true.
+- A removal that a call still needs is refused as `:in_use`, and doesn't wait for that call.
 - A frame that moves skips an action that the new version puts before the checkpoint. It hadn't been
   issued, so it isn't counted as dropped, but a preview lists it as missed. To keep callers on the
   old version, rename the checkpoint.

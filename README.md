@@ -73,6 +73,11 @@ it with `stet build demo/main.stet -o tmp/demo`.
 
 script.stet also has the calls that build expressions and conditions.
 
+**Keeping a checkpoint's name is your word** that, at that place, the variables mean the same and the
+caller has passed the same tests. The runtime can't check that, and neither can a preview or
+protection. If an edit makes it untrue, rename the checkpoint. "What a clean preview doesn't show" has
+examples.
+
 ## The runtime
 | Call | What it does |
 |-|-|
@@ -216,7 +221,23 @@ call's frames are together, outermost first. Actions, variables and totals are s
   protects nothing. If it's accepted, it's the same as `upgrade`, and no move misses those actions
   until the next upgrade. That one may move the stragglers, so protect the actions every time.
 
-There are two limits.
+### What a clean preview doesn't show
+Previews and protection have limits. They only look at which actions a move leaves within reach, so a
+preview with nothing missed doesn't mean that an edit is safe.
+
+In each of these edits, the preview shows nothing missed, the upgrade is accepted with `charge`
+protected, and the frame moves at the checkpoint `held`. Calling it `held 2` in the new version keeps
+the frame on the old one, and spares the caller. They're waiting in `hold`, unless it says otherwise.
+
+| Limit | The edit | If it's still `held` | If it's `held 2` |
+|-|-|-|-|
+| **A move skips a test that now comes before the checkpoint.** | `charge, hold, held, if paid (ship)` becomes `charge, if paid (hold, held, ship)`. The caller was declined. | Their order ships. | It doesn't. |
+| **A move skips or repeats a step that sets a variable.** | `due = 50, hold, held, due = due * 100, charge due` is changed to multiply before `hold`. | They're charged 50. After the opposite edit, it's 500,000. | They're charged 5,000. |
+| **A waiting frame takes one script's result for another's.** | `r = check, held, if r is 1 (ship)` becomes `r = declined, held, if r is 0 (ship)`. The caller is being charged in `check`, which then gives 0 as they're declined. | Their order ships. | It doesn't. |
+| **An action doesn't count as missed, because of a branch that this caller doesn't take.** | `hold, held, charge, ship` becomes `if not vip (charge), hold, held, if vip (charge), ship`, with those charges repeatable. The caller isn't a VIP. | Their order ships unpaid. | They're charged, and then it ships. |
+
+A branch in the old version can hide an action too, as when `if vip (charge), hold, held, ship` becomes
+`charge, hold, held, ship`. There are also these limits.
 - **Each frame is judged by itself.** A caller may be listed who'd get the action from another frame,
   and protecting it then refuses an upgrade that's harmless.
 - **Only moves are judged.** A caller who loses an action merely because an invoked script changed
