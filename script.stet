@@ -119,8 +119,8 @@ pub fn invoke(script: Str, take arguments: List<Expression> = [], take into: Tex
 pub fn finish(take value: Expression) -> Step { :finish(value) }
 
 // Marks a place where a frame may move to another version that has a checkpoint of the same name.
-// Keeping the name is your word that here the variables mean the same, and the caller has passed the
-// same tests. Nothing checks that, so rename it if an edit makes it untrue.
+// Keeping the name is your word that here the variables mean the same, and the caller has passed
+// the same tests. Nothing checks that, so rename it if an edit makes it untrue.
 pub fn checkpoint(name: Str, take fallbacks: List<Fallback> = []) -> Step {
   :checkpoint(name, fallbacks)
 }

@@ -1,0 +1,120 @@
+// Measures what an edit costs a host with many calls in progress.
+
+import callflow { Obstacle, Runtime, Straggler, Ticket }
+import exec
+import unix { Process }
+import callflow/script { Script }
+
+// This is processor time, since other tests run at the same time.
+const time_limit = 2s
+
+pub data Edit {
+  before: List<Script>,
+  after: List<Script>,
+
+  // The calls start in `entry`, spread over its keys if it takes one, and then get some rounds.
+  entry: Text,
+  keys: Size = 0,
+  callers: Size = 50_000,
+  rounds: Size = 0,
+
+  // What the upgrade has to do. Every frame that stays has the same reason.
+  moved: Size = 0,
+  stayed: Size = 0,
+  obstacle: Obstacle = :between_checkpoints,
+
+  // What every caller gets in the next round, and whether they've all moved by then.
+  next: Text? = none,
+  moves_next: Bool = false,
+}
+
+unique type Host { runtime: Runtime, tickets: List<Ticket> = [] }
+
+// Measures each edit in a process of its own, and panics at the first that's wrong or too costly.
+// Given a number as its argument, a program measures just that one.
+pub fn measure_each<T: Shown>(cases: [T], edit_for: fn(T) -> Edit) {
+  if Env.args() is [only] {
+    return measure(edit_for(cases[only.to_int() else panic("a number")]))
+  }
+
+  for at, case in cases {
+    Console.print("{at}: {case}")
+    result = exec.run("/proc/self/exe {at}")
+    Console.print(result.unchecked_output.utf8_lossy() + result.error.utf8_lossy())
+    verify(result.code() == 0, "{case}")
+  }
+}
+
+fn measure(change: Edit) {
+  upgrade_plainly(change)
+  var host = Host.new(change)
+  preview = timed("a preview", () => host.runtime.preview(change.after).report)
+  report =
+    timed("a protected upgrade", () => host.runtime.upgrade_protecting(change.after, ["charge"]))
+  verify(report == preview and report.moved_frames == change.moved, "the same report")
+}
+
+fn upgrade_plainly(change: Edit) {
+  var host = Host.new(change)
+  report = timed("an upgrade", () => host.runtime.upgrade(change.after))
+  verify(report.moved_frames == change.moved, "the frames that moved")
+  verify_stragglers(report.stragglers, change)
+  verify_stragglers(timed("a listing", () => host.runtime.stragglers()), change)
+  for round in 1..=2 {
+    expected = if round == 1 or not change.moves_next { change.next } else { none }
+    timed("round {round}", () => host.serve(expected))
+    if change.moves_next {
+      verify(host.runtime.stragglers().is_empty(), "that everyone has moved")
+      verify(host.runtime.loaded_versions().all(code => not code.is_old), "that old code is freed")
+    } else if change.next is not none {
+      verify_stragglers(host.runtime.stragglers(), change)
+    }
+  }
+}
+
+fn verify_stragglers(stragglers: [Straggler], change: Edit) {
+  verify(stragglers.size == change.stayed, "the frames that stayed")
+  verify(stragglers.all(straggler => straggler.obstacle == change.obstacle), "why they stayed")
+}
+
+fn Host.new(change: Edit) -> Host {
+  var host = Host { runtime: Runtime.new(change.before) }
+  for line in 0..change.callers {
+    call = host.runtime.start(change.entry, if change.keys > 0 { [line % change.keys] } else { [] })
+    :action(action) = host.runtime.run(call) else panic("a call begins with an action")
+    host.tickets.push(action.ticket)
+  }
+
+  for _ in 0..change.rounds { host.serve(none) }
+  host
+}
+
+// Answers every call with 1, and runs it to its next action.
+fn Host.serve(edit self, expected: Text?) {
+  for edit ticket in @tickets {
+    @runtime.answer(ticket, 1)
+    :action(action) = @runtime.run(ticket.call) else panic("no call ends")
+    verify(expected is none or expected == action.name(), "the next action")
+    ticket = action.ticket
+  }
+}
+
+fn timed<R, E>(label: Str, work: fn() -> R fails E) -> R fails E {
+  start = usage().time
+  result = work()
+  Usage { time, peak } = usage()
+  Console.print("  {label.pad_end(24)}{(time - start).ms()} ms, and {peak >> 20} MB so far")
+  verify(time - start <= time_limit, "{label} without a stall")
+  result
+}
+
+data Usage { time: Duration, peak: Int }
+
+fn usage() -> Usage {
+  :ok(user, system, peak) = Process.resource_usage() else panic("a process can see its usage")
+  Usage { time: Duration.from_ms((user + system) / 1_000), peak }
+}
+
+fn verify(is_right: Bool, what: Str) {
+  if not is_right { panic("wrong: {what}") }
+}
