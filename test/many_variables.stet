@@ -1,15 +1,18 @@
 // Upgrades a script with many variables, which fallbacks rename, among many calls.
 
 import callflow/script {
-  Fallback, Script, Step, act, checkpoint, fallback, number, repeat_while, set, variable,
+  Fallback, Script, Step, act, checkpoint, fallback, finish, invoke, number, repeat_while, set,
+  variable,
 }
 import ./support/costs { Edit, measure_each }
 
+const count = 1_000
 const music = act("music", into: "answer", repeatable: true)
 const notice = act("notice", repeatable: true)
+const play = Script { name: "play", steps: [music, finish(variable("answer"))] }
 
 // Sets its variables, holds for as long as the answer is above 0, and then sends them all.
-fn form(prefix: Str, count: Size, hold: List<Step>, fallbacks: List<Fallback>) -> Script {
+fn form(prefix: Str, hold: List<Step>, fallbacks: List<Fallback>) -> Script {
   steps = List.filled_by(count, at => set("{prefix} {at}", number(at))) + [
     set("answer", number(1)),
     repeat_while(variable("answer").is_above(number(0)), hold + [checkpoint("held", fallbacks)]),
@@ -19,26 +22,66 @@ fn form(prefix: Str, count: Size, hold: List<Step>, fallbacks: List<Fallback>) -
   Script { name: "form", steps }
 }
 
-fn renaming(at: Int) -> Fallback { fallback("new {at}", variable("old {at}")) }
+// Which of the renamed variables get a value.
+type Supply = every_one | all_by_second_try | all_but_first | all_but_last
 
-type Case = one_missing | moving_later
+// Where the callers are waiting at the upgrade.
+type Wait = at_checkpoint | before_checkpoint | in_invoked_script
 
-fn edit_for(case: Case) -> Edit {
-  (hold, given): (List<Step>, Size) = if case == :one_missing {
-    ([music], 999)
-  } else {
-    ([notice, music], 1_000)
-  }
+data Case { supply: Supply, wait: Wait, callers: Size }
 
-  Edit {
-    before: [form("old", 1_000, hold, [])],
-    after: [form("new", 1_000, hold, List.filled_by(given, renaming))],
-    entry: "form",
-    stayed: 50_000,
-    obstacle: if case == :one_missing { :no_value("new 999") } else { :between_checkpoints },
-    next: "music",
-    moves_next: case == :moving_later,
+fn fallbacks_for(supply: Supply) -> List<Fallback> {
+  renamings = List.filled_by(count, at => fallback("new {at}", variable("old {at}")))
+  match supply {
+    :every_one => renamings
+    :all_by_second_try =>
+      renamings.map(each => fallback(each.variable, variable("none"))) + renamings
+    :all_but_first => copy renamings[1..]
+    :all_but_last => copy renamings[..count - 1]
   }
 }
 
-fn main() { measure_each(Case.all, edit_for) }
+fn edit_for(case: Case) -> Edit {
+  hold: List<Step> = match case.wait {
+    :at_checkpoint => [music]
+    :before_checkpoint => [notice, music]
+    :in_invoked_script => [invoke("play", into: "answer")]
+  }
+
+  missing: Text? = match case.supply {
+    :every_one | :all_by_second_try => none
+    :all_but_first => "new 0"
+    :all_but_last => "new {count - 1}"
+  }
+
+  is_early = case.wait == :before_checkpoint
+  moved = if missing is none and not is_early { case.callers } else { 0 }
+  Edit {
+    before: [form("old", hold, []), play],
+    after: [form("new", hold, fallbacks_for(case.supply))],
+    entry: "form",
+    callers: case.callers,
+    moved,
+    stayed: case.callers - moved,
+    obstacle: if missing is some(name) and not is_early {
+      :no_value(name)
+    } else {
+      :between_checkpoints
+    },
+    next: if is_early and missing is not none { none } else { "music" },
+    moves_next: missing is none,
+  }
+}
+
+fn main() {
+  var cases: List<Case> = [
+    Case { supply: :all_but_last, wait: :at_checkpoint, callers: 50_000 },
+    Case { supply: :every_one, wait: :before_checkpoint, callers: 50_000 },
+  ]
+
+  for supply in Supply.all {
+    for wait in Wait.all { cases.push(Case { supply, wait, callers: 10_000 }) }
+  }
+
+  measure_each(cases, edit_for)
+}
