@@ -49,7 +49,20 @@ spec fn is_formula_for(formula: Formula, value: Expression, from: Bytecode) -> B
 pub spec fn Route.stays_within(self, frame_size: Int) -> Bool {
   (every slot in @needs { first_variable <= slot < frame_size })
     and (every given in @fallbacks { first_variable <= given.0 < frame_size })
-    and every slot in @new_needs { @needs.has(slot) }
+}
+
+// Whether the bare and the backed needs are needs, and have just the fallbacks that they're given.
+pub spec fn Route.has_grouped_needs(self) -> Bool {
+  opaque
+  (every slot in @bare_needs { @needs.has(slot) and are_fallbacks_for(slot, [], @fallbacks) })
+    and every need in @backed_needs {
+      @needs.has(need.0) and are_fallbacks_for(need.0, need.1, @fallbacks)
+    }
+}
+
+spec fn are_fallbacks_for(slot: Slot, values: [Formula], fallbacks: [(Slot, Formula)]) -> Bool {
+  (every given in fallbacks { given.0 != slot or values.has(given.1) })
+    and every value in values { fallbacks.has((slot, value)) }
 }
 
 // Whether the plan only asks for what a frame in this version has.

@@ -49,8 +49,10 @@ pub data Route {
   fallbacks: List<(Slot, Formula)>,
   needs: List<Slot>,
 
-  // The needs that the old version doesn't share, which a frame may have no value for.
-  new_needs: List<Slot>,
+  // The needs that the old version doesn't share, which a frame may have no value for. Those that
+  // have fallbacks are listed apart, each with its own.
+  bare_needs: List<Slot>,
+  backed_needs: List<(Slot, List<Formula>)>,
   reopened: ActionSet,
 }
 
@@ -64,7 +66,9 @@ pub type Plan {
   pub readonly reopens_actions: Bool = false,
 }
   claim every entry in @routes {
-    if entry is some(route) { route.stays_within(@sources.size) }
+    if entry is some(route) {
+      route.stays_within(@sources.size) and route.has_grouped_needs()
+    }
   }
   claim every entry in @routes {
     if entry is some(route) and not @reopens_actions { route.reopened.is_empty() }
@@ -105,20 +109,38 @@ fn route_between(
   claim if result is some(route) {
     route.reopened == reopened
       and route.stays_within(to.frame_size)
+      and route.has_grouped_needs()
       and every given in route.fallbacks { stays_in_frame(given.1, from.frame_size) }
   }
 
   shared = try to.checkpoints.get(from.checkpoints.key_at(index))
   known = BitSet.of(from.checkpoints.value_at(index).needs.map(slot => Size(slot)))
+  new_needs = shared.needs.filter(slot => not (sources[slot] is some(source) and known.has(source)))
+  fallbacks = shared.fallbacks.map(((slot, value)) => (slot, formula_for(value, from)))
+  formulas = by_slot(fallbacks)
   Route {
     position: shared.position,
-    fallbacks: shared.fallbacks.map(((slot, value)) => (slot, formula_for(value, from))),
+    fallbacks,
     needs: copy shared.needs,
-    new_needs: shared.needs.filter(
-      slot => not (sources[slot] is some(source) and known.has(source))
-    ),
+    bare_needs: new_needs.filter(slot => not formulas.has(slot)),
+    backed_needs: new_needs.filter_map(slot => (slot, copy try formulas.get(slot))),
     reopened: copy reopened,
   }
+}
+
+fn by_slot(fallbacks: [(Slot, Formula)]) -> Map<Slot, List<Formula>> {
+  claim every slot: Slot { are_fallbacks_for(slot, result.get(slot) else [], fallbacks) }
+
+  var formulas = Map<Slot, List<Formula>>()
+  for at, (slot, value) in fallbacks {
+    invariant every each: Slot {
+      are_fallbacks_for(each, formulas.get(each) else [], fallbacks[..at])
+    }
+
+    formulas.get_or_insert(slot, []).push(value)
+  }
+
+  formulas
 }
 
 // Compares two versions. For each slot of the new one, it gives the slot that has the same variable
@@ -247,19 +269,21 @@ pub fn land(
 // A quick test for a frame that's asked at each pause. If it's true, `land` would fail.
 pub inline fn lacks_value(frame: Frame, route: Route, sources: [Slot?]) -> Bool {
   proved require route.stays_within(sources.size)
+    and route.has_grouped_needs()
     and route.reads_within(sources, frame.cells.size())
   claim if result { not route.has_values_for(frame.values(), sources) }
 
-  route.new_needs.any(slot => {
-    if sources[slot] is some(source)
-        and (source == frame.awaited() or frame.cells.get(source) != unset) {
-      return false
-    }
+  route.bare_needs.any(slot => not brings_own(frame, sources[slot]))
+    or route.backed_needs.any(((slot, values)) => {
+      not brings_own(frame, sources[slot]) and values.all(value => evaluate(frame, value) is none)
+    })
+}
 
-    not route.fallbacks.any(
-      ((given, value)) => given == slot and evaluate(frame, value) is not none
-    )
-  })
+// A value that's on its way counts.
+inline fn brings_own(frame: Frame, source: Slot?) -> Bool {
+  proved require if source is some(slot) { first_variable <= slot < frame.cells.size() }
+
+  source is some(slot) and (slot == frame.awaited() or frame.cells.get(slot) != unset)
 }
 
 // Returns the index of the route from a position. Most frames that stay fail here, before any of
