@@ -59,7 +59,7 @@ fn edit_for(case: Case) -> Edit {
   Edit {
     before: [form("old", hold, []), play],
     after: [form("new", hold, fallbacks_for(case.supply))],
-    entry: "form",
+    starts: [("form", [])],
     callers: case.callers,
     moved,
     stayed: case.callers - moved,
@@ -70,6 +70,7 @@ fn edit_for(case: Case) -> Edit {
     },
     next: if is_early and missing is not none { none } else { "music" },
     moves_next: missing is none,
+    lists_many_variables: moved > 0,
   }
 }
 

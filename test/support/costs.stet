@@ -1,9 +1,9 @@
 // Measures what an edit costs a host with many calls in progress.
 
-import callflow { Obstacle, Runtime, Straggler, Ticket }
+import callflow { Obstacle, Report, Runtime, Straggler, Ticket }
 import exec
 import unix { Process }
-import callflow/script { Script }
+import callflow/script { Number, Script }
 
 // This is processor time, since other tests run at the same time.
 const time_limit = 2s
@@ -12,9 +12,8 @@ pub data Edit {
   before: List<Script>,
   after: List<Script>,
 
-  // The calls start in `entry`, spread over its keys if it takes one, and then get some rounds.
-  entry: Text,
-  keys: Size = 0,
+  // The calls are spread evenly over these scripts and arguments, and then get some rounds.
+  starts: List<(Text, List<Number>)>,
   callers: Size = 50_000,
   rounds: Size = 0,
 
@@ -26,6 +25,9 @@ pub data Edit {
   // What every caller gets in the next round, and whether they've all moved by then.
   next: Text? = none,
   moves_next: Bool = false,
+
+  // A preview spells out each variable that a frame loses or gains, which may take far more memory.
+  lists_many_variables: Bool = false,
 }
 
 unique type Host { runtime: Runtime, tickets: List<Ticket> = [] }
@@ -46,17 +48,28 @@ pub fn measure_each<T: Shown>(cases: [T], edit_for: fn(T) -> Edit) {
 }
 
 fn measure(change: Edit) {
-  upgrade_plainly(change)
-  var host = Host.new(change)
-  preview = timed("a preview", () => host.runtime.preview(change.after).report)
-  report =
-    timed("a protected upgrade", () => host.runtime.upgrade_protecting(change.after, ["charge"]))
-  verify(report == preview and report.moved_frames == change.moved, "the same report")
+  (report, plain_peak) = upgrade_plainly(change)
+  verify(upgrade_protecting(change) == report, "the protected upgrade's report")
+  verify(usage().peak <= 3 * plain_peak, "the protected upgrade's memory")
+  verify(preview(change) == report, "the preview's report")
+  verify(usage().peak <= 3 * plain_peak or change.lists_many_variables, "the preview's memory")
 }
 
-fn upgrade_plainly(change: Edit) {
+fn upgrade_protecting(change: Edit) -> Report {
+  var host = Host.new(change)
+  timed("a protected upgrade", () => host.runtime.upgrade_protecting(change.after, ["charge"]))
+}
+
+fn preview(change: Edit) -> Report {
+  host = Host.new(change)
+  timed("a preview", () => host.runtime.preview(change.after).report)
+}
+
+// Returns the report, and the most memory that the process had taken by then.
+fn upgrade_plainly(change: Edit) -> (Report, Int) {
   var host = Host.new(change)
   report = timed("an upgrade", () => host.runtime.upgrade(change.after))
+  peak = usage().peak
   verify(report.moved_frames == change.moved, "the frames that moved")
   verify_stragglers(report.stragglers, change)
   verify_stragglers(timed("a listing", () => host.runtime.stragglers()), change)
@@ -70,6 +83,8 @@ fn upgrade_plainly(change: Edit) {
       verify_stragglers(host.runtime.stragglers(), change)
     }
   }
+
+  (report, peak)
 }
 
 fn verify_stragglers(stragglers: [Straggler], change: Edit) {
@@ -80,7 +95,8 @@ fn verify_stragglers(stragglers: [Straggler], change: Edit) {
 fn Host.new(change: Edit) -> Host {
   var host = Host { runtime: Runtime.new(change.before) }
   for line in 0..change.callers {
-    call = host.runtime.start(change.entry, if change.keys > 0 { [line % change.keys] } else { [] })
+    (script, arguments) = change.starts[line % change.starts.size]
+    call = host.runtime.start(script, arguments)
     :action(action) = host.runtime.run(call) else panic("a call begins with an action")
     host.tickets.push(action.ticket)
   }
