@@ -4,7 +4,7 @@ must only panic explicitly
 
 import ./actions { Marked, Name, is_one_time, marked, name_in }
 
-type BlockNumber = u32 where it < 1 << 27
+pub type BlockNumber = u32 where it < 1 << 27
 
 // Has a bit for each of 32 actions.
 data Block { number: BlockNumber, bits: u32 }
@@ -43,6 +43,30 @@ pub fn ActionSet.is_empty(self) -> Bool {
   }
 
   @blocks.is_empty()
+}
+
+pub fn ActionSet.block_count(self) -> Size { @blocks.size }
+
+// The numbers of the first and the last of its blocks.
+pub fn ActionSet.span(self) -> (BlockNumber, BlockNumber)? {
+  claim every action: Marked {
+    if @holds(action) {
+      result is some((first, last)) and first <= action / 32 <= last
+    }
+  }
+
+  ((try @blocks.first()).number, (try @blocks.last()).number)
+}
+
+// Returns the blocks that come before a number, and the rest.
+pub fn ActionSet.split(self, number: BlockNumber) -> (ActionSet, ActionSet) {
+  claim every action: Marked {
+    result.0.holds(action) == (@holds(action) and action / 32 < number)
+      and result.1.holds(action) == (@holds(action) and action / 32 >= number)
+  }
+
+  at = @place_of(number)
+  (ActionSet { blocks: copy @blocks[..at] }, ActionSet { blocks: copy @blocks[at..] })
 }
 
 pub fn ActionSet.clear(edit self) {
@@ -133,14 +157,39 @@ pub fn ActionSet.add_all(edit self, other: ActionSet) {
 }
 
 pub fn ActionSet.has_all(self, other: ActionSet) -> Bool {
+  claim if result {
+    every action: Marked { @holds(action) or not other.holds(action) }
+  }
+
   var at: Size = 0
-  other.blocks.all(block => block.bits & ~@bits_at(block.number, edit at) == 0)
+  for done, block in other.blocks {
+    invariant at <= @blocks.size
+    invariant at == 0 or (done > 0 and @blocks[at - 1].number < other.blocks[done - 1].number)
+    invariant every action: Marked { @holds(action) or not is_among(other.blocks[..done], action) }
+
+    if block.bits & ~@bits_at(block.number, edit at) != 0 { return false }
+  }
+
+  true
 }
 
 pub fn ActionSet.intersection(self, other: ActionSet) -> ActionSet {
+  claim every action: Marked {
+    result.holds(action) == (@holds(action) and other.holds(action))
+  }
+
   var blocks = List<Block>(), at: Size = 0
   for done, block in @blocks {
+    invariant at <= other.blocks.size
+    invariant at == 0 or (done > 0 and other.blocks[at - 1].number < @blocks[done - 1].number)
     invariant every each in blocks { done > 0 and each.number <= @blocks[done - 1].number }
+    invariant every action: Marked {
+      is_among(blocks, action)
+        == (done > 0
+          and action / 32 <= @blocks[done - 1].number
+          and @holds(action)
+          and other.holds(action))
+    }
 
     bits = block.bits & other.bits_at(block.number, edit at)
     if bits != 0 { blocks.push(Block { ..block, bits }) }

@@ -38,3 +38,11 @@ test "a name is left if just the first set has it, however it's marked" (a: List
   expect set_of(a).names_not_in(set_of(b)).list()
     == first.difference(second).map(name => marked(u32(name), false)).sorted()
 }
+
+test "a set splits between its blocks" (a: List<u8>, at: u8) {
+  number = u32(at % 9)
+  expect set_of(a).split(number)
+    == (set_of(a.filter(n => n / 32 < number)), set_of(a.filter(n => n / 32 >= number)))
+  expect set_of(a).span()?.0 == a.min().map(n => u32(n / 32))
+  expect set_of(a).span()?.1 == a.max().map(n => u32(n / 32))
+}

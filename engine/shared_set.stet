@@ -1,0 +1,294 @@
+// Sets of actions that share their parts with the sets that they were made from.
+//
+// One menu may lead to 100,000 actions, and each checkpoint that leads to it has nearly the same
+// set. So a large set is a tree, and making another from it only copies the branch that differs.
+
+import ./action_set { ActionSet, BlockNumber, may_have }
+import ./actions { Marked, Name, is_one_time, marked, name_in }
+
+// `==` doesn't look inside a node that both sides share, and stops at the serial of one that they
+// don't. So it's quick, and sets with the same actions are only equal if they were made from one.
+pub type SharedSet { root: Frozen<Node>? = none }
+
+SharedSet is Equal
+
+type Node { serial: u64, first: BlockNumber, last: BlockNumber, hints: u64, body: Body }
+  claim every action: Marked {
+    if @body.holds(action) {
+      @first <= action / 32 <= @last and may_have(@hints, name_in(action))
+    }
+  }
+
+Node is Equal
+
+type Body = leaf(ActionSet) | fork(SharedSet, SharedSet)
+
+const max_leaf_blocks = 32
+
+spec fn Body.holds(self, action: Marked) -> Bool {
+  match self {
+    :leaf(actions) => actions.holds(action)
+    :fork(low, high) => low.holds(action) or high.holds(action)
+  }
+}
+
+pub spec fn SharedSet.holds(self, action: Marked) -> Bool {
+  @root is some(node) and node.body.holds(action)
+}
+
+pub spec fn SharedSet.has_name(self, name: Name) -> Bool {
+  @holds(marked(name, false)) or @holds(marked(name, true))
+}
+
+// As for an ActionSet.
+pub spec fn SharedSet.asks_again(self, had: Marked) -> Bool {
+  @holds(marked(name_in(had), false))
+    or (not is_one_time(had) and @holds(marked(name_in(had), true)))
+}
+
+pub fn SharedSet.new() -> SharedSet {
+  claim every action: Marked { not result.holds(action) }
+
+  SharedSet {}
+}
+
+pub fn SharedSet.is_empty(self) -> Bool { @root is none }
+
+// For a quick test of many names by `may_have`.
+pub fn SharedSet.hints(self) -> u64 {
+  claim every action: Marked {
+    if @holds(action) { may_have(result, name_in(action)) }
+  }
+
+  @root?.hints else 0
+}
+
+pub fn SharedSet.has(self, action: Marked) -> Bool {
+  claim result == @holds(action)
+
+  node = @root else return false
+  node.first <= action / 32 <= node.last and match node.body {
+    :leaf(actions) => actions.has(action)
+    :fork(low, high) => low.has(action) or high.has(action)
+  }
+}
+
+pub fn SharedSet.is_within(self, other: ActionSet) -> Bool {
+  claim if result {
+    every action: Marked { other.holds(action) or not @holds(action) }
+  }
+
+  match (@root else return true).body {
+    :leaf(actions) => other.has_all(actions)
+    :fork(low, high) => low.is_within(other) and high.is_within(other)
+  }
+}
+
+// Lists the actions in order of their numbers.
+pub fn SharedSet.list(self) -> List<Marked> {
+  claim every action: Marked { result.has(action) == @holds(action) }
+
+  match (@root else return []).body {
+    :leaf(actions) => actions.list()
+    :fork(low, high) => low.list() + high.list()
+  }
+}
+
+fn SharedSet.serial(self) -> u64 { @root?.serial else 0 }
+
+// The last two are as for an ActionSet.
+pub type Operation = union | intersection | asks_again_unlike | names_not_in
+
+pub spec fn Operation.keeps(self, action: Marked, a: SharedSet, b: SharedSet) -> Bool {
+  match self {
+    :union => a.holds(action) or b.holds(action)
+    :intersection => a.holds(action) and b.holds(action)
+    :asks_again_unlike => a.asks_again(action) and not b.asks_again(action)
+    :names_not_in =>
+      not is_one_time(action) and a.has_name(name_in(action)) and not b.has_name(name_in(action))
+  }
+}
+
+data Outcome { operation: Operation, a: SharedSet, b: SharedSet, set: SharedSet }
+
+spec fn Outcome.is_right(self) -> Bool {
+  every action: Marked { @set.holds(action) == @operation.keeps(action, @a, @b) }
+}
+
+// Makes sets, and remembers what it has lately made of each pair of nodes. So the part that many
+// sets share is only worked on once, and their results share it too.
+pub type Algebra {
+  last_serial: u64 = 0,
+  outcomes: Map<(Operation, u64, u64), Outcome> = Map(),
+
+  // It forgets them all once it has this many, which is always far more than one operation adds.
+  room: Int = 1 << 12,
+}
+  claim every _, outcome in @outcomes { outcome.is_right() }
+
+pub fn Algebra.new() -> Algebra { Algebra {} }
+
+// allow(may-not-terminate): each level takes a bit off the span of the blocks' numbers.
+pub fn Algebra.set_of(edit self, take actions: ActionSet) -> SharedSet {
+  claim every action: Marked { result.holds(action) == (old actions).holds(action) }
+
+  (first, last) = actions.span() else return SharedSet {}
+  if actions.block_count() > max_leaf_blocks {
+    (low, high) = actions.split(middle_of(first, last))
+    return @join(@set_of(low), @set_of(high))
+  }
+
+  node = Node { serial: @next_serial(), first, last, hints: actions.hints(), body: :leaf(actions) }
+  SharedSet { root: Frozen.of(node) }
+}
+
+pub fn Algebra.add_all(edit self, edit set: SharedSet, more: SharedSet) {
+  claim every action: Marked {
+    set.holds(action) == ((old set).holds(action) or more.holds(action))
+  }
+
+  set = @combine(:union, set, more)
+}
+
+// Returns a set with the same actions, which is equal to `model` if that has just those.
+pub fn Algebra.reusing(edit self, model: SharedSet, set: SharedSet) -> SharedSet {
+  claim every action: Marked { result.holds(action) == set.holds(action) }
+
+  common = @combine(:intersection, model, set)
+  @combine(:union, common, set)
+}
+
+// The result is equal to `a` if it has just the same actions.
+pub fn Algebra.combine(edit self, operation: Operation, a: SharedSet, b: SharedSet) -> SharedSet {
+  claim every action: Marked { result.holds(action) == operation.keeps(action, a, b) }
+
+  if @outcomes.size >= @room { @outcomes.clear() }
+  known = @outcomes.size
+  set = @recall(operation, a, b)
+  @room = max(@room, 16 * (@outcomes.size - known))
+  set
+}
+
+// allow(may-not-terminate): each level takes a bit off the span of the blocks' numbers.
+fn Algebra.recall(edit self, operation: Operation, a: SharedSet, b: SharedSet) -> SharedSet {
+  claim Outcome { operation, a, b, set: result }.is_right()
+
+  if a.is_empty() {
+    return if operation == :union { b } else { a }
+  }
+
+  if b.is_empty() and operation is :union | :intersection {
+    return if operation == :union { a } else { b }
+  }
+
+  if a == b {
+    return if operation is :union | :intersection { a } else { SharedSet {} }
+  }
+
+  // Nodes from two algebras may have the same serial, so a key only says where to look.
+  key = (operation, a.serial(), b.serial())
+  if @outcomes.get(key) is some(known)
+      and (known.operation, known.a, known.b) == (operation, a, b) {
+    return known.set
+  }
+
+  set = @work_out(operation, a, b)
+  @outcomes[key] = Outcome { operation, a, b, set }
+  set
+}
+
+fn Algebra.work_out(edit self, operation: Operation, a: SharedSet, b: SharedSet) -> SharedSet {
+  proved require not a.is_empty()
+  claim Outcome { operation, a, b, set: result }.is_right()
+
+  ours = a.root else panic("it isn't empty")
+  theirs = b.root else ours
+  if ours.body is :leaf(left) and theirs.body is :leaf(right) {
+    actions = combine_leaves(operation, left, if b.is_empty() { no_actions } else { right })
+    if actions == left { return a }
+    if actions == right { return b }
+    return @set_of(actions)
+  }
+
+  middle = middle_of(min(ours.first, theirs.first), max(ours.last, theirs.last))
+  (a_low, a_high) = @split(a, middle)
+  (b_low, b_high) = @split(b, middle)
+  (low, high) = (@recall(operation, a_low, b_low), @recall(operation, a_high, b_high))
+  if low == a_low and high == a_high { return a }
+  if low == b_low and high == b_high { return b }
+  @join(low, high)
+}
+
+const no_actions = ActionSet.new()
+
+fn combine_leaves(operation: Operation, a: ActionSet, b: ActionSet) -> ActionSet {
+  match operation {
+    :union => {
+      var both = copy a
+      both.add_all(b)
+      both
+    }
+    :intersection => a.intersection(b)
+    :asks_again_unlike => a.asks_again_unlike(b)
+    :names_not_in => a.names_not_in(b)
+  }
+}
+
+// The roundest number after `first` and up to `last`, so that all sets fork at the same places.
+fn middle_of(first: BlockNumber, last: BlockNumber) -> BlockNumber {
+  low_bits = ((first ^ last) >> 1).bit_width()
+  (last >> low_bits) << low_bits
+}
+
+fn Algebra.split(edit self, set: SharedSet, middle: BlockNumber) -> (SharedSet, SharedSet) {
+  claim every action: Marked {
+    result.0.holds(action) == (set.holds(action) and action / 32 < middle)
+      and result.1.holds(action) == (set.holds(action) and action / 32 >= middle)
+  }
+
+  node = set.root else return (set, set)
+  if node.last < middle { return (set, SharedSet {}) }
+  if node.first >= middle { return (SharedSet {}, set) }
+  match node.body {
+    :leaf(actions) => {
+      (low, high) = actions.split(middle)
+      (@set_of(low), @set_of(high))
+    }
+    :fork(low, high) => {
+      (lower, upper) = (@split(low, middle), @split(high, middle))
+      (@join(lower.0, upper.0), @join(lower.1, upper.1))
+    }
+  }
+}
+
+fn Algebra.join(edit self, low: SharedSet, high: SharedSet) -> SharedSet {
+  claim every action: Marked {
+    result.holds(action) == (low.holds(action) or high.holds(action))
+  }
+
+  (a, b) = (low.root else return high, high.root else return low)
+  node = Node {
+    serial: @next_serial(),
+    first: min(a.first, b.first),
+    last: max(a.last, b.last),
+    hints: joined_hints(low.hints(), high.hints()),
+    body: :fork(low, high),
+  }
+
+  SharedSet { root: Frozen.of(node) }
+}
+
+fn joined_hints(a: u64, b: u64) -> u64 {
+  claim every action: Marked {
+    if may_have(a, name_in(action)) or may_have(b, name_in(action)) {
+      may_have(result, name_in(action))
+    }
+  }
+
+  a | b
+}
+
+fn Algebra.next_serial(edit self) -> u64 {
+  @last_serial +%= 1
+  @last_serial
+}
