@@ -19,6 +19,7 @@ import ./engine/moves { find_route, is_fair_move, lacks_value }
 import ./engine/history { History }
 import ./engine/outlook { reopened_action }
 import ./engine/refusal
+import ./engine/shared_set { Algebra }
 import ./engine/skips { Skips }
 import ./engine/totals { Loss, Totals }
 import ./engine/watching {

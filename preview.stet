@@ -69,6 +69,7 @@ type Forecast {
   moves: List<Move> = [],
   risks: List<Risk> = [],
   totals: Totals,
+  algebra: Algebra = Algebra.new(),
 }
 
 // Says what `upgrade` would do with these scripts now, or fails as it would.
@@ -103,14 +104,9 @@ pub fn Runtime.preview(self, scripts: [Script]) -> Preview fails Refusal {
   }
 
   library.keep_occupied(frame_counts)
-  Forecast { moves, risks, totals, .. } = take forecast
-  Preview {
-    report,
-    loaded_versions: versions_in(library),
-    moves,
-    risks,
-    totals: totals.list(library.names),
-  }
+  totals = forecast.totals.list(library.names, edit forecast.algebra)
+  Forecast { moves, risks, .. } = take forecast
+  Preview { report, loaded_versions: versions_in(library), moves, risks, totals }
 }
 
 // Makes the upgrade, unless a preview would have a total for one of these actions. Then no move
@@ -173,7 +169,10 @@ fn Forecast.add_call(
   var losses = List<Loss>()
   for at, frame in before {
     if not library.code(frame.code).is_old { continue }
-    if @changes[frame.code] is none { @changes[frame.code] = Changes.new(frame.code, library) }
+    if @changes[frame.code] is none {
+      @changes[frame.code] = Changes.new(frame.code, library, edit @algebra)
+    }
+
     is_at_once = after[at].code != frame.code
     misses = if is_at_once {
       @add_move(call, history, frame, after[at], library)
@@ -225,9 +224,9 @@ fn Forecast.add_risk(
   frame: Frame,
   library: Library,
 ) -> Misses {
-  Code { name, version, .. } = library.code(frame.code)
-  changes = @changes[frame.code] else panic("they're worked out first")
-  misses = Misses.new(changes.missed_from[frame.place.position], history)
+  Code { name, version, bytecode, .. } = library.code(frame.code)
+  edit changes = @changes[frame.code] else panic("they're worked out first")
+  misses = Misses.new(changes.missed_from(frame.place.position, bytecode, edit @algebra), history)
   if not misses.is_empty() {
     @risks.push(Risk { call, script: name, version, misses, names: @names })
   }

@@ -37,6 +37,8 @@ pub fn ActionSet.new() -> ActionSet {
   ActionSet {}
 }
 
+pub fn ActionSet.of(action: Marked) -> ActionSet { ActionSet { blocks: [block_of(action)] } }
+
 pub fn ActionSet.is_empty(self) -> Bool {
   claim if result {
     every action: Marked { not @holds(action) }
@@ -196,24 +198,6 @@ pub fn ActionSet.intersection(self, other: ActionSet) -> ActionSet {
   }
 
   ActionSet { blocks }
-}
-
-pub fn ActionSet.shared_with(self, other: ActionSet) -> List<Marked> {
-  claim every action: Marked {
-    result.has(action) == (@holds(action) and other.holds(action))
-  }
-
-  var found = List<Marked>(), at: Size = 0
-  for done, block in @blocks {
-    invariant at == 0 or (done > 0 and other.blocks[at - 1].number < @blocks[done - 1].number)
-
-    list_actions(edit found, Block {
-      ..block,
-      bits: block.bits & other.bits_at(block.number, edit at),
-    })
-  }
-
-  found
 }
 
 // Lists each action that a call could have had, such that reaching these would ask the host for it

@@ -15,7 +15,7 @@ test "an ActionSet agrees with a Set" (a: List<u8>, b: List<u8>) {
 }
 
 test "the shared actions are listed in order" (a: List<u8>, b: List<u8>) {
-  expect set_of(a).shared_with(set_of(b))
+  expect set_of(a).intersection(set_of(b)).list()
     == Set.of(a).intersection(Set.of(b)).map(n => u32(n)).sorted()
 }
 

@@ -1,11 +1,11 @@
 // What moving from an old version to the current one would change for a frame.
 
 import ../script { Number }
-import ./action_set { ActionSet }
-import ./bytecode { Bytecode, unset }
+import ./bytecode { Bytecode, Position, unset }
 import ./frames { Frame }
 import ./library { CodeId, Library }
 import ./misses { missed_ahead, missed_at_checkpoints }
+import ./shared_set { Algebra, SharedSet }
 
 // A variable that a fallback would give a value.
 pub data Filled { variable: Text, value: Number }
@@ -20,21 +20,30 @@ pub type Changes {
   matched: List<(Int, Int?)>,
 
   // What a move would miss at each of the old version's checkpoints, and what one might miss from
-  // each position onward.
-  pub readonly missed_at: List<Frozen<ActionSet>>,
-  pub readonly missed_from: List<Frozen<ActionSet>>,
+  // each position onward. The second is only worked out once some frame stays.
+  pub readonly missed_at: List<SharedSet>,
+  missed_ahead: List<SharedSet> = [],
 }
 
-pub fn Changes.new(id: CodeId, library: Library) -> Changes {
+pub fn Changes.new(id: CodeId, library: Library, edit algebra: Algebra) -> Changes {
   (from, to) = (library.code(id).bytecode, library.code(library.successor_of(id)).bytecode)
-  missed_at = missed_at_checkpoints(from, to, library.prospects)
+  missed_at = missed_at_checkpoints(from, to, library.prospects, edit algebra)
   Changes {
     dropped: by_name(from).filter(at => not to.variables.has(from.variables.key_at(at))),
     matched: by_name(to)
       .map(at => (at, from.variables.position(to.variables.key_at(at)).map(n => Int(n)))),
-    missed_from: missed_ahead(from, missed_at),
     missed_at,
   }
+}
+
+pub fn Changes.missed_from(
+  edit self,
+  position: Position,
+  from: Bytecode,
+  edit algebra: Algebra,
+) -> SharedSet {
+  if @missed_ahead.is_empty() { @missed_ahead = missed_ahead(from, @missed_at, edit algebra) }
+  @missed_ahead[position]
 }
 
 fn by_name(code: Bytecode) -> List<Int> {

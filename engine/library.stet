@@ -22,6 +22,7 @@ import ./program { CallGraph }
 import ./refusal { Refusal, RemovalRefusal }
 import ./repeats { OneTime, check_one_time_actions }
 import ./roster { Roster }
+import ./shared_set { Algebra, SharedSet }
 import ./source { spelling_of, spells }
 
 // Stands for one version of a script. It's reused once that version is freed.
@@ -51,7 +52,7 @@ pub data Code {
   compared_with: Int? = none,
 
   // What its steps could issue, if that has been worked out for today's prospects.
-  step_actions: Frozen<ActionSet>? = none,
+  step_actions: SharedSet? = none,
 }
 
 pub type Library {
@@ -156,11 +157,11 @@ pub fn Library.current_of(self, script: ScriptId) -> CodeId { @current[script] }
 pub fn Library.successor_of(self, id: CodeId) -> CodeId { @current[@executables[id].script] }
 
 // What the steps of some code could issue.
-pub fn Library.step_actions_of(self, id: CodeId) -> read ActionSet {
+pub fn Library.step_actions_of(self, id: CodeId) -> read SharedSet {
   proved require @has_step_actions() and @loaded(id) is not none
   claim @loaded(id) is some(code) and are_step_actions(result, code.bytecode, @prospects)
 
-  (@code(id).step_actions else panic("they're worked out when versions are compared")).value
+  @code(id).step_actions else panic("they're worked out when versions are compared")
 }
 
 // Looks up the name in what's holding a frame on some old code.
@@ -262,23 +263,24 @@ pub fn Library.compare_versions(edit self) {
   }
 
   if old_ids.is_empty() { return }
-  @update_prospects(old_ids)
+  var algebra = Algebra.new()
+  @update_prospects(old_ids, edit algebra)
   for at, id in old_ids {
     invariant every each: CodeId { @is_old(each) == old_ids.has(each) }
     invariant @grows_from(old self, []) and @codes.size == old @codes.size
     invariant every done in old_ids[..at] { @is_compared_at(done) }
 
-    if @code(id).compared_with != @code(@successor_of(id)).version { @compare(id) }
+    if @code(id).compared_with != @code(@successor_of(id)).version { @compare(id, edit algebra) }
   }
 
   if old_ids.any(id => @code(id).plan.reopens_actions) {
     @ranks = rank_names(bytecode_of(@current, @codes), @names.end())
-    @find_step_actions()
+    @find_step_actions(edit algebra)
   }
 }
 
 // Any code may come to be above a frame that's on old code.
-fn Library.find_step_actions(edit self) {
+fn Library.find_step_actions(edit self, edit algebra: Algebra) {
   claim identical(self, Library { ..old self, codes: @codes }) and @codes.size == old @codes.size
   claim @has_step_actions()
   claim every id, entry in @codes { is_same_but_for_step_actions(entry, old @codes[id]) }
@@ -286,23 +288,28 @@ fn Library.find_step_actions(edit self) {
   for edit entry in @codes {
     edit code = entry else continue
     if code.step_actions is not none { continue }
-    actions = actions_of_steps(code.bytecode, @prospects)
+    actions = actions_of_steps(code.bytecode, @prospects, edit algebra)
 
     // The start of most scripts leads to every step, so one set can serve for both.
-    reach = @prospects[code.script].reach
-    code.step_actions = if actions == reach.value { reach } else { Frozen.of(actions) }
+    code.step_actions = algebra.reusing(@prospects[code.script].reach, actions)
   }
 }
 
 // Code has to be compared again if either version invokes a script whose prospect has changed.
-fn Library.update_prospects(edit self, old_ids: [CodeId]) {
+fn Library.update_prospects(edit self, old_ids: [CodeId], edit algebra: Algebra) {
   proved require every id: CodeId { @is_old(id) == old_ids.has(id) }
   claim @grows_from(old self, [])
     and @codes.size == old @codes.size
     and identical(@names, old @names)
     and @has_same_current(old self)
 
-  differs = revise_prospects(bytecode_of(@current, @codes), @calls, @is_edited, edit @prospects)
+  differs = revise_prospects(
+    bytecode_of(@current, @codes),
+    @calls,
+    @is_edited,
+    edit @prospects,
+    edit algebra,
+  )
   @is_edited.fill(false)
   forget_step_actions(edit @codes, differs)
   spec codes = @codes
@@ -360,13 +367,13 @@ fn forget_step_actions(edit codes: [Code?], differs: [Bool]) {
   }
 }
 
-fn Library.compare(edit self, id: CodeId) {
+fn Library.compare(edit self, id: CodeId, edit algebra: Algebra) {
   proved require @is_old(id)
   claim @has_same_current(old self)
 
   from = @code(id).bytecode
   successor = @code(@successor_of(id))
-  reopened = reopened_at_checkpoints(from, successor.bytecode, @prospects)
+  reopened = reopened_at_checkpoints(from, successor.bytecode, @prospects, edit algebra)
   plan = Plan.new(from, successor.bytecode, reopened)
   version = successor.version
 

@@ -65,8 +65,7 @@ fn plain_outlooks(scripts: [Script]) -> Map<Text, Outlook> {
 
 fn Library.outlook_of(self, script: Int) -> Outlook {
   Prospect { can_finish, reach } = @prospects[script]
-  actions =
-    reach.value.shared_with(reach.value).map(action => Text(@names.text_of(name_in(action))))
+  actions = reach.list().map(action => Text(@names.text_of(name_in(action))))
   Outlook { can_finish, actions: Set.of(actions) }
 }
 

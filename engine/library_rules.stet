@@ -231,7 +231,7 @@ spec fn Code.is_compared_with(self, successor: Code, prospects: [Prospect]) -> B
 }
 
 spec fn Code.has_true_step_actions(self, prospects: [Prospect]) -> Bool {
-  if @step_actions is some(actions) { are_step_actions(actions.value, @bytecode, prospects) }
+  if @step_actions is some(actions) { are_step_actions(actions, @bytecode, prospects) }
 }
 
 spec fn is_same_but_for_step_actions(entry: Code?, before: Code?) -> Bool {

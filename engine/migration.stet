@@ -4,7 +4,6 @@ part stack_rules
 
 must only panic explicitly
 
-import ./action_set { ActionSet }
 import ./actions { Marked }
 import ./bytecode { Cell, first_variable, zero_slot }
 import ./calls { Call }
@@ -12,6 +11,7 @@ import ./frames { Cells, Depth, Frame, Place, Pool, codes_of, id_at }
 import ./history { History }
 import ./library { CodeId, Library }
 import ./moves { Hitch, Landing, Route, find_route, is_fair_move, land, route_from }
+import ./shared_set { Algebra, SharedSet }
 
 // What became of a frame that was on old code. It moved unless there's a hitch.
 pub data Verdict { code: CodeId, depth: Depth, hitch: Hitch? }
@@ -24,8 +24,9 @@ pub type Judge {
 
   // The actions that the frames above could issue. Few moves could reopen any, so a frame's code
   // waits in `uncounted` until one could.
-  above: ActionSet = ActionSet.new(),
+  above: SharedSet = SharedSet.new(),
   uncounted: List<CodeId> = [],
+  algebra: Algebra = Algebra.new(),
 
   // The cells that a frame will have in the current version.
   after: List<Cell> = [],
@@ -169,7 +170,7 @@ pub fn Judge.has_held_frame(self) -> Bool {
 
 inline fn Judge.begin(edit self) {
   @verdicts.clear()
-  @above.clear()
+  @above = SharedSet.new()
   @uncounted.clear()
 }
 
@@ -266,7 +267,7 @@ inline fn Judge.find_landing(
   if code.plan.reopens_actions { @count_frames_above(library) }
   @after.grow_to(code.plan.sources.size, 0)
   @after.truncate(code.plan.sources.size)
-  land(frame, history, @above, code.bytecode, code.plan, library.ranks, edit @after)
+  land(frame, history, @above, code.bytecode, code.plan, library.ranks, edit @algebra, edit @after)
 }
 
 // Every step of a frame's script counts, in the version that it's running and in the current one.
@@ -283,9 +284,9 @@ fn Judge.count_frames_above(edit self, library: Library) {
           or any done in @uncounted[..at] { library.could_issue(done, action) })
     }
 
-    @above.add_all(library.step_actions_of(id))
+    @algebra.add_all(edit @above, library.step_actions_of(id))
     if library.code(id).is_old {
-      @above.add_all(library.step_actions_of(library.successor_of(id)))
+      @algebra.add_all(edit @above, library.step_actions_of(library.successor_of(id)))
     }
   }
 

@@ -148,7 +148,7 @@ pub spec fn Route.repeats_after(self, history: History, action: Marked) -> Bool 
     and (is_one_time(action) or not history.has_issued_one_time(name_in(action)))
 }
 
-pub spec fn Route.is_barred(self, history: History, above: ActionSet) -> Bool {
+pub spec fn Route.is_barred(self, history: History, above: SharedSet) -> Bool {
   @repeats(history)
     or any action: Marked { above.holds(action) and @repeats_after(history, action) }
 }

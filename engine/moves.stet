@@ -6,7 +6,6 @@ must only panic explicitly
 
 import bitset { BitSet }
 import ../script { Expression, Number, Operator }
-import ./action_set { ActionSet }
 import ./actions { Marked, Name, is_one_time, marked, name_in }
 import ./arithmetic { apply, outcome_of }
 import ./bytecode { Bytecode, Cell, Checkpoint, Op, Position, Slot, first_variable, unset }
@@ -14,6 +13,7 @@ import ./frames { Frame, Values }
 import ./history { History }
 import ./liveness { has_true_needs, may_read, needs_what_it_may_read, nodes_of }
 import ./outlook { reopened_action }
+import ./shared_set { Algebra, SharedSet }
 
 // Why a frame can't move from where it's paused.
 pub type Obstacle =
@@ -53,7 +53,7 @@ pub data Route {
   // have fallbacks are listed apart, each with its own.
   bare_needs: List<Slot>,
   backed_needs: List<(Slot, List<Formula>)>,
-  reopened: ActionSet,
+  reopened: SharedSet,
 }
 
 // All that's the same for every frame that moves between two versions.
@@ -80,7 +80,7 @@ pub data Landing { position: Position, awaited: Slot? }
 pub fn Plan.empty() -> Plan { Plan {} }
 
 // `reopened` is what `reopened_at_checkpoints` gave for the two versions.
-pub fn Plan.new(from: Bytecode, to: Bytecode, reopened: [ActionSet]) -> Plan {
+pub fn Plan.new(from: Bytecode, to: Bytecode, reopened: [SharedSet]) -> Plan {
   require reopened.size == from.checkpoints.size
   proved require from.is_valid() and to.is_valid()
   claim result.is_between(from, to) and result.applies_to(from)
@@ -99,7 +99,7 @@ fn route_between(
   index: Size,
   to: Bytecode,
   sources: [Slot?],
-  reopened: ActionSet,
+  reopened: SharedSet,
 ) -> Route? {
   proved require from.is_valid()
     and to.is_valid()
@@ -124,7 +124,7 @@ fn route_between(
     needs: copy shared.needs,
     bare_needs: new_needs.filter(slot => not formulas.has(slot)),
     backed_needs: new_needs.filter_map(slot => (slot, copy try formulas.get(slot))),
-    reopened: copy reopened,
+    reopened,
   }
 }
 
@@ -163,10 +163,11 @@ fn match_variables(from: Bytecode, to: Bytecode) -> List<Slot?> {
 pub fn land(
   frame: Frame,
   history: History,
-  above: ActionSet,
+  above: SharedSet,
   from: Bytecode,
   plan: Plan,
   ranks: [u32],
+  edit algebra: Algebra,
   edit cells: [Cell],
 ) -> Landing fails Hitch {
   require cells.size == plan.sources.size
@@ -259,7 +260,7 @@ pub fn land(
     if cells[slot] == unset and slot != awaited { fail :no_value(slot) }
   }
 
-  if reopened_action(route.reopened, history, above, ranks) is some(action) {
+  if reopened_action(route.reopened, history, above, ranks, edit algebra) is some(action) {
     fail :would_repeat(action)
   }
 

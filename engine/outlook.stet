@@ -11,12 +11,10 @@ import ./bytecode { Bytecode, Op, Position, ScriptId }
 import ./history { History }
 import ./liveness { Steps, is_among, positions_after }
 import ./program { CallGraph, Program }
+import ./shared_set { Algebra, SharedSet }
 
 // What could follow the start of a script's current version.
-pub data Prospect {
-  can_finish: Bool = false,
-  reach: Frozen<ActionSet> = Frozen.of(ActionSet.new()),
-}
+pub data Prospect { can_finish: Bool = false, reach: SharedSet = SharedSet.new() }
 
 // Brings the prospects up to date with the edited scripts, and marks those that came out
 // differently.
@@ -25,6 +23,7 @@ pub fn revise_prospects(
   calls: CallGraph,
   is_edited: [Bool],
   edit prospects: List<Prospect>,
+  edit algebra: Algebra,
 ) -> List<Bool> {
   claim every script: ScriptId {
     result.get(script) != false
@@ -35,7 +34,7 @@ pub fn revise_prospects(
   var differs = List.filled(is_edited.size, false)
   for number in 0..calls.group_count() {
     group = Set.of(calls.affected(number, is_edited, differs) else continue)
-    redo_group(program, group, edit prospects, edit differs)
+    redo_group(program, group, edit prospects, edit differs, edit algebra)
   }
 
   differs
@@ -46,6 +45,7 @@ fn redo_group(
   group: Set<ScriptId>,
   edit prospects: [Prospect],
   edit differs: [Bool],
+  edit algebra: Algebra,
 ) {
   claim every script: ScriptId {
     differs.get(script) != false
@@ -64,7 +64,7 @@ fn redo_group(
   }
 
   find_finishers(program, group, edit prospects)
-  find_reaches(program, group, edit prospects)
+  find_reaches(program, group, before, edit prospects, edit algebra)
   for member, earlier in before {
     invariant every script, is_marked in differs { is_marked or not old differs[script] }
     invariant every done in 0..member {
@@ -81,42 +81,43 @@ pub fn reopened_at_checkpoints(
   from: Bytecode,
   to: Bytecode,
   prospects: [Prospect],
-) -> List<ActionSet> {
+  edit algebra: Algebra,
+) -> List<SharedSet> {
   proved require from.is_valid() and to.is_valid()
   claim result.size == from.checkpoints.size
   claim every index, reopened in result { is_reopened_at(reopened, index, from, to, prospects) }
 
-  staying = reach_from_checkpoints(from, prospects)
-  moving = reach_from_checkpoints(to, prospects)
+  staying = reach_from_checkpoints(from, prospects, edit algebra)
+  moving = reach_from_checkpoints(to, prospects, edit algebra)
   List.filled_by(staying.size, index => {
-    arrival = to.checkpoints.position(from.checkpoints.key_at(index)) else return ActionSet.new()
-    moving[arrival].asks_again_unlike(staying[index])
+    arrival = to.checkpoints.position(from.checkpoints.key_at(index)) else return SharedSet.new()
+    algebra.combine(:asks_again_unlike, moving[arrival], staying[index])
   })
 }
 
 // What all of a version's steps could issue, whether or not its start leads to them.
-pub fn actions_of_steps(code: Bytecode, prospects: [Prospect]) -> ActionSet {
+pub fn actions_of_steps(code: Bytecode, prospects: [Prospect], edit algebra: Algebra) -> SharedSet {
   claim are_step_actions(result, code, prospects)
 
-  var actions = ActionSet.new()
+  var own = ActionSet.new()
   for at, request in code.requests {
     invariant every action: Marked {
-      actions.holds(action) == any done in code.requests[..at] { done.action == action }
+      own.holds(action) == any done in code.requests[..at] { done.action == action }
     }
 
-    actions.add(request.action)
+    own.add(request.action)
   }
 
-  spec own = actions
+  var actions = algebra.set_of(own)
   for at, invocation in code.invocations {
     invariant every action: Marked {
       actions.holds(action)
         == (own.holds(action) or any done in code.invocations[..at] {
-          prospect_of(prospects, done.callee).reach.value.holds(action)
+          prospect_of(prospects, done.callee).reach.holds(action)
         })
     }
 
-    actions.add_all(prospects[invocation.callee].reach)
+    algebra.add_all(edit actions, prospects[invocation.callee].reach)
   }
 
   actions
@@ -137,10 +138,11 @@ pub fn rank_names(program: Program, name_count: Size) -> List<u32> {
 
 // Finds one of the reopened actions that a call has had, or could get from the frames `above`.
 pub fn reopened_action(
-  reopened: ActionSet,
+  reopened: SharedSet,
   history: History,
-  above: ActionSet,
+  above: SharedSet,
   ranks: [u32],
+  edit algebra: Algebra,
 ) -> Name? {
   claim if result is some(name) { reopens(reopened, history, above, name) }
   claim if result is none {
@@ -155,14 +157,14 @@ pub fn reopened_action(
   }
 
   // A one-time action above may never be issued, so it doesn't excuse a repeatable one.
-  var to_come = reopened.shared_with(above)
+  var to_come = algebra.combine(:intersection, reopened, above).list()
   to_come.retain(action => is_one_time(action) or history.as_had(name_in(action)) == action)
   name_in(try to_come.min_by(action => (is_one_time(action), ranks[name_in(action)])))
 }
 
 // Whether only the new version could ask the host for the action again, either as things stand or
 // once a frame above has issued it.
-pub spec fn reopens(reopened: ActionSet, history: History, above: ActionSet, name: Name) -> Bool {
+pub spec fn reopens(reopened: SharedSet, history: History, above: SharedSet, name: Name) -> Bool {
   (one_time, repeatable) = (marked(name, true), marked(name, false))
   if history.has_issued_one_time(name) { return reopened.holds(one_time) }
   (reopened.holds(one_time) and above.holds(one_time))
@@ -199,52 +201,68 @@ fn find_finishers(program: Program, group: Set<ScriptId>, edit prospects: [Prosp
 }
 
 // Members that could get as far as invoking each other reach the same actions. Each such part of
-// the group is done once, after the parts that it invokes.
-fn find_reaches(program: Program, group: Set<ScriptId>, edit prospects: [Prospect]) {
+// the group is done once, after the parts that it invokes. One that has the same actions as
+// `before` keeps that set, so that it doesn't count as having changed.
+fn find_reaches(
+  program: Program,
+  group: Set<ScriptId>,
+  before: [Prospect],
+  edit prospects: [Prospect],
+  edit algebra: Algebra,
+) {
   claim every script: ScriptId {
     group.has(script) or prospects.get(script) == (old prospects).get(script)
   }
 
-  var own = List.filled(group.size, ActionSet.new())
+  var own = List.filled(group.size, SharedSet.new())
   invokes = Graph.filled_by(group.size, (edit edges, member) => {
-    for callee in walk(program[group.key_at(member)], 0, prospects, [], edit own[member]) {
+    found = walk(program[group.key_at(member)], 0, prospects, [])
+    own[member] = algebra.set_of(found.own)
+    for callee in found.invoked {
       if group.position(callee) is some(other) {
         edges.add(other)
       } else {
-        own[member].add_all(prospects[callee].reach)
+        algebra.add_all(edit own[member], prospects[callee].reach)
       }
     }
   })
 
   parts = invokes.strongly_connected_components()
   for part in 0..parts.count {
-    var reach = ActionSet.new()
+    var reach = SharedSet.new()
     for member in parts.members(part) {
-      reach.add_all(replace(edit own[member], ActionSet.new()))
+      algebra.add_all(edit reach, replace(edit own[member], SharedSet.new()))
       for other in invokes.successors(member) {
-        reach.add_all(prospects[group.key_at(other)].reach)
+        algebra.add_all(edit reach, prospects[group.key_at(other)].reach)
       }
     }
 
-    finished = Frozen.of(reach)
-    for member in parts.members(part) { prospects[group.key_at(member)].reach = finished }
+    for member in parts.members(part) {
+      prospects[group.key_at(member)].reach = algebra.reusing(before[member].reach, reach)
+    }
   }
 }
 
 // Goes from the last stop to the first, so that a walk soon meets one that's been done, unless it's
 // the first to go round a loop.
-pub fn reach_from_checkpoints(code: Bytecode, prospects: [Prospect]) -> List<ActionSet> {
+pub fn reach_from_checkpoints(
+  code: Bytecode,
+  prospects: [Prospect],
+  edit algebra: Algebra,
+) -> List<SharedSet> {
   proved require code.is_valid()
   claim result.size == code.checkpoints.size
   claim every index, reach in result {
     is_reach(reach, ways_of(code, prospects), code.checkpoints.value_at(index).position)
   }
 
-  var done = List<ActionSet?>.filled(code.listing.size, none)
+  var done = List<SharedSet?>.filled(code.listing.size, none)
   for at, is_stop in reverse find_stops(code.listing) {
     invariant done.size == code.listing.size and are_done(done, code, prospects)
 
-    if is_stop { done[at] = reach_from(code, u32(at), prospects, done) }
+    if is_stop {
+      done[at] = reach_from(code, u32(at), prospects, done, edit algebra)
+    }
   }
 
   List.filled_by(code.checkpoints.size, index => {
@@ -270,45 +288,56 @@ fn reach_from(
   code: Bytecode,
   start: Position,
   prospects: [Prospect],
-  done: [ActionSet?],
-) -> ActionSet {
+  done: [SharedSet?],
+  edit algebra: Algebra,
+) -> SharedSet {
   proved require are_done(done, code, prospects)
   claim is_reach(result, ways_of(code, prospects), start)
 
-  var reach = ActionSet.new()
-  invoked = walk(code, start, prospects, done, edit reach)
-  spec found = Found { own: reach, invoked }
-  for at, script in invoked {
+  found = walk(code, start, prospects, done)
+  var reach = algebra.set_of(found.own)
+  for at, rest in found.known {
     invariant every action: Marked {
-      reach.holds(action) == Found { ..found, invoked: invoked[..at] }.has(action, prospects)
+      reach.holds(action)
+        == (found.own.holds(action) or any each in found.known[..at] { each.holds(action) })
     }
 
-    reach.add_all(prospects[script].reach)
+    algebra.add_all(edit reach, rest)
+  }
+
+  spec uninvoked = reach
+  for at, script in found.invoked {
+    invariant every action: Marked {
+      reach.holds(action)
+        == (uninvoked.holds(action)
+          or any each in found.invoked[..at] { prospect_of(prospects, each).reach.holds(action) })
+    }
+
+    algebra.add_all(edit reach, prospects[script].reach)
   }
 
   reach
 }
 
-// Adds the actions that one script could reach from `start`, and returns the scripts that it could
-// invoke. `done` has what's already known to follow some of its positions.
-fn walk(
-  code: Bytecode,
-  start: Position,
-  prospects: [Prospect],
-  done: [ActionSet?],
-  edit reach: ActionSet,
-) -> List<ScriptId> {
+// What a walk has come to: the script's own actions, what's known to follow the positions where it
+// stopped, and the scripts that it could invoke.
+data Found {
+  own: ActionSet = ActionSet.new(),
+  known: List<SharedSet> = [],
+  invoked: List<ScriptId> = [],
+}
+
+// Finds what one script could reach from `start`. `done` has what's already known to follow some of
+// its positions.
+fn walk(code: Bytecode, start: Position, prospects: [Prospect], done: [SharedSet?]) -> Found {
   spec ways = ways_of(code, prospects)
   proved require are_done(done, code, prospects)
   claim every action: Marked {
-    Found { own: reach, invoked: result }.has(action, prospects)
-      == ((old reach).holds(action) or could_reach(ways, start, action))
+    result.has(action, prospects) == could_reach(ways, start, action)
   }
 
-  var invoked = List<ScriptId>(), seen = BitSet.new(), pending: List<Position> = [start]
+  var found = Found {}, seen = BitSet.new(), pending: List<Position> = [start]
   while pending.pop() is some(at) {
-    spec found = Found { own: reach, invoked }
-
     invariant (seen.has(start) and start < ways.size) or pending.has(start)
     invariant every each in pending { leads_from(ways, start, each) }
     invariant every each in 0..ways.size {
@@ -317,25 +346,21 @@ fn walk(
 
     invariant every each: Position { each < ways.size or not seen.has(each) }
     invariant every action: Marked {
-      if (old reach).holds(action) {
-        reach.holds(action)
-      } else {
-        could_reach(ways, start, action) or not found.has(action, prospects)
-      }
+      could_reach(ways, start, action) or not found.has(action, prospects)
     }
 
     if not seen.add(at) { continue }
     op = code.listing[at]
     proof takes_step(ways, at)
     if done.get(at) is some(some(rest)) {
-      reach.add_all(rest)
+      found.known.push(rest)
       continue
     }
 
-    if op is :act(index) { reach.add(code.requests[index].action) }
+    if op is :act(index) { found.own.add(code.requests[index].action) }
     if op is :invoke(index) {
       callee = code.invocations[index].callee
-      invoked.push(callee)
+      found.invoked.push(callee)
       if not prospects[callee].can_finish { continue }
     }
 
@@ -343,6 +368,6 @@ fn walk(
     if op.target() is some(target) { pending.push(target) }
   }
 
-  proof Found { own: reach, invoked }.has_all(ways, seen, prospects)
-  invoked
+  proof found.has_all(ways, seen, prospects)
+  found
 }

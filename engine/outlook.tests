@@ -46,13 +46,15 @@ fn is_reopened(from: List<Step>, to: List<Step>, marks: [Bool] = [true]) -> Bool
 
   before = linked(Script { name: "main", steps: from })
   after = linked(Script { name: "main", steps: to })
-  reopened = reopened_at_checkpoints(before, after, prospects_with(after))
-  reopened_action(reopened[index_of_here(before)], history, ActionSet.new(), [0, 1]) == charge_name
+  var algebra = Algebra.new()
+  reopened = reopened_at_checkpoints(before, after, prospects_with(after), edit algebra)
+  reopened_action(reopened[index_of_here(before)], history, SharedSet.new(), [0, 1], edit algebra)
+    == charge_name
 }
 
 fn prospects_with(main: Bytecode) -> List<Prospect> {
   compiled = others.map(source => linked(source))
-  var program = List<read Bytecode>(), prospects = List<Prospect>()
+  var program = List<read Bytecode>(), prospects = List<Prospect>(), algebra = Algebra.new()
   for code in compiled { program.push(code) }
   program.push(main)
   _ = revise_prospects(
@@ -60,6 +62,7 @@ fn prospects_with(main: Bytecode) -> List<Prospect> {
     CallGraph.new(program),
     List.filled(program.size, true),
     edit prospects,
+    edit algebra,
   )
   prospects
 }
@@ -127,5 +130,6 @@ test "a script's steps count even if its start doesn't lead to them" {
   prospects = prospects_with(code)
   action = marked(charge_name, false)
   expect prospects[others.size].reach.has(action) == is_reached
-  expect actions_of_steps(code, prospects).has(action) == is_counted
+  var algebra = Algebra.new()
+  expect actions_of_steps(code, prospects, edit algebra).has(action) == is_counted
 }

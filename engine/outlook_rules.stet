@@ -29,7 +29,7 @@ pub spec fn prospect_of(prospects: [Prospect], script: Int) -> Prospect {
 }
 
 spec fn Way.issues(self, action: Marked) -> Bool {
-  @action == action or (@invoked is some(prospect) and prospect.reach.value.holds(action))
+  @action == action or (@invoked is some(prospect) and prospect.reach.holds(action))
 }
 
 // Whether some path from a position comes to the action, or invokes a script that could.
@@ -46,7 +46,7 @@ spec fn reaches_within(ways: [Way], at: Int, action: Marked, steps: Int) -> Bool
     or (steps > 0 and any next in way.next { reaches_within(ways, next, action, steps - 1) })
 }
 
-pub spec fn is_reach(reach: ActionSet, ways: [Way], at: Int) -> Bool {
+pub spec fn is_reach(reach: SharedSet, ways: [Way], at: Int) -> Bool {
   every action: Marked { reach.holds(action) == could_reach(ways, at, action) }
 }
 
@@ -56,11 +56,11 @@ pub spec fn has_step_for(code: Bytecode, action: Marked, prospects: [Prospect]) 
   opaque
   (any request in code.requests { request.action == action })
     or any invocation in code.invocations {
-      prospect_of(prospects, invocation.callee).reach.value.holds(action)
+      prospect_of(prospects, invocation.callee).reach.holds(action)
     }
 }
 
-pub spec fn are_step_actions(actions: ActionSet, code: Bytecode, prospects: [Prospect]) -> Bool {
+pub spec fn are_step_actions(actions: SharedSet, code: Bytecode, prospects: [Prospect]) -> Bool {
   every action: Marked {
     actions.holds(action) == has_step_for(code, action, prospects)
   }
@@ -76,7 +76,7 @@ pub spec fn could_ask_again(ways: [Way], at: Int, had: Marked) -> Bool {
 // Whether these are the actions that only the new version could ask for again, from one of the old
 // version's checkpoints and from the new one's of the same name.
 pub spec fn is_reopened_at(
-  reopened: ActionSet,
+  reopened: SharedSet,
   index: Int,
   from: Bytecode,
   to: Bytecode,
@@ -108,18 +108,16 @@ pub proof fn keeps_ways(code: Bytecode, prospects: [Prospect], before: [Prospect
 }
 
 // Whether each set that's there is the reach of its position.
-spec fn are_done(done: [ActionSet?], code: Bytecode, prospects: [Prospect]) -> Bool {
+spec fn are_done(done: [SharedSet?], code: Bytecode, prospects: [Prospect]) -> Bool {
   every at, entry in done {
     if entry is some(reach) { is_reach(reach, ways_of(code, prospects), at) }
   }
 }
 
-// What a walk has found so far.
-spec data Found { own: ActionSet, invoked: List<ScriptId> }
-
 spec fn Found.has(self, action: Marked, prospects: [Prospect]) -> Bool {
   @own.holds(action)
-    or any script in @invoked { prospect_of(prospects, script).reach.value.holds(action) }
+    or (any rest in @known { rest.holds(action) })
+    or any script in @invoked { prospect_of(prospects, script).reach.holds(action) }
 }
 
 // Whether a walk has all that a position could reach, or has its own actions and will go on from

@@ -94,7 +94,56 @@ pub fn SharedSet.list(self) -> List<Marked> {
   }
 }
 
+fn SharedSet.is_before(self, number: BlockNumber) -> Bool { (@root else return true).last < number }
+fn SharedSet.is_from(self, number: BlockNumber) -> Bool { (@root else return true).first >= number }
+
+// Whether the other set is empty, or is a leaf that one of this set's has all of. This only reads,
+// so it's much quicker than working that out by an operation.
+fn SharedSet.covers(self, other: SharedSet) -> Bool {
+  claim result or not other.is_empty()
+  claim if result {
+    every action: Marked { @holds(action) or not other.holds(action) }
+  }
+
+  part = other.root else return true
+  node = @root else return false
+  :leaf(wanted) = part.body else return false
+  node.first <= part.first and part.last <= node.last and match node.body {
+    :leaf(actions) => actions.has_all(wanted)
+    :fork(low, high) => low.covers(other) or high.covers(other)
+  }
+}
+
 fn SharedSet.serial(self) -> u64 { @root?.serial else 0 }
+
+// For each name, adds up the weights of the sets that have it. A node that many of them share is
+// only looked into once, since it's reached after all the nodes that span more.
+pub fn tally(sets: [(SharedSet, Size)], name_count: Size) -> List<Size> {
+  var totals = List<Size>.filled(name_count, 0)
+  var by_height = List.filled(28, List<(SharedSet, Size)>())
+  for (set, weight) in sets { by_height[set.height()].push((set, weight)) }
+  for height in reverse 0..by_height.size {
+    var pending = by_height[height].take()
+    pending.sort_by(entry => entry.0.serial())
+    for copies in pending.chunks_by(entry => entry.0) {
+      weight = copies.sum(entry => entry.1)
+      match (copies[0].0.root else continue).body {
+        :leaf(actions) => for action in actions.list() { totals[name_in(action)] += weight }
+        :fork(low, high) => for half in [low, high] {
+          by_height[half.height()].push((half, weight))
+        }
+      }
+    }
+  }
+
+  totals
+}
+
+// A fork's is more than its halves'.
+fn SharedSet.height(self) -> Size {
+  node = @root else return 0
+  (node.first ^ node.last).bit_width()
+}
 
 // The last two are as for an ActionSet.
 pub type Operation = union | intersection | asks_again_unlike | names_not_in
@@ -129,8 +178,8 @@ pub type Algebra {
 pub fn Algebra.new() -> Algebra { Algebra {} }
 
 // allow(may-not-terminate): each level takes a bit off the span of the blocks' numbers.
-pub fn Algebra.set_of(edit self, take actions: ActionSet) -> SharedSet {
-  claim every action: Marked { result.holds(action) == (old actions).holds(action) }
+pub fn Algebra.set_of(edit self, actions: ActionSet) -> SharedSet {
+  claim every action: Marked { result.holds(action) == actions.holds(action) }
 
   (first, last) = actions.span() else return SharedSet {}
   if actions.block_count() > max_leaf_blocks {
@@ -138,7 +187,14 @@ pub fn Algebra.set_of(edit self, take actions: ActionSet) -> SharedSet {
     return @join(@set_of(low), @set_of(high))
   }
 
-  node = Node { serial: @next_serial(), first, last, hints: actions.hints(), body: :leaf(actions) }
+  node = Node {
+    serial: @next_serial(),
+    first,
+    last,
+    hints: actions.hints(),
+    body: :leaf(copy actions),
+  }
+
   SharedSet { root: Frozen.of(node) }
 }
 
@@ -173,22 +229,22 @@ pub fn Algebra.combine(edit self, operation: Operation, a: SharedSet, b: SharedS
 fn Algebra.recall(edit self, operation: Operation, a: SharedSet, b: SharedSet) -> SharedSet {
   claim Outcome { operation, a, b, set: result }.is_right()
 
-  if a.is_empty() {
-    return if operation == :union { b } else { a }
-  }
-
-  if b.is_empty() and operation is :union | :intersection {
-    return if operation == :union { a } else { b }
-  }
-
-  if a == b {
-    return if operation is :union | :intersection { a } else { SharedSet {} }
+  if operation == :union and (a == b or a.covers(b)) { return a }
+  if operation == :intersection and b.is_empty() { return b }
+  if a == b or b.covers(a) {
+    return match operation {
+      :union => b
+      :intersection => a
+      :asks_again_unlike | :names_not_in => SharedSet {}
+    }
   }
 
   // Nodes from two algebras may have the same serial, so a key only says where to look.
   key = (operation, a.serial(), b.serial())
   if @outcomes.get(key) is some(known)
-      and (known.operation, known.a, known.b) == (operation, a, b) {
+      and known.operation == operation
+      and known.a == a
+      and known.b == b {
     return known.set
   }
 
@@ -254,6 +310,7 @@ fn Algebra.split(edit self, set: SharedSet, middle: BlockNumber) -> (SharedSet, 
       (low, high) = actions.split(middle)
       (@set_of(low), @set_of(high))
     }
+    :fork(low, high) if low.is_before(middle) and high.is_from(middle) => (low, high)
     :fork(low, high) => {
       (lower, upper) = (@split(low, middle), @split(high, middle))
       (@join(lower.0, upper.0), @join(lower.1, upper.1))

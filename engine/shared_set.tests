@@ -65,3 +65,21 @@ test "a set that's nearly one that has been worked on only takes a few new nodes
   _ = algebra.combine(operation, nearly, odds)
   expect algebra.last_serial - made < 30
 }
+
+test "a tally counts each set's weight for each of its actions" (
+  first: List<Run>,
+  changes: List<(List<Run>, Bool, u8)>,
+) {
+  var algebra = Algebra.new()
+  var sets = List<(SharedSet, Size)>()
+  var expected = List<Size>.filled(10_000, 0)
+  base = algebra.set_of(flat_set(first))
+  for (runs, is_added, weight) in changes.first_items(10) {
+    change = made_alone(flat_set(runs))
+    set = algebra.combine(if is_added { :union } else { :names_not_in }, base, change)
+    sets.push((set, weight))
+    for action in set.list() { expected[name_in(action)] += weight }
+  }
+
+  expect tally(sets, expected.size) == expected
+}

@@ -5,6 +5,7 @@ import ./actions { Names, name_in }
 import ./bytecode { Position }
 import ./library { CodeId }
 import ./misses { Misses }
+import ./shared_set { Algebra, SharedSet, tally }
 
 // How many calls would miss an action at once, and how many others are at risk of missing it.
 pub data Total { action: Text, at_once: Size, at_risk: Size }
@@ -26,16 +27,30 @@ pub fn Totals.new(names: Names) -> Totals { Totals { issued: Counts.new(names) }
 pub fn Totals.add_call(edit self, losses: [Loss]) {
   places = losses.map(loss => (loss.code, loss.position, loss.is_at_once))
   @groups.get_or_insert_by(places, () => Group { first_call: copy losses }).call_count += 1
-  @issued.add(losses, 1, misses => misses.issued)
+  @issued.add_issued(losses)
 }
 
-// Lists the actions that any call would miss or is at risk of missing, sorted by name.
-pub fn Totals.list(self, names: Names) -> List<Total> {
-  var at_stake = Counts.new(names), found = List<Total>()
+// Lists the actions that any call would miss or is at risk of missing, sorted by name. A call
+// counts once for an action, and is only at risk of one that it wouldn't miss at once.
+pub fn Totals.list(self, names: Names, edit algebra: Algebra) -> List<Total> {
+  var at_once_in = List<(SharedSet, Size)>(), at_risk_in = List<(SharedSet, Size)>()
   for _, group in @groups {
-    at_stake.add(group.first_call, group.call_count, misses => misses.at_stake.value)
+    var now = SharedSet.new(), later = SharedSet.new()
+    for loss in group.first_call {
+      edit actions = if loss.is_at_once { now } else { later }
+      algebra.add_all(edit actions, loss.misses.at_stake)
+    }
+
+    at_once_in.push((now, group.call_count))
+    at_risk_in.push((algebra.combine(:names_not_in, later, now), group.call_count))
   }
 
+  at_stake = Counts {
+    at_once: tally(at_once_in, names.end()),
+    at_risk: tally(at_risk_in, names.end()),
+  }
+
+  var found = List<Total>()
   for name in 0..names.end() {
     at_once = at_stake.at_once[name] - @issued.at_once[name]
     at_risk = at_stake.at_risk[name] - @issued.at_risk[name]
@@ -51,14 +66,13 @@ fn Counts.new(names: Names) -> Counts {
   Counts { at_once: List.filled(names.end(), 0), at_risk: List.filled(names.end(), 0) }
 }
 
-// A call counts once for an action, and is only at risk of one that it wouldn't miss at once.
-fn Counts.add(edit self, losses: [Loss], call_count: Size, actions_of: fn(Misses) -> ActionSet) {
+fn Counts.add_issued(edit self, losses: [Loss]) {
   var now = ActionSet.new(), later = ActionSet.new()
   for loss in losses {
     edit actions = if loss.is_at_once { now } else { later }
-    actions.add_all(actions_of(loss.misses))
+    actions.add_all(loss.misses.issued)
   }
 
-  for action in now.list() { @at_once[name_in(action)] += call_count }
-  for action in later.names_not_in(now).list() { @at_risk[name_in(action)] += call_count }
+  for action in now.list() { @at_once[name_in(action)] += 1 }
+  for action in later.names_not_in(now).list() { @at_risk[name_in(action)] += 1 }
 }
