@@ -536,6 +536,7 @@ fn Engine.move_calls(edit self, edit calls: Calls, changed: [ScriptId]) -> Repor
 
   visits = calls.maybe_behind(changed, @library.executables)
   if not visits.is_empty() { @library.compare_versions() }
+  @judge = Judge.new()  // What it remembers went by the names' old ranks.
   proof visits_suffice(visits, calls, changed, @library, old @library)
 
   var report = begin_report(changed, @library)

@@ -17,7 +17,8 @@ import ./shared_set { Algebra, SharedSet }
 pub data Verdict { code: CodeId, depth: Depth, hitch: Hitch? }
 
 // Judges one call's frames at a time, from the top down, since a frame that leaves its old version
-// no longer holds those below for that version's actions. It's kept so that its lists are reused.
+// no longer holds those below for that version's actions. It's kept until the next upgrade, so that
+// its lists and what its algebra has worked out are reused.
 pub type Judge {
   // For the old frames of the latest call, from the top down.
   pub readonly verdicts: List<Verdict> = [],

@@ -157,9 +157,10 @@ pub fn reopened_action(
   }
 
   // A one-time action above may never be issued, so it doesn't excuse a repeatable one.
-  var to_come = algebra.combine(:intersection, reopened, above).list()
-  to_come.retain(action => is_one_time(action) or history.as_had(name_in(action)) == action)
-  name_in(try to_come.min_by(action => (is_one_time(action), ranks[name_in(action)])))
+  shared = algebra.combine(:intersection, reopened, above)
+  name_in(try algebra.first_where(shared, ranks, action => {
+    is_one_time(action) or history.as_had(name_in(action)) == action
+  }))
 }
 
 // Whether only the new version could ask the host for the action again, either as things stand or

@@ -172,8 +172,12 @@ pub type Algebra {
 
   // It forgets them all once it has this many, which is always far more than one operation adds.
   room: Int = 1 << 12,
+
+  // The action that comes first in each node that `first_in` has looked at.
+  firsts: Map<u64, (SharedSet, Marked?)> = Map(),
 }
   claim every _, outcome in @outcomes { outcome.is_right() }
+  claim every _, known in @firsts { is_sample(known.1, known.0) }
 
 pub fn Algebra.new() -> Algebra { Algebra {} }
 
@@ -218,7 +222,11 @@ pub fn Algebra.reusing(edit self, model: SharedSet, set: SharedSet) -> SharedSet
 pub fn Algebra.combine(edit self, operation: Operation, a: SharedSet, b: SharedSet) -> SharedSet {
   claim every action: Marked { result.holds(action) == operation.keeps(action, a, b) }
 
-  if @outcomes.size >= @room { @outcomes.clear() }
+  if @outcomes.size >= @room {
+    @outcomes.clear()
+    @firsts.clear()
+  }
+
   known = @outcomes.size
   set = @recall(operation, a, b)
   @room = max(@room, 16 * (@outcomes.size - known))
@@ -343,6 +351,60 @@ fn joined_hints(a: u64, b: u64) -> u64 {
   }
 
   a | b
+}
+
+// Finds the first of the wanted actions in a set. Repeatable ones come before one-time ones, and
+// then they go by their names' ranks, which mustn't change while this algebra is in use.
+pub fn Algebra.first_where(
+  edit self,
+  set: SharedSet,
+  ranks: [u32],
+  is_wanted: pure fn(Marked) -> Bool,
+) -> Marked? {
+  claim if result is some(action) {
+    set.holds(action) and is_wanted(action)
+  } else {
+    every action: Marked { not (set.holds(action) and is_wanted(action)) }
+  }
+
+  first = try @first_in(set, ranks)
+  if is_wanted(first) { return first }
+  match (try set.root).body {
+    :leaf(actions) => first_among(actions.list().filter(is_wanted), ranks)
+    :fork(low, high) =>
+      earlier(@first_where(low, ranks, is_wanted), @first_where(high, ranks, is_wanted), ranks)
+  }
+}
+
+fn Algebra.first_in(edit self, set: SharedSet, ranks: [u32]) -> Marked? {
+  claim is_sample(result, set)
+
+  node = try set.root
+  if @firsts.get(node.serial) is some(known) and known.0 == set { return known.1 }
+  first = match node.body {
+    :leaf(actions) => first_among(actions.list(), ranks)
+    :fork(low, high) => earlier(@first_in(low, ranks), @first_in(high, ranks), ranks)
+  }
+
+  @firsts[node.serial] = (set, first)
+  first
+}
+
+// Whether it's one of the set's actions, or none if there aren't any.
+spec fn is_sample(sample: Marked?, set: SharedSet) -> Bool {
+  if sample is some(action) {
+    set.holds(action)
+  } else {
+    every action: Marked { not set.holds(action) }
+  }
+}
+
+fn first_among(actions: [Marked], ranks: [u32]) -> Marked? {
+  try actions.min_by(action => (is_one_time(action), ranks[name_in(action)]))
+}
+
+fn earlier(a: Marked?, b: Marked?, ranks: [u32]) -> Marked? {
+  first_among([a else return b, b else return a], ranks)
 }
 
 fn Algebra.next_serial(edit self) -> u64 {

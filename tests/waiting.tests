@@ -275,3 +275,20 @@ test "a hold loop gets new music at once while the frame under it stays" {
   runtime.answer(listening.ticket)
   expect next_action(edit runtime, listening.ticket.call).text() == "Jazz"
 }
+
+test "the action that's named goes by the program as it is at each upgrade" {
+  (terms, offer) = (act("terms", repeatable: true), act("offer", repeatable: true))
+  intro = Script { name: "intro", steps: [] }
+  var runtime = Runtime.new([intro, first_main, pay_with([card, terms, offer])])
+  _ = first_action(edit runtime)
+
+  repeating = Script { name: "main", steps: [invoke("pay"), mid, offer, terms] }
+  for (scripts, action) in [
+    ([repeating], "offer"),
+    ([Script { ..intro, steps: [terms] }], "terms"),
+  ] {
+    stragglers = runtime.upgrade(scripts).stragglers
+    expect stragglers.map(straggler => straggler.obstacle) == [:would_repeat(action)]
+    expect runtime.stragglers() == stragglers
+  }
+}
