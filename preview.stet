@@ -63,6 +63,7 @@ WouldMiss is Shown {
 // What a preview has found out about the calls so far.
 type Forecast {
   names: Frozen<Names>,
+  lists_frames: Bool,
 
   // Has an entry for each code, which is filled in when a frame is first found there.
   changes: List<Changes?>,
@@ -74,6 +75,12 @@ type Forecast {
 
 // Says what `upgrade` would do with these scripts now, or fails as it would.
 pub fn Runtime.preview(self, scripts: [Script]) -> Preview fails Refusal {
+  @foresee(scripts, lists_frames: true)
+}
+
+// The moves and the risks may take far more memory than the frames that they're about, so they're
+// only listed if they're wanted. The rest of the preview is the same either way.
+fn Runtime.foresee(self, scripts: [Script], lists_frames: Bool) -> Preview fails Refusal {
   // Only the code is copied, since the calls may take far more memory.
   var library = copy @engine.library
   changed = library.install(scripts)
@@ -86,6 +93,7 @@ pub fn Runtime.preview(self, scripts: [Script]) -> Preview fails Refusal {
   var frame_counts = List<Size>.filled(library.codes.size, 0)
   var forecast = Forecast {
     names: Frozen.of(library.names),
+    lists_frames,
     changes: library.codes.map(_ => none),
     totals: Totals.new(library.names),
   }
@@ -124,17 +132,20 @@ pub fn Runtime.upgrade_protecting(edit self, scripts: [Script], actions: [Text])
   }
 
   // It goes ahead exactly when a preview at that moment has no total for any of the actions.
-  claim before Runtime.preview(runtime, given) { identical(runtime, old self) and given == scripts }
+  claim before Runtime.foresee(runtime, given, _) {
+    identical(runtime, old self) and given == scripts
+  }
+
   claim before Runtime.upgrade(_, _) {
     actions.is_empty()
-      or (last Runtime.preview returned preview
+      or (last Runtime.foresee returned preview
         and every total in preview.totals { not actions.has(total.action) })
   }
 
-  claim if fails Refusal(_) { Runtime.preview failed or Runtime.upgrade failed }
+  claim if fails Refusal(_) { Runtime.foresee failed or Runtime.upgrade failed }
   claim if fails WouldMiss(refusal) {
     actions.has(refusal.action)
-      and last Runtime.preview returned preview
+      and last Runtime.foresee returned preview
       and any total in preview.totals {
         (total.action, total.at_once, total.at_risk)
           == (refusal.action, refusal.at_once, refusal.at_risk)
@@ -143,7 +154,7 @@ pub fn Runtime.upgrade_protecting(edit self, scripts: [Script], actions: [Text])
 
   if not actions.is_empty() {
     protected = Set.of(actions)
-    totals = @preview(scripts).totals
+    totals = @foresee(scripts, lists_frames: false).totals
     if totals.first_where(total => protected.has(total.action)) is some(total) {
       fail WouldMiss { action: total.action, at_once: total.at_once, at_risk: total.at_risk }
     }
@@ -202,6 +213,7 @@ fn Forecast.add_move(
   changes = @changes[before.code] else panic("they're worked out first")
   index = find_route(before.place.position, bytecode, plan) catch _ { panic("it would move") }
   misses = Misses.new(changes.missed_at[index], history)
+  if not @lists_frames { return misses }
   @moves.push(Move {
     call,
     script: name,
@@ -227,7 +239,7 @@ fn Forecast.add_risk(
   Code { name, version, bytecode, .. } = library.code(frame.code)
   edit changes = @changes[frame.code] else panic("they're worked out first")
   misses = Misses.new(changes.missed_from(frame.place.position, bytecode, edit @algebra), history)
-  if not misses.is_empty() {
+  if @lists_frames and not misses.is_empty() {
     @risks.push(Risk { call, script: name, version, misses, names: @names })
   }
 

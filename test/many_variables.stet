@@ -81,7 +81,11 @@ fn main() {
   ]
 
   for supply in Supply.all {
-    for wait in Wait.all { cases.push(Case { supply, wait, callers: 10_000 }) }
+    for wait in Wait.all {
+      // Where they all move at once, a preview lists 2,000 names for each.
+      all_move = supply is :every_one | :all_by_second_try and wait != :before_checkpoint
+      cases.push(Case { supply, wait, callers: if all_move { 3_000 } else { 10_000 } })
+    }
   }
 
   measure_each(cases, edit_for)

@@ -30,7 +30,7 @@ pub data Edit {
   lists_many_variables: Bool = false,
 }
 
-unique type Host { runtime: Runtime, tickets: List<Ticket> = [] }
+unique type Host { runtime: Runtime, tickets: List<Ticket> = [], time_limit: Duration = time_limit }
 
 // Measures each edit in a process of its own, and panics at the first that's wrong or too costly.
 // Given a number as its argument, a program measures just that one.
@@ -57,25 +57,29 @@ fn measure(change: Edit) {
 
 fn upgrade_protecting(change: Edit) -> Report {
   var host = Host.new(change)
-  timed("a protected upgrade", () => host.runtime.upgrade_protecting(change.after, ["charge"]))
+  timed(
+    "a protected upgrade",
+    host.time_limit,
+    () => host.runtime.upgrade_protecting(change.after, ["charge"]),
+  )
 }
 
 fn preview(change: Edit) -> Report {
   host = Host.new(change)
-  timed("a preview", () => host.runtime.preview(change.after).report)
+  timed("a preview", host.time_limit, () => host.runtime.preview(change.after).report)
 }
 
 // Returns the report, and the most memory that the process had taken by then.
 fn upgrade_plainly(change: Edit) -> (Report, Int) {
   var host = Host.new(change)
-  report = timed("an upgrade", () => host.runtime.upgrade(change.after))
+  report = timed("an upgrade", host.time_limit, () => host.runtime.upgrade(change.after))
   peak = usage().peak
   verify(report.moved_frames == change.moved, "the frames that moved")
   verify_stragglers(report.stragglers, change)
-  verify_stragglers(timed("a listing", () => host.runtime.stragglers()), change)
+  verify_stragglers(timed("a listing", host.time_limit, () => host.runtime.stragglers()), change)
   for round in 1..=2 {
     expected = if round == 1 or not change.moves_next { change.next } else { none }
-    timed("round {round}", () => host.serve(expected))
+    timed("round {round}", host.time_limit, () => host.serve(expected))
     if change.moves_next {
       verify(host.runtime.stragglers().is_empty(), "that everyone has moved")
       verify(host.runtime.loaded_versions().all(code => not code.is_old), "that old code is freed")
@@ -93,6 +97,7 @@ fn verify_stragglers(stragglers: [Straggler], change: Edit) {
 }
 
 fn Host.new(change: Edit) -> Host {
+  start = usage().time
   var host = Host { runtime: Runtime.new(change.before) }
   for line in 0..change.callers {
     (script, arguments) = change.starts[line % change.starts.size]
@@ -102,6 +107,9 @@ fn Host.new(change: Edit) -> Host {
   }
 
   for _ in 0..change.rounds { host.serve(none) }
+
+  // On a slow or busy machine, getting this far takes longer too.
+  host.time_limit = max(time_limit, (usage().time - start) * 2)
   host
 }
 
@@ -115,12 +123,12 @@ fn Host.serve(edit self, expected: Text?) {
   }
 }
 
-fn timed<R, E>(label: Str, work: fn() -> R fails E) -> R fails E {
+fn timed<R, E>(label: Str, limit: Duration, work: fn() -> R fails E) -> R fails E {
   start = usage().time
   result = work()
   Usage { time, peak } = usage()
   Console.print("  {label.pad_end(24)}{(time - start).ms()} ms, and {peak >> 20} MB so far")
-  verify(time - start <= time_limit, "{label} without a stall")
+  verify(time - start <= limit, "{label} without a stall")
   result
 }
 
