@@ -17,9 +17,8 @@ import ./engine/migration { Judge, Verdict, are_held_in, are_judged, can_move, c
 import ./engine/misses { Misses }
 import ./engine/moves { find_route, is_fair_move, lacks_value }
 import ./engine/history { History }
-import ./engine/outlook { reopened_action }
 import ./engine/refusal
-import ./engine/shared_set { Algebra }
+import ./engine/shared_set { Algebra, first_among }
 import ./engine/skips { Skips }
 import ./engine/totals { Loss, Totals }
 import ./engine/watching {
@@ -195,10 +194,11 @@ pub fn Runtime.run(edit self, id: CallId) -> Event fails CallError {
     check_arguments,
     too_many,
     Library.current_of,
-    reopened_action,
+    first_among,
     History.reach,
     Pool.pop,
     "deep recursion",
+    "deep values",
   ]
 
   claim if succeeds and result is :action(action) {
@@ -248,7 +248,7 @@ pub fn Runtime.run(edit self, id: CallId) -> Event fails CallError {
 
 // Gives an action its answer, after which its call can run again.
 pub fn Runtime.answer(edit self, ticket: Ticket, value: Number = 0) fails CallError {
-  claim never panics except [reopened_action, "deep recursion"]
+  claim never panics except [first_among, "deep recursion", "deep values"]
   claim succeeds == (old self).awaits(ticket)
   claim if (old self).has_ended(ticket.call) { fails :unknown_call and identical(self, old self) }
   claim every each: Ticket {

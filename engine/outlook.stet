@@ -156,11 +156,8 @@ pub fn reopened_action(
     if may_have(hints, name) and reopened.has(history.as_had(name)) { return name }
   }
 
-  // A one-time action above may never be issued, so it doesn't excuse a repeatable one.
   shared = algebra.combine(:intersection, reopened, above)
-  name_in(try algebra.first_where(shared, ranks, action => {
-    is_one_time(action) or history.as_had(name_in(action)) == action
-  }))
+  name_in(try algebra.first_to_come(shared, history, ranks))
 }
 
 // Whether only the new version could ask the host for the action again, either as things stand or

@@ -5,6 +5,7 @@
 
 import ./action_set { ActionSet, BlockNumber, may_have }
 import ./actions { Marked, Name, is_one_time, marked, name_in }
+import ./history { History }
 
 // `==` doesn't look inside a node that both sides share, and stops at the serial of one that they
 // don't. So it's quick, and sets with the same actions are only equal if they were made from one.
@@ -353,27 +354,38 @@ fn joined_hints(a: u64, b: u64) -> u64 {
   a | b
 }
 
-// Finds the first of the wanted actions in a set. Repeatable ones come before one-time ones, and
-// then they go by their names' ranks, which mustn't change while this algebra is in use.
-pub fn Algebra.first_where(
-  edit self,
-  set: SharedSet,
-  ranks: [u32],
-  is_wanted: pure fn(Marked) -> Bool,
-) -> Marked? {
+// Finds the first of a set's actions that a call could still be issued. Repeatable ones come before
+// one-time ones, and then they go by their names' ranks, which mustn't change while this algebra is
+// in use.
+pub fn Algebra.first_to_come(edit self, set: SharedSet, history: History, ranks: [u32]) -> Marked? {
   claim if result is some(action) {
-    set.holds(action) and is_wanted(action)
+    set.holds(action) and is_to_come(action, history)
   } else {
-    every action: Marked { not (set.holds(action) and is_wanted(action)) }
+    every action: Marked { not (set.holds(action) and is_to_come(action, history)) }
   }
 
   first = try @first_in(set, ranks)
-  if is_wanted(first) { return first }
+  if can_come(first, history) { return first }
   match (try set.root).body {
-    :leaf(actions) => first_among(actions.list().filter(is_wanted), ranks)
+    :leaf(actions) => {
+      var to_come = actions.list()
+      to_come.retain(action => can_come(action, history))
+      first_among(to_come, ranks)
+    }
     :fork(low, high) =>
-      earlier(@first_where(low, ranks, is_wanted), @first_where(high, ranks, is_wanted), ranks)
+      earlier(@first_to_come(low, history, ranks), @first_to_come(high, history, ranks), ranks)
   }
+}
+
+// A one-time action in the set may never be issued, so only the history excuses a repeatable one.
+spec fn is_to_come(action: Marked, history: History) -> Bool {
+  is_one_time(action) or not history.has_issued_one_time(name_in(action))
+}
+
+fn can_come(action: Marked, history: History) -> Bool {
+  claim result == is_to_come(action, history)
+
+  is_one_time(action) or history.as_had(name_in(action)) == action
 }
 
 fn Algebra.first_in(edit self, set: SharedSet, ranks: [u32]) -> Marked? {
@@ -399,7 +411,7 @@ spec fn is_sample(sample: Marked?, set: SharedSet) -> Bool {
   }
 }
 
-fn first_among(actions: [Marked], ranks: [u32]) -> Marked? {
+pub fn first_among(actions: [Marked], ranks: [u32]) -> Marked? {
   try actions.min_by(action => (is_one_time(action), ranks[name_in(action)]))
 }
 

@@ -84,19 +84,24 @@ test "a tally counts each set's weight for each of its actions" (
   expect tally(sets, expected.size) == expected
 }
 
-test "the first wanted action is the one that a search of them all finds" (
+test "the first action to come is the one that a search of them all finds" (
   runs: List<List<Run>>,
   stride: u16,
-  unwanted: u8,
 ) {
-  var algebra = Algebra.new(), set = SharedSet.new()
+  var algebra = Algebra.new(), set = SharedSet.new(), history = History.new(), had = Set<Name>()
   ranks = List.filled_by(10_000, name => u32(name * stride % 1_009))
   for more in runs.first_items(4) {
     algebra.add_all(edit set, made_alone(flat_set(more)))
-    for limit in [0, unwanted] {
-      wanted = set.list().filter(action => ranks[name_in(action)] >= limit)
-      expect algebra.first_where(set, ranks, action => ranks[name_in(action)] >= limit)
-        == wanted.min_by(action => (is_one_time(action), ranks[name_in(action)]))
+    for _ in 0..3 {
+      to_come = set.list().filter(action => is_one_time(action) or not had.has(name_in(action)))
+      first = algebra.first_to_come(set, history, ranks)
+      expect first == to_come.min_by(action => (is_one_time(action), ranks[name_in(action)]))
+
+      // The call has it as one-time, so the next search has to pass over it.
+      name = name_in(first else break)
+      _ = history.reach(marked(name, true))
+      _ = history.answer(history.issued, 0)
+      had.add(name)
     }
   }
 }
