@@ -171,7 +171,7 @@ pub fn Judge.has_held_frame(self) -> Bool {
 
 inline fn Judge.begin(edit self) {
   @verdicts.clear()
-  @above = SharedSet.new()
+  if not @above.is_empty() { @above = SharedSet.new() }
   @uncounted.clear()
 }
 

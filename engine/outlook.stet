@@ -156,6 +156,7 @@ pub fn reopened_action(
     if may_have(hints, name) and reopened.has(history.as_had(name)) { return name }
   }
 
+  if above.is_empty() { return none }
   shared = algebra.combine(:intersection, reopened, above)
   name_in(try algebra.first_to_come(shared, history, ranks))
 }

@@ -25,6 +25,7 @@ Node is Equal
 type Body = leaf(ActionSet) | fork(SharedSet, SharedSet)
 
 const max_leaf_blocks = 32
+const least_room = 256
 
 spec fn Body.holds(self, action: Marked) -> Bool {
   match self {
@@ -171,8 +172,9 @@ pub type Algebra {
   last_serial: u64 = 0,
   outcomes: Map<(Operation, u64, u64), Outcome> = Map(),
 
-  // It forgets them all once it has this many, which is always far more than one operation adds.
-  room: Int = 1 << 12,
+  // It forgets them all once it has this many, which is always far more than one operation adds. It
+  // also grows a little each time, in case the same ones are being forgotten over and over.
+  room: Int = least_room,
 
   // The action that comes first in each node that `first_in` has looked at.
   firsts: Map<u64, (SharedSet, Marked?)> = Map(),
@@ -226,6 +228,7 @@ pub fn Algebra.combine(edit self, operation: Operation, a: SharedSet, b: SharedS
   if @outcomes.size >= @room {
     @outcomes.clear()
     @firsts.clear()
+    @room = @room.saturating_add(least_room)
   }
 
   known = @outcomes.size
