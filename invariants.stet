@@ -149,13 +149,55 @@ proof fn Engine.still_keeps(self, calls: Calls, before: Engine, was: Calls, slot
 
   claim @keeps(calls) and @spares_caught_up(calls, before, was, slot)
 
-  calls.counts_change(was, slot)
+  counts_still_agree(calls, was, slot, @library, before.library)
   prove every other, call in calls.slots {
     if calls.has_call_in(other) and other != slot { is_undisturbed(call, @library, before.library) }
   } by {
-    calls.counts_call(other)
-    stays_undisturbed(call, @library, before.library)
+    if calls.has_call_in(other) and other != slot {
+      before.keeps_call(was, other)
+      keeps_code_of(calls, other, @library, before.library)
+      stays_undisturbed(call, @library, before.library)
+    }
   }
+}
+
+// These three keep the search for that proof short, which `stet add` has to make again.
+proof fn counts_still_agree(
+  calls: Calls,
+  was: Calls,
+  slot: Int,
+  library: Library,
+  before: Library,
+) {
+  require calls.differs_only_at(was, slot)
+  require every id in calls.codes_at(slot) { library.loaded(id) is not none }
+  require library.has_released(before, was.codes_at(slot), calls.codes_at(slot))
+  require every id: CodeId {
+    if before.is_old(id) { before.frames_in(id) == was.frames_in(id) }
+  }
+
+  claim every id: CodeId {
+    if before.is_old(id) { library.frames_in(id) == calls.frames_in(id) }
+  }
+
+  calls.counts_change(was, slot)
+}
+
+proof fn Engine.keeps_call(self, calls: Calls, slot: Int) {
+  require @keeps(calls), calls.has_call_in(slot)
+  claim calls.slots[slot].is_in(@library)
+    and is_watched(calls.slots[slot], calls.slots[slot].top.code, @library)
+}
+
+proof fn keeps_code_of(calls: Calls, slot: Int, library: Library, before: Library) {
+  require calls.has_call_in(slot), library.is_left_from(before)
+  require every id: CodeId {
+    if before.is_old(id) { library.frames_in(id) == calls.frames_in(id) }
+  }
+
+  claim library.has_same(before, calls.slots[slot].codes())
+
+  calls.counts_call(slot)
 }
 
 spec fn Engine.spares_caught_up(self, calls: Calls, before: Engine, was: Calls, slot: u32) -> Bool {
