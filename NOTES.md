@@ -1,7 +1,14 @@
 # Notes
 
 ## Open questions about the spec
-None.
+- **Is a slightly larger busy day acceptable?** It was to be no larger. But ids already used all of their
+  64 bits, so the runtime's number makes each id and ticket 8 bytes longer, and anything shorter would
+  let two runtimes' ids clash, against rule 18. Calls are the same size. The host's list of 50,000
+  tickets and the listings take the day from about 40 MB to 42 or 43.
+- **Should a preview spell out `lost` and `filled` only when asked, as it does `missed()`?** A preview
+  should peak at no more than three times what the plain upgrade does. Its lists of moves and risks can
+  pass that by themselves, as when thousands of frames each rename 1,000 variables. Making those fields
+  into methods would break hosts that read them, so they stay. A protected upgrade doesn't build them.
 
 ## Rules that must always hold
 1. A caller moves to a new version only at a checkpoint that both versions have.
@@ -37,7 +44,7 @@ None.
 
 ## Other rules that a user would notice
 - Keeping a checkpoint's name is the author's word that, at that place, the variables mean the same
-  and the caller has passed the same tests. Moves, previews and refusals never guess at whether it's true.
+  and the caller has passed the same tests. Moves, previews and refusals don't check it.
 - A removal that a call still needs is refused as `:in_use`, and doesn't wait for that call.
 - A frame that moves skips an action that the new version puts before the checkpoint. It hadn't been
   issued, so it isn't counted as dropped, but a preview lists it as missed. To keep callers on the
@@ -64,6 +71,7 @@ None.
 - A call that has been started but not run is in its first script, like any other paused call.
 - Going back to an earlier script makes a new version. Frames on the earlier one are still old.
 - The checks on a script take both sides of every `when` to be possible.
+- An id prints as `CallId { number: 5, runtime: 7 }`, and leaves out a runtime's number of 0.
 - A fault ends its call, and no other.
 - A removal is only refused as `:in_use` if the ticket's two refusals don't apply. A frame on old code
   that has no way left to an invocation doesn't hold it up. One that has a way does, even if it would

@@ -305,18 +305,22 @@ the scripts that have begun to wait, and a return to one of those tests a flag.
 
 test/day.stet is a busy call center: 500 scripts and 50,000 calls that are two to five frames deep,
 with an upgrade and a listing after every 100,000 answers. Build it as you would the demo, and run it
-with `50000 200`. These times are from one core of a shared server, where they vary by a third.
+with `50000 200`. These times are from one core of a shared server, where they can vary twofold.
 
 | 20 million answers and 200 upgrades | In all | An answer and a run | An upgrade | A listing of 8,000 frames | Memory |
 |-|-|-|-|-|-|
-| Lines answered at random | 13 s | 540 ns | 10 ms | 3 ms | 40 MB |
-| Lines answered in turn | 8 s | 280 ns | 9 ms | 3 ms | 39 MB |
+| Lines answered at random | 13 s | 540 ns | 8 ms | 2 ms | 43 MB |
+| Lines answered in turn | 7 s | 230 ns | 8 ms | 2 ms | 42 MB |
 
 Most of that is waiting for memory, so calls are kept small. One takes 256 bytes, and 96 more for
 each waiting frame. That room is reused, and isn't given back. A frame with over 16 variables, or with
 a number that doesn't fit in 32 bits, also takes a list of its own. If every frame does, the day takes
 40% longer and 70 MB. A call that has skipped a one-time action keeps about 200 bytes more until it
 ends, and no other call pays for counting skips.
+
+A long call also needs room to remember its actions. The 256 bytes hold the first 20 to 50, and up to
+1 KB holds the first 100 to 200. After that it takes 50 to 100 bytes for each different action that
+it has had, such as 13 KB for 220 and 25 KB for 400.
 
 test/load.stet measures the parts, with just a few scripts.
 
@@ -327,31 +331,48 @@ test/load.stet measures the parts, with just a few scripts.
 | Answering an action and running to the next, among 100,000 calls | 60 ns |
 | An upgrade with 100,000 paused calls | 13 ms |
 | The same, if each has a frame that stays for the script that it's waiting for | 20 ms |
-| Replacing a menu of 5,000 options that each have a checkpoint | 40 ms |
+| Replacing a menu of 5,000 options that each have a checkpoint | 10 ms |
 | Installing or replacing a script with 5,000 variables and 5,000 checkpoints | 0.4 s |
 
 The last grows with the script's length times the number of its variables. A new version is compared
 with each old one that callers are still in, so those add to the time. An upgrade also glances at
 every call and every script, and looks again at each script that invokes, however indirectly, one
-whose actions have changed. With 100,000 scripts that invoke nothing, it takes about 30 ms. In a chain
-of 10,000 whose last gains an action, it takes about 45 ms. Looking again takes up to twice as long
-while some move could repeat an action. test/stalls.stet checks, on large scripts and programs of many
-shapes, that no upgrade, preview or refusal takes far longer than installing them does.
+whose actions have changed. With 100,000 scripts that invoke nothing, it takes about 15 ms, and 0.1 s
+the first time. In a chain of 10,000 whose last gains an action, it takes about 45 ms. Looking again
+takes up to three times as long while some move could repeat an action. test/stalls.stet checks, on
+large scripts and programs of many shapes, that no upgrade, preview or refusal takes far longer than
+installing them does.
 
-test/previews.stet times previews among 50,000 calls. A protected upgrade takes a preview and then an
-upgrade, unless it protects nothing.
+test/previews.stet times previews among 50,000 calls. A protected upgrade works out a preview's totals
+and then upgrades, unless it protects nothing.
 
 | A preview of | Time |
 |-|-|
-| The call center's hold routine | 30 ms |
+| The call center's hold routine | 20 ms |
 | All of its 500 scripts | 0.2 s |
-| A menu whose 5,000 options are all renamed, with callers at each | 0.3 s |
-| Dropping a chain of 10,000 scripts, so that every caller misses 100,000 actions | 0.2 s |
+| A menu whose 5,000 options are all renamed, with callers at each | 0.15 s |
+| Dropping a chain of 10,000 scripts, so that every caller misses 100,000 actions | 0.1 s |
 
 A preview copies the code, and not the calls. With 100,000 scripts of ten actions each, that takes
 0.6 s. It also compares every old version that callers are in, whichever scripts it's given, at about
-35 ms for a menu of 5,000 options, and takes about 0.2 s for each million frames that would move.
+10 ms for a menu of 5,000 options, and takes about 0.2 s for each million frames that would move.
 `missed()` only spells out its names when it's called, and doesn't need the runtime.
+
+test/large_menus.stet and test/many_variables.stet try edits that concern 100,000 actions or 1,000
+variables at once, in many shapes. They check that no upgrade, preview, listing or round of answers
+stalls. These have 50,000 calls, and the memory is the whole program's peak.
+
+| The edit | `upgrade` | `upgrade_protecting` | Answering and running every call afterward |
+|-|-|-|-|
+| 10,000 options lose their way back to the menu, and every caller moves | 0.2 s, 260 MB | 1 s, 410 MB | 4 ms |
+| Four waiting scripts gain a way back to such a menu, and 200,000 frames stay | 0.1 s, 140 MB | 0.2 s, 220 MB | 60 ms |
+| Fallbacks rename all but one of 1,000 variables, and every caller stays | 0.4 s, 470 MB | 0.8 s, 480 MB | 12 ms |
+| They rename all 1,000, and every caller moves after their next answer | 15 ms, 470 MB | 0.1 s, 480 MB | 0.5 s |
+
+Those tests also check that a protected upgrade peaks at no more than three times what the plain one
+does. So does a preview, unless the lists that it returns are larger than that by themselves. A move
+or a risk takes about 200 bytes, and 45 more for each variable that's `lost` or `filled`. So previewing
+a move of 10,000 frames that each rename 1,000 variables takes 950 MB, where either upgrade takes 100.
 
 A removal looks at every frame and every script. In test/removals.stet it takes 4 ms in the call
 center, 0.1 s if all 50,000 calls are 100 frames deep, and 30 ms to remove 100,000 scripts at once.
@@ -420,10 +441,11 @@ returns, including that it agrees with the upgrade. These parts are proved.
   could issue it from there and the new one couldn't. It never counts if the call has been issued it,
   or the new version could still issue it. Finding the actions that only the new version has before
   the checkpoint is only tested.
-- A protected upgrade goes ahead only if a preview at that moment has no total for any of its actions,
-  and then it's just a plain upgrade.
-- If it's refused it changes nothing, and a `WouldMiss` is that preview's total for a protected action.
-  That it's the first by name is only tested.
+- A protected upgrade works out totals for that moment, with the code that a preview uses. It goes ahead
+  only if there's none for any of its actions, and then it's just a plain upgrade. That a preview would
+  give the same totals is only tested.
+- If it's refused it changes nothing, and a `WouldMiss` is its total for a protected action. That it's
+  the first by name is only tested.
 
 **Removal**
 - No current script ever invokes one that isn't installed. That no frame on old code goes on to invoke
@@ -458,7 +480,9 @@ tests/paying_once.tests shuffles scripts' charges while callers are paying or ab
 that nobody is asked for one that they've paid. tests/old_loops.tests makes the actions in random
 loops one-time, and checks that nobody is left in silence. engine/library.tests upgrades random
 programs many times, and compares the refusals, and what each script could issue, with starting
-over. test/transcripts.stet and test/day.stet check fingerprints of ids, reasons and their order.
+over. tests/restarts.tests sends one runtime all of another's ids and tickets, and
+tests/kept_names.tests has the edits under "What a clean preview doesn't show".
+test/transcripts.stet and test/day.stet check fingerprints of ids, reasons and their order.
 
 ## What's checked at run time
 A script's overflow, division by zero, depth and skips are checked as it runs, and only end that call.
@@ -469,9 +493,10 @@ Any other check panics. That would be a bug in this package, or a size beyond it
 - `start`, `run`, `answer` and `hang_up` are proved to panic only at the checks that their claims
   list. Those are that a variable has a value when it's read, that an invoked script is installed
   and gets its number of arguments, that the tables of scripts and actions have the entry that's
-  looked up, that counts of calls, frames and actions fit, and that a fallback doesn't nest too deep.
+  looked up, that counts of calls, frames and actions fit, and that the stack has room for a
+  fallback's expression, or for the 28 levels of a set of actions.
 - `new`, `upgrade`, `upgrade_protecting`, `preview`, `remove`, `stragglers` and `loaded_versions` aren't
-  proved not to panic. `stet add` warns of about 190 unproved guards, nearly all in code that compiles
+  proved not to panic. `stet add` warns of about 200 unproved guards, nearly all in code that compiles
   and compares scripts.
 
-`stet add` takes a minute or two, since it proves the claims that the interpreter's indexes rest on.
+`stet add` can take a minute, since it proves the claims that the interpreter's indexes rest on.

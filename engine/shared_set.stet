@@ -322,6 +322,8 @@ fn Algebra.split(edit self, set: SharedSet, middle: BlockNumber) -> (SharedSet, 
       (low, high) = actions.split(middle)
       (@set_of(low), @set_of(high))
     }
+
+    // Sets fork at the same places, so the last arm only makes this true of any `middle`.
     :fork(low, high) if low.is_before(middle) and high.is_from(middle) => (low, high)
     :fork(low, high) => {
       (lower, upper) = (@split(low, middle), @split(high, middle))
