@@ -154,14 +154,13 @@ proof fn Engine.still_keeps(self, calls: Calls, before: Engine, was: Calls, slot
     if calls.has_call_in(other) and other != slot { is_undisturbed(call, @library, before.library) }
   } by {
     if calls.has_call_in(other) and other != slot {
-      before.keeps_call(was, other)
       keeps_code_of(calls, other, @library, before.library)
       stays_undisturbed(call, @library, before.library)
     }
   }
 }
 
-// These three keep the search for that proof short, which `stet add` has to make again.
+// These two keep the search for that proof short, which `stet add` has to make again.
 proof fn counts_still_agree(
   calls: Calls,
   was: Calls,
@@ -181,12 +180,6 @@ proof fn counts_still_agree(
   }
 
   calls.counts_change(was, slot)
-}
-
-proof fn Engine.keeps_call(self, calls: Calls, slot: Int) {
-  require @keeps(calls), calls.has_call_in(slot)
-  claim calls.slots[slot].is_in(@library)
-    and is_watched(calls.slots[slot], calls.slots[slot].top.code, @library)
 }
 
 proof fn keeps_code_of(calls: Calls, slot: Int, library: Library, before: Library) {

@@ -165,7 +165,6 @@ pub fn ActionSet.has_all(self, other: ActionSet) -> Bool {
 
   var at: Size = 0
   for done, block in other.blocks {
-    invariant at <= @blocks.size
     invariant at == 0 or (done > 0 and @blocks[at - 1].number < other.blocks[done - 1].number)
     invariant every action: Marked { @holds(action) or not is_among(other.blocks[..done], action) }
 
