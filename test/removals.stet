@@ -4,6 +4,7 @@
 import callflow { RemovalRefusal, Runtime }
 import callflow/script { Script, act, invoke, number, variable, when }
 import ./support/center { main_hold, name_of, script_count, script_for, tier_size }
+import ./support/requests { removal_refusal }
 
 const caller_count = 50_000
 
@@ -12,14 +13,9 @@ const time_limit = 3s
 
 const promo = Script { name: "promo", steps: [act("offer")] }
 
-fn refusal_of(edit runtime: Runtime, scripts: [Text]) -> RemovalRefusal? {
-  runtime.remove(scripts) catch refusal { return refusal }
-  none
-}
-
 fn time_removal(label: Str, edit runtime: Runtime, scripts: [Text], expected: RemovalRefusal?) {
   start = Clock.monotonic()
-  refusal = refusal_of(edit runtime, scripts)
+  refusal = removal_refusal(edit runtime, scripts)
   elapsed = Clock.monotonic() - start
   Console.print("{label.pad_end(60)}{elapsed.ms()} ms")
   if refusal != expected { panic("wrong: {label}") }

@@ -1,8 +1,7 @@
 // Runs several calls at once through random upgrades, on the runtime and on the model.
 
 import callflow {
-  CallId, Limits, Move, Obstacle, Preview, Refusal, RemovalRefusal, Runtime, Ticket, Total, Version,
-  WouldMiss,
+  CallId, Limits, Move, Obstacle, Preview, Refusal, Runtime, Ticket, Total, Version, WouldMiss,
 }
 import random { Rng }
 import callflow/script { Number, Script }
@@ -12,8 +11,9 @@ import ./model {
 import ./random_loops { looping_program, straight_program }
 import ../test/support/center { main_hold, name_of, script_for }
 import ../test/support/random_scripts { Style, any_number, extreme, random_script }
+import ../test/support/requests { removal_refusal }
 
-const limits = Limits { max_frames: 5, steps_per_run: 4 }
+const tight_limits = Limits { max_frames: 5, steps_per_run: 4 }
 
 type Caller {
   id: CallId,
@@ -35,21 +35,20 @@ type Trial {
   seen: Set<Text> = Set(),
 }
 
-fn Trial.new(seed: Int, style: Style) -> Trial {
-  scripts = style.script_names.map(name => Script { name, parameters: ["p"], steps: [] })
-  var trial = Trial {
-    rng: random.new(seed),
-    style,
-    runtime: Runtime.new(scripts, limits),
-    model: Model { limits },
-  }
+fn Trial.new(take rng: Rng, scripts: [Script], limits: Limits, style: Style = Style {}) -> Trial {
+  var model = Model { limits }
+  model.install(scripts)
+  Trial { rng, style, runtime: Runtime.new(scripts, limits), model }
+}
 
-  trial.model.install(scripts)
-  trial
+// Begins with an empty script for each of the style's names.
+fn Trial.blank(seed: Int, style: Style) -> Trial {
+  scripts = style.script_names.map(name => Script { name, parameters: ["p"], steps: [] })
+  Trial.new(random.new(seed), scripts, tight_limits, style)
 }
 
 fn run_trial(seed: Int, style: Style = Style {}) -> Set<Text> {
-  var trial = Trial.new(seed, style)
+  var trial = Trial.blank(seed, style)
   for _ in 0..150 {
     match trial.rng.below(20) {
       0..=3 => trial.upgrade()
@@ -228,11 +227,6 @@ fn refusal_of(edit runtime: Runtime, scripts: [Script]) -> Refusal? {
   none
 }
 
-fn removal_refusal(edit runtime: Runtime, names: [Text]) -> RemovalRefusal? {
-  runtime.remove(names) catch refusal { return refusal }
-  none
-}
-
 fn would_miss(edit runtime: Runtime, scripts: [Script], protected: [Text]) -> Total? {
   _ = runtime.upgrade_protecting(scripts, protected) catch WouldMiss(refusal) {
     return Total { action: refusal.action, at_once: refusal.at_once, at_risk: refusal.at_risk }
@@ -343,7 +337,7 @@ test "the runtime agrees with the model" (seed: Int) {
 
 // This keeps more callers on the line, so that most upgrades find some to move or to leave behind.
 fn run_protected_trial(seed: Int) -> Set<Text> {
-  var trial = Trial.new(seed, Style {
+  var trial = Trial.blank(seed, Style {
     script_names: ["a", "b"],
     action_names: List.filled_by(6, number => "action {number}"),
   })
@@ -376,7 +370,7 @@ test "protected upgrades are refused for moves and for risks, and others still m
 
 // With few callers among more scripts, some can usually be removed.
 fn run_removal_trial(seed: Int) -> Set<Text> {
-  var trial = Trial.new(seed, Style {
+  var trial = Trial.blank(seed, Style {
     script_names: ["a", "b", "c", "d"],
     action_names: List.filled_by(6, number => "action {number}"),
   })
@@ -441,15 +435,7 @@ fn menu_with_hold(menu: Int) -> List<Script> {
 test "it agrees on the call center's scripts" {
   set_time_limit(120s)
   menu = each(400, 401)
-  scripts = menu_with_hold(menu)
-  var trial = Trial {
-    rng: random.new(menu),
-    style: Style {},
-    runtime: Runtime.new(scripts, limits),
-    model: Model { limits },
-  }
-
-  trial.model.install(scripts)
+  var trial = Trial.new(random.new(menu), menu_with_hold(menu), tight_limits)
   for version in 2..10 {
     trial.start_in(name_of(menu), [trial.rng.below(1_000), 5])
     for _ in 0..20 { trial.advance() }
@@ -465,14 +451,7 @@ fn run_loop_trial(seed: Int) -> Set<Text> {
   var rng = random.new(seed)
   scripts = looping_program(edit rng)
   roomy = Limits { steps_per_run: 1 << rng.between(4, 9) }
-  var trial = Trial {
-    rng,
-    style: Style {},
-    runtime: Runtime.new(scripts, roomy),
-    model: Model { limits: roomy },
-  }
-
-  trial.model.install(scripts)
+  var trial = Trial.new(rng, scripts, roomy)
   for _ in 0..2 {
     for _ in 0..3 { trial.start_in("main", []) }
     for _ in 0..trial.rng.below(20) { trial.advance() }

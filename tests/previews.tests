@@ -5,7 +5,7 @@ import callflow/script {
   Script, Step, act, checkpoint, fallback, finish, invoke, leave_loop, number, repeat, set,
   variable, when,
 }
-import ./helpers { loaded, main_with, next_action, rest_of_call }
+import ./helpers { loaded, main_with, names_after, next_action, waiting_in }
 
 const greet = act("greet", "greet")
 const hold = act("hold", "hold")
@@ -17,28 +17,11 @@ const never_so = number(0).equals(number(1))
 const charging_late = Script { name: "main", steps: [greet, hold, held, charge, ship] }
 const charging_early = Script { name: "main", steps: [greet, charge, hold, held, ship] }
 
-// Starts a call, and answers its actions until it's waiting in this one.
-fn waiting_in(edit runtime: Runtime, name: Str) -> Ticket {
-  call = runtime.start("main")
-  for _ in 0..10 {
-    action = next_action(edit runtime, call)
-    if action.name() == name { return action.ticket }
-    runtime.answer(action.ticket)
-  }
-
-  panic("the call didn't come to {name}")
-}
-
 // One is before the checkpoint, one is at it and one is past it.
 fn three_callers(edit runtime: Runtime) -> (Ticket, Ticket, Ticket) {
   ana = waiting_in(edit runtime, "greet")
   bo = waiting_in(edit runtime, "hold")
   (ana, bo, waiting_in(edit runtime, "charge"))
-}
-
-fn heard_after(edit runtime: Runtime, ticket: Ticket) -> List<Text> {
-  runtime.answer(ticket)
-  rest_of_call(edit runtime, ticket.call)
 }
 
 fn would_be_loaded(preview: Preview) -> List<Text> {
@@ -68,7 +51,7 @@ test "two callers on hold would both move past the charge, and a preview moves n
 
   expect loaded(runtime) == ["main 1"]
   for ticket in [ana, bo] {
-    expect heard_after(edit runtime, ticket) == ["charge", "ship"]
+    expect names_after(edit runtime, ticket) == ["charge", "ship"]
   }
 }
 
@@ -297,7 +280,7 @@ test "an upgrade that protects the charge is refused until no caller could miss 
   renamed = main_with([greet, charge, hold, checkpoint("paid"), ship])
   expect runtime.upgrade_protecting([renamed], protected).moved_frames == 0
   expect loaded(runtime) == ["main 1", "main 2"]
-  expect heard_after(edit runtime, ana) == ["hold", "charge", "ship"]
+  expect names_after(edit runtime, ana) == ["hold", "charge", "ship"]
 }
 
 test "the refusal is for the protected action whose name comes first" {
@@ -324,7 +307,7 @@ test "a risk from an earlier upgrade refuses one that protects it, and holds no 
     at_risk: 1,
   }
 
-  expect heard_after(edit runtime, ana) == ["hold", "ship"]
+  expect names_after(edit runtime, ana) == ["hold", "ship"]
 }
 
 test "of callers at one place, only those who haven't had an action are counted for it" {

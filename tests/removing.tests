@@ -3,6 +3,7 @@
 import callflow { Refusal, RemovalRefusal, Runtime }
 import callflow/script { Script, act, checkpoint, finish, invoke, number, variable }
 import ./helpers { loaded, main_with, next_action, rest_of_call }
+import ../test/support/requests { removal_refusal }
 
 const greeter = main_with([act("greet", "greet")])
 const promo = Script { name: "promo", steps: [act("offer", "offer")] }
@@ -18,11 +19,6 @@ fn invoked(script: Str, invoker: Str) -> RemovalRefusal {
   RemovalRefusal { script, reason: :invoked_by(invoker) }
 }
 
-fn refusal(edit runtime: Runtime, scripts: [Text]) -> RemovalRefusal? {
-  runtime.remove(scripts) catch found { return found }
-  none
-}
-
 fn whole_call(edit runtime: Runtime, script: Str) -> List<Text> {
   rest_of_call(edit runtime, runtime.start(script))
 }
@@ -35,13 +31,13 @@ test "a removed script can't be started, and isn't in memory" {
   runtime.remove(["promo"])
   expect loaded(runtime) == ["main 1"]
   expect runtime.start("promo") fails :unknown_script("promo")
-  expect refusal(edit runtime, ["promo"]) == unknown("promo")
+  expect removal_refusal(edit runtime, ["promo"]) == unknown("promo")
   expect whole_call(edit runtime, "main") == ["greet"]
 }
 
 test "a script can go once it's edited out, and those that it invoked stay" {
   var runtime = Runtime.new([invoking("main", ["promo"]), invoking("promo", ["terms"]), terms])
-  expect refusal(edit runtime, ["promo"]) == invoked("promo", "main")
+  expect removal_refusal(edit runtime, ["promo"]) == invoked("promo", "main")
 
   _ = runtime.upgrade([main_with([])])
   runtime.remove(["promo"])
@@ -56,23 +52,23 @@ fn departments() -> Runtime {
 
 test "any step counts, and a refusal names the first invoked script and then its first invoker" {
   var runtime = departments()
-  expect refusal(edit runtime, ["terms"]) == invoked("terms", "billing")
-  expect refusal(edit runtime, ["terms", "billing"]) == invoked("terms", "sales")
-  expect refusal(edit runtime, ["terms", "promo"]) == invoked("promo", "sales")
+  expect removal_refusal(edit runtime, ["terms"]) == invoked("terms", "billing")
+  expect removal_refusal(edit runtime, ["terms", "billing"]) == invoked("terms", "sales")
+  expect removal_refusal(edit runtime, ["terms", "promo"]) == invoked("promo", "sales")
   expect loaded(runtime) == ["billing 1", "promo 1", "sales 1", "terms 1"]
 }
 
 test "the first name that isn't installed is refused before anything else" {
   var runtime = departments()
-  expect refusal(edit runtime, ["terms", "xmas", "easter"]) == unknown("easter")
-  expect refusal(edit runtime, ["billing", "xmas"]) == unknown("xmas")
-  expect refusal(edit runtime, ["easter", "Xmas"]) == unknown("Xmas")
+  expect removal_refusal(edit runtime, ["terms", "xmas", "easter"]) == unknown("easter")
+  expect removal_refusal(edit runtime, ["billing", "xmas"]) == unknown("xmas")
+  expect removal_refusal(edit runtime, ["easter", "Xmas"]) == unknown("Xmas")
   expect runtime.start("billing") succeeds
 }
 
 test "scripts that are removed together may invoke each other, and a name may be given twice" {
   var runtime = Runtime.new([invoking("menu", ["help"]), invoking("help", ["menu", "help"])])
-  expect refusal(edit runtime, ["help"]) == invoked("help", "menu")
+  expect removal_refusal(edit runtime, ["help"]) == invoked("help", "menu")
   runtime.remove(["help", "menu", "help"])
   expect loaded(runtime) == []
 }

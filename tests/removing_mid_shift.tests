@@ -3,6 +3,7 @@
 import callflow { Limits, RemovalRefusal, Runtime }
 import callflow/script { Script, Step, act, checkpoint, finish, invoke, number, repeat, when }
 import ./helpers { loaded, main_with, next_action, rest_of_call }
+import ../test/support/requests { removal_refusal }
 
 const promo = Script { name: "promo", steps: [act("offer", "offer"), act("thank", "thank")] }
 const promo_again = Script { name: "promo", steps: [act("offer", "offer", repeatable: true)] }
@@ -10,12 +11,9 @@ const never_true = number(0).equals(number(1))
 
 // Returns the script that's in use, if that's why the removal is refused.
 fn in_use(edit runtime: Runtime, scripts: [Text]) -> Text? {
-  runtime.remove(scripts) catch refusal {
-    expect refusal.reason == :in_use
-    return refusal.script
-  }
-
-  none
+  refusal = try removal_refusal(edit runtime, scripts)
+  expect refusal.reason == :in_use
+  refusal.script
 }
 
 test "a script stays until the callers who are in any version of it have left" {
