@@ -3,24 +3,19 @@
 // Usage: day [LINES ROUNDS [in-turn]]. The full day is `day 50000 200`. With no arguments, it's a
 // short one whose outcome is checked.
 
+import ./support/checks { add_time }
 import ./support/host { Host, Totals }
 
 fn run_day(lines: Size, rounds: Size, in_turn: Bool) -> Totals {
   var host = Host.new(lines, 1), serving = 0s, upgrading = 0s, listing = 0s
   for _ in 0..rounds {
-    serving += time_of(() => host.serve(2 * lines, in_turn))
-    upgrading += time_of(() => host.upgrade())
-    listing += time_of(() => host.list_stragglers())
+    add_time(edit serving, () => host.serve(2 * lines, in_turn))
+    add_time(edit upgrading, () => host.upgrade())
+    add_time(edit listing, () => host.list_stragglers())
   }
 
   Log.line("answers {serving.ms()} ms, upgrades {upgrading.ms()} ms, listings {listing.ms()} ms")
   host.totals
-}
-
-fn time_of<E>(work: fn() fails E) -> Duration fails E {
-  start = Clock.monotonic()
-  work()
-  Clock.monotonic() - start
 }
 
 fn main() {

@@ -5,23 +5,11 @@ import callflow { Limits, Runtime, Ticket }
 import callflow/script {
   Script, Step, act, checkpoint, finish, invoke, number, repeat, repeat_while, set, variable, when,
 }
+import ./support/checks { timed, verify }
 
 const caller_count = 100_000
 const turns = 20_000_000
 const n = variable("n")
-
-fn timed<R, E>(label: Str, count: Int, unit: Str, work: fn() -> R fails E) -> R fails E {
-  start = Clock.monotonic()
-  result = work()
-  elapsed = Clock.monotonic() - start
-  each = elapsed.float_seconds() * 1e9 / F64(count)
-  Console.print("{label.pad_end(40)}{elapsed.ms()} ms, {each.to_fixed(1)} ns per {unit}")
-  result
-}
-
-fn verify(is_right: Bool, what: Str) {
-  if not is_right { panic("wrong: {what}") }
-}
 
 fn time_loop(label: Str, body: List<Step>) {
   count = Script {
@@ -32,7 +20,7 @@ fn time_loop(label: Str, body: List<Step>) {
   next = Script { name: "next", parameters: ["n"], steps: [finish(n.plus(number(1)))] }
   var runtime = Runtime.new([count, next], Limits { steps_per_run: 2 * turns })
   call = runtime.start("count")
-  verify(timed(label, turns, "turn", () => runtime.run(call)) == :finished(turns), label)
+  verify(timed(label, :per(turns, "turn"), () => runtime.run(call)) == :finished(turns), label)
 }
 
 // From version 2 on, the script needs a variable that only even lines have.
@@ -63,7 +51,7 @@ fn time_upgrades() {
   }
 
   var runtime = Runtime.new([main, hold(1)]), tickets = List<Ticket>()
-  timed("starting calls", caller_count, "call", () => {
+  timed("starting calls", :per(caller_count, "call"), () => {
     for line in 0..caller_count {
       :action(action) = runtime.run(runtime.start("main", [line])) else panic("no greeting")
       tickets.push(action.ticket)
@@ -71,15 +59,16 @@ fn time_upgrades() {
   })
 
   _ = serve(edit runtime, edit tickets, "")
-  timed("answering and running", 10 * caller_count, "action", () => {
+  timed("answering and running", :per(10 * caller_count, "action"), () => {
     for _ in 0..10 { _ = serve(edit runtime, edit tickets, "") }
   })
 
-  report =
-    timed("an upgrade that strands half", caller_count, "call", () => runtime.upgrade([hold(2)]))
+  report = timed("an upgrade that strands half", :per(caller_count, "call"), () => runtime.upgrade([
+    hold(2),
+  ]))
   verify(report.moved_frames == caller_count / 2, "frames moved")
   verify(report.stragglers.size == caller_count / 2, "stragglers")
-  heard = timed("answering, with half on old code", caller_count, "action", () => {
+  heard = timed("answering, with half on old code", :per(caller_count, "action"), () => {
     serve(edit runtime, edit tickets, "tune 2")
   })
 
@@ -87,7 +76,7 @@ fn time_upgrades() {
   for straggler in report.stragglers { verify(runtime.hang_up(straggler.call), "a hang-up") }
   verify(runtime.loaded_versions().size == 2, "old code freed by hang-ups")
 
-  timed("100 upgrades that move everyone", 100 * runtime.call_count(), "frame", () => {
+  timed("100 upgrades that move everyone", :per(100 * runtime.call_count(), "frame"), () => {
     for version in 3..103 {
       verify(runtime.upgrade([hold(version)]).moved_frames == caller_count / 2, "frames moved")
     }
@@ -118,7 +107,7 @@ fn time_long_script(questions: Int) {
   }
 
   steps.push(act("submit", "", List.filled_by(questions, i => variable("answer {i}"))))
-  var runtime = timed("installing {questions} questions", questions, "question", () => {
+  var runtime = timed("installing {questions} questions", :per(questions, "question"), () => {
     Runtime.new([Script { name: "survey", steps }])
   })
 
@@ -126,13 +115,13 @@ fn time_long_script(questions: Int) {
   call = runtime.start("survey")
   :action(first) = runtime.run(call) else panic("no question")
   steps.push(act("ask 0", repeatable: true))
-  report = timed("replacing them", questions, "question", () => {
+  report = timed("replacing them", :per(questions, "question"), () => {
     runtime.upgrade([Script { name: "survey", steps }])
   })
 
   verify(report.stragglers.map(s => s.obstacle) == [:would_repeat("ask 0")], "held back")
   runtime.answer(first.ticket)
-  timed("staying at each checkpoint", questions, "question", () => {
+  timed("staying at each checkpoint", :per(questions, "question"), () => {
     var heard = 1
     while runtime.run(call) is :action(action) {
       runtime.answer(action.ticket)
@@ -158,11 +147,8 @@ fn time_long_menu(options: Int) {
   var runtime = Runtime.new([menu(options, "Hello")])
   _ = runtime.run(runtime.start("menu"))
   reworded = menu(options, "Good morning")
-  start = Clock.monotonic()
-  report =
-    timed("replacing a menu of {options}", options, "option", () => runtime.upgrade([reworded]))
+  report = timed("replacing a menu of {options}", :within(2s), () => runtime.upgrade([reworded]))
   verify(report.moved_frames == 1, "the caller moved")
-  verify(Clock.monotonic() - start < 2s, "a menu replaced without a stall")
 }
 
 // Each script asks ten questions and invokes the next. The last is changed to say goodbye twice.
@@ -174,8 +160,7 @@ fn time_refusal(script_count: Int) {
   })
 
   var runtime = Runtime.new(chain + [last])
-  start = Clock.monotonic()
-  flaw = timed("a refusal among {script_count} scripts", script_count, "script", () => {
+  flaw = timed("a refusal among {script_count} scripts", :within(2s), () => {
     _ = runtime.upgrade([Script { ..last, steps: last.steps + last.steps }]) catch refusal {
       return refusal.flaw
     }
@@ -184,7 +169,6 @@ fn time_refusal(script_count: Int) {
   })
 
   verify(flaw == :may_repeat("bye"), "the reason")
-  verify(Clock.monotonic() - start < 2s, "a refusal without a stall")
 }
 
 // Every caller is entering their card when the payment is moved to after the checkpoint.
@@ -198,14 +182,16 @@ fn time_waiting_frames() {
     tickets.push(action.ticket)
   }
 
-  report = timed("an upgrade that everyone waits for", caller_count, "call", () => runtime.upgrade([
-    swapped,
-  ]))
+  report = timed(
+    "an upgrade that everyone waits for",
+    :per(caller_count, "call"),
+    () => runtime.upgrade([swapped]),
+  )
   verify(
     report.stragglers.count(s => s.obstacle == :would_repeat("charge")) == caller_count,
     "held",
   )
-  _ = timed("answering, above a waiting frame", caller_count, "action", () => {
+  _ = timed("answering, above a waiting frame", :per(caller_count, "action"), () => {
     serve(edit runtime, edit tickets, "")
   })
 

@@ -3,41 +3,18 @@
 
 import callflow { Runtime, WouldMiss }
 import callflow/script { Script, act, checkpoint, invoke, number, variable, when }
-import ./support/center { main_hold, name_of, script_count, script_for, tier_size }
+import ./support/center { all_scripts, main_hold, name_of, script_for, tier_size }
+import ./support/checks { timed, verify, without_a_stall }
+import ./support/requests { add_caller, fill_center }
 
 const caller_count = 50_000
-
-// This leaves room for a slow or busy machine.
-const time_limit = 3s
-
-fn timed<R, E>(label: Str, work: fn() -> R fails E) -> R fails E {
-  start = Clock.monotonic()
-  result = work()
-  elapsed = Clock.monotonic() - start
-  Console.print("{label.pad_end(60)}{elapsed.ms()} ms")
-  verify(elapsed < time_limit, "{label} without a stall")
-  result
-}
-
-fn verify(is_right: Bool, what: Str) {
-  if not is_right { panic("wrong: {what}") }
-}
-
-// Starts a call, and leaves it waiting on the action after this many.
-fn add_caller(edit runtime: Runtime, script: Str, arguments: [Int], answers: Int) {
-  call = runtime.start(script, arguments.map(n => n))
-  for done in 0..=answers {
-    :action(action) = runtime.run(call) else return
-    if done < answers { runtime.answer(action.ticket, done) }
-  }
-}
 
 // Previews the scripts, protects the first action with a total if there is one, and then makes the
 // upgrade while protecting one that nobody has. Returns the actions that had totals.
 fn time_all(label: Str, edit runtime: Runtime, scripts: [Script]) -> List<Text> {
-  preview = timed("{label}: a preview", () => runtime.preview(scripts))
+  preview = timed("{label}: a preview", without_a_stall, () => runtime.preview(scripts))
   if preview.totals.first() is some(total) {
-    is_refused = timed("{label}: a refusal", () => {
+    is_refused = timed("{label}: a refusal", without_a_stall, () => {
       _ = runtime.upgrade_protecting(scripts, [total.action]) catch WouldMiss(_) { return true }
       false
     })
@@ -45,29 +22,24 @@ fn time_all(label: Str, edit runtime: Runtime, scripts: [Script]) -> List<Text> 
     verify(is_refused, "the refusal")
   }
 
-  report =
-    timed("{label}: a protected upgrade", () => runtime.upgrade_protecting(scripts, ["refund"]))
+  report = timed(
+    "{label}: a protected upgrade",
+    without_a_stall,
+    () => runtime.upgrade_protecting(scripts, ["refund"]),
+  )
   verify(report == preview.report, "the report")
   verify(runtime.loaded_versions() == preview.loaded_versions, "the versions")
   preview.totals.map(total => total.action)
 }
 
 fn time_call_center() {
-  var runtime = Runtime.new(List.filled_by(script_count, index => script_for(index, 3)))
-  var line = 0
-  while runtime.call_count() < caller_count {
-    add_caller(edit runtime, name_of(line % tier_size), [line * 17, 30], line % 40)
-    line += 1
-  }
+  var runtime = Runtime.new(all_scripts(3))
+  fill_center(edit runtime, caller_count)
 
   // Version 4 of each script drops a survey.
   missed = time_all("the hold routine", edit runtime, [script_for(main_hold, 4)])
   verify(missed == ["{name_of(main_hold)} survey 3"], "the hold routine's survey")
-  surveys = time_all(
-    "every script",
-    edit runtime,
-    List.filled_by(script_count, index => script_for(index, 4)),
-  )
+  surveys = time_all("every script", edit runtime, all_scripts(4))
   verify(
     surveys.size > tier_size and surveys.all(action => action.ends_with("survey 3")),
     "the surveys",

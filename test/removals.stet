@@ -3,45 +3,26 @@
 
 import callflow { RemovalRefusal, Runtime }
 import callflow/script { Script, act, invoke, number, variable, when }
-import ./support/center { main_hold, name_of, script_count, script_for, tier_size }
-import ./support/requests { removal_refusal }
+import ./support/center { all_scripts, main_hold, name_of }
+import ./support/checks { timed, verify, without_a_stall }
+import ./support/requests { add_caller, fill_center, removal_refusal }
 
 const caller_count = 50_000
 
-// This leaves room for a slow or busy machine.
-const time_limit = 3s
-
 const promo = Script { name: "promo", steps: [act("offer")] }
 
-fn time_removal(label: Str, edit runtime: Runtime, scripts: [Text], expected: RemovalRefusal?) {
-  start = Clock.monotonic()
-  refusal = removal_refusal(edit runtime, scripts)
-  elapsed = Clock.monotonic() - start
-  Console.print("{label.pad_end(60)}{elapsed.ms()} ms")
-  if refusal != expected { panic("wrong: {label}") }
-  if elapsed >= time_limit { panic("stalled: {label}") }
-}
-
-// Starts a call, and leaves it waiting on the action after this many.
-fn add_caller(edit runtime: Runtime, script: Str, arguments: [Int], answers: Int) {
-  call = runtime.start(script, arguments.map(n => n))
-  for done in 0..=answers {
-    :action(action) = runtime.run(call) else return
-    if done < answers { runtime.answer(action.ticket, done) }
-  }
+fn check_removal(label: Str, edit runtime: Runtime, scripts: [Text], expected: RemovalRefusal?) {
+  refusal = timed(label, without_a_stall, () => removal_refusal(edit runtime, scripts))
+  verify(refusal == expected, label)
 }
 
 fn time_call_center() {
-  scripts = List.filled_by(script_count, index => script_for(index, 1))
-  var runtime = Runtime.new(scripts + [promo]), line = 0
-  while runtime.call_count() < caller_count {
-    add_caller(edit runtime, name_of(line % tier_size), [line * 17, 30], line % 40)
-    line += 1
-  }
-
-  time_removal("a promotion, in the call center", edit runtime, ["promo"], none)
+  scripts = all_scripts(1)
+  var runtime = Runtime.new(scripts + [promo])
+  fill_center(edit runtime, caller_count)
+  check_removal("a promotion, in the call center", edit runtime, ["promo"], none)
   in_use = RemovalRefusal { script: name_of(main_hold), reason: :in_use }
-  time_removal("a refusal of every script", edit runtime, scripts.map(each => each.name), in_use)
+  check_removal("a refusal of every script", edit runtime, scripts.map(each => each.name), in_use)
 }
 
 fn time_deep_calls(depth: Int) {
@@ -50,7 +31,7 @@ fn time_deep_calls(depth: Int) {
   steps = [when(left.is_above(number(1)), [deeper], [act("hold", repeatable: true)])]
   var runtime = Runtime.new([Script { name: "dive", parameters: ["left"], steps }, promo])
   for _ in 0..caller_count { add_caller(edit runtime, "dive", [depth], 0) }
-  time_removal("a promotion, with every call {depth} frames deep", edit runtime, ["promo"], none)
+  check_removal("a promotion, with every call {depth} frames deep", edit runtime, ["promo"], none)
 }
 
 // A caller is left on each of 20 old versions of a menu that invokes every option.
@@ -64,7 +45,7 @@ fn time_old_menus(options: Int) {
   }
 
   _ = runtime.upgrade([Script { name: "menu", steps: [] }])
-  time_removal("{options} options that old menus have passed", edit runtime, names, none)
+  check_removal("{options} options that old menus have passed", edit runtime, names, none)
 }
 
 fn time_long_chain(length: Int) {
@@ -72,11 +53,11 @@ fn time_long_chain(length: Int) {
   chain =
     List.filled_by(length, at => Script { name: names[at], steps: [invoke(names[max(at - 1, 0)])] })
   var runtime = Runtime.new(chain + [promo])
-  time_removal("a promotion, among {length} scripts", edit runtime, ["promo"], none)
+  check_removal("a promotion, among {length} scripts", edit runtime, ["promo"], none)
   invoked = RemovalRefusal { script: names[length - 2], reason: :invoked_by(names[length - 1]) }
-  time_removal("a refusal of all but one", edit runtime, names[..length - 1], invoked)
-  time_removal("all of them", edit runtime, names, none)
-  if not runtime.loaded_versions().is_empty() { panic("wrong: what's left") }
+  check_removal("a refusal of all but one", edit runtime, names[..length - 1], invoked)
+  check_removal("all of them", edit runtime, names, none)
+  verify(runtime.loaded_versions().is_empty(), "what's left")
 }
 
 fn main() {

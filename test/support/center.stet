@@ -28,6 +28,10 @@ pub fn name_of(index: Int) -> Text {
   "{kind} {index}"
 }
 
+pub fn all_scripts(version: Int) -> List<Script> {
+  List.filled_by(script_count, index => script_for(index, version))
+}
+
 type Writer {
   rng: Rng,
   index: Int,

@@ -2,10 +2,9 @@
 
 import callflow { Obstacle, Report, Runtime, Straggler, Ticket }
 import exec
-import unix { Process }
 import callflow/script { Number, Script }
+import ./checks { Timing, timed, usage, verify }
 
-// This is processor time, since other tests run at the same time.
 const time_limit = 2s
 
 pub data Edit {
@@ -30,7 +29,11 @@ pub data Edit {
   lists_many_variables: Bool = false,
 }
 
-unique type Host { runtime: Runtime, tickets: List<Ticket> = [], time_limit: Duration = time_limit }
+unique type Host {
+  runtime: Runtime,
+  tickets: List<Ticket> = [],
+  timing: Timing = :within_processor_time(time_limit),
+}
 
 // Measures each edit in a process of its own, and panics at the first that's wrong or too costly.
 // Given a number as its argument, a program measures just that one.
@@ -50,36 +53,37 @@ pub fn measure_each<T: Shown>(cases: [T], edit_for: fn(T) -> Edit) {
 fn measure(change: Edit) {
   (report, plain_peak) = upgrade_plainly(change)
   verify(upgrade_protecting(change) == report, "the protected upgrade's report")
-  verify(usage().peak <= 3 * plain_peak, "the protected upgrade's memory")
+  verify(usage().peak_bytes <= 3 * plain_peak, "the protected upgrade's memory")
   verify(preview(change) == report, "the preview's report")
-  verify(usage().peak <= 3 * plain_peak or change.lists_many_variables, "the preview's memory")
+  verify(
+    usage().peak_bytes <= 3 * plain_peak or change.lists_many_variables,
+    "the preview's memory",
+  )
 }
 
 fn upgrade_protecting(change: Edit) -> Report {
   var host = Host.new(change)
-  timed(
-    "a protected upgrade",
-    host.time_limit,
-    () => host.runtime.upgrade_protecting(change.after, ["charge"]),
-  )
+  timed("a protected upgrade", host.timing, () => host.runtime.upgrade_protecting(change.after, [
+    "charge",
+  ]))
 }
 
 fn preview(change: Edit) -> Report {
   host = Host.new(change)
-  timed("a preview", host.time_limit, () => host.runtime.preview(change.after).report)
+  timed("a preview", host.timing, () => host.runtime.preview(change.after).report)
 }
 
 // Returns the report, and the most memory that the process had taken by then.
 fn upgrade_plainly(change: Edit) -> (Report, Int) {
   var host = Host.new(change)
-  report = timed("an upgrade", host.time_limit, () => host.runtime.upgrade(change.after))
-  peak = usage().peak
+  report = timed("an upgrade", host.timing, () => host.runtime.upgrade(change.after))
+  peak = usage().peak_bytes
   verify(report.moved_frames == change.moved, "the frames that moved")
   verify_stragglers(report.stragglers, change)
-  verify_stragglers(timed("a listing", host.time_limit, () => host.runtime.stragglers()), change)
+  verify_stragglers(timed("a listing", host.timing, () => host.runtime.stragglers()), change)
   for round in 1..=2 {
     expected = if round == 1 or not change.moves_next { change.next } else { none }
-    timed("round {round}", host.time_limit, () => host.serve(expected))
+    timed("round {round}", copy host.timing, () => host.serve(expected))
     if change.moves_next {
       verify(host.runtime.stragglers().is_empty(), "that everyone has moved")
       verify(host.runtime.loaded_versions().all(code => not code.is_old), "that old code is freed")
@@ -97,7 +101,7 @@ fn verify_stragglers(stragglers: [Straggler], change: Edit) {
 }
 
 fn Host.new(change: Edit) -> Host {
-  start = usage().time
+  start = usage().processor_time
   var host = Host { runtime: Runtime.new(change.before) }
   for line in 0..change.callers {
     (script, arguments) = change.starts[line % change.starts.size]
@@ -109,7 +113,7 @@ fn Host.new(change: Edit) -> Host {
   for _ in 0..change.rounds { host.serve(none) }
 
   // On a slow or busy machine, getting this far takes longer too.
-  host.time_limit = max(time_limit, (usage().time - start) * 2)
+  host.timing = :within_processor_time(max(time_limit, (usage().processor_time - start) * 2))
   host
 }
 
@@ -121,24 +125,4 @@ fn Host.serve(edit self, expected: Text?) {
     verify(expected is none or expected == action.name(), "the next action")
     ticket = action.ticket
   }
-}
-
-fn timed<R, E>(label: Str, limit: Duration, work: fn() -> R fails E) -> R fails E {
-  start = usage().time
-  result = work()
-  Usage { time, peak } = usage()
-  Console.print("  {label.pad_end(24)}{(time - start).ms()} ms, and {peak >> 20} MB so far")
-  verify(time - start <= limit, "{label} without a stall")
-  result
-}
-
-data Usage { time: Duration, peak: Int }
-
-fn usage() -> Usage {
-  :ok(user, system, peak) = Process.resource_usage() else panic("a process can see its usage")
-  Usage { time: Duration.from_ms((user + system) / 1_000), peak }
-}
-
-fn verify(is_right: Bool, what: Str) {
-  if not is_right { panic("wrong: {what}") }
 }

@@ -2,7 +2,7 @@
 
 import callflow { CallId, Runtime, Straggler, Ticket }
 import random { Rng }
-import ./center { main_hold, name_of, script_count, script_for, tier_size }
+import ./center { all_scripts, main_hold, name_of, script_count, script_for, tier_size }
 
 pub data Totals {
   calls: Int = 0,
@@ -26,7 +26,7 @@ pub unique type Host {
 
 pub fn Host.new(lines: Size, seed: Int) -> Host {
   var host = Host {
-    runtime: Runtime.new(List.filled_by(script_count, index => script_for(index, 1))),
+    runtime: Runtime.new(all_scripts(1)),
     rng: random.new(seed),
     entries: List.filled_by(tier_size, name_of),
     versions: List.filled(script_count, 1),
