@@ -2,7 +2,7 @@
 
 pub module
 
-part invariants, preview
+part invariants, preview, reports, running, upgrading
 
 import bitset { BitSet }
 import ./engine/actions { Name, Names, is_one_time, name_in }
@@ -144,7 +144,7 @@ pub unique type Runtime { calls: Calls, engine: Engine }
   // Only running or ending a call changes what it's counted as having skipped.
   claim every pub method except [run, hang_up] { identical(@engine.skips, old @engine.skips) }
 
-// What all calls share.
+// What all calls share. Its methods are in running.stet and upgrading.stet.
 type Engine {
   limits: Limits,
   library: Library,
@@ -385,31 +385,6 @@ pub fn Runtime.stragglers(self) -> List<Straggler> {
   found
 }
 
-fn add_stragglers(
-  edit found: List<Straggler>,
-  call: CallId,
-  verdicts: [Verdict],
-  codes: ProofOnly<List<CodeId>>,
-  library: Library,
-) {
-  proved require are_held_in(verdicts, codes, library)
-  claim adds_call(found, old found, call, codes, library)
-
-  for at, verdict in reverse verdicts {
-    invariant every each in found[old found.size..] {
-      each.call == call and each.is_in(codes, library)
-    }
-
-    invariant every done in verdicts[at..] {
-      done.hitch is none or has_entry(found, call, done.code, library)
-    }
-
-    obstacle = library.describe(verdict.hitch else continue, verdict.code)
-    code = library.code(verdict.code)
-    found.push(Straggler { call, script: code.name, version: code.version, obstacle })
-  }
-}
-
 // Lists the code that's in memory, by name and then by version.
 pub fn Runtime.loaded_versions(self) -> List<Version> {
   // Old code is in memory exactly when some call has a frame in it.
@@ -422,30 +397,6 @@ pub fn Runtime.loaded_versions(self) -> List<Version> {
 
   proof @has_frames_in_old_code()
   versions_in(@engine.library)
-}
-
-fn versions_in(library: Library) -> List<Version> {
-  claim every script: Text {
-    every version: Int {
-      result.has(Version { script, version, is_old: true })
-        == any id in 0..library.codes.size { library.is_old_version(id, script, version) }
-    }
-  }
-
-  var found = List<Version>()
-  for at, entry in library.codes {
-    invariant every script: Text {
-      every version: Int {
-        found.has(Version { script, version, is_old: true })
-          == any id in 0..at { library.is_old_version(id, script, version) }
-      }
-    }
-
-    code = entry else continue
-    found.push(Version { script: code.name, version: code.version, is_old: code.is_old })
-  }
-
-  found.sorted_by(each => (each.script[..], each.version))
 }
 
 pub spec fn Runtime.number(self) -> u32 { @calls.runtime }
@@ -523,349 +474,4 @@ fn Runtime.forget_unused_names(edit self) {
 
   // Without this, the proof needs the longer search.
   proof @engine.keeps_with_less(@calls, old @engine)
-}
-
-// Judges every call that may be in a script that has just changed, or in one that was already old,
-// and frees the old code that's left empty.
-fn Engine.move_calls(edit self, edit calls: Calls, changed: [ScriptId]) -> Report {
-  proved require @links(calls) and are_left_behind(calls, changed, @library)
-  claim @keeps(calls) and @has_caught_up(calls) and reports(result.stragglers, calls, @library)
-  claim calls.has_same_pasts(old calls) and identical(@library.names, old @library.names)
-  claim are_carried(calls, old calls, @library, old @library)
-  claim @library.has_same_current(old @library)
-
-  visits = calls.maybe_behind(changed, @library.executables)
-  if not visits.is_empty() { @library.compare_versions() }
-  @judge = Judge.new()  // What it remembers went by the names' old ranks.
-  proof visits_suffice(visits, calls, changed, @library, old @library)
-
-  var report = begin_report(changed, @library)
-  var frame_counts = List<Size>.filled(@library.codes.size, 0)
-  spec var counted: List<List<CodeId>> = range_list(0, calls.slots.size).map(_ => [])
-  for at, visit in visits {
-    invariant @links(calls) and calls.has_same_pasts(old calls)
-    invariant frame_counts.size == @library.codes.size and counted.size == calls.slots.size
-    invariant every later in visits[at..] {
-      is_due(calls.slots[later.slot], later, @library) and counted[later.slot] == []
-    }
-
-    invariant every slot in 0..counted.size {
-      is_visited(visits[at..], slot) or is_counted(calls, slot, counted[slot], @library)
-    }
-
-    invariant every id: CodeId {
-      if @library.is_old(id) { frame_counts[id] == counted.sum(codes => codes.count_of(id)) }
-    }
-
-    invariant every later in visits[at..] {
-      identical(calls.slots[later.slot], old calls.slots[later.slot])
-    }
-
-    invariant are_carried(calls, old calls, @library, @library)
-    invariant at > 0 or every count in frame_counts { count == 0 }
-
-    if at % batch_size == 0 { calls.prefetch(visits, at, @pool) }
-    spec listed = report.stragglers
-    @visit(edit calls, visit, edit frame_counts, edit report)
-    proof lists_more(
-      report.stragglers,
-      listed,
-      counted,
-      old calls,
-      visit.slot,
-      calls.codes_at(visit.slot),
-      @library,
-    )
-    spec counted = counted.with_item_at(visit.slot, calls.codes_at(visit.slot))
-  }
-
-  proof counts_agree(calls, counted, @library)
-  proof lists_all(report.stragglers, counted, calls, old calls, @library)
-  spec judged = @library
-  @library.keep_occupied(frame_counts)
-  prove every slot, call in calls.slots {
-    if calls.has_call_in(slot) { is_undisturbed(call, @library, judged) }
-  } by {
-    calls.counts_call(slot)
-    stays_undisturbed(call, @library, judged)
-  }
-
-  report
-}
-
-fn begin_report(changed: [ScriptId], library: Library) -> Report {
-  Report {
-    changed: changed.map(script => library.name_of(script)),
-    moved_frames: 0,
-    stragglers: [],
-  }
-}
-
-// Moves a call's frames that can move, and counts and reports the rest.
-inline fn Engine.visit(
-  edit self,
-  edit calls: Calls,
-  visit: Visit,
-  edit frame_counts: [Size],
-  edit report: Report,
-) {
-  proved require @links(calls)
-    and calls.has_call_in(visit.slot)
-    and is_due(calls.slots[visit.slot], visit, @library)
-  proved require @library.is_compared() and frame_counts.size == @library.codes.size
-  claim @links(calls) and calls.has_same_pasts(old calls)
-  claim every slot, call in old calls.slots {
-    slot == visit.slot
-      or (identical(calls.slots[slot], call)
-        and calls.lowest_of(slot) == (old calls).lowest_of(slot))
-  }
-
-  claim adds_call(
-    report.stragglers,
-    old report.stragglers,
-    calls.id_at(visit.slot),
-    calls.codes_at(visit.slot),
-    @library,
-  )
-  claim is_carried(calls.slots[visit.slot], old calls.slots[visit.slot], @library, @library)
-  claim is_counted(calls, visit.slot, calls.codes_at(visit.slot), @library)
-  claim every id: CodeId {
-    if @library.is_old(id) {
-      frame_counts[id] == old frame_counts[id] + calls.codes_at(visit.slot).count_of(id)
-    }
-  }
-
-  edit call = calls.at(visit.slot)
-  spec was = call
-  spec lowest = call.top.depth - visit.depth_in(call)
-  @judge.move_frames(edit call, edit @pool, visit.depth_in(call), @library)
-  proof @judge.leaves_sound(call, was, lowest, @library)
-  proof @judge.finds_old_code(call, was, lowest, @library)
-  proof judging_settles(@judge, call, was, lowest, @library)
-  call.waiters = if @judge.has_held_frame() { :held } else { :settled }
-  call.held_at = 0
-  proof settles_all(@judge, call, lowest, @library)
-  var lowest_old: u32? = none
-  for at, verdict in @judge.verdicts {
-    invariant every id in 0..frame_counts.size {
-      frame_counts[id] == old frame_counts[id] + count_stayed(@judge.verdicts[..at], u32(id))
-    }
-
-    invariant every done in @judge.verdicts[..at] {
-      done.hitch is none or done.depth >= (lowest_old else nowhere)
-    }
-
-    if verdict.hitch is none {
-      report.moved_frames += 1
-    } else {
-      frame_counts[verdict.code] += 1
-      lowest_old = verdict.depth
-    }
-  }
-
-  calls.set_lowest_old(visit.slot, lowest_old)
-  add_stragglers(
-    edit report.stragglers,
-    calls.id_at(visit.slot),
-    @judge.verdicts,
-    proof_only(calls.codes_at(visit.slot)),
-    @library,
-  )
-}
-
-fn Engine.end(edit self, edit calls: Calls, slot: u32) {
-  proved require @keeps(calls) and calls.has_call_in(slot)
-  claim @keeps(calls) and calls.is_without(old calls, slot) and @library.is_left_from(old @library)
-  claim @spares_caught_up(calls, old self, old calls, slot)
-  claim @skips.spares_others(old @skips, (old calls).id_at(slot).number)
-
-  proof @lends(calls, slot)
-  @drop_frames(edit calls.at(slot))
-  @skips.forget(calls.id_at(slot).number)
-  calls.remove(slot)
-  proof @still_keeps(calls, old self, old calls, slot)
-}
-
-fn Engine.drop_frames(edit self, edit call: Call) {
-  proved require @has_paused(call)
-  claim @pool.is_consistent() and @pool.spares_others(old @pool, old call.top.owner)
-  claim @library.covers([]) and @library.has_released(old @library, (old call).codes(), [])
-
-  loop {
-    invariant call.is_linked(@pool)
-      and call.top.owner == old call.top.owner
-      and @pool.spares_others(old @pool, call.top.owner)
-    invariant @library.covers(call.codes())
-      and @library.has_released(old @library, (old call).codes(), call.codes())
-    invariant every id in call.codes() { @library.loaded(id) is not none }
-    decreases call.top.depth
-
-    if @library.executable(call.top.code).is_old { @library.release(call.top.code) }
-    if call.top.depth == 0 { return }
-    @pool.pop(edit call.top, edit call.under)
-  }
-}
-
-// Moves every frame that can move.
-inline fn Engine.catch_up(edit self, edit call: Call) {
-  proved require @has_paused(call)
-  claim @has_paused(call) and @follows(call, old self, old call)
-  claim has_caught_up(call, @library)
-
-  if @library.executable(call.top.code).is_old { @move_top(edit call) }
-  proof if call.waiters is not :due { catches_up(call, @library) }
-  if call.waiters is :due {
-    @move_frames(edit call, call.top.depth)
-    call.waiters = if @judge.has_held_frame() { :held } else { :settled }
-    proof settles_all(@judge, call, 0, @library)
-  }
-}
-
-// Moves a top frame that's on old code, if it can move. Most that are asked can't.
-fn Engine.move_top(edit self, edit call: Call) {
-  proved require @has_paused(call) and @library.is_old(call.top.code)
-  claim @has_paused(call) and @follows(call, old self, old call)
-  claim if @library.is_old(call.top.code) {
-    identical(call.top, old call.top) and @library.has_same(old @library, [call.top.code])
-  }
-
-  claim not (@library.is_old(call.top.code) and can_move(call.top, call.history, [], @library))
-
-  Code { bytecode, plan, .. } = @library.code(call.top.code)
-  index = find_route(call.top.place.position, bytecode, plan) catch _ { return }
-  if call.is_held_at(index) { return }
-
-  // The plan only reads cells that this frame has.
-  proof plan.reads_only_frame(call.top, bytecode)
-  if plan.routes[index] is some(route) and lacks_value(call.top, route, plan.sources) { return }
-  @move_frames(edit call, 0)
-  if @judge.has_held_frame() { call.note_held_at(index) }
-}
-
-// Moves the top frame if it can move, and any of the `depth` that are under it.
-fn Engine.move_frames(edit self, edit call: Call, depth: u32) {
-  spec lowest = old call.top.depth - depth
-  proved require @has_paused(call) and depth <= call.top.depth
-  claim @has_paused(call) and @follows(call, old self, old call)
-  claim are_judged((old call).frames(), call.frames(), lowest, call.history, old @library)
-  claim @library.has_same(old @library, call.codes())
-    and has_settled(@judge, call, lowest, @library)
-
-  @judge.move_frames(edit call, edit @pool, depth, @library)
-  proof @judge.leaves_sound(call, old call, lowest, @library)
-  proof judging_settles(@judge, call, old call, lowest, @library)
-  has_moved = @judge.release_moved(edit @library)
-  prove @machine.codes(call) == call.codes() and @machine.codes(old call) == (old call).codes()
-  prove @library.has_same(old @library, call.codes())
-  proof call.stays_in(@library, old @library)
-  prove @library.has_released(old @library, (old call).codes(), call.codes())
-  if has_moved { call.stir() }
-  proof judging_keeps_watch(@judge, call, old call, lowest, old @library)
-  proof stays_undisturbed(call, @library, old @library)
-  proof freeing_keeps_watch(call, call.top.code, @library, old @library)
-}
-
-fn Engine.advance(edit self, edit call: Call, id: CallId) -> Event {
-  proved require @has_paused(call) and not call.history.is_waiting()
-  claim @has_paused(call) and @follows(call, old self, old call)
-  claim if result is :action(action) {
-    action.ticket.call == id and call.history.awaits(action.ticket.number)
-  }
-
-  // The action that's returned is the one that's recorded.
-  claim if result is :action(action) {
-    call.history.pending() is some(recorded)
-      and @library.names.stands_for(recorded, action.prompt)
-      and call.history.follows(old call.history, recorded)
-  } else {
-    identical(call.history, old call.history)
-  }
-
-  // A first answer is only given once a skip has been allowed, and no count falls before an action.
-  claim before Frame.deliver(_, _) { last Skips.allow(_, _, _, _) returned true }
-  claim @skips.grows_from(old @skips, id.number, old call.history.issued)
-
-  var steps_left: Size = @limits.steps_per_run
-  @machine.load(call.top)
-  loop {
-    invariant @is_running(call) and @follows(call, old self, old call)
-
-    stop = @machine.run(edit call.top, @library, edit steps_left) catch fault {
-      return @fault(edit call, fault)
-    }
-
-    match take stop {
-      :acting(action, index, numbers) => {
-        proof @library.has_prompt(call.top.code, index)
-        @machine.save(edit call, edit @pool, @library)
-        spec was = call
-        match call.history.reach(action) {
-          :issue(number) => {
-            if is_one_time(action) { call.stir() }
-            proof if not is_one_time(action) { history_keeps_watch(call, was, @library) }
-            ticket = Ticket { call: id, number }
-            prompt = @library.executable(call.top.code).prompts[index]
-            return :action(Action { ticket, numbers, prompt })
-          }
-          :reuse_answer(value) => {
-            if not @skips.allow(id.number, call.history.issued, name_in(action)) {
-              return @fault(edit call, :stuck)
-            }
-
-            call.top.deliver(value)
-            @machine.load(call.top)
-          }
-        }
-      }
-      :invoking(script) => {
-        if call.top.depth + 1 >= @limits.max_frames { return @fault(edit call, :too_deep) }
-        @machine.enter(edit call, edit @pool, @library, script)
-      }
-      :finished(value) => {
-        if call.top.depth == 0 { return :finished(value) }
-        @machine.leave(edit call, edit @pool, @library, value)
-      }
-      :leaving_old_code(value) => {
-        if call.top.depth == 0 { return :finished(value) }
-        code = call.top.code
-        @machine.leave(edit call, edit @pool, @library, value)
-        @release(code, proof_only(call))
-      }
-      :at_old_checkpoint => {
-        @machine.save(edit call, edit @pool, @library)
-        @move_top(edit call)
-        if @library.executable(call.top.code).is_old {
-          call.top.place.next += 1
-          call.top.place.position += 1
-        }
-
-        @machine.load(call.top)
-      }
-      :out_of_steps => {
-        @machine.save(edit call, edit @pool, @library)
-        return :busy
-      }
-    }
-  }
-}
-
-// Releases the old code that a call has just returned from.
-inline fn Engine.release(edit self, id: CodeId, call: ProofOnly<Call>) {
-  spec codes = (old @machine).codes(call)
-  proved require @machine.is_running(call, @pool, @library) and @library.covers(codes + [id])
-  proved require @library.is_old(id)
-  claim @is_running(call) and @library.has_released(old @library, codes + [id], codes)
-
-  @library.release(id)
-  prove @library.has_same(old @library, codes)
-  proof freeing_keeps_watch(call, @machine.base(call), @library, old @library)
-}
-
-// The top frame is the one at fault. The frames are saved so that they can all be released.
-fn Engine.fault(edit self, edit call: Call, fault: Fault) -> Event {
-  proved require @is_running(call)
-  claim @has_paused(call) and @follows(call, old self, old call) and result is :faulted(_, _)
-
-  @machine.save(edit call, edit @pool, @library)
-  :faulted(fault, @library.code(call.top.code).name)
 }
