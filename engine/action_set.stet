@@ -85,10 +85,10 @@ pub fn ActionSet.has(self, action: Marked) -> Bool {
   block.number == wanted.number and block.bits & wanted.bits != 0
 }
 
-// Folds all the blocks onto two, for a quick test of many names by `may_have`.
+// Folds all the blocks onto two, for a quick test of many names by `is_hinted`.
 pub fn ActionSet.hints(self) -> u64 {
   claim every action: Marked {
-    if @holds(action) { may_have(result, name_in(action)) }
+    if @holds(action) { is_hinted(result, name_in(action)) }
   }
 
   var hints: u64 = 0
@@ -99,16 +99,16 @@ pub fn ActionSet.hints(self) -> u64 {
 
 inline fn with_hints(hints: u64, block: Block) -> u64 {
   claim every action: Marked {
-    if may_have(hints, name_in(action)) or is_in(block, action) {
-      may_have(result, name_in(action))
+    if is_hinted(hints, name_in(action)) or is_in(block, action) {
+      is_hinted(result, name_in(action))
     }
   }
 
   hints | (u64(block.bits) << (32 * (block.number % 2)))
 }
 
-// Is only false if the set has no action of this name.
-pub inline fn may_have(hints: u64, name: Name) -> Bool { (hints >> (2 * (name % 32))) & 3 != 0 }
+// Is only false if the set that gave the hints has no action of this name.
+pub inline fn is_hinted(hints: u64, name: Name) -> Bool { (hints >> (2 * (name % 32))) & 3 != 0 }
 
 pub fn ActionSet.add(edit self, action: Marked) {
   claim every each: Marked { @holds(each) == ((old self).holds(each) or each == action) }
@@ -249,7 +249,7 @@ pub fn ActionSet.names_not_in(self, other: ActionSet) -> ActionSet {
           and not other.has_name(name_in(action)))
     }
 
-    bits = by_name(block.bits) & ~by_name(other.bits_at(block.number, edit at))
+    bits = name_bits(block.bits) & ~name_bits(other.bits_at(block.number, edit at))
     if bits != 0 { blocks.push(Block { ..block, bits }) }
   }
 
@@ -265,7 +265,8 @@ pub fn ActionSet.list(self) -> List<Marked> {
   found
 }
 
-fn by_name(bits: u32) -> u32 {
+// Marks each action in a block as repeatable, so that one bit stands for each name.
+fn name_bits(bits: u32) -> u32 {
   claim every action: Marked {
     has_bit(result, action)
       == (not is_one_time(action)

@@ -8,7 +8,7 @@ test "an ActionSet agrees with a Set" (a: List<u8>, b: List<u8>) {
   var union = set_of(a)
   union.add_all(set_of(b))
   for action in 0..=255 { expect union.has(u32(action)) == (a + b).has(u8(action)) }
-  for action in a { expect may_have(union.hints(), name_in(action)) }
+  for action in a { expect is_hinted(union.hints(), name_in(action)) }
   expect union == set_of(b + a) and union.has_all(set_of(b))
   expect set_of(a).has_all(set_of(b)) == Set.of(a).has_all(Set.of(b))
   expect set_of(a).intersection(set_of(b)) == set_of(a.filter(action => b.has(action)))

@@ -8,7 +8,7 @@ must only panic explicitly
 import bitset { BitSet }
 import ./actions { Name }
 import ./bytecode { Executable, ScriptId }
-import ./frames { Frame, Pool, Under, codes_of, id_at, too_many }
+import ./frames { Frame, Pool, Under, codes_of, frame_id_at, too_many }
 import ./growth { push_to_table }
 import ./history { History }
 import ./library { CodeId, Library }
@@ -173,7 +173,8 @@ pub fn Calls.occupied(self, pool: Pool, code_count: Size) -> List<BitSet> {
         if done.is_in_progress { are_marked(done.frames(), found) }
       }
 
-      invariant id == id_at(call.under, call.top, at) and are_marked(call.frames()[at + 1..], found)
+      invariant id == frame_id_at(call.under, call.top, at)
+        and are_marked(call.frames()[at + 1..], found)
 
       frame = pool.frame(id)
       found[frame.code].add(frame.place.position)

@@ -29,8 +29,8 @@ pub fn Changes.new(id: CodeId, library: Library, edit algebra: Algebra) -> Chang
   (from, to) = (library.code(id).bytecode, library.code(library.successor_of(id)).bytecode)
   missed_at = missed_at_checkpoints(from, to, library.prospects, edit algebra)
   Changes {
-    dropped: by_name(from).filter(at => not to.variables.has(from.variables.key_at(at))),
-    matched: by_name(to)
+    dropped: sorted_variables(from).filter(at => not to.variables.has(from.variables.key_at(at))),
+    matched: sorted_variables(to)
       .map(at => (at, from.variables.position(to.variables.key_at(at)).map(n => Int(n)))),
     missed_at,
   }
@@ -46,7 +46,8 @@ pub fn Changes.missed_from(
   @missed_ahead[position]
 }
 
-fn by_name(code: Bytecode) -> List<Int> {
+// The positions of a version's variables, in order of their names.
+fn sorted_variables(code: Bytecode) -> List<Int> {
   List.filled_by(code.variables.size, at => at).sorted_by(at => code.variables.key_at(at)[..])
 }
 

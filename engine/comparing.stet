@@ -58,7 +58,7 @@ fn Library.update_prospects(edit self, old_ids: [CodeId], edit algebra: Algebra)
 
   differs = revise_prospects(
     bytecode_of(@current, @codes),
-    @calls,
+    @invocation_graph,
     @is_edited,
     edit @prospects,
     edit algebra,
@@ -72,7 +72,7 @@ fn Library.update_prospects(edit self, old_ids: [CodeId], edit algebra: Algebra)
     if entry is some(code) { code.has_true_step_actions(@prospects) }
   } by {
     if entry is some(code) and code.step_actions is not none {
-      keeps_ways(code.bytecode, @prospects, old @prospects)
+      keeps_reach_nodes(code.bytecode, @prospects, old @prospects)
     }
   }
 
@@ -95,8 +95,8 @@ fn Library.update_prospects(edit self, old_ids: [CodeId], edit algebra: Algebra)
     to = code_in(@codes, @current[from.script])
     is_stale = from.invokes_any(differs) or to.invokes_any(differs)
     proof if not is_stale {
-      keeps_ways(from.bytecode, @prospects, old @prospects)
-      keeps_ways(to.bytecode, @prospects, old @prospects)
+      keeps_reach_nodes(from.bytecode, @prospects, old @prospects)
+      keeps_reach_nodes(to.bytecode, @prospects, old @prospects)
     }
 
     if is_stale and edit @codes[id] is some(code) { code.compared_with = none }

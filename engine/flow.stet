@@ -7,7 +7,7 @@ import ./liveness {
 }
 import ./refusal { Flaw }
 
-pub type Graph {
+pub type ControlFlow {
   predecessors: List<List<Position>>,
 
   // The number of the last walk that reached each position, so that a walk has nothing to clear.
@@ -16,7 +16,7 @@ pub type Graph {
 }
   claim every walk in @last_walk { walk <= @walks }
 
-spec fn Graph.is_of(self, listing: [Op]) -> Bool {
+spec fn ControlFlow.is_of(self, listing: [Op]) -> Bool {
   @predecessors.size == @last_walk.size == listing.size
     and are_predecessors(@predecessors, listing, listing.size)
 }
@@ -35,7 +35,7 @@ spec fn are_predecessors(predecessors: [List<Position>], listing: [Op], count: I
     }
 }
 
-pub fn Graph.new(listing: [Op]) -> Graph {
+pub fn ControlFlow.new(listing: [Op]) -> ControlFlow {
   claim result.is_of(listing)
 
   var predecessors = List.filled(listing.size, List<Position>())
@@ -46,11 +46,11 @@ pub fn Graph.new(listing: [Op]) -> Graph {
     if op.target() is some(target) { predecessors[target].push(u32(at)) }
   }
 
-  Graph { predecessors, last_walk: List.filled(listing.size, 0) }
+  ControlFlow { predecessors, last_walk: List.filled(listing.size, 0) }
 }
 
 // Whether any of the positions can run after another of them, or after itself.
-pub fn Graph.has_path_between(edit self, positions: [Position]) -> Bool {
+pub fn ControlFlow.has_path_between(edit self, positions: [Position]) -> Bool {
   members = Set.of(positions)
   @walks += 1
   var pending = copy positions
@@ -66,7 +66,12 @@ pub fn Graph.has_path_between(edit self, positions: [Position]) -> Bool {
 
 // Follows a variable back from where it's read to where it's written, and lists the positions on
 // the way. Only a reader is listed more than once.
-fn Graph.find_live(edit self, code: Bytecode, slot: Slot, readers: [Position]) -> List<Position> {
+fn ControlFlow.find_live(
+  edit self,
+  code: Bytecode,
+  slot: Slot,
+  readers: [Position],
+) -> List<Position> {
   spec nodes = nodes_of(code)
   proved require @is_of(code.listing) and are_readers(readers, code, slot, code.listing.size)
   claim @is_of(code.listing)
@@ -81,7 +86,7 @@ fn Graph.find_live(edit self, code: Bytecode, slot: Slot, readers: [Position]) -
   while done < live.size {
     invariant @is_of(code.listing) and @has_walked(live, code, slot) and readers.is_prefix_of(live)
     invariant 0 <= done <= live.size
-      and every each in live[..done] { has_ways_to(live, @predecessors[each], code, slot) }
+      and every each in live[..done] { are_followed_back(live, @predecessors[each], code, slot) }
 
     at = live[done]
     spec earlier = live
@@ -89,7 +94,7 @@ fn Graph.find_live(edit self, code: Bytecode, slot: Slot, readers: [Position]) -
       invariant @is_of(code.listing)
         and @has_walked(live, code, slot)
         and earlier.is_prefix_of(live)
-      invariant has_ways_to(live, @predecessors[at][..tried], code, slot)
+      invariant are_followed_back(live, @predecessors[at][..tried], code, slot)
 
       if @last_walk[before] == @walks or code.writes(code.listing[before]) == slot { continue }
       proof reads_later(nodes, before, at, slot)
@@ -106,13 +111,13 @@ fn Graph.find_live(edit self, code: Bytecode, slot: Slot, readers: [Position]) -
 
 // Whether the walk has only found positions that may read the slot, and has listed all that it
 // marked.
-spec fn Graph.has_walked(self, live: [Position], code: Bytecode, slot: Slot) -> Bool {
+spec fn ControlFlow.has_walked(self, live: [Position], code: Bytecode, slot: Slot) -> Bool {
   (every at in live {
     at < code.listing.size and may_read(nodes_of(code), at, slot)
   }) and every at, walk in @last_walk { walk < @walks or (walk == @walks and is_among(live, at)) }
 }
 
-spec fn has_ways_to(
+spec fn are_followed_back(
   live: [Position],
   predecessors: [Position],
   code: Bytecode,
@@ -169,7 +174,8 @@ fn find_needs(code: Bytecode) -> List<List<Slot>> fails Flaw {
   }
 
   readers = readers_in(code)
-  var graph = Graph.new(code.listing), needs = List.filled(code.checkpoints.size, List<Slot>())
+  var control_flow = ControlFlow.new(code.listing)
+  var needs = List.filled(code.checkpoints.size, List<Slot>())
   for name, slot in code.variables {
     invariant every index, slots in needs {
       every each in slots { is_needed(code, index, each) }
@@ -180,7 +186,7 @@ fn find_needs(code: Bytecode) -> List<List<Slot>> fails Flaw {
       _rest.has(other) or is_traced(each, needs, code)
     }
 
-    live = graph.find_live(code, slot, readers[slot])
+    live = control_flow.find_live(code, slot, readers[slot])
     if slot >= first_variable + code.parameter_count and live.has(0) { fail :may_be_unset(name) }
     add_need(edit needs, slot, live, code.listing)
   }

@@ -229,7 +229,7 @@ pub spec fn Pool.holds(self, under: [Frame], top: Frame) -> Bool {
   @is_consistent() and top.owner != nobody and every depth, frame in under {
     frame.depth == depth
       and frame.owner == top.owner
-      and @frames.get(id_at(under, top, depth)) is some(kept)
+      and @frames.get(frame_id_at(under, top, depth)) is some(kept)
       and identical(kept, frame)
   }
 }
@@ -240,7 +240,7 @@ pub spec fn codes_of(frames: [Frame]) -> [CodeId] {
   frames.map(frame => frame.code)
 }
 
-pub spec fn id_at(under: [Frame], top: Frame, depth: Int) -> FrameId {
+pub spec fn frame_id_at(under: [Frame], top: Frame, depth: Int) -> FrameId {
   if under.get(depth + 1) is some(above) { above.below } else { top.below }
 }
 

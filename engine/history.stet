@@ -24,7 +24,7 @@ pub type History {
 }
   claim if @is_pending and is_one_time(@latest) { @record.answer_to(name_in(@latest)) is none }
   claim every name: Name {
-    if @record.answer_to(name) is not none { may_have(@one_time, name) }
+    if @record.answer_to(name) is not none { has_name_signature(@one_time, name) }
   }
   claim every name: Name {
     if @recent[name % recent_count] == name / recent_count + 1 { @record.has(name) }
@@ -94,7 +94,7 @@ pub inline fn History.answer(edit self, number: Size, value: Number) -> Bool {
   @is_pending = false
   name = name_in(@latest)
   if is_one_time(@latest) {
-    @one_time |= signature(name)
+    @one_time |= name_signature(name)
   } else if u16.of(name / recent_count + 1) is some(rest) {
     if replace(edit @recent[name % recent_count], rest) == rest { return true }
   }
@@ -168,15 +168,15 @@ pub fn History.add_names_to(self, edit found: BitSet) {
 inline fn History.first_answer(self, name: Name) -> Number? {
   claim result == @answer_to(name)
 
-  if may_have(@one_time, name) { @record.first_answer(name) } else { none }
+  if has_name_signature(@one_time, name) { @record.first_answer(name) } else { none }
 }
 
-inline fn may_have(signatures: u64, name: Name) -> Bool {
-  signatures & signature(name) == signature(name)
+inline fn has_name_signature(signatures: u64, name: Name) -> Bool {
+  signatures & name_signature(name) == name_signature(name)
 }
 
 // Has up to three bits. A script's names are neighbors, and differ in the first.
-inline fn signature(name: Name) -> u64 {
+inline fn name_signature(name: Name) -> u64 {
   mixed = name *% 0x9e37_79b1
   (u64(1) << (name % 64)) | (u64(1) << (mixed >> 26)) | (u64(1) << ((mixed >> 20) % 64))
 }

@@ -24,9 +24,9 @@ pub fn Library.install(edit self, scripts: [Script]) -> List<ScriptId> fails Ref
     panic("the compiler's output is valid")
   }
 
-  (calls, one_time) = @check_together(staged)
+  (invocation_graph, one_time) = @check_together(staged)
 
-  @calls = calls
+  @invocation_graph = invocation_graph
   @scripts.add_all(staged.new_scripts)
   @names.add_all(staged.new_names)
   @current.grow_to(@scripts.end, no_code)
@@ -178,7 +178,7 @@ spec fn Library.are_resolved(self, invocations: [Invocation], new_scripts: Set<T
 }
 
 // Checks the program that the staged scripts would make with those that they don't replace.
-fn Library.check_together(self, staged: Staged) -> (CallGraph, Map<ScriptId, OneTime>)
+fn Library.check_together(self, staged: Staged) -> (InvocationGraph, Map<ScriptId, OneTime>)
     fails Refusal {
   var program = bytecode_of(@current, @codes)
   for code in staged.codes {
@@ -191,8 +191,8 @@ fn Library.check_together(self, staged: Staged) -> (CallGraph, Map<ScriptId, One
 
   var is_edited = List.filled(program.size, false)
   for code in staged.codes { is_edited[code.script] = true }
-  calls = CallGraph.new(program)
-  one_time = check_one_time_actions(program, calls, is_edited, @one_time) catch repeat {
+  invocation_graph = InvocationGraph.new(program)
+  one_time = check_one_time_actions(program, invocation_graph, is_edited, @one_time) catch repeat {
     script = if staged.codes.first_where(code => code.script == repeat.script) is some(code) {
       code.name[..]
     } else {
@@ -202,7 +202,7 @@ fn Library.check_together(self, staged: Staged) -> (CallGraph, Map<ScriptId, One
     fail Refusal { script, flaw: :may_repeat(repeat.action) }
   }
 
-  (calls, one_time)
+  (invocation_graph, one_time)
 }
 
 // The version that this replaces, if there is one, becomes old.

@@ -15,12 +15,12 @@ import ./liveness { has_true_needs, keeps_needs }
 import ./misses { ways_through }
 import ./moves { Hitch, Obstacle, Plan }
 import ./outlook {
-  Prospect, has_step_for, actions_of_steps, are_step_actions, is_reopened_at, keeps_ways, ways_of,
-  rank_names, reopened_at_checkpoints, revise_prospects,
+  Prospect, has_step_for, actions_of_steps, are_step_actions, is_reopened_at, keeps_reach_nodes,
+  reach_nodes_of, rank_names, reopened_at_checkpoints, revise_prospects,
 }
-import ./program { CallGraph }
+import ./program { InvocationGraph }
 import ./refusal { Refusal, RemovalRefusal }
-import ./repeats { OneTime, check_one_time_actions }
+import ./one_time_check { OneTime, check_one_time_actions }
 import ./roster { Roster }
 import ./shared_set { Algebra, SharedSet }
 import ./source { spelling_of, spells }
@@ -70,7 +70,7 @@ pub type Library {
   current: List<CodeId> = [],
   one_time: List<OneTime> = [],
 
-  calls: CallGraph = CallGraph.new([]),
+  invocation_graph: InvocationGraph = InvocationGraph.new([]),
   pub readonly names: Names = Names.new(),
 
   // These are only up to date while there's old code, since their one use is to hold back its

@@ -245,6 +245,6 @@ spec fn Code.is_unaffected(
   prospects: [Prospect],
   before: [Prospect],
 ) -> Bool {
-  ways_of(@bytecode, prospects) == ways_of(@bytecode, before)
-    and ways_of(successor.bytecode, prospects) == ways_of(successor.bytecode, before)
+  reach_nodes_of(@bytecode, prospects) == reach_nodes_of(@bytecode, before)
+    and reach_nodes_of(successor.bytecode, prospects) == reach_nodes_of(successor.bytecode, before)
 }

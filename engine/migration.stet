@@ -7,7 +7,7 @@ must only panic explicitly
 import ./actions { Marked }
 import ./bytecode { Cell, first_variable, zero_slot }
 import ./calls { Call }
-import ./frames { Cells, Depth, Frame, Place, Pool, codes_of, id_at }
+import ./frames { Cells, Depth, Frame, Place, Pool, codes_of, frame_id_at }
 import ./history { History }
 import ./library { CodeId, Library }
 import ./moves { Hitch, Landing, Route, find_route, is_fair_move, land, route_from }
@@ -63,7 +63,7 @@ pub fn Judge.move_frames(
     spec at = call.top.depth - 1 - done
 
     invariant call.is_linked(pool) and pool.spares_others(old pool, call.top.owner)
-    invariant id == id_at(call.under, call.top, at)
+    invariant id == frame_id_at(call.under, call.top, at)
     invariant are_judged(before, call.frames(), at + 1, call.history, library)
     invariant @accounts_for(before, call.frames(), at + 1, library)
     invariant @is_under(call.frames()[at + 1..], library)
@@ -126,7 +126,7 @@ pub fn Judge.find_hitches(edit self, call: Call, pool: Pool, depth: u32, library
   for done in 0..depth {
     spec at = call.top.depth - 1 - done
 
-    invariant id == id_at(call.under, call.top, at)
+    invariant id == frame_id_at(call.under, call.top, at)
     invariant @accounts_for(frames, frames, at + 1, library)
     invariant @is_under(frames[at + 1..], library)
 

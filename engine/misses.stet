@@ -5,7 +5,7 @@ import ./action_set { ActionSet }
 import ./actions { Name, Names, marked, name_in }
 import ./bytecode { Bytecode }
 import ./history { History }
-import ./outlook { Prospect, could_reach, reach_from_checkpoints, ways_of }
+import ./outlook { Prospect, could_reach, reach_from_checkpoints, reach_nodes_of }
 import ./shared_set { Algebra, SharedSet }
 
 // For each of the old version's checkpoints, the actions that a move there would miss, in a call
@@ -45,8 +45,8 @@ pub fn missed_at_checkpoints(
 }
 
 spec fn could_issue(code: Bytecode, at: Int, name: Name, prospects: [Prospect]) -> Bool {
-  could_reach(ways_of(code, prospects), at, marked(name, false))
-    or could_reach(ways_of(code, prospects), at, marked(name, true))
+  could_reach(reach_nodes_of(code, prospects), at, marked(name, false))
+    or could_reach(reach_nodes_of(code, prospects), at, marked(name, true))
 }
 
 // For each position in an old version, all that's missed at the checkpoints that it has a way to.
@@ -137,7 +137,8 @@ fn on_ways_to_checkpoints(
   code.checkpoints.map((_, checkpoint) => found[checkpoint.position])
 }
 
-// A way takes both sides of every branch, and supposes that every invocation returns.
+// A way takes both sides of every branch, and supposes that every invocation returns. In that it
+// differs from what a script could reach, in outlook.stet.
 pub fn ways_through(code: Bytecode) -> Graph {
   Graph.filled_by(code.listing.size, (edit edges, at) => {
     op = code.listing[at]

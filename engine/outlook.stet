@@ -5,12 +5,12 @@ part outlook_rules
 
 import bitset { BitSet }
 import graph { Graph }
-import ./action_set { ActionSet, may_have }
+import ./action_set { ActionSet, is_hinted }
 import ./actions { Marked, Name, is_one_time, marked, name_in }
 import ./bytecode { Bytecode, Op, Position, ScriptId }
 import ./history { History }
 import ./liveness { Steps, is_among, positions_after }
-import ./program { CallGraph, Program }
+import ./program { InvocationGraph, Program }
 import ./shared_set { Algebra, SharedSet }
 
 // What could follow the start of a script's current version.
@@ -20,7 +20,7 @@ pub data Prospect { can_finish: Bool = false, reach: SharedSet = SharedSet.new()
 // differently.
 pub fn revise_prospects(
   program: Program,
-  calls: CallGraph,
+  invocation_graph: InvocationGraph,
   is_edited: [Bool],
   edit prospects: List<Prospect>,
   edit algebra: Algebra,
@@ -32,8 +32,8 @@ pub fn revise_prospects(
 
   prospects.grow_to(program.size, Prospect {})
   var differs = List.filled(is_edited.size, false)
-  for number in 0..calls.group_count() {
-    group = Set.of(calls.affected(number, is_edited, differs) else continue)
+  for number in 0..invocation_graph.group_count() {
+    group = Set.of(invocation_graph.affected(number, is_edited, differs) else continue)
     redo_group(program, group, edit prospects, edit differs, edit algebra)
   }
 
@@ -153,7 +153,7 @@ pub fn reopened_action(
   if reopened.is_empty() { return none }
   hints = reopened.hints()
   for name in history.names() {
-    if may_have(hints, name) and reopened.has(history.as_had(name)) { return name }
+    if is_hinted(hints, name) and reopened.has(history.as_had(name)) { return name }
   }
 
   if above.is_empty() { return none }
@@ -252,7 +252,7 @@ pub fn reach_from_checkpoints(
   proved require code.is_valid()
   claim result.size == code.checkpoints.size
   claim every index, reach in result {
-    is_reach(reach, ways_of(code, prospects), code.checkpoints.value_at(index).position)
+    is_reach(reach, reach_nodes_of(code, prospects), code.checkpoints.value_at(index).position)
   }
 
   var done = List<SharedSet?>.filled(code.listing.size, none)
@@ -291,7 +291,7 @@ fn reach_from(
   edit algebra: Algebra,
 ) -> SharedSet {
   proved require are_done(done, code, prospects)
-  claim is_reach(result, ways_of(code, prospects), start)
+  claim is_reach(result, reach_nodes_of(code, prospects), start)
 
   found = walk(code, start, prospects, done)
   var reach = algebra.set_of(found.own)
@@ -329,28 +329,28 @@ data Found {
 // Finds what one script could reach from `start`. `done` has what's already known to follow some of
 // its positions.
 fn walk(code: Bytecode, start: Position, prospects: [Prospect], done: [SharedSet?]) -> Found {
-  spec ways = ways_of(code, prospects)
+  spec nodes = reach_nodes_of(code, prospects)
   proved require are_done(done, code, prospects)
   claim every action: Marked {
-    result.has(action, prospects) == could_reach(ways, start, action)
+    result.has(action, prospects) == could_reach(nodes, start, action)
   }
 
   var found = Found {}, seen = BitSet.new(), pending: List<Position> = [start]
   while pending.pop() is some(at) {
-    invariant (seen.has(start) and start < ways.size) or pending.has(start)
-    invariant every each in pending { leads_from(ways, start, each) }
-    invariant every each in 0..ways.size {
-      found.covers(ways, each, seen, pending, prospects) or not is_seen(seen, each)
+    invariant (seen.has(start) and start < nodes.size) or pending.has(start)
+    invariant every each in pending { leads_from(nodes, start, each) }
+    invariant every each in 0..nodes.size {
+      found.covers(nodes, each, seen, pending, prospects) or not is_seen(seen, each)
     }
 
-    invariant every each: Position { each < ways.size or not seen.has(each) }
+    invariant every each: Position { each < nodes.size or not seen.has(each) }
     invariant every action: Marked {
-      could_reach(ways, start, action) or not found.has(action, prospects)
+      could_reach(nodes, start, action) or not found.has(action, prospects)
     }
 
     if not seen.add(at) { continue }
     op = code.listing[at]
-    proof takes_step(ways, at)
+    proof takes_step(nodes, at)
     if done.get(at) is some(some(rest)) {
       found.known.push(rest)
       continue
@@ -367,6 +367,6 @@ fn walk(code: Bytecode, start: Position, prospects: [Prospect], done: [SharedSet
     if op.target() is some(target) { pending.push(target) }
   }
 
-  proof found.has_all(ways, seen, prospects)
+  proof found.has_all(nodes, seen, prospects)
   found
 }

@@ -59,7 +59,7 @@ fn prospects_with(main: Bytecode) -> List<Prospect> {
   program.push(main)
   _ = revise_prospects(
     program,
-    CallGraph.new(program),
+    InvocationGraph.new(program),
     List.filled(program.size, true),
     edit prospects,
     edit algebra,

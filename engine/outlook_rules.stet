@@ -3,51 +3,52 @@
 part of outlook
 
 // All that matters here about one instruction. `next` has the positions that could follow it.
-pub spec data Way { action: Marked? = none, invoked: Prospect? = none, next: List<Int> = [] }
+// Nothing follows the invocation of a script that can't finish, though a way goes on past one.
+pub spec data ReachNode { action: Marked? = none, invoked: Prospect? = none, next: List<Int> = [] }
 
-pub spec fn ways_of(code: Bytecode, prospects: [Prospect]) -> [Way] {
-  range_list(0, code.listing.size).map(at => way_at(code, at, prospects))
+pub spec fn reach_nodes_of(code: Bytecode, prospects: [Prospect]) -> [ReachNode] {
+  range_list(0, code.listing.size).map(at => reach_node_at(code, at, prospects))
 }
 
-spec fn way_at(code: Bytecode, at: Int, prospects: [Prospect]) -> Way {
-  op = code.listing.get(at) else return Way {}
+spec fn reach_node_at(code: Bytecode, at: Int, prospects: [Prospect]) -> ReachNode {
+  op = code.listing.get(at) else return ReachNode {}
   next = positions_after(op, at)
   if op is :act(index) {
-    return Way { action: code.requests.get(index)?.action, next }
+    return ReachNode { action: code.requests.get(index)?.action, next }
   }
 
   if op is :invoke(index) and code.invocations.get(index) is some(invocation) {
     invoked = prospect_of(prospects, invocation.callee)
-    return Way { invoked, next: if invoked.can_finish { next } else { [] } }
+    return ReachNode { invoked, next: if invoked.can_finish { next } else { [] } }
   }
 
-  Way { next }
+  ReachNode { next }
 }
 
 pub spec fn prospect_of(prospects: [Prospect], script: Int) -> Prospect {
   prospects.get(script) else Prospect {}
 }
 
-spec fn Way.issues(self, action: Marked) -> Bool {
+spec fn ReachNode.issues(self, action: Marked) -> Bool {
   @action == action or (@invoked is some(prospect) and prospect.reach.holds(action))
 }
 
 // Whether some path from a position comes to the action, or invokes a script that could.
-pub spec fn could_reach(ways: [Way], at: Int, action: Marked) -> Bool {
+pub spec fn could_reach(nodes: [ReachNode], at: Int, action: Marked) -> Bool {
   opaque
-  any steps: Steps { reaches_within(ways, at, action, steps.count) }
+  any steps: Steps { reaches_within(nodes, at, action, steps.count) }
 }
 
-spec fn reaches_within(ways: [Way], at: Int, action: Marked, steps: Int) -> Bool {
+spec fn reaches_within(nodes: [ReachNode], at: Int, action: Marked, steps: Int) -> Bool {
   decreases steps
 
-  way = ways.get(at) else return false
-  way.issues(action)
-    or (steps > 0 and any next in way.next { reaches_within(ways, next, action, steps - 1) })
+  node = nodes.get(at) else return false
+  node.issues(action)
+    or (steps > 0 and any next in node.next { reaches_within(nodes, next, action, steps - 1) })
 }
 
-pub spec fn is_reach(reach: SharedSet, ways: [Way], at: Int) -> Bool {
-  every action: Marked { reach.holds(action) == could_reach(ways, at, action) }
+pub spec fn is_reach(reach: SharedSet, nodes: [ReachNode], at: Int) -> Bool {
+  every action: Marked { reach.holds(action) == could_reach(nodes, at, action) }
 }
 
 // Whether a step is the action, or invokes a script that could reach it from its start. It doesn't
@@ -68,9 +69,9 @@ pub spec fn are_step_actions(actions: SharedSet, code: Bytecode, prospects: [Pro
 
 // Whether the host could be asked again for an action that a call has had. One that's been had as
 // one-time gets its first answer if it's reached as one-time.
-pub spec fn could_ask_again(ways: [Way], at: Int, had: Marked) -> Bool {
-  could_reach(ways, at, marked(name_in(had), false))
-    or (not is_one_time(had) and could_reach(ways, at, marked(name_in(had), true)))
+pub spec fn could_ask_again(nodes: [ReachNode], at: Int, had: Marked) -> Bool {
+  could_reach(nodes, at, marked(name_in(had), false))
+    or (not is_one_time(had) and could_reach(nodes, at, marked(name_in(had), true)))
 }
 
 // Whether these are the actions that only the new version could ask for again, from one of the old
@@ -86,9 +87,9 @@ pub spec fn is_reopened_at(
       and to.checkpoints.get(from.checkpoints.key_at(index)) is some(shared) {
     every had: Marked {
       reopened.holds(had)
-        == (could_ask_again(ways_of(to, prospects), shared.position, had)
+        == (could_ask_again(reach_nodes_of(to, prospects), shared.position, had)
           and not could_ask_again(
-            ways_of(from, prospects),
+            reach_nodes_of(from, prospects),
             from.checkpoints.value_at(index).position,
             had,
           ))
@@ -96,12 +97,12 @@ pub spec fn is_reopened_at(
   }
 }
 
-pub proof fn keeps_ways(code: Bytecode, prospects: [Prospect], before: [Prospect]) {
+pub proof fn keeps_reach_nodes(code: Bytecode, prospects: [Prospect], before: [Prospect]) {
   require every invocation in code.invocations {
     prospect_of(prospects, invocation.callee) == prospect_of(before, invocation.callee)
   }
 
-  claim ways_of(code, prospects) == ways_of(code, before)
+  claim reach_nodes_of(code, prospects) == reach_nodes_of(code, before)
   claim every action: Marked {
     has_step_for(code, action, prospects) == has_step_for(code, action, before)
   }
@@ -110,7 +111,7 @@ pub proof fn keeps_ways(code: Bytecode, prospects: [Prospect], before: [Prospect
 // Whether each set that's there is the reach of its position.
 spec fn are_done(done: [SharedSet?], code: Bytecode, prospects: [Prospect]) -> Bool {
   every at, entry in done {
-    if entry is some(reach) { is_reach(reach, ways_of(code, prospects), at) }
+    if entry is some(reach) { is_reach(reach, reach_nodes_of(code, prospects), at) }
   }
 }
 
@@ -124,88 +125,101 @@ spec fn Found.has(self, action: Marked, prospects: [Prospect]) -> Bool {
 // it.
 spec fn Found.covers(
   self,
-  ways: [Way],
+  nodes: [ReachNode],
   at: Int,
   seen: BitSet,
   pending: [Position],
   prospects: [Prospect],
 ) -> Bool {
-  way = ways.get(at) else return true
-  (every action: Marked { @has(action, prospects) or not could_reach(ways, at, action) })
-    or ((every action: Marked { @has(action, prospects) or not way.issues(action) })
-      and every next in way.next { is_seen(seen, next) or is_among(pending, next) })
+  node = nodes.get(at) else return true
+  (every action: Marked {
+    @has(action, prospects) or not could_reach(nodes, at, action)
+  })
+    or ((every action: Marked { @has(action, prospects) or not node.issues(action) })
+      and every next in node.next { is_seen(seen, next) or is_among(pending, next) })
 }
 
 spec fn is_seen(seen: BitSet, at: Int) -> Bool { 0 <= at < 1 << 32 and seen.has(at) }
 
-spec fn leads_from(ways: [Way], start: Int, at: Int) -> Bool {
+spec fn leads_from(nodes: [ReachNode], start: Int, at: Int) -> Bool {
   every action: Marked {
-    could_reach(ways, start, action) or not could_reach(ways, at, action)
+    could_reach(nodes, start, action) or not could_reach(nodes, at, action)
   }
 }
 
-proof fn takes_step(ways: [Way], at: Int) {
-  require 0 <= at < ways.size
-  claim every action: Marked { could_reach(ways, at, action) or not ways[at].issues(action) }
-  claim every next in ways[at].next { leads_from(ways, at, next) }
-
-  prove every action: Marked { could_reach(ways, at, action) or not ways[at].issues(action) } by {
-    reaches_in(ways, at, action, Steps { count: 0 })
+proof fn takes_step(nodes: [ReachNode], at: Int) {
+  require 0 <= at < nodes.size
+  claim every action: Marked {
+    could_reach(nodes, at, action) or not nodes[at].issues(action)
   }
 
-  prove every next in ways[at].next {
+  claim every next in nodes[at].next { leads_from(nodes, at, next) }
+
+  prove every action: Marked {
+    could_reach(nodes, at, action) or not nodes[at].issues(action)
+  } by {
+    reaches_in(nodes, at, action, Steps { count: 0 })
+  }
+
+  prove every next in nodes[at].next {
     every action: Marked {
       every steps: Steps {
-        could_reach(ways, at, action) or not reaches_within(ways, next, action, steps.count)
+        could_reach(nodes, at, action) or not reaches_within(nodes, next, action, steps.count)
       }
     }
   } by {
-    reaches_in(ways, at, action, Steps { count: steps.count + 1 })
-    reaches_in(ways, at, action, Steps { count: 1 })
+    reaches_in(nodes, at, action, Steps { count: steps.count + 1 })
+    reaches_in(nodes, at, action, Steps { count: 1 })
   }
 }
 
-proof fn reaches_in(ways: [Way], at: Int, action: Marked, steps: Steps) {
-  claim could_reach(ways, at, action) or not reaches_within(ways, at, action, steps.count)
+proof fn reaches_in(nodes: [ReachNode], at: Int, action: Marked, steps: Steps) {
+  claim could_reach(nodes, at, action) or not reaches_within(nodes, at, action, steps.count)
 }
 
-proof fn Found.has_all(self, ways: [Way], seen: BitSet, prospects: [Prospect]) {
-  require every at in 0..ways.size {
-    @covers(ways, at, seen, [], prospects) or not is_seen(seen, at)
+proof fn Found.has_all(self, nodes: [ReachNode], seen: BitSet, prospects: [Prospect]) {
+  require every at in 0..nodes.size {
+    @covers(nodes, at, seen, [], prospects) or not is_seen(seen, at)
   }
 
-  claim every at in 0..ways.size {
+  claim every at in 0..nodes.size {
     every action: Marked {
-      if is_seen(seen, at) and could_reach(ways, at, action) { @has(action, prospects) }
+      if is_seen(seen, at) and could_reach(nodes, at, action) { @has(action, prospects) }
     }
   }
 
-  prove every steps: Steps { @has_nearby(ways, seen, prospects, steps.count) } by {
-    @finds_nearby(ways, seen, prospects, steps.count)
+  prove every steps: Steps { @has_nearby(nodes, seen, prospects, steps.count) } by {
+    @finds_nearby(nodes, seen, prospects, steps.count)
   }
 }
 
 spec fn Found.has_nearby(
   self,
-  ways: [Way],
+  nodes: [ReachNode],
   seen: BitSet,
   prospects: [Prospect],
   steps: Int,
 ) -> Bool {
-  every at in 0..ways.size {
+  every at in 0..nodes.size {
     every action: Marked {
-      if is_seen(seen, at) and reaches_within(ways, at, action, steps) { @has(action, prospects) }
+      if is_seen(seen, at) and reaches_within(nodes, at, action, steps) { @has(action, prospects) }
     }
   }
 }
 
-proof fn Found.finds_nearby(self, ways: [Way], seen: BitSet, prospects: [Prospect], steps: Int) {
-  require every at in 0..ways.size {
-    @covers(ways, at, seen, [], prospects) or not is_seen(seen, at)
+proof fn Found.finds_nearby(
+  self,
+  nodes: [ReachNode],
+  seen: BitSet,
+  prospects: [Prospect],
+  steps: Int,
+) {
+  require every at in 0..nodes.size {
+    @covers(nodes, at, seen, [], prospects) or not is_seen(seen, at)
   }
 
   decreases steps
-  claim @has_nearby(ways, seen, prospects, steps)
+  claim @has_nearby(nodes, seen, prospects, steps)
 
-  if steps > 0 { @finds_nearby(ways, seen, prospects, steps - 1) }
+  if steps > 0 { @finds_nearby(nodes, seen, prospects, steps - 1) }
 }

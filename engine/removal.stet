@@ -56,7 +56,7 @@ pub fn Library.remove(edit self, names: Set<Text>, occupied: [BitSet]) fails Rem
   }
 
   @scripts.remove_all(names, @removed_callees())
-  @calls = CallGraph.new(bytecode_of(@current, @codes))
+  @invocation_graph = InvocationGraph.new(bytecode_of(@current, @codes))
 }
 
 fn Library.first_unknown(self, names: Set<Text>) -> Text? {

@@ -3,7 +3,7 @@
 // One menu may lead to 100,000 actions, and each checkpoint that leads to it has nearly the same
 // set. So a large set is a tree, and making another from it only copies the branch that differs.
 
-import ./action_set { ActionSet, BlockNumber, may_have }
+import ./action_set { ActionSet, BlockNumber, is_hinted }
 import ./actions { Marked, Name, is_one_time, marked, name_in }
 import ./history { History }
 
@@ -16,7 +16,7 @@ SharedSet is Equal
 type Node { serial: u64, first: BlockNumber, last: BlockNumber, hints: u64, body: Body }
   claim every action: Marked {
     if @body.holds(action) {
-      @first <= action / 32 <= @last and may_have(@hints, name_in(action))
+      @first <= action / 32 <= @last and is_hinted(@hints, name_in(action))
     }
   }
 
@@ -56,10 +56,10 @@ pub fn SharedSet.new() -> SharedSet {
 
 pub fn SharedSet.is_empty(self) -> Bool { @root is none }
 
-// For a quick test of many names by `may_have`.
+// For a quick test of many names by `is_hinted`.
 pub fn SharedSet.hints(self) -> u64 {
   claim every action: Marked {
-    if @holds(action) { may_have(result, name_in(action)) }
+    if @holds(action) { is_hinted(result, name_in(action)) }
   }
 
   @root?.hints else 0
@@ -351,8 +351,8 @@ fn Algebra.join(edit self, low: SharedSet, high: SharedSet) -> SharedSet {
 
 fn joined_hints(a: u64, b: u64) -> u64 {
   claim every action: Marked {
-    if may_have(a, name_in(action)) or may_have(b, name_in(action)) {
-      may_have(result, name_in(action))
+    if is_hinted(a, name_in(action)) or is_hinted(b, name_in(action)) {
+      is_hinted(result, name_in(action))
     }
   }
 

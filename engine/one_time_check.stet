@@ -5,8 +5,8 @@
 import ./action_set { ActionSet }
 import ./actions { is_one_time }
 import ./bytecode { Bytecode, Position, Request, ScriptId }
-import ./flow { Graph }
-import ./program { CallGraph, Program }
+import ./flow { ControlFlow }
+import ./program { InvocationGraph, Program }
 
 // The one-time actions of a script and of all that it invokes, whether or not it can get to them.
 pub type OneTime = Frozen<ActionSet>
@@ -19,14 +19,14 @@ pub data Repeat { script: ScriptId, action: Text }
 // Returns new entries for `known`.
 pub fn check_one_time_actions(
   program: Program,
-  calls: CallGraph,
+  invocation_graph: InvocationGraph,
   is_edited: [Bool],
   known: [OneTime],
 ) -> Map<ScriptId, OneTime> fails Repeat {
   var changes = Map<ScriptId, OneTime>(), differs = List.filled(is_edited.size, false)
   var repeated = ActionSet.new()
-  for group in 0..calls.group_count() {
-    members = calls.affected(group, is_edited, differs) else continue
+  for group in 0..invocation_graph.group_count() {
+    members = invocation_graph.affected(group, is_edited, differs) else continue
     var found = ActionSet.new()
     for script in members { changes[script] = Frozen.of(found) }
     for script in members {
@@ -107,8 +107,8 @@ fn first_repeat(program: Program, repeated: ActionSet) -> Repeat? {
   }
 
   for script, positions in leading_to(sites, invokers) {
-    var graph = Graph.new(program[script].listing)
-    if graph.has_path_between(positions) {
+    var control_flow = ControlFlow.new(program[script].listing)
+    if control_flow.has_path_between(positions) {
       return Repeat { script: u32(script), action: first.prompt.name }
     }
   }
