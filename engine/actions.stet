@@ -2,6 +2,7 @@
 
 import bitset { BitSet }
 import ../script { Prompt }
+import ./numbering { Fresh, Numbering }
 
 // Stands for an action's name.
 pub type Name = u32 where it < 1 << 31
@@ -14,25 +15,19 @@ pub fn name_in(action: Marked) -> Name { action >> 1 }
 pub fn is_one_time(action: Marked) -> Bool { action & 1 == 1 }
 
 pub type Names {
-  numbers: Map<Text, Name> = Map(),
+  numbering: Numbering = Numbering.new(),
+
+  // Has an entry for each number, which is empty while that's free for reuse.
   texts: List<Text> = [],
-  vacant: List<Name> = [],
 
   // How many names were left by the last `retain`.
   retained: Size = 0,
-}
-  // No two texts have the same number, and a number that's free for reuse has no text.
-  claim every text, name in @numbers { @texts.get(name) == text and not @vacant.has(name) }
-  claim every j, name in @vacant {
-    name < @texts.size and every i in 0..j { @vacant[i] != name }
-  }
-
-// Numbers for texts that have none yet, which aren't theirs until `add_all`.
-pub type Fresh = Map<Text, Name>
+} where texts.size <= 1 << 31
+  claim every text, name in @numbering.numbers { @texts.get(name) == text }
 
 pub fn Names.new() -> Names { Names {} }
 
-pub spec fn Names.number_of(self, text: Str) -> Name? { @numbers.get(text) }
+pub spec fn Names.number_of(self, text: Str) -> Name? { try @numbering.number_of(text) }
 
 // Whether a number stands for some text.
 pub spec fn Names.has(self, name: Name) -> Bool {
@@ -46,7 +41,9 @@ pub spec fn Names.stands_for(self, action: Marked, prompt: Prompt) -> Bool {
 
 // Whether every text that had a number has the same one.
 pub spec fn Names.extends(self, before: Names) -> Bool {
-  every text, name in before.numbers { @number_of(text) == name }
+  every text: Text {
+    if before.number_of(text) is some(name) { @number_of(text) == name }
+  }
 }
 
 pub fn Names.text_of(self, name: Name) -> Str {
@@ -60,12 +57,7 @@ pub fn Names.text_of(self, name: Name) -> Str {
 // Every name is below this.
 pub fn Names.end(self) -> Size { @texts.size }
 
-// Whether `propose` could have given these numbers, in this order.
-pub spec fn Names.can_add(self, fresh: Fresh) -> Bool {
-  every at, entry in fresh.entry_list() {
-    not @numbers.has(entry.key) and entry.value == @next_after(at)
-  }
-}
+pub spec fn Names.can_add(self, fresh: Fresh) -> Bool { @numbering.can_add(fresh) }
 
 // Numbers a prompt's action. A new name goes in `fresh`, so that nothing changes until `add_all`.
 pub fn Names.propose(self, prompt: Prompt, edit fresh: Fresh) -> Marked {
@@ -74,8 +66,7 @@ pub fn Names.propose(self, prompt: Prompt, edit fresh: Fresh) -> Marked {
   claim every text, name in old fresh { fresh.get(text) == name }
   claim if @can_add(old fresh) { @can_add(fresh) }
 
-  name = @numbers.get(prompt.name) else fresh.get_or_insert(prompt.name, @unused(fresh.size))
-  marked(name, not prompt.is_repeatable)
+  marked(@numbering.propose(prompt.name, edit fresh), not prompt.is_repeatable)
 }
 
 pub fn Names.add_all(edit self, fresh: Fresh) {
@@ -84,30 +75,20 @@ pub fn Names.add_all(edit self, fresh: Fresh) {
     @number_of(text) == ((old self).number_of(text) else fresh.get(text))
   }
 
-  for at in 0..fresh.size {
-    invariant every later in at..fresh.size {
-      not @numbers.has(fresh.key_at(later)) and fresh.value_at(later) == @next_after(later - at)
+  @numbering.add_all(fresh)
+  @texts.grow_to(@numbering.end, "")
+  for text, name in fresh {
+    invariant every each, number in @numbering.numbers {
+      _rest.has(each) or @texts.get(number) == each
     }
 
-    @add(fresh.key_at(at), fresh.value_at(at))
+    @texts[name] = text
   }
-}
-
-fn Names.add(edit self, text: Str, name: Name) {
-  proved require name == @next_after(0) and not @numbers.has(text)
-  claim every each: Text {
-    @numbers.get(each) == if each == text { some(name) } else { (old @numbers).get(each) }
-  }
-
-  claim every skipped: Size { @next_after(skipped) == (old self).next_after(skipped + 1) }
-
-  @numbers[text] = name
-  if @vacant.pop() is none { @texts.push(text) } else { @texts[name] = text }
 }
 
 // Whether enough names have been added to pay for a search of all the code and all the calls.
 pub fn Names.is_due_for_retain(self, call_count: Size) -> Bool {
-  @numbers.size > 2 * @retained + call_count / 8
+  @numbering.numbers.size > 2 * @retained + call_count / 8
 }
 
 // Forgets the names that aren't in use, so that their numbers can stand for others.
@@ -121,33 +102,10 @@ pub fn Names.retain(edit self, in_use: BitSet) {
       }
   }
 
-  for text, name in @numbers {
-    invariant every each, number in @numbers {
-      if _rest.has(each) or in_use.has(number) {
-        @texts.get(number) == each and not @vacant.has(number)
-      }
-    }
-
-    if in_use.has(name) { continue }
-    @texts[name] = ""
-    @vacant.push(name)
+  for _, name in @numbering.numbers {
+    if not in_use.has(name) { @texts[name] = "" }
   }
 
-  @numbers.retain((_, name) => in_use.has(name))
-  @retained = @numbers.size
-}
-
-// The number that the next name will get, after `skipped` others.
-fn Names.unused(self, skipped: Size) -> Name {
-  claim result == @next_after(skipped)
-
-  @vacant.get(@vacant.size - 1 - skipped) else u32(@texts.size + skipped - @vacant.size)
-}
-
-spec fn Names.next_after(self, skipped: Int) -> Int {
-  if 0 <= skipped < @vacant.size {
-    @vacant[@vacant.size - 1 - skipped]
-  } else {
-    @texts.size + skipped - @vacant.size
-  }
+  @numbering.retain(in_use)
+  @retained = @numbering.numbers.size
 }

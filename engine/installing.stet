@@ -3,7 +3,7 @@
 part of library
 
 // What an install will change, once it's known to be valid.
-type Staged { codes: List<Code> = [], new_scripts: Set<Text> = Set(), new_names: Fresh = Map() }
+type Staged { codes: List<Code> = [], new_scripts: Fresh = Map(), new_names: Fresh = Map() }
 
 // Makes all of the scripts current, or none of them, and returns those that were new
 // or had changed. Call `keep_occupied` before anything is released, to count the frames in the code
@@ -39,7 +39,7 @@ pub fn Library.install(edit self, scripts: [Script]) -> List<ScriptId> fails Ref
   for at, code in take staged.codes {
     invariant every each in codes { each.is_linked_by(@scripts) }
     invariant every name: Text {
-      if (old self).has_every_script() and @scripts.id_of(name) is some(script) {
+      if (old self).has_every_script() and @scripts.number_of(name) is some(script) {
         @spelling_at(script) is not none or any later in codes[at..] { later.name == name }
       }
     }
@@ -82,12 +82,10 @@ fn Library.stage(self, scripts: [Script]) -> Staged fails Refusal {
       }
 
       if installed.spelling == spelling { continue }
-    } else {
-      staged.new_scripts.add(script)
     }
 
     bytecode = compile(source)
-    id = @scripts.id_with(script, staged.new_scripts) else panic("it's installed or new")
+    id = @scripts.propose(script, edit staged.new_scripts)
     staged.codes.push(Code {
       name: script,
       script: id,
@@ -134,7 +132,7 @@ fn Library.link(self, edit staged: Staged) fails Refusal {
       invariant @are_resolved(code.bytecode.invocations[..index], staged.new_scripts)
 
       name = invocation.script
-      callee = @scripts.id_with(name, staged.new_scripts)
+      callee = @scripts.number_with(name, staged.new_scripts)
         else fail Refusal { script, flaw: :unknown_script(name) }
       count = parameter_counts.get(callee) else @code(@current[callee]).bytecode.parameter_count
       if invocation.arguments.size != count {
@@ -171,9 +169,9 @@ spec fn Library.are_proposed(self, requests: [Request], new_names: Fresh) -> Boo
   }
 }
 
-spec fn Library.are_resolved(self, invocations: [Invocation], new_scripts: Set<Text>) -> Bool {
+spec fn Library.are_resolved(self, invocations: [Invocation], new_scripts: Fresh) -> Bool {
   every invocation in invocations {
-    @scripts.planned_id(invocation.script, new_scripts) == invocation.callee
+    @scripts.number_with(invocation.script, new_scripts) == invocation.callee
   }
 }
 

@@ -5,7 +5,7 @@ part comparing, freeing, installing, library_rules, removal
 import bitset { BitSet }
 import ../script { Script }
 import ./action_set { ActionSet }
-import ./actions { Fresh, Marked, Name, Names, is_one_time, name_in }
+import ./actions { Marked, Name, Names, is_one_time, name_in }
 import ./bytecode {
   Bytecode, Executable, Invocation, Position, Request, ScriptId, Starts, zero_slot,
 }
@@ -14,6 +14,7 @@ import ./frames { Frame, Place }
 import ./liveness { has_true_needs, keeps_needs }
 import ./misses { ways_through }
 import ./moves { Hitch, Obstacle, Plan }
+import ./numbering { Fresh, Numbering }
 import ./outlook {
   Prospect, has_step_for, actions_of_steps, are_step_actions, is_reopened_at, keeps_reach_nodes,
   reach_nodes_of, rank_names, reopened_at_checkpoints, revise_prospects,
@@ -21,7 +22,6 @@ import ./outlook {
 import ./program { InvocationGraph }
 import ./refusal { Refusal, RemovalRefusal }
 import ./one_time_check { OneTime, check_one_time_actions }
-import ./roster { Roster }
 import ./shared_set { Algebra, SharedSet }
 import ./source { spelling_of, spells }
 
@@ -64,7 +64,7 @@ pub type Library {
   // frames aren't counted, since every invocation would pay for that.
   frame_counts: List<Size> = [0],
 
-  scripts: Roster = Roster.new(),
+  scripts: Numbering = Numbering.new(),
 
   // These have an entry for each script.
   current: List<CodeId> = [],
@@ -142,7 +142,7 @@ inline fn code_in(codes: [Code?], id: CodeId) -> read Code {
 pub inline fn Library.executable(self, id: CodeId) -> read Executable { @executables[id] }
 
 pub fn Library.find(self, name: Str) -> CodeId? {
-  id = @current[try @scripts.id_of(name)]
+  id = @current[try @scripts.number_of(name)]
   if id == no_code { panic("a script has code while it has a name") }
   id
 }
@@ -198,10 +198,10 @@ pub spec fn Code.is_numbered_by(self, names: Names) -> Bool {
   every request in @bytecode.requests { names.stands_for(request.action, request.prompt) }
 }
 
-spec fn Code.is_linked_by(self, scripts: Roster) -> Bool {
-  scripts.id_of(@name) == @script
+spec fn Code.is_linked_by(self, scripts: Numbering) -> Bool {
+  scripts.number_of(@name) == @script
     and (@is_old or every invocation in @bytecode.invocations {
-      scripts.id_of(invocation.script) == invocation.callee
+      scripts.number_of(invocation.script) == invocation.callee
     })
 }
 

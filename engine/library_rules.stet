@@ -161,18 +161,20 @@ pub proof fn Library.has_prompt(self, id: CodeId, index: u32) {
 }
 
 pub spec fn Library.has_steps_of(self, source: Script) -> Bool {
-  @scripts.id_of(source.name) is some(script)
+  @scripts.number_of(source.name) is some(script)
     and @spelling_at(script) is some(spelling)
     and spells(spelling, source.steps)
 }
 
 // The current version of the script that's installed under a name.
-pub spec fn Library.named(self, name: Str) -> Code? { @current_version(try @scripts.id_of(name)) }
+pub spec fn Library.named(self, name: Str) -> Code? {
+  @current_version(try @scripts.number_of(name))
+}
 
-// Whether each name in the roster has its code. That's only false partway through a change.
+// Whether each script's name has its code. That's only false partway through a change.
 pub spec fn Library.has_every_script(self) -> Bool {
   every name: Text {
-    if @scripts.id_of(name) is some(script) { @spelling_at(script) is not none }
+    if @scripts.number_of(name) is some(script) { @spelling_at(script) is not none }
   }
 }
 
@@ -202,10 +204,11 @@ spec fn Library.would_have_steps_of(self, source: Script, codes: [Code]) -> Bool
 spec fn Library.is_staged(self, scripts: [Script], staged: Staged) -> Bool {
   (every source in scripts { @would_have_steps_of(source, staged.codes) })
     and (every code in staged.codes {
-      @scripts.planned_id(code.name, staged.new_scripts) == code.script
+      @scripts.number_with(code.name, staged.new_scripts) == code.script
     })
-    and every name in staged.new_scripts {
-      @scripts.id_of(name) is none and any code in staged.codes { code.name == name }
+    and @scripts.can_add(staged.new_scripts)
+    and every name, _ in staged.new_scripts {
+      any code in staged.codes { code.name == name }
     }
 }
 

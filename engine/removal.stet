@@ -52,7 +52,7 @@ pub fn Library.remove(edit self, names: Set<Text>, occupied: [BitSet]) fails Rem
       }
     }
 
-    @drop_script(@scripts.id_of(name) else panic("it's installed"))
+    @drop_script(@scripts.number_of(name) else panic("it's installed"))
   }
 
   @scripts.remove_all(names, @removed_callees())
@@ -60,9 +60,9 @@ pub fn Library.remove(edit self, names: Set<Text>, occupied: [BitSet]) fails Rem
 }
 
 fn Library.first_unknown(self, names: Set<Text>) -> Text? {
-  claim (result is none) == every name in names { @scripts.id_of(name) is not none }
+  claim (result is none) == every name in names { @scripts.number_of(name) is not none }
 
-  names.keys().filter(name => @scripts.id_of(name) is none).min()
+  names.keys().filter(name => @scripts.number_of(name) is none).min()
 }
 
 // Finds one that's invoked by the current version of a script that's staying, and that script.
