@@ -1,7 +1,7 @@
 // What moving from an old version to the current one would change for a frame.
 
 import ../script { Number }
-import ./bytecode { Bytecode, Position, unset }
+import ./bytecode { Bytecode, Position }
 import ./frames { Frame }
 import ./library { CodeId, Library }
 import ./misses { missed_ahead, missed_at_checkpoints }
@@ -55,7 +55,7 @@ fn sorted_variables(code: Bytecode) -> List<Int> {
 pub fn Changes.lost(self, frame: Frame, from: Bytecode) -> List<Text> {
   proved require is_laid_out_by(frame, from)
 
-  @dropped.filter_map(at => if has_value(frame, from, at) {
+  @dropped.filter_map(at => if frame.has_value(from.variables.value_at(at)) {
     Text(from.variables.key_at(at))
   } else {
     none
@@ -73,18 +73,10 @@ pub fn Changes.filled(
   proved require is_laid_out_by(before, from) and is_laid_out_by(after, to)
 
   @matched.filter_map(((at, source)) => {
-    if source is some(old_at) and has_value(before, from, old_at) { return none }
+    if source is some(old_at) and before.has_value(from.variables.value_at(old_at)) { return none }
     value = try Number.of(after.cells.get(to.variables.value_at(at)))
     Filled { variable: to.variables.key_at(at), value }
   })
-}
-
-// A value that's on its way counts.
-fn has_value(frame: Frame, code: Bytecode, variable: Int) -> Bool {
-  proved require is_laid_out_by(frame, code)
-
-  slot = code.variables.value_at(variable)
-  slot == frame.awaited() or frame.cells.get(slot) != unset
 }
 
 spec fn is_laid_out_by(frame: Frame, code: Bytecode) -> Bool {

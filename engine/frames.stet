@@ -165,6 +165,13 @@ pub inline fn Frame.awaited(self) -> Slot? {
   if @place.awaited == zero_slot { none } else { @place.awaited }
 }
 
+// Whether a variable has a value, counting one that's on its way. It's false if there's no slot.
+pub inline fn Frame.has_value(self, variable: Slot?) -> Bool {
+  proved require if variable is some(slot) { first_variable <= slot < @cells.size() }
+
+  variable is some(slot) and (slot == @awaited() or @cells.get(slot) != unset)
+}
+
 // All of a frame that decides what its variables would hold in another version.
 pub spec data Values { cells: Cells, awaited: Slot? }
 

@@ -49,9 +49,12 @@ pub fn Library.release(edit self, id: CodeId) {
   if @frame_counts[id] == 0 { @free(id) }
 }
 
+// A current version can only be freed once it's its script's last, and leaves the script with none.
 fn Library.free(edit self, id: CodeId) {
-  proved require @codes.get(id) is some(some(code)) and code.is_old
+  proved require @loaded(id) is some(code) and (code.is_old or not @has_old_version(code.script))
 
+  Code { script, is_old, .. } = @code(id)
+  if not is_old { @current[script] = no_code }
   @codes[id] = none
   @executables[id] = Executable {}
   @vacant.push(id)

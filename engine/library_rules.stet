@@ -24,6 +24,12 @@ pub spec fn Library.is_old_version(self, id: Int, script: Str, version: Int) -> 
   @loaded(id) is some(code) and code.is_old and code.name == script and code.version == version
 }
 
+spec fn Library.has_old_version(self, script: ScriptId) -> Bool {
+  any entry in @codes {
+    entry is some(code) and code.is_old and code.script == script
+  }
+}
+
 // Whether all the old code has been compared with today's versions, and what could hold its frames
 // back is known.
 pub spec fn Library.is_compared(self) -> Bool {

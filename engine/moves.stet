@@ -274,17 +274,10 @@ pub inline fn lacks_value(frame: Frame, route: Route, sources: [Slot?]) -> Bool 
     and route.reads_within(sources, frame.cells.size())
   claim if result { not route.has_values_for(frame.values(), sources) }
 
-  route.bare_needs.any(slot => not brings_own(frame, sources[slot]))
+  route.bare_needs.any(slot => not frame.has_value(sources[slot]))
     or route.backed_needs.any(((slot, values)) => {
-      not brings_own(frame, sources[slot]) and values.all(value => evaluate(frame, value) is none)
+      not frame.has_value(sources[slot]) and values.all(value => evaluate(frame, value) is none)
     })
-}
-
-// A value that's on its way counts.
-inline fn brings_own(frame: Frame, source: Slot?) -> Bool {
-  proved require if source is some(slot) { first_variable <= slot < frame.cells.size() }
-
-  source is some(slot) and (slot == frame.awaited() or frame.cells.get(slot) != unset)
 }
 
 // Returns the index of the route from a position. Most frames that stay fail here, before any of

@@ -134,20 +134,13 @@ fn invoked_ahead(code: Bytecode, positions: BitSet, names: Set<Text>) -> List<Te
 }
 
 fn Library.drop_script(edit self, script: ScriptId) {
-  proved require @current_version(script) is not none
-  proved require every entry in @codes {
-    if entry is some(code) and code.is_old { code.script != script }
-  }
-
+  proved require @current_version(script) is not none and not @has_old_version(script)
   claim identical(@scripts, old @scripts) and @is_part_of(old self) and @has_same_old_code(old self)
   claim every id, entry in old @codes {
     if entry is some(code) { (@codes[id] is none) == (code.script == script) }
   }
 
-  id = replace(edit @current[script], no_code)
-  @codes[id] = none
-  @executables[id] = Executable {}
-  @vacant.push(id)
+  @free(@current[script])
   @one_time[script] = Frozen.of(ActionSet.new())
   @is_edited[script] = false
 }
