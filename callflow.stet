@@ -18,7 +18,8 @@ import ./engine/misses { Misses }
 import ./engine/moves { find_route, is_fair_move, lacks_value }
 import ./engine/history { History }
 import ./engine/refusal
-import ./engine/shared_set { Algebra, first_among }
+import ./engine/reopening { Ranks }
+import ./engine/shared_set { Algebra }
 import ./engine/skips { Skips }
 import ./engine/totals { Loss, Totals }
 import ./engine/watching {
@@ -194,7 +195,7 @@ pub fn Runtime.run(edit self, id: CallId) -> Event fails CallError {
     check_arguments,
     too_many,
     Library.current_of,
-    first_among,
+    Ranks.first_among,
     History.reach,
     Pool.pop,
     "deep recursion",
@@ -248,7 +249,7 @@ pub fn Runtime.run(edit self, id: CallId) -> Event fails CallError {
 
 // Gives an action its answer, after which its call can run again.
 pub fn Runtime.answer(edit self, ticket: Ticket, value: Number = 0) fails CallError {
-  claim never panics except [first_among, "deep recursion", "deep values"]
+  claim never panics except [Ranks.first_among, "deep recursion", "deep values"]
   claim succeeds == (old self).awaits(ticket)
   claim if (old self).has_ended(ticket.call) { fails :unknown_call and identical(self, old self) }
   claim every each: Ticket {

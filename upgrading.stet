@@ -13,7 +13,7 @@ fn Engine.move_calls(edit self, edit calls: Calls, changed: [ScriptId]) -> Repor
 
   visits = calls.maybe_behind(changed, @library.executables)
   if not visits.is_empty() { @library.compare_versions() }
-  @judge = Judge.new()  // What it remembers went by the names' old ranks.
+  @judge = Judge.new()  // This frees the sets that it remembers of the last upgrade's plans.
   proof visits_suffice(visits, calls, changed, @library, old @library)
 
   var report = begin_report(changed, @library)

@@ -4,7 +4,10 @@ must only panic explicitly
 
 import ./actions { Marked, Name, is_one_time, marked, name_in }
 
-pub type BlockNumber = u32 where it < 1 << 27
+// An action has 32 bits, of which the lowest five give its place in a block.
+pub const block_number_bits = 27
+
+pub type BlockNumber = u32 where it < 1 << block_number_bits
 
 // Has a bit for each of 32 actions.
 data Block { number: BlockNumber, bits: u32 }

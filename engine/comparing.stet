@@ -27,7 +27,7 @@ pub fn Library.compare_versions(edit self) {
   }
 
   if old_ids.any(id => @code(id).plan.reopens_actions) {
-    @ranks = rank_names(bytecode_of(@current, @codes), @names.end())
+    @ranks.revise(bytecode_of(@current, @codes), @names.end())
     @find_step_actions(edit algebra)
   }
 }

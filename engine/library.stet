@@ -17,11 +17,12 @@ import ./moves { Hitch, Obstacle, Plan }
 import ./numbering { Fresh, Numbering }
 import ./outlook {
   Prospect, has_step_for, actions_of_steps, are_step_actions, is_reopened_at, keeps_reach_nodes,
-  reach_nodes_of, rank_names, reopened_at_checkpoints, revise_prospects,
+  reach_nodes_of, reopened_at_checkpoints, revise_prospects,
 }
 import ./program { InvocationGraph }
 import ./refusal { Refusal, RemovalRefusal }
 import ./one_time_check { OneTime, check_one_time_actions }
+import ./reopening { Ranks }
 import ./shared_set { Algebra, SharedSet }
 import ./source { spelling_of, spells }
 
@@ -77,7 +78,7 @@ pub type Library {
   // frames. `is_edited` marks the scripts that they have yet to catch up with. A removed script
   // keeps its last prospect, so that old code which invokes it is judged as it was.
   pub readonly prospects: List<Prospect> = [],
-  pub readonly ranks: List<u32> = [],
+  pub readonly ranks: Ranks = Ranks.new(),
   is_edited: List<Bool> = [],
 }
   claim @executables.size == @frame_counts.size == @codes.size and @codes.size <= 1 << 32

@@ -11,14 +11,15 @@ import ./frames { Cells, Depth, Frame, Place, Pool, codes_of, frame_id_at }
 import ./history { History }
 import ./library { CodeId, Library }
 import ./moves { Hitch, Landing, Route, find_route, is_fair_move, land, route_from }
-import ./shared_set { Algebra, SharedSet }
+import ./reopening { Search }
+import ./shared_set { SharedSet }
 
 // What became of a frame that was on old code. It moved unless there's a hitch.
 pub data Verdict { code: CodeId, depth: Depth, hitch: Hitch? }
 
 // Judges one call's frames at a time, from the top down, since a frame that leaves its old version
 // no longer holds those below for that version's actions. It's kept until the next upgrade, so that
-// its lists and what its algebra has worked out are reused.
+// its lists and what its search has worked out are reused.
 pub type Judge {
   // For the old frames of the latest call, from the top down.
   pub readonly verdicts: List<Verdict> = [],
@@ -27,7 +28,7 @@ pub type Judge {
   // waits in `uncounted` until one could.
   above: SharedSet = SharedSet.new(),
   uncounted: List<CodeId> = [],
-  algebra: Algebra = Algebra.new(),
+  search: Search = Search.new(),
 
   // The cells that a frame will have in the current version.
   after: List<Cell> = [],
@@ -268,7 +269,7 @@ inline fn Judge.find_landing(
   if code.plan.reopens_actions { @count_frames_above(library) }
   @after.grow_to(code.plan.sources.size, 0)
   @after.truncate(code.plan.sources.size)
-  land(frame, history, @above, code.bytecode, code.plan, library.ranks, edit @algebra, edit @after)
+  land(frame, history, @above, code.bytecode, code.plan, library.ranks, edit @search, edit @after)
 }
 
 // Every step of a frame's script counts, in the version that it's running and in the current one.
@@ -285,9 +286,9 @@ fn Judge.count_frames_above(edit self, library: Library) {
           or any done in @uncounted[..at] { library.could_issue(done, action) })
     }
 
-    @algebra.add_all(edit @above, library.step_actions_of(id))
+    @search.algebra.add_all(edit @above, library.step_actions_of(id))
     if library.code(id).is_old {
-      @algebra.add_all(edit @above, library.step_actions_of(library.successor_of(id)))
+      @search.algebra.add_all(edit @above, library.step_actions_of(library.successor_of(id)))
     }
   }
 

@@ -12,8 +12,8 @@ import ./bytecode { Bytecode, Cell, Checkpoint, Op, Position, Slot, first_variab
 import ./frames { Frame, Values }
 import ./history { History }
 import ./liveness { has_true_needs, may_read, needs_what_it_may_read, nodes_of }
-import ./outlook { reopened_action }
-import ./shared_set { Algebra, SharedSet }
+import ./reopening { Ranks, Search }
+import ./shared_set { SharedSet }
 
 // Why a frame can't move from where it's paused.
 pub type Obstacle =
@@ -166,8 +166,8 @@ pub fn land(
   above: SharedSet,
   from: Bytecode,
   plan: Plan,
-  ranks: [u32],
-  edit algebra: Algebra,
+  ranks: Ranks,
+  edit search: Search,
   edit cells: [Cell],
 ) -> Landing fails Hitch {
   require cells.size == plan.sources.size
@@ -260,7 +260,7 @@ pub fn land(
     if cells[slot] == unset and slot != awaited { fail :no_value(slot) }
   }
 
-  if reopened_action(route.reopened, history, above, ranks, edit algebra) is some(action) {
+  if search.reopened_action(route.reopened, history, above, ranks) is some(action) {
     fail :would_repeat(action)
   }
 

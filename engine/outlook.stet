@@ -5,10 +5,9 @@ part outlook_rules
 
 import bitset { BitSet }
 import graph { Graph }
-import ./action_set { ActionSet, is_hinted }
-import ./actions { Marked, Name, is_one_time, marked, name_in }
+import ./action_set { ActionSet }
+import ./actions { Marked, is_one_time, marked, name_in }
 import ./bytecode { Bytecode, Op, Position, ScriptId }
-import ./history { History }
 import ./liveness { Steps, is_among, positions_after }
 import ./program { InvocationGraph, Program }
 import ./shared_set { Algebra, SharedSet }
@@ -121,53 +120,6 @@ pub fn actions_of_steps(code: Bytecode, prospects: [Prospect], edit algebra: Alg
   }
 
   actions
-}
-
-// Numbers the names in the order that the program first has them, whenever they were installed.
-pub fn rank_names(program: Program, name_count: Size) -> List<u32> {
-  var ranks = List.filled(name_count, u32(0)), left = program.sum(code => code.requests.size)
-  for code in reverse program {
-    for request in reverse code.requests {
-      left -= 1
-      ranks[name_in(request.action)] = u32(left)
-    }
-  }
-
-  ranks
-}
-
-// Finds one of the reopened actions that a call has had, or could get from the frames `above`.
-pub fn reopened_action(
-  reopened: SharedSet,
-  history: History,
-  above: SharedSet,
-  ranks: [u32],
-  edit algebra: Algebra,
-) -> Name? {
-  claim if result is some(name) { reopens(reopened, history, above, name) }
-  claim if result is none {
-    every name: Name { not reopens(reopened, history, above, name) }
-  }
-
-  // Most upgrades add nothing here, and then no call's history has to be read.
-  if reopened.is_empty() { return none }
-  hints = reopened.hints()
-  for name in history.names() {
-    if is_hinted(hints, name) and reopened.has(history.as_had(name)) { return name }
-  }
-
-  if above.is_empty() { return none }
-  shared = algebra.combine(:intersection, reopened, above)
-  name_in(try algebra.first_to_come(shared, history, ranks))
-}
-
-// Whether only the new version could ask the host for the action again, either as things stand or
-// once a frame above has issued it.
-pub spec fn reopens(reopened: SharedSet, history: History, above: SharedSet, name: Name) -> Bool {
-  (one_time, repeatable) = (marked(name, true), marked(name, false))
-  if history.has_issued_one_time(name) { return reopened.holds(one_time) }
-  (reopened.holds(one_time) and above.holds(one_time))
-    or (reopened.holds(repeatable) and (history.has_issued(name) or above.holds(repeatable)))
 }
 
 // Every member is followed from its start. A path waits at an invocation until the script that it

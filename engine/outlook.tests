@@ -1,5 +1,8 @@
 import ../script { Script, Step, act, checkpoint, finish, invoke, leave_loop, number, repeat, when }
+import ./actions { Name }
 import ./compiler { compile }
+import ./history { History }
+import ./reopening { Ranks, Search }
 
 const maybe = number(1).equals(number(1))
 const here = checkpoint("here")
@@ -46,9 +49,9 @@ fn is_reopened(from: List<Step>, to: List<Step>, marks: [Bool] = [true]) -> Bool
 
   before = linked(Script { name: "main", steps: from })
   after = linked(Script { name: "main", steps: to })
-  var algebra = Algebra.new()
+  var algebra = Algebra.new(), search = Search.new()
   reopened = reopened_at_checkpoints(before, after, prospects_with(after), edit algebra)
-  reopened_action(reopened[index_of_here(before)], history, SharedSet.new(), [0, 1], edit algebra)
+  search.reopened_action(reopened[index_of_here(before)], history, SharedSet.new(), Ranks.new())
     == charge_name
 }
 

@@ -3,9 +3,8 @@
 // One menu may lead to 100,000 actions, and each checkpoint that leads to it has nearly the same
 // set. So a large set is a tree, and making another from it only copies the branch that differs.
 
-import ./action_set { ActionSet, BlockNumber, is_hinted }
+import ./action_set { ActionSet, BlockNumber, block_number_bits, is_hinted }
 import ./actions { Marked, Name, is_one_time, marked, name_in }
-import ./history { History }
 
 // `==` doesn't look inside a node that both sides share, and stops at the serial of one that they
 // don't. So it's quick, and sets with the same actions are only equal if they were made from one.
@@ -25,7 +24,13 @@ Node is Equal
 type Body = leaf(ActionSet) | fork(SharedSet, SharedSet)
 
 const max_leaf_blocks = 32
+
+// An algebra starts with room for this many outcomes, which keeps it small if its sets are.
 const least_room = 256
+
+// It then keeps room for this many times what its costliest operation added. That may have to be
+// worked out again each time that it forgets, and this keeps it to a sixteenth of the work between.
+const room_factor = 16
 
 spec fn Body.holds(self, action: Marked) -> Bool {
   match self {
@@ -96,6 +101,19 @@ pub fn SharedSet.list(self) -> List<Marked> {
   }
 }
 
+// A large set's lower and upper parts, which other sets may share. A small set has none.
+pub fn SharedSet.halves(self) -> (read SharedSet, read SharedSet)? {
+  claim if result is some((low, high)) {
+    every action: Marked { @holds(action) == (low.holds(action) or high.holds(action)) }
+  }
+
+  :fork(low, high) = (try @root).body else return none
+  (low, high)
+}
+
+// A key for caches. Sets from two algebras may have the same one, so compare the sets too.
+pub fn SharedSet.serial(self) -> u64 { @root?.serial else 0 }
+
 fn SharedSet.is_before(self, number: BlockNumber) -> Bool { (@root else return true).last < number }
 fn SharedSet.is_from(self, number: BlockNumber) -> Bool { (@root else return true).first >= number }
 
@@ -116,13 +134,11 @@ fn SharedSet.covers(self, other: SharedSet) -> Bool {
   }
 }
 
-fn SharedSet.serial(self) -> u64 { @root?.serial else 0 }
-
 // For each name, adds up the weights of the sets that have it. A node that many of them share is
 // only looked into once, since it's reached after all the nodes that span more.
 pub fn tally(sets: [(SharedSet, Size)], name_count: Size) -> List<Size> {
   var totals = List<Size>.filled(name_count, 0)
-  var by_height = List.filled(28, List<(SharedSet, Size)>())
+  var by_height = List.filled(max_height + 1, List<(SharedSet, Size)>())
   for (set, weight) in sets { by_height[set.height()].push((set, weight)) }
   for height in reverse 0..by_height.size {
     var pending = by_height[height].take()
@@ -141,7 +157,9 @@ pub fn tally(sets: [(SharedSet, Size)], name_count: Size) -> List<Size> {
   totals
 }
 
-// A fork's is more than its halves'.
+const max_height = block_number_bits
+
+// How many low bits its blocks' numbers may differ in. A fork's is more than its halves'.
 fn SharedSet.height(self) -> Size {
   node = @root else return 0
   (node.first ^ node.last).bit_width()
@@ -172,15 +190,12 @@ pub type Algebra {
   last_serial: u64 = 0,
   outcomes: Map<(Operation, u64, u64), Outcome> = Map(),
 
-  // It forgets them all once it has this many, which is always far more than one operation adds. It
-  // also grows a little each time, in case the same ones are being forgotten over and over.
+  // It forgets them all once it has this many. That grows a little each time, in case the same ones
+  // are being forgotten over and over.
   room: Int = least_room,
-
-  // The action that comes first in each node that `first_in` has looked at.
-  firsts: Map<u64, (SharedSet, Marked?)> = Map(),
+  pub readonly times_forgotten: u64 = 0,
 }
   claim every _, outcome in @outcomes { outcome.is_right() }
-  claim every _, known in @firsts { is_sample(known.1, known.0) }
 
 pub fn Algebra.new() -> Algebra { Algebra {} }
 
@@ -214,6 +229,11 @@ pub fn Algebra.add_all(edit self, edit set: SharedSet, more: SharedSet) {
 }
 
 // Returns a set with the same actions, which is equal to `model` if that has just those.
+//
+// `combine` gives back its first set whenever the actions come out the same. So the intersection is
+// `model` itself if `set` has all of it, and the union still is if `set` has nothing more. That
+// holds of each branch too, so where they differ, the result shares the parts of `model` that it
+// can.
 pub fn Algebra.reusing(edit self, model: SharedSet, set: SharedSet) -> SharedSet {
   claim every action: Marked { result.holds(action) == set.holds(action) }
 
@@ -227,13 +247,13 @@ pub fn Algebra.combine(edit self, operation: Operation, a: SharedSet, b: SharedS
 
   if @outcomes.size >= @room {
     @outcomes.clear()
-    @firsts.clear()
+    @times_forgotten +%= 1
     @room = @room.saturating_add(least_room)
   }
 
   known = @outcomes.size
   set = @recall(operation, a, b)
-  @room = max(@room, 16 * (@outcomes.size - known))
+  @room = max(@room, room_factor * (@outcomes.size - known))
   set
 }
 
@@ -357,71 +377,6 @@ fn joined_hints(a: u64, b: u64) -> u64 {
   }
 
   a | b
-}
-
-// Finds the first of a set's actions that a call could still be issued. Repeatable ones come before
-// one-time ones, and then they go by their names' ranks, which mustn't change while this algebra is
-// in use.
-pub fn Algebra.first_to_come(edit self, set: SharedSet, history: History, ranks: [u32]) -> Marked? {
-  claim if result is some(action) {
-    set.holds(action) and is_to_come(action, history)
-  } else {
-    every action: Marked { not (set.holds(action) and is_to_come(action, history)) }
-  }
-
-  first = try @first_in(set, ranks)
-  if can_come(first, history) { return first }
-  match (try set.root).body {
-    :leaf(actions) => {
-      var to_come = actions.list()
-      to_come.retain(action => can_come(action, history))
-      first_among(to_come, ranks)
-    }
-    :fork(low, high) =>
-      earlier(@first_to_come(low, history, ranks), @first_to_come(high, history, ranks), ranks)
-  }
-}
-
-// A one-time action in the set may never be issued, so only the history excuses a repeatable one.
-spec fn is_to_come(action: Marked, history: History) -> Bool {
-  is_one_time(action) or not history.has_issued_one_time(name_in(action))
-}
-
-fn can_come(action: Marked, history: History) -> Bool {
-  claim result == is_to_come(action, history)
-
-  is_one_time(action) or history.as_had(name_in(action)) == action
-}
-
-fn Algebra.first_in(edit self, set: SharedSet, ranks: [u32]) -> Marked? {
-  claim is_sample(result, set)
-
-  node = try set.root
-  if @firsts.get(node.serial) is some(known) and known.0 == set { return known.1 }
-  first = match node.body {
-    :leaf(actions) => first_among(actions.list(), ranks)
-    :fork(low, high) => earlier(@first_in(low, ranks), @first_in(high, ranks), ranks)
-  }
-
-  @firsts[node.serial] = (set, first)
-  first
-}
-
-// Whether it's one of the set's actions, or none if there aren't any.
-spec fn is_sample(sample: Marked?, set: SharedSet) -> Bool {
-  if sample is some(action) {
-    set.holds(action)
-  } else {
-    every action: Marked { not set.holds(action) }
-  }
-}
-
-pub fn first_among(actions: [Marked], ranks: [u32]) -> Marked? {
-  try actions.min_by(action => (is_one_time(action), ranks[name_in(action)]))
-}
-
-fn earlier(a: Marked?, b: Marked?, ranks: [u32]) -> Marked? {
-  first_among([a else return b, b else return a], ranks)
 }
 
 fn Algebra.next_serial(edit self) -> u64 {

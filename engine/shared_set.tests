@@ -1,16 +1,4 @@
-// A run of actions, as its start, its length and the gap between them. A few make a set with forks.
-type Run = (u16, u8, u8)
-
-fn flat_set(runs: [Run]) -> ActionSet {
-  var actions = ActionSet.new()
-  for (start, length, gap) in runs.first_items(6) {
-    for at in 0..Int(length) {
-      actions.add(u32(Int(start) % 8_000 + at * (1 + Int(gap) % 40)))
-    }
-  }
-
-  actions
-}
+import ./sample_sets { Run, flat_set, made_alone }
 
 test "a SharedSet has what it was made from" (runs: List<Run>, other: List<Run>) {
   var algebra = Algebra.new()
@@ -40,11 +28,6 @@ test "results that are made from each other agree with ActionSets" (
     sets.push(set)
     flat.push(actions)
   }
-}
-
-fn made_alone(actions: ActionSet) -> SharedSet {
-  var algebra = Algebra.new()
-  algebra.set_of(actions)
 }
 
 fn every_other(start: Int, count: Int) -> ActionSet {
@@ -82,26 +65,4 @@ test "a tally counts each set's weight for each of its actions" (
   }
 
   expect tally(sets, expected.size) == expected
-}
-
-test "the first action to come is the one that a search of them all finds" (
-  runs: List<List<Run>>,
-  stride: u16,
-) {
-  var algebra = Algebra.new(), set = SharedSet.new(), history = History.new(), had = Set<Name>()
-  ranks = List.filled_by(10_000, name => u32(name * stride % 1_009))
-  for more in runs.first_items(4) {
-    algebra.add_all(edit set, made_alone(flat_set(more)))
-    for _ in 0..3 {
-      to_come = set.list().filter(action => is_one_time(action) or not had.has(name_in(action)))
-      first = algebra.first_to_come(set, history, ranks)
-      expect first == to_come.min_by(action => (is_one_time(action), ranks[name_in(action)]))
-
-      // The call has it as one-time, so the next search has to pass over it.
-      name = name_in(first else break)
-      _ = history.reach(marked(name, true))
-      _ = history.answer(history.issued, 0)
-      had.add(name)
-    }
-  }
 }
