@@ -122,7 +122,16 @@ fn forget_step_actions(edit codes: [Code?], differs: [Bool]) {
 
 fn Library.compare(edit self, id: CodeId, edit algebra: Algebra) {
   proved require @is_old(id)
-  claim @has_same_current(old self)
+  claim @has_same_current(old self) and @is_compared_at(id)
+  claim identical(self, Library { ..old self, codes: @codes }) and @codes.size == old @codes.size
+  claim every other, entry in old @codes {
+    if other == id and entry is some(was) {
+      @codes[id] is some(code)
+        and identical(code, Code { ..was, plan: code.plan, compared_with: code.compared_with })
+    } else {
+      identical(@codes[other], entry)
+    }
+  }
 
   from = @code(id).bytecode
   successor = @code(@successor_of(id))
