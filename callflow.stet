@@ -2,14 +2,15 @@
 
 pub module
 
-part invariants, preview, reports, running, upgrading
+part invariants, preview, preview_rules, reports, running, upgrading
 
 import bitset { BitSet }
 import ./engine/actions { Name, Names, is_one_time, name_in }
 import ./engine/arithmetic
 import ./engine/bytecode { Cell, ScriptId, number_in }
 import ./engine/calls { Call, Calls, Visit, batch_size, is_visited, nowhere }
-import ./engine/changes { Changes }
+import ./engine/changes
+import ./engine/forecast { Fates, Forecast, checkpoint_of }
 import ./engine/frames { Cells, Frame, Pool, codes_of, too_many }
 import ./engine/library { Code, CodeId, Library }
 import ./engine/machine { Machine, check_arguments }
@@ -19,9 +20,8 @@ import ./engine/moves { find_route, is_fair_move, lacks_value }
 import ./engine/history { History }
 import ./engine/refusal
 import ./engine/reopening { Ranks }
-import ./engine/shared_set { Algebra }
 import ./engine/skips { Skips }
-import ./engine/totals { Loss, Totals }
+import ./engine/totals
 import ./engine/watching {
   catches_up, freeing_keeps_watch, has_caught_up, has_settled, history_keeps_watch, is_watched,
   judging_keeps_watch, judging_settles, settles_all,

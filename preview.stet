@@ -60,61 +60,47 @@ WouldMiss is Shown {
   }
 }
 
-// What a preview has found out about the calls so far.
-type Forecast {
-  names: Frozen<Names>,
-  lists_frames: Bool,
-
-  // Has an entry for each code, which is filled in when a frame is first found there.
-  changes: List<Changes?>,
-  moves: List<Move> = [],
-  risks: List<Risk> = [],
-  totals: Totals,
-  algebra: Algebra = Algebra.new(),
-}
-
 // Says what `upgrade` would do with these scripts now, or fails as it would.
 pub fn Runtime.preview(self, scripts: [Script]) -> Preview fails Refusal {
-  @foresee(scripts, lists_frames: true)
-}
+  claim if succeeds { @has_totals(scripts, result.totals) }
 
-// The moves and the risks may take far more memory than the frames that they're about, so they're
-// only listed if they're wanted. The rest of the preview is the same either way.
-fn Runtime.foresee(self, scripts: [Script], lists_frames: Bool) -> Preview fails Refusal {
-  // Only the code is copied, since the calls may take far more memory.
-  var library = copy @engine.library
-  changed = library.install(scripts)
-  visits = @calls.maybe_behind(changed, library.executables)
-  spec installed = library
-  if not visits.is_empty() { library.compare_versions() }
-  proof visits_suffice(visits, @calls, changed, library, installed)
-
-  var report = begin_report(changed, library), judge = Judge.new()
+  var (library, changed, visits) = @draft(scripts)
+  var forecast = Forecast.new(library), report = begin_report(changed, library)
   var frame_counts = List<Size>.filled(library.codes.size, 0)
-  var forecast = Forecast {
-    names: Frozen.of(library.names),
-    lists_frames,
-    changes: library.codes.map(_ => none),
-    totals: Totals.new(library.names),
-  }
-
+  var details = Details { names: Frozen.of(library.names) }
   for at, visit in visits {
+    invariant identical(some(forecast), @forecast_of(visits[..at], library))
+
     if at % batch_size == 0 { @calls.prefetch(visits, at, @engine.pool) }
     (call, id) = (@calls.at(visit.slot), @calls.id_at(visit.slot))
-    before = call.upper_frames(@engine.pool, visit.depth_in(call))
-    after = judge.rehearse(call, @engine.pool, visit.depth_in(call), library)
-    for verdict in judge.verdicts {
-      if verdict.hitch is none { report.moved_frames += 1 } else { frame_counts[verdict.code] += 1 }
-    }
-
-    add_stragglers(edit report.stragglers, id, judge.verdicts, proof_only(codes_of(after)), library)
-    forecast.add_call(id, call.history, before, after, library)
+    fates = forecast.add_call(call, @engine.pool, visit.depth_in(call), library)
+    codes: ProofOnly<List<CodeId>> = proof_only(codes_of(fates.after))
+    report.add_call(edit frame_counts, id, forecast.judge.verdicts, codes, library)
+    details.add_call(id, fates, forecast, library)
   }
 
   library.keep_occupied(frame_counts)
-  totals = forecast.totals.list(library.names, edit forecast.algebra)
-  Forecast { moves, risks, .. } = take forecast
+  totals = forecast.list_totals(library.names)
+  Details { moves, risks, .. } = take details
   Preview { report, loaded_versions: versions_in(library), moves, risks, totals }
+}
+
+// Works out a preview's totals alone, since its moves and risks may take far more memory than the
+// frames that they're about.
+fn Runtime.totals_for(self, scripts: [Script]) -> List<Total> fails Refusal {
+  claim if @preview(scripts) returns previewed { succeeds and result == previewed.totals }
+
+  (library, _, visits) = @draft(scripts)
+  var forecast = Forecast.new(library)
+  for at, visit in visits {
+    invariant identical(some(forecast), @forecast_of(visits[..at], library))
+
+    if at % batch_size == 0 { @calls.prefetch(visits, at, @engine.pool) }
+    call = @calls.at(visit.slot)
+    _ = forecast.add_call(call, @engine.pool, visit.depth_in(call), library)
+  }
+
+  forecast.list_totals(library.names)
 }
 
 // Makes the upgrade, unless a preview would have a total for one of these actions. Then no move
@@ -132,21 +118,21 @@ pub fn Runtime.upgrade_protecting(edit self, scripts: [Script], actions: [Text])
   }
 
   // It goes ahead exactly when a preview at that moment has no total for any of the actions.
-  claim before Runtime.foresee(runtime, given, _) {
+  claim before Runtime.totals_for(runtime, given) {
     identical(runtime, old self) and given == scripts
   }
 
   claim before Runtime.upgrade(_, _) {
     actions.is_empty()
-      or (last Runtime.foresee returned preview
-        and every total in preview.totals { not actions.has(total.action) })
+      or (last Runtime.totals_for returned totals
+        and every total in totals { not actions.has(total.action) })
   }
 
-  claim if fails Refusal(_) { Runtime.foresee failed or Runtime.upgrade failed }
+  claim if fails Refusal(_) { Runtime.totals_for failed or Runtime.upgrade failed }
   claim if fails WouldMiss(refusal) {
     actions.has(refusal.action)
-      and last Runtime.foresee returned preview
-      and any total in preview.totals {
+      and last Runtime.totals_for returned totals
+      and any total in totals {
         (total.action, total.at_once, total.at_risk)
           == (refusal.action, refusal.at_once, refusal.at_risk)
       }
@@ -154,8 +140,7 @@ pub fn Runtime.upgrade_protecting(edit self, scripts: [Script], actions: [Text])
 
   if not actions.is_empty() {
     protected = Set.of(actions)
-    totals = @foresee(scripts, lists_frames: false).totals
-    if totals.first_where(total => protected.has(total.action)) is some(total) {
+    if @totals_for(scripts).first_where(total => protected.has(total.action)) is some(total) {
       fail WouldMiss { action: total.action, at_once: total.at_once, at_risk: total.at_risk }
     }
   }
@@ -163,85 +148,44 @@ pub fn Runtime.upgrade_protecting(edit self, scripts: [Script], actions: [Text])
   @upgrade(scripts)
 }
 
-// Takes a call's frames as they are, and as the upgrade would leave them.
-fn Forecast.add_call(
-  edit self,
-  call: CallId,
-  history: History,
-  before: [Frame],
-  after: [Frame],
-  library: Library,
-) {
-  proved require library.is_compared() and before.size == after.size
-  proved require every at, frame in before {
-    library.can_judge(frame) and library.can_judge(after[at])
-  }
+// Returns the code as an upgrade would have it before judging any frame, the scripts that it would
+// change, and the calls that it would judge. Only the code is copied, since the calls may take far
+// more memory.
+fn Runtime.draft(self, scripts: [Script]) -> (Library, List<ScriptId>, List<Visit>) fails Refusal {
+  claim if succeeds and result is (drafted, _, to_judge) { @can_judge_all(to_judge, drafted) }
 
-  var losses = List<Loss>()
-  for at, frame in before {
-    if not library.code(frame.code).is_old { continue }
-    if @changes[frame.code] is none {
-      @changes[frame.code] = Changes.new(frame.code, library, edit @algebra)
-    }
-
-    is_at_once = after[at].code != frame.code
-    misses = if is_at_once {
-      @add_move(call, history, frame, after[at], library)
-    } else {
-      @add_risk(call, history, frame, library)
-    }
-
-    if misses.is_empty() { continue }
-    losses.push(Loss { code: frame.code, position: frame.place.position, is_at_once, misses })
-  }
-
-  @totals.add_call(losses)
+  var library = copy @engine.library
+  changed = library.install(scripts)
+  visits = @calls.maybe_behind(changed, library.executables)
+  spec installed = library
+  if not visits.is_empty() { library.compare_versions() }
+  proof visits_suffice(visits, @calls, changed, library, installed)
+  (library, changed, visits)
 }
 
-fn Forecast.add_move(
-  edit self,
-  call: CallId,
-  history: History,
-  before: Frame,
-  after: Frame,
-  library: Library,
-) -> Misses {
-  proved require library.is_compared() and library.is_old(before.code)
-  proved require library.can_judge(before) and library.can_judge(after)
+// The moves and the risks of the calls so far.
+type Details { names: Frozen<Names>, moves: List<Move> = [], risks: List<Risk> = [] }
 
-  Code { name, version, bytecode, plan, .. } = library.code(before.code)
-  changes = @changes[before.code] else panic("they're worked out first")
-  index = find_route(before.place.position, bytecode, plan) catch _ { panic("it would move") }
-  misses = Misses.new(changes.missed_at[index], history)
-  if not @lists_frames { return misses }
-  @moves.push(Move {
-    call,
-    script: name,
-    version,
-    checkpoint: bytecode.checkpoints.key_at(index),
-    lost: changes.lost(before, bytecode),
-    filled: changes.filled(before, bytecode, after, library.code(after.code).bytecode),
-    misses,
-    names: @names,
-  })
+fn Details.add_call(edit self, call: CallId, fates: Fates, forecast: Forecast, library: Library) {
+  proved require library.is_compared() and fates.are_in(library)
 
-  misses
-}
-
-// Adds none if the frame couldn't miss anything.
-fn Forecast.add_risk(
-  edit self,
-  call: CallId,
-  history: History,
-  frame: Frame,
-  library: Library,
-) -> Misses {
-  Code { name, version, bytecode, .. } = library.code(frame.code)
-  edit changes = @changes[frame.code] else panic("they're worked out first")
-  misses = Misses.new(changes.missed_from(frame.place.position, bytecode, edit @algebra), history)
-  if @lists_frames and not misses.is_empty() {
-    @risks.push(Risk { call, script: name, version, misses, names: @names })
+  for at, before in fates.before {
+    (after, misses) = (fates.after[at], fates.misses[at])
+    Code { name, version, bytecode, .. } = library.code(before.code)
+    if after.code != before.code {
+      changes = forecast.changes_for(before.code)
+      @moves.push(Move {
+        call,
+        script: name,
+        version,
+        checkpoint: bytecode.checkpoints.key_at(checkpoint_of(before, library)),
+        lost: changes.lost(before, bytecode),
+        filled: changes.filled(before, bytecode, after, library.code(after.code).bytecode),
+        misses,
+        names: @names,
+      })
+    } else if not misses.is_empty() {
+      @risks.push(Risk { call, script: name, version, misses, names: @names })
+    }
   }
-
-  misses
 }

@@ -10,6 +10,32 @@ fn begin_report(changed: [ScriptId], library: Library) -> Report {
   }
 }
 
+// Reports one call's verdicts, and adds its frames that stayed to the count for their code.
+inline fn Report.add_call(
+  edit self,
+  edit frame_counts: [Size],
+  call: CallId,
+  verdicts: [Verdict],
+  codes: ProofOnly<List<CodeId>>,
+  library: Library,
+) {
+  proved require are_held_in(verdicts, codes, library) and frame_counts.size == library.codes.size
+  claim adds_call(@stragglers, old @stragglers, call, codes, library)
+  claim every id, count in frame_counts {
+    count == old frame_counts[id] + count_stayed(verdicts, u32(id))
+  }
+
+  for at, verdict in verdicts {
+    invariant every id, count in frame_counts {
+      count == old frame_counts[id] + count_stayed(verdicts[..at], u32(id))
+    }
+
+    if verdict.hitch is none { @moved_frames += 1 } else { frame_counts[verdict.code] += 1 }
+  }
+
+  add_stragglers(edit @stragglers, call, verdicts, codes, library)
+}
+
 fn add_stragglers(
   edit found: List<Straggler>,
   call: CallId,

@@ -114,27 +114,9 @@ inline fn Engine.visit(
   call.waiters = if @judge.has_held_frame() { :held } else { :settled }
   call.held_at = 0
   proof settles_all(@judge, call, lowest, @library)
-  var lowest_old: u32? = none
-  for at, verdict in @judge.verdicts {
-    invariant every id in 0..frame_counts.size {
-      frame_counts[id] == old frame_counts[id] + count_stayed(@judge.verdicts[..at], u32(id))
-    }
-
-    invariant every done in @judge.verdicts[..at] {
-      done.hitch is none or done.depth >= (lowest_old else nowhere)
-    }
-
-    if verdict.hitch is none {
-      report.moved_frames += 1
-    } else {
-      frame_counts[verdict.code] += 1
-      lowest_old = verdict.depth
-    }
-  }
-
-  calls.set_lowest_old(visit.slot, lowest_old)
-  add_stragglers(
-    edit report.stragglers,
+  calls.set_lowest_old(visit.slot, @judge.lowest_stayed())
+  report.add_call(
+    edit frame_counts,
     calls.id_at(visit.slot),
     @judge.verdicts,
     proof_only(calls.codes_at(visit.slot)),

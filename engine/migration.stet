@@ -166,6 +166,11 @@ pub fn Judge.release_moved(self, edit library: Library) -> Bool {
   has_released
 }
 
+// The depth of the lowest frame that stayed on old code.
+pub inline fn Judge.lowest_stayed(self) -> u32? {
+  @verdicts.last_where(verdict => verdict.hitch is not none)?.depth
+}
+
 pub fn Judge.has_held_frame(self) -> Bool {
   @verdicts.any(verdict => verdict.hitch is some(:would_repeat(_)))
 }
