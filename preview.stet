@@ -63,6 +63,7 @@ WouldMiss is Shown {
 // Says what `upgrade` would do with these scripts now, or fails as it would.
 pub fn Runtime.preview(self, scripts: [Script]) -> Preview fails Refusal {
   claim if succeeds { @has_totals(scripts, result.totals) }
+  claim succeeds == (@accepted_draft(scripts) is not none)
 
   var (library, changed, visits) = @draft(scripts)
   var forecast = Forecast.new(library), report = begin_report(changed, library)
@@ -89,6 +90,7 @@ pub fn Runtime.preview(self, scripts: [Script]) -> Preview fails Refusal {
 // frames that they're about.
 fn Runtime.totals_for(self, scripts: [Script]) -> List<Total> fails Refusal {
   claim if @preview(scripts) returns previewed { succeeds and result == previewed.totals }
+  claim succeeds == (@accepted_draft(scripts) is not none)
 
   (library, _, visits) = @draft(scripts)
   var forecast = Forecast.new(library)
