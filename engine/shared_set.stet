@@ -8,6 +8,11 @@ import ./actions { Marked, Name, is_one_time, marked, name_in }
 
 // `==` doesn't look inside a node that both sides share, and stops at the serial of one that they
 // don't. So it's quick, and sets with the same actions are only equal if they were made from one.
+//
+// That `==` is why `run` and `answer` allow "deep values", though a tree has at most 28 levels.
+// Only it can see that two nodes are one and the same. A comparison written by hand has to walk
+// them both, which takes a round of answers in test/large_menus.stet from 45 ms to 1.7 s. Serials
+// alone won't do, since each algebra hands out its own.
 pub type SharedSet { root: Frozen<Node>? = none }
 
 SharedSet is Equal
