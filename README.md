@@ -1,10 +1,26 @@
 # callflow
 
-A bytecode runtime for call scripts, which can be replaced while thousands of callers are paused
-inside them. Each paused frame moves to the new version at a checkpoint that both share, or else
-carries on in the old one. The package does no input or output: your program carries out the actions.
+callflow runs a call center's scripts, and lets you replace them while thousands of callers are paused
+inside. A shift lead can change a greeting or the hold music without dropping anyone's call.
 
-Add it with `stet add DIR acme/callflow`, where DIR is this folder and `acme` is any scope you like.
+You build each script from steps, and your program, the *host*, carries out the *actions* that it asks
+for, such as playing a tune or charging a card. The package does no input or output itself. A call has
+a *frame* for each script that it's in. When you upgrade, each frame moves to the new version at a
+*checkpoint* that both versions have, or else carries on in the old one, and you're told which.
+
+Before you upgrade live calls, read [Edits that can hurt a caller](#edits-that-can-hurt-a-caller).
+
+## Try it
+These commands make a program beside this folder, if this one is named callflow. `acme` can be any
+scope that you like. Adding the package can take a few minutes, since some of its proofs are made again.
+
+```sh
+stet new hold tool empty
+cd hold
+stet add ../callflow acme/callflow
+```
+
+Put this in src/main.stet, and run it with `stet run`. It changes the music while a caller is holding.
 
 ```stet
 import acme/callflow { Runtime }
@@ -59,8 +75,103 @@ Jazz
 Jazz
 ```
 
-demo/main.stet has three callers, one of whom is left behind until a fallback lets her move. Build
-it with `stet build demo/main.stet -o tmp/demo`.
+demo/main.stet has three callers, one of whom is left behind until a fallback lets her move. In this
+folder, `stet run demo/main.stet` runs it.
+
+## What's proved
+The compiler proves these for any scripts, any calls and any order of requests, unless the package
+panics. The proofs are about compiled scripts, and take on trust what an invoked script could issue and
+whether it could finish. The next section lists what's only tested.
+
+**Actions**
+- In one call, `run` never hands the host two one-time actions of the same name, whatever upgrades
+  come between. A step that's marked `repeatable` isn't covered by this, even if it has that name.
+- A call only counts as having had a one-time action if the host was asked for it.
+- An action waits until it's answered or its caller hangs up. An answer is accepted exactly when its
+  action is waiting, and so only once.
+- `run` is refused exactly when its call isn't in progress, or is waiting for an answer.
+- A call's id is never reused. An id or a ticket from a runtime with another number names no call, and
+  changes nothing.
+- An upgrade keeps every call, and changes nothing about which actions it has had or is waiting on.
+- A call's count of skips stops at 99 for each action. Upgrades, answers and other calls don't change it.
+
+**Moves**
+- A frame only moves from a checkpoint to the one of the same name in its script's current version.
+- In a move, each variable that both versions have keeps its value, or still gets the answer that it's
+  waiting for. Fallbacks only fill in the others, and give what their expressions say.
+- After a move, the new version can't read a variable that has no value. A variable that it could
+  never read doesn't hold a frame back.
+- A frame never moves if that would break the rule under **Repeats** or **Waiting**, though those rules
+  don't stop every repeat.
+- Between requests, no frame is on old code that these rules would let move.
+- An upgrade leaves each frame that doesn't move at its place, with its values.
+
+**Code and reports**
+- An upgrade that's refused changes nothing. After one that's accepted, the current version of each
+  script that was given has just its steps.
+- Old code is in memory, and in `loaded_versions`, exactly while some call has a frame in it.
+- An upgrade's report and `stragglers` name exactly the calls that have frames on old code, with each
+  script and version.
+- Current code has no instructions for checkpoints.
+- Each arithmetic operation gives the exact result, and only faults on overflow or division by zero.
+- An action's name isn't forgotten while any call or code still has it.
+
+**Previews and protection**
+- A preview can't change the runtime, and it judges a call's frames by the rules under **Moves**.
+- At a shared checkpoint, an action counts as missed if the call hasn't been issued it, the old version
+  could issue it from there and the new one couldn't. It never counts if the call has been issued it,
+  or the new version could still issue it.
+- A protected upgrade goes by the same totals that `preview` would give at that moment. It goes ahead
+  only if there's none for any of its actions, and then it's just a plain upgrade.
+- If it's refused it changes nothing, and a `WouldMiss` is the total for a protected action.
+
+**Removal**
+- No current script ever invokes one that isn't installed.
+- A removal that's refused changes nothing. After one that's accepted, no version of those scripts is
+  in memory, and every other script has the current version that it had.
+- A removal leaves every call as it was, along with the code that its frames are in.
+- It's refused as `:not_installed` exactly when some name isn't installed. An `:invoked_by` names one
+  of the scripts, and one that's staying and does invoke it.
+
+**Panics**
+- `start`, `run`, `answer` and `hang_up` only panic at the checks that their claims list, and that would
+  be a bug in this package or a size beyond its limits. They check that a variable has a value when it's
+  read, that an invoked script is installed and gets its number of arguments, that a table has the entry
+  that's looked up, and that counts of calls, frames and actions fit.
+- `run` and `answer` also need room on the stack for a fallback's expression, and to walk or compare
+  sets of actions, which are at most 28 levels deep.
+
+The claims are in callflow.stet, preview.stet, proved.stet and the engine. `stet prove` lists four
+functions as assumed to return. The claims only call `Map.key_at` with an index that they've checked,
+and the other three repeat calls that a preview itself makes.
+
+## What's only tested
+- **Running a script.** Tests alone show that a script compiles and runs as its steps say, that the host
+  is asked for each action that isn't skipped, and that the script gets the host's answer. The same goes
+  for which fault is reported, and for the rest of the `:stuck` rule. The compiler's output is also
+  checked for jumps and slots that are out of range, each time that a script is installed.
+- **Moves.** It's only tested that a running frame tries to move at each checkpoint that it passes, and
+  that it keeps its values across a pause. So is working out what an invoked script could issue, and
+  whether it could finish.
+- **Upgrades.** Which ones are refused is only tested, and so are a new version's parameters and number,
+  and that other scripts stay as they were.
+- **Reports.** The stragglers' reasons and order are only tested, as is that each frame has one entry.
+  So are `changed`, `moved_frames`, and that `loaded_versions` lists current code.
+- **Previews and protection.** That a protected action is never missed is only tested. So is all that a
+  preview returns, including that its totals are right, that it agrees with the upgrade, and that it
+  finds the actions that only the new version has before a checkpoint. So is that a `WouldMiss` names
+  the first action.
+- **Removal.** It's only tested that no frame on old code goes on to invoke a removed script, and that
+  a removal is accepted when nothing needs the scripts. So is the rest of which refusal is given.
+- **Panics.** `new`, `upgrade`, `upgrade_protecting`, `preview`, `remove`, `stragglers` and
+  `loaded_versions` aren't proved not to panic. `stet add` warns of about 200 unproved guards, nearly all
+  in code that compiles and compares scripts.
+- **Time and memory** are only measured.
+
+The main test, tests/agreement.tests, runs random scripts through upgrades, previews and removals with
+several calls in progress, and compares every step with a plain model. Others shuffle scripts and check
+that nobody pays twice, has an order shipped unpaid or is left in silence. To check everything, run
+`stet prove --thorough`, and then `stet test --thorough --scripts`.
 
 ## Scripts
 | Step | What it does |
@@ -71,12 +182,8 @@ it with `stet build demo/main.stet -o tmp/demo`.
 | `when`, `repeat`, `repeat_while`, `leave_loop`, `finish` | Branch, loop and return. |
 | `checkpoint(name, fallbacks)` | Marks a place where a frame may change versions. |
 
-script.stet also has the calls that build expressions and conditions.
-
-**Keeping a checkpoint's name is your word** that, at that place, the variables mean the same and the
-caller has passed the same tests. The runtime can't check that, and neither can a preview or
-protection. If an edit makes it untrue, rename the checkpoint. "What a clean preview doesn't show" has
-examples.
+script.stet also has the calls that build expressions and conditions. Steps and expressions may nest
+about 2,000 deep.
 
 ## The runtime
 | Call | What it does |
@@ -94,7 +201,8 @@ examples.
 | `loaded_versions()` | Lists the code that's in memory. |
 
 `Limits` sets the frames that a call may have (1,000) and the loop turns and invocations in one `run`
-(100,000). Steps and expressions may nest about 2,000 deep. Calls are kept only in memory.
+(100,000). An overflow, a division by zero or too many frames is a fault, which ends that call and no
+other. Calls are kept only in memory.
 
 **Give each runtime its own number,** from 0 to 4,294,967,295, such as the time in seconds:
 `Runtime.new(scripts, number: u32(Clock.now().seconds()))`. After your host restarts, a payment service
@@ -114,16 +222,12 @@ its `runtime`.
   `checkpoint("waiting", [fallback("minutes", variable("seconds").divided_by(number(60)))])`.
 - **Actions.** One that's waiting keeps its ticket, and isn't issued again. An action is also
   one-time unless it's marked `repeatable`: if a call that had it as one-time reaches it again as
-  one-time, the script gets the first answer and the host isn't asked. Actions are known by name, so
-  give different actions different names. Scripts that could reach a one-time action twice by
-  themselves are refused.
-- **Old loops.** That check leaves out old code. If a loop on old code invokes a script whose action
-  you make one-time, every later turn skips it and gets the same answer. When a call is about to skip
-  the same action for the 100th time since it last issued any action, it ends with the fault `:stuck`,
-  in the script that has that step. Each action is counted by itself, in each call, and the counts
-  carry across `:busy`, moves and upgrades. A loop that does issue something at each turn, such as
-  "please try another card", isn't stopped, and goes on getting that answer. To spare callers both,
-  put the one-time action in a script with a new name.
+  one-time, it's skipped. The script gets the first answer, and the host isn't asked.
+- **Refusals.** A script that could reach a one-time action twice by itself is refused as `:may_repeat`.
+  The checks on a script take both sides of every `when` to be possible, and an invocation counts every
+  one-time action that the invoked script has a step for. So **a step that can never run can get a script
+  refused.** If `billing` finishes before its step that invokes `terms`, a script that invokes `billing`
+  and then `terms` is still refused for the one-time actions in `terms`.
 - **Repeats.** `repeatable` lets a script repeat an action, and doesn't let a move do so. A frame
   stays if, from the checkpoint, the new version could ask the host for an action that the call has
   been issued, answered or not, and the old version couldn't. "Could" takes both sides of every
@@ -139,24 +243,6 @@ its `runtime`.
   frames above it move. Once they've returned, only the actions that the call really had count.
 - **What can't change.** A script keeps its parameters, since old code may still invoke it. For
   other parameters, use a new name, or remove the script first.
-
-### Where a repeatable action can still come again
-Those rules only decide whether one frame moves, by what its own two versions could do, what the call
-has had so far and what the frames above it could issue. The frames underneath don't count, and a
-move is never undone. So a caller can still get an action twice in these cases, if any version marks
-it as repeatable.
-
-| It can come again if | To avoid that |
-|-|-|
-| You put it in a script that the caller's version of another invokes, even if you don't change that other. Every invocation enters the newest version, whether or not any frame moves or is reported. | Leave that script as it is. Put the action in a script with a new name, which only the new version invokes. |
-| The old version had any way to it from the checkpoint, even a branch that this caller would never take. The frame moves. | Rename the checkpoint. |
-| The frame moves before the call has had it, and a frame underneath issues it too. Say that you move `charge` from `main` into `pay`, while a caller is inside `pay`, and their `main` frame can't move. They're charged by the new `pay`, and again by the old `main`. | Rename the checkpoints in the script that gains the action. |
-| A script that could never finish now can, and returns to one that issues it. | Rename the checkpoints in the script that changed. |
-| A second upgrade adds it, or marks it as repeatable, after a frame has moved. Say that you move `invoke("pay")` to after a checkpoint, and only later add a repeatable `charge` to `pay`. A caller who is still inside `pay` is charged there, and again when `main` invokes it. One who paid earlier in the call is charged again too. | Make both changes in one upgrade, or rename the checkpoint in the first. |
-
-A rename keeps every caller on the old version until the next shared checkpoint. An action that no
-version marks as repeatable is never issued twice, unless you change its name, which makes it another
-action. Where a second charge would be costly, also have the host remember which calls have paid.
 
 ## Previews and protected actions
 A move skips whatever the new version puts before the checkpoint, and is never undone. Here a shift
@@ -197,7 +283,7 @@ Refused: 1 call would miss charge at once, and 1 more might
 With the checkpoint renamed, 2 stay on old code
 ```
 
-A preview fails with the `Refusal` that the upgrade would. Otherwise it has these.
+A preview fails with the `Refusal` that the upgrade would. Otherwise it has these fields.
 
 | Field | What it has |
 |-|-|
@@ -221,13 +307,17 @@ call's frames are together, outermost first. Actions, variables and totals are s
   protects nothing. If it's accepted, it's the same as `upgrade`, and no move misses those actions
   until the next upgrade. That one may move the stragglers, so protect the actions every time.
 
-### What a clean preview doesn't show
-Previews and protection have limits. They only look at which actions a move leaves within reach, so a
-preview with nothing missed doesn't mean that an edit is safe.
+## Edits that can hurt a caller
+**Keeping a checkpoint's name is your word** that, at that place, the variables mean the same and the
+caller has passed the same tests. The runtime can't check that, and neither can a preview or
+protection. If an edit makes it untrue, rename the checkpoint. That keeps every caller on the old
+version until the next shared checkpoint.
 
-In each of these edits, the preview shows nothing missed, the upgrade is accepted with `charge`
-protected, and the frame moves at the checkpoint `held`. Calling it `held 2` in the new version keeps
-the frame on the old one, and spares the caller. They're waiting in `hold`, unless it says otherwise.
+### What a clean preview doesn't show
+Previews and protection only look at which actions a move leaves within reach, so a preview with nothing
+missed doesn't mean that an edit is safe. In each of these edits, the preview shows nothing missed, the
+upgrade is accepted with `charge` protected, and the frame moves at the checkpoint `held`. Calling it
+`held 2` in the new version spares the caller. They're waiting in `hold`, unless it says otherwise.
 
 | Limit | The edit | If it's still `held` | If it's `held 2` |
 |-|-|-|-|
@@ -245,44 +335,50 @@ A branch in the old version can hide an action too, as when `if vip (charge), ho
   invokes `pay`. If you move `charge` from `pay` to `intro`, callers who are holding are never charged.
   Give the changed scripts new names, so that it's a move of `main` that would miss the action.
 
+### Where a repeatable action can still come again
+The rules under **Repeats** and **Waiting** only decide whether one frame moves. The frames underneath
+don't count, and a move is never undone. So a caller can still get an action twice in these cases, if
+any version marks it as repeatable.
+
+| It can come again if | To avoid that |
+|-|-|
+| You put it in a script that the caller's version of another invokes, even if you don't change that other. Every invocation enters the newest version, whether or not any frame moves or is reported. | Leave that script as it is. Put the action in a script with a new name, which only the new version invokes. |
+| The old version had any way to it from the checkpoint, even a branch that this caller would never take. The frame moves. | Rename the checkpoint. |
+| The frame moves before the call has had it, and a frame underneath issues it too. Say that you move `charge` from `main` into `pay`, while a caller is inside `pay`, and their `main` frame can't move. They're charged by the new `pay`, and again by the old `main`. | Rename the checkpoints in the script that gains the action. |
+| A script that could never finish now can, and returns to one that issues it. | Rename the checkpoints in the script that changed. |
+| A second upgrade adds it, or marks it as repeatable, after a frame has moved. Say that you move `invoke("pay")` to after a checkpoint, and only later add a repeatable `charge` to `pay`. A caller who is still inside `pay` is charged there, and again when `main` invokes it. One who paid earlier in the call is charged again too. | Make both changes in one upgrade, or rename the checkpoint in the first. |
+
+Where a second charge would be costly, also have the host remember which calls have paid.
+
+### Actions are known by name alone
+Give different actions different names. A one-time action that's skipped yields its first answer even if
+its text or numbers have changed, so a caller who paid a `charge` of 10 isn't asked for a new one of 25.
+An action that no version marks as repeatable is never issued twice, but changing its name makes it
+another action. If you rename `charge` to `bill`, that caller can be asked again.
+
+### Loops on old code
+If a loop on old code invokes a script whose action you make one-time, every later turn skips it and
+gets the same answer. When a call is about to skip the same action for the 100th time since it last
+issued any action, it ends with the fault `:stuck`, in the script that has that step. Each action is
+counted by itself, in each call, and the counts carry across `:busy`, moves and upgrades.
+
+**`:stuck` can end a loop that would have finished,** such as one of 101 turns, and neither a preview
+nor protection foretells it. The caller then gets nothing that came after the loop, even an action that
+you protected. A loop that does issue something at each turn, such as "please try another card", isn't
+stopped, and goes on getting that first answer. To spare callers both, put the one-time action in a
+script with a new name.
+
+### Rolling back
+Going back to an earlier script makes a new version, so frames that are still on the earlier one stay
+old. **Rolling back a version that dropped a variable can leave callers on that version.** A frame loses
+each variable that the version it moves to doesn't mention, and a preview lists those as `lost`. If the
+script that you bring back needs one, those callers stay as `:no_value`, unless a fallback supplies it.
+
 ## Removing a script
-Edit it out of the scripts that invoke it, and then remove it. Here Ana is still on the old menu.
-
-```stet
-import acme/callflow { Runtime }
-import acme/callflow/script { Script, act, invoke }
-
-fn try_removing(edit runtime: Runtime, script: Text) {
-  runtime.remove([script]) catch refusal { return Console.print("Refused: {refusal}") }
-  Console.print("Removed, which leaves {runtime.loaded_versions().map(code => code.script)}")
-}
-
-fn main() {
-  var runtime = Runtime.new([
-    Script { name: "menu", steps: [act("greet"), invoke("promo")] },
-    Script { name: "promo", steps: [act("offer")] },
-  ])
-
-  ana = runtime.start("menu")
-  try_removing(edit runtime, "promo")
-
-  _ = runtime.upgrade([Script { name: "menu", steps: [act("greet")] }])
-  try_removing(edit runtime, "promo")
-
-  // Ana's call goes on, and she's the last to get the offer.
-  while runtime.run(ana) is :action(action) { runtime.answer(action.ticket) }
-  try_removing(edit runtime, "promo")
-}
-```
-```text
-Refused: the script promo is invoked by menu
-Refused: the script promo is still needed by a call in progress
-Removed, which leaves ["menu"]
-```
-
-A removed script can't be started or invoked, and an upgrade may give its name to a new one, with
-any parameters, at version 1. The scripts that it invoked stay. A name that's given twice counts
-once, and scripts that go together may invoke each other.
+Edit it out of the scripts that invoke it, and then call `runtime.remove(["promo"])`. A removed script
+can't be started or invoked, and an upgrade may give its name to a new one, with any parameters, at
+version 1. The scripts that it invoked stay. A name that's given twice counts once, and scripts that go
+together may invoke each other.
 
 A refusal changes nothing. It's a `RemovalRefusal`, with the first `reason` here that applies to any
 of the names, and of those the `script` that sorts first.
@@ -293,210 +389,34 @@ of the names, and of those the `script` that sorts first.
 | `:invoked_by(invoker)` | The current version of a script that's staying invokes it, in any step, even one that can never run. The invoker is the first by name. |
 | `:in_use` | A call has a frame in any version of it, or a frame that has a way to a step that invokes it. |
 
-A removal never disturbs a call, so after `:in_use`, try again once those callers have gone on, moved
-or hung up. Until then the script can still be started. Old code whose callers are all past the
-invocation doesn't hold it up.
+A removal never disturbs a call or waits for one, so after `:in_use`, try again once those callers have
+gone on, moved or hung up. Until then the script can still be started, so **a host must stop starting a
+busy script before it can be removed.** Old code whose callers are all past the invocation doesn't hold
+it up.
 
-## Speed
-Current code has no instructions for checkpoints, tests no versions and counts no frames. An upgrade
-swaps instructions that do into the code that it replaces. What's left is that an invocation or an
-action notes its place, and an action's name is recorded. Each pause also tests two flags and notes
-the scripts that have begun to wait, and a return to one of those tests a flag.
-
-test/day.stet is a busy call center: 500 scripts and 50,000 calls that are two to five frames deep,
-with an upgrade and a listing after every 100,000 answers. Build it as you would the demo, and run it
-with `50000 200`. These times are from one core of a shared server, where they can vary twofold.
-
-| 20 million answers and 200 upgrades | In all | An answer and a run | An upgrade | A listing of 8,000 frames | Memory |
-|-|-|-|-|-|-|
-| Lines answered at random | 13 s | 540 ns | 8 ms | 2 ms | 43 MB |
-| Lines answered in turn | 7 s | 230 ns | 8 ms | 2 ms | 42 MB |
-
-Most of that is waiting for memory, so calls are kept small. One takes 256 bytes, and 96 more for
-each waiting frame. That room is reused, and isn't given back. A frame with over 16 variables, or with
-a number that doesn't fit in 32 bits, also takes a list of its own. If every frame does, the day takes
-40% longer and 70 MB. A call that has skipped a one-time action keeps about 200 bytes more until it
-ends, and no other call pays for counting skips.
-
-A long call also needs room to remember its actions. The 256 bytes hold the first 20 to 50, and up to
-1 KB holds the first 100 to 200. After that it takes 50 to 100 bytes for each different action that
-it has had, such as 13 KB for 220 and 25 KB for 400.
-
-test/load.stet measures the parts, with just a few scripts.
+## Time and memory
+No call can run during an upgrade, a preview or a removal. These times are from one core of a shared
+server, where they can vary twofold. The programs in test/ measure them, and check that large scripts
+and edits of many shapes don't stall. Unless a row says otherwise, it's for a call center with 500 scripts
+and 50,000 calls, which takes 43 MB.
 
 | Work | Time |
 |-|-|
 | An instruction, with or without checkpoints around it | 3 ns |
-| Invoking a script and returning | 20 ns |
-| Answering an action and running to the next, among 100,000 calls | 60 ns |
-| An upgrade with 100,000 paused calls | 13 ms |
-| The same, if each has a frame that stays for the script that it's waiting for | 20 ms |
-| Replacing a menu of 5,000 options that each have a checkpoint | 10 ms |
+| Answering an action and running to the next | 0.2 to 0.5 µs |
+| An upgrade of a few scripts | 8 ms |
+| A preview of the hold routine, or of all 500 scripts | 20 ms, or 0.2 s |
+| A removal | 4 ms |
 | Installing or replacing a script with 5,000 variables and 5,000 checkpoints | 0.4 s |
+| An upgrade that concerns 100,000 actions, plain or protected | 0.2 s and 260 MB, or 1 s and 410 MB |
 
-The last grows with the script's length times the number of its variables. A new version is compared
-with each old one that callers are still in, so those add to the time. An upgrade also glances at
-every call and every script, and looks again at each script that invokes, however indirectly, one
-whose actions have changed. With 100,000 scripts that invoke nothing, it takes about 15 ms, and 0.1 s
-the first time. In a chain of 10,000 whose last gains an action, it takes about 45 ms. Looking again
-takes up to three times as long while some move could repeat an action. test/stalls.stet checks, on
-large scripts and programs of many shapes, that no upgrade, preview or refusal takes far longer than
-installing them does.
-
-test/previews.stet times previews among 50,000 calls. A protected upgrade works out a preview's totals
-and then upgrades, unless it protects nothing.
-
-| A preview of | Time |
-|-|-|
-| The call center's hold routine | 20 ms |
-| All of its 500 scripts | 0.2 s |
-| A menu whose 5,000 options are all renamed, with callers at each | 0.15 s |
-| Dropping a chain of 10,000 scripts, so that every caller misses 100,000 actions | 0.1 s |
-
-A preview copies the code, and not the calls. With 100,000 scripts of ten actions each, that takes
-0.6 s. It also compares every old version that callers are in, whichever scripts it's given, at about
-10 ms for a menu of 5,000 options, and takes about 0.2 s for each million frames that would move.
-`missed()` only spells out its names when it's called, and doesn't need the runtime.
-
-test/large_menus.stet and test/many_variables.stet try edits that concern 100,000 actions or 1,000
-variables at once, in many shapes. They check that no upgrade, preview, listing or round of answers
-stalls. These have 50,000 calls, and the memory is the whole program's peak.
-
-| The edit | `upgrade` | `upgrade_protecting` | Answering and running every call afterward |
-|-|-|-|-|
-| 10,000 options lose their way back to the menu, and every caller moves | 0.2 s, 260 MB | 1 s, 410 MB | 4 ms |
-| Four waiting scripts gain a way back to such a menu, and 200,000 frames stay | 0.1 s, 140 MB | 0.2 s, 220 MB | 60 ms |
-| Fallbacks rename all but one of 1,000 variables, and every caller stays | 0.4 s, 470 MB | 0.8 s, 480 MB | 12 ms |
-| They rename all 1,000, and every caller moves after their next answer | 15 ms, 470 MB | 0.1 s, 480 MB | 0.5 s |
-
-Those tests also check that a protected upgrade peaks at no more than three times what the plain one
-does. So does a preview, unless the lists that it returns are larger than that by themselves. A move
-or a risk takes about 200 bytes, and 45 more for each variable that's `lost` or `filled`. So previewing
-a move of 10,000 frames that each rename 1,000 variables takes 950 MB, where either upgrade takes 100.
-
-A removal looks at every frame and every script. In test/removals.stet it takes 4 ms in the call
-center, 0.1 s if all 50,000 calls are 100 frames deep, and 30 ms to remove 100,000 scripts at once.
-
-## What's proved
-These hold for any scripts, any calls and any order of requests, unless the package panics, which
-the last section covers. The claims are in callflow.stet, preview.stet and proved.stet, and their
-terms are in invariants.stet and the engine's files that say "None of this is built".
-
-Several rules share these three gaps.
-- **The proofs are about compiled scripts.** That a script compiles and runs as its steps say is only
-  tested.
-- **Invoked scripts are taken on trust.** Where a rule depends on what an invoked script could issue,
-  or on whether it could finish, working that out is only tested.
-- **Nothing is proved about time.** What's said under Speed is only measured, except that current
-  code is proved to have no instructions for checkpoints.
-
-**Actions**
-- In one call, `run` never hands the host two one-time actions of the same name, whatever upgrades
-  come between. A step that's marked `repeatable` isn't covered by this, even if it has that name.
-- A call only counts as having had a one-time action if the host was asked for it. That the host is
-  asked for every other action that a script reaches is only tested.
-- An action waits until it's answered or its caller hangs up. An answer is accepted exactly when its
-  action is waiting, and so only once. That the script gets the host's answer, then or when a one-time
-  action is skipped, is only tested.
-- `run` is refused exactly when its call isn't in progress, or is waiting for an answer. A call's id
-  is never reused.
-- An id or a ticket from a runtime with another number names no call. `run`, `answer` and `hang_up`
-  treat it as an ended call's, and change nothing.
-- An upgrade keeps every call, and changes nothing about which actions it has had or is waiting on.
-- A call's count of skips stops at 99 for each action, and upgrades, answers and other calls don't
-  change it. The rest of the `:stuck` rule under **Old loops** is only tested.
-
-**Moves**
-
-These are proved of each move. What else `run` and `answer` do to a frame, before and after it moves,
-is only tested.
-- A frame only moves from a checkpoint to the one of the same name in its script's current version.
-- Each variable that both versions have keeps its value, or still gets the answer that it's waiting
-  for. Fallbacks only fill in the others, and give what their expressions say.
-- After a move, the new version can't read a variable that has no value. A variable that it could
-  never read doesn't hold a frame back.
-- A frame never moves if that would break the rule under **Repeats** or **Waiting**. Those rules
-  don't stop every repeat: see "Where a repeatable action can still come again".
-- Between requests, no frame is on old code that these rules would let move. That a running frame
-  stops to try at each checkpoint that it passes is only tested.
-- An upgrade leaves each frame that doesn't move at its place, with its values.
-
-**Code and reports**
-- An upgrade that's refused changes nothing. Which upgrades are refused is only tested.
-- After one that's accepted, each script that was given is the current version. That's proved of its
-  steps. Its parameters, its version number and that other scripts stay as they were are only tested.
-- Old code is in memory, and in `loaded_versions`, exactly while some call has a frame in it. That
-  current code is listed too is only tested.
-- An upgrade's report and `stragglers` name exactly the calls that have frames on old code, with each
-  script and version. The reasons, the order, one entry for each frame, `changed` and `moved_frames`
-  are only tested.
-
-**Previews and protection**
-
-That a protected action is never missed is tested, and not proved. So is everything that a preview
-returns, including that it agrees with the upgrade. These parts are proved.
-- A preview can't change the runtime.
-- When a preview judges a call's frames, it does so by the rules under **Moves**.
-- At a shared checkpoint, an action counts as missed if the call hasn't been issued it, the old version
-  could issue it from there and the new one couldn't. It never counts if the call has been issued it,
-  or the new version could still issue it. Finding the actions that only the new version has before
-  the checkpoint is only tested.
-- A protected upgrade works out totals for that moment, with the code that a preview uses. It goes ahead
-  only if there's none for any of its actions, and then it's just a plain upgrade. That a preview would
-  give the same totals is only tested.
-- If it's refused it changes nothing, and a `WouldMiss` is its total for a protected action. That it's
-  the first by name is only tested.
-
-**Removal**
-- No current script ever invokes one that isn't installed. That no frame on old code goes on to invoke
-  a removed script is only tested.
-- A removal that's refused changes nothing. After one that's accepted, no version of those scripts is
-  in memory, and every other script has the current version that it had.
-- A removal leaves every call as it was, along with the code that its frames are in.
-- It's refused as `:not_installed` exactly when some name isn't installed. An `:invoked_by` names one
-  of the scripts, and one that's staying and does invoke it. Which reason and names are given
-  otherwise is only tested, and so is that a removal is accepted when nothing needs the scripts.
-
-**Values**
-- Each arithmetic operation gives the exact result, and only faults on overflow or division by zero.
-- An action's name isn't forgotten while any call or code still has it.
-
-`stet prove` lists `Map.key_at` as assumed to return. The claims only call it with an index that
-they've checked.
-
-## What's only tested
-Besides what's named above, there's what the interpreter computes: which instruction comes next,
-which fault is reported, and that a frame's values are the same after a pause. Of that, only packing
-them into less room is proved.
-
-Besides examples, tests/agreement.tests runs random scripts, and some of the call center's, through
-upgrades with several calls in progress. After every step it compares the events, the stragglers and
-the code in memory with a plain model's, and tests/expressions.tests does so for arithmetic near its
-limits. It also previews each upgrade first, compares the preview with the upgrade and with the
-model, and checks every move that follows a protected one. Some trials remove scripts and bring their
-names back, and compare each refusal. tests/shipping_paid.tests shuffles a script's
-steps with `charge` protected, and checks that no order ships unpaid.
-tests/paying_once.tests shuffles scripts' charges while callers are paying or about to, and checks
-that nobody is asked for one that they've paid. tests/old_loops.tests makes the actions in random
-loops one-time, and checks that nobody is left in silence. engine/library.tests upgrades random
-programs many times, and compares the refusals, and what each script could issue, with starting
-over. tests/restarts.tests sends one runtime all of another's ids and tickets, and
-tests/kept_names.tests has the edits under "What a clean preview doesn't show".
-test/transcripts.stet and test/day.stet check fingerprints of ids, reasons and their order.
-
-## What's checked at run time
-A script's overflow, division by zero, depth and skips are checked as it runs, and only end that call.
-Any other check panics. That would be a bug in this package, or a size beyond its limits.
-
-- The compiler's output is checked as each script is installed, for jumps and slots that are out of
-  range. From there, the interpreter's indexes are proved.
-- `start`, `run`, `answer` and `hang_up` are proved to panic only at the checks that their claims
-  list. Those are that a variable has a value when it's read, that an invoked script is installed
-  and gets its number of arguments, that the tables of scripts and actions have the entry that's
-  looked up, that counts of calls, frames and actions fit, and that the stack has room for a
-  fallback's expression, or for the 28 levels of a set of actions.
-- `new`, `upgrade`, `upgrade_protecting`, `preview`, `remove`, `stragglers` and `loaded_versions` aren't
-  proved not to panic. `stet add` warns of about 200 unproved guards, nearly all in code that compiles
-  and compares scripts.
-
-`stet add` can take a minute, since it proves the claims that the interpreter's indexes rest on.
+- **Calls.** A call takes 256 bytes, and 96 more for each waiting frame. That room is reused, and isn't
+  given back. A frame with over 16 variables, or a number that doesn't fit in 32 bits, also takes a list.
+- **Long calls.** Up to 1 KB holds a call's first 100 to 200 actions. After that it takes 50 to 100 bytes
+  for each different action that it has had, such as 25 KB for 400.
+- **Upgrades.** A new version is compared with each old one that callers are still in, so those add to the
+  time. In the tests, a protected upgrade peaks at no more than three times the plain one's memory.
+- **Previews.** A preview copies the code, and not the calls. Each move or risk takes about 200 bytes, and
+  45 more for each variable that's `lost` or `filled`. So previewing 10,000 frames that each rename 1,000
+  variables takes 950 MB, where a plain or protected upgrade takes 100. `missed()` only spells out its names
+  when it's called.
