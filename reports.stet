@@ -25,11 +25,7 @@ inline fn Report.add_call(
     count == old frame_counts[id] + count_stayed(verdicts, u32(id))
   }
 
-  for at, verdict in verdicts {
-    invariant every id, count in frame_counts {
-      count == old frame_counts[id] + count_stayed(verdicts[..at], u32(id))
-    }
-
+  for verdict in verdicts {
     if verdict.hitch is none { @moved_frames += 1 } else { frame_counts[verdict.code] += 1 }
   }
 

@@ -15,13 +15,13 @@ import ./liveness { has_true_needs, keeps_needs }
 import ./misses { ways_through }
 import ./moves { Hitch, Obstacle, Plan }
 import ./numbering { Fresh, Numbering }
+import ./one_time_check { OneTime, check_one_time_actions }
 import ./outlook {
   Prospect, has_step_for, actions_of_steps, are_step_actions, is_reopened_at, keeps_reach_nodes,
   reach_nodes_of, reopened_at_checkpoints, revise_prospects,
 }
 import ./program { InvocationGraph }
 import ./refusal { Refusal, RemovalRefusal }
-import ./one_time_check { OneTime, check_one_time_actions }
 import ./reopening { Ranks }
 import ./shared_set { Algebra, SharedSet }
 import ./source { spelling_of, spells }

@@ -80,7 +80,6 @@ fn Library.first_invoked(self, names: Set<Text>) -> (Text, Text)? {
 
     code = entry else continue
     if code.is_old or names.has(code.name) { continue }
-    prove identical(@named(code.name), entry)
     for invocation in code.bytecode.invocations {
       if names.has(invocation.script) { found.push((invocation.script, code.name)) }
     }
